@@ -1,0 +1,46 @@
+// A block is one line of a page as a reader sees it: a heading, a paragraph, a list item, a table
+// row or the text between two line breaks. It's the unit that the program accounts for.
+import unicode
+
+// A run of text in one style. A link within the old site is a path from its top, as in /rota.pdf.
+pub data Span { text: Text, link: Text? = none, is_bold: Bool = false, is_italic: Bool = false }
+
+// What separates a block from the one before it.
+pub type Gap = line_break | paragraph | rule
+
+pub type Role = paragraph | heading(Int) | list_item
+
+pub data Block {
+  page: Text,
+  line: Int,
+  spans: List<Span>,
+  gap: Gap = :paragraph,
+  role: Role = :paragraph,
+  is_in_landmark: Bool = false,  // It's inside a <nav> or a <footer>.
+}
+
+pub fn Block.text(self) -> Text { @spans.map(span => span.text).join("") }
+
+pub fn Block.place(self) -> Text { "{@page}:{@line}" }
+
+pub fn Block.link_labels(self) -> List<Text> {
+  @spans
+    .chunks_by(span => span.link)
+    .filter(run => run[0].link is not none)
+    .map(run => run.map(span => span.text).join(""))
+}
+
+pub fn letter_count(text: Str) -> Int { text.char_list().count(c => unicode.is_letter(c)) }
+
+pub type Omission =
+  | picture
+  | embedded
+  | code
+  | comment
+  | hidden
+  | struck_out
+  | unusable_link
+  | page_date
+  | label
+
+pub data Omitted { reason: Omission, block: Block }
