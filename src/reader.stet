@@ -17,10 +17,15 @@ data Element {
   keeps_line_breaks: Bool = false,
   role: Role = :paragraph,
   omission: Omission? = none,
+  cell: Cell = Cell {},
 }
+
+// The offsets in the source of a table's row and of a cell in it. They're 0 outside a table.
+data Cell { row: Int = 0, start: Int = 0 }
 
 type Reader {
   page: Page,
+  cells: List<Cell> = [],  // The cell of each of the page's blocks.
   line: Int = 1,
   open: List<Element> = [],
   open_counts: Map<Text, Int> = Map(),  // So that a stray end tag needs no search.
@@ -35,7 +40,7 @@ pub fn read(path: Str, source: Str) -> Page {
   while tokens.next() is some(token) {
     reader.line = line
     match token {
-      :start(tag) => reader.start(tag)
+      :start(tag) => reader.start(tag, tokens.position)
       :end(name) => reader.end(name)
       :text(text) => reader.add_text(text)
       :comment(text) => if not is_declaration(text) { reader.omit(:comment, text) }
@@ -46,7 +51,30 @@ pub fn read(path: Str, source: Str) -> Page {
   }
 
   reader.end_block(:paragraph)
-  reader.page
+  Page { ..reader.page, blocks: join_rows(reader.page.blocks, reader.cells) }
+}
+
+const longest_data_cell = 200  // In bytes. A longer cell is taken to be a column of the page.
+
+// Makes one block of each row of a table of data, such as service times. A table that lays out the
+// page is left as it is.
+fn join_rows(blocks: [Block], cells: [Cell]) -> List<Block> {
+  var joined = List<Block>(), start = 0
+  for row_cells in cells.chunks_by(cell => cell.row) {
+    row = blocks[start..start + row_cells.size]
+    start += row.size
+    is_data = row_cells[0].row != 0
+      and row_cells.chunks_by(cell => cell.start).all(cell => cell.size == 1)
+      and row.all(block => block.text().size <= longest_data_cell and block.link_labels().size <= 1)
+    if is_data {
+      separator: List<Span> = [Span { text: " | " }]
+      joined.push(Block { ..row[0], spans: row.map(block => block.spans).join(separator) })
+    } else {
+      joined.extend(row)
+    }
+  }
+
+  joined
 }
 
 fn is_declaration(comment: Str) -> Bool {
@@ -71,7 +99,7 @@ fn is_block_element(name: Str) -> Bool {
 
 fn Reader.current(self) -> Element { @open.last() else Element {} }
 
-fn Reader.start(edit self, tag: html.Tag) {
+fn Reader.start(edit self, tag: html.Tag, offset: Int) {
   name = family(tag.name)
   if is_block_element(name) { @close_unended(name) }
   match name {
@@ -88,6 +116,8 @@ fn Reader.start(edit self, tag: html.Tag) {
   if is_block_element(name) { @end_block(:paragraph) }
   if html.is_void(tag.name) or (tag.is_self_closing and (tag.foreign or name == "svg")) { return }
   var element = styled(@current(), tag)
+  if name == "tr" { element.cell.row = offset }
+  if name is "td" | "th" { element.cell.start = offset }
   if name == "a" and tag.get("href") is some(href) {
     element.link = resolve_link(@page.path, href)
     if element.link is none { @omit(:unusable_link, href) }
@@ -206,6 +236,7 @@ fn Reader.add_text(edit self, text: Str) {
 
 fn Reader.add_char(edit self, c: Char, element: Element) {
   if @unfinished is none {
+    @cells.push(element.cell)
     @unfinished = Block {
       page: @page.path,
       line: @line,

@@ -27,6 +27,12 @@ test "a heading may be wrapped around a paragraph" {
   expect read("a.html", "<h2><p align=center>Fete</p></h2>").blocks[0].role == :heading(2)
 }
 
+test "a row of data is one block, but a table that lays out the page isn't" {
+  expect texts("<table><tr><td>Sunday<td>8am<tr><td>Friday</td><td>noon</td></tr></table>")
+    == ["Sunday | 8am", "Friday | noon"]
+  expect texts("<table><tr><td>Home<br>News<td>Welcome</table>") == ["Home", "News", "Welcome"]
+}
+
 test "links are given from the top of the site" {
   source = `See <a href="../My Rota.pdf">the rota</a> or <a href="https://example.org/">this</a>`
   expect read("news/2019/a.html", source).blocks[0].spans == [
