@@ -1,0 +1,125 @@
+// Finds times of day in a line.
+import time { TimeOfDay }
+import ./tokens { Token, is_attached, is_range_word, number_at, text_at }
+
+// `first..after` are the tokens that it covers.
+pub data TimeMention { time: TimeOfDay, is_guessed: Bool, first: Int, after: Int }
+
+type Half = am | pm
+
+// The digits of a time, before it's known which half of the day they mean.
+data Digits { hour: Int, minute: Int, separator: Text, after: Int }
+
+pub fn find(line: [Token]) -> List<TimeMention> {
+  var found = List<TimeMention>(), at = 0
+  while at < line.size {
+    if time_at(line, at) is some(mention) {
+      at = mention.after
+      found.push(mention)
+    } else {
+      at += 1
+    }
+  }
+
+  found
+}
+
+pub fn time_at(line: [Token], first: Int) -> TimeMention? {
+  if text_at(line, first) is "noon" | "midday" { return mention(12, 0, first, first + 1) }
+  if is_attached(line, first) and text_at(line, first - 1) is "£" | "$" | "€" | "/" { return none }
+  digits = try digits_at(line, first)
+  if half_at(line, digits.after) is some((half, after)) {
+    return mention(try hour_in(half, digits.hour), digits.minute, first, after)
+  }
+
+  if start_of_range(line, digits) is some(hour) {
+    // "Year 6 - 7pm" looks like a range too.
+    is_unsure = digits.separator == "" and not is_attached(line, digits.after)
+    return mention(hour, digits.minute, first, digits.after, is_guessed: is_unsure)
+  }
+
+  before = text_at(line, first - 1)
+  is_on_the_hour = text_at(line, digits.after) == "o" and text_at(line, digits.after + 2) == "clock"
+  is_time = match digits.separator {
+    ":" => not is_book_of_bible(before)
+    "." => before is "at" | "from" | "until"
+    else => is_on_the_hour
+  }
+
+  if not is_time { return none }
+
+  // Without am or pm, 1 to 7 o'clock is taken to be after noon, and 8 to 11 before it.
+  is_guessed = 1 <= digits.hour <= 11 and not text_at(line, first).starts_with("0")
+  hour = if is_guessed and digits.hour <= 7 { digits.hour + 12 } else { digits.hour }
+  mention(hour, digits.minute, first, digits.after, is_guessed)
+}
+
+fn mention(
+  hour: Int,
+  minute: Int,
+  first: Int,
+  after: Int,
+  is_guessed: Bool = false,
+) -> TimeMention? {
+  TimeMention { time: try TimeOfDay.of(hour, minute, 0), is_guessed, first, after }
+}
+
+fn digits_at(line: [Token], at: Int) -> Digits? {
+  hour = try number_at(line, at, 1, 2)
+  separator = text_at(line, at + 1)
+  if separator is ":" | "."
+      and is_attached(line, at + 1)
+      and is_attached(line, at + 2)
+      and number_at(line, at + 2, 2, 2) is some(minute) {
+    // 5.10.19 is a date.
+    if text_at(line, at + 3) == "." and is_attached(line, at + 4) and line[at + 4].kind is :number {
+      return none
+    }
+
+    return Digits { hour, minute, separator, after: at + 3 }
+  }
+
+  Digits { hour, minute: 0, separator: "", after: at + 1 }
+}
+
+// Returns the half of the day that's named at `at`, and where its name ends.
+fn half_at(line: [Token], at: Int) -> (Half, Int)? {
+  is_dotted = text_at(line, at + 1) == "." and text_at(line, at + 2) == "m"
+  match text_at(line, at) {
+    "am" | "midnight" => (:am, at + 1)
+    "pm" | "noon" => (:pm, at + 1)
+    "a" if is_dotted => (:am, at + 3)
+    "p" if is_dotted => (:pm, at + 3)
+    else => none
+  }
+}
+
+// People also write 19.30pm, which is clear enough.
+fn hour_in(half: Half, hour: Int) -> Int? {
+  match half {
+    :am => if hour <= 12 { hour % 12 } else { none }
+    :pm => if 1 <= hour < 12 { hour + 12 } else { hour }
+  }
+}
+
+// In "7-9pm" and "10-12 noon", the start is the last such hour before the end.
+fn start_of_range(line: [Token], start: Digits) -> Int? {
+  if not is_range_word(text_at(line, start.after)) or not (1 <= start.hour <= 12) { return none }
+  end = try digits_at(line, start.after + 1)
+  (half, _) = try half_at(line, end.after)
+  end_hour = try hour_in(half, end.hour)
+  morning = start.hour % 12
+  if morning + 12 <= end_hour or morning > end_hour { morning + 12 } else { morning }
+}
+
+// "John 3:16" is a reading.
+fn is_book_of_bible(word: Str) -> Bool {
+  word is "genesis" | "gen" | "exodus" | "leviticus" | "numbers" | "deuteronomy" | "deut" | "joshua"
+    | "judges" | "ruth" | "samuel" | "kings" | "chronicles" | "ezra" | "nehemiah" | "esther" | "job"
+    | "psalm" | "psalms" | "ps" | "proverbs" | "ecclesiastes" | "isaiah" | "isa" | "jeremiah"
+    | "lamentations" | "ezekiel" | "daniel" | "hosea" | "joel" | "amos" | "jonah" | "micah"
+    | "habakkuk" | "zephaniah" | "zechariah" | "malachi" | "wisdom" | "sirach" | "matthew" | "matt"
+    | "mt" | "mark" | "mk" | "luke" | "lk" | "john" | "jn" | "acts" | "romans" | "rom" | "cor"
+    | "corinthians" | "galatians" | "ephesians" | "philippians" | "colossians" | "thessalonians"
+    | "timothy" | "titus" | "hebrews" | "james" | "peter" | "revelation"
+}
