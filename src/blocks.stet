@@ -30,6 +30,18 @@ pub fn Block.link_labels(self) -> List<Text> {
     .map(run => run.map(span => span.text).join(""))
 }
 
+const longest_bold_heading = 100  // In bytes.
+
+// Hand-edited pages often have a short bold line for a heading.
+pub fn Block.looks_like_heading(self) -> Bool {
+  text = @text()
+  @role is :heading(_)
+    or (text.size <= longest_bold_heading
+      and not text.ends_with(".")
+      and @spans[0].is_bold
+      and @spans.all(span => span.is_bold or letter_count(span.text) == 0))
+}
+
 pub fn letter_count(text: Str) -> Int { text.char_list().count(c => unicode.is_letter(c)) }
 
 pub type Omission =

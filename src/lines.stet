@@ -1,0 +1,155 @@
+// A line of text with its dates and times, and what they say about its place on a page.
+import time
+import ./dates { DateMention, Order }
+import ./times { TimeMention }
+import ./tokens { Token }
+import ./years { PageDate }
+
+pub data Line {
+  text: Text,
+  tokens: List<Token>,
+  dates: List<DateMention>,
+  times: List<TimeMention>,
+}
+
+pub fn parse(text: Str, order: Order?) -> Line {
+  all = tokens.split(text)
+  found = dates.find(all, order)
+
+  // The "5" of "March 5 - 7pm" would otherwise start a range of times.
+  covered =
+    Set.of(found.flat_map(date => List.filled_by(date.after - date.first, at => date.first + at)))
+  Line {
+    text,
+    tokens: all,
+    dates: found,
+    times: times.find(all).filter(each => not covered.has(each.first)),
+  }
+}
+
+// The text of the tokens `first..after`, as it's written.
+pub fn Line.excerpt(self, first: Int, after: Int) -> Text {
+  @text[@tokens[first].start..@tokens[after - 1].end]
+}
+
+pub fn Line.has_word(self, is_wanted: fn(Str) -> Bool) -> Bool {
+  @tokens.any(token => is_wanted(token.text))
+}
+
+// The words and numbers that are no part of a date or a time.
+pub fn Line.other_words(self) -> List<Token> {
+  var is_other = @tokens.map(token => token.kind is not :mark)
+  for (first, after) in @dates.map(d => (d.first, d.after)) + @times.map(t => (t.first, t.after)) {
+    for at in first..after { is_other[at] = false }
+  }
+
+  var words = List<Token>()
+  for at, token in @tokens {
+    if is_other[at] { words.push(token) }
+  }
+
+  words
+}
+
+pub fn Line.starts_with_date(self) -> Bool {
+  date = @dates.first() else return false
+  @tokens[..date.first].all(token => token.kind is :mark)
+    and (date.written.year is none or is_web_age(date.written.year))
+}
+
+// An earlier year is history, and not the date of a page or a story.
+pub fn is_web_age(year: Int?) -> Bool { year is some(number) and 1990 <= number < 2200 }
+
+// The first full date in the line, or else the first month with a year, or else the first year.
+pub fn Line.page_date(self) -> PageDate? {
+  for mention in @dates {
+    if years.read(mention.written, none).date() is some(date) and is_web_age(date.year) {
+      return :day(date)
+    }
+  }
+
+  for at in 0..@tokens.size {
+    if dates.year_at(@tokens, at) is some(year) and is_web_age(year) {
+      month = tokens.month_at(@tokens, at - 1) else return :year(year)
+      return :month(time.YearMonth { year, month })
+    }
+  }
+
+  none
+}
+
+pub fn is_news_word(word: Str) -> Bool {
+  word is "news" | "notices" | "bulletin" | "bulletins" | "newsletter" | "newsletters" | "sheet"
+    | "pewsheet" | "announcements" | "magazine"
+}
+
+pub fn is_diary_word(word: Str) -> Bool { word is "diary" | "calendar" | "events" | "whatson" }
+
+// Whether the line names a list of announcements, as "Parish News" and "What's on" do.
+pub fn Line.names_news(self) -> Bool { @has_word(word => is_news_word(word)) or @names_diary() }
+
+pub fn Line.names_diary(self) -> Bool {
+  words = @other_words().map(word => word.text).join(" ")
+  @has_word(word => is_diary_word(word))
+    or words.contains("what s on")
+    or words.contains("whats on")
+}
+
+fn is_filler(word: Str) -> Bool {
+  is_news_word(word)
+    or is_diary_word(word)
+    or word is "parish" | "church" | "weekly" | "week" | "beginning" | "commencing" | "ending"
+      | "this" | "next" | "month" | "s" | "of" | "for" | "the" | "your" | "our" | "and" | "what"
+      | "on" | "dates" | "latest" | "other" | "forthcoming" | "upcoming" | "coming" | "up" | "soon"
+      | "archive" | "from" | "to" | "pew"
+}
+
+// Whether the line says nothing of its own, as "Dates for your diary" doesn't.
+pub fn Line.is_generic(self) -> Bool {
+  @tokens.all(token => token.kind is :mark or is_filler(token.text))
+}
+
+// Whether the line only dates what follows it, as "Notices for 10 March", "March 2019" and "Third
+// Sunday of Lent, 24 March" do.
+pub fn Line.is_dateline(self) -> Bool {
+  if not @times.is_empty() { return false }
+  words = @other_words().filter(word => not is_filler(word.text))
+  if @dates.first() is some(date) {
+    return (date.written.year is none or is_web_age(date.written.year))
+      and (words.is_empty() or names_sunday(words))
+  }
+
+  match @page_date() {
+    some(:month(_)) => words.size == 2
+    some(_) => words.size == 1
+    none => false
+  }
+}
+
+fn names_sunday(words: [Token]) -> Bool {
+  words.all(word => word.kind is :number or is_liturgical(word.text))
+    and words.any(word => word.text is "sunday" | "advent" | "lent" | "trinity")
+}
+
+fn is_liturgical(word: Str) -> Bool {
+  word is "sunday" | "first" | "second" | "third" | "fourth" | "fifth" | "sixth" | "seventh"
+    | "last" | "st" | "nd" | "rd" | "th" | "in" | "after" | "before" | "ordinary" | "time" | "year"
+    | "a" | "b" | "c" | "advent" | "christmas" | "epiphany" | "lent" | "palm" | "easter"
+    | "pentecost" | "trinity"
+}
+
+// A line that says when the page was last changed, or when a story was put on it.
+pub type Stamp = updated | posted
+
+pub fn Line.stamp(self) -> Stamp? {
+  if @dates.is_empty() and @page_date() is none { return none }
+  words = @other_words().map(word => word.text)
+  opening =
+    words.first_where(word => word is not "this" | "page" | "site" | "website" | "was" | "last")
+  is_short = words.size <= 8
+  match try opening {
+    "updated" | "modified" | "revised" | "update" if is_short => :updated
+    "posted" | "published" | "added" if is_short => :posted
+    else => none
+  }
+}
