@@ -42,6 +42,12 @@ pub fn Block.looks_like_heading(self) -> Bool {
       and @spans.all(span => span.is_bold or letter_count(span.text) == 0))
 }
 
+// The bold words that open a block and name its subject, as in "<b>Choir:</b> we need tenors".
+pub fn Block.lead_in(self) -> Text? {
+  size = try @spans.find_where(span => not span.is_bold)
+  if size == 0 { none } else { @spans[..size].map(span => span.text).join("") }
+}
+
 pub fn letter_count(text: Str) -> Int { text.char_list().count(c => unicode.is_letter(c)) }
 
 pub type Omission =
@@ -54,5 +60,6 @@ pub type Omission =
   | unusable_link
   | page_date
   | label
+  | decoration
 
 pub data Omitted { reason: Omission, block: Block }

@@ -57,6 +57,8 @@ pub fn Line.starts_with_date(self) -> Bool {
     and (date.written.year is none or is_web_age(date.written.year))
 }
 
+pub fn Line.starts_with_time(self) -> Bool { @times.first()?.first == 0 }
+
 // An earlier year is history, and not the date of a page or a story.
 pub fn is_web_age(year: Int?) -> Bool { year is some(number) and 1990 <= number < 2200 }
 

@@ -1,0 +1,216 @@
+// Decides where each entry of a page begins, and which date it stands under.
+import ./blocks { Block, Omission }
+import ./dates { Order }
+import ./lines { Line }
+import ./years { PageDate }
+
+pub type PageKind =
+  | single  // It's about one thing, and isn't cut.
+  | mixed   // It isn't called news, but has several dated parts.
+  | news
+  | diary  // Its datelines are the days of events, and not the days that they were announced.
+
+// Where on its page an entry stands.
+pub data Context {
+  kind: PageKind,
+  page_date: PageDate? = none,
+  anchor: PageDate? = none,  // The last dateline that stated its year, or else the page's date.
+  dateline: Text? = none,
+  is_under_issue: Bool = false,  // The dateline heads a week's notices, and not one story or day.
+  section: Text? = none,         // A heading over several entries.
+}
+
+pub type Use = furniture | omitted(Omission) | starts_entry(Context) | continues_entry
+
+// A block that isn't furniture. A lower rank is a more prominent style.
+data Item { block: Block, line: Line, rank: Int }
+
+const bold_rank = 7
+const plain_rank = 8
+
+// How the entry that's being read began.
+type Opening =
+  | title(Int)  // With a heading of this rank.
+  | story       // With a date, and it runs on for as many paragraphs as there are.
+  | paragraph
+
+type Cutter {
+  context: Context,
+  opening: Opening? = none,
+  first: Int = 0,         // The item that began the entry.
+  dateline: Int? = none,  // The item that was the last dateline.
+  section_rank: Int = 0,
+}
+
+// Returns a use for each block of a page's content.
+pub fn cut(content: [Block], context: Context, order: Order?) -> List<Use> {
+  items = content.map(block => Item {
+    block,
+    line: lines.parse(block.text(), order),
+    rank: rank_of(block),
+  })
+
+  var cutter = Cutter { context }, uses = List<Use>()
+  for at in 0..items.size { uses.push(cutter.use_of(items, at)) }
+  uses
+}
+
+fn rank_of(block: Block) -> Int {
+  if block.role is :heading(level) { return level }
+  if block.looks_like_heading() { bold_rank } else { plain_rank }
+}
+
+fn Cutter.use_of(edit self, items: [Item], at: Int) -> Use {
+  item = items[at]
+  if item.line.stamp() == :updated { return :omitted(:page_date) }
+  if @context.kind is :single { return @start_if(@opening is none, :story, at) }
+
+  is_decoration = item.line.tokens.all(token => token.kind is :mark)
+  if (item.block.gap is :rule or is_decoration) and not @is_after_title(at) { @opening = none }
+  if is_decoration { return :omitted(:decoration) }
+
+  is_posting = item.line.stamp() == :posted
+  if is_posting or item.line.is_dateline() {
+    if @opening is not none and (is_posting or @keeps_date(items, at)) { return :continues_entry }
+    @enter_dateline(item.line, at)
+    return :omitted(:page_date)
+  }
+
+  if is_title(items, at) { return @use_of_title(items, at) }
+  @start_if(@opening is none or @starts_untitled(items, at), @opening_of(item.line), at)
+}
+
+fn Cutter.start_if(edit self, starts: Bool, opening: Opening, at: Int) -> Use {
+  if not starts { return :continues_entry }
+  @opening = opening
+  @first = at
+  :starts_entry(@context)
+}
+
+fn Cutter.is_after_title(self, at: Int) -> Bool { @opening is some(:title(_)) and at == @first + 1 }
+
+// Whether a line that's only a date belongs to the open entry, as the day of its event may.
+fn Cutter.keeps_date(self, items: [Item], at: Int) -> Bool {
+  item = items[at]
+  is_like_last_dateline = @dateline is some(last)
+    and items[last].rank == item.rank
+    and (items[last].line.page_date() is none) == (item.line.page_date() is none)
+  match @opening {
+    some(:title(rank)) if @is_after_title(at) => item.rank >= rank
+    some(:title(rank)) => item.rank > rank and not is_like_last_dateline
+    else => item.block.gap is :line_break and not is_like_last_dateline
+  }
+}
+
+fn Cutter.enter_dateline(edit self, line: Line, at: Int) {
+  date = line.page_date()
+  is_sunday = (date is some(:day(day)) and day.weekday() == 7)
+    or line.dates.any(mention => mention.written.weekday == 7)
+  names_issue = line.names_news() or line.has_word(word => word == "week")
+  @context.is_under_issue = line.stamp() is none
+    and (is_sunday
+      or names_issue
+      or line.dates.is_empty()
+      or (date is not none and date == @context.page_date))
+  @context.anchor = date else @context.anchor
+  @context.dateline = line.text
+  @dateline = at
+  @opening = none
+}
+
+// A bold line is a title only if something stands under it. "All welcome!" often isn't.
+fn is_title(items: [Item], at: Int) -> Bool {
+  if items[at].rank != bold_rank { return items[at].rank < bold_rank }
+  if items[at].line.is_generic() { return true }
+  next = items.get(at + 1) else return false
+  next.block.gap is not :rule
+    and (next.rank == plain_rank
+      or (next.rank == bold_rank
+        and (next.block.gap is :line_break or next.line.starts_with_date())))
+}
+
+fn Cutter.use_of_title(edit self, items: [Item], at: Int) -> Use {
+  item = items[at]
+  if @opening is some(:title(rank)) and item.rank >= rank {
+    is_subtitle = item.rank > rank or item.block.gap is :line_break
+    is_only_when = item.line.other_words().all(word => word.text is "at" | "from" | "to" | "on")
+    if is_only_when or (@is_after_title(at) and is_subtitle) { return :continues_entry }
+  }
+
+  if item.rank <= @section_rank { @context.section = none }
+  if @dateline is some(last)
+      and at > last + 1
+      and not @context.is_under_issue
+      and item.rank < items[last].rank
+      and items[last].rank < plain_rank {
+    @context.dateline = none
+  }
+
+  if not is_label(items, at) { return @start_if(true, :title(item.rank), at) }
+  @context.section = item.line.text
+  @section_rank = item.rank
+  @opening = none
+  :omitted(:label)
+}
+
+// Whether a title heads several entries, or a whole page of them.
+fn is_label(items: [Item], at: Int) -> Bool {
+  item = items[at]
+  if item.line.starts_with_date() { return false }
+  if item.line.is_generic() or (at == 0 and item.line.names_news()) { return true }
+
+  var end = at + 1, datelines = 0, dated_lines = 0
+  while end < items.size {
+    line = items[end].line
+    is_dated = line.is_dateline() or line.starts_with_date()
+    if is_title(items, end) and (not is_dated or items[end].rank <= item.rank) { break }
+    if line.is_dateline() { datelines += 1 } else if is_dated { dated_lines += 1 }
+    end += 1
+  }
+
+  // A real heading with only a bold line under it is more often a title and a subtitle.
+  heads_titles = end == at + 1
+    and end < items.size
+    and item.rank < items[end].rank
+    and (items[end].rank < bold_rank or at == 0)
+  heads_titles or datelines >= 2 or dated_lines >= 2
+}
+
+fn Cutter.opening_of(self, line: Line) -> Opening {
+  is_dated_story = line.starts_with_date() and line.page_date() is not none
+  is_under_day = @context.dateline is not none and not @context.is_under_issue
+  if @context.kind is not :diary and line.times.is_empty() and (is_dated_story or is_under_day) {
+    :story
+  } else {
+    :paragraph
+  }
+}
+
+// Whether a block that's no title ends the open entry, and starts another.
+fn Cutter.starts_untitled(self, items: [Item], at: Int) -> Bool {
+  if @opening is some(:title(_)) { return false }
+  item = items[at]
+  previous = items[at - 1]
+  first = items[@first]
+  is_same_paragraph = item.block.gap is :line_break
+  if item.line.starts_with_date() {
+    return not is_same_paragraph
+      or first.line.starts_with_date()
+      or (items.get(at + 1) is some(next) and next.line.starts_with_date())
+  }
+
+  if item.line.starts_with_time()
+      and first.line.starts_with_time()
+      and @context.dateline is not none {
+    return true
+  }
+
+  if item.block.lead_in() is not none
+      and (not is_same_paragraph or first.block.lead_in() is not none) {
+    return not first.line.starts_with_date() or not is_same_paragraph
+  }
+
+  is_introduced = previous.line.text.ends_with(":")
+    or (item.block.role is :list_item and first.block.role is not :list_item)
+  not (is_same_paragraph or is_introduced or @opening == :story)
+}
