@@ -1,0 +1,121 @@
+// What an announcement's words say about its kind, and about which days it means.
+import ./lines { Line }
+import ./tokens { Token, is_range_word, text_at, weekday_at }
+
+// The words, numbers and meaningful marks of a line, without its case, spacing or punctuation.
+pub fn normalized(line: Line) -> Text {
+  var kept = List<Text>()
+  for at, token in line.tokens {
+    is_punctuation = token.text is "." | "," | "!" | ";" | ":" | "'" | "\""
+    is_in_number = [at - 1, at + 1].all(beside => line.tokens.get(beside)?.kind == :number)
+    if is_in_number or not is_punctuation { kept.push(token.text) }
+  }
+
+  kept.join(" ")
+}
+
+pub fn names_gathering(line: Line) -> Bool {
+  line.has_word(word => {
+    word is "service" | "mass" | "eucharist" | "communion" | "evensong" | "vigil" | "baptism"
+      | "confirmation" | "funeral" | "wedding" | "meeting" | "meets" | "agm" | "apcm" | "concert"
+      | "recital" | "fete" | "fête" | "fair" | "fayre" | "bazaar" | "sale" | "festival" | "supper"
+      | "lunch" | "breakfast" | "dinner" | "barbecue" | "picnic" | "coffee" | "party" | "quiz"
+      | "dance" | "talk" | "course" | "workshop" | "retreat" | "pilgrimage" | "outing" | "trip"
+      | "walk" | "carols" | "tickets" | "held"
+  })
+}
+
+pub fn looks_back(line: Line) -> Bool {
+  line.has_word(word => {
+    word is "thanks" | "thank" | "raised" | "was" | "were" | "enjoyed" | "took" | "died" | "came"
+      | "attended"
+  })
+}
+
+// Whether the date that starts at `first` is a limit, as in "names by 5 May".
+pub fn is_deadline(line: Line, first: Int) -> Bool {
+  text_at(line.tokens, first - 1) is "by" | "before" | "until" | "till" | "since" | "than"
+    or line.tokens[max(first - 4, 0)..first].any(token => token.text is "deadline" | "closing")
+}
+
+// Whether the line tells of something regular, as "every week", "Tuesdays" and "Mon-Fri" do.
+pub fn recurs(line: Line) -> Bool {
+  all = line.tokens
+  for at, token in all {
+    next = text_at(all, at + 1)
+    is_period = weekday_at(all, at + 1) is not none
+      or next is "day" | "morning" | "evening" | "week" | "month" | "other" | "first" | "second"
+        | "third" | "last"
+    is_plural_day =
+      token.text.ends_with("days") and tokens.weekday_named(token.text.trim_suffix("s")) is not none
+    is_day_range = weekday_at(all, at) is not none
+      and is_range_word(next)
+      and weekday_at(all, at + 2) is not none
+    is_regular =
+      token.text is "daily" | "weekly" | "fortnightly" | "monthly" | "regular" | "weekdays"
+    is_timetable =
+      token.text is "mass" | "service" | "office" | "opening" and next is "times" | "hours"
+    if (token.text is "every" | "each" and is_period)
+        or is_plural_day
+        or is_day_range
+        or is_regular
+        or is_timetable
+        or is_day_of_month(all, at) {
+      return true
+    }
+  }
+
+  false
+}
+
+// As in "the first Sunday of the month".
+fn is_day_of_month(all: [Token], at: Int) -> Bool {
+  weekday_at(all, at) is not none
+    and text_at(all, at + 1) is "of" | "in"
+    and text_at(all, at + 3) == "month"
+}
+
+fn is_pointer(word: Str) -> Bool { word is "this" | "next" | "last" | "coming" }
+
+// Whether the line has "this", "next" or "last" before `period`.
+pub fn points_to(line: Line, period: Str) -> Bool {
+  for at, token in line.tokens {
+    if token.text == period and is_pointer(text_at(line.tokens, at - 1)) { return true }
+  }
+
+  false
+}
+
+// Whether the line names a day that depends on when it's read, as "tomorrow" and "on Tuesday" do.
+// In an announcement that recurs, a bare weekday is part of a timetable.
+pub fn has_relative_day(line: Line, is_recurring: Bool) -> Bool {
+  if ["week", "weekend", "morning", "afternoon", "evening"].any(period => points_to(line, period)) {
+    return true
+  }
+
+  outside_dates = Set.of(line.other_words().map(word => word.start))
+  all = line.tokens
+  for at, token in all {
+    if not outside_dates.has(token.start) { continue }
+    if token.text is "today" | "tonight" | "tomorrow" | "yesterday" { return true }
+    before = text_at(all, at - 1)
+    next = text_at(all, at + 1)
+    if weekday_at(all, at) is not none and not is_day_of_month(all, at) {
+      is_name = next is "school" | "club" | "mornings" | "afternoons" | "evenings"
+        or before is "ash" | "maundy" | "good" | "holy" | "palm" | "easter" | "mothering"
+          | "remembrance"
+      if is_pointer(before) or (not is_name and (before == "on" or not is_recurring)) {
+        return true
+      }
+    }
+
+    // "On the 12th at 7pm" is a day, and "the 12th anniversary" isn't.
+    is_ordinal = token.text is "st" | "nd" | "rd" | "th"
+      and tokens.is_attached(all, at)
+      and all[at - 1].kind is :number
+    names_nothing = all.get(at + 1)?.kind != :word or next is "at" | "in" | "from" | "and"
+    if is_ordinal and names_nothing and not is_recurring { return true }
+  }
+
+  false
+}
