@@ -14,6 +14,7 @@ pub type PageKind =
 pub data Context {
   kind: PageKind,
   page_date: PageDate? = none,
+  is_dated_by_stamp: Bool = false,  // The page only says when it was last changed.
   anchor: PageDate? = none,  // The last dateline that stated its year, or else the page's date.
   dateline: Text? = none,
   is_under_issue: Bool = false,  // The dateline heads a week's notices, and not one story or day.
