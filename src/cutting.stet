@@ -13,6 +13,7 @@ pub type PageKind =
 // Where on its page an entry stands.
 pub data Context {
   kind: PageKind,
+  page_title: Text? = none,  // None if other pages have the same one.
   page_date: PageDate? = none,
   is_dated_by_stamp: Bool = false,  // The page only says when it was last changed.
   anchor: PageDate? = none,  // The last dateline that stated its year, or else the page's date.

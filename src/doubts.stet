@@ -18,6 +18,7 @@ pub table Topic | action: Str | advice: Str {
   kind | "guessed" | "This may be another kind of entry."
   encoding | "guessed" | "The page's character set is missing or wrong, so check its accents."
   page_date | "guessed" | "This was taken as the page's date."
+  posting_date | "guessed" | "The opening date was taken as the day that this was posted."
   title | "guessed" | "The entry has no heading, so it was given a title."
   old_link | "check" | "This link leads into the old site."
   merged | "merged" | "These were the same announcement, and are now one entry."

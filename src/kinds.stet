@@ -1,0 +1,278 @@
+// Decides whether an entry is a notice, an event or standing information, and when an event is.
+import time { Date, TimeOfDay }
+import ./cutting { Context }
+import ./dates
+import ./doubts { Doubt, Topic }
+import ./lines { Line }
+import ./passages { Passage }
+import ./times { TimeMention }
+import ./tokens
+import ./wording
+
+pub type Kind = notice | event | standing
+
+// An event has no date if its year couldn't be filled in.
+pub data Schedule {
+  date: Date? = none,
+  end_date: Date? = none,
+  time: TimeOfDay? = none,
+  end_time: TimeOfDay? = none,
+}
+
+pub data Verdict {
+  kind: Kind,
+  schedule: Schedule? = none,
+  doubts: List<Doubt> = [],
+  is_on_dateline: Bool = false,  // It's an event on the day of the dateline above it.
+  posted: Date? = none,          // The entry says when it was posted.
+}
+
+// One of the dates of one of an entry's passages.
+data Spot { passage: Int, index: Int }
+
+// `dateline` is the line above the entry, read as a passage, and `issued` is the day of the issue
+// that the entry is in, if it's in one.
+pub fn classify(entry: [Passage], context: Context, dateline: Passage?, issued: Date?) -> Verdict {
+  require not entry.is_empty()
+
+  if context.kind is :single { return classify_page(entry) }
+  var spots = possible_days(entry), posted = posting_stamp(entry)
+  var guesses = List<Doubt>()
+  if posted is none
+      and issued is none
+      and context.kind is not :diary
+      and opening_date(entry) is some(date)
+      and is_posting_date(entry, spots, date) {
+    posted = date
+    guesses.push(doubt(:posting_date, entry[spots.remove(0).passage], "{date}"))
+  }
+
+  var verdict = if spots.is_empty() {
+    classify_undated(entry, context, dateline)
+  } else {
+    classify_dated(entry, spots, context, posted else issued)
+  }
+
+  verdict.posted = posted
+  verdict.doubts.append(guesses)
+  verdict
+}
+
+fn has_time(entry: [Passage]) -> Bool { entry.any(passage => not passage.line.times.is_empty()) }
+pub fn recurs(entry: [Passage]) -> Bool { entry.any(passage => wording.recurs(passage.line)) }
+fn looks_back(entry: [Passage]) -> Bool { entry.any(passage => wording.looks_back(passage.line)) }
+
+pub fn has_relative_day(entry: [Passage]) -> Bool {
+  is_recurring = recurs(entry)
+  entry.any(passage => wording.has_relative_day(passage.line, is_recurring))
+}
+
+fn doubt(topic: Topic, passage: Passage, outcome: Str) -> Doubt {
+  Doubt { topic, place: passage.block.place(), text: passage.line.text, outcome }
+}
+
+// The dates on which an event could start.
+fn possible_days(entry: [Passage]) -> List<Spot> {
+  var spots = List<Spot>()
+  for at, passage in entry {
+    line = passage.line
+    if line.stamp() is not none { continue }
+    for index, date in line.dates {
+      is_end = index > 0 and dates.is_range(line.tokens, line.dates[index - 1], date)
+      is_history = date.written.year is not none and not lines.is_web_age(date.written.year)
+      if not (is_end or is_history or wording.is_deadline(line, date.first)) {
+        spots.push(Spot { passage: at, index })
+      }
+    }
+  }
+
+  spots
+}
+
+fn posting_stamp(entry: [Passage]) -> Date? {
+  stamp =
+    try entry.first_where(passage => passage.line.stamp() == :posted and passage.readings.size > 0)
+  stamp.date(0)
+}
+
+// A full date that opens the entry, or stands alone under its title, with no time after it.
+pub fn opening_date(entry: [Passage]) -> Date? {
+  passage = try entry.first_items(2).first_where(each => not each.readings.is_empty())
+  line = passage.line
+  opens = line.starts_with_date() and (passage.block == entry[0].block or line.is_dateline())
+  if opens and line.dates[0].written.year is not none and time_after(line, 0) is none {
+    passage.date(0)
+  } else {
+    none
+  }
+}
+
+// An entry's opening date is when it was posted, unless it looks like the day of an event.
+fn is_posting_date(entry: [Passage], spots: [Spot], date: Date) -> Bool {
+  if spots.is_empty() { return false }
+  announces_later_day =
+    spots[1..].any(spot => entry[spot.passage].date(spot.index) is not some(other) or other > date)
+  announces_later_day
+    or not has_time(entry)
+    or recurs(entry)
+    or looks_back(entry)
+    or has_relative_day(entry)
+}
+
+const top_of_page = 4  // A page about one event says when it is in this many blocks.
+
+fn classify_page(entry: [Passage]) -> Verdict {
+  top = entry.first_items(top_of_page)
+  spots = possible_days(top)
+  if not spots.is_empty() and has_time(top) and not recurs(top) and not looks_back(top) {
+    var verdict = event_on(top, spots)
+    verdict.doubts.push(doubt(:kind, entry[0], "the whole page is one event"))
+    return verdict
+  }
+
+  stale =
+    possible_days(entry).first_items(1).map(spot => doubt(:stale_date, entry[spot.passage], ""))
+  Verdict { kind: :standing, doubts: stale }
+}
+
+fn classify_dated(entry: [Passage], spots: [Spot], context: Context, announced: Date?) -> Verdict {
+  var event = event_on(entry, spots)
+  if context.kind is :diary { return event }
+  is_ahead = event.schedule?.date is some(date) and announced is some(day) and date > day
+  is_gathering = has_time(entry) or entry.any(passage => wording.names_gathering(passage.line))
+  if not is_gathering or (looks_back(entry) and not is_ahead) {
+    return Verdict {
+      kind: :notice,
+      doubts: [doubt(:kind, entry[spots[0].passage], "a notice, though it has a date")],
+    }
+  }
+
+  if not has_time(entry) {
+    event.doubts.push(doubt(:kind, entry[0], "an event, though it has no time"))
+  }
+
+  event
+}
+
+// Whether a dateline says when things happen, and not when they were announced.
+pub fn is_diary_day(context: Context, dateline: Passage?) -> Bool {
+  if context.kind is :diary { return true }
+  above = dateline else return false
+  if above.readings.size != 1 or above.line.names_news() or above.line.stamp() is not none {
+    return false
+  }
+
+  section = lines.parse(context.section else "", none)
+  is_in_diary = section.names_diary() or wording.points_to(section, "week")
+  is_after_issue = context.page_date is some(:day(issued))
+    and not context.is_dated_by_stamp
+    and (above.date(0) is not some(date) or date > issued)
+  is_in_diary or is_after_issue
+}
+
+fn classify_undated(entry: [Passage], context: Context, dateline: Passage?) -> Verdict {
+  if recurs(entry) and not has_relative_day(entry) {
+    return Verdict { kind: :standing, doubts: [doubt(:kind, entry[0], "standing, as it recurs")] }
+  }
+
+  is_listed = is_diary_day(context, dateline) or entry[0].line.starts_with_time()
+  is_timed_day = has_time(entry) and not context.is_under_issue and not looks_back(entry)
+  if dateline is some(above)
+      and above.readings.size == 1
+      and above.line.stamp() is none
+      and (is_listed or is_timed_day)
+      and not has_relative_day(entry) {
+    var verdict = with_time(Schedule { date: above.date(0) }, entry, none)
+    verdict.is_on_dateline = true
+    if not is_listed {
+      verdict.doubts.push(doubt(:event_day, entry[0], above.line.text))
+    }
+
+    return verdict
+  }
+
+  if context.kind is :mixed
+      and dateline is none
+      and posting_stamp(entry) is none
+      and opening_date(entry) is none {
+    return Verdict {
+      kind: :standing,
+      doubts: [doubt(:kind, entry[0], "standing, as it has no date")],
+    }
+  }
+
+  if not has_time(entry) { return Verdict { kind: :notice } }
+  Verdict { kind: :notice, doubts: [doubt(:kind, entry[0], "a notice, though it has a time")] }
+}
+
+// The event is on the first day that has a time beside it, or else on the first day.
+fn event_on(entry: [Passage], spots: [Spot]) -> Verdict {
+  spot = spots.first_where(each => time_beside(entry[each.passage].line, each.index) is not none)
+    else spots[0]
+  passage = entry[spot.passage]
+  line = passage.line
+  has_end = line.dates.get(spot.index + 1) is some(next)
+    and dates.is_range(line.tokens, line.dates[spot.index], next)
+  schedule = Schedule {
+    date: passage.date(spot.index),
+    end_date: if has_end { passage.date(spot.index + 1) } else { none },
+  }
+
+  var verdict = with_time(schedule, entry, spot)
+  chosen = line.dates[spot.index].written
+  if spots.any(other => entry[other.passage].line.dates[other.index].written != chosen) {
+    verdict.doubts.push(doubt(:event_day, passage, passage.excerpt(spot.index)))
+  }
+
+  verdict
+}
+
+// Makes an event that starts at the time beside its day, or else at the entry's first time.
+fn with_time(schedule: Schedule, entry: [Passage], day: Spot?) -> Verdict {
+  var passage = entry.find_where(each => not each.line.times.is_empty())
+    else return Verdict { kind: :event, schedule }
+  var index = 0
+  if day is some(spot) and time_beside(entry[spot.passage].line, spot.index) is some(beside) {
+    passage = spot.passage
+    index = beside
+  }
+
+  line = entry[passage].line
+  start = line.times[index]
+  end_time = if line.times.get(index + 1) is some(end) and is_span(line, start, end) {
+    end.time
+  } else {
+    none
+  }
+
+  has_others = entry.any(
+    each => each.line.times.any(other => other.time != start.time and end_time != other.time)
+  )
+  Verdict {
+    kind: :event,
+    schedule: Schedule { ..schedule, time: start.time, end_time },
+    doubts: if has_others {
+      [doubt(:event_time, entry[passage], passages.clock_text(start.time))]
+    } else {
+      []
+    },
+  }
+}
+
+fn is_span(line: Line, start: TimeMention, end: TimeMention) -> Bool {
+  between = line.tokens.slice(start.after, end.first) else return false
+  words = between.filter(token => token.text != ".")
+  words.size == 1 and tokens.is_range_word(words[0].text)
+}
+
+// The first time after a line's date, and before its next date.
+fn time_after(line: Line, index: Int) -> Int? {
+  limit = line.dates.get(index + 1)?.first else line.tokens.size
+  at = line.times.partition_point(each => each.first < line.dates[index].after)
+  if line.times.get(at) is some(next) and next.first < limit { at } else { none }
+}
+
+fn time_beside(line: Line, index: Int) -> Int? {
+  is_before = index == 0 and line.times.first() is some(first) and first.first < line.dates[0].first
+  time_after(line, index) else if is_before { 0 } else { none }
+}
