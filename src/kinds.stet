@@ -171,24 +171,29 @@ pub fn is_diary_day(context: Context, dateline: Passage?) -> Bool {
 }
 
 fn classify_undated(entry: [Passage], context: Context, dateline: Passage?) -> Verdict {
-  if recurs(entry) and not has_relative_day(entry) {
-    return Verdict { kind: :standing, doubts: [doubt(:kind, entry[0], "standing, as it recurs")] }
-  }
-
-  is_listed = is_diary_day(context, dateline) or entry[0].line.starts_with_time()
-  is_timed_day = has_time(entry) and not context.is_under_issue and not looks_back(entry)
-  if dateline is some(above)
-      and above.readings.size == 1
-      and above.line.stamp() is none
-      and (is_listed or is_timed_day)
-      and not has_relative_day(entry) {
-    var verdict = with_time(Schedule { date: above.date(0) }, entry, none)
-    verdict.is_on_dateline = true
-    if not is_listed {
-      verdict.doubts.push(doubt(:event_day, entry[0], above.line.text))
+  is_regular = recurs(entry) and not has_relative_day(entry)
+  if dateline is some(above) and not above.readings.is_empty() and above.line.stamp() is none {
+    is_listed = if is_diary_day(context, dateline) {
+      not (is_regular and entry[0].block.looks_like_heading())
+    } else {
+      entry[0].line.starts_with_time() and not is_regular and not has_relative_day(entry)
     }
 
-    return verdict
+    is_likely = has_time(entry)
+      and not (context.is_under_issue or is_regular or looks_back(entry) or has_relative_day(entry))
+    if is_listed or is_likely {
+      var verdict = with_time(days_from(above, 0), entry, none)
+      verdict.is_on_dateline = true
+      if not is_listed or above.readings.size > 1 {
+        verdict.doubts.push(doubt(:event_day, entry[0], above.line.text))
+      }
+
+      return verdict
+    }
+  }
+
+  if is_regular {
+    return Verdict { kind: :standing, doubts: [doubt(:kind, entry[0], "standing, as it recurs")] }
   }
 
   if context.kind is :mixed
@@ -210,21 +215,24 @@ fn event_on(entry: [Passage], spots: [Spot]) -> Verdict {
   spot = spots.first_where(each => time_beside(entry[each.passage].line, each.index) is not none)
     else spots[0]
   passage = entry[spot.passage]
-  line = passage.line
-  has_end = line.dates.get(spot.index + 1) is some(next)
-    and dates.is_range(line.tokens, line.dates[spot.index], next)
-  schedule = Schedule {
-    date: passage.date(spot.index),
-    end_date: if has_end { passage.date(spot.index + 1) } else { none },
-  }
-
-  var verdict = with_time(schedule, entry, spot)
-  chosen = line.dates[spot.index].written
+  var verdict = with_time(days_from(passage, spot.index), entry, spot)
+  chosen = passage.line.dates[spot.index].written
   if spots.any(other => entry[other.passage].line.dates[other.index].written != chosen) {
     verdict.doubts.push(doubt(:event_day, passage, passage.excerpt(spot.index)))
   }
 
   verdict
+}
+
+// The day of one of a passage's dates, and the last day if that date starts a range.
+fn days_from(passage: Passage, index: Int) -> Schedule {
+  line = passage.line
+  has_end =
+    line.dates.get(index + 1) is some(next) and dates.is_range(line.tokens, line.dates[index], next)
+  Schedule {
+    date: passage.date(index),
+    end_date: if has_end { passage.date(index + 1) } else { none },
+  }
 }
 
 // Makes an event that starts at the time beside its day, or else at the entry's first time.

@@ -57,6 +57,8 @@ test "an opening date is when a story was posted, unless it's the day of an even
 
 test "a diary's dateline is the day of its events" {
   expect verdict("Bible study", :diary, "Tue 12 March") == "event 2019-03-12"
+  expect verdict("Weekly Mass, 10am", :diary, "Tue 12 March") == "event 2019-03-12 10:00"
+  expect verdict("Retreat", :diary, "12-14 March 2019") == "event 2019-03-12 2019-03-14 event_day?"
   expect verdict("10am Mass", :news, "Tue 12 March") == "event 2019-03-12 10:00"
   expect verdict("Bible study", :news, "Tue 12 March") == "notice"
 }
