@@ -1,0 +1,190 @@
+// Turns the blocks that were cut out of a page into an announcement: one appearance of an entry.
+import time { Date, TimeOfDay }
+import unicode
+import ./blocks { Block, Span }
+import ./cutting { Context }
+import ./dates { Order }
+import ./doubts { Doubt }
+import ./kinds { Kind, Schedule }
+import ./lines
+import ./passages { Passage }
+import ./wording
+import ./years { PageDate }
+
+// A day that an announcement speaks of, as far as it can be told from other days.
+pub type Day =
+  | known(Date)
+  | next_after_issue(Int, time.Month, time.Day)  // The year only tells days apart, and isn't shown.
+  | period(Text)  // The month or the year from which "next month" or "this year" is counted.
+  | unknown  // As "tomorrow" is. It may differ from any day, even another that's written the same.
+
+// All that two announcements must share to be the same one.
+pub data Particulars { wording: Text, days: List<Day>, times: List<TimeOfDay>, schedule: Schedule? }
+
+pub data Announcement {
+  blocks: List<Block>,
+  kind: Kind,
+  title: Text,
+  has_heading: Bool,  // The first block is the title, and nothing more.
+  section: Text?,
+  dateline: Text?,  // Kept if it's the day of the event, or has no year.
+  published: PageDate?,
+  issued: Date?,  // The day of its issue or its dateline, or the first day of a monthly issue.
+  particulars: Particulars,
+  doubts: List<Doubt>,
+}
+
+pub fn announce(content: [Block], context: Context, order: Order?) -> Announcement {
+  require not content.is_empty()
+  claim result.blocks == content
+
+  // Doubts about the dateline are reported at the entry that it affects.
+  dateline = context.dateline.map(
+    text => passages.read(Block { ..content[0], spans: [Span { text }] }, context.anchor, order)
+  )
+  var (published, issued) = publication(context, dateline)
+  var anchor = context.anchor
+  var entry = content.map(block => passages.read(block, context.anchor, order))
+  issue_day = if published is some(:day(_)) { issued } else { none }
+  var verdict = kinds.classify(entry, context, dateline, issue_day)
+
+  // A story that dates itself may be years older than its page.
+  if verdict.posted is some(posted) {
+    published = :day(posted)
+    anchor = published
+    issued = posted
+    entry = content.map(block => passages.read(block, anchor, order))
+    verdict = kinds.classify(entry, context, dateline, issue_day)
+  }
+
+  (title, has_heading, title_doubts) = title_of(entry, context)
+  is_dateline_kept = verdict.is_on_dateline
+    or (dateline is some(above) and above.readings.any(each => each.date() is none))
+  own_dateline = if verdict.is_on_dateline { dateline } else { none }
+  Announcement {
+    blocks: content,
+    kind: verdict.kind,
+    title,
+    has_heading,
+    section: context.section,
+    dateline: if is_dateline_kept { context.dateline } else { none },
+    published,
+    issued,
+    particulars: particulars_of(entry, context, own_dateline, issued, verdict.schedule),
+    doubts: (dateline.map(above => above.doubts(context.anchor)) else [])
+      + entry.flat_map(passage => passage.doubts(anchor))
+      + verdict.doubts
+      + title_doubts,
+  }
+}
+
+// When an entry in this place was published, and the day of its issue. A page's last change isn't
+// an issue, since what's on the page may be much older.
+fn publication(context: Context, dateline: Passage?) -> (PageDate?, Date?) {
+  is_from_dateline = dateline is not none and not kinds.is_diary_day(context, dateline)
+  published = if is_from_dateline and dateline is some(above) {
+    if above.readings.is_empty() {
+      above.line.page_date()
+    } else {
+      above.date(0).map(date => PageDate.day(date))
+    }
+  } else {
+    context.page_date
+  }
+
+  is_issue =
+    published is some(:day(_) | :month(_)) and (is_from_dateline or not context.is_dated_by_stamp)
+  (published, if is_issue { published?.first_day() } else { none })
+}
+
+fn particulars_of(
+  entry: [Passage],
+  context: Context,
+  own_dateline: Passage?,
+  issued: Date?,
+  schedule: Schedule?,
+) -> Particulars {
+  // A heading such as "Christmas Day" is part of what each entry under it says.
+  var said = copy entry
+  section = passages.read(
+    Block { ..entry[0].block, spans: [Span { text: context.section else "" }] },
+    none,
+    none,
+  )
+  if not section.line.is_generic() and not section.line.names_news() { said.push(section) }
+  if own_dateline is some(above) { said.push(above) }
+
+  var days = said.flat_map(passage => days_of(passage, issued))
+  times = entry.flat_map(passage => passage.line.times.map(mention => mention.time))
+  is_timed_in_week = days.is_empty()
+    and not times.is_empty()
+    and not kinds.recurs(entry)
+    and wording.points_to(section.line, "week")
+  is_undated_diary_item = context.kind is :diary
+    and context.dateline is not none
+    and own_dateline is none
+    and days.is_empty()
+  if kinds.has_relative_day(said) or is_timed_in_week or is_undated_diary_item {
+    days.push(:unknown)
+  }
+
+  links = entry.flat_map(passage => passage.block.spans.filter_map(span => span.link))
+  words = said.map(passage => wording.normalized(passage.line))
+  Particulars { wording: (words + links).join(" "), days, times, schedule }
+}
+
+fn days_of(passage: Passage, issued: Date?) -> List<Day> {
+  var days = List<Day>()
+  for index, mention in passage.line.dates {
+    (month, day) = (mention.written.month, mention.written.day)
+    days.push(match (passage.date(index), issued) {
+      (some(date), _) => :known(date)
+      (none, some(issue)) => :next_after_issue(
+        issue.year + if (month, day) < (issue.month, issue.day) { 1 } else { 0 },
+        month,
+        day,
+      )
+      (none, none) => :unknown
+    })
+  }
+
+  if wording.points_to(passage.line, "month") {
+    days.push(issued.map(issue => Day.period("{issue.year_month()}")) else :unknown)
+  }
+
+  if wording.points_to(passage.line, "year") {
+    days.push(issued.map(issue => Day.period("{issue.year}")) else :unknown)
+  }
+
+  days
+}
+
+// Returns the title, whether it's the first block, and a doubt if it had to be made up.
+fn title_of(entry: [Passage], context: Context) -> (Text, Bool, List<Doubt>) {
+  first = entry[0]
+  if first.block.looks_like_heading() and not first.line.other_words().is_empty() {
+    return (first.line.text, first.block.link_labels().is_empty() and entry.size > 1, [])
+  }
+
+  if first.block.lead_in() is some(lead) and not lines.parse(lead, none).other_words().is_empty() {
+    return (unicode.trim_where(lead, c => c is ' ' | ':' | '.' | '-' | '–' | '—'), false, [])
+  }
+
+  page_title = if context.kind is :single { context.page_title } else { none }
+  title = page_title
+    else entry.first_items(2).filter_map(passage => opening_words(passage.line)).first()
+    else context.section
+    else first.line.text
+  (title, false, [Doubt { topic: :title, place: first.block.place(), text: title }])
+}
+
+const words_in_title = 10
+
+// The start of the line's first sentence, after any date and time that open it.
+fn opening_words(line: lines.Line) -> Text? {
+  first = try line.other_words().first_where(word => word.text is not "at" | "from" | "to")
+  start = if line.starts_with_date() or line.starts_with_time() { first.start } else { 0 }
+  sentence = line.text[start..].cut_text(". ").0.trim_suffix(".")
+  words = unicode.words(sentence)
+  if words.size <= words_in_title { sentence } else { "{words[..words_in_title].join(" ")}…" }
+}
