@@ -1,0 +1,106 @@
+// Proposes a use for each block of each page. All of this is judgment, and the migration module
+// accounts for every block whatever is proposed.
+import ./blocks { Block }
+import ./cutting { Context, PageKind, Use }
+import ./dates { Order }
+import ./doubts { Doubt }
+import ./furniture
+import ./lines
+import ./page_dates { Finding }
+import ./reader { Page }
+
+pub data Plan { uses: List<Use>, doubts: List<Doubt> }
+
+pub fn plan(pages: [Page], order: Order?) -> List<Plan> {
+  var title_counts = Map<Text, Int>()
+  for page in pages { title_counts.increment(page.title) }
+  titles = pages.map(page => if title_counts[page.title] == 1 and not page.title.is_empty() {
+    some(page.title)
+  } else {
+    none
+  })
+
+  findings =
+    List.filled_by(pages.size, at => page_dates.find(pages[at], titles[at] is not none, order))
+  is_issue = List.filled_by(pages.size, at => {
+    (findings[at] is some(found) and found.chosen.source is not :stamp)
+      or pages[at].blocks.any(block => lines.parse(block.text(), order).is_dateline())
+  })
+
+  is_furniture = furniture.find(pages, is_issue, order)
+  List.filled_by(
+    pages.size,
+    at => plan_page(pages[at], is_furniture[at], titles[at], findings[at], order),
+  )
+}
+
+fn plan_page(
+  page: Page,
+  is_furniture: [Bool],
+  title: Text?,
+  finding: Finding?,
+  order: Order?,
+) -> Plan {
+  positions = List.filled_by(page.blocks.size, at => at).filter(at => not is_furniture[at])
+  content = positions.map(at => page.blocks[at])
+  date = finding?.chosen.date
+  context = Context {
+    kind: kind_of(page.path, title, content, finding, order),
+    page_title: title,
+    page_date: date,
+    is_dated_by_stamp: finding?.chosen.source == :stamp,
+    anchor: date,
+  }
+
+  var uses = List.filled(page.blocks.size, Use.furniture)
+  for at, use in cutting.cut(content, context, order) { uses[positions[at]] = use }
+  var doubts = finding.map(found => doubts_about(page.path, found)) else []
+  if not uses.any(use => use is :starts_entry(_)) {
+    doubts.push(Doubt { topic: :no_entries, place: page.path, text: page.title })
+  }
+
+  Plan { uses, doubts }
+}
+
+fn kind_of(
+  path: Str,
+  title: Text?,
+  content: [Block],
+  finding: Finding?,
+  order: Order?,
+) -> PageKind {
+  body = content.map(block => lines.parse(block.text(), order))
+  heading =
+    content.first_items(1).filter(block => block.looks_like_heading()).map(block => block.text())
+
+  // The heading knows best, since a diary may be kept in the news folder.
+  for name in (heading + [path, title else ""]).map(text => lines.parse(text, order)) {
+    if name.has_word(word => lines.is_news_word(word)) { return :news }
+    if name.names_diary() { return :diary }
+  }
+
+  is_issue =
+    finding is some(found) and found.chosen.source is not :stamp and found.chosen.date is :day(_)
+  if is_issue or body.first_items(1).any(line => line.is_dateline()) { return :news }
+  is_dated_part =
+    body.map(line => line.is_dateline() or line.starts_with_date() or line.stamp() == :posted)
+  if is_dated_part.count(is_dated => is_dated) >= 2 { :mixed } else { :single }
+}
+
+fn doubts_about(path: Str, found: Finding) -> List<Doubt> {
+  outcome = found.chosen.date.text()
+  source = "its {found.chosen.source.description}"
+  var all = found.conflicts.map(other => Doubt {
+    topic: :page_date_conflict,
+    place: path,
+    text: "its {other.source.description} says {other.date.text()}",
+    outcome,
+  })
+
+  all.push(Doubt { topic: :page_date, place: path, text: source, outcome })
+  if found.chosen.is_guessed {
+    all.push(Doubt { topic: :date_order, place: path, text: source, outcome })
+  }
+
+  all
+}
