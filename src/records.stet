@@ -1,0 +1,139 @@
+// The entries as a content system takes them, and the JSON import.
+import json { Json }
+import markup
+import time { Date }
+import unicode
+import ./announcements { Announcement }
+import ./blocks { Block, Span }
+import ./kinds { Kind }
+import ./merging { Entry }
+import ./passages { clock_text }
+
+pub data Record {
+  id: Text,
+  kind: Kind,
+  title: Text,
+  section: Text?,
+  published: Text?,
+  date: Date?,
+  end_date: Date?,
+  time: Text?,
+  end_time: Text?,
+  dates_mentioned: List<Date>,
+  html: Text,
+  sources: List<Source>,
+}
+
+// One appearance of an entry on the old site.
+pub data Source { page: Text, first_line: Int, last_line: Int, published: Text? }
+
+data Import { entries: List<Record> }
+Import is Json
+
+pub fn to_json(records: [Record]) -> Text {
+  "{json.pretty(json.encode(Import { entries: records }))}\n"
+}
+
+// Returns a record for each entry, in the same order.
+pub fn of_entries(entries: [Entry]) -> List<Record> {
+  var uses_of_id = Map<Text, Int>(), records = List<Record>()
+  for entry in entries {
+    base = slug(entry.first())
+    var id = base
+    while uses_of_id.has(id) {
+      uses_of_id.increment(base)
+      id = "{base}-{uses_of_id[base]}"
+    }
+
+    uses_of_id[id] = 1
+    records.push(record_of(entry, id))
+  }
+
+  records
+}
+
+const words_in_id = 8
+
+fn slug(announcement: Announcement) -> Text {
+  plain = unicode.nfkd(announcement.title).char_list().filter(c => Int(c) < 128 and c != '\'')
+  spaced = plain
+    .map(c => if c.is_digit() or unicode.is_letter(c) { "{c.lower_ascii()}" } else { " " })
+    .join("")
+  words = unicode.words(spaced).first_items(words_in_id).join("-")
+  if words.is_empty() { announcement.kind.name } else { words }
+}
+
+fn record_of(entry: Entry, id: Text) -> Record {
+  first = entry.first()
+  schedule = first.particulars.schedule else kinds.Schedule {}
+  Record {
+    id,
+    kind: first.kind,
+    title: first.title,
+    section: first.section,
+    published: first.published?.text(),
+    date: schedule.date,
+    end_date: schedule.end_date,
+    time: schedule.time.map(each => clock_text(each)),
+    end_time: schedule.end_time.map(each => clock_text(each)),
+    dates_mentioned: Set.of(first.particulars.days.filter_map(day => if day is :known(date) {
+      some(date)
+    } else {
+      none
+    })).keys(),
+    html: body_of(first).into_text(),
+    sources: entry.copies.map(one => Source {
+      page: one.blocks[0].page,
+      first_line: one.blocks[0].line,
+      last_line: one.blocks[one.blocks.size - 1].line,
+      published: one.published?.text(),
+    }),
+  }
+}
+
+// The markup is built anew from the text, so none of the old page's can get through.
+fn body_of(announcement: Announcement) -> Html {
+  var parts = List<Html>()
+  if announcement.dateline is some(dateline) { parts.push("<p>{dateline}</p>") }
+  body = announcement.blocks[if announcement.has_heading { 1 } else { 0 }..]
+  for run in body.chunks_by(block => block.role) {
+    texts = paragraphs(run)
+    match run[0].role {
+      :paragraph => for text in texts { parts.push("<p>{text}</p>") }
+      :heading(level) => for text in texts {
+        parts.push(if level <= 2 { "<h2>{text}</h2>" } else { "<h3>{text}</h3>" })
+      }
+      :list_item => {
+        var items = List<Html>()
+        for text in texts { items.push("<li>{text}</li>") }
+        parts.push("<ul>{items}</ul>")
+      }
+    }
+  }
+
+  "{parts}"
+}
+
+// Joins the blocks that only a line break separates.
+fn paragraphs(run: [Block]) -> List<List<Html>> {
+  var all = List<List<Html>>()
+  for block in run {
+    if block.gap is :line_break and not all.is_empty() {
+      all[all.size - 1].push("<br>")
+    } else {
+      all.push([])
+    }
+
+    all[all.size - 1].extend(block.spans.map(span => html_of(span)))
+  }
+
+  all
+}
+
+fn html_of(span: Span) -> Html {
+  var html: Html = "{span.text}"
+  if span.is_italic { html = "<em>{html}</em>" }
+  if span.is_bold { html = "<strong>{html}</strong>" }
+  if span.link is some(link) { html = "<a href='{link}'>{html}</a>" }
+  html
+}
