@@ -1,0 +1,30 @@
+import ./reader
+
+// Returns the rows below the header, as a spreadsheet would read them.
+fn sheet_of(pages: [(Str, Str)]) -> List<List<Text>> {
+  found = migration.migrate(pages.map(((path, source)) => reader.read(path, source)), none)
+  copy csv.rows(to_csv(rows(found, records.of_entries(found.entries), [])), ',')[1..]
+}
+
+test "guesses come before omissions, and a repeated finding is one row" {
+  source = "<nav>Menu</nav><h3>Supper</h3>Sat 5 Oct, 7pm. <a href=menu.pdf>Food</a><img src=a.gif>"
+  sheet = sheet_of([("2019-09-22.htm", source), ("2019-09-29.htm", source)])
+  expect sheet.map(row => row[1]).chunks_by(topic => topic).map(run => run[0])
+    == ["year_filled", "page_date", "old_link", "merged", "picture", "furniture"]
+  expect sheet[0][2..4] == ["Sat 5 Oct", "2019-10-05"]
+  expect sheet[0][5..] == ["supper", "2", "2019-09-22.htm:1, 2019-09-29.htm:1"]
+}
+
+test "entries that look alike but weren't merged are pointed out" {
+  sheet = sheet_of([
+    (
+      "news.htm",
+      "<h3>Quiz</h3>5 May 2019, 7pm<h3>Quiz</h3>5 May 2019, 8pm<h3>Quiz</h3>9 May 2019, 8pm",
+    ),
+  ])
+  expect sheet.map(row => (row[1], row[6])) == [("look_alike", "2")]
+}
+
+test "a page's text can't become a formula" {
+  expect sheet_of([("a.htm", "<h1>A</h1><!-- =cmd() -->")])[0][2] == "'=cmd()"
+}
