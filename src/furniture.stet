@@ -17,12 +17,13 @@ data Clues {
   has_day_or_time: Bool,
   is_marked: Bool,  // Its words or its tags are those of furniture.
   is_heading: Bool,
+  is_banner: Bool,      // It's a top-level heading that opens the page.
   is_under_rule: Bool,  // It's in the short stretch after the page's last rule.
 }
 
 // The number of pages that have each key.
 type Census {
-  page_count: Int,
+  page_count: Int = 0,
   texts: Map<Text, Int> = Map(),
   links: Map<Text, Int> = Map(),
   on_undated_page: Set<Text> = Set(),
@@ -38,9 +39,14 @@ pub fn find(pages: [Page], is_issue: [Bool], order: Order?) -> List<List<Bool>> 
   require is_issue.size == pages.size
 
   all_clues = pages.map(page => clues_of(page.blocks, order))
-  var census = Census { page_count: pages.size }
+  var census = Census {}, counted = Set<List<Text>>()
   for at, clues in all_clues {
-    for key in Set.of(clues.map(each => each.key)) { census.texts.increment(key) }
+    // A spare copy of a page doesn't make its text furniture.
+    keys = clues.map(each => each.key)
+    if counted.has(keys) { continue }
+    counted.add(keys)
+    census.page_count += 1
+    for key in Set.of(keys) { census.texts.increment(key) }
     for key in Set.of(clues.flat_map(each => each.link_keys)) { census.links.increment(key) }
     if not is_issue[at] {
       census.on_undated_page.extend(clues.flat_map(each => each.link_keys + [each.key]))
@@ -68,6 +74,7 @@ fn clues_of(blocks: [Block], order: Order?) -> List<Clues> {
         or line.has_word(word => tokens.weekday_named(word.trim_suffix("s")) is not none),
       is_marked: has_footer_words or block.is_in_landmark,
       is_heading: block.looks_like_heading(),
+      is_banner: at == 0 and block.role == :heading(1),
       is_under_rule: last_rule is some(rule) and rule <= at and blocks.size - rule <= longest_frame,
     })
   }
@@ -157,7 +164,7 @@ fn Census.is_sure_at_edge(self, page: [Clues], at: Int) -> Bool {
   is_on_most_pages = 2 * @texts[block.key] > @page_count
   if @on_undated_page.has(block.key) { return is_on_most_pages or block.is_under_rule }
 
-  is_titled = at > 0 and (block.is_heading or page[at - 1].is_heading)
+  is_titled = (block.is_heading and not block.is_banner) or (at > 0 and page[at - 1].is_heading)
   is_on_most_pages
     and (has_only_issues or block.is_under_rule)
     and not is_titled

@@ -65,6 +65,12 @@ test "copies of one page keep their text" {
   copies = List.filled_by(3, _ => "{menu}<h2>Fees</h2>Weddings cost £500<p>© PCC")
   others = List.filled_by(4, n => "{menu}Text {n}<p>© PCC")
   expect content(copies + others)[0] == "Fees/Weddings cost £500"
+  expect content(["Weddings cost £500", "Weddings cost £500"])[0] == "Weddings cost £500"
+}
+
+test "the first title of every issue isn't a banner" {
+  sources = List.filled_by(3, n => "<h3>Supper</h3>Week {n}")
+  expect content(sources)[0] == "Supper/Week 0"
 }
 
 test "a last-updated line doesn't hide the footer above it" {

@@ -24,6 +24,7 @@ pub fn plan(pages: [Page], order: Order?) -> List<Plan> {
     List.filled_by(pages.size, at => page_dates.find(pages[at], titles[at] is not none, order))
   is_issue = List.filled_by(pages.size, at => {
     (findings[at] is some(found) and found.chosen.source is not :stamp)
+      or lines.parse(pages[at].path, order).names_news()
       or pages[at].blocks.any(block => lines.parse(block.text(), order).is_dateline())
   })
 

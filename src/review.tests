@@ -8,7 +8,8 @@ fn sheet_of(pages: [(Str, Str)]) -> List<List<Text>> {
 
 test "guesses come before omissions, and a repeated finding is one row" {
   source = "<nav>Menu</nav><h3>Supper</h3>Sat 5 Oct, 7pm. <a href=menu.pdf>Food</a><img src=a.gif>"
-  sheet = sheet_of([("2019-09-22.htm", source), ("2019-09-29.htm", source)])
+  sheet =
+    sheet_of([("2019-09-22.htm", source), ("2019-09-29.htm", "{source}<h3>Roof</h3>It leaks")])
   expect sheet.map(row => row[1]).chunks_by(topic => topic).map(run => run[0])
     == ["year_filled", "page_date", "old_link", "merged", "picture", "furniture"]
   expect sheet[0][2..4] == ["Sat 5 Oct", "2019-10-05"]
