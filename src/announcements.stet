@@ -38,10 +38,7 @@ pub fn announce(content: [Block], context: Context, order: Order?) -> Announceme
   require not content.is_empty()
   claim result.blocks == content
 
-  // Doubts about the dateline are reported at the entry that it affects.
-  dateline = context.dateline.map(
-    text => passages.read(Block { ..content[0], spans: [Span { text }] }, context.anchor, order)
-  )
+  dateline = dateline_of(content[0], context, order)
   var (published, issued) = publication(context, dateline)
   var anchor = context.anchor
   var entry = content.map(block => passages.read(block, context.anchor, order))
@@ -76,6 +73,21 @@ pub fn announce(content: [Block], context: Context, order: Order?) -> Announceme
       + verdict.doubts
       + title_doubts,
   }
+}
+
+// The dateline above an entry's first block, unless it adds nothing to the date of the issue. It's
+// given that block's place, so that doubts about it are reported at the entry that it affects.
+fn dateline_of(first: Block, context: Context, order: Order?) -> Passage? {
+  above = passages.read(
+    Block { ..first, spans: [Span { text: try context.dateline }] },
+    context.anchor,
+    order,
+  )
+  adds_nothing = above.line.restates(context.page_date)
+    and not context.is_dated_by_stamp
+    and not kinds.is_diary_day(context, above)
+    and not lines.parse(first.text(), order).starts_with_time()
+  if adds_nothing { none } else { above }
 }
 
 // When an entry in this place was published, and the day of its issue. A page's last change isn't

@@ -56,3 +56,10 @@ test "links and the heading above are part of the wording" {
   )
   expect under[0] != under[1]
 }
+
+test "a dateline that repeats the date of its issue isn't a guess" {
+  context = Context { ..in_issue("2019-03-10"), dateline: each("Sunday 10 March", "10th March") }
+  found = announced("<h3>Roof</h3>It leaks", context)
+  expect found.published == :day(date_of("2019-03-10")) and found.doubts == []
+  expect found.kind == :notice and found.dateline is none
+}

@@ -110,10 +110,7 @@ fn Cutter.enter_dateline(edit self, line: Line, at: Int) {
     or line.dates.any(mention => mention.written.weekday == 7)
   names_issue = line.names_news() or line.has_word(word => word == "week")
   @context.is_under_issue = line.stamp() is none
-    and (is_sunday
-      or names_issue
-      or line.dates.is_empty()
-      or (date is not none and date == @context.page_date))
+    and (is_sunday or names_issue or line.dates.is_empty() or line.restates(@context.page_date))
   @context.anchor = date else @context.anchor
   @context.dateline = line.text
   @dateline = at

@@ -166,6 +166,7 @@ pub fn is_diary_day(context: Context, dateline: Passage?) -> Bool {
   is_in_diary = section.names_diary() or wording.points_to(section, "week")
   is_after_issue = context.page_date is some(:day(issued))
     and not context.is_dated_by_stamp
+    and not above.line.restates(context.page_date)
     and (above.date(0) is not some(date) or date > issued)
   is_in_diary or is_after_issue
 }

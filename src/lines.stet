@@ -80,6 +80,17 @@ pub fn Line.page_date(self) -> PageDate? {
   none
 }
 
+// Whether the line's one date is the day that its page is already known to have.
+pub fn Line.restates(self, page: PageDate?) -> Bool {
+  some(:day(day)) = page else return false
+  [mention] = @dates else return false
+  written = mention.written
+  written.day == day.day
+    and written.month == day.month
+    and (written.year else day.year) == day.year
+    and (written.weekday else day.weekday()) == day.weekday()
+}
+
 pub fn is_news_word(word: Str) -> Bool {
   word is "news" | "notices" | "bulletin" | "bulletins" | "newsletter" | "newsletters" | "sheet"
     | "pewsheet" | "announcements" | "magazine"
