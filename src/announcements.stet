@@ -27,7 +27,7 @@ pub data Announcement {
   title: Text,
   has_heading: Bool,  // The first block is the title, and nothing more.
   section: Text?,
-  dateline: Text?,  // Kept if it's the day of the event, or has no year.
+  dateline: Text?,  // Kept if it says when this happens, or has no year.
   published: PageDate?,
   issued: Date?,  // The day of its issue or its dateline, or the first day of a monthly issue.
   particulars: Particulars,
@@ -55,16 +55,16 @@ pub fn announce(content: [Block], context: Context, order: Order?) -> Announceme
   }
 
   (title, has_heading, title_doubts) = title_of(entry, context)
-  is_dateline_kept = verdict.is_on_dateline
-    or (dateline is some(above) and above.readings.any(each => each.date() is none))
-  own_dateline = if verdict.is_on_dateline { dateline } else { none }
+  is_in_diary = kinds.is_diary_day(context, dateline) and verdict.kind is not :standing
+  own_dateline = if verdict.is_on_dateline or is_in_diary { dateline } else { none }
+  lacks_year = dateline is some(above) and above.readings.any(each => each.date() is none)
   Announcement {
     blocks: content,
     kind: verdict.kind,
     title,
     has_heading,
     section: context.section,
-    dateline: if is_dateline_kept { context.dateline } else { none },
+    dateline: if own_dateline is not none or lacks_year { context.dateline } else { none },
     published,
     issued,
     particulars: particulars_of(entry, context, own_dateline, issued, verdict.schedule),
@@ -123,22 +123,18 @@ fn particulars_of(
     none,
     none,
   )
-  if not section.line.is_generic() and not section.line.names_news() { said.push(section) }
+  names_issue = section.line.has_word(word => lines.is_news_word(word))
+  if not section.line.is_generic() and not names_issue { said.push(section) }
   if own_dateline is some(above) { said.push(above) }
 
   var days = said.flat_map(passage => days_of(passage, issued))
   times = entry.flat_map(passage => passage.line.times.map(mention => mention.time))
-  is_timed_in_week = days.is_empty()
-    and not times.is_empty()
-    and not kinds.recurs(entry)
-    and wording.points_to(section.line, "week")
-  is_undated_diary_item = context.kind is :diary
-    and context.dateline is not none
-    and own_dateline is none
-    and days.is_empty()
-  if kinds.has_relative_day(said) or is_timed_in_week or is_undated_diary_item {
-    days.push(:unknown)
-  }
+
+  // A time in a list of the day's or the week's times is on another day in the next issue.
+  is_listed = entry[0].line.starts_with_time() or wording.points_to(section.line, "week")
+  has_implied_day =
+    is_listed and days.is_empty() and not times.is_empty() and not kinds.recurs(entry)
+  if has_implied_day or kinds.has_relative_day(said) { days.push(:unknown) }
 
   links = entry.flat_map(passage => passage.block.spans.filter_map(span => span.link))
   words = said.map(passage => wording.normalized(passage.line))

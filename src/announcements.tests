@@ -63,3 +63,12 @@ test "a dateline that repeats the date of its issue isn't a guess" {
   expect found.published == :day(date_of("2019-03-10")) and found.doubts == []
   expect found.kind == :notice and found.dateline is none
 }
+
+test "a diary's day tells entries apart, even if they name a day of their own" {
+  under = ["5 March 2019", "12 March 2019"].map(dateline => {
+    announced("Rehearsal for 21 April 2019", Context { kind: :diary, dateline })
+  })
+
+  expect under[0].particulars != under[1].particulars
+  expect under[0].dateline == "5 March 2019"
+}

@@ -39,7 +39,7 @@ test "a different date, time or word keeps two apart" {
 }
 
 test "the same words may mean different days" {
-  weekly = each("Coffee on Tuesday at 10am", "No Mass tomorrow", "Away next week")
+  weekly = each("Coffee on Tuesday at 10am", "No Mass tomorrow", "Away next week", "10am Mass")
   expect merged([(0, weekly), (1, weekly)]) == [[0], [1]]
   expect merged([(4, "Fete next month"), (5, "Fete next month")]) == [[4], [5]]
 }
