@@ -43,6 +43,7 @@ fn main() -> u8 {
   rows = review.rows(migrated, imported, old_site.doubts)
   save(options.out.path(), [
     ("import.json", records.to_json(imported)),
+    ("import.csv", records.to_csv(imported)),
     ("review.csv", review.to_csv(rows)),
   ]) catch e {
     if e.code == "exists" {

@@ -1,4 +1,5 @@
-// The entries as a content system takes them, and the JSON import.
+// The entries as a content system takes them, in JSON or in CSV.
+import csv
 import json { Json }
 import markup
 import time { Date }
@@ -32,6 +33,32 @@ Import is Json
 
 pub fn to_json(records: [Record]) -> Text {
   "{json.pretty(json.encode(Import { entries: records }))}\n"
+}
+
+// Someone is bound to open this in a spreadsheet, so no cell may run as a formula.
+pub fn to_csv(records: [Record]) -> Text {
+  var sheet = csv.Writer.for_people(',')
+  sheet.write_row([
+    "id", "kind", "title", "section", "published", "date", "end_date", "time", "end_time", "html",
+    "pages",
+  ])
+  for record in records {
+    sheet.write_row([
+      record.id,
+      record.kind.name,
+      record.title,
+      record.section else "",
+      record.published else "",
+      record.date?.text() else "",
+      record.end_date?.text() else "",
+      record.time else "",
+      record.end_time else "",
+      record.html,
+      Set.of(record.sources.map(source => source.page)).keys().join(", "),
+    ])
+  }
+
+  "\u{feff}{sheet.take_text()}"  // Without this mark, Excel doesn't read the file as UTF-8.
 }
 
 // Returns a record for each entry, in the same order.

@@ -31,3 +31,21 @@ test "an event as JSON" {
   expect json.parse(entry).at("end_time").text() == "21:00"
   expect json.parse(entry).at("kind").text() == "event"
 }
+
+test "an event as CSV, with a title that mustn't run as a formula" {
+  rows =
+    csv.rows(to_csv(records_of("<h2>10 March 2019</h2><h3>=Quiz</h3>Sat 16 March, 7-9pm")), ',')
+  expect rows[1] == [
+    "quiz",
+    "event",
+    "'=Quiz",
+    "",
+    "2019-03-10",
+    "2019-03-16",
+    "",
+    "19:00",
+    "21:00",
+    "<p>Sat 16 March, 7-9pm</p>",
+    "news.html",
+  ]
+}
