@@ -9,7 +9,7 @@ import ./records { Record }
 import ./wording
 
 // The same finding in several places is one row.
-data Finding {
+pub data Finding {
   action: Text,
   topic: Text,
   entry: Text = "",
