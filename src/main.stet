@@ -72,7 +72,7 @@ fn save(out: Path, files: [(Str, Text)]) {
 }
 
 fn summary(page_count: Int, imported: [Record], row_count: Int) -> Text {
-  counts = Kind.all.map(kind => imported.count(record => record.kind == kind))
+  counts = Kind.all.map(kind => imported.count(record => record.kind == kind).with_commas())
   merged = imported.sum(record => record.sources.size - 1)
   """
     Read {page_count.with_noun("page", "pages")}, and merged {merged.with_noun("repeat", "repeats")}.

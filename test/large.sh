@@ -1,0 +1,36 @@
+#!/bin/sh
+# Runs the built program on 25 years of weekly sheets, and on pages of awkward shapes.
+set -eu
+mkdir site odd
+
+awk 'BEGIN {
+  menu = "<a href=/>Home</a> <a href=news.html>News</a> <a href=about.html>About</a>"
+  for (year = 2000; year < 2025; year++) for (month = 1; month <= 12; month++) {
+    for (day = 1; day <= 22; day += 7) {
+      file = sprintf("site/notices-%d-%02d-%02d.html", year, month, day)
+      print menu "<h1>Notices</h1>" > file
+      for (n = 0; n < 20; n++) {
+        printf "<h3>Talk %d</h3><p>On 28/%d/%d at 7pm in the hall.<p>", n, month, year > file
+        print "All are welcome, and there will be tea and cake for those who stay to help." > file
+      }
+      print "<hr>&copy; " year " PCC" > file
+      close(file)
+    }
+  }
+}'
+
+"$PROGRAM" site out > summary
+grep -qF 'Read 1,200 pages, and merged 18,000 repeats.' summary
+grep -qF 'Notices: 0. Events: 6,000. Standing information: 0.' summary
+
+repeat() { awk -v text="$1" 'BEGIN { for (n = 0; n < 50000; n++) printf "%s", text }'; }
+repeat '<font><b>x </i>' > odd/unclosed.html
+repeat '<table><tr><td>x' > odd/nested.html
+{ echo '<li><div>'; repeat '<font>'; repeat '<p>x</p>'; } > odd/deep.html
+repeat 'Sat 5 May 2018 at 7pm, ' > odd/news-in-one-line.html
+repeat '1, 2, 3/' > odd/news-numbers.html
+repeat '<h3>Same</h3>Tomorrow' > odd/news-same-title.html
+repeat '<p>5 May 2018<p>x' > odd/news-datelines.html
+repeat '<a href=x>x</a><br>' > odd/links.html
+"$PROGRAM" odd odd-out > summary
+grep -qF 'Read 8 pages' summary
