@@ -38,6 +38,7 @@ type Opening =
 
 type Cutter {
   context: Context,
+  is_weekly: Bool,  // All of the page's datelines are Sundays.
   opening: Opening? = none,
   first: Int = 0,         // The item that began the entry.
   dateline: Int? = none,  // The item that was the last dateline.
@@ -52,7 +53,9 @@ pub fn cut(content: [Block], context: Context, order: Order?) -> List<Use> {
     rank: rank_of(block),
   })
 
-  var cutter = Cutter { context }, uses = List<Use>()
+  datelines = items.filter(item => item.line.is_dateline() and not item.line.dates.is_empty())
+  is_weekly = datelines.all(item => item.line.page_date() is some(:day(day)) and day.weekday() == 7)
+  var cutter = Cutter { context, is_weekly }, uses = List<Use>()
   for at in 0..items.size { uses.push(cutter.use_of(items, at)) }
   uses
 }
@@ -78,6 +81,7 @@ fn Cutter.use_of(edit self, items: [Item], at: Int) -> Use {
     return :omitted(:page_date)
   }
 
+  if @replaces_dateline(items, at) { @context.dateline = none }
   if is_title(items, at) { return @use_of_title(items, at) }
   @start_if(@opening is none or @starts_untitled(items, at), @opening_of(item.line), at)
 }
@@ -106,8 +110,7 @@ fn Cutter.keeps_date(self, items: [Item], at: Int) -> Bool {
 
 fn Cutter.enter_dateline(edit self, line: Line, at: Int) {
   date = line.page_date()
-  is_sunday = (date is some(:day(day)) and day.weekday() == 7)
-    or line.dates.any(mention => mention.written.weekday == 7)
+  is_sunday = @is_weekly or line.dates.any(mention => mention.written.weekday == 7)
   names_issue = line.names_news() or line.has_word(word => word == "week")
   @context.is_under_issue = line.stamp() is none
     and (is_sunday or names_issue or line.dates.is_empty() or line.restates(@context.page_date))
@@ -115,6 +118,25 @@ fn Cutter.enter_dateline(edit self, line: Line, at: Int) {
   @context.dateline = line.text
   @dateline = at
   @opening = none
+}
+
+// Whether a line such as "20 April 2014 - Easter flowers" takes over from the last dateline.
+fn Cutter.replaces_dateline(self, items: [Item], at: Int) -> Bool {
+  last = @dateline else return false
+  item = items[at]
+  at > last + 1
+    and item.rank == items[last].rank
+    and item.rank < plain_rank
+    and item.line.starts_with_date()
+    and item.line.page_date() is not none
+    and item.line.times.is_empty()
+}
+
+// Whether a title goes with the dateline of an issue, as "The Epiphany" does.
+fn Cutter.names_issue(self, items: [Item], at: Int) -> Bool {
+  item = items[at]
+  is_joined = item.block.gap is :line_break and items.get(at + 1)?.block.gap != :line_break
+  @dateline == at - 1 and @context.is_under_issue and (is_joined or item.line.names_feast())
 }
 
 // A bold line is a title only if something stands under it. "All welcome!" often isn't.
@@ -145,6 +167,7 @@ fn Cutter.use_of_title(edit self, items: [Item], at: Int) -> Use {
     @context.dateline = none
   }
 
+  if @names_issue(items, at) { return :omitted(:label) }
   if not is_label(items, at) { return @start_if(true, :title(item.rank), at) }
   @context.section = item.line.text
   @section_rank = item.rank

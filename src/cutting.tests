@@ -32,9 +32,11 @@ test "without titles, each paragraph of a sheet is an entry" {
 }
 
 test "a story runs from its dateline to the next, but a Sunday heads a week's notices" {
-  expect entries(
-    "<h1>From the vicar</h1><h2>12 March 2019</h2><p>a<p>b<h2>10 March 2019</h2><p>c<p>d"
-  ) == ["[12 March 2019] a/b", "[10 March 2019] c", "[10 March 2019] d"]
+  source = "<h1>From the vicar</h1><h2>12 March 2019</h2><p>a<p>b<h2>10 March 2019</h2><p>c<p>d"
+  expect entries(source) == ["[12 March 2019] a/b", "[10 March 2019] c/d"]
+  expect entries(source.replace("10 March", "Sun 10 March"))
+    == ["[12 March 2019] a/b", "[Sun 10 March 2019] c", "[Sun 10 March 2019] d"]
+  expect entries(source.replace("12 March", "17 March")).size == 4
   expect entries("<p>12 March 2019 - a<p>b<p>5 March 2019 - c")
     == ["12 March 2019 - a/b", "5 March 2019 - c"]
 }
@@ -59,4 +61,15 @@ test "each line of a diary is an entry" {
     == ["Thu 18 April Mass", "Fri 19 April Vigil", "B/b"]
   expect entries("<b>Tue 12 March</b><br>10am Mass<br>7pm PCC<h2>B</h2>b", :diary)
     == ["[Tue 12 March] 10am Mass", "[Tue 12 March] 7pm PCC", "B/b"]
+}
+
+test "a title with its own date ends the dateline above it" {
+  expect entries("<b>5 May 2014</b><br>a<p><b>21 April 2014 - B</b><br>b")
+    == ["[5 May 2014] a", "21 April 2014 - B/b"]
+}
+
+test "the name of a Sunday isn't the title of its notices" {
+  name = each("<br><b>Baptism of Christ</b>", "<h3>First Sunday of Epiphany</h3>")
+  expect entries("<b>13 January 2019</b>{name}<p>a<p>b")
+    == ["[13 January 2019] a", "[13 January 2019] b"]
 }

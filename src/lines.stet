@@ -139,6 +139,13 @@ pub fn Line.is_dateline(self) -> Bool {
   }
 }
 
+// Whether the line only names a day of the church's year, as "Third Sunday of Lent" does.
+pub fn Line.names_feast(self) -> Bool {
+  @tokens.all(
+    token => token.kind is not :word or is_filler(token.text) or is_liturgical(token.text)
+  )
+}
+
 fn names_sunday(words: [Token]) -> Bool {
   words.all(word => word.kind is :number or is_liturgical(word.text))
     and words.any(word => word.text is "sunday" | "advent" | "lent" | "trinity")
