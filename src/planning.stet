@@ -85,7 +85,9 @@ fn kind_of(
   if is_issue or body.first_items(1).any(line => line.is_dateline()) { return :news }
   is_dated_part =
     body.map(line => line.is_dateline() or line.starts_with_date() or line.stamp() == :posted)
-  if is_dated_part.count(is_dated => is_dated) >= 2 { :mixed } else { :single }
+  has_news_section = body.any(line => line.is_generic() and line.names_news())
+    and body.any(line => not line.dates.is_empty())
+  if has_news_section or is_dated_part.count(is_dated => is_dated) >= 2 { :mixed } else { :single }
 }
 
 fn doubts_about(path: Str, found: Finding) -> List<Doubt> {
