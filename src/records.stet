@@ -5,7 +5,7 @@ import markup
 import time { Date }
 import unicode
 import ./announcements { Announcement }
-import ./blocks { Block, Span }
+import ./blocks { Block, Role, Span }
 import ./kinds { Kind }
 import ./merging { Entry }
 import ./passages { clock_text }
@@ -125,7 +125,8 @@ fn body_of(announcement: Announcement) -> Html {
   body = announcement.blocks[if announcement.has_heading { 1 } else { 0 }..]
   for run in body.chunks_by(block => block.role) {
     texts = paragraphs(run)
-    match run[0].role {
+    is_lone_item = body.size == 1 and run[0].role is :list_item
+    match if is_lone_item { Role.paragraph } else { run[0].role } {
       :paragraph => for text in texts { parts.push("<p>{text}</p>") }
       :heading(level) => for text in texts {
         parts.push(if level <= 2 { "<h2>{text}</h2>" } else { "<h3>{text}</h3>" })

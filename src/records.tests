@@ -11,6 +11,10 @@ test "the body keeps paragraphs, lists, emphasis and links" {
     == "<p>It <strong>leaks</strong><br>badly</p><ul><li><a href='/a.pdf?x=1&amp;y'>Plan</a></li><li><em>Cost</em></li></ul>"
 }
 
+test "an item that was cut out of a list becomes a paragraph" {
+  expect records_of("<ul><li>a<li>b</ul>").map(each => each.html) == ["<p>a</p>", "<p>b</p>"]
+}
+
 test "nothing in the body can run" {
   source = "<p onclick=go()>&lt;script&gt; <a href=' JaVaScript:go()'>x</a><script>go()</script>"
   expect records_of(source)[0].html == "<p>&lt;script&gt; x</p>"
