@@ -135,13 +135,14 @@ fn month_then_days(line: [Token], first: Int) -> List<DateMention>? {
   dates
 }
 
-// In "28 September - 2 October 2019", the year is stated for both.
+// In "28 September - 2 October 2019", the year is stated for both. A longer range might have
+// begun in the year before.
 fn share_years(line: [Token], edit found: List<DateMention>) {
   for at in 1..found.size {
     (start, end) = (found[at - 1], found[at])
     if start.written.year is none
         and is_range(line, start, end)
-        and start.written.month <= end.written.month {
+        and 0 <= end.written.month - start.written.month <= 1 {
       found[at - 1].written.year = end.written.year
     }
   }

@@ -32,6 +32,7 @@ test "several days share a month, and a range shares its year" {
   expect dates_in("October 4-6, 2019") == ["0/4/10/2019", "0/6/10/2019"]
   expect dates_in("28 Sept to 2 Oct 2019") == ["0/28/9/2019", "0/2/10/2019"]
   expect dates_in("28 Dec to 2 Jan 2020") == ["0/28/12/0", "0/2/1/2020"]
+  expect dates_in("5 March until 2 Oct 2020") == ["0/5/3/0", "0/2/10/2020"]
   expect dates_in("Lent 3 - 24 March") == ["0/24/3/0"]
 }
 
