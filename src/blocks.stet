@@ -59,6 +59,7 @@ pub type Omission =
   | struck_out
   | unusable_link
   | page_date
+  | window_title
   | label
   | decoration
 

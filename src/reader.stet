@@ -217,7 +217,7 @@ fn Reader.add_text(edit self, text: Str) {
   if element.omission is some(reason) { return @omit(reason, text) }
   if element.name == "title" {
     @page.title = tidy("{@page.title} {text}")
-    return
+    return @omit(:window_title, text)
   }
 
   for c in text.chars {

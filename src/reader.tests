@@ -45,12 +45,13 @@ test "links are given from the top of the site" {
 
 test "what a reader can't see, or an import can't hold, is set aside" {
   source = """
-    <!DOCTYPE html><script>go()</script><!-- Old notice -->
+    <!DOCTYPE html><title>Home</title><script>go()</script><!-- Old notice -->
     <p>At <s>7pm</s> 8pm <img src=a.gif alt=Cross> <a href="javascript:go()">here</a>
     <p style="display:none">Draft<p>Shown
     """
   expect texts(source) == ["At 8pm here", "Shown"]
   expect omissions(source) == [
+    "window_title: Home",
     "code: go()",
     "comment: Old notice",
     "struck_out: 7pm",

@@ -29,6 +29,7 @@ table advice_for(reason: Omission) -> Str {
   :struck_out    => "This was struck out."
   :unusable_link => "This link is malformed or runs a script. Its words were kept."
   :page_date     => "This line only gives a date to its page, or to the entries under it."
+  :window_title  => "This is the page's <title>, which only names a page that has no heading."
   :label         => "This heading stood over several entries, or none."
   :decoration    => "This line has no words."
 }
