@@ -1,10 +1,11 @@
 # Notes
 
 ## Open questions
-- **Which content system?** The spec names none. The program writes JSON for any system, and the same entries as a WordPress import.
+- **Which content system?** The spec names none. The program writes the same entries as JSON and as CSV, which most systems can map to their own fields.
 - **What is "the page's date" on a news page that covers years?** It's taken to be the date that the page puts on that part of itself, if there is one. Otherwise a story from 2013 would be judged by "last updated 2019".
 - **When do the page's date and a weekday "agree"?** When the day falls on that weekday within six months of the page's date, or later in the page's own year.
 - **Does "on Tuesday", in two weeks' sheets, differ in a date?** It's taken to, so the two aren't merged. "Every Tuesday" is merged.
+- **Is a year "missing" from the start of "28 September - 2 October 2019", or from "5/3/19"?** It's taken not to be, if the range ends in the same month or the next. A two-digit year is from 1970 to 2069, and is reported.
 
 ## Rules that must always hold
 1. None of my text is lost. Every block is in an entry, is recognized as site furniture, or is reported.
@@ -13,3 +14,38 @@
 4. Whatever was left out or guessed is on the review list.
 5. My old site and my earlier results are never changed, and I never get an import without its review list.
 6. Nothing from the old pages can run as a script in the new site, or as a formula in my spreadsheet.
+
+## Other rules
+Reading
+- Pages are the .html, .htm, .shtml and .xhtml files. Links to files, and hidden files and folders, are reported and not read.
+- A page that isn't UTF-8 and names no character set is read as Windows-1252, and reported.
+- Comments, and hidden or struck-out text, are reported and not imported. Text that only a style sheet hides is imported.
+- A row of a data table becomes one line, with " | " between its cells.
+- A link within the old site is rewritten as a path from its top, and reported.
+
+Furniture
+- Text is repeated if it's on three different pages, or on both pages of a site that has two.
+- A run of three or more repeated links is a menu, wherever it is.
+- Other repeated text is furniture only at the top or the bottom of a page, and never if it has a date. It also has to read like a footer, be on most pages, or lie in a short banner or footer.
+- Text that's only on dated issues is, in doubt, an announcement.
+
+Dates and times
+- A page's date is the most exact of those in its file name, a heading that names an issue, and a title that no other page shares. On a tie they count in that order, and a conflict is reported. Failing those, it's the "last updated" line. A file's own time is never used.
+- A year before 1990 is history, and dates no page, story or event.
+- A page that gives only a year can fill in only that year.
+- A stated year is kept even if the weekday disagrees, and that's reported.
+- A day without its month, such as "Saturday 5th", isn't read as a date.
+- Without am or pm, 1 to 7 o'clock is after noon and 8 to 11 is before it, and that's reported.
+
+Cutting and classifying
+- A page is cut if its name, title or first heading says news or diary, if it's a dated issue, or if it has a news section or two dated parts. Any other page is one entry.
+- An entry begins at a heading, a short bold line, a rule or a date. Without a title, each paragraph of a week's notices is an entry, while a dated story runs to the next date.
+- A dateline heads a week's notices if it says "Sunday", "week" or "notices", or if all of the page's datelines are Sundays.
+- An event has a date, and a time or a word such as "concert", and doesn't look back as "thanks" does. In a diary, a date is enough.
+- Standing information is an uncut page, something regular such as "every Thursday", or an undated part of a page that isn't called news. The rest are notices.
+
+Merging
+- Repeats have the same words and links, apart from case, spacing and punctuation. The earliest is the one that's imported.
+- A repeat with no full date isn't merged after a pause of over 45 days, unless it's standing information.
+- A date whose year is unknown is merged only between dated issues.
+- Entries that share a title but weren't merged are reported, unless they're events on different days.
