@@ -17,7 +17,7 @@
 
 ## Other rules
 Reading
-- Pages are the .html, .htm, .shtml and .xhtml files. Links to files, and hidden files and folders, are reported and not read.
+- Pages are the .html, .htm, .shtml and .xhtml files. Symbolic links, and hidden files and folders, are reported and not read.
 - A page that isn't UTF-8 and names no character set is read as Windows-1252, and reported.
 - Comments, and hidden or struck-out text, are reported and not imported. Text that only a style sheet hides is imported.
 - A row of a data table becomes one line, with " | " between its cells.
