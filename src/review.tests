@@ -16,6 +16,11 @@ test "guesses come before omissions, and a repeated finding is one row" {
   expect sheet[0][5..] == ["supper", "2", "2019-09-22.htm:1, 2019-09-29.htm:1"]
 }
 
+test "a link into the old site comes before the guesses" {
+  sheet = sheet_of([("news.htm", "<p>See our <a href=fees.pdf>fees</a>.")])
+  expect sheet.map(row => "{row[0]} {row[1]}") == ["check old_link", "guessed title"]
+}
+
 test "entries that look alike but weren't merged are pointed out" {
   sheet = sheet_of([
     (
