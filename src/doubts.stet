@@ -25,5 +25,10 @@ pub table Topic      | action: Str | advice: Str {
   not_a_page         | "omitted"   | "This isn't an HTML page, so it wasn't imported."
 }
 
+// Every topic that needs a person comes before every topic that doesn't.
+claim every urgent: Topic, other: Topic {
+  if urgent.action == "check" and other.action != "check" { Int(urgent) < Int(other) }
+}
+
 // `text` is what the page says, and `outcome` is what was made of it.
 pub data Doubt { topic: Topic, place: Text, text: Text, outcome: Text = "" }

@@ -21,6 +21,15 @@ test "a link into the old site comes before the guesses" {
   expect sheet.map(row => "{row[0]} {row[1]}") == ["check old_link", "guessed title"]
 }
 
+test "every row that needs a person is above every other row" (topics: List<Topic>) {
+  source = "<nav>Menu</nav><p><a href=a.pdf>Rota</a><p>Quiz tomorrow<img src=a.gif>"
+  found = migration.migrate(["a", "b"].map(name => reader.read("news-{name}.htm", source)), none)
+  doubts = topics.map(topic => Doubt { topic, place: "a.htm", text: "a" })
+  sheet = csv.rows(to_csv(rows(found, records.of_entries(found.entries), doubts)), ',')
+  actions = sheet[1..].map(row => row[0])
+  expect actions.first_items(actions.count(each => each == "check")).all(each => each == "check")
+}
+
 test "entries that look alike but weren't merged are pointed out" {
   sheet = sheet_of([
     (
