@@ -11,7 +11,7 @@
 1. None of my text is lost. Every block is in an entry, is recognized as site furniture, or is reported.
 2. Announcements that differ in a date or a time are never merged.
 3. A missing year is filled in only when the page's date and the stated weekday agree.
-4. Whatever was left out or guessed is on the review list.
+4. Whatever was left out or guessed is on the review list, and every row that needs a person is at the top.
 5. My old site and my earlier results are never changed, and I never get an import without its review list.
 6. Nothing from the old pages can run as a script in the new site, or as a formula in my spreadsheet.
 

@@ -8,6 +8,7 @@ pub table Topic      | action: Str | advice: Str {
   page_date_conflict | "check"     | "The page gives itself two dates."
   look_alike         | "check"     | "These look alike, but weren't merged, as their words or dates may differ."
   stale_date         | "check"     | "This standing page names a date, so it may be out of date."
+  old_link           | "check"     | "This link leads into the old site."
   year_filled        | "guessed"   | "The year was filled in, as the weekday agrees with the page's date."
   date_order         | "guessed"   | "The day and the month may be the other way around."
   century            | "guessed"   | "The year has only two digits."
@@ -19,7 +20,6 @@ pub table Topic      | action: Str | advice: Str {
   page_date          | "guessed"   | "This was taken as the page's date."
   posting_date       | "guessed"   | "The opening date was taken as the day that this was posted."
   title              | "guessed"   | "The entry has no heading, so it was given a title."
-  old_link           | "check"     | "This link leads into the old site."
   merged             | "merged"    | "These were the same announcement, and are now one entry."
   no_entries         | "omitted"   | "Nothing on this page became an entry."
   not_a_page         | "omitted"   | "This isn't an HTML page, so it wasn't imported."

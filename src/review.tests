@@ -11,9 +11,9 @@ test "guesses come before omissions, and a repeated finding is one row" {
   sheet =
     sheet_of([("2019-09-22.htm", source), ("2019-09-29.htm", "{source}<h3>Roof</h3>It leaks")])
   expect sheet.map(row => row[1]).chunks_by(topic => topic).map(run => run[0])
-    == ["year_filled", "page_date", "old_link", "merged", "picture", "furniture"]
-  expect sheet[0][2..4] == ["Sat 5 Oct", "2019-10-05"]
-  expect sheet[0][5..] == ["supper", "2", "2019-09-22.htm:1, 2019-09-29.htm:1"]
+    == ["old_link", "year_filled", "page_date", "merged", "picture", "furniture"]
+  expect sheet[1][2..4] == ["Sat 5 Oct", "2019-10-05"]
+  expect sheet[1][5..] == ["supper", "2", "2019-09-22.htm:1, 2019-09-29.htm:1"]
 }
 
 test "a link into the old site comes before the guesses" {
