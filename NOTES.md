@@ -1,11 +1,7 @@
 # Notes
 
 ## Open questions
-- **Which content system?** The spec names none. The program writes the same entries as JSON and as CSV, which most systems can map to their own fields.
-- **What is "the page's date" on a news page that covers years?** It's taken to be the date that the page puts on that part of itself, if there is one. Otherwise a story from 2013 would be judged by "last updated 2019".
-- **When do the page's date and a weekday "agree"?** When the day falls on that weekday within six months of the page's date, or later in the page's own year.
-- **Does "on Tuesday", in two weeks' sheets, differ in a date?** It's taken to, so the two aren't merged. "Every Tuesday" is merged.
-- **Is a year "missing" from the start of "28 September - 2 October 2019", or from "5/3/19"?** It's taken not to be, if the range ends in the same month or the next. A two-digit year is from 1970 to 2069, and is reported.
+None.
 
 ## Rules that must always hold
 1. None of my text is lost. Every block is in an entry, is recognized as site furniture, or is reported.
@@ -31,6 +27,10 @@ Furniture
 
 Dates and times
 - A page's date is the most exact of those in its file name, a heading that names an issue, and a title that no other page shares. On a tie they count in that order, and a conflict is reported. Failing those, it's the "last updated" line. A file's own time is never used.
+- On a page that covers years, "the page's date" is the date that the page puts on that part of itself, if there is one.
+- The page's date and a weekday "agree" when the day falls on that weekday within six months of the page's date, or later in the page's own year.
+- The start of "28 September - 2 October 2019" has the year of its end, if the range ends in the same month or the next.
+- A two-digit year is from 1970 to 2069, and is reported.
 - A year before 1990 is history, and dates no page, story or event.
 - A page that gives only a year can fill in only that year.
 - A stated year is kept even if the weekday disagrees, and that's reported.
@@ -46,6 +46,10 @@ Cutting and classifying
 
 Merging
 - Repeats have the same words and links, apart from case, spacing and punctuation. The earliest is the one that's imported.
+- "On Tuesday", in two weeks' sheets, differs in a date, so the two aren't merged. "Every Tuesday" is merged.
 - A repeat with no full date isn't merged after a pause of over 45 days, unless it's standing information.
 - A date whose year is unknown is merged only between dated issues.
 - Entries that share a title but weren't merged are reported, unless they're events on different days.
+
+Writing
+- The import is for no particular content system. It's the same entries as JSON and as CSV.
