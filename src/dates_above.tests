@@ -85,3 +85,65 @@ test "the heading of an issue keeps nothing apart" {
   found = results([("news.html", source)])
   expect found.of("") == ["notice x2"] and found.rows.size == 7
 }
+
+// The test below writes a calendar out in many ways, and expects to get the calendar back.
+
+type Few = Int where 0 <= it < 3
+data Listed { day: Few, talks: List<Few> }
+
+table Place | path: Str       | top: Str {
+  services  | "services.html" | "<h1>Services</h1>"
+  untitled  | "services.html" | ""
+  diary     | "diary.html"    | "<h1>Diary</h1>"
+  news      | "news.html"     | "<h1>News</h1>"
+  home_news | "index.html"    | "<h1>Welcome</h1><p>Hello<h2>Latest news</h2>"
+}
+
+table Layout | date: Str     | talk: Str {
+  heading    | "<h3>#</h3>"  | "<p># at 7pm"
+  bold       | "<p><b>#</b>" | "<p># at 7pm"
+  plain      | "<p>#"        | "<ul><li># at 7pm</ul>"
+  titled     | "<h3>#</h3>"  | "<h4>#</h4>At 7pm"
+  all_bold   | "<p><b>#</b>" | "<p><b>#</b><br>At 7pm"
+}
+
+const weekdays: List<Text> = ["Friday", "Saturday", "Sunday"]
+
+test "each day keeps its own announcements, however the page is laid out" (
+  first: Listed,
+  second: Listed,
+  more: List<Listed>,
+  place: Place,
+  layout: Layout,
+  weekday: Few,
+) {
+  // The page's first line is its top. Each later line is known by the day that it was written for.
+  var source = "{place.top}\n", day_of_line = Map<Int, Text>(), talks = Set<(Text, Text)>()
+  for listed in [first, second] + more {
+    day = 4 + weekday + 7 * listed.day
+    iso_day = "2019-10-{day.zero_pad(2)}"
+    source.add(layout.date.replace("#", "{weekdays[weekday]} {day} October 2019"))
+    for talk in listed.talks + [0] {
+      source.add(layout.talk.replace("#", "Talk {talk}"))
+      talks.add(("Talk {talk}", iso_day))
+    }
+
+    source.add(layout.talk.replace("#", "Soup").replace("t 7pm", "t church"))
+    source.add("\n")
+    day_of_line[day_of_line.size + 2] = iso_day
+  }
+
+  is_news = place is :news | :home_news
+  found = results([(place.path, source)]).entries
+  for entry in found.filter(each => each.title.starts_with("Talk")) {
+    days = Set.of(entry.sources.map(each => day_of_line[each.first_line])).keys()
+    expect days.size == 1
+    if not is_news {
+      expect entry.kind is :event and entry.date?.text() == days[0]
+    }
+  }
+
+  expect found.count(each => each.title.starts_with("Talk")) == talks.size
+  soups = found.filter(each => each.title.starts_with("Soup"))
+  expect soups.size == if is_news { 1 } else { Set.of(day_of_line.values()).size }
+}
