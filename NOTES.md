@@ -5,11 +5,12 @@ None.
 
 ## Rules that must always hold
 1. None of my text is lost. Every block is in an entry, is recognized as site furniture, or is reported.
-2. Announcements that differ in a date or a time are never merged.
-3. A missing year is filled in only when the page's date and the stated weekday agree.
-4. Whatever was left out or guessed is on the review list, and every row that needs a person is at the top.
-5. My old site and my earlier results are never changed, and I never get an import without its review list.
-6. Nothing from the old pages can run as a script in the new site, or as a formula in my spreadsheet.
+2. Announcements that differ in a date or a time are never merged, also where the date stands above them.
+3. An announcement that's repeated from sheet to sheet is still one entry.
+4. A missing year is filled in only when the page's date and the stated weekday agree.
+5. Whatever was left out or guessed is on the review list, and every row that needs a person is at the top.
+6. My old site and my earlier results are never changed, and I never get an import without its review list.
+7. Nothing from the old pages can run as a script in the new site, or as a formula in my spreadsheet.
 
 ## Other rules
 Reading
@@ -43,6 +44,12 @@ Cutting and classifying
 - A dateline heads a week's notices if it says "Sunday", "week" or "notices", or if all of the page's datelines are Sundays.
 - An event has a date, and a time or a word such as "concert", and doesn't look back as "thanks" does. In a diary, a date is enough.
 - Standing information is an uncut page, something regular such as "every Thursday", or an undated part of a page that isn't called news. The rest are notices.
+
+The date that an announcement stands under (README.md has the main rule)
+- A sheet's own date is its page's date, or a date heading at its top that has no other in the same style before any diary. A page that opens with the first of several date headings isn't a sheet.
+- A heading that says "week" is the date of an issue. So is a month or a year alone in news. Elsewhere that keeps announcements apart, but makes no event.
+- A date heading reaches as far as the next date heading, or a more prominent heading. Past a heading that's only as prominent, or any heading if the date is plain text, announcements are kept apart but don't become events. That doesn't apply to bold lines, or to headings like the one directly under the date.
+- "Tomorrow", "next Sunday" and another weekday are dates of an announcement's own. "Tonight" and the weekday that it stands under aren't. A deadline is one only in news.
 
 Merging
 - Repeats have the same words and links, apart from case, spacing and punctuation. The earliest is the one that's imported.

@@ -14,6 +14,7 @@ import ./years { PageDate }
 // A day that an announcement speaks of, as far as it can be told from other days.
 pub type Day =
   | known(Date)
+  | stood_under(Date)  // It belongs to this day, though its text doesn't show it.
   | next_after_issue(Int, time.Month, time.Day)  // The year only tells days apart, and isn't shown.
   | period(Text)  // The month or the year from which "next month" or "this year" is counted.
   | unknown  // As "tomorrow" is. It may differ from any day, even another that's written the same.
@@ -54,35 +55,51 @@ pub fn announce(content: [Block], context: Context, order: Order?) -> Announceme
     verdict = kinds.classify(entry, context, dateline, issue_day)
   }
 
-  (title, has_heading, title_doubts) = title_of(entry, context)
   is_in_diary = kinds.is_diary_day(context, dateline) and verdict.kind is not :standing
-  own_dateline = if verdict.is_on_dateline or is_in_diary { dateline } else { none }
+  var own_dateline = if verdict.is_on_dateline or is_in_diary { dateline } else { none }
+  var doubts = dateline.map(above => above.doubts(context.anchor)) else []
+  day = kinds.date_above(entry, context.setting)
+    .map(text => read_at(content[0], text, context, order))
+  if day is some(above)
+      and kinds.event_under(above, entry, context.setting, verdict) is some(event) {
+    verdict = event
+    own_dateline = above
+    if dateline?.line.text != above.line.text { doubts.append(above.doubts(context.anchor)) }
+  }
+
+  (title, has_heading, title_doubts) = title_of(entry, context)
   lacks_year = dateline is some(above) and above.readings.any(each => each.date() is none)
+  var particulars = particulars_of(entry, context, own_dateline, issued, verdict.schedule)
+  if day is some(above) and own_dateline?.line.text != above.line.text {
+    particulars.days.append(unshown_days(above, issued))
+  }
+
   Announcement {
     blocks: content,
     kind: verdict.kind,
     title,
     has_heading,
     section: context.section,
-    dateline: if own_dateline is not none or lacks_year { context.dateline } else { none },
+    dateline: own_dateline?.line.text else if lacks_year { context.dateline } else { none },
     published,
     issued,
-    particulars: particulars_of(entry, context, own_dateline, issued, verdict.schedule),
-    doubts: (dateline.map(above => above.doubts(context.anchor)) else [])
+    particulars,
+    doubts: doubts
       + entry.flat_map(passage => passage.doubts(anchor))
       + verdict.doubts
       + title_doubts,
   }
 }
 
-// The dateline above an entry's first block, unless it adds nothing to the date of the issue. It's
-// given that block's place, so that doubts about it are reported at the entry that it affects.
+// Reads a date from above an entry. It's given the place of the entry's first block, so that doubts
+// about it are reported at the entry that it affects.
+fn read_at(first: Block, text: Text, context: Context, order: Order?) -> Passage {
+  passages.read(Block { ..first, spans: [Span { text }] }, context.anchor, order)
+}
+
+// The dateline above an entry's first block, unless it adds nothing to the date of the issue.
 fn dateline_of(first: Block, context: Context, order: Order?) -> Passage? {
-  above = passages.read(
-    Block { ..first, spans: [Span { text: try context.dateline }] },
-    context.anchor,
-    order,
-  )
+  above = read_at(first, try context.dateline, context, order)
   adds_nothing = above.line.restates(context.page_date)
     and not context.is_dated_by_stamp
     and not kinds.is_diary_day(context, above)
@@ -165,6 +182,15 @@ fn days_of(passage: Passage, issued: Date?) -> List<Day> {
   }
 
   days
+}
+
+// The days of a date that an entry belongs to, but doesn't show. It may be only a month or a year.
+fn unshown_days(above: Passage, issued: Date?) -> List<Day> {
+  if above.readings.is_empty() and above.line.page_date() is some(period) {
+    return [:period(period.text())]
+  }
+
+  days_of(above, issued).map(day => if day is :known(date) { Day.stood_under(date) } else { day })
 }
 
 // Returns the title, whether it's the first block, and a doubt if it had to be made up.

@@ -2,11 +2,13 @@
 import ./blocks { Block, Omission }
 import ./dates { Order }
 import ./lines { Line }
+import ./outline { Setting }
 import ./years { PageDate }
 
 pub type PageKind =
   | single  // It's about one thing, and isn't cut.
   | mixed   // It isn't called news, but has several dated parts.
+  | days    // It isn't called news, and opens with the first of several dates.
   | news
   | diary  // Its datelines are the days of events, and not the days that they were announced.
 
@@ -20,15 +22,16 @@ pub data Context {
   dateline: Text? = none,
   is_under_issue: Bool = false,  // The dateline heads a week's notices, and not one story or day.
   section: Text? = none,         // A heading over several entries.
+  setting: Setting = Setting {},
 }
 
 pub type Use = furniture | omitted(Omission) | starts_entry(Context) | continues_entry
 
 // A block that isn't furniture. A lower rank is a more prominent style.
-data Item { block: Block, line: Line, rank: Int }
+pub data Item { block: Block, line: Line, rank: Int }
 
-const bold_rank = 7
-const plain_rank = 8
+pub const bold_rank = 7
+pub const plain_rank = 8
 
 // How the entry that's being read began.
 type Opening =
@@ -47,17 +50,20 @@ type Cutter {
 
 // Returns a use for each block of a page's content.
 pub fn cut(content: [Block], context: Context, order: Order?) -> List<Use> {
-  items = content.map(block => Item {
-    block,
-    line: lines.parse(block.text(), order),
-    rank: rank_of(block),
-  })
-
+  items = items_of(content, order)
   datelines = items.filter(item => item.line.is_dateline() and not item.line.dates.is_empty())
   is_weekly = datelines.all(item => item.line.page_date() is some(:day(day)) and day.weekday() == 7)
   var cutter = Cutter { context, is_weekly }, uses = List<Use>()
   for at in 0..items.size { uses.push(cutter.use_of(items, at)) }
+  for at, setting in outline.settings(items, uses, context) {
+    if edit uses[at] is :starts_entry(entry) { entry.setting = setting }
+  }
+
   uses
+}
+
+pub fn items_of(content: [Block], order: Order?) -> List<Item> {
+  content.map(block => Item { block, line: lines.parse(block.text(), order), rank: rank_of(block) })
 }
 
 fn rank_of(block: Block) -> Int {
@@ -140,7 +146,7 @@ fn Cutter.names_issue(self, items: [Item], at: Int) -> Bool {
 }
 
 // A bold line is a title only if something stands under it. "All welcome!" often isn't.
-fn is_title(items: [Item], at: Int) -> Bool {
+pub fn is_title(items: [Item], at: Int) -> Bool {
   if items[at].rank != bold_rank { return items[at].rank < bold_rank }
   if items[at].line.is_generic() { return true }
   next = items.get(at + 1) else return false

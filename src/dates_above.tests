@@ -86,6 +86,77 @@ test "the heading of an issue keeps nothing apart" {
   expect found.of("") == ["notice x2"] and found.rows.size == 7
 }
 
+// A page that has this text under each of two Sundays.
+fn under_sundays(top: Str, text: Str) -> Results {
+  source = "{top}<h3>Sunday 6 October 2019</h3>{text}<h3>Sunday 13 October 2019</h3>{text}"
+  results([("a.html", source)])
+}
+
+test "what's timed is an event on its day, unless it's regular or names another day" {
+  text = each(
+    "Sunday Eucharist at 6pm",
+    "Evensong tonight at 6pm",
+    "Service of thanks at 6pm",
+    "Supper at 6pm, names by 1 October",
+  )
+  found = under_sundays("<h1>Services</h1>", text)
+  expect found.of("") == ["event 2019-10-06 18:00", "event 2019-10-13 18:00"]
+  expect found.count("event_day") == 2
+}
+
+test "a heading's missing year is filled in by the usual rule" {
+  source =
+    "<h1>A</h1><h3>Sunday 6 October 2019</h3>Mass at 8am<h3>Sunday 13 October</h3>Mass at 8am"
+  found = results([("a.html", source)])
+  expect found.of("") == ["event 2019-10-06 08:00", "event 2019-10-13 08:00"]
+  expect found.count("year_filled") == 1
+}
+
+test "what's regular or names another day keeps its kind" {
+  top = "<h1>Services</h1>"
+  expect under_sundays(top, "Choir every Thursday at 7pm").of("") == ["standing x2"]
+  expect under_sundays(top, "Fair on 2 November 2019 at 2pm").of("")
+    == ["event 2019-11-02 14:00 x2"]
+  elsewhen = each("Mass tomorrow at 9am", "Mass next Sunday at 9am", "Mass on Tuesday at 9am")
+  expect under_sundays(top, elsewhen).of("") == ["notice", "notice"]
+}
+
+test "in news, a reminder of a deadline is a weekly repeat" {
+  expect under_sundays("<h1>News</h1>", "Copy by 20 October 2019, 5pm").of("") == ["notice x2"]
+}
+
+test "a section that's called news is news, as far as it goes" {
+  found = under_sundays("<h1>Services</h1>", "Mass at 8am<h4>Notices</h4><p>Helpers wanted")
+  expect found.of("Mass").sorted() == ["event 2019-10-06 08:00", "event 2019-10-13 08:00"]
+  expect found.of("Helpers") == ["notice x2"]
+}
+
+test "a heading that's as prominent as the date doesn't begin an event" {
+  top = "<h1>Services</h1><h3>Sunday 29 September 2019</h3>a<h3>Sunday 22 September 2019</h3>b"
+  expect under_sundays(top, "c<h2>Office</h2>Open at 9am").of("Office") == ["notice x2"]
+  expect under_sundays(top, "c<h3>Office</h3>Open at 9am").of("Office") == ["notice", "notice"]
+  expect under_sundays(top, "<h3>Mass</h3>At 8am<h3>Evensong</h3>At 6pm").of("Evensong")
+    == ["event 2019-10-06 18:00", "event 2019-10-13 18:00"]
+}
+
+test "a month keeps announcements apart, except in news, where it names an issue" {
+  months = "<h2>October 2019</h2>Quiz at 7pm<h2>November 2019</h2>Quiz at 7pm"
+  expect results([("a.html", "<h1>Quizzes</h1>{months}")]).of("") == ["notice", "notice"]
+  expect results([("a.html", "<h1>Magazine</h1>{months}")]).of("") == ["notice x2"]
+}
+
+test "a sheet's own date keeps nothing apart, wherever the sheet gives it" {
+  (path, top) = each(
+    ("2019-10-#.html", "<h1>Week #</h1>Hello #<h2>Sunday # October</h2>"),
+    ("sheet#.html", "<h1>Notices</h1><h2>Sunday # October 2019</h2>"),
+    ("week#.html", "<h2>Sunday # October 2019</h2>"),
+  )
+  source = "{top}<h3>Visitors</h3>We open at 9am.<h2>Diary</h2><h2>Monday 28 October</h2>Quiz #"
+  sheets = ["13", "20"].map(day => (path.replace("#", day), source.replace("#", day)))
+  expect results([(sheets[0].0, sheets[0].1), (sheets[1].0, sheets[1].1)]).of("Visitors")
+    == ["notice x2"]
+}
+
 // The test below writes a calendar out in many ways, and expects to get the calendar back.
 
 type Few = Int where 0 <= it < 3

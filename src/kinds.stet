@@ -4,6 +4,7 @@ import ./cutting { Context }
 import ./dates
 import ./doubts { Doubt, Topic }
 import ./lines { Line }
+import ./outline { Setting }
 import ./passages { Passage }
 import ./times { TimeMention }
 import ./tokens
@@ -163,12 +164,11 @@ pub fn is_diary_day(context: Context, dateline: Passage?) -> Bool {
   }
 
   section = lines.parse(context.section else "", none)
-  is_in_diary = section.names_diary() or wording.points_to(section, "week")
   is_after_issue = context.page_date is some(:day(issued))
     and not context.is_dated_by_stamp
     and not above.line.restates(context.page_date)
     and (above.date(0) is not some(date) or date > issued)
-  is_in_diary or is_after_issue
+  wording.heads_diary(section) or is_after_issue
 }
 
 fn classify_undated(entry: [Passage], context: Context, dateline: Passage?) -> Verdict {
@@ -209,6 +209,39 @@ fn classify_undated(entry: [Passage], context: Context, dateline: Passage?) -> V
 
   if not has_time(entry) { return Verdict { kind: :notice } }
   Verdict { kind: :notice, doubts: [doubt(:kind, entry[0], "a notice, though it has a time")] }
+}
+
+// The text of the date above an entry, if the entry belongs to that date.
+pub fn date_above(entry: [Passage], setting: Setting) -> Text? {
+  some(:over(text) | :passed(text)) = setting.heading else return none
+  is_dated =
+    not possible_days(entry).is_empty() or entry.any(passage => passage.line.stamp() is not none)
+
+  // News repeats a reminder each week until its deadline.
+  is_weekly_news = setting.is_news
+    and (not has_time(entry) or entry.any(passage => not passage.readings.is_empty()))
+  if is_dated or is_weekly_news or recurs(entry) { none } else { text }
+}
+
+// The event that an entry is by belonging to the date `above`, unless `verdict` has it as one.
+pub fn event_under(
+  above: Passage,
+  entry: [Passage],
+  setting: Setting,
+  verdict: Verdict,
+) -> Verdict? {
+  weekday = (try above.line.dates.first()).written.weekday else above.date(0)?.weekday()
+  if verdict.kind is :event
+      or setting.is_news
+      or setting.heading is some(:passed(_))
+      or not has_time(entry)
+      or entry.any(passage => wording.names_other_day(passage.line, weekday)) {
+    return none
+  }
+
+  var event = with_time(days_from(above, 0), entry, none)
+  event.doubts.push(doubt(:event_day, entry[0], above.line.text))
+  event
 }
 
 // The event is on the first day that has a time beside it, or else on the first day.

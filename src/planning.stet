@@ -6,6 +6,7 @@ import ./dates { Order }
 import ./doubts { Doubt }
 import ./furniture
 import ./lines
+import ./outline
 import ./page_dates { Finding }
 import ./reader { Page }
 
@@ -82,7 +83,11 @@ fn kind_of(
 
   is_issue =
     finding is some(found) and found.chosen.source is not :stamp and found.chosen.date is :day(_)
-  if is_issue or body.first_items(1).any(line => line.is_dateline()) { return :news }
+  if is_issue { return :news }
+  if body.first_items(1).any(line => line.is_dateline()) {
+    return if outline.own_date(cutting.items_of(content, order)) is none { :days } else { :news }
+  }
+
   is_dated_part =
     body.map(line => line.is_dateline() or line.starts_with_date() or line.stamp() == :posted)
   has_news_section = body.any(line => line.is_generic() and line.names_news())

@@ -1,6 +1,7 @@
 // What an announcement's words say about its kind, and about which days it means.
 import ./lines { Line }
 import ./tokens { Token, is_range_word, text_at, weekday_at }
+import ./years { Weekday }
 
 // The words, numbers and meaningful marks of a line, without its case, spacing or punctuation.
 pub fn normalized(line: Line) -> Text {
@@ -84,6 +85,24 @@ pub fn points_to(line: Line, period: Str) -> Bool {
   }
 
   false
+}
+
+// Whether a heading makes a diary of what's under it, as "What's on" and "This week" do.
+pub fn heads_diary(line: Line) -> Bool { line.names_diary() or points_to(line, "week") }
+
+// Whether the line names a day that isn't the one it stands under, which falls on `weekday`. Under
+// a Sunday, "tomorrow" and "next Sunday" do, but "tonight" and "Sunday Eucharist" don't.
+pub fn names_other_day(line: Line, weekday: Weekday?) -> Bool {
+  var rest = copy line
+  for at, token in line.tokens {
+    is_same_day = token.text is "today" | "tonight" | "morning" | "afternoon" | "evening"
+      or (weekday is not none and weekday_at(line.tokens, at) == weekday)
+    if is_same_day and text_at(line.tokens, at - 1) is not "next" | "last" | "coming" {
+      rest.tokens[at].text = ""
+    }
+  }
+
+  has_relative_day(rest, is_recurring: false)
 }
 
 // Whether the line names a day that depends on when it's read, as "tomorrow" and "on Tuesday" do.
