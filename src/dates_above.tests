@@ -86,6 +86,48 @@ test "the heading of an issue keeps nothing apart" {
   expect found.of("") == ["notice x2"] and found.rows.size == 7
 }
 
+const diary_table = """
+  <table>
+  <tr><td>Sat 5 Oct 2019<td>Coffee morning<td>10am
+  <tr><td><td>Quiz<td>7.30pm
+  <tr><td>Sat 2 Nov 2019<td>Coffee morning<td>10am
+  <tr><td><td>Quiz<td>7.30pm
+  </table>
+  """
+
+test "a row with an empty date cell is on the day of the row above" {
+  found = results([("diary.html", "<h1>Diary</h1>{diary_table}")])
+  expect found.of("Quiz") == ["event 2019-10-05 19:30", "event 2019-11-02 19:30"]
+  expect found.entries[1].html == "<p>Sat 5 Oct 2019</p><p>Quiz | 7.30pm</p>"
+  expect found.entries.size == 4 and found.count("event_day") == 2 and found.rows.size == 7
+}
+
+// Two weeks' sheets. Each # is the day of the sheet.
+fn sheets(source: Str) -> Results {
+  results([
+    ("2019-09-22.html", source.replace("#", "22")),
+    ("2019-09-29.html", source.replace("#", "29")),
+  ])
+}
+
+test "the diary of a weekly sheet keeps its days, and still merges from sheet to sheet" {
+  top = each("<h1>Notices for # September 2019</h1>", "<h2>Sunday # September 2019</h2>")
+  diary = each("<h2>Diary</h2>", "<h2>This week</h2>", "<h2>Our diary</h2><h3>Autumn</h3>")
+  found = sheets("{top}<p>Flowers by no. #{diary}{diary_table}<h2>Visitors</h2>We open at 9am.")
+  expect found.of("Quiz") == ["event 2019-10-05 19:30 x2", "event 2019-11-02 19:30 x2"]
+}
+
+test "a line of a diary is on the day of the dated line above" {
+  source = """
+    <h1>Diary</h1>
+    <p>Sunday 6 October 2019 - Harvest Festival<p>Evensong at 6pm
+    <p>Sunday 13 October 2019 - Dedication<p>Evensong at 6pm
+    """
+  found = results([("diary.html", source)])
+  expect found.of("Evensong") == ["event 2019-10-06 18:00", "event 2019-10-13 18:00"]
+  expect found.entries.size == 4 and found.rows.size == 7
+}
+
 // A page that has this text under each of two Sundays.
 fn under_sundays(top: Str, text: Str) -> Results {
   source = "{top}<h3>Sunday 6 October 2019</h3>{text}<h3>Sunday 13 October 2019</h3>{text}"
