@@ -204,20 +204,24 @@ test "a sheet's own date keeps nothing apart, wherever the sheet gives it" {
 type Few = Int where 0 <= it < 3
 data Listed { day: Few, talks: List<Few> }
 
-table Place | path: Str       | top: Str {
-  services  | "services.html" | "<h1>Services</h1>"
-  untitled  | "services.html" | ""
-  diary     | "diary.html"    | "<h1>Diary</h1>"
-  news      | "news.html"     | "<h1>News</h1>"
-  home_news | "index.html"    | "<h1>Welcome</h1><p>Hello<h2>Latest news</h2>"
+table Place  | path: Str       | top: Str {
+  services   | "services.html" | "<h1>Services</h1>"
+  untitled   | "services.html" | ""
+  diary      | "diary.html"    | "<h1>Diary</h1>"
+  news       | "news.html"     | "<h1>News</h1>"
+  home_news  | "index.html"    | "<h1>Welcome</h1><p>Hello<h2>Latest news</h2>"
+  news_diary | "news.html"     | "<h1>News</h1><p>Hello<h2>Dates for your diary</h2>"
 }
 
-table Layout | date: Str     | talk: Str {
-  heading    | "<h3>#</h3>"  | "<p># at 7pm"
-  bold       | "<p><b>#</b>" | "<p># at 7pm"
-  plain      | "<p>#"        | "<ul><li># at 7pm</ul>"
-  titled     | "<h3>#</h3>"  | "<h4>#</h4>At 7pm"
-  all_bold   | "<p><b>#</b>" | "<p><b>#</b><br>At 7pm"
+table Layout | date: Str                  | talk: Str               | has_headings: Bool {
+  heading    | "<h3>#</h3>"               | "<p># at 7pm"           | true
+  bold       | "<p><b>#</b>"              | "<p># at 7pm"           | true
+  plain      | "<p>#"                     | "<ul><li># at 7pm</ul>" | true
+  titled     | "<h3>#</h3>"               | "<h4>#</h4>At 7pm"      | true
+  all_bold   | "<p><b>#</b>"              | "<p><b>#</b><br>At 7pm" | true
+  lines      | "<p># - Mass at 9am"       | "<p># at 7pm"           | false
+  list       | "<li>#, 9am: Mass"         | "<li># at 7pm"          | false
+  rows       | "<tr><td>#<td>Mass<td>9am" | "<tr><td><td># at 7pm"  | false
 }
 
 const weekdays: List<Text> = ["Friday", "Saturday", "Sunday"]
@@ -248,6 +252,16 @@ test "each day keeps its own announcements, however the page is laid out" (
 
   is_news = place is :news | :home_news
   found = results([(place.path, source)]).entries
+  soups = found.filter(each => each.title.starts_with("Soup"))
+  expect soups.size == if is_news { 1 } else { Set.of(day_of_line.values()).size }
+
+  // In news, a dated line is only one more announcement.
+  if is_news and not layout.has_headings {
+    expect found.count(each => each.title.starts_with("Talk"))
+      == Set.of(talks.map(each => each.0)).size
+    return
+  }
+
   for entry in found.filter(each => each.title.starts_with("Talk")) {
     days = Set.of(entry.sources.map(each => day_of_line[each.first_line])).keys()
     expect days.size == 1
@@ -257,6 +271,4 @@ test "each day keeps its own announcements, however the page is laid out" (
   }
 
   expect found.count(each => each.title.starts_with("Talk")) == talks.size
-  soups = found.filter(each => each.title.starts_with("Soup"))
-  expect soups.size == if is_news { 1 } else { Set.of(day_of_line.values()).size }
 }
