@@ -1,7 +1,7 @@
 # Notes
 
 ## Open questions
-None.
+- **Should an event move from a date heading to a nearer dated line?** In a diary headed "Saturday 5 October 2019", "Evensong at 6pm" may follow the line "Sunday 6 October 2019 - Harvest". It was already an event on the 5th, and the ticket says that what's an event stays as it is. So it stays, though the 6th is likelier. It isn't merged with one under another line. It does move if the heading is the date of an issue, which doesn't count.
 
 ## Rules that must always hold
 1. None of my text is lost. Every block is in an entry, is recognized as site furniture, or is reported.
@@ -49,6 +49,9 @@ The date that an announcement stands under (README.md has the main rule)
 - A sheet's own date is its page's date, or a date heading at its top that has no other in the same style before any diary. A page that opens with the first of several date headings isn't a sheet.
 - A heading that says "week" is the date of an issue. So is a month or a year alone in news. Elsewhere that keeps announcements apart, but makes no event.
 - A date heading reaches as far as the next date heading, or a more prominent heading. Past a heading that's only as prominent, or any heading if the date is plain text, announcements are kept apart but don't become events. That doesn't apply to bold lines, or to headings like the one directly under the date.
+- A heading that begins with a date, as in "6 October - Harvest", reaches over the lesser headings under it, as far as a rule.
+- A dated line also ends at a line that begins with a day but no month, such as "Sat 12th". It doesn't end at a date in the middle of a line.
+- A section is a diary if its heading says "diary", "calendar", "events", "what's on" or "this week".
 - "Tomorrow", "next Sunday" and another weekday are dates of an announcement's own. "Tonight" and the weekday that it stands under aren't. A deadline is one only in news.
 
 Merging

@@ -58,22 +58,24 @@ pub fn announce(content: [Block], context: Context, order: Order?) -> Announceme
   is_in_diary = kinds.is_diary_day(context, dateline) and verdict.kind is not :standing
   var own_dateline = if verdict.is_on_dateline or is_in_diary { dateline } else { none }
   var doubts = dateline.map(above => above.doubts(context.anchor)) else []
-  day = kinds.date_above(entry, context.setting)
-    .map(text => read_at(content[0], text, context, order))
-  if day is some(above)
-      and kinds.event_under(above, entry, context.setting, verdict) is some(event) {
-    verdict = event
-    own_dateline = above
-    if dateline?.line.text != above.line.text { doubts.append(above.doubts(context.anchor)) }
+  var unshown = List<Passage>()  // The dates that it belongs to, and that its text won't show.
+  if kinds.date_above(entry, context.setting) is some(text) {
+    above = read_at(content[0], text, context, order)
+    if kinds.event_under(above, entry, context.setting, verdict) is some(event) {
+      // A diary's month may be all that tells one year's day from the next's.
+      if own_dateline is some(month) and month.readings.is_empty() { unshown.push(month) }
+      if dateline?.line.text != text { doubts.append(above.doubts(context.anchor)) }
+      verdict = event
+      own_dateline = above
+    } else if own_dateline?.line.text != text {
+      unshown.push(above)
+    }
   }
 
   (title, has_heading, title_doubts) = title_of(entry, context)
   lacks_year = dateline is some(above) and above.readings.any(each => each.date() is none)
   var particulars = particulars_of(entry, context, own_dateline, issued, verdict.schedule)
-  if day is some(above) and own_dateline?.line.text != above.line.text {
-    particulars.days.append(unshown_days(above, issued))
-  }
-
+  particulars.days.append(unshown.flat_map(above => unshown_days(above, issued)))
   Announcement {
     blocks: content,
     kind: verdict.kind,

@@ -128,6 +128,42 @@ test "a line of a diary is on the day of the dated line above" {
   expect found.entries.size == 4 and found.rows.size == 7
 }
 
+test "a dated line reaches as far as the next date, heading or rule" {
+  end = each("<hr>", "<p>* * *", "<h3>Visitors</h3>", "<p><b>Visitors</b>", "<p>Sat 12th - Fair")
+  days = ["5 October", "2 November"].map(day => "<hr>{day} 2019, 10am - Coffee{end}<p>Open at 9am")
+  expect results([("diary.html", "<h1>Diary</h1>{days.join("")}")]).of("Open") == ["notice x2"]
+}
+
+test "in news, a dated line says nothing of what follows it" {
+  found = sheets("<h1>Notices</h1><p># October 2019, 10am - Coffee<p>We open at 9am.")
+  expect found.of("We open") == ["notice x2"]
+}
+
+test "a heading that begins with a date stands over the titles under it" {
+  days = ["6", "13"].map(day => "<h2>{day} October 2019 - Feast</h2>a<h3>Evensong</h3>At 6pm")
+  expect results([("a.html", days.join(""))]).of("Evensong")
+    == ["event 2019-10-06 18:00", "event 2019-10-13 18:00"]
+  expect results([("news.html", days.join(""))]).of("Evensong") == ["notice", "notice"]
+}
+
+test "a row's missing year is filled in or reported" {
+  table = diary_table.replace(" 2019", "").replace("Sat 2", "2")
+  found = results([("diary.html", "<h1>Diary 2019</h1>{table}")])
+  expect found.of("Quiz") == ["event 2019-10-05 19:30", "event 19:30"]
+  expect found.count("year_filled") == 2 and found.count("year_missing") == 2
+}
+
+test "rows that have no year are told apart by the months above them" {
+  months = ["2019", "2020"].map(year => "<h2>Diary October {year}</h2><p>5 Oct: Fair<p>Quiz at 7pm")
+  expect results([("diary.html", months.join(""))]).of("Quiz") == ["event 19:00", "event 19:00"]
+}
+
+test "an event on a date heading stays there, but dated lines still keep it apart" {
+  days = ["6", "13"].map(day => "<p>{day} October 2019 - Feast<p>Evensong at 6pm")
+  expect results([("diary.html", "<h3>5 October 2019</h3>{days.join("")}")]).of("Evensong")
+    == ["event 2019-10-05 18:00", "event 2019-10-05 18:00"]
+}
+
 // A page that has this text under each of two Sundays.
 fn under_sundays(top: Str, text: Str) -> Results {
   source = "{top}<h3>Sunday 6 October 2019</h3>{text}<h3>Sunday 13 October 2019</h3>{text}"

@@ -213,7 +213,7 @@ fn classify_undated(entry: [Passage], context: Context, dateline: Passage?) -> V
 
 // The text of the date above an entry, if the entry belongs to that date.
 pub fn date_above(entry: [Passage], setting: Setting) -> Text? {
-  some(:over(text) | :passed(text)) = setting.heading else return none
+  text = try setting.date()
   is_dated =
     not possible_days(entry).is_empty() or entry.any(passage => passage.line.stamp() is not none)
 
@@ -224,6 +224,7 @@ pub fn date_above(entry: [Passage], setting: Setting) -> Text? {
 }
 
 // The event that an entry is by belonging to the date `above`, unless `verdict` has it as one.
+// The date of an issue does give way, as a sheet's own date may have been taken for its diary's.
 pub fn event_under(
   above: Passage,
   entry: [Passage],
@@ -231,9 +232,9 @@ pub fn event_under(
   verdict: Verdict,
 ) -> Verdict? {
   weekday = (try above.line.dates.first()).written.weekday else above.date(0)?.weekday()
-  if verdict.kind is :event
+  if (verdict.kind is :event and setting.heading != :issue)
       or setting.is_news
-      or setting.heading is some(:passed(_))
+      or setting.is_in_doubt()
       or not has_time(entry)
       or entry.any(passage => wording.names_other_day(passage.line, weekday)) {
     return none

@@ -57,6 +57,28 @@ pub fn Line.starts_with_date(self) -> Bool {
     and (date.written.year is none or is_web_age(date.written.year))
 }
 
+// The date, the range or the list of dates that the line starts with, as it's written.
+pub fn Line.opening_dates(self) -> Text? {
+  if not @starts_with_date() { return none }
+  var after = @dates[0].after
+  for date in @dates[1..] {
+    joint = tokens.text_at(@tokens, after)
+    is_joined = tokens.is_range_word(joint) or joint is "," | "and" | "&"
+    if not is_joined or date.first != after + 1 { break }
+    after = date.after
+  }
+
+  @excerpt(@dates[0].first, after)
+}
+
+// Whether the line starts with a day, even one that isn't read as a date, as in "Sat 12th | Fair".
+pub fn Line.starts_with_day(self) -> Bool {
+  is_weekday = tokens.weekday_at(@tokens, 0) is not none
+  is_ordinal = tokens.text_at(@tokens, 1) is "st" | "nd" | "rd" | "th"
+  next = @tokens.get(if is_ordinal { 2 } else { 1 })
+  @starts_with_date() or ((is_weekday or is_ordinal) and next?.kind != :word)
+}
+
 pub fn Line.starts_with_time(self) -> Bool { @times.first()?.first == 0 }
 
 // An earlier year is history, and not the date of a page or a story.

@@ -11,7 +11,17 @@ pub type Heading =
   | over(Text)
   | passed(Text)  // A title that's as prominent has come since, so it may have ended.
 
-pub data Setting { is_news: Bool = false, heading: Heading? = none }
+pub data Setting {
+  is_news: Bool = false,
+  heading: Heading? = none,
+  line: Text? = none,  // The date that begins a line or a row, nearer than the heading.
+}
+
+pub fn Setting.date(self) -> Text? {
+  @line else if @heading is some(:over(text) | :passed(text)) { text } else { none }
+}
+
+pub fn Setting.is_in_doubt(self) -> Bool { @line is none and @heading is some(:passed(_)) }
 
 // A part of the page that's called news, or a diary.
 data Section { rank: Int, is_news: Bool }
@@ -23,6 +33,8 @@ type Outline {
   sections: List<Section> = [],
   heading: Heading? = none,
   heading_at: Int = 0,
+  line: Text? = none,
+  line_at: Int = 0,
 }
 
 // Returns a setting for each item.
@@ -37,8 +49,11 @@ pub fn settings(items: [Item], uses: [Use], page: Context) -> List<Setting> {
 
   var found = List<Setting>()
   for at, use in uses {
+    item = items[at]
+    is_rule = item.block.gap is :rule or use == :omitted(:decoration)
+    if is_rule or item.line.starts_with_day() { outline.line = none }
     if is_title(items, at) or use == :omitted(:page_date) { outline.close_above(items, at) }
-    found.push(Setting { is_news: outline.is_news(), heading: outline.heading })
+    found.push(Setting { is_news: outline.is_news(), heading: outline.heading, line: outline.line })
     outline.open_below(items, at, use)
   }
 
@@ -47,17 +62,22 @@ pub fn settings(items: [Item], uses: [Use], page: Context) -> List<Setting> {
 
 // A date at the top of a page is the page's own, unless it's only the first of several like it.
 pub fn own_date(items: [Item]) -> Int? {
-  top = try items.find_where(item => is_date(item.line) or item.rank == plain_rank)
-  if not is_date(items[top].line) { return none }
+  top = try items.find_where(item => is_date_heading(item) or item.rank == plain_rank)
+  if not is_date_heading(items[top]) { return none }
   for item in items[top + 1..] {
     if item.rank < plain_rank and section_of(item)?.is_news == false { break }
-    if item.rank == items[top].rank and is_date(item.line) { return none }
+    if item.rank == items[top].rank and is_date_heading(item) { return none }
   }
 
   top
 }
 
 fn is_date(line: Line) -> Bool { line.is_dateline() and line.stamp() is none }
+
+// A heading such as "6 October - Harvest" is one too, though it's cut as the title of an entry.
+fn is_date_heading(item: Item) -> Bool {
+  is_date(item.line) or (item.rank < bold_rank and item.line.starts_with_date())
+}
 
 fn section_of(item: Item) -> Section? {
   line = item.line
@@ -72,6 +92,7 @@ fn Outline.close_above(edit self, items: [Item], at: Int) {
   rank = items[at].rank
   is_dateline = items[at].line.is_dateline()
   @sections.retain(section => section.rank < rank or (section.rank == rank and is_dateline))
+  if rank <= items[@line_at].rank { @line = none }
 
   some(:over(text) | :passed(text)) = @heading else return
   date_rank = items[@heading_at].rank
@@ -99,7 +120,19 @@ fn Outline.open_below(edit self, items: [Item], at: Int, use: Use) {
   if is_dateline and (use == :omitted(:page_date) or heads_title) {
     @heading = if @is_issue(item.line, at) { :issue } else { :over(item.line.text) }
     @heading_at = at
+    @line = none
+  } else if is_date_heading(item) {
+    if not @is_issue(item.line, at) { @open_line(items, at) }
+  } else if item.line.starts_with_date() and not @is_news() {
+    @open_line(items, at)
   }
+}
+
+fn Outline.open_line(edit self, items: [Item], at: Int) {
+  line = items[at].line
+  @line = line.opening_dates() else line.text
+  @line_at = at
+  if @heading != :issue and items[at].rank <= items[@heading_at].rank { @heading = none }
 }
 
 // In news, a month or a year alone names an issue too.
