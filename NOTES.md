@@ -51,7 +51,7 @@ The date that an announcement stands under (README.md has the main rule)
 - A date heading reaches as far as the next date heading, or a more prominent heading. Past a heading that's only as prominent, or any heading if the date is plain text, announcements are kept apart but don't become events. That doesn't apply to bold lines, or to headings like the one directly under the date.
 - A heading that begins with a date, as in "6 October - Harvest", reaches over the lesser headings under it, as far as a rule.
 - A dated line also ends at a line that begins with a day but no month, such as "Sat 12th". It doesn't end at a date in the middle of a line.
-- A section is a diary if its heading says "diary", "calendar", "events", "what's on" or "this week".
+- A section is a diary if its heading says "diary", "calendar", "events", "what's on" or "this week". In a dated sheet, so is a table whose rows begin with dates, as far as its last row.
 - "Tomorrow", "next Sunday" and another weekday are dates of an announcement's own. "Tonight" and the weekday that it stands under aren't. A deadline is one only in news.
 
 Merging

@@ -17,6 +17,7 @@ pub data Block {
   gap: Gap = :paragraph,
   role: Role = :paragraph,
   is_in_landmark: Bool = false,  // It's inside a <nav> or a <footer>.
+  cell_count: Int = 0,           // How many cells have text, if it's a row of a data table.
 }
 
 pub fn Block.text(self) -> Text { @spans.map(span => span.text).join("") }

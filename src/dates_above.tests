@@ -117,6 +117,18 @@ test "the diary of a weekly sheet keeps its days, and still merges from sheet to
   expect found.of("Quiz") == ["event 2019-10-05 19:30 x2", "event 2019-11-02 19:30 x2"]
 }
 
+test "a sheet's table of dates is a diary without a heading, and ends with its last row" {
+  found = sheets("<h1>Notices</h1>{diary_table.replace("2 Nov", "# Nov")}<p>We open at 9am.")
+  expect found.of("Quiz")
+    == ["event 2019-10-05 19:30 x2", "event 2019-11-22 19:30", "event 2019-11-29 19:30"]
+  expect found.of("We open") == ["notice x2"]
+}
+
+test "a row that gives a sheet's own date doesn't start a diary" {
+  found = sheets("<tr><td># September 2019<td>No. #<tr><td><b>Visitors:</b> we open at 9am.")
+  expect found.of("Visitors") == ["notice x2"]
+}
+
 test "a line of a diary is on the day of the dated line above" {
   source = """
     <h1>Diary</h1>

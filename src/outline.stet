@@ -35,6 +35,7 @@ type Outline {
   heading_at: Int = 0,
   line: Text? = none,
   line_at: Int = 0,
+  is_in_diary_table: Bool = false,  // It's a sheet's table of dates, which may have no heading.
 }
 
 // Returns a setting for each item.
@@ -53,6 +54,11 @@ pub fn settings(items: [Item], uses: [Use], page: Context) -> List<Setting> {
     is_rule = item.block.gap is :rule or use == :omitted(:decoration)
     if is_rule or item.line.starts_with_day() { outline.line = none }
     if is_title(items, at) or use == :omitted(:page_date) { outline.close_above(items, at) }
+    if outline.is_in_diary_table and item.block.cell_count == 0 {
+      outline.is_in_diary_table = false
+      outline.line = none
+    }
+
     found.push(Setting { is_news: outline.is_news(), heading: outline.heading, line: outline.line })
     outline.open_below(items, at, use)
   }
@@ -85,7 +91,9 @@ fn section_of(item: Item) -> Section? {
   if is_news or wording.heads_diary(line) { Section { rank: item.rank, is_news } } else { none }
 }
 
-fn Outline.is_news(self) -> Bool { @sections.last()?.is_news else @is_news_page }
+fn Outline.is_news(self) -> Bool {
+  not @is_in_diary_table and (@sections.last()?.is_news else @is_news_page)
+}
 
 // Ends whatever a title or a dateline is too prominent to stand under.
 fn Outline.close_above(edit self, items: [Item], at: Int) {
@@ -123,9 +131,17 @@ fn Outline.open_below(edit self, items: [Item], at: Int, use: Use) {
     @line = none
   } else if is_date_heading(item) {
     if not @is_issue(item.line, at) { @open_line(items, at) }
-  } else if item.line.starts_with_date() and not @is_news() {
-    @open_line(items, at)
+  } else if item.line.starts_with_date() {
+    if @is_news() and @starts_diary_table(item) { @is_in_diary_table = true }
+    if not @is_news() { @open_line(items, at) }
   }
+}
+
+// A sheet that's laid out as a table may have its own date in the first row.
+fn Outline.starts_diary_table(self, row: Item) -> Bool {
+  is_sheet = @issue_date is some(:day(_)) or @own_date is not none
+  is_banner = row.line.restates(@issue_date) and row.line.times.is_empty()
+  is_sheet and row.block.cell_count > 1 and not is_banner
 }
 
 fn Outline.open_line(edit self, items: [Item], at: Int) {

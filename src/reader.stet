@@ -68,7 +68,8 @@ fn join_rows(blocks: [Block], cells: [Cell]) -> List<Block> {
       and row.all(block => block.text().size <= longest_data_cell and block.link_labels().size <= 1)
     if is_data {
       separator: List<Span> = [Span { text: " | " }]
-      joined.push(Block { ..row[0], spans: row.map(block => block.spans).join(separator) })
+      spans = row.map(block => block.spans).join(separator)
+      joined.push(Block { ..row[0], spans, cell_count: row.size })
     } else {
       joined.extend(row)
     }
