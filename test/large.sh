@@ -31,6 +31,7 @@ repeat 'Sat 5 May 2018 at 7pm, ' > odd/news-in-one-line.html
 repeat '1, 2, 3/' > odd/news-numbers.html
 repeat '<h3>Same</h3>Tomorrow' > odd/news-same-title.html
 repeat '<p>5 May 2018<p>x' > odd/news-datelines.html
+repeat '<tr><td>5 May 2018<td>Fair<tr><td><td>Quiz at 7pm' > odd/diary-rows.html
 repeat '<a href=x>x</a><br>' > odd/links.html
 "$PROGRAM" odd odd-out > summary
-grep -qF 'Read 8 pages' summary
+grep -qF 'Read 9 pages' summary
