@@ -28,7 +28,7 @@ pub data Context {
 pub type Use = furniture | omitted(Omission) | starts_entry(Context) | continues_entry
 
 // A block that isn't furniture. A lower rank is a more prominent style.
-pub data Item { block: Block, line: Line, rank: Int }
+pub data Item { block: Block, line: Line, rank: Int, is_dateline: Bool }
 
 pub const bold_rank = 7
 pub const plain_rank = 8
@@ -51,7 +51,7 @@ type Cutter {
 // Returns a use for each block of a page's content.
 pub fn cut(content: [Block], context: Context, order: Order?) -> List<Use> {
   items = items_of(content, order)
-  datelines = items.filter(item => item.line.is_dateline() and not item.line.dates.is_empty())
+  datelines = items.filter(item => item.is_dateline and not item.line.dates.is_empty())
   is_weekly = datelines.all(item => item.line.page_date() is some(:day(day)) and day.weekday() == 7)
   var cutter = Cutter { context, is_weekly }, uses = List<Use>()
   for at in 0..items.size { uses.push(cutter.use_of(items, at)) }
@@ -63,7 +63,10 @@ pub fn cut(content: [Block], context: Context, order: Order?) -> List<Use> {
 }
 
 pub fn items_of(content: [Block], order: Order?) -> List<Item> {
-  content.map(block => Item { block, line: lines.parse(block.text(), order), rank: rank_of(block) })
+  content.map(block => {
+    line = lines.parse(block.text(), order)
+    Item { block, rank: rank_of(block), is_dateline: line.is_dateline(), line }
+  })
 }
 
 fn rank_of(block: Block) -> Int {
@@ -81,7 +84,7 @@ fn Cutter.use_of(edit self, items: [Item], at: Int) -> Use {
   if is_decoration { return :omitted(:decoration) }
 
   is_posting = item.line.stamp() == :posted
-  if is_posting or item.line.is_dateline() {
+  if is_posting or item.is_dateline {
     if @opening is not none and (is_posting or @keeps_date(items, at)) { return :continues_entry }
     @enter_dateline(item.line, at)
     return :omitted(:page_date)
@@ -189,10 +192,9 @@ fn is_label(items: [Item], at: Int) -> Bool {
 
   var end = at + 1, datelines = 0, dated_lines = 0
   while end < items.size {
-    line = items[end].line
-    is_dated = line.is_dateline() or line.starts_with_date()
+    is_dated = items[end].is_dateline or items[end].line.starts_with_date()
     if is_title(items, end) and (not is_dated or items[end].rank <= item.rank) { break }
-    if line.is_dateline() { datelines += 1 } else if is_dated { dated_lines += 1 }
+    if items[end].is_dateline { datelines += 1 } else if is_dated { dated_lines += 1 }
     end += 1
   }
 

@@ -78,11 +78,11 @@ pub fn own_date(items: [Item]) -> Int? {
   top
 }
 
-fn is_date(line: Line) -> Bool { line.is_dateline() and line.stamp() is none }
+fn is_date(item: Item) -> Bool { item.is_dateline and item.line.stamp() is none }
 
 // A heading such as "6 October - Harvest" is one too, though it's cut as the title of an entry.
 fn is_date_heading(item: Item) -> Bool {
-  is_date(item.line) or (item.rank < bold_rank and item.line.starts_with_date())
+  is_date(item) or (item.rank < bold_rank and item.line.starts_with_date())
 }
 
 fn section_of(item: Item) -> Section? {
@@ -97,8 +97,7 @@ fn Outline.is_news(self) -> Bool {
 
 // Ends whatever a title or a dateline is too prominent to stand under.
 fn Outline.close_above(edit self, items: [Item], at: Int) {
-  rank = items[at].rank
-  is_dateline = items[at].line.is_dateline()
+  (rank, is_dateline) = (items[at].rank, items[at].is_dateline)
   @sections.retain(section => section.rank < rank or (section.rank == rank and is_dateline))
   if rank <= items[@line_at].rank { @line = none }
 
@@ -113,11 +112,11 @@ fn Outline.close_above(edit self, items: [Item], at: Int) {
 
 fn Outline.open_below(edit self, items: [Item], at: Int, use: Use) {
   item = items[at]
-  is_dateline = is_date(item.line)
+  is_dateline = is_date(item)
   heads_date = item.rank < plain_rank
     and items.get(at + 1) is some(next)
     and item.rank < next.rank < plain_rank
-    and is_date(next.line)
+    and is_date(next)
   if (is_dateline or heads_date or use == :omitted(:label)) and section_of(item) is some(section) {
     @sections.retain(outer => outer.rank < section.rank)
     @sections.push(section)
