@@ -1,30 +1,5 @@
 // Announcements that take their date from above them, from the markup to the results.
-import ./migration
-import ./reader
-import ./records { Record }
-import ./review { Row }
-
-data Results { entries: List<Record>, rows: List<Row> }
-
-fn results(pages: [(Str, Str)]) -> Results {
-  found = migration.migrate(pages.map(((path, source)) => reader.read(path, source)), none)
-  entries = records.of_entries(found.entries)
-  Results { rows: review.rows(found, entries, []), entries }
-}
-
-// Shows the kind, the day and the time of each entry that has this text, and any repeats.
-fn Results.of(self, text: Str) -> List<Text> {
-  @entries.filter(entry => "{entry.title} {entry.html}".contains(text)).map(entry => {
-    repeats = if entry.sources.size > 1 { some("x{entry.sources.size}") } else { none }
-    [some(Text(entry.kind.name)), entry.date?.text(), entry.time, repeats]
-      .filter_map(part => part)
-      .join(" ")
-  })
-}
-
-fn Results.count(self, topic: Str) -> Int {
-  @rows.filter(row => row.finding.topic == topic).sum(row => row.places.size)
-}
+import ./results { results, sheets, Results }
 
 test "a service under each of two Sundays is an event on each" {
   source = """
@@ -100,14 +75,6 @@ test "a row with an empty date cell is on the day of the row above" {
   expect found.of("Quiz") == ["event 2019-10-05 19:30", "event 2019-11-02 19:30"]
   expect found.entries[1].html == "<p>Sat 5 Oct 2019</p><p>Quiz | 7.30pm</p>"
   expect found.entries.size == 4 and found.count("event_day") == 2 and found.rows.size == 7
-}
-
-// Two weeks' sheets. Each # is the day of the sheet.
-fn sheets(source: Str) -> Results {
-  results([
-    ("2019-09-22.html", source.replace("#", "22")),
-    ("2019-09-29.html", source.replace("#", "29")),
-  ])
 }
 
 test "the diary of a weekly sheet keeps its days, and still merges from sheet to sheet" {

@@ -1,0 +1,35 @@
+// Helpers for the tests that go from the markup to the results.
+import ./migration
+import ./reader
+import ./records { Record }
+import ./review { Row }
+
+pub data Results { entries: List<Record>, rows: List<Row> }
+
+pub fn results(pages: [(Str, Str)]) -> Results {
+  found = migration.migrate(pages.map(((path, source)) => reader.read(path, source)), none)
+  entries = records.of_entries(found.entries)
+  Results { rows: review.rows(found, entries, []), entries }
+}
+
+// Shows the kind, the day and the time of each entry that has this text, and any repeats.
+pub fn Results.of(self, text: Str) -> List<Text> {
+  @entries.filter(entry => "{entry.title} {entry.html}".contains(text)).map(entry => {
+    repeats = if entry.sources.size > 1 { some("x{entry.sources.size}") } else { none }
+    [some(Text(entry.kind.name)), entry.date?.text(), entry.time, repeats]
+      .filter_map(part => part)
+      .join(" ")
+  })
+}
+
+pub fn Results.count(self, topic: Str) -> Int {
+  @rows.filter(row => row.finding.topic == topic).sum(row => row.places.size)
+}
+
+// Two weeks' sheets. Each # is the day of the sheet.
+pub fn sheets(source: Str) -> Results {
+  results([
+    ("2019-09-22.html", source.replace("#", "22")),
+    ("2019-09-29.html", source.replace("#", "29")),
+  ])
+}
