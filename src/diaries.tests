@@ -39,3 +39,91 @@ test "a date heading in a diary counts, even if it's the sheet's own day" {
     == ["event 2019-09-22 18:00", "event 2019-10-06 18:00 x2", "event 2019-09-29 18:00"]
   expect found.rows.size == 17
 }
+
+// The test below writes three weeks' diaries out in many ways, and expects to get one diary back.
+
+type Few = Int where 0 <= it < 3
+data Listed { day: Few, talk: Few }
+
+// The first is also the date of the second week.
+const diary_days: List<(Text, Text)> = [
+  ("Sunday 22 September", "2019-09-22"),
+  ("Saturday 5 October", "2019-10-05"),
+  ("Sunday 6 October", "2019-10-06"),
+]
+
+// Each # is the week's day of September.
+table Head    | markup: Str {
+  notices_for | "<h1>Notices for Sunday # September 2019</h1>"
+  heading     | "<h1>Sunday # September 2019</h1>"
+  no_weekday  | "<h2># September 2019</h2>"
+  bold        | "<p><b>Sunday # September 2019</b>"
+  plain       | "<p>Sunday # September 2019"
+  trinity     | "<h1>Sunday # September 2019 - Trinity</h1>"
+  this_week   | "<h1>This week: Sunday # September 2019</h1>"
+}
+
+table Filing | path: Str {
+  dated      | "2019-09-#.html"
+  by_month   | "2019/09/week#.html"
+  undated    | "week#.html"
+}
+
+table Title | markup: Str {
+  diary     | "<h2>Diary</h2>"
+  bold      | "<p><b>Dates for your diary</b>"
+  divided   | "<h2>Our diary</h2><h3>Autumn</h3>"
+}
+
+// The # is the day, and the @ is the talk.
+table Layout | markup: Str {
+  lines      | "<p># - @ at 7pm"
+  rows       | "<table><tr><td>#<td>Mass<td>9am<tr><td><td>7pm<td>@</table>"
+  headings   | "<h4>#</h4><p>@ at 7pm"
+  titled     | "<p><b>#</b><p><b>@</b><br>At 7pm"
+}
+
+test "each event of a diary is imported once, however its weeks are headed" (
+  weeks: [List<Listed>; 3],
+  head: Head,
+  filing: Filing,
+  title: Title,
+  layout: Layout,
+) {
+  var pages = List<(Text, Text)>(), weeks_of = Map<Listed, List<Text>>()
+  for week, drawn in weeks {
+    sunday = "{15 + 7 * week}"
+    var source = "{head.markup.replace("#", sunday)}<p>Flowers from house {sunday}.{title.markup}"
+    for listed in drawn + [Listed { day: 1, talk: 0 }, Listed { day: 2, talk: 0 }] {
+      source.add(
+        layout.markup.replace("#", diary_days[listed.day].0).replace("@", "Talk {listed.talk}")
+      )
+      weeks_of.get_or_insert(listed, []).push("2019-09-{sunday}")
+    }
+
+    pages.push((filing.path.replace("#", sunday), source))
+  }
+
+  found = results(pages.map(((path, source)) => (path[..], source[..])))
+  talks = found.entries.filter(entry => entry.title.contains("Talk"))
+  expect talks.size == weeks_of.size
+  for at, (listed, published) in weeks_of.map((listed, all) => (copy listed, copy all)) {
+    talk = talks[at]
+    expect talk.title.contains("Talk {listed.talk}") and talk.kind is :event
+    expect talk.date?.text() == diary_days[listed.day].1 and talk.time == "19:00"
+    expect talk.dates_mentioned.map(date => date.text()) == [diary_days[listed.day].1]
+    expect not talk.html.contains("September 2019")
+    expect talk.sources.filter_map(source => source.published) == published
+  }
+}
+
+test "what has no date in a diary is one notice, however its weeks are headed" {
+  (head, filing, title) = (each(Head.all), each(Filing.all), each(Title.all))
+  source =
+    "{head.markup}<p>Flowers from house #.{title.markup}<p>Send dates.<p>Tea at 4pm{two_dates}"
+  found = sheets(source, filing.path)
+  expect found.of("Send dates") == ["notice x2"] and found.of("Tea") == ["notice x2"]
+  expect sheets(source.replace("Tea at 4pm", "4pm Tea"), filing.path)
+    .of("Tea")
+    .all(tea => tea.starts_with("notice"))
+}

@@ -27,9 +27,9 @@ pub fn Results.count(self, topic: Str) -> Int {
 }
 
 // Two weeks' sheets. Each # is the day of the sheet.
-pub fn sheets(source: Str) -> Results {
+pub fn sheets(source: Str, path: Str = "2019-09-#.html") -> Results {
   results([
-    ("2019-09-22.html", source.replace("#", "22")),
-    ("2019-09-29.html", source.replace("#", "29")),
+    (path.replace("#", "22"), source.replace("#", "22")),
+    (path.replace("#", "29"), source.replace("#", "29")),
   ])
 }
