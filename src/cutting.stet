@@ -3,6 +3,7 @@ import ./blocks { Block, Omission }
 import ./dates { Order }
 import ./lines { Line }
 import ./outline { Setting }
+import ./sections
 import ./years { PageDate }
 
 pub type PageKind =
@@ -23,6 +24,11 @@ pub data Context {
   is_under_issue: Bool = false,  // The dateline heads a week's notices, and not one story or day.
   section: Text? = none,         // A heading over several entries.
   setting: Setting = Setting {},
+}
+
+// A page's last change isn't an issue, since what's on the page may be much older.
+pub fn Context.issue_date(self) -> PageDate? {
+  if @is_dated_by_stamp { none } else { @page_date }
 }
 
 pub type Use = furniture | omitted(Omission) | starts_entry(Context) | continues_entry
@@ -55,7 +61,7 @@ pub fn cut(content: [Block], context: Context, order: Order?) -> List<Use> {
   is_weekly = datelines.all(item => item.line.page_date() is some(:day(day)) and day.weekday() == 7)
   var cutter = Cutter { context, is_weekly }, uses = List<Use>()
   for at in 0..items.size { uses.push(cutter.use_of(items, at)) }
-  for at, setting in outline.settings(items, uses, context) {
+  for at, setting in outline.settings(items, uses, sections.parts(items, context), context) {
     if edit uses[at] is :starts_entry(entry) { entry.setting = setting }
   }
 
@@ -185,7 +191,7 @@ fn Cutter.use_of_title(edit self, items: [Item], at: Int) -> Use {
 }
 
 // Whether a title heads several entries, or a whole page of them.
-fn is_label(items: [Item], at: Int) -> Bool {
+pub fn is_label(items: [Item], at: Int) -> Bool {
   item = items[at]
   if item.line.starts_with_date() { return false }
   if item.line.is_generic() or (at == 0 and item.line.names_news()) { return true }

@@ -2,7 +2,7 @@
 // from cutting, since a date may be cut into one entry and still stand over the next.
 import ./cutting { Context, Item, Use, bold_rank, is_title, plain_rank }
 import ./lines { Line }
-import ./wording
+import ./sections { Part, is_date, is_date_heading }
 import ./years { PageDate }
 
 // The last date heading above a block.
@@ -23,29 +23,23 @@ pub fn Setting.date(self) -> Text? {
 
 pub fn Setting.is_in_doubt(self) -> Bool { @line is none and @heading is some(:passed(_)) }
 
-// A part of the page that's called news, or a diary.
-data Section { rank: Int, is_news: Bool }
-
 type Outline {
-  is_news_page: Bool,
   issue_date: PageDate?,
   own_date: Int?,  // The item that gives a sheet its date.
-  sections: List<Section> = [],
+  part: Part = Part { is_news: false, is_in_table: false },
   heading: Heading? = none,
   heading_at: Int = 0,
   line: Text? = none,
   line_at: Int = 0,
-  is_in_diary_table: Bool = false,  // It's a sheet's table of dates, which may have no heading.
 }
 
 // Returns a setting for each item.
-pub fn settings(items: [Item], uses: [Use], page: Context) -> List<Setting> {
-  require uses.size == items.size
+pub fn settings(items: [Item], uses: [Use], parts: [Part], page: Context) -> List<Setting> {
+  require uses.size == items.size and parts.size == items.size
 
   var outline = Outline {
-    is_news_page: page.kind is :news,
-    issue_date: if page.is_dated_by_stamp { none } else { page.page_date },
-    own_date: if page.kind is :news { own_date(items) } else { none },
+    issue_date: page.issue_date(),
+    own_date: if page.kind is :news { sections.own_date(items) } else { none },
   }
 
   var found = List<Setting>()
@@ -54,51 +48,18 @@ pub fn settings(items: [Item], uses: [Use], page: Context) -> List<Setting> {
     is_rule = item.block.gap is :rule or use == :omitted(:decoration)
     if is_rule or item.line.starts_with_day() { outline.line = none }
     if is_title(items, at) or use == :omitted(:page_date) { outline.close_above(items, at) }
-    if outline.is_in_diary_table and item.block.cell_count == 0 {
-      outline.is_in_diary_table = false
-      outline.line = none
-    }
-
-    found.push(Setting { is_news: outline.is_news(), heading: outline.heading, line: outline.line })
+    if outline.part.is_in_table and not parts[at].is_in_table { outline.line = none }
+    outline.part = parts[at]
+    found.push(Setting { is_news: parts[at].is_news, heading: outline.heading, line: outline.line })
     outline.open_below(items, at, use)
   }
 
   found
 }
 
-// A date at the top of a page is the page's own, unless it's only the first of several like it.
-pub fn own_date(items: [Item]) -> Int? {
-  top = try items.find_where(item => is_date_heading(item) or item.rank == plain_rank)
-  if not is_date_heading(items[top]) { return none }
-  for item in items[top + 1..] {
-    if item.rank < plain_rank and section_of(item)?.is_news == false { break }
-    if item.rank == items[top].rank and is_date_heading(item) { return none }
-  }
-
-  top
-}
-
-fn is_date(item: Item) -> Bool { item.is_dateline and item.line.stamp() is none }
-
-// A heading such as "6 October - Harvest" is one too, though it's cut as the title of an entry.
-fn is_date_heading(item: Item) -> Bool {
-  is_date(item) or (item.rank < bold_rank and item.line.starts_with_date())
-}
-
-fn section_of(item: Item) -> Section? {
-  line = item.line
-  is_news = line.has_word(word => lines.is_news_word(word))
-  if is_news or wording.heads_diary(line) { Section { rank: item.rank, is_news } } else { none }
-}
-
-fn Outline.is_news(self) -> Bool {
-  not @is_in_diary_table and (@sections.last()?.is_news else @is_news_page)
-}
-
 // Ends whatever a title or a dateline is too prominent to stand under.
 fn Outline.close_above(edit self, items: [Item], at: Int) {
   (rank, is_dateline) = (items[at].rank, items[at].is_dateline)
-  @sections.retain(section => section.rank < rank or (section.rank == rank and is_dateline))
   if rank <= items[@line_at].rank { @line = none }
 
   some(:over(text) | :passed(text)) = @heading else return
@@ -113,14 +74,6 @@ fn Outline.close_above(edit self, items: [Item], at: Int) {
 fn Outline.open_below(edit self, items: [Item], at: Int, use: Use) {
   item = items[at]
   is_dateline = is_date(item)
-  heads_date = item.rank < plain_rank
-    and items.get(at + 1) is some(next)
-    and item.rank < next.rank < plain_rank
-    and is_date(next)
-  if (is_dateline or heads_date or use == :omitted(:label)) and section_of(item) is some(section) {
-    @sections.retain(outer => outer.rank < section.rank)
-    @sections.push(section)
-  }
 
   // The first date on a page is often cut into the entry that the page's own title begins.
   heads_title = at + 1 < items.size and items[at + 1].rank >= item.rank and is_title(items, at + 1)
@@ -130,17 +83,9 @@ fn Outline.open_below(edit self, items: [Item], at: Int, use: Use) {
     @line = none
   } else if is_date_heading(item) {
     if not @is_issue(item.line, at) { @open_line(items, at) }
-  } else if item.line.starts_with_date() {
-    if @is_news() and @starts_diary_table(item) { @is_in_diary_table = true }
-    if not @is_news() { @open_line(items, at) }
+  } else if item.line.starts_with_date() and not @part.is_news {
+    @open_line(items, at)
   }
-}
-
-// A sheet that's laid out as a table may have its own date in the first row.
-fn Outline.starts_diary_table(self, row: Item) -> Bool {
-  is_sheet = @issue_date is some(:day(_)) or @own_date is not none
-  is_banner = row.line.restates(@issue_date) and row.line.times.is_empty()
-  is_sheet and row.block.cell_count > 1 and not is_banner
 }
 
 fn Outline.open_line(edit self, items: [Item], at: Int) {
@@ -155,5 +100,5 @@ fn Outline.is_issue(self, line: Line, at: Int) -> Bool {
   at == @own_date
     or line.restates(@issue_date)
     or line.has_word(word => lines.is_news_word(word) or word == "week")
-    or (line.dates.is_empty() and @is_news())
+    or (line.dates.is_empty() and @part.is_news)
 }

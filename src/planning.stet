@@ -6,9 +6,9 @@ import ./dates { Order }
 import ./doubts { Doubt }
 import ./furniture
 import ./lines
-import ./outline
 import ./page_dates { Finding }
 import ./reader { Page }
+import ./sections
 
 pub data Plan { uses: List<Use>, doubts: List<Doubt> }
 
@@ -85,7 +85,7 @@ fn kind_of(
     finding is some(found) and found.chosen.source is not :stamp and found.chosen.date is :day(_)
   if is_issue { return :news }
   if body.first_items(1).any(line => line.is_dateline()) {
-    return if outline.own_date(cutting.items_of(content, order)) is none { :days } else { :news }
+    return if sections.own_date(cutting.items_of(content, order)) is none { :days } else { :news }
   }
 
   is_dated_part =
