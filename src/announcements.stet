@@ -35,10 +35,11 @@ pub data Announcement {
   doubts: List<Doubt>,
 }
 
-pub fn announce(content: [Block], context: Context, order: Order?) -> Announcement {
+pub fn announce(content: [Block], place: Context, order: Order?) -> Announcement {
   require not content.is_empty()
   claim result.blocks == content
 
+  (context, issue_doubts) = dated_by_issue(content[0], place, order)
   dateline = dateline_of(content[0], context, order)
   var (published, issued) = publication(context, dateline)
   var anchor = context.anchor
@@ -60,7 +61,7 @@ pub fn announce(content: [Block], context: Context, order: Order?) -> Announceme
   var doubts = dateline.map(above => above.doubts(context.anchor)) else []
   var unshown = List<Passage>()  // The dates that it belongs to, and that its text won't show.
   if kinds.date_above(entry, context.setting) is some(text) {
-    above = read_at(content[0], text, context, order)
+    above = read_at(content[0], text, context.anchor, order)
     if kinds.event_under(above, entry, context.setting, verdict) is some(event) {
       // A diary's month may be all that tells one year's day from the next's.
       if own_dateline is some(month) and month.readings.is_empty() { unshown.push(month) }
@@ -86,7 +87,8 @@ pub fn announce(content: [Block], context: Context, order: Order?) -> Announceme
     published,
     issued,
     particulars,
-    doubts: doubts
+    doubts: issue_doubts
+      + doubts
       + entry.flat_map(passage => passage.doubts(anchor))
       + verdict.doubts
       + title_doubts,
@@ -95,13 +97,29 @@ pub fn announce(content: [Block], context: Context, order: Order?) -> Announceme
 
 // Reads a date from above an entry. It's given the place of the entry's first block, so that doubts
 // about it are reported at the entry that it affects.
-fn read_at(first: Block, text: Text, context: Context, order: Order?) -> Passage {
-  passages.read(Block { ..first, spans: [Span { text }] }, context.anchor, order)
+fn read_at(first: Block, text: Text, anchor: PageDate?, order: Order?) -> Passage {
+  passages.read(Block { ..first, spans: [Span { text }] }, anchor, order)
+}
+
+// To a diary, the date of its sheet or its week is the date of the page.
+fn dated_by_issue(first: Block, context: Context, order: Order?) -> (Context, List<Doubt>) {
+  issue = context.issue else return (context, [])
+  above = read_at(first, issue.text, issue.anchor, order)
+  if above.line.restates(context.issue_date()) { return (context, []) }
+  (
+    Context { ..context, page_date: page_date_of(above), is_dated_by_stamp: false },
+    above.doubts(issue.anchor),
+  )
+}
+
+fn page_date_of(dateline: Passage) -> PageDate? {
+  if dateline.readings.is_empty() { return dateline.line.page_date() }
+  dateline.date(0).map(date => PageDate.day(date))
 }
 
 // The dateline above an entry's first block, unless it adds nothing to the date of the issue.
 fn dateline_of(first: Block, context: Context, order: Order?) -> Passage? {
-  above = read_at(first, try context.dateline, context, order)
+  above = read_at(first, try context.dateline, context.anchor, order)
   adds_nothing = above.line.restates(context.page_date)
     and not context.is_dated_by_stamp
     and not kinds.is_diary_day(context, above)
@@ -114,11 +132,7 @@ fn dateline_of(first: Block, context: Context, order: Order?) -> Passage? {
 fn publication(context: Context, dateline: Passage?) -> (PageDate?, Date?) {
   is_from_dateline = dateline is not none and not kinds.is_diary_day(context, dateline)
   published = if is_from_dateline and dateline is some(above) {
-    if above.readings.is_empty() {
-      above.line.page_date()
-    } else {
-      above.date(0).map(date => PageDate.day(date))
-    }
+    page_date_of(above)
   } else {
     context.page_date
   }

@@ -3,7 +3,7 @@ import ./blocks { Block, Omission }
 import ./dates { Order }
 import ./lines { Line }
 import ./outline { Setting }
-import ./sections
+import ./sections { Diary, Part }
 import ./years { PageDate }
 
 pub type PageKind =
@@ -12,6 +12,9 @@ pub type PageKind =
   | days    // It isn't called news, and opens with the first of several dates.
   | news
   | diary  // Its datelines are the days of events, and not the days that they were announced.
+
+// The date of the sheet or the week that a diary is in, and what its year is read by.
+pub data Issue { text: Text, anchor: PageDate? }
 
 // Where on its page an entry stands.
 pub data Context {
@@ -23,6 +26,7 @@ pub data Context {
   dateline: Text? = none,
   is_under_issue: Bool = false,  // The dateline heads a week's notices, and not one story or day.
   section: Text? = none,         // A heading over several entries.
+  issue: Issue? = none,          // Only in a diary, whose `dateline` is always one of its own.
   setting: Setting = Setting {},
 }
 
@@ -52,7 +56,11 @@ type Cutter {
   first: Int = 0,         // The item that began the entry.
   dateline: Int? = none,  // The item that was the last dateline.
   section_rank: Int = 0,
+  diary: Diary? = none,
+  before_diary: Bookmark? = none,
 }
+
+data Bookmark { context: Context, dateline: Int? }
 
 // Returns a use for each block of a page's content.
 pub fn cut(content: [Block], context: Context, order: Order?) -> List<Use> {
@@ -60,8 +68,13 @@ pub fn cut(content: [Block], context: Context, order: Order?) -> List<Use> {
   datelines = items.filter(item => item.is_dateline and not item.line.dates.is_empty())
   is_weekly = datelines.all(item => item.line.page_date() is some(:day(day)) and day.weekday() == 7)
   var cutter = Cutter { context, is_weekly }, uses = List<Use>()
-  for at in 0..items.size { uses.push(cutter.use_of(items, at)) }
-  for at, setting in outline.settings(items, uses, sections.parts(items, context), context) {
+  parts = sections.parts(items, context)
+  for at, part in parts {
+    cutter.enter(items, part)
+    uses.push(cutter.use_of(items, at))
+  }
+
+  for at, setting in outline.settings(items, uses, parts, context) {
     if edit uses[at] is :starts_entry(entry) { entry.setting = setting }
   }
 
@@ -78,6 +91,27 @@ pub fn items_of(content: [Block], order: Order?) -> List<Item> {
 fn rank_of(block: Block) -> Int {
   if block.role is :heading(level) { return level }
   if block.looks_like_heading() { bold_rank } else { plain_rank }
+}
+
+// Sets the dateline above a diary aside, for as long as the diary lasts.
+fn Cutter.enter(edit self, items: [Item], part: Part) {
+  if part.diary == @diary { return }
+  @diary = part.diary
+  @context.issue = none
+  if part.resumes_news and @before_diary is some(before) {
+    @context = Context { ..before.context, section: @context.section }
+    @dateline = before.dateline
+  }
+
+  diary = part.diary else return
+  @before_diary = Bookmark { context: @context, dateline: @dateline }
+  @context.dateline = none
+  @context.is_under_issue = false
+  @dateline = none
+  if diary.issue is some(at) {
+    @context.issue = Issue { text: items[at].line.text, anchor: @context.anchor }
+    @context.anchor = items[at].line.page_date() else @context.anchor
+  }
 }
 
 fn Cutter.use_of(edit self, items: [Item], at: Int) -> Use {
@@ -237,7 +271,7 @@ fn Cutter.starts_untitled(self, items: [Item], at: Int) -> Bool {
 
   if item.line.starts_with_time()
       and first.line.starts_with_time()
-      and @context.dateline is not none {
+      and (@context.dateline is not none or @context.issue is not none) {
     return true
   }
 

@@ -90,6 +90,9 @@ test "each event of a diary is imported once, however its weeks are headed" (
   title: Title,
   layout: Layout,
 ) {
+  // A date heading that's more prominent than a diary's own heading isn't in the diary.
+  if title is :bold and layout is :headings { return }
+
   var pages = List<(Text, Text)>(), weeks_of = Map<Listed, List<Text>>()
   for week, drawn in weeks {
     sunday = "{15 + 7 * week}"

@@ -164,11 +164,9 @@ pub fn is_diary_day(context: Context, dateline: Passage?) -> Bool {
   }
 
   section = lines.parse(context.section else "", none)
-  is_after_issue = context.page_date is some(:day(issued))
-    and not context.is_dated_by_stamp
-    and not above.line.restates(context.page_date)
-    and (above.date(0) is not some(date) or date > issued)
-  wording.heads_diary(section) or is_after_issue
+  wording.heads_diary(section)
+    or (context.setting.is_in_news_diary and not above.line.has_word(word => word == "week"))
+    or above.line.is_day_after(context.issue_date(), context.anchor)
 }
 
 fn classify_undated(entry: [Passage], context: Context, dateline: Passage?) -> Verdict {

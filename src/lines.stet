@@ -113,6 +113,15 @@ pub fn Line.restates(self, page: PageDate?) -> Bool {
     and (written.weekday else day.weekday()) == day.weekday()
 }
 
+// Whether the line's one date is later than its page's day, or may be, and names no issue.
+pub fn Line.is_day_after(self, page: PageDate?, anchor: PageDate?) -> Bool {
+  some(:day(issued)) = page else return false
+  [mention] = @dates else return false
+  not @restates(page)
+    and not @names_news()
+    and (years.read(mention.written, anchor).date() is not some(date) or date > issued)
+}
+
 pub fn is_news_word(word: Str) -> Bool {
   word is "news" | "notices" | "bulletin" | "bulletins" | "newsletter" | "newsletters" | "sheet"
     | "pewsheet" | "announcements" | "magazine"

@@ -13,6 +13,7 @@ pub type Heading =
 
 pub data Setting {
   is_news: Bool = false,
+  is_in_news_diary: Bool = false,
   heading: Heading? = none,
   line: Text? = none,  // The date that begins a line or a row, nearer than the heading.
 }
@@ -23,14 +24,15 @@ pub fn Setting.date(self) -> Text? {
 
 pub fn Setting.is_in_doubt(self) -> Bool { @line is none and @heading is some(:passed(_)) }
 
+// The dates that are in force, and the items that gave them.
+data Above { heading: Heading? = none, heading_at: Int = 0, line: Text? = none, line_at: Int = 0 }
+
 type Outline {
   issue_date: PageDate?,
   own_date: Int?,  // The item that gives a sheet its date.
-  part: Part = Part { is_news: false, is_in_table: false },
-  heading: Heading? = none,
-  heading_at: Int = 0,
-  line: Text? = none,
-  line_at: Int = 0,
+  part: Part = Part {},
+  above: Above = Above {},
+  above_diary: Above = Above {},  // It's set aside until the diary ends.
 }
 
 // Returns a setting for each item.
@@ -45,30 +47,49 @@ pub fn settings(items: [Item], uses: [Use], parts: [Part], page: Context) -> Lis
   var found = List<Setting>()
   for at, use in uses {
     item = items[at]
+    outline.enter(parts[at])
     is_rule = item.block.gap is :rule or use == :omitted(:decoration)
-    if is_rule or item.line.starts_with_day() { outline.line = none }
+    if is_rule or item.line.starts_with_day() { outline.above.line = none }
     if is_title(items, at) or use == :omitted(:page_date) { outline.close_above(items, at) }
-    if outline.part.is_in_table and not parts[at].is_in_table { outline.line = none }
-    outline.part = parts[at]
-    found.push(Setting { is_news: parts[at].is_news, heading: outline.heading, line: outline.line })
+    found.push(Setting {
+      is_news: parts[at].is_news,
+      is_in_news_diary: parts[at].diary is not none,
+      heading: outline.above.heading,
+      line: outline.above.line,
+    })
+
     outline.open_below(items, at, use)
   }
 
   found
 }
 
+fn Outline.enter(edit self, part: Part) {
+  if @part.is_in_table and not part.is_in_table { @above.line = none }
+  if part.resumes_news { @above = @above_diary }
+  if part.diary is not none and part.diary != @part.diary {
+    @above_diary = replace(edit @above, Above {})
+  }
+
+  @part = part
+}
+
 // Ends whatever a title or a dateline is too prominent to stand under.
 fn Outline.close_above(edit self, items: [Item], at: Int) {
   (rank, is_dateline) = (items[at].rank, items[at].is_dateline)
-  if rank <= items[@line_at].rank { @line = none }
+  if rank <= items[@above.line_at].rank { @above.line = none }
 
-  some(:over(text) | :passed(text)) = @heading else return
-  date_rank = items[@heading_at].rank
+  some(:over(text) | :passed(text)) = @above.heading else return
+  if is_dateline or stands_under(items, at, @above.heading_at) { return }
+  date_rank = items[@above.heading_at].rank
+  @above.heading = if rank < date_rank < plain_rank { none } else { :passed(text) }
+}
 
-  // The titles of a day may be in any style, and the first of them shows which.
-  is_under = rank > date_rank or rank >= min(items[@heading_at + 1].rank, bold_rank)
-  if is_under or is_dateline { return }
-  @heading = if rank < date_rank < plain_rank { none } else { :passed(text) }
+// Whether a title stands under the date heading before it. The titles of a day may be in any
+// style, and the first of them shows which.
+pub fn stands_under(items: [Item], title: Int, date: Int) -> Bool {
+  rank = items[title].rank
+  rank > items[date].rank or rank >= min(items[date + 1].rank, bold_rank)
 }
 
 fn Outline.open_below(edit self, items: [Item], at: Int, use: Use) {
@@ -78,9 +99,9 @@ fn Outline.open_below(edit self, items: [Item], at: Int, use: Use) {
   // The first date on a page is often cut into the entry that the page's own title begins.
   heads_title = at + 1 < items.size and items[at + 1].rank >= item.rank and is_title(items, at + 1)
   if is_dateline and (use == :omitted(:page_date) or heads_title) {
-    @heading = if @is_issue(item.line, at) { :issue } else { :over(item.line.text) }
-    @heading_at = at
-    @line = none
+    @above.heading = if @is_issue(item.line, at) { :issue } else { :over(item.line.text) }
+    @above.heading_at = at
+    @above.line = none
   } else if is_date_heading(item) {
     if not @is_issue(item.line, at) { @open_line(items, at) }
   } else if item.line.starts_with_date() and not @part.is_news {
@@ -90,15 +111,16 @@ fn Outline.open_below(edit self, items: [Item], at: Int, use: Use) {
 
 fn Outline.open_line(edit self, items: [Item], at: Int) {
   line = items[at].line
-  @line = line.opening_dates() else line.text
-  @line_at = at
-  if @heading != :issue and items[at].rank <= items[@heading_at].rank { @heading = none }
+  @above.line = line.opening_dates() else line.text
+  @above.line_at = at
+  if @above.heading != :issue and items[at].rank <= items[@above.heading_at].rank {
+    @above.heading = none
+  }
 }
 
 // In news, a month or a year alone names an issue too.
 fn Outline.is_issue(self, line: Line, at: Int) -> Bool {
-  at == @own_date
-    or line.restates(@issue_date)
+  (@part.diary is none and (at == @own_date or line.restates(@issue_date)))
     or line.has_word(word => lines.is_news_word(word) or word == "week")
     or (line.dates.is_empty() and @part.is_news)
 }
