@@ -40,6 +40,20 @@ test "a date heading in a diary counts, even if it's the sheet's own day" {
   expect found.rows.size == 17
 }
 
+// A news page with a heading for each of two Sundays. Each # is the day.
+fn news(week: Str) -> Results {
+  results([("news.html", "<h1>News</h1>{week.replace("#", "15")}{week.replace("#", "22")}")])
+}
+
+test "a diary in news ends at the next week's date" {
+  found = news("<h2>Sunday # September 2019</h2><p>Flowers from house #<h3>Diary</h3>{two_dates}")
+  expect found.of("")
+    == ["notice", "event 2019-10-05 19:00 x2", "event 2019-10-12 19:30 x2", "notice"]
+  expect found.entries.filter_map(entry => entry.published)
+    == ["2019-09-15", "2019-09-15", "2019-09-15", "2019-09-22"]
+  expect found.rows.size == 12
+}
+
 // The test below writes three weeks' diaries out in many ways, and expects to get one diary back.
 
 type Few = Int where 0 <= it < 3
