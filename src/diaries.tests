@@ -144,3 +144,57 @@ test "what has no date in a diary is one notice, however its weeks are headed" {
     .of("Tea")
     .all(tea => tea.starts_with("notice"))
 }
+
+// Each # is the week's day of September.
+table Week | date: Str                                    | diary: Str {
+  lesser   | "<h2>Sunday # September 2019</h2>"           | "<h3>Diary</h3>"
+  bold     | "<h3>Sunday # September 2019</h3>"           | "<p><b>Dates for your diary</b>"
+  bare     | "<h2># September 2019</h2>"                  | "<h3>What's on</h3>"
+  trinity  | "<h2>Sunday # September 2019 - Trinity</h2>" | "<h3>Diary</h3><h4>Autumn</h4>"
+  notices  | "<h2>Notices for # September 2019</h2>"      | "<h2>Diary</h2>"
+}
+
+table Page | path: Str              | top: Str {
+  news     | "news.html"            | "<h1>News</h1>"
+  untitled | "weekly.html"          | ""
+  home     | "index.html"           | "<h1>Welcome</h1><p>Hello<h1>Latest news</h1>"
+  stamped  | "news.html"            | "<h1>News</h1><p>Last updated 3 May 2021"
+  dated    | "news-2019-09-15.html" | "<h1>News</h1>"
+}
+
+test "a diary changes nothing else in its week, and is published with it" (
+  weeks: [List<Listed>; 3],
+  style: Week,
+  page: Page,
+  layout: Layout,
+  is_newest_first: Bool,
+) {
+  // A date heading that's more prominent than a diary's own heading isn't in the diary.
+  if style is :bold and layout is :headings { return }
+
+  // Each line of the page after the first is a week.
+  var lines = List<Text>(), sundays = List<Text>(), talks = Set<Listed>()
+  for week, drawn in weeks {
+    sunday = "{if is_newest_first { 29 - 7 * week } else { 15 + 7 * week }}"
+    var source = style.date.replace("#", sunday)
+    source.add("<p>Flowers from house {sunday}.<p>Helpers wanted.{style.diary}<p>Send dates.")
+    for listed in drawn + [Listed { day: 1, talk: 0 }] {
+      source.add(
+        layout.markup.replace("#", diary_days[listed.day].0).replace("@", "Talk {listed.talk}")
+      )
+      talks.add(listed)
+    }
+
+    lines.push(source)
+    sundays.push("2019-09-{sunday}")
+  }
+
+  found = results([(page.path, "{page.top}\n{lines.join("\n")}")])
+  expect found.of("Flowers") == ["notice", "notice", "notice"]
+  expect found.of("Helpers") == ["notice x3"] and found.of("Send dates") == ["notice x3"]
+  expect found.of("Talk").size == talks.size
+  for entry in found.entries.filter(entry => entry.sources[0].first_line > 1) {
+    expect not entry.html.contains("September 2019")
+    expect entry.sources.all(source => source.published == sundays[source.first_line - 2])
+  }
+}
