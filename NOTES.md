@@ -41,14 +41,15 @@ Dates and times
 Cutting and classifying
 - A page is cut if its name, title or first heading says news or diary, if it's a dated issue, or if it has a news section or two dated parts. Any other page is one entry.
 - An entry begins at a heading, a short bold line, a rule or a date. Without a title, each paragraph of a week's notices is an entry, while a dated story runs to the next date.
-- A dateline heads a week's notices if it says "Sunday", "week" or "notices", or if all of the page's datelines are Sundays.
+- A dateline heads a week's notices if it says "Sunday", "week" or "notices", if it's a Sunday with a diary under it, or if all of the page's datelines are Sundays.
 - An event has a date, and a time or a word such as "concert", and doesn't look back as "thanks" does. In a diary, a date is enough. So is a time under a date, outside news.
 - Standing information is an uncut page, something regular such as "every Thursday", or an undated part of a page that isn't called news. The rest are notices.
 
 The date that an announcement stands under (README.md has the main rule)
 - A sheet's own date is its page's date, or a date heading at its top that has no other in the same style before any diary. A page that opens with the first of several date headings isn't a sheet.
-- A diary in news takes no day from the date above it. Its entries are published on its sheet's date, which also fills in their years. After the diary, that date holds again.
-- In a dated sheet, a later date heading is a day that the sheet looks ahead to, and a list of events under it stays on that day.
+- A diary in news takes no day from the date above it. Its entries are published on its sheet's or its week's date, which also fills in their years. After the diary, that date holds again.
+- A diary in news ends at a date heading that's more prominent than its own heading. That date is the next week's, whose entries are published on it.
+- In a dated sheet, a later date heading is a day that the sheet looks ahead to, and a list of events under it stays on that day. That doesn't apply to a Sunday that opens the page, stands over a diary or ends one.
 - A heading that says "week" is the date of an issue. So is a month or a year alone in news. Elsewhere that keeps announcements apart, but makes no event.
 - A date heading reaches as far as the next date heading, or a more prominent heading. Past a heading that's only as prominent, or any heading if the date is plain text, announcements are kept apart but don't become events. That doesn't apply to bold lines, or to headings like the one directly under the date.
 - A heading that begins with a date, as in "6 October - Harvest", reaches over the lesser headings under it, as far as a rule.

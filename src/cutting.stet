@@ -3,7 +3,7 @@ import ./blocks { Block, Omission }
 import ./dates { Order }
 import ./lines { Line }
 import ./outline { Setting }
-import ./sections { Diary, Part }
+import ./sections { Part }
 import ./years { PageDate }
 
 pub type PageKind =
@@ -25,6 +25,7 @@ pub data Context {
   anchor: PageDate? = none,  // The last dateline that stated its year, or else the page's date.
   dateline: Text? = none,
   is_under_issue: Bool = false,  // The dateline heads a week's notices, and not one story or day.
+  is_under_week: Bool = false,   // It's known to be the date of the sheet or the week itself.
   section: Text? = none,         // A heading over several entries.
   issue: Issue? = none,          // Only in a diary, whose `dateline` is always one of its own.
   setting: Setting = Setting {},
@@ -53,10 +54,10 @@ type Cutter {
   context: Context,
   is_weekly: Bool,  // All of the page's datelines are Sundays.
   opening: Opening? = none,
-  first: Int = 0,         // The item that began the entry.
-  dateline: Int? = none,  // The item that was the last dateline.
-  section_rank: Int = 0,
-  diary: Diary? = none,
+  first: Int = 0,          // The item that began the entry.
+  dateline: Int? = none,   // The item that was the last dateline.
+  labels: List<Int> = [],  // The items that head its section and those around it, outermost first.
+  part: Part = Part {},
   before_diary: Bookmark? = none,
 }
 
@@ -70,7 +71,7 @@ pub fn cut(content: [Block], context: Context, order: Order?) -> List<Use> {
   var cutter = Cutter { context, is_weekly }, uses = List<Use>()
   parts = sections.parts(items, context)
   for at, part in parts {
-    cutter.enter(items, part)
+    cutter.enter(items, at, part)
     uses.push(cutter.use_of(items, at))
   }
 
@@ -94,13 +95,20 @@ fn rank_of(block: Block) -> Int {
 }
 
 // Sets the dateline above a diary aside, for as long as the diary lasts.
-fn Cutter.enter(edit self, items: [Item], part: Part) {
-  if part.diary == @diary { return }
-  @diary = part.diary
+fn Cutter.enter(edit self, items: [Item], at: Int, part: Part) {
+  if replace(edit @part, part).diary == part.diary { return }
   @context.issue = none
-  if part.resumes_news and @before_diary is some(before) {
-    @context = Context { ..before.context, section: @context.section }
-    @dateline = before.dateline
+  if @before_diary.take() is some(before) {
+    if part.resumes_news {
+      @context = Context { ..before.context, section: @context.section }
+      @dateline = before.dateline
+    }
+
+    // A title ends a section by itself, but a dateline doesn't.
+    if items[at].is_dateline and part.diary is none {
+      @labels.retain(label => items[label].rank < items[at].rank)
+      @context.section = @labels.last().map(label => items[label].line.text)
+    }
   }
 
   diary = part.diary else return
@@ -108,9 +116,9 @@ fn Cutter.enter(edit self, items: [Item], part: Part) {
   @context.dateline = none
   @context.is_under_issue = false
   @dateline = none
-  if diary.issue is some(at) {
-    @context.issue = Issue { text: items[at].line.text, anchor: @context.anchor }
-    @context.anchor = items[at].line.page_date() else @context.anchor
+  if diary.issue is some(issue) {
+    @context.issue = Issue { text: items[issue].line.text, anchor: @context.anchor }
+    @context.anchor = items[issue].line.page_date() else @context.anchor
   }
 }
 
@@ -159,10 +167,12 @@ fn Cutter.keeps_date(self, items: [Item], at: Int) -> Bool {
 
 fn Cutter.enter_dateline(edit self, line: Line, at: Int) {
   date = line.page_date()
-  is_sunday = @is_weekly or line.dates.any(mention => mention.written.weekday == 7)
+  is_sunday =
+    @is_weekly or @part.heads_week or line.dates.any(mention => mention.written.weekday == 7)
   names_issue = line.names_news() or line.has_word(word => word == "week")
   @context.is_under_issue = line.stamp() is none
     and (is_sunday or names_issue or line.dates.is_empty() or line.restates(@context.page_date))
+  @context.is_under_week = @part.heads_week
   @context.anchor = date else @context.anchor
   @context.dateline = line.text
   @dateline = at
@@ -207,7 +217,8 @@ fn Cutter.use_of_title(edit self, items: [Item], at: Int) -> Use {
     if is_only_when or (@is_after_title(at) and is_subtitle) { return :continues_entry }
   }
 
-  if item.rank <= @section_rank { @context.section = none }
+  if @labels.last() is some(label) and item.rank <= items[label].rank { @context.section = none }
+  @labels.retain(label => items[label].rank < item.rank)
   if @dateline is some(last)
       and at > last + 1
       and not @context.is_under_issue
@@ -219,7 +230,7 @@ fn Cutter.use_of_title(edit self, items: [Item], at: Int) -> Use {
   if @names_issue(items, at) { return :omitted(:label) }
   if not is_label(items, at) { return @start_if(true, :title(item.rank), at) }
   @context.section = item.line.text
-  @section_rank = item.rank
+  @labels.push(at)
   @opening = none
   :omitted(:label)
 }

@@ -59,6 +59,9 @@ test "a diary in news ends at the next week's date" {
 type Few = Int where 0 <= it < 3
 data Listed { day: Few, talk: Few }
 
+// Over a single date, "Autumn" would be the title of an entry and not the heading of a list.
+const always_listed: List<Listed> = [Listed { day: 1, talk: 0 }, Listed { day: 2, talk: 0 }]
+
 // The first is also the date of the second week.
 const diary_days: List<(Text, Text)> = [
   ("Sunday 22 September", "2019-09-22"),
@@ -93,7 +96,7 @@ table Title | markup: Str {
 table Layout | markup: Str {
   lines      | "<p># - @ at 7pm"
   rows       | "<table><tr><td>#<td>Mass<td>9am<tr><td><td>7pm<td>@</table>"
-  headings   | "<h4>#</h4><p>@ at 7pm"
+  headings   | "<h5>#</h5><p>@ at 7pm"
   titled     | "<p><b>#</b><p><b>@</b><br>At 7pm"
 }
 
@@ -111,7 +114,7 @@ test "each event of a diary is imported once, however its weeks are headed" (
   for week, drawn in weeks {
     sunday = "{15 + 7 * week}"
     var source = "{head.markup.replace("#", sunday)}<p>Flowers from house {sunday}.{title.markup}"
-    for listed in drawn + [Listed { day: 1, talk: 0 }, Listed { day: 2, talk: 0 }] {
+    for listed in drawn + always_listed {
       source.add(
         layout.markup.replace("#", diary_days[listed.day].0).replace("@", "Talk {listed.talk}")
       )
@@ -150,7 +153,7 @@ table Week | date: Str                                    | diary: Str {
   lesser   | "<h2>Sunday # September 2019</h2>"           | "<h3>Diary</h3>"
   bold     | "<h3>Sunday # September 2019</h3>"           | "<p><b>Dates for your diary</b>"
   bare     | "<h2># September 2019</h2>"                  | "<h3>What's on</h3>"
-  trinity  | "<h2>Sunday # September 2019 - Trinity</h2>" | "<h3>Diary</h3><h4>Autumn</h4>"
+  trinity  | "<h2>Sunday # September 2019 - Trinity</h2>" | "<h3>Diary</h3>"
   notices  | "<h2>Notices for # September 2019</h2>"      | "<h2>Diary</h2>"
 }
 
@@ -168,6 +171,7 @@ test "a diary changes nothing else in its week, and is published with it" (
   page: Page,
   layout: Layout,
   is_newest_first: Bool,
+  is_divided: Bool,
 ) {
   // A date heading that's more prominent than a diary's own heading isn't in the diary.
   if style is :bold and layout is :headings { return }
@@ -178,7 +182,8 @@ test "a diary changes nothing else in its week, and is published with it" (
     sunday = "{if is_newest_first { 29 - 7 * week } else { 15 + 7 * week }}"
     var source = style.date.replace("#", sunday)
     source.add("<p>Flowers from house {sunday}.<p>Helpers wanted.{style.diary}<p>Send dates.")
-    for listed in drawn + [Listed { day: 1, talk: 0 }] {
+    if is_divided and style is not :bold { source.add("<h4>Autumn</h4>") }
+    for listed in drawn + always_listed {
       source.add(
         layout.markup.replace("#", diary_days[listed.day].0).replace("@", "Talk {listed.talk}")
       )
@@ -197,4 +202,45 @@ test "a diary changes nothing else in its week, and is published with it" (
     expect not entry.html.contains("September 2019")
     expect entry.sources.all(source => source.published == sundays[source.first_line - 2])
   }
+}
+
+test "weeks that are no more prominent than their diaries keep their titled notices" {
+  week = "<h3>Sunday # September 2019</h3><h3>Flowers</h3>House #<h3>Diary</h3>{two_dates}"
+  found = news(week)
+  expect found.of("")
+    == ["notice", "event 2019-10-05 19:00 x2", "event 2019-10-12 19:30 x2", "notice"]
+  expect found.entries[1].sources.filter_map(source => source.published)
+    == ["2019-09-15", "2019-09-22"]
+}
+
+test "after a diary, its sheet's or its week's date holds again" {
+  diary = "<h3>Diary</h3><h4>Sunday 6 October</h4>Mass #"
+  found = news("<h2>Sunday # September 2019</h2>{diary}<h3>Flowers</h3>House #<h3>Choir</h3>At 6pm")
+  expect found.of("Flowers") == ["notice", "notice"] and found.of("Choir") == ["notice", "notice"]
+  expect found.entries
+      .filter(entry => entry.title == "Flowers")
+      .filter_map(entry => entry.published)
+    == ["2019-09-15", "2019-09-22"]
+}
+
+test "a week's date that has no year is a guess for its diary too" {
+  found = results([("news2019.html", "<h1>News</h1><h2>Sunday 15 September</h2><h3>Diary</h3>Tea")])
+  expect found.entries[0].published == "2019-09-15" and found.count("year_filled") == 1
+}
+
+test "a list of events under one day stays on that day" {
+  (path, top) = each(("a.html", "<h1>Services</h1>"), ("2019-09-15.html", "<h1>Notices</h1>"))
+  days = ["5", "12"].map(day => "<h2>Saturday {day} October 2019</h2><h3>Events</h3>Quiz at 7pm")
+  expect results([(path, "{top}{days.join("")}")]).of("Quiz")
+    == ["event 2019-10-05 19:00", "event 2019-10-12 19:00"]
+}
+
+test "a sheet that's filed before its Sunday is still that Sunday's sheet" {
+  source = "<h1>Sunday # September 2019</h1><p>House #<p>Helpers wanted<h2>Diary</h2>{two_dates}"
+  found = results([
+    ("2019-09-13.html", source.replace("#", "15")),
+    ("2019-09-20.html", source.replace("#", "22")),
+  ])
+  expect found.of("")
+    == ["notice", "notice x2", "event 2019-10-05 19:00 x2", "event 2019-10-12 19:30 x2", "notice"]
 }

@@ -159,6 +159,7 @@ fn classify_dated(entry: [Passage], spots: [Spot], context: Context, announced: 
 pub fn is_diary_day(context: Context, dateline: Passage?) -> Bool {
   if context.kind is :diary { return true }
   above = dateline else return false
+  if context.is_under_week { return false }
   if above.readings.size != 1 or above.line.names_news() or above.line.stamp() is not none {
     return false
   }
@@ -197,6 +198,7 @@ fn classify_undated(entry: [Passage], context: Context, dateline: Passage?) -> V
 
   if context.kind is :mixed
       and dateline is none
+      and context.issue is none
       and posting_stamp(entry) is none
       and opening_date(entry) is none {
     return Verdict {

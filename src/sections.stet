@@ -16,6 +16,7 @@ pub data Part {
   is_news: Bool = false,
   is_in_table: Bool = false,
   diary: Diary? = none,
+  heads_week: Bool = false,    // It's the Sunday of a sheet, or of a week that has a diary.
   resumes_news: Bool = false,  // A diary has just ended, and the date above it holds again.
 }
 
@@ -49,13 +50,31 @@ pub fn parts(items: [Item], page: Context) -> List<Part> {
     walk.close_above(items, at)
     is_in_news = walk.is_news()
     walk.open_below(items, at)
-    resumes_news = walk.end_diary(items)
-    if walk.diary is none and page.kind is not :diary { walk.begin_diary(items, at, is_in_news) }
-    if is_date_heading(items[at]) { walk.note_date(items, at) }
+
+    var resumes_news = false, is_after_diary = false
+    if walk.diary is some(diary) and not walk.lasts(items, diary) {
+      is_after_diary = items[at].rank < items[diary.first].rank
+      resumes_news = walk.end_diary(items)
+    }
+
+    if walk.diary is none and page.kind is not :diary {
+      walk.begin_diary(items, at, is_in_news)
+      if walk.diary?.issue is some(issue) { found[issue].heads_week = is_sunday(items[issue]) }
+    }
+
+    var heads_week = false
+    if is_date_heading(items[at]) {
+      walk.note_date(items, at)
+      heads_week = is_sunday(items[at])
+        and walk.is_news()
+        and (is_after_diary or (at == 0 and at == walk.own_date))
+    }
+
     found.push(Part {
       is_news: walk.is_news(),
       is_in_table: walk.is_in_table,
       diary: walk.diary,
+      heads_week,
       resumes_news,
     })
   }
@@ -82,6 +101,11 @@ pub fn is_date_heading(item: Item) -> Bool {
   is_date(item) or (item.rank < bold_rank and item.line.starts_with_date())
 }
 
+fn is_sunday(item: Item) -> Bool {
+  [mention] = item.line.dates else return false
+  (mention.written.weekday else years.read(mention.written, none).date()?.weekday()) == 7
+}
+
 fn heads_news(line: Line) -> Bool { line.has_word(word => lines.is_news_word(word)) }
 fn heads_diary(line: Line) -> Bool { wording.heads_diary(line) and not heads_news(line) }
 
@@ -105,6 +129,7 @@ fn Walk.is_title_of_day(self, items: [Item], at: Int) -> Bool {
   day = @day else return false
   line = items[at].line
   outline.stands_under(items, at, day)
+    and not @may_be_next_week(items, day)
     and not (is_date_heading(items[at]) or heads_news(line) or heads_diary(line))
 }
 
@@ -145,14 +170,29 @@ fn Walk.note_date(edit self, items: [Item], at: Int) {
   @dates.push(DateHeading { at, is_in_news: @is_news() or at == @own_date })
 }
 
-// Ends the diary if its section or its table has ended, and returns whether it did.
+// Whether a diary's section or its table is still open.
+fn Walk.lasts(self, items: [Item], diary: Diary) -> Bool {
+  (@is_in_table and items[diary.first].line.starts_with_date())
+    or @sections.any(section => section.heading == diary.first)
+}
+
+// Returns whether the date above the diary holds again.
 fn Walk.end_diary(edit self, items: [Item]) -> Bool {
-  diary = @diary else return false
-  is_table = items[diary.first].line.starts_with_date() and @is_in_table
-  if is_table or @sections.any(section => section.heading == diary.first) { return false }
+  next_week = if @day is some(day) and @may_be_next_week(items, day) { @day } else { none }
   @diary = none
   @day = none
-  true
+  if next_week is some(day) { @note_date(items, day) }
+  next_week is none
+}
+
+// If the weeks' dates are no more prominent than "Diary", the next of them looks like one of its
+// days.
+fn Walk.may_be_next_week(self, items: [Item], day: Int) -> Bool {
+  issue = @diary?.issue else return false
+  items[day].rank == items[issue].rank
+    and (items[day].line.page_date() is none) == (items[issue].line.page_date() is none)
+    and is_sunday(items[day])
+    and @issue_date is not some(:day(_))
 }
 
 fn Walk.begin_diary(edit self, items: [Item], at: Int, is_in_news: Bool) {
@@ -165,19 +205,25 @@ fn Walk.begin_diary(edit self, items: [Item], at: Int, is_in_news: Bool) {
   if not is_in_news and @dates.last()?.is_in_news != true { return }
 
   // A list of events under one day stays on that day.
-  over = @dates.last_where(date => items[date.at].rank < item.rank)
-  if over is some(date) and not @may_be_issue(items, date) { return }
+  over = @dates.last_where(
+    date => items[date.at].rank < item.rank and not items[date.at].line.dates.is_empty()
+  )
+  if over is some(date) and not @is_issue(items, date, item.rank, is_in_news) { return }
 
-  issue = @dates.last_where(date => {
-    above = items[date.at]
-    is_over = above.rank < item.rank or date.at == @own_date
-    @may_be_issue(items, date) and (is_over or (is_in_news and heads_news(above.line)))
-  })
-
+  issue = @dates.last_where(date => @is_issue(items, date, item.rank, is_in_news))
   @diary = Diary { first: at, issue: issue?.at }
 }
 
-// In a dated sheet, a later date is a day that the sheet looks ahead to.
-fn Walk.may_be_issue(self, items: [Item], date: DateHeading) -> Bool {
-  date.is_in_news and not items[date.at].line.is_day_after(@issue_date, anchor: @issue_date)
+// Whether a date above a diary, whose heading has this rank, is that of its sheet or its week.
+fn Walk.is_issue(self, items: [Item], date: DateHeading, rank: Int, is_in_news: Bool) -> Bool {
+  item = items[date.at]
+  if not date.is_in_news { return false }
+
+  // In a dated sheet, a later date is otherwise a day that the sheet looks ahead to.
+  if item.line.is_day_after(@issue_date, anchor: @issue_date) {
+    return is_sunday(item) and (date.at == 0 or (item.rank < rank and not @is_in_table))
+  }
+
+  names_issue = heads_news(item.line) or (is_sunday(item) and @issue_date is not some(:day(_)))
+  item.rank < rank or date.at == @own_date or (is_in_news and names_issue)
 }
