@@ -54,6 +54,16 @@ test "a diary in news ends at the next week's date" {
   expect found.rows.size == 12
 }
 
+test "in a sheet's diary, a date is enough to make an event" {
+  source = """
+    <h1>Notices</h1><p>The rota changes on Sunday 20 October.
+    <h2>Dates for your diary</h2><p>Sunday 13 October - Gift day<p>Friday 1 November - All Saints
+    """
+  found = results([("2019-09-15.html", source)])
+  expect found.of("") == ["notice", "event 2019-10-13", "event 2019-11-01"]
+  expect found.count("kind") == 1 and found.rows.size == 10
+}
+
 // The test below writes three weeks' diaries out in many ways, and expects to get one diary back.
 
 type Few = Int where 0 <= it < 3
