@@ -254,3 +254,54 @@ test "a sheet that's filed before its Sunday is still that Sunday's sheet" {
   expect found.of("")
     == ["notice", "notice x2", "event 2019-10-05 19:00 x2", "event 2019-10-12 19:30 x2", "notice"]
 }
+
+table Place | path: Str         | top: Str {
+  page      | "diary.html"      | "<h1>Diary</h1>"
+  sheet     | "2019-09-15.html" | "<h1>Notices</h1><p>Hello<h2>Dates for your diary</h2>"
+  named     | "2019-09-15.html" | "<h1>Notices</h1><p>Hello<h2>St Mary's diary</h2>"
+  news      | "news.html"       | "<h1>News</h1><p>Hello<h2>Diary</h2>"
+  week      | "news.html"       | "<h1>News</h1><h2>Sunday 15 September 2019</h2>Hi<h3>Diary</h3>"
+  home      | "index.html"      | "<h1>Welcome</h1><p>Hello<h2>Forthcoming events</h2>"
+  headless  | "2019-09-15.html" | "<h1>Notices</h1><p>Hello<table>"
+}
+
+// The # is the day, and the @ is what's on.
+table Style | markup: Str {
+  line      | "<p># - @"
+  item      | "<li>#: @"
+  row       | "<tr><td>#<td>@"
+  bold      | "<p><b># - @</b>"
+  heading   | "<h4># - @</h4>"
+}
+
+table Happening | words: Str               | time: Str {
+  plain         | "Gift day"               | ""
+  gathering     | "Concert"                | ""
+  timed         | "Vigil at 7pm"           | " 19:00"
+  thanks        | "Thanks to the choir"    | ""
+  regular       | "Monthly tidy-up at 9am" | " 09:00"
+  feast         | "Trinity 16"             | ""
+}
+
+data Dated { happening: Happening, style: Style }
+
+test "each line that begins with a date is an event, in any diary" (
+  first: Dated,
+  more: List<Dated>,
+  place: Place,
+) {
+  var source = "{place.top}\n", expected = List<Text>()
+  for at, line in [first] + more.first_items(15) {
+    // The first is the sheet's own day.
+    day = "{15 + at}"
+    style = if place is :headless { Style.row } else { line.style }
+    source.add(style.markup.replace("#", "{day} September 2019").replace("@", line.happening.words))
+    source.add("\n")
+    expected.push("event 2019-09-{day}{line.happening.time}")
+  }
+
+  found = results([(place.path, source)])
+  listed = found.entries.filter(entry => entry.sources[0].first_line > 1)
+  expect Results { entries: listed, rows: [] }.of("") == expected
+  expect found.rows.all(row => row.finding.topic != "kind" or row.places == ["{place.path}:1"])
+}
