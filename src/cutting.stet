@@ -65,11 +65,12 @@ data Bookmark { context: Context, dateline: Int? }
 
 // Returns a use for each block of a page's content.
 pub fn cut(content: [Block], context: Context, order: Order?) -> List<Use> {
-  items = items_of(content, order)
+  var items = items_of(content, order)
+  parts = sections.parts(items, context)
+  for at, part in parts { items[at].is_dateline = part.is_dateline }
   datelines = items.filter(item => item.is_dateline and not item.line.dates.is_empty())
   is_weekly = datelines.all(item => item.line.page_date() is some(:day(day)) and day.weekday() == 7)
   var cutter = Cutter { context, is_weekly }, uses = List<Use>()
-  parts = sections.parts(items, context)
   for at, part in parts {
     cutter.enter(items, at, part)
     uses.push(cutter.use_of(items, at))
@@ -139,6 +140,7 @@ fn Cutter.use_of(edit self, items: [Item], at: Int) -> Use {
   }
 
   if @replaces_dateline(items, at) { @context.dateline = none }
+  if @lists_other_day(items, at) { @opening = none }
   if is_title(items, at) { return @use_of_title(items, at) }
   @start_if(@opening is none or @starts_untitled(items, at), @opening_of(item.line), at)
 }
@@ -189,6 +191,23 @@ fn Cutter.replaces_dateline(self, items: [Item], at: Int) -> Bool {
     and item.line.starts_with_date()
     and item.line.page_date() is not none
     and item.line.times.is_empty()
+}
+
+// In a diary, a line that begins with another date is no part of an entry that has its day already.
+fn Cutter.lists_other_day(self, items: [Item], at: Int) -> Bool {
+  line = items[at].line
+  if not (@part.is_diary and line.starts_with_date() and line.has_own_words()) { return false }
+  day = if items[@first].line.starts_with_date() {
+    some(@first)
+  } else if @is_after_title(at) {
+    none
+  } else {
+    @dateline
+  }
+
+  day is some(above)
+    and not items[above].line.dates.is_empty()
+    and not line.shares_day(items[above].line)
 }
 
 // Whether a title goes with the dateline of an issue, as "The Epiphany" does.
@@ -254,10 +273,13 @@ pub fn is_label(items: [Item], at: Int) -> Bool {
     and end < items.size
     and item.rank < items[end].rank
     and (items[end].rank < bold_rank or at == 0)
-  heads_titles or datelines >= 2 or dated_lines >= 2
+  is_short_diary =
+    dated_lines == 1 and end == at + 2 and item.line.has_word(word => word is "diary" | "calendar")
+  heads_titles or is_short_diary or datelines >= 2 or dated_lines >= 2
 }
 
 fn Cutter.opening_of(self, line: Line) -> Opening {
+  if @part.is_diary and line.starts_with_date() { return :paragraph }
   is_dated_story = line.starts_with_date() and line.page_date() is not none
   is_under_day = @context.dateline is not none and not @context.is_under_issue
   if @context.kind is not :diary and line.times.is_empty() and (is_dated_story or is_under_day) {

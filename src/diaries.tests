@@ -262,14 +262,14 @@ table Place | path: Str         | top: Str {
   news      | "news.html"       | "<h1>News</h1><p>Hello<h2>Diary</h2>"
   week      | "news.html"       | "<h1>News</h1><h2>Sunday 15 September 2019</h2>Hi<h3>Diary</h3>"
   home      | "index.html"      | "<h1>Welcome</h1><p>Hello<h2>Forthcoming events</h2>"
-  headless  | "2019-09-15.html" | "<h1>Notices</h1><p>Hello<table>"
+  headless  | "2019-09-15.html" | "<h1>Notices</h1><p>Hello"
 }
 
 // The # is the day, and the @ is what's on.
 table Style | markup: Str {
   line      | "<p># - @"
   item      | "<li>#: @"
-  row       | "<tr><td>#<td>@"
+  row       | "<table><tr><td>#<td>@</table>"
   bold      | "<p><b># - @</b>"
   heading   | "<h4># - @</h4>"
 }
@@ -304,4 +304,25 @@ test "each line that begins with a date is an event, in any diary" (
   listed = found.entries.filter(entry => entry.sources[0].first_line > 1)
   expect Results { entries: listed, rows: [] }.of("") == expected
   expect found.rows.all(row => row.finding.topic != "kind" or row.places == ["{place.path}:1"])
+}
+
+test "a dated line of a diary doesn't run on as a story" {
+  found = sheets("<h1>Notices</h1>House #<h2>Diary</h2><p>13 October 2019 - Gift day<p>Ring no. #")
+  expect found.of("Gift day") == ["event 2019-10-13 x2"]
+}
+
+test "a date that's outside a diary, or in the middle of a line, isn't enough" {
+  line = "<p>Sunday 13 October - Gift day"
+  source = each(
+    "{line}<h2>Diary</h2>{two_dates}",
+    "<h2>Diary</h2>{two_dates}<h2>Notices</h2>{line}",
+    "<h2>Diary</h2>{two_dates}<p>Gift day is Sunday 13 October",
+  )
+  expect sheets("<h1>Notices</h1>House #{source}").of("Gift day") == ["notice x2"]
+}
+
+test "the name of a Sunday in a diary still heads what's listed under it" {
+  found =
+    sheets("<h1>Notices</h1>House #<h2>Diary</h2><p>Sunday 6 October - Trinity 16<p>Mass, 9am")
+  expect found.of("Trinity") == ["event 2019-10-06 09:00 x2"]
 }

@@ -41,7 +41,7 @@ pub fn classify(entry: [Passage], context: Context, dateline: Passage?, issued: 
   var guesses = List<Doubt>()
   if posted is none
       and issued is none
-      and context.kind is not :diary
+      and not is_date_enough(entry, context)
       and opening_date(entry) is some(date)
       and is_posting_date(entry, spots, date) {
     posted = date
@@ -57,6 +57,12 @@ pub fn classify(entry: [Passage], context: Context, dateline: Passage?, issued: 
   verdict.posted = posted
   verdict.doubts.append(guesses)
   verdict
+}
+
+// Whether an entry's date makes it an event, whatever else it says.
+fn is_date_enough(entry: [Passage], context: Context) -> Bool {
+  context.kind is :diary
+    or (context.setting.is_diary and entry.any(passage => passage.line.starts_with_date()))
 }
 
 fn has_time(entry: [Passage]) -> Bool { entry.any(passage => not passage.line.times.is_empty()) }
@@ -138,7 +144,7 @@ fn classify_page(entry: [Passage]) -> Verdict {
 
 fn classify_dated(entry: [Passage], spots: [Spot], context: Context, announced: Date?) -> Verdict {
   var event = event_on(entry, spots)
-  if context.kind is :diary { return event }
+  if is_date_enough(entry, context) { return event }
   is_ahead = event.schedule?.date is some(date) and announced is some(day) and date > day
   is_gathering = has_time(entry) or entry.any(passage => wording.names_gathering(passage.line))
   if not is_gathering or (looks_back(entry) and not is_ahead) {

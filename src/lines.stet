@@ -113,6 +113,14 @@ pub fn Line.restates(self, page: PageDate?) -> Bool {
     and (written.weekday else day.weekday()) == day.weekday()
 }
 
+// Whether the first dates of two lines may be the same day.
+pub fn Line.shares_day(self, other: Line) -> Bool {
+  (some(one), some(two)) = (@dates.first()?.written, other.dates.first()?.written) else return false
+  one.day == two.day
+    and one.month == two.month
+    and (one.year is none or two.year is none or one.year == two.year)
+}
+
 // Whether the line's one date is later than its page's day, or may be, and names no issue.
 pub fn Line.is_day_after(self, page: PageDate?, anchor: PageDate?) -> Bool {
   some(:day(issued)) = page else return false
@@ -151,6 +159,11 @@ fn is_filler(word: Str) -> Bool {
 // Whether the line says nothing of its own, as "Dates for your diary" doesn't.
 pub fn Line.is_generic(self) -> Bool {
   @tokens.all(token => token.kind is :mark or is_filler(token.text))
+}
+
+// Whether the line says more than when something is, as "5 May - Walk" does.
+pub fn Line.has_own_words(self) -> Bool {
+  @other_words().any(word => not is_filler(word.text) and word.text != "at")
 }
 
 // Whether the line only dates what follows it, as "Notices for 10 March", "March 2019" and "Third

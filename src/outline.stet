@@ -13,6 +13,7 @@ pub type Heading =
 
 pub data Setting {
   is_news: Bool = false,
+  is_diary: Bool = false,
   is_in_news_diary: Bool = false,
   heading: Heading? = none,
   line: Text? = none,  // The date that begins a line or a row, nearer than the heading.
@@ -53,6 +54,7 @@ pub fn settings(items: [Item], uses: [Use], parts: [Part], page: Context) -> Lis
     if is_title(items, at) or use == :omitted(:page_date) { outline.close_above(items, at) }
     found.push(Setting {
       is_news: parts[at].is_news,
+      is_diary: parts[at].is_diary,
       is_in_news_diary: parts[at].diary is not none,
       heading: outline.above.heading,
       line: outline.above.line,

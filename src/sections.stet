@@ -1,5 +1,5 @@
 // Follows a page's headings, to find which of its parts are news and which are diaries.
-import ./cutting { Context, Item, bold_rank, is_label, is_title, plain_rank }
+import ./cutting { Context, Item, PageKind, bold_rank, is_label, is_title, plain_rank }
 import ./lines { Line }
 import ./outline
 import ./wording
@@ -14,20 +14,23 @@ pub data Diary {
 // What an item is part of. A heading is part of the section that it opens.
 pub data Part {
   is_news: Bool = false,
+  is_diary: Bool = false,
   is_in_table: Bool = false,
+  is_dateline: Bool = false,  // It's cut as one, which depends on where it stands.
   diary: Diary? = none,
   heads_week: Bool = false,    // It's the Sunday of a sheet, or of a week that has a diary.
   resumes_news: Bool = false,  // A diary has just ended, and the date above it holds again.
 }
 
 // A part of the page that's called news, or a diary.
-data Section { heading: Int, rank: Int, is_news: Bool }
+data Section { heading: Int, rank: Int, is_news: Bool, is_diary: Bool }
 
 data DateHeading { at: Int, is_in_news: Bool }
 
 type Walk {
-  is_news_page: Bool,
+  kind: PageKind,
   issue_date: PageDate?,
+  top: Int?,
   own_date: Int?,
   sections: List<Section> = [],
   is_in_table: Bool = false,  // It's a sheet's table of dates, which may have no heading.
@@ -40,7 +43,8 @@ type Walk {
 // Returns a part for each item.
 pub fn parts(items: [Item], page: Context) -> List<Part> {
   var walk = Walk {
-    is_news_page: page.kind is :news,
+    kind: page.kind,
+    top: top_of(items),
     issue_date: page.issue_date(),
     own_date: if page.kind is :news { own_date(items) } else { none },
   }
@@ -63,7 +67,9 @@ pub fn parts(items: [Item], page: Context) -> List<Part> {
     }
 
     var heads_week = false
-    if is_date_heading(items[at]) {
+    is_lone_feast =
+      at > 0 and is_date(items[at]) and walk.is_diary() and walk.is_lone_feast(items, at)
+    if is_date_heading(items[at]) and not is_lone_feast {
       walk.note_date(items, at)
       heads_week = is_sunday(items[at])
         and walk.is_news()
@@ -72,7 +78,9 @@ pub fn parts(items: [Item], page: Context) -> List<Part> {
 
     found.push(Part {
       is_news: walk.is_news(),
+      is_diary: walk.is_diary(),
       is_in_table: walk.is_in_table,
+      is_dateline: items[at].is_dateline and not is_lone_feast,
       diary: walk.diary,
       heads_week,
       resumes_news,
@@ -82,9 +90,14 @@ pub fn parts(items: [Item], page: Context) -> List<Part> {
   found
 }
 
+// The first date or text, below any titles that open the page.
+fn top_of(items: [Item]) -> Int? {
+  items.find_where(item => is_date_heading(item) or item.rank == plain_rank)
+}
+
 // A date at the top of a page is the page's own, unless it's only the first of several like it.
 pub fn own_date(items: [Item]) -> Int? {
-  top = try items.find_where(item => is_date_heading(item) or item.rank == plain_rank)
+  top = try top_of(items)
   if not is_date_heading(items[top]) { return none }
   for item in items[top + 1..] {
     if item.rank < plain_rank and heads_diary(item.line) { break }
@@ -110,7 +123,21 @@ fn heads_news(line: Line) -> Bool { line.has_word(word => lines.is_news_word(wor
 fn heads_diary(line: Line) -> Bool { wording.heads_diary(line) and not heads_news(line) }
 
 fn Walk.is_news(self) -> Bool {
-  not @is_in_table and (@sections.last()?.is_news else @is_news_page)
+  not @is_in_table and (@sections.last()?.is_news else (@kind == :news))
+}
+
+fn Walk.is_diary(self) -> Bool {
+  @is_in_table or (@sections.last()?.is_diary else (@kind == :diary))
+}
+
+// In a diary, "1 December - Advent Sunday" is an event, unless something is listed under it.
+fn Walk.is_lone_feast(self, items: [Item], at: Int) -> Bool {
+  line = items[at].line
+  if not (line.starts_with_date() and line.has_own_words()) { return false }
+  next = items.get(at + 1) else return true
+  next.is_dateline
+    or next.line.starts_with_date()
+    or (next.rank < bold_rank and @sections.last() is some(diary) and next.rank <= diary.rank)
 }
 
 // Ends the sections that a title or a dateline is too prominent to stand in.
@@ -139,24 +166,37 @@ fn Walk.open_below(edit self, items: [Item], at: Int) {
       and (heads_news(item.line) or heads_diary(item.line))
       and heads_section(items, at) {
     @sections.retain(outer => outer.rank < item.rank)
-    @sections.push(Section { heading: at, rank: item.rank, is_news: heads_news(item.line) })
+
+    // "This week" may be the head of the whole sheet.
+    heads_sheet = @own_date is some(own) and at <= own and not item.line.names_diary()
+    is_news = heads_news(item.line)
+    @sections.push(Section {
+      heading: at,
+      rank: item.rank,
+      is_news,
+      is_diary: not (is_news or heads_sheet),
+    })
   }
 
-  if @is_news() and @starts_table(item) { @is_in_table = true }
+  if @is_news() and @starts_table(items, at) { @is_in_table = true }
 }
 
 // Whether a line heads what follows it, and isn't only the title of one entry.
 fn heads_section(items: [Item], at: Int) -> Bool {
-  heads_date =
-    items.get(at + 1) is some(next) and items[at].rank < next.rank < plain_rank and is_date(next)
-  is_date(items[at]) or heads_date or (is_title(items, at) and is_label(items, at))
+  item = items[at]
+  heads_date = items.get(at + 1) is some(next)
+    and ((item.rank < next.rank < plain_rank and is_date(next))
+      or (heads_diary(item.line) and item.rank < next.rank and next.line.starts_with_date()))
+  is_date(item) or heads_date or (is_title(items, at) and is_label(items, at))
 }
 
 // A sheet that's laid out as a table may have its own date in the first row.
-fn Walk.starts_table(self, row: Item) -> Bool {
+fn Walk.starts_table(self, items: [Item], at: Int) -> Bool {
+  row = items[at]
   is_sheet = @issue_date is some(:day(_)) or @own_date is not none
-  is_banner = row.line.restates(@issue_date) and row.line.times.is_empty()
-  is_dated = row.line.starts_with_date() and not is_date_heading(row)
+  is_banner = at == @top and row.line.restates(@issue_date) and row.line.times.is_empty()
+  is_dated = row.line.starts_with_date()
+    and (not is_date_heading(row) or (at != @top and @is_lone_feast(items, at)))
   is_sheet and row.block.cell_count > 1 and is_dated and not is_banner
 }
 
@@ -197,11 +237,8 @@ fn Walk.may_be_next_week(self, items: [Item], day: Int) -> Bool {
 
 fn Walk.begin_diary(edit self, items: [Item], at: Int, is_in_news: Bool) {
   item = items[at]
-
-  // "This week" may be the head of the whole sheet.
-  heads_sheet = @own_date is some(own) and at <= own and not item.line.names_diary()
-  is_heading = @sections.last() is some(last) and last.heading == at and not last.is_news
-  if not (@is_in_table or (is_heading and not heads_sheet)) { return }
+  is_heading = @sections.last() is some(last) and last.heading == at and last.is_diary
+  if not (is_heading or @is_in_table) { return }
   if not is_in_news and @dates.last()?.is_in_news != true { return }
 
   // A list of events under one day stays on that day.
