@@ -137,10 +137,21 @@ test "rows that have no year are told apart by the months above them" {
   expect results([("diary.html", months.join(""))]).of("Quiz") == ["event 19:00", "event 19:00"]
 }
 
-test "an event on a date heading stays there, but dated lines still keep it apart" {
+test "a dated line is nearer than the date heading above it, and wins" {
+  source = """
+    <h1>Diary</h1><h3>Saturday 5 October 2019</h3><p>Supper at 7pm
+    <p>Sunday 6 October 2019 - Harvest<p>Evensong at 6pm
+    """
+  found = results([("diary.html", source)])
+  expect found.of("") == ["event 2019-10-05 19:00", "event 2019-10-06", "event 2019-10-06 18:00"]
+  expect found.of("5 October") == ["event 2019-10-05 19:00"]
+  expect found.count("event_day") == 1 and found.rows.size == 6
+}
+
+test "dated lines under one date heading keep their events apart" {
   days = ["6", "13"].map(day => "<p>{day} October 2019 - Feast<p>Evensong at 6pm")
   expect results([("diary.html", "<h3>5 October 2019</h3>{days.join("")}")]).of("Evensong")
-    == ["event 2019-10-05 18:00", "event 2019-10-05 18:00"]
+    == ["event 2019-10-06 18:00", "event 2019-10-13 18:00"]
 }
 
 // A page that has this text under each of two Sundays.
