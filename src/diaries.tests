@@ -326,3 +326,35 @@ test "the name of a Sunday in a diary still heads what's listed under it" {
     sheets("<h1>Notices</h1>House #<h2>Diary</h2><p>Sunday 6 October - Trinity 16<p>Mass, 9am")
   expect found.of("Trinity") == ["event 2019-10-06 09:00 x2"]
 }
+
+data Visit { day: Few, is_heading: Bool, is_titled: Bool }
+
+test "an event is on the nearest date above it, and shows no other" (
+  visits: List<Visit>,
+  place: Place,
+) {
+  if place is :headless { return }
+
+  // Each later line of the page is known by the day that it was written for.
+  var source = "{place.top}<h4>Friday 4 October 2019</h4><p>Fair\n", day_of_line = Map<Int, Text>()
+  for visit in visits {
+    (date, iso_date) = diary_days[visit.day]
+    source.add(if visit.is_heading { "<h4>{date} 2019</h4>" } else { "<p>{date} 2019 - Feast" })
+    source.add(
+      if visit.is_heading and visit.is_titled {
+        "<h5>Talk</h5>At 7pm\n"
+      } else {
+        "<p>Talk at 7pm\n"
+      }
+    )
+    day_of_line[day_of_line.size + 2] = iso_date
+  }
+
+  found = results([(place.path, source)]).entries.filter(entry => entry.sources[0].first_line > 1)
+  expect found.filter(entry => entry.title.starts_with("Talk")).sum(entry => entry.sources.size)
+    == visits.size
+  for entry in found {
+    expect entry.sources.all(each => entry.date?.text() == day_of_line[each.first_line])
+    expect entry.dates_mentioned.all(date => entry.date == date)
+  }
+}
