@@ -1,7 +1,7 @@
 # Notes
 
 ## Open questions
-- **Should an event move from a date heading to a nearer dated line?** In a diary headed "Saturday 5 October 2019", "Evensong at 6pm" may follow the line "Sunday 6 October 2019 - Harvest". It was already an event on the 5th, and the ticket says that what's an event stays as it is. So it stays, though the 6th is likelier. It isn't merged with one under another line. It does move if the heading is the date of an issue, which doesn't count.
+None.
 
 ## Rules that must always hold
 1. None of my text is lost. Every block is in an entry, is recognized as site furniture, or is reported.

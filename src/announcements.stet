@@ -60,7 +60,18 @@ pub fn announce(content: [Block], place: Context, order: Order?) -> Announcement
   var own_dateline = if verdict.is_on_dateline or is_in_diary { dateline } else { none }
   var doubts = dateline.map(above => above.doubts(context.anchor)) else []
   var unshown = List<Passage>()  // The dates that it belongs to, and that its text won't show.
-  if kinds.date_above(entry, context.setting) is some(text) {
+  var lacks_year = dateline is some(above) and above.readings.any(each => each.date() is none)
+  if own_dateline is some(heading)
+      and nearer_date(heading, entry[0], context, order) is some(nearer) {
+    lacks_year = false
+    if is_in_diary { doubts.clear() }
+
+    // The heading's year may be all that tells one year's day from the next's.
+    if nearer.date(0) is none and heading.line.page_date() is not none { unshown.push(heading) }
+    own_dateline = if entry[0].line.starts_with_date() { none } else { nearer }
+    if own_dateline is not none { doubts.append(nearer.doubts(context.anchor)) }
+    if verdict.is_on_dateline { verdict = kinds.guessed_event(nearer, entry) }
+  } else if kinds.date_above(entry, context.setting) is some(text) {
     above = read_at(content[0], text, context.anchor, order)
     if kinds.event_under(above, entry, context.setting, verdict) is some(event) {
       // A diary's month may be all that tells one year's day from the next's.
@@ -74,7 +85,6 @@ pub fn announce(content: [Block], place: Context, order: Order?) -> Announcement
   }
 
   (title, has_heading, title_doubts) = title_of(entry, context)
-  lacks_year = dateline is some(above) and above.readings.any(each => each.date() is none)
   var particulars = particulars_of(entry, context, own_dateline, issued, verdict.schedule)
   particulars.days.append(unshown.flat_map(above => unshown_days(above, issued)))
   Announcement {
@@ -99,6 +109,18 @@ pub fn announce(content: [Block], place: Context, order: Order?) -> Announcement
 // about it are reported at the entry that it affects.
 fn read_at(first: Block, text: Text, anchor: PageDate?, order: Order?) -> Passage {
   passages.read(Block { ..first, spans: [Span { text }] }, anchor, order)
+}
+
+// The date that begins an entry, or else a line above it, if that overrules the date heading.
+fn nearer_date(heading: Passage, first: Passage, context: Context, order: Order?) -> Passage? {
+  text = try (first.line.opening_dates() else context.setting.line)
+  nearer = read_at(first.block, text, context.anchor, order)
+  is_same_day = heading.readings.size == 1 and nearer.line.shares_day(heading.line)
+  if is_same_day or heading.readings.is_empty() or nearer.readings.is_empty() {
+    none
+  } else {
+    nearer
+  }
 }
 
 // To a diary, the date of its sheet or its week is the date of the page.

@@ -260,6 +260,15 @@ pub fn is_label(items: [Item], at: Int) -> Bool {
   if item.line.starts_with_date() { return false }
   if item.line.is_generic() or (at == 0 and item.line.names_news()) { return true }
 
+  // A diary may have just one date left in it, but "A date for your diary" is a title.
+  if item.line.has_word(word => word is "diary" | "calendar")
+      and not item.line.has_word(word => word == "date")
+      and items.get(at + 1) is some(next)
+      and next.rank > item.rank
+      and next.line.starts_with_date() {
+    return true
+  }
+
   var end = at + 1, datelines = 0, dated_lines = 0
   while end < items.size {
     is_dated = items[end].is_dateline or items[end].line.starts_with_date()
@@ -273,9 +282,7 @@ pub fn is_label(items: [Item], at: Int) -> Bool {
     and end < items.size
     and item.rank < items[end].rank
     and (items[end].rank < bold_rank or at == 0)
-  is_short_diary =
-    dated_lines == 1 and end == at + 2 and item.line.has_word(word => word is "diary" | "calendar")
-  heads_titles or is_short_diary or datelines >= 2 or dated_lines >= 2
+  heads_titles or datelines >= 2 or dated_lines >= 2
 }
 
 fn Cutter.opening_of(self, line: Line) -> Opening {

@@ -154,6 +154,20 @@ test "dated lines under one date heading keep their events apart" {
     == ["event 2019-10-06 18:00", "event 2019-10-13 18:00"]
 }
 
+test "the nearer date wins outside a diary too, and for what has no time" {
+  day = "<h3>Saturday 5 October 2019</h3><p>Supper at 7pm<p>Sunday 6 October 2019, 10am - Harvest"
+  top = "<h1>Services</h1><h3>Friday 4 October 2019</h3>Mass at 9am"
+  expect results([("a.html", "{top}{day}<p>Evensong at 6pm")]).of("Evensong")
+    == ["event 2019-10-06 18:00"]
+  expect results([("diary.html", "{day}<p>Picnic")]).of("Picnic") == ["event 2019-10-06"]
+}
+
+test "dated lines that have no year are told apart by the headings that they overrule" {
+  years = ["2019", "2020"].map(year => "<h3>5 October {year}</h3><p>6 October - Fair<p>Quiz at 7pm")
+  expect results([("diary-2019-09-15.html", years.join(""))]).of("")
+    == ["event", "event 19:00", "event", "event 19:00"]
+}
+
 // A page that has this text under each of two Sundays.
 fn under_sundays(top: Str, text: Str) -> Results {
   source = "{top}<h3>Sunday 6 October 2019</h3>{text}<h3>Sunday 13 October 2019</h3>{text}"

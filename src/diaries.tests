@@ -337,16 +337,12 @@ test "an event is on the nearest date above it, and shows no other" (
 
   // Each later line of the page is known by the day that it was written for.
   var source = "{place.top}<h4>Friday 4 October 2019</h4><p>Fair\n", day_of_line = Map<Int, Text>()
-  for visit in visits {
+  for at, visit in visits {
+    // A line that repeats the day of a titled entry is a part of that entry.
+    is_titled = visit.is_titled and visit.is_heading and visits.get(at + 1)?.day != visit.day
     (date, iso_date) = diary_days[visit.day]
     source.add(if visit.is_heading { "<h4>{date} 2019</h4>" } else { "<p>{date} 2019 - Feast" })
-    source.add(
-      if visit.is_heading and visit.is_titled {
-        "<h5>Talk</h5>At 7pm\n"
-      } else {
-        "<p>Talk at 7pm\n"
-      }
-    )
+    source.add(if is_titled { "<h5>Talk</h5>At 7pm\n" } else { "<p>Talk at 7pm\n" })
     day_of_line[day_of_line.size + 2] = iso_date
   }
 

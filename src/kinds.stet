@@ -230,7 +230,7 @@ pub fn date_above(entry: [Passage], setting: Setting) -> Text? {
 }
 
 // The event that an entry is by belonging to the date `above`, unless `verdict` has it as one.
-// The date of an issue does give way, as a sheet's own date may have been taken for its diary's.
+// The date of an issue does give way, as "Week beginning 6 October" is no one day of a diary.
 pub fn event_under(
   above: Passage,
   entry: [Passage],
@@ -246,6 +246,11 @@ pub fn event_under(
     return none
   }
 
+  guessed_event(above, entry)
+}
+
+// An event on a date that stands above it, which may not have been meant for it.
+pub fn guessed_event(above: Passage, entry: [Passage]) -> Verdict {
   var event = with_time(days_from(above, 0), entry, none)
   event.doubts.push(doubt(:event_day, entry[0], above.line.text))
   event
