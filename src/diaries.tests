@@ -87,6 +87,11 @@ table Head    | markup: Str {
   bold        | "<p><b>Sunday # September 2019</b>"
   plain       | "<p>Sunday # September 2019"
   trinity     | "<h1>Sunday # September 2019 - Trinity</h1>"
+  harvest     | "<h1>Sunday # September 2019 - Harvest</h1>"
+  bold_name   | "<p><b>Sunday # September 2019 - St Matthew</b>"
+  plain_name  | "<p>Sunday # September 2019 - St Matthew"
+  name_first  | "<h1>Harvest, Sunday # September 2019</h1>"
+  under_name  | "<h1>Trinity #</h1><h2>Sunday # September 2019</h2>"
   this_week   | "<h1>This week: Sunday # September 2019</h1>"
 }
 
@@ -164,6 +169,7 @@ table Week | date: Str                                    | diary: Str {
   bold     | "<h3>Sunday # September 2019</h3>"           | "<p><b>Dates for your diary</b>"
   bare     | "<h2># September 2019</h2>"                  | "<h3>What's on</h3>"
   trinity  | "<h2>Sunday # September 2019 - Trinity</h2>" | "<h3>Diary</h3>"
+  harvest  | "<h2>Sunday # September 2019 - Harvest</h2>" | "<h3>Diary</h3>"
   notices  | "<h2>Notices for # September 2019</h2>"      | "<h2>Diary</h2>"
 }
 
@@ -353,4 +359,26 @@ test "an event is on the nearest date above it, and shows no other" (
     expect entry.sources.all(each => entry.date?.text() == day_of_line[each.first_line])
     expect entry.dates_mentioned.all(date => entry.date == date)
   }
+}
+
+test "a repeated notice is one entry, whatever name follows its sheet's date" {
+  head = each("<h1>@</h1>", "<p><b>@</b>", "<p>@").replace("@", "Sunday # September 2019 - Harvest")
+  source = "{head}<p>8am Mass<p>House #<p>Helpers wanted<h2>Diary</h2>{two_dates}"
+  found = sheets(source, each(Filing.all).path)
+  expect found.of("Helpers") == ["notice x2"]
+  expect found.of("Mass") == ["event 2019-09-22 08:00", "event 2019-09-29 08:00"]
+}
+
+test "a dated announcement beside a diary isn't the head of its sheet" {
+  gift_day =
+    each("<p>Sunday 13 October - Gift day, 9am", "<h2>Sunday 13 October - Gift day</h2>9am<p>Come")
+  diary = "<h3>Diary</h3>{two_dates}"
+  found = sheets(each("{gift_day}<h2>Diary</h2>{two_dates}", "Week #{diary}{gift_day}"))
+  expect found.of("Gift day") == ["event 2019-10-13 09:00 x2"]
+}
+
+test "a month in a diary isn't when it was published" {
+  found = sheets("<h1>Notices</h1>House #<h2>Diary</h2><h3>October 2019</h3>{two_dates}")
+  expect found.entries[1].sources.filter_map(source => source.published)
+    == ["2019-09-22", "2019-09-29"]
 }
