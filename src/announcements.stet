@@ -152,7 +152,9 @@ fn dateline_of(first: Block, context: Context, order: Order?) -> Passage? {
 // When an entry in this place was published, and the day of its issue. A page's last change isn't
 // an issue, since what's on the page may be much older.
 fn publication(context: Context, dateline: Passage?) -> (PageDate?, Date?) {
-  is_from_dateline = dateline is not none and not kinds.is_diary_day(context, dateline)
+  is_in_dated_diary = context.setting.is_in_news_diary and context.issue_date() is some(:day(_))
+  is_from_dateline =
+    dateline is not none and not is_in_dated_diary and not kinds.is_diary_day(context, dateline)
   published = if is_from_dateline and dateline is some(above) {
     page_date_of(above)
   } else {

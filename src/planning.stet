@@ -26,7 +26,7 @@ pub fn plan(pages: [Page], order: Order?) -> List<Plan> {
   is_issue = List.filled_by(pages.size, at => {
     (findings[at] is some(found) and found.chosen.source is not :stamp)
       or lines.parse(pages[at].path, order).names_news()
-      or pages[at].blocks.any(block => lines.parse(block.text(), order).is_dateline())
+      or has_dateline(pages[at], order)
   })
 
   is_furniture = furniture.find(pages, is_issue, order)
@@ -34,6 +34,11 @@ pub fn plan(pages: [Page], order: Order?) -> List<Plan> {
     pages.size,
     at => plan_page(pages[at], is_furniture[at], titles[at], findings[at], order),
   )
+}
+
+fn has_dateline(page: Page, order: Order?) -> Bool {
+  items = cutting.items_of(page.blocks, none, order)
+  items.any(item => item.is_dateline) or sections.may_be_sheet(items)
 }
 
 fn plan_page(
@@ -71,7 +76,6 @@ fn kind_of(
   finding: Finding?,
   order: Order?,
 ) -> PageKind {
-  body = content.map(block => lines.parse(block.text(), order))
   heading =
     content.first_items(1).filter(block => block.looks_like_heading()).map(block => block.text())
 
@@ -84,10 +88,12 @@ fn kind_of(
   is_issue =
     finding is some(found) and found.chosen.source is not :stamp and found.chosen.date is :day(_)
   if is_issue { return :news }
-  if body.first_items(1).any(line => line.is_dateline()) {
-    return if sections.own_date(cutting.items_of(content, order)) is none { :days } else { :news }
+  items = cutting.items_of(content, none, order)
+  if items.first()?.is_dateline == true {
+    return if sections.own_date(items) is none { :days } else { :news }
   }
 
+  body = items.map(item => item.line)
   is_dated_part =
     body.map(line => line.is_dateline() or line.starts_with_date() or line.stamp() == :posted)
   has_news_section = body.any(line => line.is_generic() and line.names_news())

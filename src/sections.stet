@@ -46,7 +46,11 @@ pub fn parts(items: [Item], page: Context) -> List<Part> {
     kind: page.kind,
     top: top_of(items),
     issue_date: page.issue_date(),
-    own_date: if page.kind is :news { own_date(items) } else { none },
+    own_date: match page.kind {
+      :news => own_date(items)
+      :mixed => sheet_head(items, page.issue_date())
+      else => none
+    },
   }
 
   var found = List<Part>()
@@ -87,6 +91,15 @@ pub fn parts(items: [Item], page: Context) -> List<Part> {
     })
   }
 
+  // A week's date is cut as a dateline whatever its name, unless it's the title of one paragraph.
+  for at in Set.of(found.filter_map(part => part.diary?.issue)) {
+    item = items[at]
+    if found[at].heads_week and not item.line.is_dateline() {
+      found[at].is_dateline =
+        (item.is_dateline or is_dated_story(item)) and not heads_one_paragraph(items, at)
+    }
+  }
+
   found
 }
 
@@ -105,6 +118,41 @@ pub fn own_date(items: [Item]) -> Int? {
   }
 
   top
+}
+
+// The Sunday that heads a sheet with a diary, even if it has a name such as "Harvest".
+pub fn sheet_head(items: [Item], issue_date: PageDate?) -> Int? {
+  at = if is_sunday(try items.first()) { 0 } else { try top_of(items) }
+  (head, rest) = (items[at], items[at + 1..])
+  is_text = head.rank == plain_rank and not head.line.starts_with_date()
+  if not is_sunday(head) or is_text or not head.line.times.is_empty() { return none }
+  diary = try rest.find_where(item => item.rank < plain_rank and heads_diary(item.line))
+  if issue_date is some(:day(_)) {
+    return if head.line.restates(issue_date) { at } else { none }
+  }
+
+  // Nothing else dates the page, which may be a run of stories, or the program of one day.
+  is_sheet = states_year(head)
+    and (at == 0 or is_date_heading(head))
+    and not rest[..diary].any(item => item.rank == head.rank and is_dated_story(item))
+    and rest[diary..].any(item => item.line.starts_with_date())
+  if is_sheet { at } else { none }
+}
+
+// The same, for a page whose menus and banners haven't been set aside yet.
+pub fn may_be_sheet(items: [Item]) -> Bool {
+  items.find_where(item => is_sunday(item) and states_year(item)) is some(at)
+    and sheet_head(items[at..], none) is not none
+}
+
+fn states_year(item: Item) -> Bool { item.line.page_date() is not none }
+
+fn is_dated_story(item: Item) -> Bool {
+  item.line.starts_with_date() and states_year(item) and item.line.times.is_empty()
+}
+
+fn heads_one_paragraph(items: [Item], at: Int) -> Bool {
+  items[at + 1..].find_where(item => item.rank < plain_rank) == 1
 }
 
 pub fn is_date(item: Item) -> Bool { item.is_dateline and item.line.stamp() is none }
@@ -230,7 +278,7 @@ fn Walk.end_diary(edit self, items: [Item]) -> Bool {
 fn Walk.may_be_next_week(self, items: [Item], day: Int) -> Bool {
   issue = @diary?.issue else return false
   items[day].rank == items[issue].rank
-    and (items[day].line.page_date() is none) == (items[issue].line.page_date() is none)
+    and states_year(items[day]) == states_year(items[issue])
     and is_sunday(items[day])
     and @issue_date is not some(:day(_))
 }
@@ -258,7 +306,10 @@ fn Walk.is_issue(self, items: [Item], date: DateHeading, rank: Int, is_in_news: 
 
   // In a dated sheet, a later date is otherwise a day that the sheet looks ahead to.
   if item.line.is_day_after(@issue_date, anchor: @issue_date) {
-    return is_sunday(item) and (date.at == 0 or (item.rank < rank and not @is_in_table))
+    is_like_own = @own_date is some(own) and items[own].rank == item.rank and states_year(item)
+    is_over = item.rank < rank and not @is_in_table
+    return is_sunday(item)
+      and if is_date(item) { date.at == 0 or is_over } else { is_like_own and is_over }
   }
 
   names_issue = heads_news(item.line) or (is_sunday(item) and @issue_date is not some(:day(_)))
