@@ -245,7 +245,8 @@ test "a week's date that has no year is a guess for its diary too" {
 }
 
 test "a list of events under one day stays on that day" {
-  (path, top) = each(("a.html", "<h1>Services</h1>"), ("2019-09-15.html", "<h1>Notices</h1>"))
+  (path, top) =
+    each(("a.html", "<h1>Services</h1>"), ("a.html", ""), ("2019-09-15.html", "<h1>Notices</h1>"))
   days = ["5", "12"].map(day => "<h2>Saturday {day} October 2019</h2><h3>Events</h3>Quiz at 7pm")
   expect results([(path, "{top}{days.join("")}")]).of("Quiz")
     == ["event 2019-10-05 19:00", "event 2019-10-12 19:00"]
@@ -381,4 +382,25 @@ test "a month in a diary isn't when it was published" {
   found = sheets("<h1>Notices</h1>House #<h2>Diary</h2><h3>October 2019</h3>{two_dates}")
   expect found.entries[1].sources.filter_map(source => source.published)
     == ["2019-09-22", "2019-09-29"]
+}
+
+test "the stories after a diary aren't its days" {
+  story = "<p># June 2019<h3>Roof #</h3>It leaks"
+  source =
+    "<h1>News</h1><h3>Diary</h3>{two_dates}{story.replace("#", "12")}{story.replace("#", "5")}"
+  expect results([("news.html", source)]).of("Roof") == ["notice", "notice"]
+}
+
+test "a diary ends at the next week's notices, however small their heading" {
+  found =
+    news("<p><b>Notices for # September 2019</b><p>Flowers from house #<h3>Diary</h3>{two_dates}")
+  expect found.entries.filter_map(entry => entry.published)
+    == ["2019-09-15", "2019-09-15", "2019-09-15", "2019-09-22"]
+  expect found.entries[1].sources[1].published == "2019-09-22"
+}
+
+test "in a dated sheet, a Sunday that's weeks ahead is still the day of its events" {
+  top = each("", "<h1>Notices</h1>House #<h3>Diary</h3>{two_dates}")
+  found = sheets("{top}<h2>Sunday 20 October</h2><p>Evensong at 6pm")
+  expect found.of("Evensong") == ["event 2019-10-20 18:00 x2"]
 }

@@ -130,6 +130,11 @@ pub fn Line.is_day_after(self, page: PageDate?, anchor: PageDate?) -> Bool {
     and (years.read(mention.written, anchor).date() is not some(date) or date > issued)
 }
 
+// The same, or it's the page's own day.
+pub fn Line.is_day_from(self, page: PageDate?) -> Bool {
+  @restates(page) or @is_day_after(page, anchor: page)
+}
+
 pub fn is_news_word(word: Str) -> Bool {
   word is "news" | "notices" | "bulletin" | "bulletins" | "newsletter" | "newsletters" | "sheet"
     | "pewsheet" | "announcements" | "magazine"

@@ -55,7 +55,7 @@ pub fn settings(items: [Item], uses: [Use], parts: [Part], page: Context) -> Lis
     found.push(Setting {
       is_news: parts[at].is_news,
       is_diary: parts[at].is_diary,
-      is_in_news_diary: parts[at].diary is not none,
+      is_in_news_diary: parts[at].is_diary and parts[at].diary is not none,
       heading: outline.above.heading,
       line: outline.above.line,
     })

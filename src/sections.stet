@@ -1,4 +1,5 @@
 // Follows a page's headings, to find which of its parts are news and which are diaries.
+import time
 import ./cutting { Context, Item, PageKind, bold_rank, is_label, is_title, plain_rank }
 import ./lines { Line }
 import ./outline
@@ -55,40 +56,9 @@ pub fn parts(items: [Item], page: Context) -> List<Part> {
 
   var found = List<Part>()
   for at in 0..items.size {
-    walk.close_above(items, at)
-    is_in_news = walk.is_news()
-    walk.open_below(items, at)
-
-    var resumes_news = false, is_after_diary = false
-    if walk.diary is some(diary) and not walk.lasts(items, diary) {
-      is_after_diary = items[at].rank < items[diary.first].rank
-      resumes_news = walk.end_diary(items)
-    }
-
-    if walk.diary is none and page.kind is not :diary {
-      walk.begin_diary(items, at, is_in_news)
-      if walk.diary?.issue is some(issue) { found[issue].heads_week = is_sunday(items[issue]) }
-    }
-
-    var heads_week = false
-    is_lone_feast =
-      at > 0 and is_date(items[at]) and walk.is_diary() and walk.is_lone_feast(items, at)
-    if is_date_heading(items[at]) and not is_lone_feast {
-      walk.note_date(items, at)
-      heads_week = is_sunday(items[at])
-        and walk.is_news()
-        and (is_after_diary or (at == 0 and at == walk.own_date))
-    }
-
-    found.push(Part {
-      is_news: walk.is_news(),
-      is_diary: walk.is_diary(),
-      is_in_table: walk.is_in_table,
-      is_dateline: items[at].is_dateline and not is_lone_feast,
-      diary: walk.diary,
-      heads_week,
-      resumes_news,
-    })
+    part = walk.step(items, at)
+    if part.diary?.issue is some(issue) { found[issue].heads_week = is_sunday(items[issue]) }
+    found.push(part)
   }
 
   // A week's date is cut as a dateline whatever its name, unless it's the title of one paragraph.
@@ -103,6 +73,37 @@ pub fn parts(items: [Item], page: Context) -> List<Part> {
   found
 }
 
+fn Walk.step(edit self, items: [Item], at: Int) -> Part {
+  item = items[at]
+  @close_above(items, at)
+  is_in_news = @is_news()
+  @open_below(items, at)
+
+  var part = Part { is_news: @is_news(), is_diary: @is_diary(), is_in_table: @is_in_table }
+  if @diary is some(diary) and not @lasts(items, at, diary) {
+    is_like_issue = diary.issue is some(issue) and items[issue].rank == item.rank
+    part.heads_week = is_like_issue and is_date(item) and is_sunday(item)
+    part.resumes_news = @end_diary(items, at)
+  }
+
+  if @diary is none and @kind is not :diary { @begin_diary(items, at, is_in_news) }
+  part.diary = @diary
+  if at == 0 and @is_own_sunday(items, at) { part.heads_week = true }
+
+  is_event = at > 0 and part.is_diary and is_date(item) and @is_lone_feast(items, at)
+  part.is_dateline = item.is_dateline and not is_event
+  if is_date_heading(item) and not is_event { @note_date(items, at) }
+  part
+}
+
+// Whether it's the sheet's own date and a Sunday. A sheet may be filed a few days before that.
+fn Walk.is_own_sunday(self, items: [Item], at: Int) -> Bool {
+  if at != @own_date or not is_date(items[at]) or not is_sunday(items[at]) { return false }
+  some(:day(filed)) = @issue_date else return true
+  years.read(items[at].line.dates[0].written, @issue_date).date() is some(sunday)
+    and time.days_between(filed, sunday) < 7
+}
+
 // The first date or text, below any titles that open the page.
 fn top_of(items: [Item]) -> Int? {
   items.find_where(item => is_date_heading(item) or item.rank == plain_rank)
@@ -113,7 +114,9 @@ pub fn own_date(items: [Item]) -> Int? {
   top = try top_of(items)
   if not is_date_heading(items[top]) { return none }
   for item in items[top + 1..] {
-    if item.rank < plain_rank and heads_diary(item.line) { break }
+    // "Events" under each of several Saturdays doesn't make a sheet of the first.
+    is_diary = item.rank < plain_rank and heads_diary(item.line)
+    if is_diary and (is_sunday(items[top]) or item.rank <= items[top].rank) { break }
     if item.rank == items[top].rank and is_date_heading(item) { return none }
   }
 
@@ -162,10 +165,12 @@ pub fn is_date_heading(item: Item) -> Bool {
   is_date(item) or (item.rank < bold_rank and item.line.starts_with_date())
 }
 
-fn is_sunday(item: Item) -> Bool {
-  [mention] = item.line.dates else return false
-  (mention.written.weekday else years.read(mention.written, none).date()?.weekday()) == 7
+fn weekday_of(item: Item) -> Int? {
+  [mention] = item.line.dates else return none
+  mention.written.weekday else years.read(mention.written, none).date()?.weekday()
 }
+
+fn is_sunday(item: Item) -> Bool { weekday_of(item) == 7 }
 
 fn heads_news(line: Line) -> Bool { line.has_word(word => lines.is_news_word(word)) }
 fn heads_diary(line: Line) -> Bool { wording.heads_diary(line) and not heads_news(line) }
@@ -193,19 +198,28 @@ fn Walk.close_above(edit self, items: [Item], at: Int) {
   item = items[at]
   if item.block.cell_count == 0 { @is_in_table = false }
   if not is_title(items, at) and not item.is_dateline { return }
-  if @is_title_of_day(items, at) { return }
+
+  // The titles under a diary's day may be as prominent as the diary's own heading.
+  if @day is some(day) and is_title_of_day(items, at, day) and @is_sure_day(items, day) { return }
   @sections.retain(
     section => section.rank < item.rank or (section.rank == item.rank and item.is_dateline)
   )
 }
 
-// The titles under a diary's day may be as prominent as the diary's own heading.
-fn Walk.is_title_of_day(self, items: [Item], at: Int) -> Bool {
-  day = @day else return false
+fn is_title_of_day(items: [Item], at: Int, day: Int) -> Bool {
   line = items[at].line
   outline.stands_under(items, at, day)
-    and not @may_be_next_week(items, day)
     and not (is_date_heading(items[at]) or heads_news(line) or heads_diary(line))
+}
+
+// Whether a date in the diary is surely one of its days. An earlier one that states its year may
+// begin a story, and so may any if the diary has no date to compare it with.
+fn Walk.is_sure_day(self, items: [Item], day: Int) -> Bool {
+  stated = if @diary?.issue is some(issue) { items[issue].line.page_date() } else { none }
+  issued = stated else @issue_date
+  issued is some(:day(_))
+    and (items[day].line.is_day_from(issued) or not states_year(items[day]))
+    and not @may_be_next_week(items, day)
 }
 
 fn Walk.open_below(edit self, items: [Item], at: Int) {
@@ -258,29 +272,30 @@ fn Walk.note_date(edit self, items: [Item], at: Int) {
   @dates.push(DateHeading { at, is_in_news: @is_news() or at == @own_date })
 }
 
-// Whether a diary's section or its table is still open.
-fn Walk.lasts(self, items: [Item], diary: Diary) -> Bool {
+// Whether a diary's section or its table is still open. "Notices for 6 October" ends any diary.
+fn Walk.lasts(self, items: [Item], at: Int, diary: Diary) -> Bool {
+  if is_date(items[at]) and heads_news(items[at].line) { return false }
   (@is_in_table and items[diary.first].line.starts_with_date())
     or @sections.any(section => section.heading == diary.first)
 }
 
-// Returns whether the date above the diary holds again.
-fn Walk.end_diary(edit self, items: [Item]) -> Bool {
-  next_week = if @day is some(day) and @may_be_next_week(items, day) { @day } else { none }
+// Returns whether the date above the diary holds again. It doesn't if the diary's last date may
+// really be that of the next week or story.
+fn Walk.end_diary(edit self, items: [Item], at: Int) -> Bool {
   @diary = none
-  @day = none
-  if next_week is some(day) { @note_date(items, day) }
-  next_week is none
+  day = @day.take() else return true
+  if not @may_be_next_week(items, day) and not is_title_of_day(items, at, day) { return true }
+  @note_date(items, day)
+  false
 }
 
-// If the weeks' dates are no more prominent than "Diary", the next of them looks like one of its
-// days.
+// If the weeks' dates are no more prominent than "Diary", the next looks like one of its days.
 fn Walk.may_be_next_week(self, items: [Item], day: Int) -> Bool {
-  issue = @diary?.issue else return false
-  items[day].rank == items[issue].rank
-    and states_year(items[day]) == states_year(items[issue])
-    and is_sunday(items[day])
-    and @issue_date is not some(:day(_))
+  last = items[@dates.last()?.at else return false]
+  items[day].rank == last.rank
+    and states_year(items[day]) == states_year(last)
+    and weekday_of(items[day]) == weekday_of(last)
+    and not items[day].line.is_day_from(@issue_date)
 }
 
 fn Walk.begin_diary(edit self, items: [Item], at: Int, is_in_news: Bool) {
@@ -308,8 +323,8 @@ fn Walk.is_issue(self, items: [Item], date: DateHeading, rank: Int, is_in_news: 
   if item.line.is_day_after(@issue_date, anchor: @issue_date) {
     is_like_own = @own_date is some(own) and items[own].rank == item.rank and states_year(item)
     is_over = item.rank < rank and not @is_in_table
-    return is_sunday(item)
-      and if is_date(item) { date.at == 0 or is_over } else { is_like_own and is_over }
+    return @is_own_sunday(items, date.at)
+      or (is_sunday(item) and is_over and (is_date(item) or is_like_own))
   }
 
   names_issue = heads_news(item.line) or (is_sunday(item) and @issue_date is not some(:day(_)))
