@@ -1,6 +1,7 @@
 // Decides where each entry of a page begins, and which date it stands under.
 import ./blocks { Block, Omission }
 import ./dates { Order }
+import ./headings
 import ./lines { Line }
 import ./outline { Setting }
 import ./sections { Part }
@@ -89,7 +90,7 @@ pub fn items_of(content: [Block], issue_date: PageDate?, order: Order?) -> List<
     Item { block, rank: rank_of(block), is_dateline: line.is_dateline(), line }
   })
 
-  if sections.sheet_head(items, issue_date) is some(at) { items[at].is_dateline = true }
+  if headings.sheet_head(items, issue_date) is some(at) { items[at].is_dateline = true }
   items
 }
 

@@ -1,8 +1,9 @@
 // Follows a page's headings, to find the date that each of its blocks stands under. This is apart
 // from cutting, since a date may be cut into one entry and still stand over the next.
-import ./cutting { Context, Item, Use, bold_rank, is_title, plain_rank }
+import ./cutting { Context, Item, Use, is_title, plain_rank }
+import ./headings { is_date, is_date_heading, stands_under }
 import ./lines { Line }
-import ./sections { Part, is_date, is_date_heading }
+import ./sections { Part }
 import ./years { PageDate }
 
 // The last date heading above a block.
@@ -42,7 +43,7 @@ pub fn settings(items: [Item], uses: [Use], parts: [Part], page: Context) -> Lis
 
   var outline = Outline {
     issue_date: page.issue_date(),
-    own_date: if page.kind is :news { sections.own_date(items) } else { none },
+    own_date: if page.kind is :news { headings.own_date(items) } else { none },
   }
 
   var found = List<Setting>()
@@ -85,13 +86,6 @@ fn Outline.close_above(edit self, items: [Item], at: Int) {
   if is_dateline or stands_under(items, at, @above.heading_at) { return }
   date_rank = items[@above.heading_at].rank
   @above.heading = if rank < date_rank < plain_rank { none } else { :passed(text) }
-}
-
-// Whether a title stands under the date heading before it. The titles of a day may be in any
-// style, and the first of them shows which.
-pub fn stands_under(items: [Item], title: Int, date: Int) -> Bool {
-  rank = items[title].rank
-  rank > items[date].rank or rank >= min(items[date + 1].rank, bold_rank)
 }
 
 fn Outline.open_below(edit self, items: [Item], at: Int, use: Use) {

@@ -5,10 +5,10 @@ import ./cutting { Context, PageKind, Use }
 import ./dates { Order }
 import ./doubts { Doubt }
 import ./furniture
+import ./headings
 import ./lines
 import ./page_dates { Finding }
 import ./reader { Page }
-import ./sections
 
 pub data Plan { uses: List<Use>, doubts: List<Doubt> }
 
@@ -38,7 +38,7 @@ pub fn plan(pages: [Page], order: Order?) -> List<Plan> {
 
 fn has_dateline(page: Page, order: Order?) -> Bool {
   items = cutting.items_of(page.blocks, none, order)
-  items.any(item => item.is_dateline) or sections.may_be_sheet(items)
+  items.any(item => item.is_dateline) or headings.may_be_sheet(items)
 }
 
 fn plan_page(
@@ -90,7 +90,7 @@ fn kind_of(
   if is_issue { return :news }
   items = cutting.items_of(content, none, order)
   if items.first()?.is_dateline == true {
-    return if sections.own_date(items) is none { :days } else { :news }
+    return if headings.own_date(items) is none { :days } else { :news }
   }
 
   body = items.map(item => item.line)

@@ -1,9 +1,9 @@
 // Follows a page's headings, to find which of its parts are news and which are diaries.
 import time
 import ./cutting { Context, Item, PageKind, bold_rank, is_label, is_title, plain_rank }
-import ./lines { Line }
-import ./outline
-import ./wording
+import ./headings {
+  heads_diary, heads_news, is_date, is_date_heading, is_sunday, states_year, weekday_of,
+}
 import ./years { PageDate }
 
 // A diary in news, which the date above it is no day of. Its fields are positions of items.
@@ -45,11 +45,11 @@ type Walk {
 pub fn parts(items: [Item], page: Context) -> List<Part> {
   var walk = Walk {
     kind: page.kind,
-    top: top_of(items),
+    top: headings.top_of(items),
     issue_date: page.issue_date(),
     own_date: match page.kind {
-      :news => own_date(items)
-      :mixed => sheet_head(items, page.issue_date())
+      :news => headings.own_date(items)
+      :mixed => headings.sheet_head(items, page.issue_date())
       else => none
     },
   }
@@ -66,7 +66,7 @@ pub fn parts(items: [Item], page: Context) -> List<Part> {
     item = items[at]
     if found[at].heads_week and not item.line.is_dateline() {
       found[at].is_dateline =
-        (item.is_dateline or is_dated_story(item)) and not heads_one_paragraph(items, at)
+        (item.is_dateline or headings.is_dated_story(item)) and not heads_one_paragraph(items, at)
     }
   }
 
@@ -104,76 +104,9 @@ fn Walk.is_own_sunday(self, items: [Item], at: Int) -> Bool {
     and time.days_between(filed, sunday) < 7
 }
 
-// The first date or text, below any titles that open the page.
-fn top_of(items: [Item]) -> Int? {
-  items.find_where(item => is_date_heading(item) or item.rank == plain_rank)
-}
-
-// A date at the top of a page is the page's own, unless it's only the first of several like it.
-pub fn own_date(items: [Item]) -> Int? {
-  top = try top_of(items)
-  if not is_date_heading(items[top]) { return none }
-  for item in items[top + 1..] {
-    // "Events" under each of several Saturdays doesn't make a sheet of the first.
-    is_diary = item.rank < plain_rank and heads_diary(item.line)
-    if is_diary and (is_sunday(items[top]) or item.rank <= items[top].rank) { break }
-    if item.rank == items[top].rank and is_date_heading(item) { return none }
-  }
-
-  top
-}
-
-// The Sunday that heads a sheet with a diary, even if it has a name such as "Harvest".
-pub fn sheet_head(items: [Item], issue_date: PageDate?) -> Int? {
-  at = if is_sunday(try items.first()) { 0 } else { try top_of(items) }
-  (head, rest) = (items[at], items[at + 1..])
-  is_text = head.rank == plain_rank and not head.line.starts_with_date()
-  if not is_sunday(head) or is_text or not head.line.times.is_empty() { return none }
-  diary = try rest.find_where(item => item.rank < plain_rank and heads_diary(item.line))
-  if issue_date is some(:day(_)) {
-    return if head.line.restates(issue_date) { at } else { none }
-  }
-
-  // Nothing else dates the page, which may be a run of stories, or the program of one day.
-  is_sheet = states_year(head)
-    and (at == 0 or is_date_heading(head))
-    and not rest[..diary].any(item => item.rank == head.rank and is_dated_story(item))
-    and rest[diary..].any(item => item.line.starts_with_date())
-  if is_sheet { at } else { none }
-}
-
-// The same, for a page whose menus and banners haven't been set aside yet.
-pub fn may_be_sheet(items: [Item]) -> Bool {
-  items.find_where(item => is_sunday(item) and states_year(item)) is some(at)
-    and sheet_head(items[at..], none) is not none
-}
-
-fn states_year(item: Item) -> Bool { item.line.page_date() is not none }
-
-fn is_dated_story(item: Item) -> Bool {
-  item.line.starts_with_date() and states_year(item) and item.line.times.is_empty()
-}
-
 fn heads_one_paragraph(items: [Item], at: Int) -> Bool {
   items[at + 1..].find_where(item => item.rank < plain_rank) == 1
 }
-
-pub fn is_date(item: Item) -> Bool { item.is_dateline and item.line.stamp() is none }
-
-// A heading such as "6 October - Harvest" is one too, though it's cut as the title of an entry.
-pub fn is_date_heading(item: Item) -> Bool {
-  is_date(item) or (item.rank < bold_rank and item.line.starts_with_date())
-}
-
-fn weekday_of(item: Item) -> Int? {
-  [mention] = item.line.dates else return none
-  mention.written.weekday else years.read(mention.written, none).date()?.weekday()
-}
-
-fn is_sunday(item: Item) -> Bool { weekday_of(item) == 7 }
-
-fn heads_news(line: Line) -> Bool { line.has_word(word => lines.is_news_word(word)) }
-fn heads_diary(line: Line) -> Bool { wording.heads_diary(line) and not heads_news(line) }
 
 fn Walk.is_news(self) -> Bool {
   not @is_in_table and (@sections.last()?.is_news else (@kind == :news))
@@ -208,7 +141,7 @@ fn Walk.close_above(edit self, items: [Item], at: Int) {
 
 fn is_title_of_day(items: [Item], at: Int, day: Int) -> Bool {
   line = items[at].line
-  outline.stands_under(items, at, day)
+  headings.stands_under(items, at, day)
     and not (is_date_heading(items[at]) or heads_news(line) or heads_diary(line))
 }
 
