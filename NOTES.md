@@ -48,7 +48,7 @@ Cutting and classifying
 
 The date that an announcement stands under (README.md has the main rule)
 - A sheet's own date is its page's date, or a date heading at its top that has no other in the same style before any diary. A page that opens with the first of several date headings isn't a sheet.
-- On a page with a diary heading, a Sunday's date with any name, such as "- Harvest", heads its sheet or its week as a bare date does. Over a single paragraph, it's also that paragraph's title.
+- On a page with a diary heading, a Sunday's date with a short name, such as "- Harvest", heads its sheet or its week as a bare date does. Over a single paragraph, it's also that paragraph's title.
 - A diary in news takes no day from the date above it. Its entries are published on its sheet's or its week's date, which also fills in their years. After the diary, that date holds again.
 - A diary in news ends at a date heading that's more prominent than its own heading, or that says "notices" or the like. That date is the next week's, whose entries are published on it.
 - In a dated sheet, a later date heading is a day that the sheet looks ahead to, and a list of events under it stays on that day. That doesn't apply to the coming Sunday at the top of the sheet, or to a Sunday that heads another week: it stands over a diary, or ends one in the style of the week before.

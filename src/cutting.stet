@@ -66,7 +66,8 @@ data Bookmark { context: Context, dateline: Int? }
 
 // Returns a use for each block of a page's content.
 pub fn cut(content: [Block], context: Context, order: Order?) -> List<Use> {
-  var items = items_of(content, context.issue_date(), order)
+  var items = items_of(content, order)
+  if context.kind is :news { headings.mark_sheet_head(edit items, context.issue_date()) }
   parts = sections.parts(items, context)
   for at, part in parts { items[at].is_dateline = part.is_dateline }
   datelines = items.filter(item => item.is_dateline and not item.line.dates.is_empty())
@@ -84,14 +85,11 @@ pub fn cut(content: [Block], context: Context, order: Order?) -> List<Use> {
   uses
 }
 
-pub fn items_of(content: [Block], issue_date: PageDate?, order: Order?) -> List<Item> {
-  var items = content.map(block => {
+pub fn items_of(content: [Block], order: Order?) -> List<Item> {
+  content.map(block => {
     line = lines.parse(block.text(), order)
     Item { block, rank: rank_of(block), is_dateline: line.is_dateline(), line }
   })
-
-  if headings.sheet_head(items, issue_date) is some(at) { items[at].is_dateline = true }
-  items
 }
 
 fn rank_of(block: Block) -> Int {

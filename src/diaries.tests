@@ -404,3 +404,14 @@ test "in a dated sheet, a Sunday that's weeks ahead is still the day of its even
   found = sheets("{top}<h2>Sunday 20 October</h2><p>Evensong at 6pm")
   expect found.of("Evensong") == ["event 2019-10-20 18:00 x2"]
 }
+
+test "a Sunday's announcement at the top of a page keeps its words" {
+  (path, top) = each(
+    ("2019-09-22.html", "<h1>Notices</h1><p>Sunday 22 September - Gift day"),
+    ("2019-09-22.html", "<h1>Notices</h1><h2>Diary</h2><p>Sunday 22 September 2019 - Gift day"),
+    ("index.html", "<h1>Welcome</h1><h2>Sunday 22 September 2019 - Gift day</h2>"),
+    ("diary.html", "<h2>Sunday 22 September 2019 - Gift day</h2>"),
+  )
+  found = results([(path, "{top}<p>Come<p>Bring a friend<h2>Other events</h2>{two_dates}")])
+  expect found.of("Gift day").size == 1
+}

@@ -58,8 +58,8 @@ pub fn own_date(items: [Item]) -> Int? {
 pub fn sheet_head(items: [Item], issue_date: PageDate?) -> Int? {
   at = if is_sunday(try items.first()) { 0 } else { try top_of(items) }
   (head, rest) = (items[at], items[at + 1..])
-  is_text = head.rank == plain_rank and not head.line.starts_with_date()
-  if not is_sunday(head) or is_text or not head.line.times.is_empty() { return none }
+  if not is_sunday(head) or not (is_date(head) or may_be_named_date(head, at)) { return none }
+  if items[..at].any(item => item.line.names_diary()) { return none }
   diary = try rest.find_where(item => item.rank < plain_rank and heads_diary(item.line))
   if issue_date is some(:day(_)) {
     return if head.line.restates(issue_date) { at } else { none }
@@ -67,10 +67,22 @@ pub fn sheet_head(items: [Item], issue_date: PageDate?) -> Int? {
 
   // Nothing else dates the page, which may be a run of stories, or the program of one day.
   is_sheet = states_year(head)
-    and (at == 0 or is_date_heading(head))
+    and (at == 0 or is_date(head))
     and not rest[..diary].any(item => item.rank == head.rank and is_dated_story(item))
     and rest[diary..].any(item => item.line.starts_with_date())
   if is_sheet { at } else { none }
+}
+
+pub fn mark_sheet_head(edit items: [Item], issue_date: PageDate?) {
+  if sheet_head(items, issue_date) is some(at) { items[at].is_dateline = true }
+}
+
+const words_in_name = 6  // As in "St Matthew, Apostle and Evangelist". More is an announcement.
+
+fn may_be_named_date(item: Item, at: Int) -> Bool {
+  item.line.times.is_empty()
+    and item.line.other_words().size <= words_in_name
+    and (is_dated_story(item) or (at == 0 and item.rank < plain_rank))
 }
 
 // Whether a page has such a head anywhere, since its menus and banners aren't yet set aside.

@@ -37,7 +37,7 @@ pub fn plan(pages: [Page], order: Order?) -> List<Plan> {
 }
 
 fn has_dateline(page: Page, order: Order?) -> Bool {
-  items = cutting.items_of(page.blocks, none, order)
+  items = cutting.items_of(page.blocks, order)
   items.any(item => item.is_dateline) or headings.may_be_sheet(items)
 }
 
@@ -88,7 +88,8 @@ fn kind_of(
   is_issue =
     finding is some(found) and found.chosen.source is not :stamp and found.chosen.date is :day(_)
   if is_issue { return :news }
-  items = cutting.items_of(content, none, order)
+  var items = cutting.items_of(content, order)
+  headings.mark_sheet_head(edit items, none)
   if items.first()?.is_dateline == true {
     return if headings.own_date(items) is none { :days } else { :news }
   }

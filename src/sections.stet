@@ -163,7 +163,10 @@ fn Walk.open_below(edit self, items: [Item], at: Int) {
     @sections.retain(outer => outer.rank < item.rank)
 
     // "This week" may be the head of the whole sheet.
-    heads_sheet = @own_date is some(own) and at <= own and not item.line.names_diary()
+    heads_sheet = @own_date is some(own)
+      and (at == own or at == 0)
+      and items[own].line.dates.size == 1
+      and not item.line.names_diary()
     is_news = heads_news(item.line)
     @sections.push(Section {
       heading: at,
