@@ -1,16 +1,17 @@
 # Notes
 
 ## Open questions
-None.
+- **Should a diary in news also end at a date that's only as prominent as its heading?** With "Sunday 22 September 2019" and "Diary" in the same style, the next week's date can't be told from a day of the diary. The ticket ends a diary only at a more prominent date, so this one counts as a day, and its notices become events. README.md says how to avoid it.
 
 ## Rules that must always hold
 1. None of my text is lost. Every block is in an entry, is recognized as site furniture, or is reported.
 2. Announcements that differ in a date or a time are never merged, also where the date stands above them.
-3. An announcement that's repeated from sheet to sheet is still one entry.
+3. An announcement that's repeated from sheet to sheet is one entry, however the sheets are headed.
 4. A missing year is filled in only when the page's date and the stated weekday agree.
 5. Whatever was left out or guessed is on the review list, and every row that needs a person is at the top.
 6. My old site and my earlier results are never changed, and I never get an import without its review list.
 7. Nothing from the old pages can run as a script in the new site, or as a formula in my spreadsheet.
+8. The date at the head of a sheet is never taken for a day of its diary.
 
 ## Other rules
 Reading
@@ -47,7 +48,7 @@ Cutting and classifying
 - Standing information is an uncut page, something regular such as "every Thursday", or an undated part of a page that isn't called news. The rest are notices.
 
 The date that an announcement stands under (README.md has the main rule)
-- A sheet's own date is its page's date, or a date heading at its top that has no other in the same style before any diary. A page that opens with the first of several date headings isn't a sheet.
+- A sheet's own date is its page's date, or a date heading at its top that has no other in the same style before any diary. Unless it's a Sunday, that diary has to be at least as prominent. A page that opens with the first of several date headings isn't a sheet.
 - On a page with a diary heading, a Sunday's date with a short name, such as "- Harvest", heads its sheet or its week as a bare date does. Over a single paragraph, it's also that paragraph's title.
 - A diary in news takes no day from the date above it. Its entries are published on its sheet's or its week's date, which also fills in their years. After the diary, that date holds again.
 - A diary in news ends at a date heading that's more prominent than its own heading, or that says "notices" or the like. That date is the next week's, whose entries are published on it.
@@ -55,8 +56,9 @@ The date that an announcement stands under (README.md has the main rule)
 - A heading that says "week" is the date of an issue. So is a month or a year alone in news. Elsewhere that keeps announcements apart, but makes no event.
 - A date heading reaches as far as the next date heading, or a more prominent heading. Past a heading that's only as prominent, or any heading if the date is plain text, announcements are kept apart but don't become events. That doesn't apply to bold lines, or to headings like the one directly under the date.
 - A heading that begins with a date, as in "6 October - Harvest", reaches over the lesser headings under it, as far as a rule.
+- What a date heading would make an event moves to a nearer dated line, even if it has no time or is regular. A line that only repeats the heading's day changes nothing.
 - A dated line also ends at a line that begins with a day but no month, such as "Sat 12th". It doesn't end at a date in the middle of a line.
-- A section is a diary if its heading says "diary", "calendar", "events", "what's on" or "this week". In a dated sheet, so is a table whose rows begin with dates, as far as its last row.
+- A section is a diary if its heading says "diary", "calendar", "events", "what's on" or "this week". In a dated sheet, so is a table whose rows begin with dates, as far as its last row. "This week" at the head of a sheet names the sheet.
 - "Tomorrow", "next Sunday" and another weekday are dates of an announcement's own. "Tonight" and the weekday that it stands under aren't. A deadline is one only in news.
 
 Merging

@@ -33,5 +33,6 @@ repeat '<h3>Same</h3>Tomorrow' > odd/news-same-title.html
 repeat '<p>5 May 2018<p>x' > odd/news-datelines.html
 repeat '<tr><td>5 May 2018<td>Fair<tr><td><td>Quiz at 7pm' > odd/diary-rows.html
 repeat '<a href=x>x</a><br>' > odd/links.html
+repeat '<h2>Sunday 6 May 2018</h2>x<h3>Diary</h3>Sat 12 May - Fair' > odd/news-weeks.html
 "$PROGRAM" odd odd-out > summary
-grep -qF 'Read 9 pages' summary
+grep -qF 'Read 10 pages' summary
