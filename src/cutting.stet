@@ -40,7 +40,13 @@ pub fn Context.issue_date(self) -> PageDate? {
 pub type Use = furniture | omitted(Omission) | starts_entry(Context) | continues_entry
 
 // A block that isn't furniture. A lower rank is a more prominent style.
-pub data Item { block: Block, line: Line, rank: Int, is_dateline: Bool }
+pub data Item {
+  block: Block,
+  line: Line,
+  rank: Int,
+  is_dateline: Bool,
+  is_sheet_date: Bool = false,  // It's known to head a sheet, whatever is beside it or under it.
+}
 
 pub const bold_rank = 7
 pub const plain_rank = 8
@@ -64,9 +70,19 @@ type Cutter {
 
 data Bookmark { context: Context, dateline: Int? }
 
-// Returns a use for each block of a page's content.
-pub fn cut(content: [Block], context: Context, order: Order?) -> List<Use> {
+// Returns a use for each block of a page's content. `sheet_date` is the block that dates a sheet.
+pub fn cut(
+  content: [Block],
+  context: Context,
+  order: Order?,
+  sheet_date: Int? = none,
+) -> List<Use> {
   var items = items_of(content, order)
+  if sheet_date is some(at) {
+    items[at].is_dateline = true
+    items[at].is_sheet_date = true
+  }
+
   if context.kind is :news { headings.mark_sheet_head(edit items, context.issue_date()) }
   parts = sections.parts(items, context)
   for at, part in parts { items[at].is_dateline = part.is_dateline }
@@ -92,7 +108,7 @@ pub fn items_of(content: [Block], order: Order?) -> List<Item> {
   })
 }
 
-fn rank_of(block: Block) -> Int {
+pub fn rank_of(block: Block) -> Int {
   if block.role is :heading(level) { return level }
   if block.looks_like_heading() { bold_rank } else { plain_rank }
 }

@@ -77,7 +77,7 @@ pub fn mark_sheet_head(edit items: [Item], issue_date: PageDate?) {
   if sheet_head(items, issue_date) is some(at) { items[at].is_dateline = true }
 }
 
-const words_in_name = 6  // As in "St Matthew, Apostle and Evangelist". More is an announcement.
+pub const words_in_name = 6  // As in "St Matthew, Apostle and Evangelist". More is an announcement.
 
 fn may_be_named_date(item: Item, at: Int) -> Bool {
   item.line.times.is_empty()

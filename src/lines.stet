@@ -152,7 +152,7 @@ pub fn Line.names_diary(self) -> Bool {
     or words.contains("whats on")
 }
 
-fn is_filler(word: Str) -> Bool {
+pub fn is_filler(word: Str) -> Bool {
   is_news_word(word)
     or is_diary_word(word)
     or word is "parish" | "church" | "weekly" | "week" | "beginning" | "commencing" | "ending"
@@ -200,7 +200,7 @@ fn names_sunday(words: [Token]) -> Bool {
     and words.any(word => word.text is "sunday" | "advent" | "lent" | "trinity")
 }
 
-fn is_liturgical(word: Str) -> Bool {
+pub fn is_liturgical(word: Str) -> Bool {
   word is "sunday" | "first" | "second" | "third" | "fourth" | "fifth" | "sixth" | "seventh"
     | "last" | "st" | "nd" | "rd" | "th" | "in" | "after" | "before" | "ordinary" | "time" | "year"
     | "a" | "b" | "c" | "advent" | "christmas" | "epiphany" | "lent" | "palm" | "easter"

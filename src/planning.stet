@@ -1,5 +1,6 @@
 // Proposes a use for each block of each page. All of this is judgment, and the migration module
 // accounts for every block whatever is proposed.
+import time { Date }
 import ./blocks { Block }
 import ./cutting { Context, PageKind, Use }
 import ./dates { Order }
@@ -9,6 +10,7 @@ import ./headings
 import ./lines
 import ./page_dates { Finding }
 import ./reader { Page }
+import ./sheets
 
 pub data Plan { uses: List<Use>, doubts: List<Doubt> }
 
@@ -36,6 +38,12 @@ pub fn plan(pages: [Page], order: Order?) -> List<Plan> {
   )
 }
 
+// The day of a dated issue. A page's last change isn't one.
+fn day_of(finding: Finding?) -> Date? {
+  chosen = (try finding).chosen
+  if chosen.date is :day(day) and chosen.source is not :stamp { day } else { none }
+}
+
 fn has_dateline(page: Page, order: Order?) -> Bool {
   items = cutting.items_of(page.blocks, order)
   items.any(item => item.is_dateline) or headings.may_be_sheet(items)
@@ -48,8 +56,16 @@ fn plan_page(
   finding: Finding?,
   order: Order?,
 ) -> Plan {
-  positions = List.filled_by(page.blocks.size, at => at).filter(at => not is_furniture[at])
-  content = positions.map(at => page.blocks[at])
+  var positions = List.filled_by(page.blocks.size, at => at).filter(at => not is_furniture[at])
+  var content = positions.map(at => page.blocks[at])
+  var uses = List.filled(page.blocks.size, Use.furniture)
+  head = if day_of(finding) is some(day) { sheets.head_of(content, day, order) } else { none }
+  names = head?.names else []
+  for at in reverse names {
+    uses[positions.remove(at)] = :omitted(:label)
+    _ = content.remove(at)
+  }
+
   date = finding?.chosen.date
   context = Context {
     kind: kind_of(page.path, title, content, finding, order),
@@ -59,8 +75,8 @@ fn plan_page(
     anchor: date,
   }
 
-  var uses = List.filled(page.blocks.size, Use.furniture)
-  for at, use in cutting.cut(content, context, order) { uses[positions[at]] = use }
+  sheet_date = head?.date.map(at => at - names.size)
+  for at, use in cutting.cut(content, context, order, sheet_date) { uses[positions[at]] = use }
   var doubts = finding.map(found => doubts_about(page.path, found)) else []
   if not uses.any(use => use is :starts_entry(_)) {
     doubts.push(Doubt { topic: :no_entries, place: page.path, text: page.title })
@@ -85,9 +101,7 @@ fn kind_of(
     if name.names_diary() { return :diary }
   }
 
-  is_issue =
-    finding is some(found) and found.chosen.source is not :stamp and found.chosen.date is :day(_)
-  if is_issue { return :news }
+  if day_of(finding) is not none { return :news }
   var items = cutting.items_of(content, order)
   headings.mark_sheet_head(edit items, none)
   if items.first()?.is_dateline == true {

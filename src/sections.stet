@@ -64,7 +64,7 @@ pub fn parts(items: [Item], page: Context) -> List<Part> {
   // A week's date is cut as a dateline whatever its name, unless it's the title of one paragraph.
   for at in Set.of(found.filter_map(part => part.diary?.issue)) {
     item = items[at]
-    if found[at].heads_week and not item.line.is_dateline() {
+    if found[at].heads_week and not item.line.is_dateline() and not item.is_sheet_date {
       found[at].is_dateline =
         (item.is_dateline or headings.is_dated_story(item)) and not heads_one_paragraph(items, at)
     }

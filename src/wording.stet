@@ -26,6 +26,23 @@ pub fn names_gathering(line: Line) -> Bool {
   })
 }
 
+// Whether the line, apart from its date, names a day of the church's year and says nothing else.
+pub fn is_feast(line: Line) -> Bool {
+  words = line.other_words().filter(word => word.kind is :word and not lines.is_filler(word.text))
+  is_saint = words.size == 2 and words[0].text is "st" | "saint"
+  is_saint or (not words.is_empty() and words.all(word => is_feast_word(word.text)))
+}
+
+fn is_feast_word(word: Str) -> Bool {
+  lines.is_liturgical(word)
+    or word.ends_with("teenth")
+    or word is "eighth" | "ninth" | "tenth" | "eleventh" | "twelfth" | "twentieth" | "twenty"
+      | "proper" | "day" | "feast" | "festival" | "harvest" | "thanksgiving" | "dedication"
+      | "patronal" | "all" | "saints" | "souls" | "remembrance" | "mothering" | "passion"
+      | "candlemas" | "ascension" | "whitsun" | "michaelmas" | "holy" | "cross" | "christ" | "king"
+      | "baptism" | "transfiguration"
+}
+
 pub fn looks_back(line: Line) -> Bool {
   line.has_word(word => {
     word is "thanks" | "thank" | "raised" | "was" | "were" | "enjoyed" | "took" | "died" | "came"
