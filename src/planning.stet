@@ -1,6 +1,5 @@
 // Proposes a use for each block of each page. All of this is judgment, and the migration module
 // accounts for every block whatever is proposed.
-import time { Date }
 import ./blocks { Block }
 import ./cutting { Context, PageKind, Use }
 import ./dates { Order }
@@ -10,7 +9,7 @@ import ./headings
 import ./lines
 import ./page_dates { Finding }
 import ./reader { Page }
-import ./sheets
+import ./sheets { Content, Head }
 
 pub data Plan { uses: List<Use>, doubts: List<Doubt> }
 
@@ -32,57 +31,68 @@ pub fn plan(pages: [Page], order: Order?) -> List<Plan> {
   })
 
   is_furniture = furniture.find(pages, is_issue, order)
-  List.filled_by(
+  contents = List.filled_by(
     pages.size,
-    at => plan_page(pages[at], is_furniture[at], titles[at], findings[at], order),
+    at => content_of(pages[at], is_furniture[at], titles[at], findings[at], order),
   )
-}
-
-// The day of a dated issue. A page's last change isn't one.
-fn day_of(finding: Finding?) -> Date? {
-  chosen = (try finding).chosen
-  if chosen.date is :day(day) and chosen.source is not :stamp { day } else { none }
+  heads = sheets.heads(contents, order)
+  List.filled_by(pages.size, at => {
+    uses = with_furniture(uses_of(contents[at], heads[at], order), is_furniture[at])
+    Plan { doubts: doubts_of(pages[at], findings[at], uses), uses }
+  })
 }
 
 fn has_dateline(page: Page, order: Order?) -> Bool {
   items = cutting.items_of(page.blocks, order)
-  items.any(item => item.is_dateline) or headings.may_be_sheet(items)
+  items.any(item => item.is_dateline) or headings.may_be_sheet(items) or sheets.may_have_head(items)
 }
 
-fn plan_page(
+fn content_of(
   page: Page,
   is_furniture: [Bool],
   title: Text?,
   finding: Finding?,
   order: Order?,
-) -> Plan {
-  var positions = List.filled_by(page.blocks.size, at => at).filter(at => not is_furniture[at])
-  var content = positions.map(at => page.blocks[at])
-  var uses = List.filled(page.blocks.size, Use.furniture)
-  head = if day_of(finding) is some(day) { sheets.head_of(content, day, order) } else { none }
-  names = head?.names else []
-  for at in reverse names {
-    uses[positions.remove(at)] = :omitted(:label)
-    _ = content.remove(at)
-  }
-
+) -> Content {
+  positions = List.filled_by(page.blocks.size, at => at).filter(at => not is_furniture[at])
+  blocks = positions.map(at => page.blocks[at])
   date = finding?.chosen.date
   context = Context {
-    kind: kind_of(page.path, title, content, finding, order),
+    kind: kind_of(page.path, title, blocks, finding, order),
     page_title: title,
     page_date: date,
     is_dated_by_stamp: finding?.chosen.source == :stamp,
     anchor: date,
   }
 
-  sheet_date = head?.date.map(at => at - names.size)
-  for at, use in cutting.cut(content, context, order, sheet_date) { uses[positions[at]] = use }
+  Content { path: page.path, blocks, context }
+}
+
+// A sheet is cut as if its names weren't there.
+fn uses_of(content: Content, sheet_head: Head?, order: Order?) -> List<Use> {
+  head = sheet_head else return cutting.cut(content.blocks, content.context, order)
+  var blocks = copy content.blocks
+  for at in reverse head.names { _ = blocks.remove(at) }
+  date = head.date.map(at => at - head.names.size)
+  var uses = cutting.cut(blocks, Context { ..content.context, kind: :news }, order, date)
+  for at in head.names { uses.insert(at, :omitted(:label)) }
+  uses
+}
+
+fn with_furniture(content_uses: [Use], is_furniture: [Bool]) -> List<Use> {
+  positions = List.filled_by(is_furniture.size, at => at).filter(at => not is_furniture[at])
+  var uses = List.filled(is_furniture.size, Use.furniture)
+  for at, use in content_uses { uses[positions[at]] = use }
+  uses
+}
+
+fn doubts_of(page: Page, finding: Finding?, uses: [Use]) -> List<Doubt> {
   var doubts = finding.map(found => doubts_about(page.path, found)) else []
   if not uses.any(use => use is :starts_entry(_)) {
     doubts.push(Doubt { topic: :no_entries, place: page.path, text: page.title })
   }
 
-  Plan { uses, doubts }
+  doubts
 }
 
 fn kind_of(
@@ -101,7 +111,9 @@ fn kind_of(
     if name.names_diary() { return :diary }
   }
 
-  if day_of(finding) is not none { return :news }
+  is_issue =
+    finding is some(found) and found.chosen.source is not :stamp and found.chosen.date is :day(_)
+  if is_issue { return :news }
   var items = cutting.items_of(content, order)
   headings.mark_sheet_head(edit items, none)
   if items.first()?.is_dateline == true {

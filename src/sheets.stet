@@ -1,65 +1,200 @@
 // Finds the head of a weekly sheet: the lines at its top that only name and date it. If one were
 // cut as a title, the notices under it would run together, and their repeats wouldn't be seen.
+//
+// A page about one event, or one story, may begin in the same way. So the other pages decide.
 import time { Date }
 import ./blocks { Block }
-import ./cutting { Item, plain_rank, rank_of }
+import ./cutting { Context, Item, plain_rank, rank_of }
 import ./dates { Order }
 import ./headings { heads_diary, heads_news, states_year }
 import ./lines { Line }
+import ./tokens
 import ./wording
-import ./years { PageDate }
+import ./years { PageDate, WrittenDate }
+
+// A page without its furniture.
+pub data Content { path: Text, blocks: List<Block>, context: Context }
 
 // Its fields are positions in the page's content.
 pub data Head { names: List<Int>, date: Int? }
 
+// How a page begins, if it may be the sheet of one day.
+data Opening {
+  day: WrittenDate,
+  head: Head? = none,
+  is_sunday: Bool = false,
+  is_feast: Bool = false,
+  is_like_event: Bool = false,
+}
+
+// The days on whose pages each text stands.
+type Repeats { days: Map<Text, Set<WrittenDate>> = Map() }
+
+// Returns a head for each page that's a sheet and has one.
+pub fn heads(pages: [Content], order: Order?) -> List<Head?> {
+  openings = pages.map(page => opening_of(page, order))
+  var repeats = Repeats {}, series = Map<List<Text>, List<Int>>()
+  for at, page in pages {
+    opening = openings[at] else continue
+    repeats.add(page.blocks, opening.day)
+    series.get_or_insert(series_of(page.path), []).push(at)
+  }
+
+  var found: List<Head?> = List.filled(pages.size, none)
+  for _, members in series {
+    sure = Set.of(
+      members.filter(
+        at => openings[at] is some(opening) and is_sheet(pages[at], opening, members.size, repeats)
+      )
+    )
+
+    // In a week when nothing was repeated, a sheet is known by those that are named like it.
+    for at in members {
+      if sure.has(at) or 2 * sure.size >= members.size { found[at] = openings[at]?.head }
+    }
+  }
+
+  found
+}
+
+fn is_sheet(page: Content, opening: Opening, series_size: Int, repeats: Repeats) -> Bool {
+  is_dated = page.context.issue_date() is some(:day(_))
+  if opening.is_feast and (is_dated or (series_size > 1 and not opening.is_like_event)) {
+    return true
+  }
+
+  opening.is_sunday
+    and (opening.is_feast or not opening.is_like_event)
+    and page.blocks.any(block => repeats.is_repeated_notice(block))
+}
+
+// The words of a path. Only its figures and its month differ among a run of sheets.
+fn series_of(path: Str) -> List<Text> {
+  all = tokens.split(path.cut_last('.').0.upper_ascii())
+  var words = List<Text>()
+  for at, token in all {
+    if token.kind is :word and tokens.month_at(all, at) is none { words.push(token.text) }
+  }
+
+  words
+}
+
+fn key_of(block: Block) -> Text { block.text().lower_ascii().trim_chars(sentence_ends) }
+
+const sentence_ends = ascii_set(".!")
+
+fn Repeats.add(edit self, blocks: [Block], day: WrittenDate) {
+  for block in blocks { @days.get_or_insert(key_of(block), Set()).add(day) }
+}
+
+// "Evensong at 6pm" on the pages of two Sundays may be two events, and so shows nothing.
+fn Repeats.is_repeated_notice(self, block: Block) -> Bool {
+  if rank_of(block) < plain_rank or @days[key_of(block)].size == 1 { return false }
+  line = lines.parse(block.text(), none)
+  not line.other_words().is_empty() and not has_bare_time(line)
+}
+
+// Whether the line has a time, and leaves its day to whatever stands above it.
+fn has_bare_time(line: Line) -> Bool {
+  not line.times.is_empty()
+    and line.dates.is_empty()
+    and not wording.recurs(line)
+    and not wording.has_relative_day(line, is_recurring: false)
+}
+
 const longest_head = 4  // In blocks, as with "Notices", a church, a feast and a date.
 
-// Returns the head of a page that's dated to a day, and is named for a feast.
-pub fn head_of(content: [Block], filed: Date, order: Order?) -> Head? {
-  top = cutting.items_of(content.first_items(longest_head), order)
-  date = try top.find_where(item => not item.line.dates.is_empty())
-  if not may_date_sheet(top[date], filed) { return none }
+fn opening_of(page: Content, order: Order?) -> Opening? {
+  if page.context.kind is :diary { return none }
+  top = cutting.items_of(page.blocks.first_items(longest_head), order)
+  if top.find_where(item => not item.line.dates.is_empty()) is some(date)
+      and opening_at(page, top[..=date]) is some(opening) {
+    return opening
+  }
+
+  some(:day(filed)) = page.context.issue_date() else return none
+  Opening { day: day_of(filed), is_sunday: filed.weekday() == 7 }
+}
+
+// The opening of a page whose first items are `top`, if the last of those may be a sheet's date.
+fn opening_at(page: Content, top: [Item]) -> Opening? {
+  (date, body) = (top.size - 1, page.blocks[top.size..])
+  day = try sheet_day(top[date], page.context.issue_date())
+  is_dated = page.context.issue_date() is some(:day(_))
+  if not is_dated and has_like_date(top[date], body) { return none }
 
   var names = List<Int>()
-  for at, item in top[..=date] {
+  for at, item in top {
     if item.line.names_diary() or not item.line.times.is_empty() { return none }
     is_label = item.line.is_generic() or (at == 0 and heads_news(item.line))
     if is_label or item.is_dateline { continue }
-    if not may_name_sheet(top, at, date, content[date + 1..]) { return none }
+    if not may_name_sheet(top, at, body) { return none }
     if at < date { names.push(at) }
   }
 
-  if not top[..=date].any(item => wording.is_feast(item.line)) { return none }
-
-  // "St Mary's notices, 15 September" is cut as a label, if nothing is left above it.
-  is_label = names.size == date and heads_news(top[date].line) and not top[date].is_dateline
-  Head { names, date: if is_label { none } else { date } }
+  Opening {
+    day,
+    head: Head { names, date },
+    is_sunday: day.weekday == 7,
+    is_feast: top.any(item => wording.is_feast(item.line)),
+    is_like_event: is_like_event(page.path, top, body),
+  }
 }
 
-// A sheet may be filed a few days before its Sunday, or keep the date of the one it was copied
-// from.
-fn may_date_sheet(item: Item, filed: Date) -> Bool {
+// A page that's filed as "week15" or "2019-09-15" has to look more like one event than others do.
+fn is_like_event(path: Str, top: [Item], body: [Block]) -> Bool {
+  is_gathering = top.any(item => wording.names_gathering(item.line))
+  is_timed = body.first_items(2).any(block => times_page(lines.parse(block.text(), none)))
+  words = series_of(path)
+  is_issue = words.all(word => lines.is_filler(word)) or words.any(word => lines.is_news_word(word))
+  if is_issue { is_gathering and is_timed } else { is_gathering or is_timed }
+}
+
+// As "At 3pm" and "Doors open at 7pm" may. "8am Mass" is an event of its own.
+fn times_page(line: Line) -> Bool {
+  is_listed = line.starts_with_time() and line.other_words().first()?.is_capitalized == true
+  has_bare_time(line) and not is_listed
+}
+
+fn day_of(date: Date) -> WrittenDate {
+  WrittenDate { weekday: date.weekday(), day: date.day, month: date.month, year: date.year }
+}
+
+// The day of the sheet that a line may date, which is a Sunday unless the page's date says so too.
+fn sheet_day(item: Item, page: PageDate?) -> WrittenDate? {
   line = item.line
-  is_only_named = line.other_words().size <= headings.words_in_name
+  is_only_named = line.other_words().count(word => not lines.is_filler(word.text))
+      <= headings.words_in_name
     and (item.rank < plain_rank or headings.is_dated_story(item))
-  if line.stamp() is not none or not (item.is_dateline or is_only_named) { return false }
-  line.restates(PageDate.day(filed))
-    or line.dates.any(
-      mention => years.read(mention.written, PageDate.day(filed)).date() is some(day)
-        and day.weekday() == 7
-        and -7 <= time.days_between(filed, day) < 7
-    )
+  if line.stamp() is not none or not (item.is_dateline or is_only_named) { return none }
+  sunday = line.dates
+    .map(mention => years.read(mention.written, page).date().map(day_of) else mention.written)
+    .first_where(day => day.weekday == 7)
+
+  // A sheet may be filed before its Sunday, or keep the date of the one that it was copied from.
+  some(:day(filed)) = page else return sunday
+  if line.restates(page) { return day_of(filed) }
+  day = try years.read(try sunday, page).date()
+  if -7 <= time.days_between(filed, day) < 7 { sunday } else { none }
+}
+
+// Whether the date is only the first of several in its style, outside any diary.
+fn has_like_date(date: Item, body: [Block]) -> Bool {
+  for item in cutting.items_of(body, none) {
+    if item.rank < plain_rank and heads_diary(item.line) { break }
+    is_week = headings.is_dated_story(item) and headings.is_sunday(item)
+    if item.rank == date.rank and (headings.is_date_heading(item) or is_week) { return true }
+  }
+
+  false
 }
 
 // Whether a title above the date, or the words beside it, may be the sheet's and not a notice's.
-fn may_name_sheet(top: [Item], at: Int, date: Int, body: [Block]) -> Bool {
-  item = top[at]
+fn may_name_sheet(top: [Item], at: Int, body: [Block]) -> Bool {
+  (item, date) = (top[at], top.size - 1)
   is_feast = wording.is_feast(item.line)
   is_under_label = top[..at].any(above => heads_news(above.line))
-  if item.rank == plain_rank {
-    return if at == date { not is_under_label } else { is_feast }
-  }
-
+  if item.rank == plain_rank { return is_feast or (at == date and not is_under_label) }
   if has_peer(item, body) {
     return is_feast and not is_under_label and states_year(top[date])
   }
@@ -74,4 +209,11 @@ fn has_peer(title: Item, body: [Block]) -> Bool {
 
 fn is_own_title(line: Line) -> Bool {
   not (line.is_dateline() or line.names_feast() or heads_news(line) or heads_diary(line))
+}
+
+// Whether a page's first date may head a sheet, since its menus and banners aren't yet set aside.
+pub fn may_have_head(items: [Item]) -> Bool {
+  items.first_where(item => not item.line.dates.is_empty()) is some(date)
+    and date.line.times.is_empty()
+    and sheet_day(date, none) is not none
 }

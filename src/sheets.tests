@@ -37,3 +37,143 @@ test "an announcement for the sheet's own day keeps its title" {
   expect results([("2019-09-22.html", source.replace("#", "22"))]).of("Harvest")
     == ["event 2019-09-22 10:00"]
 }
+
+test "a sheet with nothing repeated is known by those that are named like it" {
+  source = "<h1>{sunday} - Gift day</h1><p>Lift from house #.<p>Flowers from house #."
+  repeating = source.replace("Lift from house #", "Helpers wanted")
+  found = results([
+    ("week15.html", repeating.replace("#", "15")),
+    ("week22.html", repeating.replace("#", "22")),
+    ("week29.html", source.replace("#", "29")),
+  ])
+  expect found.of("Helpers") == ["notice x2"] and found.entries.size == 5
+}
+
+test "pages about one event each aren't sheets, though they share a paragraph" {
+  source = each(
+    "<h1>Music #</h1><h2>{sunday}</h2><p>At 3pm<p>All welcome<p>By no. #",
+    "<h1>Trinity #</h1><h2>{sunday}</h2><p>Evensong at 3pm<p>By no. #",
+  )
+  expect sheets(source, "page#.html").of("3pm")
+    == ["event 2019-09-22 15:00", "event 2019-09-29 15:00"]
+  recital = "<h1>Recital #</h1><h2>{sunday}</h2><p>All welcome<p>By no. #"
+  expect sheets(recital, "page#.html").of("Recital") == ["standing", "standing"]
+  expect sheets("{recital} at 3pm").of("Recital")
+    == ["event 2019-09-22 15:00", "event 2019-09-29 15:00"]
+}
+
+test "stories that share nothing keep their titles" {
+  source = each("<h1>Talk #</h1><h2>{sunday}</h2>", "<h1>{sunday} - Talk #</h1>")
+  found = sheets("{source}<p>Once upon day #.<p>The end of no. #.", each(Filing.all).path)
+  expect found.entries.map(entry => entry.title.contains("Talk")) == [true, true]
+}
+
+test "a spare copy of a page doesn't make it a sheet" {
+  source = "<h1>Gift day</h1><h2>Sunday 22 September 2019</h2><p>Please give.<p>Bring a friend."
+  expect results([("gift.html", source), ("gift2.html", source)]).of("Gift day") == ["standing x2"]
+}
+
+test "a notice at the end of most sheets isn't a footer, whatever is beside their dates" {
+  source = "<h1>{sunday} - Gift day</h1><p>Flowers from house #.<p>Helpers wanted."
+  pages = ["15", "22", "29"].map(day => ("week{day}.html", source.replace("#", day)))
+  found = results(pages.map(((path, text)) => (path[..], text[..])) + [("about.html", "Hello")])
+  expect found.of("Helpers") == ["notice x3"]
+}
+
+// The test below gives each of four weeks' sheets a head of its own, and expects the notices back.
+
+// Each # is the sheet's day of September.
+table Filing | path: Str {
+  dated      | "2019-09-#.html"
+  by_month   | "2019/09/week#.html"
+  numbered   | "week#.html"
+  as_notices | "notices#.html"
+}
+
+table Name | text: Str {
+  trinity  | "Trinity #"
+  in_full  | "The Thirteenth Sunday after Trinity"
+  harvest  | "Harvest"
+  saint    | "St Matthew, Apostle and Evangelist"
+  appeal   | "Gift Day"
+  welcome  | "Welcome to our church"
+}
+
+table Spelling | text: Str {
+  full         | "Sunday # September 2019"
+  no_weekday   | "#th September 2019"
+  in_figures   | "Sunday #/9/2019"
+  notices_for  | "Notices for Sunday # September 2019"
+}
+
+// The % is the date, and the @ is the name.
+table Layout   | markup: Str {
+  bare         | "<h1>%</h1>"
+  plain        | "<p>%"
+  name_after   | "<h1>% - @</h1>"
+  name_before  | "<h2>@, %</h2>"
+  bold_name    | "<p><b>% (@)</b>"
+  name_above   | "<h1>@</h1><h2>%</h2>"
+  lesser_above | "<h2>@</h2><h1>%</h1>"
+  over_plain   | "<h1>@</h1><p>%"
+  two_lines    | "<p><b>@<br>%</b>"
+  church_above | "<h1>St Mary's</h1><h2>@</h2><h3>%</h3>"
+  label_above  | "<h1>Notices</h1><h2>% - @</h2>"
+  label_below  | "<h1>@</h1><h2>%</h2><h3>Notices</h3>"
+}
+
+type Few = Int where 0 <= it < 3
+
+// The # tells one notice from another.
+table Subject | words: Str                                  | shown: Str {
+  appeal      | "Helpers wanted for team #."                | "notice"
+  supper      | "Supper # is on Saturday 5 October at 7pm." | "event 2019-10-05 19:00"
+  choir       | "Choir # meets every Thursday."             | "standing"
+  opening     | "Door # is open from 9am."                  | "notice"
+}
+
+data Notice { subject: Subject, number: Few }
+
+data Week { name: Name, spelling: Spelling, layout: Layout, notices: List<Notice>, has_diary: Bool }
+
+fn Notice.words(self) -> Text { @subject.words.replace("#", "no. {@number}") }
+
+test "each notice is one entry, however each of its sheets is headed" (
+  weeks: [Week; 4],
+  filing: Filing,
+  is_titled: Bool,
+) {
+  menu = "<p><a href=/>Home</a> <a href=n>News</a> <a href=c>Contact</a></p>"
+  var pages: List<(Text, Text)> = [("about.html", "{menu}<h1>About</h1>Hello")]
+  var sundays_of = Map<Notice, List<Text>>()
+  for at, week in weeks {
+    day = (8 + 7 * at).zero_pad(2)
+    head = week.layout.markup.replace("%", week.spelling.text).replace("@", week.name.text)
+    var source = "{menu}{head.replace("#", day)}"
+
+    // One notice is on every sheet.
+    for notice in week.notices + [Notice { subject: :appeal, number: 0 }] {
+      if is_titled { source.add("<h4>About {notice.subject.name}</h4>") }
+      source.add("<p>{notice.words()}")
+      sundays_of.get_or_insert(notice, []).push("2019-09-{day}")
+    }
+
+    if week.has_diary {
+      source.add("<h3>Diary</h3><p>Saturday 12 October - Quiz, 7pm")
+    }
+
+    pages.push((filing.path.replace("#", day), source))
+  }
+
+  found = results(pages.map(((path, source)) => (path[..], source[..])))
+  for notice, sundays in sundays_of {
+    repeats = if sundays.size > 1 { " x{sundays.size}" } else { "" }
+    expect found.of(notice.words()) == ["{notice.subject.shown}{repeats}"]
+    entry = found.entries.first_where(each => each.html.contains(notice.words()))
+    expect entry?.sources.filter_map(source => source.published) == sundays
+  }
+
+  // Nothing else is imported but the other page, and the one event of the diaries.
+  quizzes = if weeks.any(week => week.has_diary) { 1 } else { 0 }
+  expect found.of("Quiz").size == quizzes and found.entries.size == sundays_of.size + quizzes + 1
+}
