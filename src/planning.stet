@@ -73,7 +73,7 @@ fn uses_of(content: Content, sheet_head: Head?, order: Order?) -> List<Use> {
   head = sheet_head else return cutting.cut(content.blocks, content.context, order)
   var blocks = copy content.blocks
   for at in reverse head.names { _ = blocks.remove(at) }
-  date = head.date.map(at => at - head.names.size)
+  date = head.date.map(at => at - head.names.count(name => name < at))
   var uses = cutting.cut(blocks, Context { ..content.context, kind: :news }, order, date)
   for at in head.names { uses.insert(at, :omitted(:label)) }
   uses

@@ -16,12 +16,12 @@ import ./years { PageDate, WrittenDate }
 pub data Content { path: Text, blocks: List<Block>, context: Context }
 
 // Its fields are positions in the page's content.
-pub data Head { names: List<Int>, date: Int? }
+pub data Head { names: List<Int> = [], date: Int? = none }
 
 // How a page begins, if it may be the sheet of one day.
 data Opening {
   day: WrittenDate,
-  head: Head? = none,
+  head: Head = Head {},
   is_sunday: Bool = false,
   is_feast: Bool = false,
   is_like_event: Bool = false,
@@ -30,7 +30,7 @@ data Opening {
 // The days on whose pages each text stands.
 type Repeats { days: Map<Text, Set<WrittenDate>> = Map() }
 
-// Returns a head for each page that's a sheet and has one.
+// Returns a head for each page that's a sheet.
 pub fn heads(pages: [Content], order: Order?) -> List<Head?> {
   openings = pages.map(page => opening_of(page, order))
   var repeats = Repeats {}, series = Map<List<Text>, List<Int>>()
@@ -50,7 +50,9 @@ pub fn heads(pages: [Content], order: Order?) -> List<Head?> {
 
     // In a week when nothing was repeated, a sheet is known by those that are named like it.
     for at in members {
-      if sure.has(at) or 2 * sure.size >= members.size { found[at] = openings[at]?.head }
+      if openings[at] is some(opening) and (sure.has(at) or 2 * sure.size >= members.size) {
+        found[at] = with_last_names(opening.head, pages[at].blocks, repeats)
+      }
     }
   }
 
@@ -66,6 +68,42 @@ fn is_sheet(page: Content, opening: Opening, series_size: Int, repeats: Repeats)
   opening.is_sunday
     and (opening.is_feast or not opening.is_like_event)
     and page.blocks.any(block => repeats.is_repeated_notice(block))
+}
+
+// Adds the names that stand under a sheet's date, or open a sheet that only its file dates.
+fn with_last_names(take head: Head, blocks: [Block], repeats: Repeats) -> Head {
+  top = cutting.items_of(blocks.first_items(longest_head), none)
+  for at in (head.date else -1) + 1..top.size {
+    if top[at].rank == plain_rank or heads_diary(top[at].line) { break }
+    if top[at].line.is_generic() or heads_news(top[at].line) { continue }
+    if not hides_repeat(top[at], blocks[at + 1..], repeats) { break }
+    head.names.push(at)
+  }
+
+  head
+}
+
+// Such a name looks just like the title of the first notice. It's only taken for a name if that
+// would keep something under it from being merged.
+fn hides_repeat(title: Item, body: [Block], repeats: Repeats) -> Bool {
+  line = title.line
+  is_feast = wording.is_feast(line)
+  may_be_name = is_feast or (title.rank <= 2 and not wording.names_gathering(line))
+  if not (may_be_name and line.dates.is_empty() and line.times.is_empty()) { return false }
+  if has_peer(title, body) { return false }
+
+  under = body[..body.find_where(block => ends_reach(title, block)) else body.size]
+  titled = repeats.days_of(title.block)
+  repeated = under.filter(block => repeats.is_repeated_notice(block))
+  if repeated.any(block => not titled.has_all(repeats.days_of(block))) { return true }
+
+  // "St Mary's" may be on every sheet, over different notices.
+  is_feast and not repeated.is_empty() and under.any(block => repeats.days_of(block) != titled)
+}
+
+fn ends_reach(title: Item, block: Block) -> Bool {
+  rank = rank_of(block)
+  rank <= title.rank or (rank < plain_rank and heads_diary(lines.parse(block.text(), none)))
 }
 
 // The words of a path. Only its figures and its month differ among a run of sheets.
@@ -87,9 +125,11 @@ fn Repeats.add(edit self, blocks: [Block], day: WrittenDate) {
   for block in blocks { @days.get_or_insert(key_of(block), Set()).add(day) }
 }
 
+fn Repeats.days_of(self, block: Block) -> read Set<WrittenDate> { @days[key_of(block)] }
+
 // "Evensong at 6pm" on the pages of two Sundays may be two events, and so shows nothing.
 fn Repeats.is_repeated_notice(self, block: Block) -> Bool {
-  if rank_of(block) < plain_rank or @days[key_of(block)].size == 1 { return false }
+  if rank_of(block) < plain_rank or @days_of(block).size == 1 { return false }
   line = lines.parse(block.text(), none)
   not line.other_words().is_empty() and not has_bare_time(line)
 }

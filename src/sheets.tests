@@ -80,6 +80,26 @@ test "a notice at the end of most sheets isn't a footer, whatever is beside thei
   expect found.of("Helpers") == ["notice x3"]
 }
 
+test "a name under the date, or with no date, isn't the title of a sheet's notices" {
+  head = each(
+    "<h1>{sunday}</h1><h2>Gift week #</h2>",
+    "<h1>{sunday}</h1><p><b>St Mary's Church</b>",
+    "<h1>Notices</h1><h2>Trinity #</h2>",
+    "<h1>St Mary's</h1><h2>Trinity #</h2>",
+  )
+  expect sheets("{head}{notices}").of("")
+    == ["notice x2", "event 2019-10-05 19:00 x2", "notice", "notice"]
+}
+
+test "a sheet's first notice keeps its title" {
+  top = each("", "<h1>Notices</h1>", "<h1>{sunday}</h1>")
+  expect sheets("{top}<h2>Harvest</h2><p>Sat 5 October<p>Bring tins").of("Harvest") == ["notice x2"]
+  expect sheets("{top}<h2>Study</h2><p># October 2019, 7pm<p>Bring a pen<p>Room #").of("Study")
+    == ["event 2019-10-22 19:00", "event 2019-10-29 19:00"]
+  found = sheets("{top}<h2>Team #</h2><p>Ask Ann<h2>Roof</h2>Leak no. #")
+  expect found.of("Team") == ["notice", "notice"]
+}
+
 // The test below gives each of four weeks' sheets a head of its own, and expects the notices back.
 
 // Each # is the sheet's day of September.
@@ -119,6 +139,8 @@ table Layout   | markup: Str {
   two_lines    | "<p><b>@<br>%</b>"
   church_above | "<h1>St Mary's</h1><h2>@</h2><h3>%</h3>"
   label_above  | "<h1>Notices</h1><h2>% - @</h2>"
+  name_below   | "<h1>%</h1><h2>@ #</h2>"
+  no_date      | "<h1>@ #</h1>"
   label_below  | "<h1>@</h1><h2>%</h2><h3>Notices</h3>"
 }
 
@@ -148,7 +170,13 @@ test "each notice is one entry, however each of its sheets is headed" (
   var sundays_of = Map<Notice, List<Text>>()
   for at, week in weeks {
     day = (8 + 7 * at).zero_pad(2)
-    head = week.layout.markup.replace("%", week.spelling.text).replace("@", week.name.text)
+    layout = if week.layout is :no_date and filing is not :dated {
+      Layout.bare
+    } else {
+      week.layout
+    }
+
+    head = layout.markup.replace("%", week.spelling.text).replace("@", week.name.text)
     var source = "{menu}{head.replace("#", day)}"
 
     // One notice is on every sheet.
