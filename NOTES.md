@@ -47,9 +47,18 @@ Cutting and classifying
 - In a diary, a line that begins with a date isn't a story, and ends an entry that's on another day. "1 December - Advent Sunday" is an event there, unless something is listed under it.
 - Standing information is an uncut page, something regular such as "every Thursday", or an undated part of a page that isn't called news. The rest are notices.
 
+The head of a sheet
+- A sheet's head is in its first four blocks: its date, and any names above, beside or under that. The names are reported and not imported.
+- The date is a Sunday, or the day that dates the page. On a dated page, a Sunday can be up to a week earlier or six days later. Elsewhere it's the only date in its style, outside a diary.
+- A page with such a head is a sheet if it's a Sunday's, and shares a paragraph with another day's page. A single word doesn't count, and nor does a time with no date.
+- It's also a sheet if it's named for a feast, such as "Trinity 13" or "Harvest", and its own name or a heading dates it, or it's one of a series. A series is the pages whose paths differ only in figures and months. If half of a series are sheets, all are.
+- Otherwise a page isn't a sheet if most of its paragraphs are over 400 bytes, or if it looks like one event: its title names a gathering, or it gives a time straight after its date. If it's filed as "week15" or "2019-09-15", that takes both. A feast's repeats count even so.
+- A title in the style of a later notice's isn't a name, unless it's a feast's and opens the page, with a full date. Nor is a title with a time.
+- A title under the date, or on a sheet with no date at its head, is a name only if it would keep a repeat from merging. It has to be a feast's, or a first- or second-level heading that names no gathering.
+
 The date that an announcement stands under (README.md has the main rule)
 - A sheet's own date is its page's date, or a date heading at its top that has no other in the same style before any diary. Unless it's a Sunday, that diary has to be at least as prominent. A page that opens with the first of several date headings isn't a sheet.
-- On a page with a diary heading, a Sunday's date with a short name, such as "- Harvest", heads its sheet or its week as a bare date does. Over a single paragraph, it's also that paragraph's title.
+- On a page with a diary heading, a Sunday's date with a short name, such as "- Harvest", heads its sheet or its week as a bare date does. Over a single paragraph, it's also that paragraph's title, unless it's the head of a sheet by the rules above.
 - A diary in news takes no day from the date above it. Its entries are published on its sheet's or its week's date, which also fills in their years. After the diary, that date holds again.
 - A diary in news ends at a date heading that's more prominent than its own heading, or that says "notices" or the like. That date is the next week's, whose entries are published on it.
 - In a dated sheet, a later date heading is a day that the sheet looks ahead to, and a list of events under it stays on that day. That doesn't apply to the coming Sunday at the top of the sheet, or to a Sunday that heads another week: it stands over a diary, or ends one in the style of the week before.

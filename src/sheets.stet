@@ -60,6 +60,7 @@ pub fn heads(pages: [Content], order: Order?) -> List<Head?> {
 }
 
 fn is_sheet(page: Content, opening: Opening, series_size: Int, repeats: Repeats) -> Bool {
+  if is_prose(page.blocks) { return false }
   is_dated = page.context.issue_date() is some(:day(_))
   if opening.is_feast and (is_dated or (series_size > 1 and not opening.is_like_event)) {
     return true
@@ -68,6 +69,14 @@ fn is_sheet(page: Content, opening: Opening, series_size: Int, repeats: Repeats)
   opening.is_sunday
     and (opening.is_feast or not opening.is_like_event)
     and page.blocks.any(block => repeats.is_repeated_notice(block))
+}
+
+const longest_usual_notice = 400  // In bytes.
+
+// Sermons and letters are dated on Sundays too, and may all end in the same words.
+fn is_prose(blocks: [Block]) -> Bool {
+  sizes = blocks.filter(block => rank_of(block) == plain_rank).map(block => block.text().size)
+  2 * sizes.count(size => size > longest_usual_notice) > sizes.size
 }
 
 // Adds the names that stand under a sheet's date, or open a sheet that only its file dates.
@@ -127,11 +136,12 @@ fn Repeats.add(edit self, blocks: [Block], day: WrittenDate) {
 
 fn Repeats.days_of(self, block: Block) -> read Set<WrittenDate> { @days[key_of(block)] }
 
-// "Evensong at 6pm" on the pages of two Sundays may be two events, and so shows nothing.
+// "Evensong at 6pm" on the pages of two Sundays may be two events, and so shows nothing. Nor does
+// one word, such as "Amen".
 fn Repeats.is_repeated_notice(self, block: Block) -> Bool {
   if rank_of(block) < plain_rank or @days_of(block).size == 1 { return false }
   line = lines.parse(block.text(), none)
-  not line.other_words().is_empty() and not has_bare_time(line)
+  line.other_words().size > 1 and not has_bare_time(line)
 }
 
 // Whether the line has a time, and leaves its day to whatever stands above it.

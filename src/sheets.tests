@@ -68,6 +68,13 @@ test "stories that share nothing keep their titles" {
   expect found.entries.map(entry => entry.title.contains("Talk")) == [true, true]
 }
 
+test "sermons stay whole, though they end alike" {
+  head = each("<h1>Trinity #</h1><h2>{sunday}</h2>", "<h1>Talk #</h1>")
+  prose = "<p>{"On day # he taught them. ".repeat(20)}"
+  expect sheets("{head}{prose}{prose}{prose}<p>Thanks be to God.<p>Sermon #").entries.size == 2
+  expect sheets("<h1>Talk #</h1><p>Once upon day #.<p>Amen.<p>Sermon #").entries.size == 2
+}
+
 test "a spare copy of a page doesn't make it a sheet" {
   source = "<h1>Gift day</h1><h2>Sunday 22 September 2019</h2><p>Please give.<p>Bring a friend."
   expect results([("gift.html", source), ("gift2.html", source)]).of("Gift day") == ["standing x2"]
