@@ -48,18 +48,71 @@ fn is_new_run(last: Announcement, later: Announcement) -> Bool {
     and time.days_between(before, after) > longest_pause
 }
 
+// Whether the entry `later` has a reason not to be part of `earlier`, though they say the same.
+spec fn is_another_run(earlier: Entry, later: Entry) -> Bool {
+  first = later.copies[0]
+  first.particulars.days.has(:unknown)
+    or (first.kind is not :standing
+      and every day in first.particulars.days { day is not :known(_) }
+      and every one in earlier.copies {
+        one.issued is some(before)
+          and first.issued is some(after)
+          and after.day_number() - before.day_number() > 45
+      })
+}
+
+// An announcement that's repeated is one entry, unless its day can't be told, or it has no full
+// date and comes back after more than 45 days.
+pub spec fn has_no_repeats(entries: [Entry]) -> Bool {
+  every later in 0..entries.size {
+    every earlier in 0..later {
+      if entries[earlier].copies[0].particulars == entries[later].copies[0].particulars {
+        is_another_run(entries[earlier], entries[later])
+      }
+    }
+  }
+}
+
+// An announcement that's in no issue comes last.
+fn order_of(one: Announcement) -> Int { one.issued?.day_number() else Int.max_value() }
+
 pub fn merge(take announcements: List<Announcement>) -> List<Entry> {
   // Each announcement is in exactly one entry.
   claim every block: Block {
     result.sum(entry => times_held(entry.copies, block)) == times_held(old announcements, block)
   }
 
-  announcements.sort_by_int(one => one.issued?.day_number() else Int.max_value())
+  claim has_no_repeats(result)
+
+  // The copy that's imported is the earliest.
+  claim every entry in result {
+    every one in entry.copies {
+      if one.issued is some(day) {
+        entry.copies[0].issued is some(first) and first.day_number() <= day.day_number()
+      }
+    }
+  }
+
+  announcements.sort_by_int(one => order_of(one))
   var entries = List<Entry>(), latest = Map<Particulars, Int>()
   for at, one in announcements {
     invariant every block: Block {
       entries.sum(entry => times_held(entry.copies, block))
         == times_held(announcements[..at], block)
+    }
+
+    invariant has_no_repeats(entries)
+    invariant every entry in entries {
+      every each in entry.copies {
+        order_of(entry.copies[0]) <= order_of(each) <= order_of(entry.copies[entry.copies.size - 1])
+          and (at == announcements.size or order_of(each) <= order_of(announcements[at]))
+      }
+    }
+
+    invariant every index, entry in entries {
+      latest.get(entry.copies[0].particulars) is some(last)
+        and index <= last < entries.size
+        and entries[last].copies[0].particulars == entry.copies[0].particulars
     }
 
     if latest.get(one.particulars) is some(index) and entries[index].is_repeated_by(one) {

@@ -35,6 +35,8 @@ pub fn migrate(pages: [Page], order: Order?) -> Migration {
         + times_omitted(result.omitted, block)
   }
 
+  claim merging.has_no_repeats(result.entries)
+
   plans = planning.plan(pages, order)
   var found = List<Announcement>(), furniture = List<Block>(), omitted = List<Omitted>()
   for at, page in pages {
