@@ -5,6 +5,7 @@ import ./blocks { Block, Span }
 import ./cutting { Context }
 import ./dates { Order }
 import ./doubts { Doubt }
+import ./headings { heads_news }
 import ./kinds { Kind, Schedule }
 import ./lines
 import ./passages { Passage }
@@ -85,7 +86,12 @@ pub fn announce(content: [Block], place: Context, order: Order?) -> Announcement
   }
 
   (title, has_heading, title_doubts) = title_of(entry, context)
-  var particulars = particulars_of(entry, context, own_dateline, issued, verdict.schedule)
+  section = section_of(content[0], context, order)
+  if section is some(heading) and heading.readings.any(each => each.date() is not none) {
+    doubts.append(heading.doubts(context.anchor))
+  }
+
+  var particulars = particulars_of(entry, context, section, own_dateline, issued, verdict.schedule)
   particulars.days.append(unshown.flat_map(above => unshown_days(above, issued)))
   Announcement {
     blocks: content,
@@ -166,29 +172,30 @@ fn publication(context: Context, dateline: Passage?) -> (PageDate?, Date?) {
   (published, if is_issue { published?.first_day() } else { none })
 }
 
+// A heading such as "Christmas Day" is part of what each entry under it says.
+fn section_of(first: Block, context: Context, order: Order?) -> Passage? {
+  heading = read_at(first, try context.section, context.anchor, order)
+  if heading.line.is_generic() or heads_news(heading.line) { none } else { heading }
+}
+
 fn particulars_of(
   entry: [Passage],
   context: Context,
+  section: Passage?,
   own_dateline: Passage?,
   issued: Date?,
   schedule: Schedule?,
 ) -> Particulars {
-  // A heading such as "Christmas Day" is part of what each entry under it says.
   var said = copy entry
-  section = passages.read(
-    Block { ..entry[0].block, spans: [Span { text: context.section else "" }] },
-    none,
-    none,
-  )
-  names_issue = section.line.has_word(word => lines.is_news_word(word))
-  if not section.line.is_generic() and not names_issue { said.push(section) }
+  if section is some(heading) { said.push(heading) }
   if own_dateline is some(above) { said.push(above) }
 
   var days = said.flat_map(passage => days_of(passage, issued))
   times = entry.flat_map(passage => passage.line.times.map(mention => mention.time))
 
   // A time in a list of the day's or the week's times is on another day in the next issue.
-  is_listed = entry[0].line.starts_with_time() or wording.points_to(section.line, "week")
+  is_listed = entry[0].line.starts_with_time()
+    or wording.points_to(lines.parse(context.section else "", none), "week")
   has_implied_day =
     is_listed and days.is_empty() and not times.is_empty() and not kinds.recurs(entry)
   if has_implied_day or kinds.has_relative_day(said) { days.push(:unknown) }

@@ -1,4 +1,5 @@
 // Helpers for the tests that go from the markup to the results.
+import ./dates { Order }
 import ./migration
 import ./reader
 import ./records { Record }
@@ -6,8 +7,8 @@ import ./review { Row }
 
 pub data Results { entries: List<Record>, rows: List<Row> }
 
-pub fn results(pages: [(Str, Str)]) -> Results {
-  found = migration.migrate(pages.map(((path, source)) => reader.read(path, source)), none)
+pub fn results(pages: [(Str, Str)], order: Order? = none) -> Results {
+  found = migration.migrate(pages.map(((path, source)) => reader.read(path, source)), order)
   entries = records.of_entries(found.entries)
   Results { rows: review.rows(found, entries, []), entries }
 }
