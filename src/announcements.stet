@@ -43,7 +43,6 @@ pub fn announce(content: [Block], place: Context, order: Order?) -> Announcement
   (context, issue_doubts) = dated_by_issue(content[0], place, order)
   dateline = dateline_of(content[0], context, order)
   var (published, issued) = publication(context, dateline)
-  var anchor = context.anchor
   var entry = content.map(block => passages.read(block, context.anchor, order))
   issue_day = if published is some(:day(_)) { issued } else { none }
   var verdict = kinds.classify(entry, context, dateline, issue_day)
@@ -51,15 +50,14 @@ pub fn announce(content: [Block], place: Context, order: Order?) -> Announcement
   // A story that dates itself may be years older than its page.
   if verdict.posted is some(posted) {
     published = :day(posted)
-    anchor = published
     issued = posted
-    entry = content.map(block => passages.read(block, anchor, order))
+    entry = content.map(block => passages.read(block, published, order))
     verdict = kinds.classify(entry, context, dateline, issue_day)
   }
 
   is_in_diary = kinds.is_diary_day(context, dateline) and verdict.kind is not :standing
   var own_dateline = if verdict.is_on_dateline or is_in_diary { dateline } else { none }
-  var doubts = dateline.map(above => above.doubts(context.anchor)) else []
+  var doubts = dateline.map(above => above.doubts) else []
   var unshown = List<Passage>()  // The dates that it belongs to, and that its text won't show.
   var lacks_year = dateline is some(above) and above.readings.any(each => each.date() is none)
   if own_dateline is some(heading)
@@ -70,14 +68,14 @@ pub fn announce(content: [Block], place: Context, order: Order?) -> Announcement
     // The heading's year may be all that tells one year's day from the next's.
     if nearer.date(0) is none and heading.line.page_date() is not none { unshown.push(heading) }
     own_dateline = if entry[0].line.starts_with_date() { none } else { nearer }
-    if own_dateline is not none { doubts.append(nearer.doubts(context.anchor)) }
+    if own_dateline is not none { doubts.append(nearer.doubts) }
     if verdict.is_on_dateline { verdict = kinds.guessed_event(nearer, entry) }
   } else if kinds.date_above(entry, context.setting) is some(text) {
     above = read_at(content[0], text, context.anchor, order)
     if kinds.event_under(above, entry, context.setting, verdict) is some(event) {
       // A diary's month may be all that tells one year's day from the next's.
       if own_dateline is some(month) and month.readings.is_empty() { unshown.push(month) }
-      if dateline?.line.text != text { doubts.append(above.doubts(context.anchor)) }
+      if dateline?.line.text != text { doubts.append(above.doubts) }
       verdict = event
       own_dateline = above
     } else if own_dateline?.line.text != text {
@@ -88,7 +86,7 @@ pub fn announce(content: [Block], place: Context, order: Order?) -> Announcement
   (title, has_heading, title_doubts) = title_of(entry, context)
   section = section_of(content[0], context, order)
   if section is some(heading) and heading.readings.any(each => each.date() is not none) {
-    doubts.append(heading.doubts(context.anchor))
+    doubts.append(heading.doubts)
   }
 
   var particulars = particulars_of(entry, context, section, own_dateline, issued, verdict.schedule)
@@ -105,7 +103,7 @@ pub fn announce(content: [Block], place: Context, order: Order?) -> Announcement
     particulars,
     doubts: issue_doubts
       + doubts
-      + entry.flat_map(passage => passage.doubts(anchor))
+      + entry.flat_map(passage => passage.doubts)
       + verdict.doubts
       + title_doubts,
   }
@@ -134,10 +132,7 @@ fn dated_by_issue(first: Block, context: Context, order: Order?) -> (Context, Li
   issue = context.issue else return (context, [])
   above = read_at(first, issue.text, issue.anchor, order)
   if above.line.restates(context.issue_date()) { return (context, []) }
-  (
-    Context { ..context, page_date: page_date_of(above), is_dated_by_stamp: false },
-    above.doubts(issue.anchor),
-  )
+  (Context { ..context, page_date: page_date_of(above), is_dated_by_stamp: false }, above.doubts)
 }
 
 fn page_date_of(dateline: Passage) -> PageDate? {

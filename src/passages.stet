@@ -7,11 +7,48 @@ import ./lines { Line }
 import ./years { PageDate, Reading }
 
 // A block, with a reading for each of its line's dates.
-pub data Passage { block: Block, line: Line, readings: List<Reading> }
+pub type Passage {
+  pub readonly block: Block,
+  pub readonly line: Line,
+  pub readonly anchor: PageDate?,  // The date of its page, or of its part of the page.
+  pub readonly readings: List<Reading>,
+  pub readonly doubts: List<Doubt>,
+}
+  claim @readings.size == @line.dates.size
+
+  // Every date is read by the one rule for missing years.
+  claim every index, mention in @line.dates {
+    @readings[index] == years.read(mention.written, @anchor)
+  }
+
+  // Whatever was guessed about a date or a time, or left empty, raises a doubt.
+  claim every index, mention in @line.dates { is_doubted(mention, @readings[index], @doubts) }
+  claim every mention in @line.times {
+    if mention.is_guessed { has_topic(@doubts, :half_of_day) }
+  }
+
+spec fn has_topic(doubts: [Doubt], topic: Topic) -> Bool {
+  any doubt in doubts { doubt.topic == topic }
+}
+
+spec fn is_doubted(mention: DateMention, reading: Reading, doubts: [Doubt]) -> Bool {
+  (not mention.is_order_guessed or has_topic(doubts, :date_order))
+    and (not mention.is_century_guessed or has_topic(doubts, :century))
+    and match reading.date() {
+      none => has_topic(doubts, :year_missing) or has_topic(doubts, :no_such_day)
+      some(_) if mention.written.year is none => has_topic(doubts, :year_filled)
+      some(date) => (mention.written.weekday else date.weekday()) == date.weekday()
+        or has_topic(doubts, :wrong_weekday)
+    }
+}
 
 pub fn read(block: Block, anchor: PageDate?, order: Order?) -> Passage {
+  claim result.block == block and result.anchor == anchor
+  claim result.line == lines.parse(block.text(), order)
+
   line = lines.parse(block.text(), order)
-  Passage { block, line, readings: line.dates.map(mention => years.read(mention.written, anchor)) }
+  readings = line.dates.map(mention => years.read(mention.written, anchor))
+  Passage { doubts: doubts_of(block, line, readings, anchor), block, line, anchor, readings }
 }
 
 pub fn Passage.date(self, index: Int) -> Date? { @readings[index].date() }
@@ -20,28 +57,45 @@ pub fn Passage.excerpt(self, index: Int) -> Text {
   @line.excerpt(@line.dates[index].first, @line.dates[index].after)
 }
 
-pub fn Passage.doubts(self, anchor: PageDate?) -> List<Doubt> {
-  place = @block.place()
+fn doubts_of(block: Block, line: Line, readings: [Reading], anchor: PageDate?) -> List<Doubt> {
+  require readings.size == line.dates.size
+  proved require every index, mention in line.dates {
+    readings[index] == years.read(mention.written, anchor)
+  }
+
+  claim every index, mention in line.dates { is_doubted(mention, readings[index], result) }
+  claim every mention in line.times {
+    if mention.is_guessed { has_topic(result, :half_of_day) }
+  }
+
   var found = List<Doubt>()
-  for index, mention in @line.dates {
-    for (topic, outcome) in date_doubts(mention, @readings[index], anchor) {
-      found.push(Doubt { topic, place, text: @excerpt(index), outcome })
-    }
+  for index, mention in line.dates {
+    invariant every done in 0..index { is_doubted(line.dates[done], readings[done], found) }
+
+    found.append(date_doubts(block, line, mention, readings[index], anchor))
   }
 
-  for mention in @line.times.filter(each => each.is_guessed) {
-    text = @line.excerpt(mention.first, mention.after)
-    found.push(Doubt { topic: :half_of_day, place, text, outcome: clock_text(mention.time) })
-  }
-
-  found
+  found + line.times.filter(each => each.is_guessed).map(mention => Doubt {
+    topic: :half_of_day,
+    place: block.place(),
+    text: line.excerpt(mention.first, mention.after),
+    outcome: clock_text(mention.time),
+  })
 }
 
 pub fn clock_text(time: time.TimeOfDay) -> Text {
   "{time.hour.zero_pad(2)}:{time.minute.zero_pad(2)}"
 }
 
-fn date_doubts(mention: DateMention, reading: Reading, anchor: PageDate?) -> List<(Topic, Text)> {
+fn date_doubts(
+  block: Block,
+  line: Line,
+  mention: DateMention,
+  reading: Reading,
+  anchor: PageDate?,
+) -> List<Doubt> {
+  claim if reading == years.read(mention.written, anchor) { is_doubted(mention, reading, result) }
+
   date = reading.date().map(each => "{each}")
     else "day {mention.written.day} of month {mention.written.month}"
   page_date = anchor?.text() else ""
@@ -57,5 +111,10 @@ fn date_doubts(mention: DateMention, reading: Reading, anchor: PageDate?) -> Lis
 
   if mention.is_order_guessed { found.push((:date_order, date)) }
   if mention.is_century_guessed { found.push((:century, date)) }
-  found
+  found.map(((topic, outcome)) => Doubt {
+    topic,
+    place: block.place(),
+    text: line.excerpt(mention.first, mention.after),
+    outcome,
+  })
 }

@@ -2,9 +2,7 @@ import ./blocks { Span }
 
 fn doubts_in(text: Str, anchor: PageDate? = none) -> List<Text> {
   block = Block { page: "a.html", line: 1, spans: [Span { text }] }
-  read(block, anchor, none)
-    .doubts(anchor)
-    .map(each => "{each.topic.name}: {each.text}: {each.outcome}")
+  read(block, anchor, none).doubts.map(each => "{each.topic.name}: {each.text}: {each.outcome}")
 }
 
 test "a full date and a clear time raise no doubt" {
