@@ -6,11 +6,11 @@ import ./cutting { Context }
 import ./dates { Order }
 import ./doubts { Doubt }
 import ./headings { heads_news }
-import ./kinds { Kind, Schedule }
-import ./lines
+import ./kinds { Kind, Schedule, Verdict }
+import ./lines { Line }
 import ./passages { Passage }
 import ./wording
-import ./years { PageDate }
+import ./years { PageDate, WrittenDate }
 
 // A day that an announcement speaks of, as far as it can be told from other days.
 pub type Day =
@@ -23,22 +23,57 @@ pub type Day =
 // All that two announcements must share to be the same one.
 pub data Particulars { wording: Text, days: List<Day>, times: List<TimeOfDay>, schedule: Schedule? }
 
-pub data Announcement {
-  blocks: List<Block>,
-  kind: Kind,
-  title: Text,
-  has_heading: Bool,  // The first block is the title, and nothing more.
-  section: Text?,
-  dateline: Text?,  // Kept if it says when this happens, or has no year.
-  published: PageDate?,
-  issued: Date?,  // The day of its issue or its dateline, or the first day of a monthly issue.
-  particulars: Particulars,
-  doubts: List<Doubt>,
+pub type Announcement {
+  pub readonly blocks: List<Block>,
+  pub readonly kind: Kind,
+  pub readonly title: Text,
+  pub readonly has_heading: Bool,  // The first block is the title, and nothing more.
+  pub readonly section: Text?,
+  pub readonly dateline: Text?,  // Kept if it says when this happens, or has no year.
+  pub readonly published: PageDate?,
+  pub readonly issued: Date?,  // The day of its issue or its dateline, or a monthly issue's first.
+  pub readonly particulars: Particulars,
+  pub readonly doubts: List<Doubt>,
+  pub readonly text: ProofOnly<List<Passage>>,        // Its blocks, as they were read.
+  pub readonly belongs_to: ProofOnly<List<Passage>>,  // The dates above it that are its own.
+}
+  claim @text.size == @blocks.size
+  claim every at, passage in @text { passage.block == @blocks[at] }
+
+  // What two announcements are compared by has every date and time in their text, and every date
+  // that they belong to.
+  claim every passage in @text + @belongs_to { has_dates(@particulars.days, passage.line) }
+  claim every passage in @text {
+    every mention in passage.line.times { @particulars.times.has(mention.time) }
+  }
+
+spec fn has_dates(days: [Day], line: Line) -> Bool {
+  every mention in line.dates {
+    any day in days { stands_for(day, mention.written) }
+  }
+}
+
+// An unknown day stands for any, since it's never merged.
+spec fn stands_for(day: Day, written: WrittenDate) -> Bool {
+  match day {
+    :known(date) | :stood_under(date) => date.day == written.day
+      and date.month == written.month
+      and (written.year else date.year) == date.year
+    :next_after_issue(_, month, number) => month == written.month and number == written.day
+    :period(_) => false
+    :unknown => true
+  }
 }
 
 pub fn announce(content: [Block], place: Context, order: Order?) -> Announcement {
   require not content.is_empty()
   claim result.blocks == content
+
+  // It belongs to the date that it stands under, unless it begins with one of its own.
+  claim if kinds.date_above(result.text, place.setting) returns some(date)
+      and result.text[0].line.starts_with_date() returns false {
+    has_line(result.belongs_to, date)
+  }
 
   (context, issue_doubts) = dated_by_issue(content[0], place, order)
   dateline = dateline_of(content[0], context, order)
@@ -55,68 +90,122 @@ pub fn announce(content: [Block], place: Context, order: Order?) -> Announcement
     verdict = kinds.classify(entry, context, dateline, issue_day)
   }
 
-  is_in_diary = kinds.is_diary_day(context, dateline) and verdict.kind is not :standing
-  var own_dateline = if verdict.is_on_dateline or is_in_diary { dateline } else { none }
-  var doubts = dateline.map(above => above.doubts) else []
-  var unshown = List<Passage>()  // The dates that it belongs to, and that its text won't show.
-  var lacks_year = dateline is some(above) and above.readings.any(each => each.date() is none)
-  if own_dateline is some(heading)
-      and nearer_date(heading, entry[0], context, order) is some(nearer) {
-    lacks_year = false
-    if is_in_diary { doubts.clear() }
-
-    // The heading's year may be all that tells one year's day from the next's.
-    if nearer.date(0) is none and heading.line.page_date() is not none { unshown.push(heading) }
-    own_dateline = if entry[0].line.starts_with_date() { none } else { nearer }
-    if own_dateline is not none { doubts.append(nearer.doubts) }
-    if verdict.is_on_dateline { verdict = kinds.guessed_event(nearer, entry) }
-  } else if kinds.date_above(entry, context.setting) is some(text) {
-    above = read_at(content[0], text, context.anchor, order)
-    if kinds.event_under(above, entry, context.setting, verdict) is some(event) {
-      // A diary's month may be all that tells one year's day from the next's.
-      if own_dateline is some(month) and month.readings.is_empty() { unshown.push(month) }
-      if dateline?.line.text != text { doubts.append(above.doubts) }
-      verdict = event
-      own_dateline = above
-    } else if own_dateline?.line.text != text {
-      unshown.push(above)
-    }
+  footing = footing_of(entry, verdict, dateline, context, order)
+  section = section_of(content[0], context, order)
+  var cited = copy footing.cited
+  if section is some(heading) and heading.readings.any(each => each.date() is not none) {
+    cited.push(heading)
   }
 
   (title, has_heading, title_doubts) = title_of(entry, context)
-  section = section_of(content[0], context, order)
-  if section is some(heading) and heading.readings.any(each => each.date() is not none) {
-    doubts.append(heading.doubts)
-  }
-
-  var particulars = particulars_of(entry, context, section, own_dateline, issued, verdict.schedule)
-  particulars.days.append(unshown.flat_map(above => unshown_days(above, issued)))
   Announcement {
     blocks: content,
-    kind: verdict.kind,
+    text: proof_only(entry),
+    belongs_to: proof_only(footing.belongs_to()),
+    kind: footing.verdict.kind,
     title,
     has_heading,
     section: context.section,
-    dateline: own_dateline?.line.text else if lacks_year { context.dateline } else { none },
+    dateline: footing.shown?.line.text
+      else if footing.lacks_year { context.dateline } else { none },
     published,
     issued,
-    particulars,
+    particulars: particulars_of(entry, context, section, footing, issued),
     doubts: issue_doubts
-      + doubts
+      + cited.flat_map(passage => passage.doubts)
       + entry.flat_map(passage => passage.doubts)
-      + verdict.doubts
+      + footing.verdict.doubts
       + title_doubts,
   }
+}
+
+spec fn has_line(all: [Passage], text: Str) -> Bool {
+  any passage in all { passage.line.text == text }
+}
+
+// What the dates above an entry make of it.
+data Footing {
+  verdict: Verdict,
+  shown: Passage?,              // The date that it belongs to, and that its text will show.
+  unshown: List<Passage> = [],  // The others that it belongs to.
+  cited: List<Passage> = [],    // Those whose doubts are its own.
+  lacks_year: Bool,             // Its dateline's year isn't known.
+}
+
+spec fn Footing.belongs_to(self) -> [Passage] {
+  if @shown is some(shown) { @unshown + [shown] } else { @unshown }
+}
+
+fn footing_of(
+  entry: [Passage],
+  verdict: Verdict,
+  dateline: Passage?,
+  context: Context,
+  order: Order?,
+) -> Footing {
+  require not entry.is_empty()
+  claim if kinds.date_above(entry, context.setting) returns some(date)
+      and entry[0].line.starts_with_date() returns false {
+    has_line(result.belongs_to(), date)
+  }
+
+  is_in_diary = kinds.is_diary_day(context, dateline) and verdict.kind is not :standing
+  var footing = Footing {
+    verdict,
+    shown: if verdict.is_on_dateline or is_in_diary { dateline } else { none },
+    lacks_year: dateline is some(above) and above.readings.any(each => each.date() is none),
+  }
+
+  if dateline is some(above) { footing.cited.push(above) }
+  if footing.shown is some(heading)
+      and nearer_date(heading, entry[0], context, order) is some(nearer) {
+    footing.lacks_year = false
+    if is_in_diary { footing.cited.clear() }
+
+    // The heading's year may be all that tells one year's day from the next's.
+    if nearer.date(0) is none and heading.line.page_date() is not none {
+      footing.unshown.push(heading)
+    }
+
+    footing.shown = if entry[0].line.starts_with_date() { none } else { nearer }
+    if footing.shown is not none or verdict.is_on_dateline { footing.cited.push(nearer) }
+    if verdict.is_on_dateline { footing.verdict = kinds.guessed_event(nearer, entry) }
+  } else if kinds.date_above(entry, context.setting) is some(text) {
+    is_dateline = dateline?.line.text == text
+    above = if is_dateline and dateline is some(same) {
+      same
+    } else {
+      read_at(entry[0].block, text, context.anchor, order)
+    }
+
+    if kinds.event_under(above, entry, context.setting, verdict) is some(event) {
+      // A diary's month may be all that tells one year's day from the next's.
+      if footing.shown is some(month) and month.readings.is_empty() { footing.unshown.push(month) }
+      if not is_dateline { footing.cited.push(above) }
+      footing.verdict = event
+      footing.shown = above
+    } else if footing.shown?.line.text != text {
+      footing.unshown.push(above)
+    }
+  }
+
+  footing
 }
 
 // Reads a date from above an entry. It's given the place of the entry's first block, so that doubts
 // about it are reported at the entry that it affects.
 fn read_at(first: Block, text: Text, anchor: PageDate?, order: Order?) -> Passage {
+  claim result.line.text == text and result.anchor == anchor
+
   passages.read(Block { ..first, spans: [Span { text }] }, anchor, order)
 }
 
 // The date that begins an entry, or else a line above it, if that overrules the date heading.
 fn nearer_date(heading: Passage, first: Passage, context: Context, order: Order?) -> Passage? {
+  claim if result is some(nearer) and first.line.starts_with_date() returns false {
+    context.setting.line == nearer.line.text
+  }
+
   text = try (first.line.opening_dates() else context.setting.line)
   nearer = read_at(first.block, text, context.anchor, order)
   is_same_day = heading.readings.size == 1 and nearer.line.shares_day(heading.line)
@@ -177,15 +266,21 @@ fn particulars_of(
   entry: [Passage],
   context: Context,
   section: Passage?,
-  own_dateline: Passage?,
+  footing: Footing,
   issued: Date?,
-  schedule: Schedule?,
 ) -> Particulars {
+  claim every passage in entry { has_dates(result.days, passage.line) }
+  claim every passage in footing.belongs_to() { has_dates(result.days, passage.line) }
+  claim every passage in entry {
+    every mention in passage.line.times { result.times.has(mention.time) }
+  }
+
   var said = copy entry
   if section is some(heading) { said.push(heading) }
-  if own_dateline is some(above) { said.push(above) }
+  if footing.shown is some(above) { said.push(above) }
 
   var days = said.flat_map(passage => days_of(passage, issued))
+  prove every passage in said { has_dates(days, passage.line) }
   times = entry.flat_map(passage => passage.line.times.map(mention => mention.time))
 
   // A time in a list of the day's or the week's times is on another day in the next issue.
@@ -194,15 +289,30 @@ fn particulars_of(
   has_implied_day =
     is_listed and days.is_empty() and not times.is_empty() and not kinds.recurs(entry)
   if has_implied_day or kinds.has_relative_day(said) { days.push(:unknown) }
+  unshown = footing.unshown.flat_map(above => unshown_days(above, issued))
+  prove every passage in footing.unshown { has_dates(unshown, passage.line) }
+  days.extend(unshown)
+  prove every passage in said { has_dates(days, passage.line) }
+  prove every passage in footing.unshown { has_dates(days, passage.line) }
 
   links = entry.flat_map(passage => passage.block.spans.filter_map(span => span.link))
   words = said.map(passage => wording.normalized(passage.line))
-  Particulars { wording: (words + links).join(" "), days, times, schedule }
+  Particulars {
+    wording: (words + links).join(" "),
+    days,
+    times,
+    schedule: footing.verdict.schedule,
+  }
 }
 
 fn days_of(passage: Passage, issued: Date?) -> List<Day> {
+  claim has_dates(result, passage.line)
+
   var days = List<Day>()
   for index, mention in passage.line.dates {
+    invariant days.size == index
+    invariant every done in 0..index { stands_for(days[done], passage.line.dates[done].written) }
+
     (month, day) = (mention.written.month, mention.written.day)
     days.push(match (passage.date(index), issued) {
       (some(date), _) => :known(date)
@@ -228,6 +338,8 @@ fn days_of(passage: Passage, issued: Date?) -> List<Day> {
 
 // The days of a date that an entry belongs to, but doesn't show. It may be only a month or a year.
 fn unshown_days(above: Passage, issued: Date?) -> List<Day> {
+  claim has_dates(result, above.line)
+
   if above.readings.is_empty() and above.line.page_date() is some(period) {
     return [:period(period.text())]
   }
@@ -257,7 +369,7 @@ fn title_of(entry: [Passage], context: Context) -> (Text, Bool, List<Doubt>) {
 const words_in_title = 10
 
 // The start of the line's first sentence, after any date and time that open it.
-fn opening_words(line: lines.Line) -> Text? {
+fn opening_words(line: Line) -> Text? {
   first = try line.other_words().first_where(word => word.text is not "at" | "from" | "to")
   start = if line.starts_with_date() or line.starts_with_time() { first.start } else { 0 }
   sentence = line.text[start..].cut_text(". ").0.trim_suffix(".")

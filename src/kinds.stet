@@ -219,6 +219,15 @@ fn classify_undated(entry: [Passage], context: Context, dateline: Passage?) -> V
 
 // The text of the date above an entry, if the entry belongs to that date.
 pub fn date_above(entry: [Passage], setting: Setting) -> Text? {
+  claim result is none or result == setting.date()
+
+  // It does if it names no date and isn't regular. In news, it also needs a time.
+  claim if entry.all(passage => passage.line.dates.is_empty() and passage.line.stamp() is none)
+      and not recurs(entry)
+      and (not setting.is_news or entry.any(passage => not passage.line.times.is_empty())) {
+    result == setting.date()
+  }
+
   text = try setting.date()
   is_dated =
     not possible_days(entry).is_empty() or entry.any(passage => passage.line.stamp() is not none)

@@ -22,10 +22,14 @@ pub type Passage {
   }
 
   // Whatever was guessed about a date or a time, or left empty, raises a doubt.
-  claim every index, mention in @line.dates { is_doubted(mention, @readings[index], @doubts) }
-  claim every mention in @line.times {
-    if mention.is_guessed { has_topic(@doubts, :half_of_day) }
-  }
+  claim are_doubted(@line, @readings, @doubts)
+
+spec fn are_doubted(line: Line, readings: [Reading], doubts: [Doubt]) -> Bool {
+  opaque
+  readings.size == line.dates.size
+    and every index, mention in line.dates { is_doubted(mention, readings[index], doubts) }
+    and (line.times.all(mention => not mention.is_guessed) or has_topic(doubts, :half_of_day))
+}
 
 spec fn has_topic(doubts: [Doubt], topic: Topic) -> Bool {
   any doubt in doubts { doubt.topic == topic }
@@ -34,11 +38,12 @@ spec fn has_topic(doubts: [Doubt], topic: Topic) -> Bool {
 spec fn is_doubted(mention: DateMention, reading: Reading, doubts: [Doubt]) -> Bool {
   (not mention.is_order_guessed or has_topic(doubts, :date_order))
     and (not mention.is_century_guessed or has_topic(doubts, :century))
-    and match reading.date() {
-      none => has_topic(doubts, :year_missing) or has_topic(doubts, :no_such_day)
-      some(_) if mention.written.year is none => has_topic(doubts, :year_filled)
-      some(date) => (mention.written.weekday else date.weekday()) == date.weekday()
-        or has_topic(doubts, :wrong_weekday)
+    and match reading {
+      :stated(_) => true
+      :stated_with_wrong_weekday(_) => has_topic(doubts, :wrong_weekday)
+      :year_filled(_) => has_topic(doubts, :year_filled)
+      :no_weekday | :no_page_date | :weekday_disagrees => has_topic(doubts, :year_missing)
+      :no_such_day => has_topic(doubts, :no_such_day)
     }
 }
 
@@ -48,7 +53,9 @@ pub fn read(block: Block, anchor: PageDate?, order: Order?) -> Passage {
 
   line = lines.parse(block.text(), order)
   readings = line.dates.map(mention => years.read(mention.written, anchor))
-  Passage { doubts: doubts_of(block, line, readings, anchor), block, line, anchor, readings }
+  doubts = doubts_of(block, line, readings, anchor)
+  prove are_doubted(line, readings, doubts)
+  Passage { block, line, anchor, readings, doubts }
 }
 
 pub fn Passage.date(self, index: Int) -> Date? { @readings[index].date() }
@@ -59,14 +66,7 @@ pub fn Passage.excerpt(self, index: Int) -> Text {
 
 fn doubts_of(block: Block, line: Line, readings: [Reading], anchor: PageDate?) -> List<Doubt> {
   require readings.size == line.dates.size
-  proved require every index, mention in line.dates {
-    readings[index] == years.read(mention.written, anchor)
-  }
-
-  claim every index, mention in line.dates { is_doubted(mention, readings[index], result) }
-  claim every mention in line.times {
-    if mention.is_guessed { has_topic(result, :half_of_day) }
-  }
+  claim are_doubted(line, readings, result)
 
   var found = List<Doubt>()
   for index, mention in line.dates {
@@ -94,7 +94,7 @@ fn date_doubts(
   reading: Reading,
   anchor: PageDate?,
 ) -> List<Doubt> {
-  claim if reading == years.read(mention.written, anchor) { is_doubted(mention, reading, result) }
+  claim is_doubted(mention, reading, result)
 
   date = reading.date().map(each => "{each}")
     else "day {mention.written.day} of month {mention.written.month}"

@@ -89,6 +89,11 @@ pub fn read(written: WrittenDate, page: PageDate?) -> Reading {
     }
   }
 
+  // A date only passes as plainly stated if it has its year, and no other weekday.
+  claim if result is :stated(date) {
+    written.year == date.year and (written.weekday else date.weekday()) == date.weekday()
+  }
+
   // The harm: a guess never puts an event in a year far from that of its page.
   claim if result is :year_filled(date) {
     page is some(page_date) and -1 <= date.year - page_date.first_day().year <= 1
