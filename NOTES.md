@@ -57,7 +57,7 @@ The head of a sheet
 - A title under the date, or on a sheet with no date at its head, is a name only if it would keep a repeat from merging. It has to be a feast's, or a first- or second-level heading that names no gathering.
 
 The date that an announcement stands under (README.md has the main rule)
-- A sheet's own date is its page's date, or a date heading at its top that has no other in the same style before any diary. Unless it's a Sunday, that diary has to be at least as prominent. A page that opens with the first of several date headings isn't a sheet.
+- A sheet's own date is its page's date, or a date heading at its top that has no other in the same style before any diary. Unless it's a Sunday, that diary has to be at least as prominent. A page that opens with the first of several date headings isn't a sheet, and nor is one that opens with a month straight over a day, unless its name or title gives it a month.
 - On a page with a diary heading, a Sunday's date with a short name, such as "- Harvest", heads its sheet or its week as a bare date does. Over a single paragraph, it's also that paragraph's title, unless it's the head of a sheet by the rules above.
 - A diary in news takes no day from the date above it. Its entries are published on its sheet's or its week's date, which also fills in their years. After the diary, that date holds again.
 - A diary in news ends at a date heading that's more prominent than its own heading, or that says "notices" or the like. That date is the next week's, whose entries are published on it.

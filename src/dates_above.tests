@@ -227,6 +227,13 @@ test "a month keeps announcements apart, except in news, where it names an issue
   expect results([("a.html", "<h1>Magazine</h1>{months}")]).of("") == ["notice x2"]
 }
 
+test "a page that opens with one month's days isn't that month's news" {
+  days = ["16", "17"].map(day => "<p>{day} October 2019 - Mass at 9am<p>Talk at 7pm").join("")
+  expect results([("a.html", "<h2>October 2019</h2>{days}")]).of("Talk")
+    == ["event 2019-10-16 19:00", "event 2019-10-17 19:00"]
+  expect results([("2019-10.html", "<h2>October 2019</h2>{days}")]).of("Talk") == ["notice x2"]
+}
+
 test "a sheet's own date keeps nothing apart, wherever the sheet gives it" {
   (path, top) = each(
     ("2019-10-#.html", "<h1>Week #</h1>Hello #<h2>Sunday # October</h2>"),
@@ -311,4 +318,65 @@ test "each day keeps its own announcements, however the page is laid out" (
   }
 
   expect found.count(each => each.title.starts_with("Talk")) == talks.size
+}
+
+// The test below mixes the ways of dating a page, and asks only that no two days become one.
+
+// The # is the date.
+table Marker | markup: Str {
+  heading    | "<h3>#</h3>"
+  lesser     | "<h4>#</h4>"
+  bold       | "<p><b>#</b>"
+  plain      | "<p>#"
+  named      | "<h3># - Feast</h3><p>Come"
+  bold_named | "<p><b># - Feast</b><p>Come"
+  line       | "<p># - Feast"
+  timed_line | "<p># - Mass at 9am"
+  item       | "<ul><li>#: Feast</ul>"
+  row        | "<table><tr><td>#<td>Feast</table>"
+}
+
+// The # is the day of October, the % is its weekday, and the @ is its year.
+table Spelling | text: Str {
+  full         | "% # October @"
+  in_figures   | "#/10/@"
+  no_year      | "% # October"
+  no_weekday   | "# October"
+}
+
+data Visit { marker: Marker, spelling: Spelling, day: Few, is_next_year: Bool, has_filler: Bool }
+
+test "what stands under two days is never one entry, however the days are marked" (
+  pages: [List<Visit>; 2],
+  place: Place,
+) {
+  // In news, most dates are those of issues, as the test above shows.
+  if place is :news | :home_news { return }
+
+  var sources = List<Text>(), day_at = Map<(Text, Int), (Int, Int)>()
+  for page, visits in pages {
+    var source = "{place.top}\n"
+    for at, visit in visits {
+      (year, day) = (if visit.is_next_year { 2020 } else { 2019 }, 16 + visit.day)
+      if at == 0 or visits[at - 1].is_next_year != visit.is_next_year {
+        source.add("<h2>October {year}</h2>")
+      }
+
+      weekday = ["Wed", "Thu", "Fri", "Sat", "Sun"][visit.day + 2 * (year - 2019)]
+      date = visit.spelling.text.replace("#", "{day}").replace("%", weekday).replace("@", "{year}")
+      source.add(visit.marker.markup.replace("#", date))
+      source.add("{if visit.has_filler { "<p>Do come" } else { "" }}<p>Talk at 7pm<p>Soup\n")
+      day_at[("{page}/{place.path}", at + 2)] = (year, day)
+    }
+
+    sources.push(source)
+  }
+
+  found = results([("0/{place.path}", sources[0]), ("1/{place.path}", sources[1])])
+  for entry in found.entries.filter(
+    each => each.html.contains("Talk") or each.html.contains("Soup")
+  ) {
+    days = Set.of(entry.sources.map(source => day_at.get((source.page, source.last_line))))
+    expect days.size == 1
+  }
 }

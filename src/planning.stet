@@ -1,7 +1,7 @@
 // Proposes a use for each block of each page. All of this is judgment, and the migration module
 // accounts for every block whatever is proposed.
 import ./blocks { Block }
-import ./cutting { Context, PageKind, Use }
+import ./cutting { Context, Item, PageKind, Use }
 import ./dates { Order }
 import ./doubts { Doubt }
 import ./furniture
@@ -117,7 +117,11 @@ fn kind_of(
   var items = cutting.items_of(content, order)
   headings.mark_sheet_head(edit items, none)
   if items.first()?.is_dateline == true {
-    return if headings.own_date(items) is none { :days } else { :news }
+    return if headings.own_date(items) is none or opens_calendar(items, finding) {
+      :days
+    } else {
+      :news
+    }
   }
 
   body = items.map(item => item.line)
@@ -126,6 +130,13 @@ fn kind_of(
   has_news_section = body.any(line => line.is_generic() and line.names_news())
     and body.any(line => not line.dates.is_empty())
   if has_news_section or is_dated_part.count(is_dated => is_dated) >= 2 { :mixed } else { :single }
+}
+
+// A month that stands straight over one of its days is no issue's date, unless it dates the page.
+fn opens_calendar(items: [Item], finding: Finding?) -> Bool {
+  is_issue =
+    finding is some(found) and found.chosen.source is not :stamp and found.chosen.date is :month(_)
+  not is_issue and items[0].line.dates.is_empty() and items.get(1)?.line.starts_with_date() == true
 }
 
 fn doubts_about(path: Str, found: Finding) -> List<Doubt> {

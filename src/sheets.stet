@@ -175,7 +175,8 @@ fn opening_at(page: Content, top: [Item]) -> Opening? {
 
   var names = List<Int>()
   for at, item in top {
-    if item.line.names_diary() or not item.line.times.is_empty() { return none }
+    is_month = at < date and item.is_dateline
+    if is_month or item.line.names_diary() or not item.line.times.is_empty() { return none }
     is_label = item.line.is_generic() or (at == 0 and heads_news(item.line))
     if is_label or item.is_dateline { continue }
     if not may_name_sheet(top, at, body) { return none }
