@@ -47,24 +47,61 @@ pub fn settings(items: [Item], uses: [Use], parts: [Part], page: Context) -> Lis
   }
 
   var found = List<Setting>()
-  for at, use in uses {
-    item = items[at]
-    outline.enter(parts[at])
-    is_rule = item.block.gap is :rule or use == :omitted(:decoration)
-    if is_rule or item.line.starts_with_day() { outline.above.line = none }
-    if is_title(items, at) or use == :omitted(:page_date) { outline.close_above(items, at) }
-    found.push(Setting {
-      is_news: parts[at].is_news,
-      is_diary: parts[at].is_diary,
-      is_in_news_diary: parts[at].is_diary and parts[at].diary is not none,
-      heading: outline.above.heading,
-      line: outline.above.line,
-    })
+  for at, use in uses { found.push(outline.step(items, at, use, parts[at])) }
+  found
+}
 
-    outline.open_below(items, at, use)
+// Whether an item is plain text, with nothing before it that ends the reach of a date.
+spec fn follows_on(item: Item, use: Use, part: Part, before: Part) -> Bool {
+  item.rank == plain_rank
+    and not item.is_dateline
+    and item.block.gap is not :rule
+    and use is :starts_entry(_) | :continues_entry
+    and part.diary == before.diary
+    and part.is_in_table == before.is_in_table
+    and not part.resumes_news
+}
+
+fn Outline.step(edit self, items: [Item], at: Int, use: Use, part: Part) -> Setting {
+  require 0 <= at < items.size
+
+  // A date heading is in force from here on, unless it's the date of an issue.
+  claim if use == :omitted(:page_date) and is_date(items[at]) returns true {
+    @above.line is none
+      and @above.heading
+        == if @is_issue(items[at].line, at) { :issue } else { :over(items[at].line.text) }
   }
 
-  found
+  // Outside news, so is the date that begins a line.
+  claim if items[at].rank == plain_rank
+      and not (items[at].is_dateline or part.is_news)
+      and items[at].line.opening_dates() returns some(date) {
+    @above.line == date
+  }
+
+  // Plain text stands under the dates that are in force, and leaves them so.
+  claim if follows_on(items[at], use, part, old @part)
+      and items[at].line.starts_with_day() returns false {
+    result.heading == (old @above).heading
+      and result.line == (old @above).line
+      and @above == old @above
+  }
+
+  item = items[at]
+  @enter(part)
+  is_rule = item.block.gap is :rule or use == :omitted(:decoration)
+  if is_rule or item.line.starts_with_day() { @above.line = none }
+  if is_title(items, at) or use == :omitted(:page_date) { @close_above(items, at) }
+  setting = Setting {
+    is_news: part.is_news,
+    is_diary: part.is_diary,
+    is_in_news_diary: part.is_diary and part.diary is not none,
+    heading: @above.heading,
+    line: @above.line,
+  }
+
+  @open_below(items, at, use)
+  setting
 }
 
 fn Outline.enter(edit self, part: Part) {
