@@ -8,7 +8,7 @@ import ./doubts { Doubt }
 import ./headings { heads_news }
 import ./kinds { Kind, Schedule, Verdict }
 import ./lines { Line }
-import ./passages { Passage }
+import ./passages { Passage, is_read_in }
 import ./wording
 import ./years { PageDate, WrittenDate }
 
@@ -34,8 +34,9 @@ pub type Announcement {
   pub readonly issued: Date?,  // The day of its issue or its dateline, or a monthly issue's first.
   pub readonly particulars: Particulars,
   pub readonly doubts: List<Doubt>,
-  pub readonly text: ProofOnly<List<Passage>>,        // Its blocks, as they were read.
+  pub readonly text: ProofOnly<List<Passage>>,  // Its blocks, as they were read.
   pub readonly belongs_to: ProofOnly<List<Passage>>,  // The dates above it that are its own.
+  pub readonly cited: ProofOnly<List<Passage>>,  // The dates above it that the import may show.
 }
   claim @text.size == @blocks.size
   claim every at, passage in @text { passage.block == @blocks[at] }
@@ -46,6 +47,18 @@ pub type Announcement {
   claim every passage in @text {
     every mention in passage.line.times { @particulars.times.has(mention.time) }
   }
+
+  // Each day that it gives an event, or is said to mention, was read in its text or above it. So
+  // the rule for missing years holds for that day, and any guess about it is among the doubts.
+  claim kinds.is_set_by(@particulars.schedule, @text + @cited)
+  claim are_read_in(@text + @cited, @particulars.days)
+  claim has_doubts_of(@doubts, @text) and has_doubts_of(@doubts, @cited)
+
+spec fn are_read_in(all: [Passage], days: [Day]) -> Bool {
+  every day in days {
+    if day is :known(date) { is_read_in(all, date) }
+  }
+}
 
 spec fn has_dates(days: [Day], line: Line) -> Bool {
   every mention in line.dates {
@@ -75,19 +88,23 @@ pub fn announce(content: [Block], place: Context, order: Order?) -> Announcement
     has_line(result.belongs_to, date)
   }
 
+  // Its years are filled in by the date of its place, unless it's a story that dates itself.
+  claim every passage in result.cited { passage.anchor == place.anchor }
+  claim every passage in result.text {
+    passage.anchor == place.anchor
+      or (passage.anchor == result.published
+        and result.published is some(:day(day))
+        and is_written_in(result.text, day))
+  }
+
   (context, issue_doubts) = dated_by_issue(content[0], place, order)
   dateline = dateline_of(content[0], context, order)
   var (published, issued) = publication(context, dateline)
-  var entry = content.map(block => passages.read(block, context.anchor, order))
   issue_day = if published is some(:day(_)) { issued } else { none }
-  var verdict = kinds.classify(entry, context, dateline, issue_day)
-
-  // A story that dates itself may be years older than its page.
-  if verdict.posted is some(posted) {
-    published = :day(posted)
-    issued = posted
-    entry = content.map(block => passages.read(block, published, order))
-    verdict = kinds.classify(entry, context, dateline, issue_day)
+  (entry, verdict, posted) = read_entry(content, context, dateline, issue_day, order)
+  if posted is some(day) {
+    published = :day(day)
+    issued = day
   }
 
   footing = footing_of(entry, verdict, dateline, context, order)
@@ -98,10 +115,16 @@ pub fn announce(content: [Block], place: Context, order: Order?) -> Announcement
   }
 
   (title, has_heading, title_doubts) = title_of(entry, context)
+  var doubts = issue_doubts
+  add_doubts(edit doubts, cited)
+  add_doubts(edit doubts, entry)
+  doubts.extend(footing.verdict.doubts + title_doubts)
+  prove has_doubts_of(doubts, cited) and has_doubts_of(doubts, entry)
   Announcement {
     blocks: content,
     text: proof_only(entry),
     belongs_to: proof_only(footing.belongs_to()),
+    cited: proof_only(cited),
     kind: footing.verdict.kind,
     title,
     has_heading,
@@ -111,16 +134,61 @@ pub fn announce(content: [Block], place: Context, order: Order?) -> Announcement
     published,
     issued,
     particulars: particulars_of(entry, context, section, footing, issued),
-    doubts: issue_doubts
-      + cited.flat_map(passage => passage.doubts)
-      + entry.flat_map(passage => passage.doubts)
-      + footing.verdict.doubts
-      + title_doubts,
+    doubts,
+  }
+}
+
+// Reads and classifies an entry's blocks. Also returns the day that it says it was posted.
+fn read_entry(
+  content: [Block],
+  context: Context,
+  dateline: Passage?,
+  issue_day: Date?,
+  order: Order?,
+) -> (List<Passage>, Verdict, Date?) {
+  require not content.is_empty()
+  claim result.0.size == content.size
+  claim every at, passage in result.0 { passage.block == content[at] }
+  claim result.1.is_grounded(result.0, dateline)
+  claim every passage in result.0 {
+    passage.anchor == if result.2 is some(posted) { :day(posted) } else { context.anchor }
+  }
+
+  claim if result.2 is some(posted) { is_written_in(result.0, posted) }
+
+  entry = content.map(block => passages.read(block, context.anchor, order))
+  verdict = kinds.classify(entry, context, dateline, issue_day)
+  posted = verdict.posted else return (entry, verdict, none)
+
+  // A story that dates itself may be years older than its page.
+  story = content.map(block => passages.read(block, :day(posted), order))
+  prove is_written_in(entry, posted)
+  prove every at, passage in entry { story[at].line == passage.line }
+  story_verdict = kinds.classify(story, context, dateline, issue_day)
+  (story, story_verdict, posted)
+}
+
+spec fn is_written_in(all: [Passage], day: Date) -> Bool {
+  any passage in all {
+    any mention in passage.line.dates { stands_for(:known(day), mention.written) }
   }
 }
 
 spec fn has_line(all: [Passage], text: Str) -> Bool {
   any passage in all { passage.line.text == text }
+}
+
+spec fn has_doubts_of(doubts: [Doubt], all: [Passage]) -> Bool {
+  every passage in all {
+    every doubt in passage.doubts { doubts.has(doubt) }
+  }
+}
+
+fn add_doubts(edit doubts: List<Doubt>, all: [Passage]) {
+  claim has_doubts_of(doubts, all)
+  claim every doubt in old doubts { doubts.has(doubt) }
+
+  doubts.extend(all.flat_map(passage => passage.doubts))
 }
 
 // What the dates above an entry make of it.
@@ -148,6 +216,13 @@ fn footing_of(
       and entry[0].line.starts_with_date() returns false {
     has_line(result.belongs_to(), date)
   }
+
+  claim if verdict.is_grounded(entry, dateline) {
+    kinds.is_set_by(result.verdict.schedule, entry + result.cited)
+  }
+
+  claim if result.shown is some(shown) { result.cited.has(shown) }
+  claim every passage in result.cited { passage == dateline or passage.anchor == context.anchor }
 
   is_in_diary = kinds.is_diary_day(context, dateline) and verdict.kind is not :standing
   var footing = Footing {
@@ -206,6 +281,8 @@ fn nearer_date(heading: Passage, first: Passage, context: Context, order: Order?
     context.setting.line == nearer.line.text
   }
 
+  claim if result is some(nearer) { nearer.anchor == context.anchor }
+
   text = try (first.line.opening_dates() else context.setting.line)
   nearer = read_at(first.block, text, context.anchor, order)
   is_same_day = heading.readings.size == 1 and nearer.line.shares_day(heading.line)
@@ -218,6 +295,8 @@ fn nearer_date(heading: Passage, first: Passage, context: Context, order: Order?
 
 // To a diary, the date of its sheet or its week is the date of the page.
 fn dated_by_issue(first: Block, context: Context, order: Order?) -> (Context, List<Doubt>) {
+  claim result.0.anchor == context.anchor and result.0.setting == context.setting
+
   issue = context.issue else return (context, [])
   above = read_at(first, issue.text, issue.anchor, order)
   if above.line.restates(context.issue_date()) { return (context, []) }
@@ -231,6 +310,8 @@ fn page_date_of(dateline: Passage) -> PageDate? {
 
 // The dateline above an entry's first block, unless it adds nothing to the date of the issue.
 fn dateline_of(first: Block, context: Context, order: Order?) -> Passage? {
+  claim if result is some(above) { above.anchor == context.anchor }
+
   above = read_at(first, try context.dateline, context.anchor, order)
   adds_nothing = above.line.restates(context.page_date)
     and not context.is_dated_by_stamp
@@ -258,6 +339,8 @@ fn publication(context: Context, dateline: Passage?) -> (PageDate?, Date?) {
 
 // A heading such as "Christmas Day" is part of what each entry under it says.
 fn section_of(first: Block, context: Context, order: Order?) -> Passage? {
+  claim if result is some(heading) { heading.anchor == context.anchor }
+
   heading = read_at(first, try context.section, context.anchor, order)
   if heading.line.is_generic() or heads_news(heading.line) { none } else { heading }
 }
@@ -273,6 +356,15 @@ fn particulars_of(
   claim every passage in footing.belongs_to() { has_dates(result.days, passage.line) }
   claim every passage in entry {
     every mention in passage.line.times { result.times.has(mention.time) }
+  }
+
+  claim result.schedule == footing.verdict.schedule
+  claim every day in result.days {
+    if day is :known(date) {
+      is_read_in(entry, date)
+        or (section is some(heading) and heading.has_read(date))
+        or (footing.shown is some(shown) and shown.has_read(date))
+    }
   }
 
   var said = copy entry
@@ -307,11 +399,17 @@ fn particulars_of(
 
 fn days_of(passage: Passage, issued: Date?) -> List<Day> {
   claim has_dates(result, passage.line)
+  claim every day in result {
+    if day is :known(date) { passage.has_read(date) }
+  }
 
   var days = List<Day>()
   for index, mention in passage.line.dates {
     invariant days.size == index
     invariant every done in 0..index { stands_for(days[done], passage.line.dates[done].written) }
+    invariant every day in days {
+      if day is :known(date) { passage.has_read(date) }
+    }
 
     (month, day) = (mention.written.month, mention.written.day)
     days.push(match (passage.date(index), issued) {
@@ -339,6 +437,7 @@ fn days_of(passage: Passage, issued: Date?) -> List<Day> {
 // The days of a date that an entry belongs to, but doesn't show. It may be only a month or a year.
 fn unshown_days(above: Passage, issued: Date?) -> List<Day> {
   claim has_dates(result, above.line)
+  claim every day in result { day is not :known(_) }
 
   if above.readings.is_empty() and above.line.page_date() is some(period) {
     return [:period(period.text())]

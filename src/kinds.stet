@@ -5,7 +5,7 @@ import ./dates
 import ./doubts { Doubt, Topic }
 import ./lines { Line }
 import ./outline { Setting }
-import ./passages { Passage }
+import ./passages { Passage, is_read_in }
 import ./times { TimeMention }
 import ./tokens
 import ./wording
@@ -28,6 +28,24 @@ pub data Verdict {
   posted: Date? = none,          // The entry says when it was posted.
 }
 
+// Whether an event's days were read in these passages.
+pub spec fn is_set_by(schedule: Schedule?, passages: [Passage]) -> Bool {
+  is_read_in(passages, schedule?.date) and is_read_in(passages, schedule?.end_date)
+}
+
+pub spec fn is_set_by_one(schedule: Schedule?, passage: Passage) -> Bool {
+  passage.has_read(schedule?.date) and passage.has_read(schedule?.end_date)
+}
+
+// Whether a verdict's days are those of the entry or, if it says so, those of its dateline.
+pub spec fn Verdict.is_grounded(self, entry: [Passage], dateline: Passage?) -> Bool {
+  if @is_on_dateline {
+    dateline is some(above) and is_set_by_one(@schedule, above)
+  } else {
+    is_set_by(@schedule, entry)
+  }
+}
+
 // One of the dates of one of an entry's passages.
 data Spot { passage: Int, index: Int }
 
@@ -35,6 +53,8 @@ data Spot { passage: Int, index: Int }
 // that the entry is in, if it's in one.
 pub fn classify(entry: [Passage], context: Context, dateline: Passage?, issued: Date?) -> Verdict {
   require not entry.is_empty()
+  claim result.is_grounded(entry, dateline)
+  claim is_read_in(entry, result.posted)
 
   if context.kind is :single { return classify_page(entry) }
   var spots = possible_days(entry), posted = posting_stamp(entry)
@@ -97,6 +117,8 @@ fn possible_days(entry: [Passage]) -> List<Spot> {
 }
 
 fn posting_stamp(entry: [Passage]) -> Date? {
+  claim is_read_in(entry, result)
+
   stamp =
     try entry.first_where(passage => passage.line.stamp() == :posted and passage.readings.size > 0)
   stamp.date(0)
@@ -104,6 +126,8 @@ fn posting_stamp(entry: [Passage]) -> Date? {
 
 // A full date that opens the entry, or stands alone under its title, with no time after it.
 pub fn opening_date(entry: [Passage]) -> Date? {
+  claim is_read_in(entry, result)
+
   passage = try entry.first_items(2).first_where(each => not each.readings.is_empty())
   line = passage.line
   opens = line.starts_with_date() and (passage.block == entry[0].block or line.is_dateline())
@@ -129,6 +153,8 @@ fn is_posting_date(entry: [Passage], spots: [Spot], date: Date) -> Bool {
 const top_of_page = 4  // A page about one event says when it is in this many blocks.
 
 fn classify_page(entry: [Passage]) -> Verdict {
+  claim is_set_by(result.schedule, entry) and not result.is_on_dateline and result.posted is none
+
   top = entry.first_items(top_of_page)
   spots = possible_days(top)
   if not spots.is_empty() and has_time(top) and not recurs(top) and not looks_back(top) {
@@ -143,6 +169,8 @@ fn classify_page(entry: [Passage]) -> Verdict {
 }
 
 fn classify_dated(entry: [Passage], spots: [Spot], context: Context, announced: Date?) -> Verdict {
+  claim is_set_by(result.schedule, entry) and not result.is_on_dateline
+
   var event = event_on(entry, spots)
   if is_date_enough(entry, context) { return event }
   is_ahead = event.schedule?.date is some(date) and announced is some(day) and date > day
@@ -177,6 +205,8 @@ pub fn is_diary_day(context: Context, dateline: Passage?) -> Bool {
 }
 
 fn classify_undated(entry: [Passage], context: Context, dateline: Passage?) -> Verdict {
+  claim result.is_grounded(entry, dateline)
+
   is_regular = recurs(entry) and not has_relative_day(entry)
   if dateline is some(above) and not above.readings.is_empty() and above.line.stamp() is none {
     is_listed = if is_diary_day(context, dateline) {
@@ -246,6 +276,8 @@ pub fn event_under(
   setting: Setting,
   verdict: Verdict,
 ) -> Verdict? {
+  claim if result is some(event) { is_set_by_one(event.schedule, above) }
+
   weekday = (try above.line.dates.first()).written.weekday else above.date(0)?.weekday()
   if (verdict.kind is :event and setting.heading != :issue)
       or setting.is_news
@@ -260,6 +292,8 @@ pub fn event_under(
 
 // An event on a date that stands above it, which may not have been meant for it.
 pub fn guessed_event(above: Passage, entry: [Passage]) -> Verdict {
+  claim is_set_by_one(result.schedule, above)
+
   var event = with_time(days_from(above, 0), entry, none)
   event.doubts.push(doubt(:event_day, entry[0], above.line.text))
   event
@@ -267,6 +301,8 @@ pub fn guessed_event(above: Passage, entry: [Passage]) -> Verdict {
 
 // The event is on the first day that has a time beside it, or else on the first day.
 fn event_on(entry: [Passage], spots: [Spot]) -> Verdict {
+  claim is_set_by(result.schedule, entry) and not result.is_on_dateline and result.posted is none
+
   spot = spots.first_where(each => time_beside(entry[each.passage].line, each.index) is not none)
     else spots[0]
   passage = entry[spot.passage]
@@ -281,6 +317,8 @@ fn event_on(entry: [Passage], spots: [Spot]) -> Verdict {
 
 // The day of one of a passage's dates, and the last day if that date starts a range.
 fn days_from(passage: Passage, index: Int) -> Schedule {
+  claim passage.has_read(result.date) and passage.has_read(result.end_date)
+
   line = passage.line
   has_end =
     line.dates.get(index + 1) is some(next) and dates.is_range(line.tokens, line.dates[index], next)
@@ -292,6 +330,9 @@ fn days_from(passage: Passage, index: Int) -> Schedule {
 
 // Makes an event that starts at the time beside its day, or else at the entry's first time.
 fn with_time(schedule: Schedule, entry: [Passage], day: Spot?) -> Verdict {
+  claim result.schedule?.date == schedule.date and result.schedule?.end_date == schedule.end_date
+  claim not result.is_on_dateline and result.posted is none
+
   var passage = entry.find_where(each => not each.line.times.is_empty())
     else return Verdict { kind: :event, schedule }
   var index = 0

@@ -47,6 +47,15 @@ spec fn is_doubted(mention: DateMention, reading: Reading, doubts: [Doubt]) -> B
     }
 }
 
+// Whether the date was read in one of these passages, if there's a date at all.
+pub spec fn is_read_in(passages: [Passage], date: Date?) -> Bool {
+  date is none or any passage in passages { passage.has_read(date) }
+}
+
+pub spec fn Passage.has_read(self, date: Date?) -> Bool {
+  date is none or any reading in @readings { reading.date() == date }
+}
+
 pub fn read(block: Block, anchor: PageDate?, order: Order?) -> Passage {
   claim result.block == block and result.anchor == anchor
   claim result.line == lines.parse(block.text(), order)
