@@ -142,6 +142,17 @@ fn Cutter.enter(edit self, items: [Item], at: Int, part: Part) {
 }
 
 fn Cutter.use_of(edit self, items: [Item], at: Int) -> Use {
+  require 0 <= at < items.size
+
+  // An entry's years are filled in by the last dateline that stated its own. No other line counts.
+  claim if result is :starts_entry(context) { context.anchor == old @context.anchor }
+  claim if result != :omitted(:page_date) { @context.anchor == old @context.anchor }
+  claim if result == :omitted(:page_date)
+      and items[at].line.stamp() returns stamp
+      and items[at].line.page_date() returns date {
+    @context.anchor == if stamp == :updated or date is none { old @context.anchor } else { date }
+  }
+
   item = items[at]
   if item.line.stamp() == :updated { return :omitted(:page_date) }
   if @context.kind is :single { return @start_if(@opening is none, :story, at) }

@@ -54,6 +54,8 @@ fn content_of(
   finding: Finding?,
   order: Order?,
 ) -> Content {
+  claim result.context.anchor == finding?.chosen.date
+
   positions = List.filled_by(page.blocks.size, at => at).filter(at => not is_furniture[at])
   blocks = positions.map(at => page.blocks[at])
   date = finding?.chosen.date

@@ -61,10 +61,29 @@ pub fn to_csv(records: [Record]) -> Text {
   "\u{feff}{sheet.take_text()}"  // Without this mark, Excel doesn't read the file as UTF-8.
 }
 
+// Whether a record has its entry's days and no others, and names the page of each of its copies.
+spec fn shows(record: Record, entry: Entry) -> Bool {
+  particulars = entry.copies[0].particulars
+  record.date == particulars.schedule?.date
+    and record.end_date == particulars.schedule?.end_date
+    and every date in record.dates_mentioned { particulars.days.has(:known(date)) }
+    and every day in particulars.days {
+      if day is :known(date) { record.dates_mentioned.has(date) }
+    }
+    and record.sources.size == entry.copies.size
+    and every at, one in entry.copies { one.blocks.first()?.page == record.sources[at].page }
+}
+
 // Returns a record for each entry, in the same order.
 pub fn of_entries(entries: [Entry]) -> List<Record> {
+  claim result.size == entries.size
+  claim every at, entry in entries { shows(result[at], entry) }
+
   var uses_of_id = Map<Text, Int>(), records = List<Record>()
-  for entry in entries {
+  for at, entry in entries {
+    invariant records.size == at
+    invariant every done in 0..at { shows(records[done], entries[done]) }
+
     base = slug(entry.first())
     var id = base
     while uses_of_id.has(id) {
@@ -91,6 +110,8 @@ fn slug(announcement: Announcement) -> Text {
 }
 
 fn record_of(entry: Entry, id: Text) -> Record {
+  claim shows(result, entry)
+
   first = entry.first()
   schedule = first.particulars.schedule else kinds.Schedule {}
   Record {
