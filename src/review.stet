@@ -34,21 +34,124 @@ table advice_for(reason: Omission) -> Str {
   :decoration    => "This line has no words."
 }
 
+// A finding in one place.
+data Note { finding: Finding, place: Text }
+
+spec fn has_note(rows: [Row], note: Note) -> Bool {
+  any row in rows { row.finding == note.finding and row.places.has(note.place) }
+}
+
+spec fn has_doubt(rows: [Row], doubt: Doubt, entry: Str) -> Bool {
+  any row in rows {
+    row.finding.is_about(doubt, entry) and row.places.has(doubt.place)
+  }
+}
+
+spec fn Finding.is_about(self, doubt: Doubt, entry: Str) -> Bool {
+  @action == doubt.topic.action
+    and @topic == doubt.topic.name
+    and @text == doubt.text
+    and @outcome == doubt.outcome
+    and @entry == entry
+}
+
+spec fn has_omission(rows: [Row], text: Str, place: Text) -> Bool {
+  any row in rows {
+    row.finding.action == "omitted" and row.finding.text == text and row.places.has(place)
+  }
+}
+
+spec fn has_checks_first(findings: [Finding]) -> Bool {
+  every later in 0..findings.size {
+    every earlier in 0..later {
+      findings[later].action != "check" or findings[earlier].action == "check"
+    }
+  }
+}
+
 // `imported` has a record for each of the migration's entries. `file_doubts` are about files, and
 // come from before any page was cut.
 pub fn rows(migration: Migration, imported: [Record], file_doubts: [Doubt]) -> List<Row> {
   require imported.size == migration.entries.size
 
+  // Each doubt has a row that names its place, and its entry if it has one.
+  claim every doubt in file_doubts + migration.doubts { has_doubt(result, doubt, "") }
+  claim every at, entry in migration.entries {
+    every one in entry.copies {
+      every doubt in one.doubts { has_doubt(result, doubt, imported[at].id) }
+    }
+  }
+
+  // So has each block that was left out, with its text.
+  claim every each in migration.omitted {
+    has_omission(result, each.block.text(), each.block.place())
+  }
+
+  claim every block in migration.furniture { has_omission(result, block.text(), block.place()) }
+
+  // Every row that needs a person is above every other row.
+  claim has_checks_first(result.map(row => row.finding))
+
+  doubts = all_doubts(migration, imported, file_doubts)
+  omitted = migration.omitted.sorted_by(each => Int(each.reason))
+  grouped(
+    notes_of(doubts)
+      + omitted.map(each => omission(each.block, each.reason.name, advice_for(each.reason)))
+      + migration.furniture.map(block => omission(block, "furniture", furniture_advice))
+  )
+}
+
+const furniture_advice = "This repeats from page to page, as a menu, a banner or a footer does."
+
+fn omission(block: Block, topic: Str, advice: Str) -> Note {
+  claim result.finding.action == "omitted"
+  claim result.finding.text == block.text() and result.place == block.place()
+
+  finding = Finding { action: "omitted", topic, text: block.text(), advice }
+  Note { finding, place: block.place() }
+}
+
+// Returns each doubt with the id of its entry.
+fn all_doubts(
+  migration: Migration,
+  imported: [Record],
+  file_doubts: [Doubt],
+) -> List<(Doubt, Text)> {
+  require imported.size == migration.entries.size
+  claim every doubt in file_doubts + migration.doubts { result.has((doubt, "")) }
+  claim every at, entry in migration.entries { has_doubts_of(result, entry, imported[at].id) }
+
   var doubts: List<(Doubt, Text)> = (file_doubts + migration.doubts).map(doubt => (doubt, ""))
   for at, entry in migration.entries {
+    invariant every doubt in file_doubts + migration.doubts { doubts.has((doubt, "")) }
+    invariant every done in 0..at {
+      has_doubts_of(doubts, migration.entries[done], imported[done].id)
+    }
+
     doubts.extend(doubts_of(entry).map(doubt => (doubt, imported[at].id)))
   }
 
-  doubts.extend(look_alikes(imported))
-  doubts.sort_by_int(((doubt, _)) => Int(doubt.topic))
+  doubts + look_alikes(imported)
+}
 
-  var places = Map<Finding, List<Text>>()
-  for (doubt, entry) in doubts {
+spec fn has_doubts_of(doubts: [(Doubt, Text)], entry: Entry, id: Text) -> Bool {
+  every one in entry.copies {
+    every doubt in one.doubts { doubts.has((doubt, id)) }
+  }
+}
+
+fn notes_of(doubts: [(Doubt, Text)]) -> List<Note> {
+  claim every pair in doubts {
+    any note in result {
+      note.finding.is_about(pair.0, pair.1) and note.place == pair.0.place
+    }
+  }
+
+  claim has_checks_first(result.map(note => note.finding))
+
+  var sorted = copy doubts
+  sorted.sort_by_int(((doubt, _)) => Int(doubt.topic))
+  sorted.map(((doubt, entry)) => {
     topic = doubt.topic
     finding = Finding {
       action: topic.action,
@@ -59,35 +162,48 @@ pub fn rows(migration: Migration, imported: [Record], file_doubts: [Doubt]) -> L
       advice: topic.advice,
     }
 
-    places.get_or_insert(finding, []).push(doubt.place)
+    Note { finding, place: doubt.place }
+  })
+}
+
+// Returns a row for each finding, in the order of their first notes.
+fn grouped(notes: [Note]) -> List<Row> {
+  claim every note in notes { has_note(result, note) }
+  claim if has_checks_first(notes.map(note => note.finding)) {
+    has_checks_first(result.map(row => row.finding))
   }
 
-  for each in migration.omitted.sorted_by(each => Int(each.reason)) {
-    finding = Finding {
-      action: "omitted",
-      topic: each.reason.name,
-      text: each.block.text(),
-      advice: advice_for(each.reason),
+  var all = List<Row>(), positions = Map<Finding, Int>()
+  for at, note in notes {
+    invariant every finding, position in positions {
+      0 <= position < all.size and all[position].finding == finding
     }
 
-    places.get_or_insert(finding, []).push(each.block.place())
-  }
-
-  for block in migration.furniture {
-    finding = Finding {
-      action: "omitted",
-      topic: "furniture",
-      text: block.text(),
-      advice: "This repeats from page to page, as a menu, a banner or a footer does.",
+    invariant every done in 0..at { has_note(all, notes[done]) }
+    invariant every row in all {
+      any done in 0..at { notes[done].finding == row.finding }
     }
 
-    places.get_or_insert(finding, []).push(block.place())
+    invariant if has_checks_first(notes.map(each => each.finding)) {
+      has_checks_first(all.map(row => row.finding))
+    }
+
+    if positions.get(note.finding) is some(position) {
+      all[position].places.push(note.place)
+    } else {
+      positions[note.finding] = all.size
+      all.push(Row { finding: note.finding, places: [note.place] })
+    }
   }
 
-  places.map((finding, all) => Row { finding, places: all })
+  all
 }
 
 fn doubts_of(entry: Entry) -> List<Doubt> {
+  claim every one in entry.copies {
+    every doubt in one.doubts { result.has(doubt) }
+  }
+
   var all = entry.copies.flat_map(one => one.doubts)
   for block in entry.first().blocks {
     for link in Set.of(block.spans.filter_map(span => span.link)) {
