@@ -388,7 +388,10 @@ fn particulars_of(
   prove every passage in footing.unshown { has_dates(days, passage.line) }
 
   links = entry.flat_map(passage => passage.block.spans.filter_map(span => span.link))
-  words = said.map(passage => wording.normalized(passage.line))
+  var words = said.map(passage => wording.normalized(passage.line))
+
+  // A heading's words aren't in the text, so they can't stand in for a repeat's last words.
+  if section is not none { words.insert(entry.size, "\n") }
   Particulars {
     wording: (words + links).join(" "),
     days,

@@ -55,6 +55,8 @@ test "links and the heading above are part of the wording" {
     section => announced("10am Mass", Context { kind: :news, section }).particulars
   )
   expect under[0] != under[1]
+  expect announced("Thanks to", Context { kind: :news, section: "Ann" }).particulars
+    != announced("Thanks to Ann").particulars
 }
 
 test "a dateline that repeats the date of its issue isn't a guess" {

@@ -112,6 +112,61 @@ test "no word is missing from both the import and the review list" (
   for marker in markers { expect kept.contains(marker) or set_aside.contains(marker) }
 }
 
+// What was added to a page after it was copied. `own` is a word that's nowhere else on the site.
+type Edit = shared(Fragment) | own
+data Copied { name: PageName, top: List<Edit>, bottom: List<Edit> }
+
+fn Fragment.source(self) -> Text {
+  match self {
+    :scrap(index) => "\n{scraps[index]} "
+    :glued(index) => scraps[index]
+    :marker(number) => "\nzq{number}z "
+  }
+}
+
+test "each word is accounted for on each page that has it, as often as it's there" (
+  template: List<Fragment>,
+  site: List<Copied>,
+) {
+  var sources = Map<Text, Text>(), own_words = 0
+  for at, page in site.first_items(6) {
+    var source = ""
+    for change in page.top + template.map(fragment => Edit.shared(fragment)) + page.bottom {
+      own_words += 1
+      source.add(if change is :shared(fragment) { fragment.source() } else { "\nzqn{own_words}z " })
+    }
+
+    sources[if page.name is :dated { "2019-03-1{at}.htm" } else { "{page.name.name}{at}.htm" }] =
+      source
+  }
+
+  (imported, rows) = written(sources.map((path, source) => reader.read(path, source)))
+  set_aside =
+    rows.filter(row => row.finding.action == "omitted" and row.finding.topic != "no_entries")
+  for path, source in sources {
+    for word in Set.of(source.words().filter(each => each.starts_with("zq"))) {
+      in_entries = imported.sum(record => {
+        // A title that had to be made from the text doesn't count as well.
+        first = "{record.sources[0].page}:{record.sources[0].first_line}"
+        is_made = rows.any(
+          row => row.finding.entry == record.id
+            and row.finding.topic == "title"
+            and row.finding.text == record.title
+            and row.places.has(first)
+        )
+        text = if is_made { record.html } else { "{record.title} {record.html}" }
+        text.count(word) * record.sources.count(each => each.page == path)
+      })
+
+      in_rows = set_aside.sum(
+        row => row.finding.text.count(word)
+          * row.places.count(place => place.starts_with("{path}:"))
+      )
+      expect in_entries + in_rows >= source.count(word)
+    }
+  }
+}
+
 type Few = Int where 0 <= it < 3
 type Spelling = full | no_year | no_weekday | wrong_weekday
 data Planned { subject: Few, day: Few, hour: Few, spelling: Spelling }
