@@ -4,3 +4,7 @@ stet 55 sha384:26ddffcae810c9e652173bd82c143449b901fbec22662ef3d37be99e9c436ea6b
 limits src/main.stet
   may read $1
   may edit $2
+
+  // Markup is only built by templates that escape their text, and CSV by the proved writer.
+  nobody may use markup.any_html
+  only src/spreadsheet may use csv.Writer.for_people, csv.Writer.for_programs

@@ -2,8 +2,16 @@
 // row or the text between two line breaks. It's the unit that the program accounts for.
 import unicode
 
-// A run of text in one style. A link within the old site is a path from its top, as in /rota.pdf.
-pub data Span { text: Text, link: Text? = none, is_bold: Bool = false, is_italic: Bool = false }
+// An address that can't run a script. One within the old site is a path from its top: /rota.pdf.
+pub type Link = Text where is_safe_link(it)
+
+fn is_safe_link(address: Str) -> Bool {
+  address.starts_with("/")
+    or address.cut(':').0.lower_ascii() is "http" | "https" | "mailto" | "tel"
+}
+
+// A run of text in one style.
+pub data Span { text: Text, link: Link? = none, is_bold: Bool = false, is_italic: Bool = false }
 
 // What separates a block from the one before it.
 pub type Gap = line_break | paragraph | rule

@@ -11,6 +11,7 @@ import ./migration
 import ./records { Record }
 import ./review
 import ./site
+import ./spreadsheet
 
 // Lifts the pages in the folder SITE into notices, events and standing pages, and writes an import
 // and a review list to the new folder OUT.
@@ -21,6 +22,18 @@ data Options {
 }
 
 Options is cli.Cli { site as "SITE", out as "OUT", dates as "--dates" }
+
+// No CSV file that's saved has a formula in it.
+claim before save(_, files) {
+  every (name, text) in files { not name.ends_with(".csv") or spreadsheet.is_safe(text) }
+}
+
+// The import is only saved together with its review list, and nothing is saved in any other way.
+claim before save(_, files) {
+  any (name, _) in files { name == "review.csv" }
+}
+
+claim never uses files except [files.read, save]
 
 const refused: u8 = 2
 const not_written: u8 = 3

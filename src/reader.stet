@@ -3,14 +3,14 @@ import html
 import unicode
 import url
 import html/appearance
-import ./blocks { Block, Gap, Omission, Omitted, Role, Span }
+import ./blocks { Block, Gap, Link, Omission, Omitted, Role, Span }
 
 pub data Page { path: Text, title: Text, blocks: List<Block>, omitted: List<Omitted> }
 
 // An open element, with all that it inherits from those around it.
 data Element {
   name: Text = "",
-  link: Text? = none,
+  link: Link? = none,
   is_bold: Bool = false,
   is_italic: Bool = false,
   is_in_landmark: Bool = false,
@@ -186,13 +186,12 @@ fn styled(parent: Element, tag: html.Tag) -> Element {
 
 // Returns an address that doesn't depend on the page's folder, or none if it's malformed or runs a
 // script.
-fn resolve_link(page: Str, href: Str) -> Text? {
+fn resolve_link(page: Str, href: Str) -> Link? {
   site = "https://old-site.invalid"
   base = page.split('/').map(name => name.percent_encode()).join("/")
   address = try url.resolve("{site}/{base}", href.trim().replace("\\", "/"))
-  if address.strip_prefix("{site}/") is some(path) { return "/{path[path.skip(0, "/")..]}" }
-  scheme = address.cut(':').0.lower_ascii()
-  if scheme is "http" | "https" | "mailto" | "tel" { address } else { none }
+  path = address.strip_prefix("{site}/") else return Link.of(address)
+  Link.of("/{path[path.skip(0, "/")..]}")
 }
 
 fn Reader.describe(self, tag: html.Tag) -> Text {

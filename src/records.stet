@@ -1,5 +1,4 @@
 // The entries as a content system takes them, in JSON or in CSV.
-import csv
 import json { Json }
 import markup
 import time { Date }
@@ -9,6 +8,7 @@ import ./blocks { Block, Role, Span }
 import ./kinds { Kind }
 import ./merging { Entry }
 import ./passages { clock_text }
+import ./spreadsheet { Spreadsheet }
 
 pub data Record {
   id: Text,
@@ -35,15 +35,15 @@ pub fn to_json(records: [Record]) -> Text {
   "{json.pretty(json.encode(Import { entries: records }))}\n"
 }
 
-// Someone is bound to open this in a spreadsheet, so no cell may run as a formula.
 pub fn to_csv(records: [Record]) -> Text {
-  var sheet = csv.Writer.for_people(',')
-  sheet.write_row([
+  claim spreadsheet.is_safe(result)
+
+  var sheet = Spreadsheet([
     "id", "kind", "title", "section", "published", "date", "end_date", "time", "end_time", "html",
     "pages",
   ])
   for record in records {
-    sheet.write_row([
+    sheet.add([
       record.id,
       record.kind.name,
       record.title,
@@ -58,7 +58,7 @@ pub fn to_csv(records: [Record]) -> Text {
     ])
   }
 
-  "\u{feff}{sheet.take_text()}"  // Without this mark, Excel doesn't read the file as UTF-8.
+  sheet.into_text()
 }
 
 // Whether a record has its entry's days and no others, and names the page of each of its copies.

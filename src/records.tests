@@ -1,3 +1,4 @@
+import csv
 import ./migration
 import ./reader
 

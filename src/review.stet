@@ -1,11 +1,11 @@
 // The review list: everything that was left out or guessed, as a spreadsheet.
-import csv
 import ./blocks { Block, Omission }
 import ./doubts { Doubt, Topic }
 import ./lines
 import ./merging { Entry }
 import ./migration { Migration }
 import ./records { Record }
+import ./spreadsheet { Spreadsheet }
 import ./wording
 
 // The same finding in several places is one row.
@@ -243,13 +243,15 @@ fn look_alikes(imported: [Record]) -> List<(Doubt, Text)> {
 const places_shown = 20  // A footer may be on more pages than a spreadsheet's cell can name.
 
 pub fn to_csv(all: [Row]) -> Text {
-  var sheet = csv.Writer.for_people(',')
-  sheet.write_row(["action", "topic", "text", "outcome", "advice", "entry", "times", "where"])
+  claim spreadsheet.is_safe(result)
+
+  var sheet =
+    Spreadsheet(["action", "topic", "text", "outcome", "advice", "entry", "times", "where"])
   for row in all {
     var shown = row.places.first_items(places_shown).join(", ")
     if row.places.size > places_shown { shown.add(" and {row.places.size - places_shown} more") }
     found = row.finding
-    sheet.write_row([
+    sheet.add([
       found.action,
       found.topic,
       found.text,
@@ -261,5 +263,5 @@ pub fn to_csv(all: [Row]) -> Text {
     ])
   }
 
-  "\u{feff}{sheet.take_text()}"  // Without this mark, Excel doesn't read the file as UTF-8.
+  sheet.into_text()
 }

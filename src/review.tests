@@ -1,3 +1,4 @@
+import csv
 import ./reader
 
 // Returns the rows below the header, as a spreadsheet would read them.
