@@ -35,6 +35,15 @@ claim before save(_, files) {
 
 claim never uses files except [files.read, save]
 
+// Nothing is saved inside the old site, or in place of earlier results.
+claim before save(out, _) {
+  any cli.read<Options>(_, _, _, _, _) returned options {
+    out == options.out.path() and io.is_within(out, options.site.path()) returned false
+  }
+}
+
+claim before file_trees.save_tree_with(_, options, _) { not options.replace_target }
+
 const refused: u8 = 2
 const not_written: u8 = 3
 
