@@ -140,8 +140,8 @@ spec fn has_doubts_of(doubts: [(Doubt, Text)], entry: Entry, id: Text) -> Bool {
   }
 }
 
-fn notes_of(doubts: [(Doubt, Text)]) -> List<Note> {
-  claim every pair in doubts {
+fn notes_of(take doubts: List<(Doubt, Text)>) -> List<Note> {
+  claim every pair in old doubts {
     any note in result {
       note.finding.is_about(pair.0, pair.1) and note.place == pair.0.place
     }
@@ -149,9 +149,8 @@ fn notes_of(doubts: [(Doubt, Text)]) -> List<Note> {
 
   claim has_checks_first(result.map(note => note.finding))
 
-  var sorted = copy doubts
-  sorted.sort_by_int(((doubt, _)) => Int(doubt.topic))
-  sorted.map(((doubt, entry)) => {
+  doubts.sort_by_int(((doubt, _)) => Int(doubt.topic))
+  doubts.map(((doubt, entry)) => {
     topic = doubt.topic
     finding = Finding {
       action: topic.action,
