@@ -53,7 +53,8 @@ The head of a sheet
 - A page with such a head is a sheet if it's a Sunday's, and shares a paragraph with another day's page. A single word doesn't count, and nor does a time with no date.
 - It's also a sheet if it's named for a feast, such as "Trinity 13" or "Harvest", and its own name or a heading dates it, or it's one of a series. A series is the pages whose paths differ only in figures and months. If half of a series are sheets, all are.
 - Otherwise a page isn't a sheet if most of its paragraphs are over 400 bytes, or if it looks like one event: its title names a gathering, or it gives a time straight after its date. If it's filed as "week15" or "2019-09-15", that takes both. A feast's repeats count even so.
-- A title in the style of a later notice's isn't a name, unless it's a feast's and opens the page, with a full date. Nor is a title with a time.
+- A diary page isn't a sheet, and nor is one whose path or first line says "services".
+- A title in the style of a later notice's isn't a name, unless it's a feast's and opens the page, with a full date. Nor is a title with a time. A plain line such as "Sunday 22 September 2019 - Gift day" is a head only if it opens the page or names a feast.
 - A title under the date, or on a sheet with no date at its head, is a name only if it would keep a repeat from merging. It has to be a feast's, or a first- or second-level heading that names no gathering.
 
 The date that an announcement stands under (README.md has the main rule)

@@ -120,7 +120,8 @@ fn series_of(path: Str) -> List<Text> {
   all = tokens.split(path.cut_last('.').0.upper_ascii())
   var words = List<Text>()
   for at, token in all {
-    if token.kind is :word and tokens.month_at(all, at) is none { words.push(token.text) }
+    is_dating = tokens.month_at(all, at) is not none or token.text is "st" | "nd" | "rd" | "th"
+    if token.kind is :word and not is_dating { words.push(token.text) }
   }
 
   words
@@ -155,8 +156,14 @@ fn has_bare_time(line: Line) -> Bool {
 const longest_head = 4  // In blocks, as with "Notices", a church, a feast and a date.
 
 fn opening_of(page: Content, order: Order?) -> Opening? {
-  if page.context.kind is :diary { return none }
   top = cutting.items_of(page.blocks.first_items(longest_head), order)
+
+  // One day's services aren't repeats of another's.
+  lists_services = series_of(page.path).has("services")
+    or (top.first() is some(title)
+      and title.line.has_word(word => word == "services")
+      and not heads_news(title.line))
+  if page.context.kind is :diary or lists_services { return none }
   if top.find_where(item => not item.line.dates.is_empty()) is some(date)
       and opening_at(page, top[..=date]) is some(opening) {
     return opening
@@ -245,7 +252,7 @@ fn may_name_sheet(top: [Item], at: Int, body: [Block]) -> Bool {
   (item, date) = (top[at], top.size - 1)
   is_feast = wording.is_feast(item.line)
   is_under_label = top[..at].any(above => heads_news(above.line))
-  if item.rank == plain_rank { return is_feast or (at == date and not is_under_label) }
+  if item.rank == plain_rank { return is_feast or date == 0 }
   if has_peer(item, body) {
     return is_feast and not is_under_label and states_year(top[date])
   }
@@ -264,7 +271,8 @@ fn is_own_title(line: Line) -> Bool {
 
 // Whether a page's first date may head a sheet, since its menus and banners aren't yet set aside.
 pub fn may_have_head(items: [Item]) -> Bool {
-  items.first_where(item => not item.line.dates.is_empty()) is some(date)
-    and date.line.times.is_empty()
-    and sheet_day(date, none) is not none
+  at = items.find_where(item => not item.line.dates.is_empty()) else return false
+  is_in_text = items[at].rank == plain_rank
+    and items[..at].any(item => item.rank == plain_rank and item.block.link_labels().is_empty())
+  not is_in_text and items[at].line.times.is_empty() and sheet_day(items[at], none) is not none
 }

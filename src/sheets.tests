@@ -62,6 +62,16 @@ test "pages about one event each aren't sheets, though they share a paragraph" {
     == ["event 2019-09-22 15:00", "event 2019-09-29 15:00"]
 }
 
+test "the services of two Sundays aren't sheets" {
+  (path, top) = each(("2019-09-#.html", "Services #"), ("services#.html", "Trinity #"))
+  found = sheets("<h1>{top}</h1><h2>{sunday}</h2><p>Evensong at 6pm<p>All welcome<p>By no. #", path)
+  expect found.of("Evensong") == ["event 2019-09-22 18:00", "event 2019-09-29 18:00"]
+}
+
+test "a dated line under a title is an announcement" {
+  expect sheets("<h1>Welcome #</h1><p>{sunday} - Gift day{notices}").of("Gift day").size == 2
+}
+
 test "stories that share nothing keep their titles" {
   source = each("<h1>Talk #</h1><h2>{sunday}</h2>", "<h1>{sunday} - Talk #</h1>")
   found = sheets("{source}<p>Once upon day #.<p>The end of no. #.", each(Filing.all).path)

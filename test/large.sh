@@ -23,6 +23,31 @@ awk 'BEGIN {
 grep -qF 'Read 1,200 pages, and merged 18,000 repeats.' summary
 grep -qF 'Notices: 0. Events: 6,000. Standing information: 0.' summary
 
+# The same years, with a name above or beside each Sunday's date, and nothing but untitled notices.
+mkdir named
+awk 'BEGIN {
+  split("January February March April May June July August September October November December", names)
+  split("31 28 31 30 31 30 31 31 30 31 30 31", lengths)
+  year = 2000; month = 1; day = 2
+  for (week = 0; week < 1300; week++) {
+    file = sprintf("named/week%04d.html", week)
+    date = "Sunday " day " " names[month] " " year
+    if (week % 2) print "<h1>Trinity " week % 20 "</h1><h2>" date "</h2>" > file
+    else print "<h1>" date " - Gift Day</h1>" > file
+    print "<p>Helpers wanted for team " int(week / 4) ".<p>Flowers from house " week "." > file
+    close(file)
+
+    size = lengths[month] + (month == 2 && year % 4 == 0)
+    day += 7
+    if (day > size) { day -= size; month++ }
+    if (month > 12) { month = 1; year++ }
+  }
+}'
+
+"$PROGRAM" named named-out > summary
+grep -qF 'Read 1,300 pages, and merged 975 repeats.' summary
+grep -qF 'Notices: 1,625. Events: 0. Standing information: 0.' summary
+
 repeat() { awk -v text="$1" 'BEGIN { for (n = 0; n < 50000; n++) printf "%s", text }'; }
 repeat '<font><b>x </i>' > odd/unclosed.html
 repeat '<table><tr><td>x' > odd/nested.html
