@@ -2,6 +2,8 @@
 
 ## Open questions
 - **Should a diary in news also end at a date that's only as prominent as its heading?** With "Sunday 22 September 2019" and "Diary" in the same style, the next week's date can't be told from a day of the diary. The ticket ends a diary only at a more prominent date, so this one counts as a day, and its notices become events. README.md says how to avoid it.
+- **Should weeks on one news page be cut as sheets, under headings such as "Sunday 15 September 2019 - Harvest"?** With no diary, each reads just like a dated story, so it stays one entry, and a notice that's repeated in it isn't merged. README.md lists the heads for which rule 3 doesn't hold.
+- **Does the content system escape titles?** `title` and `section` are plain text, so a heading that shows the characters `<script>` keeps them. Rule 7 holds only if the system treats those fields as text.
 
 ## Rules that must always hold
 1. None of my text is lost. Every block is in an entry, is recognized as site furniture, or is reported.
@@ -36,6 +38,7 @@ Dates and times
 - A year before 1990 is history, and dates no page, story or event.
 - A page that gives only a year can fill in only that year.
 - A stated year is kept even if the weekday disagrees, and that's reported.
+- A date in the heading over an entry, such as "Mission week, 9/10/2019", is among the entry's dates if its year is known, and any guess about it is reported.
 - A day without its month, such as "Saturday 5th", isn't read as a date.
 - Without am or pm, 1 to 7 o'clock is after noon and 8 to 11 is before it, and that's reported.
 
