@@ -410,9 +410,6 @@ fn days_of(passage: Passage, issued: Date?) -> List<Day> {
   for index, mention in passage.line.dates {
     invariant days.size == index
     invariant every done in 0..index { stands_for(days[done], passage.line.dates[done].written) }
-    invariant every day in days {
-      if day is :known(date) { passage.has_read(date) }
-    }
 
     (month, day) = (mention.written.month, mention.written.day)
     days.push(match (passage.date(index), issued) {

@@ -63,7 +63,7 @@ pub fn read(block: Block, anchor: PageDate?, order: Order?) -> Passage {
   line = lines.parse(block.text(), order)
   readings = line.dates.map(mention => years.read(mention.written, anchor))
   doubts = doubts_of(block, line, readings, anchor)
-  prove are_doubted(line, readings, doubts)
+  prove are_doubted(line, readings, doubts)  // Without this, the search may give up.
   Passage { block, line, anchor, readings, doubts }
 }
 

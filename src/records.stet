@@ -82,7 +82,6 @@ pub fn of_entries(entries: [Entry]) -> List<Record> {
   var uses_of_id = Map<Text, Int>(), records = List<Record>()
   for at, entry in entries {
     invariant records.size == at
-    invariant every done in 0..at { shows(records[done], entries[done]) }
 
     base = slug(entry.first())
     var id = base

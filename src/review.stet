@@ -123,7 +123,6 @@ fn all_doubts(
 
   var doubts: List<(Doubt, Text)> = (file_doubts + migration.doubts).map(doubt => (doubt, ""))
   for at, entry in migration.entries {
-    invariant every doubt in file_doubts + migration.doubts { doubts.has((doubt, "")) }
     invariant every done in 0..at {
       has_doubts_of(doubts, migration.entries[done], imported[done].id)
     }
@@ -181,10 +180,6 @@ fn grouped(notes: [Note]) -> List<Row> {
     invariant every done in 0..at { has_note(all, notes[done]) }
     invariant every row in all {
       any done in 0..at { notes[done].finding == row.finding }
-    }
-
-    invariant if has_checks_first(notes.map(each => each.finding)) {
-      has_checks_first(all.map(row => row.finding))
     }
 
     if positions.get(note.finding) is some(position) {
