@@ -4,6 +4,7 @@ import ./blocks { Block }
 import ./dates { DateMention, Order }
 import ./doubts { Doubt, Topic }
 import ./lines { Line }
+import ./times { TimeMention }
 import ./years { PageDate, Reading }
 
 // A block, with a reading for each of its line's dates.
@@ -62,8 +63,15 @@ pub fn read(block: Block, anchor: PageDate?, order: Order?) -> Passage {
 
   line = lines.parse(block.text(), order)
   readings = line.dates.map(mention => years.read(mention.written, anchor))
-  doubts = doubts_of(block, line, readings, anchor)
-  prove are_doubted(line, readings, doubts)  // Without this, the search may give up.
+  var doubts = List<Doubt>()
+  for index, mention in line.dates {
+    invariant every done in 0..index { is_doubted(line.dates[done], readings[done], doubts) }
+
+    doubts.append(date_doubts(block, line, mention, readings[index], anchor))
+  }
+
+  guessed = line.times.filter(each => each.is_guessed)
+  doubts.extend(guessed.map(mention => time_doubt(block, line, mention)))
   Passage { block, line, anchor, readings, doubts }
 }
 
@@ -73,23 +81,9 @@ pub fn Passage.excerpt(self, index: Int) -> Text {
   @line.excerpt(@line.dates[index].first, @line.dates[index].after)
 }
 
-fn doubts_of(block: Block, line: Line, readings: [Reading], anchor: PageDate?) -> List<Doubt> {
-  require readings.size == line.dates.size
-  claim are_doubted(line, readings, result)
-
-  var found = List<Doubt>()
-  for index, mention in line.dates {
-    invariant every done in 0..index { is_doubted(line.dates[done], readings[done], found) }
-
-    found.append(date_doubts(block, line, mention, readings[index], anchor))
-  }
-
-  found + line.times.filter(each => each.is_guessed).map(mention => Doubt {
-    topic: :half_of_day,
-    place: block.place(),
-    text: line.excerpt(mention.first, mention.after),
-    outcome: clock_text(mention.time),
-  })
+fn time_doubt(block: Block, line: Line, mention: TimeMention) -> Doubt {
+  text = line.excerpt(mention.first, mention.after)
+  Doubt { topic: :half_of_day, place: block.place(), text, outcome: clock_text(mention.time) }
 }
 
 pub fn clock_text(time: time.TimeOfDay) -> Text {
