@@ -1,19 +1,19 @@
 # Notes
 
 ## Open questions
-- **Should a diary in news also end at a date that's only as prominent as its heading?** With "Sunday 22 September 2019" and "Diary" in the same style, the next week's date can't be told from a day of the diary. The ticket ends a diary only at a more prominent date, so this one counts as a day, and its notices become events. README.md says how to avoid it.
-- **Should weeks on one news page be cut as sheets, under headings such as "Sunday 15 September 2019 - Harvest"?** With no diary, each reads just like a dated story, so it stays one entry, and a notice that's repeated in it isn't merged. README.md lists the heads for which rule 3 doesn't hold.
-- **Does the content system escape titles?** `title` and `section` are plain text, so a heading that shows the characters `<script>` keeps them. Rule 7 holds only if the system treats those fields as text.
+None.
 
 ## Rules that must always hold
 1. None of my text is lost. Every block is in an entry, is recognized as site furniture, or is reported.
 2. Announcements that differ in a date or a time are never merged, also where the date stands above them.
-3. An announcement that's repeated from sheet to sheet is one entry, however the sheets are headed.
+3. An announcement that's repeated from sheet to sheet is one entry, however the sheets are headed, apart from the heads that README.md lists.
 4. A missing year is filled in only when the page's date and the stated weekday agree.
 5. Whatever was left out or guessed is on the review list, and every row that needs a person is at the top.
 6. My old site and my earlier results are never changed, and I never get an import without its review list.
-7. Nothing from the old pages can run as a script in the new site, or as a formula in my spreadsheet.
+7. Nothing from the old pages can run as a script in the new site, or as a formula in my spreadsheet. `title` and `section` are plain text, for the content system to escape.
 8. The date at the head of a sheet is never taken for a day of its diary.
+9. On a page that holds sermons, none is cut into weekly notices, or loses its title.
+10. Weekly sheets on the same site as sermons are still cut, and their repeats still merge.
 
 ## Other rules
 Reading
@@ -60,11 +60,15 @@ The head of a sheet
 - A title in the style of a later notice's isn't a name, unless it's a feast's and opens the page, with a full date. Nor is a title with a time. A plain line such as "Sunday 22 September 2019 - Gift day" is a head only if it opens the page or names a feast.
 - A title under the date, or on a sheet with no date at its head, is a name only if it would keep a repeat from merging. It has to be a feast's, or a first- or second-level heading that names no gathering.
 
+Sermons and letters (README.md has the main rule)
+- A page that holds sermons is never a sheet, and none of its dates heads a week's notices.
+
 The date that an announcement stands under (README.md has the main rule)
 - A sheet's own date is its page's date, or a date heading at its top that has no other in the same style before any diary. Unless it's a Sunday, that diary has to be at least as prominent. A page that opens with the first of several date headings isn't a sheet, and nor is one that opens with a month straight over a day, unless its name or title gives it a month.
 - On a page with a diary heading, a Sunday's date with a short name, such as "- Harvest", heads its sheet or its week as a bare date does. Over a single paragraph, it's also that paragraph's title, unless it's the head of a sheet by the rules above.
 - A diary in news takes no day from the date above it. Its entries are published on its sheet's or its week's date, which also fills in their years. After the diary, that date holds again.
 - A diary in news ends at a date heading that's more prominent than its own heading, or that says "notices" or the like. That date is the next week's, whose entries are published on it.
+- Where a day of a diary in news is a Sunday's date, in the style of its week's or its sheet's date, each event under it has an `event_day` guess. The style is the level of heading, or bold, or plain. An event that has such a row already, on any of its repeats, gets no second one.
 - In a dated sheet, a later date heading is a day that the sheet looks ahead to, and a list of events under it stays on that day. That doesn't apply to the coming Sunday at the top of the sheet, or to a Sunday that heads another week: it stands over a diary, or ends one in the style of the week before.
 - A heading that says "week" is the date of an issue. So is a month or a year alone in news. Elsewhere that keeps announcements apart, but makes no event.
 - A date heading reaches as far as the next date heading, or a more prominent heading. Past a heading that's only as prominent, or any heading if the date is plain text, announcements are kept apart but don't become events. That doesn't apply to bold lines, or to headings like the one directly under the date.
