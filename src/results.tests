@@ -27,6 +27,11 @@ pub fn Results.count(self, topic: Str) -> Int {
   @rows.filter(row => row.finding.topic == topic).sum(row => row.places.size)
 }
 
+// The text of each row on this topic.
+pub fn Results.texts_of(self, topic: Str) -> List<Text> {
+  @rows.filter(row => row.finding.topic == topic).map(row => row.finding.text)
+}
+
 // Two weeks' sheets. Each # is the day of the sheet.
 pub fn sheets(source: Str, path: Str = "2019-09-#.html") -> Results {
   results([
