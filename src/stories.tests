@@ -13,3 +13,54 @@ test "the first story under a page's heading has its date, as the later ones do"
     == ["notice 2019-09-08 The lost coin", "notice 2019-09-15 The lost sheep"]
   expect found.texts_of("label") == [heading] and found.rows.size == 3
 }
+
+// The test below writes a page of stories out in many ways, and expects each back with its date.
+
+// The @ is the page's heading, the % is a date and the # is a title.
+table Layout  | heading: Str            | date: Str     | title: Str {
+  nested      | "<h1>@</h1>"            | "<h2>%</h2>"  | "<h3>#</h3>"
+  bold_titles | "<h2>@</h2>"            | "<h3>%</h3>"  | "<p><b>#</b>"
+  bold_dates  | "<h1>@</h1>"            | "<p><b>%</b>" | "<h3>#</h3>"
+  plain_dates | "<h1>@</h1>"            | "<p>%"        | "<h3>#</h3>"
+  as_dates    | "<h2>@</h2>"            | "<h2>%</h2>"  | "<h3>#</h3>"
+  lesser      | "<h3>@</h3>"            | "<h2>%</h2>"  | "<h3>#</h3>"
+  banner      | "<h1>Us</h1><h2>@</h2>" | "<h3>%</h3>"  | "<h4>#</h4>"
+  introduced  | "<h1>@</h1><p>Hello"    | "<h2>%</h2>"  | "<h3>#</h3>"
+}
+
+table Heading | text: Str {
+  life        | "Parish life"
+  sermons     | "Sermons"
+  news        | "News"
+}
+
+table Day | text: Str                  | iso: Str {
+  sunday  | "Sunday 8 September 2019"  | "2019-09-08"
+  tuesday | "10 September 2019"        | "2019-09-10"
+  later   | "Sunday 15 September 2019" | "2019-09-15"
+}
+
+data Dated { day: Day, has_two_stories: Bool }
+
+test "each titled story is a notice of its own date, wherever it is on its page" (
+  first: Dated,
+  second: Dated,
+  more: List<Dated>,
+  layout: Layout,
+  heading: Heading,
+) {
+  var source = layout.heading.replace("@", heading.text), expected = List<Text>()
+  for at, dated in [first, second] + more {
+    source.add(layout.date.replace("%", dated.day.text))
+    for name in ["Roof", "Organ"].first_items(if dated.has_two_stories { 2 } else { 1 }) {
+      source.add("{layout.title.replace("#", "{name} no. {at}")}<p>One.<p>Two.")
+      expected.push("{dated.day.iso} notice {name} no. {at}: <p>One.</p><p>Two.</p>")
+    }
+  }
+
+  found = results([("a.html", source)])
+  stories = found.entries
+    .filter(entry => entry.html != "<p>Hello</p>")
+    .map(entry => "{entry.published else ""} {entry.kind.name} {entry.title}: {entry.html}")
+  expect stories.sorted() == expected.sorted() and found.texts_of("label").has(heading.text)
+}
