@@ -28,6 +28,7 @@ pub data Context {
   is_under_issue: Bool = false,  // The dateline heads a week's notices, and not one story or day.
   is_under_week: Bool = false,   // It's known to be the date of the sheet or the week itself.
   section: Text? = none,         // A heading over several entries.
+  page_label: Text? = none,      // A page's heading over its stories, which isn't part of them.
   issue: Issue? = none,          // Only in a diary, whose `dateline` is always one of its own.
   setting: Setting = Setting {},
 }
@@ -278,6 +279,10 @@ fn Cutter.use_of_title(edit self, items: [Item], at: Int) -> Use {
   if @names_issue(items, at) { return :omitted(:label) }
   if not is_label(items, at) { return @start_if(true, :title(item.rank), at) }
   @context.section = item.line.text
+  if at == 0 and item.line.dates.is_empty() and heads_titled_stories(items, at) {
+    @context.page_label = item.line.text
+  }
+
   @labels.push(at)
   @opening = none
   :omitted(:label)
@@ -311,7 +316,45 @@ pub fn is_label(items: [Item], at: Int) -> Bool {
     and end < items.size
     and item.rank < items[end].rank
     and (items[end].rank < bold_rank or at == 0)
-  heads_titles or datelines >= 2 or dated_lines >= 2
+  heads_titles or datelines >= 2 or dated_lines >= 2 or heads_titled_stories(items, at)
+}
+
+fn heads_titled_stories(items: [Item], at: Int) -> Bool {
+  under_first_date(items, at) is some(story) and story.any(item => item.rank < plain_rank)
+}
+
+// If a title stands over several dates in one style, returns what lies between the first two.
+fn under_first_date(items: [Item], at: Int) -> [Item]? {
+  var first = at + 1
+  while first < items.size and not (items[first].is_dateline or is_title(items, first)) {
+    first += 1
+  }
+
+  (rank, date) = (items[at].rank, try items.get(first))
+  is_under = if first == at + 1 {
+    at == 0 or rank < date.rank
+  } else {
+    rank < date.rank < plain_rank and not items[..at].any(item => item.is_dateline)
+  }
+
+  if not (is_under and headings.is_date(date)) { return none }
+  for next in first + 1..items.size {
+    item = items[next]
+    if item.rank == date.rank and headings.is_date_heading(item) {
+      // Straight under a later title, it's that title's date.
+      return if next > first + 2 and is_title(items, next - 1) {
+        none
+      } else {
+        items[first + 1..next]
+      }
+    }
+
+    // A date's titles may be more prominent than it is, and the first of them shows their style.
+    is_in_story = item.rank > date.rank or (item.rank > rank and item.rank >= items[first + 1].rank)
+    if is_title(items, next) and not is_in_story { break }
+  }
+
+  none
 }
 
 fn Cutter.opening_of(self, line: Line) -> Opening {

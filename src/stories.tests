@@ -64,3 +64,31 @@ test "each titled story is a notice of its own date, wherever it is on its page"
     .map(entry => "{entry.published else ""} {entry.kind.name} {entry.title}: {entry.html}")
   expect stories.sorted() == expected.sorted() and found.texts_of("label").has(heading.text)
 }
+
+test "the first story has its date, even if it's only a title" {
+  source = "<h1>Talks</h1><h2>3 June 2019</h2><h3>Roof</h3><h2>4 June 2019</h2><h3>Organ</h3>"
+  expect results([("a.html", source)]).entries.filter_map(entry => entry.published)
+    == ["2019-06-03", "2019-06-04"]
+  expect results([("a.html", source)]).texts_of("label") == ["Talks"]
+}
+
+test "a story on two pages is one entry, whatever the pages are headed" {
+  stories = "<h2>3 June 2019</h2><h3>Roof</h3>It leaks<h2>4 June 2019</h2><h3>Organ</h3>It squeaks"
+  found = results([("a.html", "<h1>Parish life</h1>{stories}"), ("b.html", "<h1>Us</h1>{stories}")])
+  expect found.of("") == ["notice x2", "notice x2"]
+}
+
+test "a title over its own date stays a title, whatever lesser headings follow" {
+  top = each("", "<h1>News</h1>")
+  event = each(
+    "<h2>@</h2><h3>%</h3><p>At 7pm<h4>Tickets</h4>Ask Ann",
+    "<h2>@</h2><h2>%</h2><p>At 7pm<h3>Tickets</h3>Ask Ann",
+    "<h3>@</h3><p>%<p>At 7pm<p><b>Tickets</b><br>Ask Ann",
+  )
+  events = [("Supper", "5 October 2019"), ("Quiz", "12 October 2019")].map(
+    ((title, date)) => event.replace("@", title).replace("%", date)
+  )
+  found = results([("news.html", "{top}{events.join("")}")])
+  expect found.of("Supper") + found.of("Quiz")
+    == ["event 2019-10-05 19:00", "event 2019-10-12 19:00"]
+}
