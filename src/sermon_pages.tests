@@ -1,0 +1,92 @@
+// Sermons and letters, from the markup to the results.
+import ./results { Results, results }
+
+const coin = "<p>A woman lights a lamp.</p><p>She does not rest.</p><p>So God searches.</p>"
+const sheep = "<p>A shepherd leaves his flock.</p><p>He carries the stray.</p><p>So does God.</p>"
+const prayer = "<p>In the name of the Father, and of the Son, and of the Holy Spirit.</p>"
+
+const two_sermons: [(Str, Str)] = [
+  ("sermons/2019-09-08.html", "<h1>Trinity 12</h1><p>Sunday 8 September 2019</p>{coin}"),
+  ("sermons/2019-09-15.html", "<h1>Trinity 13</h1><p>Sunday 15 September 2019</p>{sheep}"),
+]
+
+// The results for these pages, on a site that has two standing pages too.
+fn site(pages: [(Str, Str)]) -> Results {
+  others = [("index.html", "<h1>Welcome</h1>Hello"), ("contact.html", "<h1>Contact</h1>Ring us")]
+  found = results(pages + others)
+  Results { ..found, entries: found.entries.filter(entry => entry.id is not "welcome" | "contact") }
+}
+
+// Shows each entry's kind, when it was published, and its title.
+fn Results.titles(self) -> List<Text> {
+  @entries.map(entry => "{entry.kind.name} {entry.published else ""} {entry.title}")
+}
+
+fn Results.ends_with(self, bodies: [Str]) -> Bool {
+  @entries.size == bodies.size
+    and every at in 0..bodies.size { @entries[at].html.ends_with(bodies[at]) }
+}
+
+test "a sermon that's named for its Sunday is one notice" {
+  found = site(two_sermons)
+  expect found.titles() == ["notice 2019-09-08 Trinity 12", "notice 2019-09-15 Trinity 13"]
+  expect found.ends_with([coin, sheep]) and found.rows.size == 4
+}
+
+test "a prayer that opens two sermons stays in each" {
+  found = site([
+    ("2019-09-08.html", "<h1>Homily for Trinity 12</h1><p>Sunday 8 September 2019{prayer}{coin}"),
+    (
+      "2019-09-15.html",
+      "<h1>The lost sheep</h1><p>A sermon preached on Sunday 15 September 2019{prayer}{sheep}",
+    ),
+  ])
+  expect found.titles()
+    == ["notice 2019-09-08 Homily for Trinity 12", "notice 2019-09-15 The lost sheep"]
+  expect found.ends_with(["{prayer}{coin}", "{prayer}{sheep}"]) and found.rows.size == 4
+}
+
+test "letters that begin and end alike are one notice each" {
+  letters = [coin, sheep].map(body => "<p>Dear friends,</p>{body}<p>With every blessing, Ann</p>")
+  found = site([
+    ("vicar/letter-2020-04-19.html", "<h1>Locked doors</h1><p>Sunday 19 April 2020{letters[0]}"),
+    ("vicar/letter-2020-04-26.html", "<h1>On the road</h1><p>Sunday 26 April 2020{letters[1]}"),
+  ])
+  expect found.titles() == ["notice 2020-04-19 Locked doors", "notice 2020-04-26 On the road"]
+  expect found.ends_with([letters[0], letters[1]]) and found.rows.size == 4
+}
+
+test "each sermon of a long page is one notice, titled by its first words" {
+  source = """
+    <h1>Sermons</h1><h2>Sunday 8 September 2019</h2>{coin}<h2>Sunday 15 September 2019</h2>{sheep}
+    """
+  found = site([("sermons.html", source)])
+  expect found.titles()
+    == ["notice 2019-09-08 A woman lights a lamp", "notice 2019-09-15 A shepherd leaves his flock"]
+  expect found.ends_with([coin, sheep]) and found.rows.size == 5
+}
+
+// Each # is the sheet's day.
+const notices =
+  "<p>Flowers by house #.<p>Copies of the sermon are in the porch.<p>Coffee by house #."
+
+test "the sheets beside the sermons are still cut, and their repeats merge" {
+  sheet = "<h1>Trinity #</h1><p>Sunday # September 2019{notices}"
+  weeks = [sheet.replace("#", "8"), sheet.replace("#", "15")]
+  found = site(
+    two_sermons
+      + [("newsletter/2019-09-08.html", weeks[0][..]), ("newsletter/2019-09-15.html", weeks[1][..])]
+  )
+  expect found.of("Copies") == ["notice x2"] and found.of("by house").size == 4
+  expect found.of("Trinity") == ["notice", "notice"]
+  expect found.entries.size == 7 and found.rows.size == 14
+}
+
+test "a sheet whose date names a sermon is still a sheet, among the notices" {
+  weeks = [
+    "<h1>Trinity 12</h1><p>Sunday 8 September 2019{notices.replace("#", "8")}",
+    "<h1>Trinity 13</h1><h2>Sunday 15 September 2019 - Sermon by the Bishop</h2>{notices}",
+  ]
+  found = site([("notices/2019-09-08.html", weeks[0]), ("notices/2019-09-15.html", weeks[1])])
+  expect found.of("Copies") == ["notice x2"] and found.entries.size == 5 and found.rows.size == 12
+}
