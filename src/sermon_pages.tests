@@ -90,3 +90,108 @@ test "a sheet whose date names a sermon is still a sheet, among the notices" {
   found = site([("notices/2019-09-08.html", weeks[0]), ("notices/2019-09-15.html", weeks[1])])
   expect found.of("Copies") == ["notice x2"] and found.entries.size == 5 and found.rows.size == 12
 }
+
+// The test below writes sermons out in many ways, beside weekly sheets, and expects each back
+// whole.
+
+table Word    | text: Str {
+  sermon      | "sermon"
+  sermons     | "SERMONS"
+  homily      | "Homily"
+  homilies    | "homilies"
+  reflection  | "reflection"
+  reflections | "Reflections"
+  letter      | "Letter"
+  letters     | "letters"
+}
+
+// Where the page says what it holds. The $ is the word, and each # is the day.
+table Sign | path: Str              | title: Str | date: Str {
+  folder   | "$/2019-09-#.html"     | "@"        | "Sunday # September 2019"
+  file     | "our_$2019-09-#.html"  | "@"        | "# September 2019"
+  heading  | "talks/2019-09-#.html" | "$: @"     | "Sunday # September 2019"
+  dateline | "talks/2019-09-#.html" | "@"        | "A $ given on Sunday # September 2019"
+}
+
+table Name | text: Str {
+  feast    | "Trinity #"
+  harvest  | "Harvest"
+  own      | "Lost sheep #"
+}
+
+// The @ is the title, and the % is the date.
+table Head   | markup: Str {
+  over_plain | "<h1>@</h1><p>%"
+  over_date  | "<h1>@</h1><h2>%</h2>"
+  two_lines  | "<p><b>@<br>%</b>"
+  beside     | "<h1>% - @</h1>"
+}
+
+// Each # is the day, so those without one are in other sermons too.
+table Paragraph | text: Str {
+  own           | "Here is thought #."
+  prayer        | "In the name of the Father."
+  greeting      | "Dear friends,"
+  as_on_sheets  | "Copies of the sermon are in the porch."
+  other_words   | "See the notices in the bulletin."
+}
+
+data Sermon { word: Word, sign: Sign, name: Name, head: Head, paragraphs: List<Paragraph> }
+
+fn Sermon.fill(self, form: Str, day: Str) -> Text {
+  form.replace("$", @word.text).replace("@", @name.text).replace("#", day)
+}
+
+test "each sermon is one notice with its title and all of its text, and sheets are still cut" (
+  sermons: [Sermon; 3],
+) {
+  var pages = List<(Text, Text)>(), expected = List<(Text, Text, Text)>()
+  for at, sermon in sermons {
+    day = (8 + 7 * at).zero_pad(2)
+    (path, title) = (sermon.fill(sermon.sign.path, day), sermon.fill(sermon.sign.title, day))
+    date = sermon.fill(sermon.sign.date, day)
+    body = (sermon.paragraphs + [Paragraph.prayer, Paragraph.own])
+      .map(paragraph => "<p>{paragraph.text.replace("#", day)}</p>")
+      .join("")
+    pages.push((path, "{sermon.head.markup.replace("@", title).replace("%", date)}{body}"))
+    expected.push((path, title, body))
+
+    sheet = "<h1>Trinity #</h1><p>Sunday # September 2019{notices}"
+    pages.push(("weeks/2019-09-{day}.html", sheet.replace("#", day)))
+  }
+
+  found = site(pages.map(((path, source)) => (path[..], source[..])))
+  for at, (path, title, body) in expected {
+    entries = found.entries.filter(entry => entry.sources.any(source => source.page == path))
+    expect entries.map(entry => entry.kind.name) == ["notice"]
+    expect entries[0].title.contains(title) and entries[0].html.ends_with(body)
+    expect entries[0].published == "2019-09-{(8 + 7 * at).zero_pad(2)}"
+  }
+
+  from_sheets = found.entries.filter(entry => entry.sources[0].page.starts_with("weeks/"))
+  expect from_sheets.map(entry => entry.sources.size) == [1, 3, 1, 1, 1, 1, 1]
+}
+
+data Preached { has_title: Bool, paragraphs: List<Paragraph> }
+
+test "each sermon of a long page is one notice of its own Sunday" (
+  sermons: [Preached; 3],
+  word: Word,
+) {
+  (path, top) = each(("$.html", ""), ("a.html", "<h1>$</h1>"), ("news.html", "<h1>Our $</h1>"))
+  date = each("<h2>Sunday # September 2019</h2>", "<p># September 2019")
+  var source = top.replace("$", word.text), expected = List<Text>(), bodies = List<Text>()
+  for at, sermon in sermons {
+    day = (8 + 7 * at).zero_pad(2)
+    body = ([Paragraph.own] + sermon.paragraphs).map(one => "<p>{one.text}</p>").join("")
+    title = if sermon.has_title { "<h3>Harvest #</h3>" } else { "" }
+    source.add("{date}{title}{body}".replace("#", day))
+    bodies.push(body.replace("#", day))
+    expected.push(
+      "notice 2019-09-{day} {if sermon.has_title { "Harvest" } else { "Here is thought" }} {day}"
+    )
+  }
+
+  found = site([(path.replace("$", word.text)[..], source[..])])
+  expect found.titles() == expected and found.ends_with(bodies.map(body => body[..]))
+}
