@@ -62,7 +62,11 @@ The head of a sheet
 - A title under the date, or on a sheet with no date at its head, is a name only if it would keep a repeat from merging. It has to be a feast's, or a first- or second-level heading that names no gathering.
 
 Sermons and letters (README.md has the main rule)
-- A page that holds sermons is never a sheet, and none of its dates heads a week's notices.
+- A page that holds sermons is never a sheet, and none of its dates heads a week's notices. It still counts as another day's page when the sheets are found.
+- A page's first heading is the first heading or short bold line that isn't furniture. One that opens the page and was set aside counts too, unless it has a link, or also opens an undated page, as the site's banner does.
+- The line that gives a page's date is the first of its first four blocks to name a day or a month. It has to be a dateline, to be a date that could head a sheet, or to agree with any date that the page has already. A sentence counts only as the page's first text, with the page's own day. A line of a diary doesn't count, and nor does the first of several dated titles.
+- A heading over one sermon is its title, even if it says "news". Of two headings above its text, the lower is the title and the upper the `section`, unless the date is above both, or the lower is a bold line or has the date in it.
+- A date heading with a Sunday's name, such as "Sunday 15 September 2019 - Trinity 13", both dates a sermon and titles it, if it has no other title.
 
 The date that an announcement stands under (README.md has the main rule)
 - A sheet's own date is its page's date, or a date heading at its top that has no other in the same style before any diary. Unless it's a Sunday, that diary has to be at least as prominent. A page that opens with the first of several date headings isn't a sheet, and nor is one that opens with a month straight over a day, unless its name or title gives it a month.

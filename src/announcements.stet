@@ -459,7 +459,7 @@ fn title_of(entry: [Passage], context: Context) -> (Text, Bool, List<Doubt>) {
   }
 
   page_title = if context.kind is :single { context.page_title } else { none }
-  title = page_title
+  title = (if context.has_titled_dateline { context.dateline } else { page_title })
     else entry.first_items(2).filter_map(passage => opening_words(passage.line)).first()
     else context.section
     else first.line.text

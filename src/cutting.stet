@@ -20,12 +20,15 @@ pub data Issue { text: Text, anchor: PageDate? }
 // Where on its page an entry stands.
 pub data Context {
   kind: PageKind,
-  page_title: Text? = none,  // None if other pages have the same one.
+  holds_sermons: Bool = false,  // Whatever its kind, it has no weekly notices and no sheet's name.
+  page_title: Text? = none,     // None if other pages have the same one.
   page_date: PageDate? = none,
   is_dated_by_stamp: Bool = false,  // The page only says when it was last changed.
   anchor: PageDate? = none,  // The last dateline that stated its year, or else the page's date.
   dateline: Text? = none,
-  is_under_issue: Bool = false,  // The dateline heads a week's notices, and not one story or day.
+  // It's a sermon's heading too, as "Advent Sunday, 1 December" is.
+  has_titled_dateline: Bool = false,
+  is_under_issue: Bool = false,  // The dateline is a week's or an issue's, and not one day's.
   is_under_week: Bool = false,   // It's known to be the date of the sheet or the week itself.
   section: Text? = none,         // A heading over several entries.
   page_label: Text? = none,      // A page's heading over its stories, which isn't part of them.
@@ -84,7 +87,10 @@ pub fn cut(
     items[at].is_sheet_date = true
   }
 
-  if context.kind is :news { headings.mark_sheet_head(edit items, context.issue_date()) }
+  if context.kind is :news and not context.holds_sermons {
+    headings.mark_sheet_head(edit items, context.issue_date())
+  }
+
   parts = sections.parts(items, context)
   for at, part in parts { items[at].is_dateline = part.is_dateline }
   datelines = items.filter(item => item.is_dateline and not item.line.dates.is_empty())
@@ -165,7 +171,7 @@ fn Cutter.use_of(edit self, items: [Item], at: Int) -> Use {
   is_posting = item.line.stamp() == :posted
   if is_posting or item.is_dateline {
     if @opening is not none and (is_posting or @keeps_date(items, at)) { return :continues_entry }
-    @enter_dateline(item.line, at)
+    @enter_dateline(item, at)
     return :omitted(:page_date)
   }
 
@@ -197,7 +203,8 @@ fn Cutter.keeps_date(self, items: [Item], at: Int) -> Bool {
   }
 }
 
-fn Cutter.enter_dateline(edit self, line: Line, at: Int) {
+fn Cutter.enter_dateline(edit self, item: Item, at: Int) {
+  line = item.line
   date = line.page_date()
   is_sunday =
     @is_weekly or @part.heads_week or line.dates.any(mention => mention.written.weekday == 7)
@@ -207,6 +214,12 @@ fn Cutter.enter_dateline(edit self, line: Line, at: Int) {
   @context.is_under_week = @part.heads_week
   @context.anchor = date else @context.anchor
   @context.dateline = line.text
+  @context.has_titled_dateline = @context.holds_sermons
+    and not @part.is_diary
+    and item.rank < plain_rank
+    and not line.dates.is_empty()
+    and line.has_own_words()
+    and line.stamp() is none
   @dateline = at
   @opening = none
 }
@@ -240,11 +253,13 @@ fn Cutter.lists_other_day(self, items: [Item], at: Int) -> Bool {
     and not line.shares_day(items[above].line)
 }
 
+fn Cutter.is_in_notices(self) -> Bool { @context.is_under_issue and not @context.holds_sermons }
+
 // Whether a title goes with the dateline of an issue, as "The Epiphany" does.
 fn Cutter.names_issue(self, items: [Item], at: Int) -> Bool {
   item = items[at]
   is_joined = item.block.gap is :line_break and items.get(at + 1)?.block.gap != :line_break
-  @dateline == at - 1 and @context.is_under_issue and (is_joined or item.line.names_feast())
+  @dateline == at - 1 and @is_in_notices() and (is_joined or item.line.names_feast())
 }
 
 // A bold line is a title only if something stands under it. "All welcome!" often isn't.
@@ -270,14 +285,20 @@ fn Cutter.use_of_title(edit self, items: [Item], at: Int) -> Use {
   @labels.retain(label => items[label].rank < item.rank)
   if @dateline is some(last)
       and at > last + 1
-      and not @context.is_under_issue
+      and not @is_in_notices()
       and item.rank < items[last].rank
       and items[last].rank < plain_rank {
     @context.dateline = none
   }
 
   if @names_issue(items, at) { return :omitted(:label) }
-  if not is_label(items, at) { return @start_if(true, :title(item.rank), at) }
+  heads_entries = if @context.holds_sermons {
+    labels_sermons(items, at)
+  } else {
+    is_label(items, at)
+  }
+
+  if not heads_entries { return @start_if(true, :title(item.rank), at) }
   @context.section = item.line.text
   if at == 0 and item.line.dates.is_empty() and heads_titled_stories(items, at) {
     @context.page_label = item.line.text
@@ -303,13 +324,9 @@ pub fn is_label(items: [Item], at: Int) -> Bool {
     return true
   }
 
-  var end = at + 1, datelines = 0, dated_lines = 0
-  while end < items.size {
-    is_dated = items[end].is_dateline or items[end].line.starts_with_date()
-    if is_title(items, end) and (not is_dated or items[end].rank <= item.rank) { break }
-    if items[end].is_dateline { datelines += 1 } else if is_dated { dated_lines += 1 }
-    end += 1
-  }
+  end = next_title(items, at)
+  datelines = items[at + 1..end].count(under => under.is_dateline)
+  dated_lines = items[at + 1..end].count(is_dated_line)
 
   // A real heading with only a bold line under it is more often a title and a subtitle.
   heads_titles = end == at + 1
@@ -318,6 +335,48 @@ pub fn is_label(items: [Item], at: Int) -> Bool {
     and (items[end].rank < bold_rank or at == 0)
   heads_titles or datelines >= 2 or dated_lines >= 2 or heads_titled_stories(items, at)
 }
+
+// The same on a page of sermons, where "Good news" is a title, and a letter may list some dates.
+fn labels_sermons(page: [Item], at: Int) -> Bool {
+  // A letter may end with its date.
+  items = if page.last()?.is_dateline == true { page[..page.size - 1] } else { page }
+  item = items[at]
+  if item.line.starts_with_date() { return false }
+  if item.line.is_generic() and item.line.names_news() { return true }
+  if items.get(at - 1) is some(above) and above.is_dateline and not above.line.dates.is_empty() {
+    return false
+  }
+
+  if under_first_date(items, at) is not none { return true }
+
+  end = next_title(items, at)
+  under = items[at + 1..end]
+  has_date =
+    under.first() is some(first) and not first.line.dates.is_empty() and not is_dated_line(first)
+  if under.size == (if has_date { 1 } else { 0 })
+      and items.get(end) is some(title)
+      and title.rank > item.rank {
+    // A bold line or a date is only a subtitle, unless it's the first of several.
+    return (title.rank < bold_rank and title.line.dates.is_empty())
+      or items[end + 1..].first_where(next => next.rank <= title.rank)?.rank == title.rank
+  }
+
+  under.count(each => each.is_dateline) >= 2 or (not has_date and under.count(is_dated_line) >= 2)
+}
+
+// The next title, apart from the lesser ones that begin with a date, or else the end of the page.
+fn next_title(items: [Item], at: Int) -> Int {
+  for next in at + 1..items.size {
+    is_dated = items[next].is_dateline or items[next].line.starts_with_date()
+    if is_title(items, next) and (not is_dated or items[next].rank <= items[at].rank) {
+      return next
+    }
+  }
+
+  items.size
+}
+
+fn is_dated_line(item: Item) -> Bool { item.line.starts_with_date() and not item.is_dateline }
 
 fn heads_titled_stories(items: [Item], at: Int) -> Bool {
   under_first_date(items, at) is some(story) and story.any(item => item.rank < plain_rank)
@@ -359,6 +418,7 @@ fn under_first_date(items: [Item], at: Int) -> [Item]? {
 
 fn Cutter.opening_of(self, line: Line) -> Opening {
   if @part.is_diary and line.starts_with_date() { return :paragraph }
+  if @context.holds_sermons and (not @part.is_diary or line.times.is_empty()) { return :story }
   is_dated_story = line.starts_with_date() and line.page_date() is not none
   is_under_day = @context.dateline is not none and not @context.is_under_issue
   if @context.kind is not :diary and line.times.is_empty() and (is_dated_story or is_under_day) {

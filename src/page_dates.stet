@@ -47,7 +47,7 @@ table vagueness(date: PageDate) -> Int {
 }
 
 // Both print as in ISO 8601, so a month or a year is the start of each date in it.
-fn contains(period: PageDate, date: PageDate) -> Bool { date.text().starts_with(period.text()) }
+pub fn contains(period: PageDate, date: PageDate) -> Bool { date.text().starts_with(period.text()) }
 
 fn dated(line: Line, source: Source) -> Dated? {
   is_guessed = line.dates.any(date => date.is_order_guessed or date.is_century_guessed)

@@ -9,6 +9,7 @@ import ./headings
 import ./lines
 import ./page_dates { Finding }
 import ./reader { Page }
+import ./sermons
 import ./sheets { Content, Head }
 
 pub data Plan { uses: List<Use>, doubts: List<Doubt> }
@@ -36,8 +37,16 @@ pub fn plan(pages: [Page], order: Order?) -> List<Plan> {
     at => content_of(pages[at], is_furniture[at], titles[at], findings[at], order),
   )
   heads = sheets.heads(contents, order)
+  holds_sermons = sermons.find(pages, contents, is_issue, order)
   List.filled_by(pages.size, at => {
-    uses = with_furniture(uses_of(contents[at], heads[at], order), is_furniture[at])
+    content = contents[at]
+    content_uses = if holds_sermons[at] {
+      cutting.cut(content.blocks, Context { ..content.context, holds_sermons: true }, order)
+    } else {
+      uses_of(content, heads[at], order)
+    }
+
+    uses = with_furniture(content_uses, is_furniture[at])
     Plan { doubts: doubts_of(pages[at], findings[at], uses), uses }
   })
 }

@@ -61,7 +61,9 @@ pub fn parts(items: [Item], page: Context) -> List<Part> {
     found.push(part)
   }
 
-  // A week's date is cut as a dateline whatever its name, unless it's the title of one paragraph.
+  // A week's date is cut as a dateline whatever its name, unless it's the title of one paragraph,
+  // or of a sermon.
+  if page.holds_sermons { return found }
   for at in Set.of(found.filter_map(part => part.diary?.issue)) {
     item = items[at]
     if found[at].heads_week and not item.line.is_dateline() and not item.is_sheet_date {

@@ -195,3 +195,117 @@ test "each sermon of a long page is one notice of its own Sunday" (
   found = site([(path.replace("$", word.text)[..], source[..])])
   expect found.titles() == expected and found.ends_with(bodies.map(body => body[..]))
 }
+
+// Two weeks' pages with the same notices, which merge only if the pages aren't taken for sermons.
+fn is_cut(path: Str, top: Str) -> Bool {
+  pages = ["08", "15"].map(day => (path.replace("#", day), "{top}{notices}".replace("#", day)))
+  site(pages.map(((name, source)) => (name[..], source[..]))).of("Copies") == ["notice x2"]
+}
+
+const sunday = "Sunday # September 2019"
+
+test "a word for notices, in any of the three places, outweighs a word for sermons" {
+  word = each(
+    "notice",
+    "Notices",
+    "sheet",
+    "SHEETS",
+    "newsletter",
+    "newsletters",
+    "bulletin",
+    "bulletins",
+  )
+  expect is_cut("{word}/2019-09-#.html", "<h1>Sermon #</h1><p>{sunday}")
+  expect is_cut("sermons/2019-09-#.html", "<h1>Our {word} #</h1><p>{sunday}")
+  expect is_cut("sermons/2019-09-#.html", "<h1>Trinity #</h1><h2>{sunday} - {word}</h2>")
+}
+
+test "only whole words count" {
+  expect is_cut("sermonic/2019-09-#.html", "<h1>Lettering #</h1><p>{sunday}")
+  expect not is_cut("sermons/worksheet-2019-09-#.html", "<h1>Unnoticed #</h1><p>{sunday}")
+}
+
+test "the words count nowhere else" {
+  top = each(
+    "<title>Sermon #</title><h1>Trinity #</h1><p>{sunday}",
+    "<h1>Trinity #</h1><p>{sunday}<h3>Bishop's letter</h3><p>Read no. #<hr>",
+    "<h1>Trinity #</h1><p>{sunday}<p>Sermon for {sunday}",
+    "<h1>Trinity #</h1><p>Sermon series from 6 October 2019",
+    "<h1>Trinity #</h1><p>Hello.<p>The sermon on # September is by Ann.",
+    "<h1>Trinity #</h1><h2>Diary</h2><p>{sunday} - Sermon by Ann<h2>Notices</h2>",
+  )
+  expect is_cut("2019-09-#.html", top)
+  expect is_cut("news#.html", "<h1>News</h1><p>Sermon series from 6 October 2019")
+  expect not is_cut("sermons/2019-09-#.html", "<h1>Trinity #</h1><p>No notices on 6 October.")
+}
+
+test "the first of a page's weeks doesn't speak for the page" {
+  weeks = "<h2>Sunday 8 September 2019 - Sermon by Ann</h2>Hello"
+    + ["15", "22"].map(day => "<h2>{sunday}</h2>{notices}".replace("#", day)).join("")
+  expect site([("news.html", "<h1>News</h1>{weeks}")]).of("Copies") == ["notice x2"]
+}
+
+test "a sermon needs no date but its file's, and may begin with a time of day" {
+  expect not is_cut("sermons/2019-09-#.html", each("", "<p>At 6am they came."))
+  found = site([("letters/2019-09-15.html", "<p>At 6am they came.{coin}")])
+  expect found.titles() == ["notice 2019-09-15 At 6am they came"]
+}
+
+const menu = "<p><a href=/>Home</a> <a href=s>Sermons</a> <a href=n>Notices</a></p>"
+
+test "the site's banner and menu are set aside, and their words don't count" {
+  frame = "<h1>{each("Sermons from St Mary's", "St Mary's newsletter")}</h1>{menu}"
+  var pages: List<(Text, Text)> = [("index.html", "{frame}Hello")]
+  for day in ["08", "15"] {
+    pages.push(
+      ("2019-09-{day}.html", "{frame}<h2>Trinity #</h2><p>{sunday}{notices}".replace("#", day))
+    )
+    pages.push(
+      ("a/2019-09-{day}.html", "{frame}<h2>Homily #</h2><p>{sunday}{coin}".replace("#", day))
+    )
+  }
+
+  found = results(pages.map(((path, source)) => (path[..], source[..])))
+  expect found.of("Copies") == ["notice x2"] and found.of("A woman") == ["notice", "notice"]
+  expect found.count("furniture") == 10
+}
+
+test "a heading that only the letters have counts, even if it's set aside as furniture" {
+  source = "<h1>Vicar's letter</h1>{menu}<p>{sunday}<p>Dear friends,<p>Thought #."
+  pages = ["08", "15", "22"].map(day => ("2019-09-{day}.html", source.replace("#", day)))
+  found = site(pages.map(((path, text)) => (path[..], text[..])))
+  expect found.of("Dear friends") == ["notice", "notice", "notice"] and found.entries.size == 3
+  expect found.texts_of("furniture").has("Vicar's letter")
+}
+
+test "a sermon keeps its title, whatever that says and whatever dates it lists" {
+  title = each("Good news for the poor", "The Church", "Harvest")
+  body = each(
+    coin[..],
+    "{coin}<p>Sunday 6 October - Gift day</p><p>Sunday 13 October - Visitors</p>"[..],
+    "{coin}<p>13 September 2019</p>"[..],
+  )
+  found = site([("sermons/2019-09-15.html", "<h1>{title}</h1><p>Sunday 15 September 2019{body}")])
+  expect found.titles() == ["notice 2019-09-15 {title}"] and found.ends_with([body])
+}
+
+test "a heading over several sermons, or over a sermon's own heading, is a label" {
+  (source, titles) = each(
+    ("<h2>{sunday}</h2><h3>Coin</h3>{coin}", "Coin"),
+    ("<p>{sunday}<h2>Coin</h2>{coin}", "Coin"),
+    ("<h2>Coin</h2><p>{sunday}{coin}", "Coin"),
+    ("<p><b>Coin</b>{coin}<p><b>Sheep</b>{sheep}", "Coin, Sheep"),
+    ("<p>1 September 2019 - Coin{coin}<p>8 September 2019 - Sheep{sheep}", "Coin, Sheep"),
+  )
+  found = site([("2019-09-15.html", "<h1>Sermons</h1>{source.replace("#", "15")}")])
+  expect found.entries.map(entry => entry.title).join(", ") == titles
+  expect found.texts_of("label") == ["Sermons"]
+}
+
+test "a diary under a letter is cut as usual, and the letter keeps its title" {
+  head = each("<h1>{sunday} - Harvest</h1>", "<h1>Harvest</h1><p>{sunday}").replace("#", "15")
+  diary = "<h2>Diary</h2><h3>Saturday 5 October</h3><p>Fair at 2pm<p>Quiz at 7pm"
+  found = site([("letters/2019-09-15.html", "{head}{coin}{diary}")])
+  expect found.of("") == ["notice", "event 2019-10-05 14:00", "event 2019-10-05 19:00"]
+  expect found.entries[0].title.ends_with("Harvest") and found.entries[0].html.ends_with(coin)
+}

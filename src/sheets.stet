@@ -73,7 +73,8 @@ fn is_sheet(page: Content, opening: Opening, series_size: Int, repeats: Repeats)
 
 const longest_usual_notice = 400  // In bytes.
 
-// Sermons and letters are dated on Sundays too, and may all end in the same words.
+// Sermons and letters may not say that they are. They're dated on Sundays too, and may all end in
+// the same words.
 fn is_prose(blocks: [Block]) -> Bool {
   sizes = blocks.filter(block => rank_of(block) == plain_rank).map(block => block.text().size)
   2 * sizes.count(size => size > longest_usual_notice) > sizes.size
@@ -153,7 +154,7 @@ fn has_bare_time(line: Line) -> Bool {
     and not wording.has_relative_day(line, is_recurring: false)
 }
 
-const longest_head = 4  // In blocks, as with "Notices", a church, a feast and a date.
+pub const longest_head = 4  // In blocks, as with "Notices", a church, a feast and a date.
 
 fn opening_of(page: Content, order: Order?) -> Opening? {
   top = cutting.items_of(page.blocks.first_items(longest_head), order)
@@ -219,7 +220,7 @@ fn day_of(date: Date) -> WrittenDate {
 }
 
 // The day of the sheet that a line may date, which is a Sunday unless the page's date says so too.
-fn sheet_day(item: Item, page: PageDate?) -> WrittenDate? {
+pub fn sheet_day(item: Item, page: PageDate?) -> WrittenDate? {
   line = item.line
   is_only_named = line.other_words().count(word => not lines.is_filler(word.text))
       <= headings.words_in_name
@@ -237,7 +238,7 @@ fn sheet_day(item: Item, page: PageDate?) -> WrittenDate? {
 }
 
 // Whether the date is only the first of several in its style, outside any diary.
-fn has_like_date(date: Item, body: [Block]) -> Bool {
+pub fn has_like_date(date: Item, body: [Block]) -> Bool {
   for item in cutting.items_of(body, none) {
     if item.rank < plain_rank and heads_diary(item.line) { break }
     is_week = headings.is_dated_story(item) and headings.is_sunday(item)
