@@ -165,7 +165,11 @@ fn Cutter.use_of(edit self, items: [Item], at: Int) -> Use {
   if @context.kind is :single { return @start_if(@opening is none, :story, at) }
 
   is_decoration = item.line.tokens.all(token => token.kind is :mark)
-  if (item.block.gap is :rule or is_decoration) and not @is_after_title(at) { @opening = none }
+  if (item.block.gap is :rule or is_decoration)
+      and not (@is_after_title(at) or @is_after_sermon_head(items, at)) {
+    @opening = none
+  }
+
   if is_decoration { return :omitted(:decoration) }
 
   is_posting = item.line.stamp() == :posted
@@ -190,6 +194,15 @@ fn Cutter.start_if(edit self, starts: Bool, opening: Opening, at: Int) -> Use {
 
 fn Cutter.is_after_title(self, at: Int) -> Bool { @opening is some(:title(_)) and at == @first + 1 }
 
+// A sermon's title and date aren't an entry by themselves, whatever parts them from its text.
+fn Cutter.is_after_sermon_head(self, items: [Item], at: Int) -> Bool {
+  @context.holds_sermons
+    and @opening is some(:title(_))
+    and at == @first + 2
+    and not items[at - 1].line.dates.is_empty()
+    and not items[at - 1].line.text.ends_with(".")
+}
+
 // Whether a line that's only a date belongs to the open entry, as the day of its event may.
 fn Cutter.keeps_date(self, items: [Item], at: Int) -> Bool {
   item = items[at]
@@ -197,7 +210,8 @@ fn Cutter.keeps_date(self, items: [Item], at: Int) -> Bool {
     and items[last].rank == item.rank
     and (items[last].line.page_date() is none) == (item.line.page_date() is none)
   match @opening {
-    some(:title(rank)) if @is_after_title(at) => item.rank >= rank
+    some(:title(rank)) if @is_after_title(at) =>
+      item.rank >= rank or (@context.holds_sermons and not is_like_last_dateline)
     some(:title(rank)) => item.rank > rank and not is_like_last_dateline
     else => item.block.gap is :line_break and not is_like_last_dateline
   }
@@ -275,10 +289,15 @@ pub fn is_title(items: [Item], at: Int) -> Bool {
 
 fn Cutter.use_of_title(edit self, items: [Item], at: Int) -> Use {
   item = items[at]
+  if @context.holds_sermons and @is_after_title(at) and item.line.restates(@context.issue_date()) {
+    return :continues_entry
+  }
+
   if @opening is some(:title(rank)) and item.rank >= rank {
     is_subtitle = item.rank > rank or item.block.gap is :line_break
     is_only_when = item.line.other_words().all(word => word.text is "at" | "from" | "to" | "on")
-    if is_only_when or (@is_after_title(at) and is_subtitle) { return :continues_entry }
+    is_in_head = @is_after_title(at) or @is_after_sermon_head(items, at)
+    if is_only_when or (is_in_head and is_subtitle) { return :continues_entry }
   }
 
   if @labels.last() is some(label) and item.rank <= items[label].rank { @context.section = none }

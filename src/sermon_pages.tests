@@ -125,6 +125,10 @@ table Head   | markup: Str {
   over_date  | "<h1>@</h1><h2>%</h2>"
   two_lines  | "<p><b>@<br>%</b>"
   beside     | "<h1>% - @</h1>"
+  lesser     | "<h2>@</h2><h1>%</h1>"
+  over_rule  | "<h1>@</h1><p>%<hr>"
+  over_bold  | "<h1>@</h1><p>%<p><b>Luke 15</b>"
+  bold_first | "<h1>@</h1><p><b>Luke 15</b><p>%"
 }
 
 // Each # is the day, so those without one are in other sermons too.
