@@ -52,7 +52,10 @@ test "each titled story is a notice of its own date, wherever it is on its page"
   var source = layout.heading.replace("@", heading.text), expected = List<Text>()
   for at, dated in [first, second] + more {
     source.add(layout.date.replace("%", dated.day.text))
-    for name in ["Roof", "Organ"].first_items(if dated.has_two_stories { 2 } else { 1 }) {
+
+    // A second title that's more prominent than a bold date isn't under it.
+    count = if dated.has_two_stories and layout is not :bold_dates { 2 } else { 1 }
+    for name in ["Roof", "Organ"].first_items(count) {
       source.add("{layout.title.replace("#", "{name} no. {at}")}<p>One.<p>Two.")
       expected.push("{dated.day.iso} notice {name} no. {at}: <p>One.</p><p>Two.</p>")
     }
