@@ -29,7 +29,8 @@ pub type Announcement {
   pub readonly title: Text,
   pub readonly has_heading: Bool,  // The first block is the title, and nothing more.
   pub readonly section: Text?,
-  pub readonly dateline: Text?,  // Kept if it says when this happens, or has no year.
+  pub readonly dateline: Text?,         // Kept if it says when this happens, or has no year.
+  pub readonly doubtful_sunday: Text?,  // It's an event under this day, which may be a week's date.
   pub readonly published: PageDate?,
   pub readonly issued: Date?,  // The day of its issue or its dateline, or a monthly issue's first.
   pub readonly particulars: Particulars,
@@ -131,6 +132,7 @@ pub fn announce(content: [Block], place: Context, order: Order?) -> Announcement
     section: context.section,
     dateline: footing.shown?.line.text
       else if footing.lacks_year { context.dateline } else { none },
+    doubtful_sunday: if footing.verdict.kind is :event { context.doubtful_sunday } else { none },
     published,
     issued,
     particulars: particulars_of(entry, context, section, footing, issued),

@@ -33,6 +33,8 @@ pub data Context {
   section: Text? = none,         // A heading over several entries.
   page_label: Text? = none,      // A page's heading over its stories, which isn't part of them.
   issue: Issue? = none,          // Only in a diary, whose `dateline` is always one of its own.
+  // The day of a diary that it's under, if that may be a week's date.
+  doubtful_sunday: Text? = none,
   setting: Setting = Setting {},
 }
 
@@ -99,6 +101,9 @@ pub fn cut(
   for at, part in parts {
     cutter.enter(items, at, part)
     uses.push(cutter.use_of(items, at))
+    if edit uses[at] is :starts_entry(entry) {
+      entry.doubtful_sunday = cutter.doubtful_sunday(items, at)
+    }
   }
 
   for at, setting in outline.settings(items, uses, parts, context) {
@@ -183,6 +188,18 @@ fn Cutter.use_of(edit self, items: [Item], at: Int) -> Use {
   if @lists_other_day(items, at) { @opening = none }
   if is_title(items, at) { return @use_of_title(items, at) }
   @start_if(@opening is none or @starts_untitled(items, at), @opening_of(item.line), at)
+}
+
+// A diary only ends at a date that's more prominent than its heading. So a Sunday in the style of
+// its week's date may really be the next week's, and the events under it that week's notices.
+fn Cutter.doubtful_sunday(self, items: [Item], at: Int) -> Text? {
+  (item, week) = (items[at], items[try @part.diary?.issue])
+  is_day = item.rank <= min(week.rank, bold_rank) and item.line.starts_with_date()
+  day = if is_day { item } else { items[try @dateline] }
+  is_like_week =
+    day.rank == week.rank and day.line.times.is_empty() and not week.line.dates.is_empty()
+  is_in_force = is_day or @context.dateline is not none
+  if is_in_force and is_like_week and headings.is_sunday(day) { day.line.text } else { none }
 }
 
 fn Cutter.start_if(edit self, starts: Bool, opening: Opening, at: Int) -> Use {

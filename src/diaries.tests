@@ -415,3 +415,88 @@ test "a Sunday's announcement at the top of a page keeps its words" {
   found = results([(path, "{top}<p>Come<p>Bring a friend<h2>Other events</h2>{two_dates}")])
   expect found.of("Gift day").size == 1
 }
+
+test "what a later week's date makes an event is listed as a guess" {
+  source = """
+    <h1>News</h1><h2>Sunday 15 September 2019</h2><p>Flowers are by Brown.
+    <h2>Diary</h2><p>Saturday 5 October 2019 - Quiz, 7pm
+    <h2>Sunday 22 September 2019</h2><p>Flowers are by Green.
+    """
+  found = results([("news.html", source)])
+  expect found.of("") == ["notice", "event 2019-10-05 19:00", "event 2019-09-22"]
+  expect found.texts_of("event_day") == ["Flowers are by Green."] and found.rows.size == 8
+}
+
+test "a Sunday with a name may be a later week's date too" {
+  week = "<h3>Sunday 15 September 2019</h3><p>Hello<h2>Diary</h2>{two_dates}"
+  days =
+    "<h3>Sunday 22 September 2019 - Harvest</h3><p>Flowers<h3>Sunday 6 October - Mass, 9am</h3>"
+  expect results([("news.html", "<h1>News</h1>{week}{days}")]).texts_of("event_day")
+    == ["Sunday 22 September 2019 - Harvest"]
+}
+
+test "an event has one row for its day, whatever else its repeats make doubtful" {
+  found = results([
+    (
+      "news.html",
+      """
+        <h1>News</h1><h2>Sunday 15 September 2019</h2><p>Hello<h2>Diary</h2>
+        <h2>Sunday 22 September 2019</h2><p>Saturday 5 October - Quiz, 7pm
+        <p>Sunday 6 October - Harvest<p>Evensong at 6pm
+        <h2>Sunday 29 September 2019</h2><p>Saturday 5 October - QUIZ, 7pm!
+        """,
+    ),
+  ])
+  rows = found.rows.filter(row => row.finding.topic == "event_day")
+  expect rows.map(row => (row.finding.entry, row.places.size)).sorted()
+    == [("evensong-at-6pm", 1), ("harvest", 1), ("quiz-7pm", 2)]
+}
+
+// The test below puts days in several styles into a week's diary, and expects guesses for just
+// some.
+
+// The # is a date.
+table DateStyle | markup: Str {
+  level_2       | "<h2>#</h2>"
+  level_3       | "<h3>#</h3>"
+  bold          | "<p><b>#</b>"
+  plain         | "<p>#"
+}
+
+table DiaryDay | text: Str                  | is_sunday: Bool {
+  next_week    | "Sunday 22 September 2019" | true
+  no_weekday   | "29 September 2019"        | true
+  no_year      | "Sunday 6 October"         | true
+  saturday     | "Saturday 5 October 2019"  | false
+}
+
+// The # tells one from another.
+table Wording | text: Str {
+  untimed     | "Flowers from house #."
+  timed       | "Talk no. # at 7pm"
+  dated       | "Walk no. # on 12 October 2019 at 2pm"
+}
+
+data DayInDiary { day: DiaryDay, style: DateStyle, events: [Wording; 2] }
+
+test "an event's day is a guess just if it's under a Sunday in the style of its week's date" (
+  week: DateStyle,
+  days: List<DayInDiary>,
+) {
+  var source = "<h1>News</h1>{week.markup.replace("#", "Sunday 15 September 2019")}"
+  source.add("<p>Hello<h2>Diary</h2>{two_dates}")
+  var guessed = List<Text>()
+  for at, drawn in days {
+    source.add(drawn.style.markup.replace("#", drawn.day.text))
+    for index, event in drawn.events {
+      text = event.text.replace("#", "{100 + 2 * at + index}")
+      source.add("<p>{text}<hr>")
+      if drawn.day.is_sunday and drawn.style == week { guessed.push(text) }
+    }
+  }
+
+  found = results([("news.html", source)])
+  expect found.entries.count(entry => entry.kind is :event) == 2 + 2 * days.size
+  expect found.texts_of("event_day").sorted() == guessed.sorted()
+  expect found.count("event_day") == guessed.size
+}

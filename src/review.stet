@@ -199,6 +199,7 @@ fn doubts_of(entry: Entry) -> List<Doubt> {
   }
 
   var all = entry.copies.flat_map(one => one.doubts)
+  all.append(sunday_doubts(entry, all))
   for block in entry.first().blocks {
     for link in Set.of(block.spans.filter_map(span => span.link)) {
       if link.starts_with("/") {
@@ -216,6 +217,24 @@ fn doubts_of(entry: Entry) -> List<Doubt> {
   }
 
   all
+}
+
+// Doubts the day of each copy that's under a doubtful Sunday. All of them are worded alike, and as
+// any doubt about its day in `raised` is, so that they're one row.
+fn sunday_doubts(entry: Entry, raised: [Doubt]) -> List<Doubt> {
+  sunday = entry.copies.filter_map(one => one.doubtful_sunday).first() else return []
+  model = raised.first_where(doubt => doubt.topic is :event_day) else Doubt {
+    topic: :event_day,
+    place: "",
+    text: entry.first().blocks[0].text(),
+    outcome: sunday,
+  }
+
+  entry.copies.filter_map(one => {
+    is_doubted = one.doubts.any(doubt => doubt.topic is :event_day)
+    if one.doubtful_sunday is none or is_doubted { return none }
+    Doubt { ..model, place: one.blocks[0].place() }
+  })
 }
 
 // Finds the entries that share a title, unless they're events on different days.
