@@ -45,7 +45,7 @@ Dates and times
 Cutting and classifying
 - A page is cut if its name, title or first heading says news or diary, if it's a dated issue, or if it has a news section or two dated parts. Any other page is one entry.
 - An entry begins at a heading, a short bold line, a rule or a date. Without a title, each paragraph of a week's notices is an entry, while a dated story runs to the next date.
-- A heading over two or more dates in one style is a label, also where each has titles under it. Over titled stories, a page's own heading doesn't keep them from merging with another page's, unless it has a date.
+- A heading over two or more dates in one style is a label, also where each has titles under it. If each of those dates is straight over a story's title, the page's own heading doesn't keep its stories from merging with another page's, unless it has a date.
 - A dateline heads a week's notices if it says "Sunday", "week" or "notices", if it's a Sunday with a diary under it, or if all of the page's datelines are Sundays.
 - An event has a date, and a time or a word such as "concert", and doesn't look back as "thanks" does. In a diary, a date is enough if it begins a line or a row, and on a diary page wherever it is. Outside news, a time under a date is enough too.
 - In a diary, a line that begins with a date isn't a story, and ends an entry that's on another day. "1 December - Advent Sunday" is an event there, unless something is listed under it.

@@ -328,15 +328,11 @@ fn Cutter.use_of_title(edit self, items: [Item], at: Int) -> Use {
   }
 
   if @names_issue(items, at) { return :omitted(:label) }
-  heads_entries = if @context.holds_sermons {
-    labels_sermons(items, at)
-  } else {
-    is_label(items, at)
-  }
+  is_section = if @context.holds_sermons { labels_sermons(items, at) } else { is_label(items, at) }
 
-  if not heads_entries { return @start_if(true, :title(item.rank), at) }
+  if not is_section { return @start_if(true, :title(item.rank), at) }
   @context.section = item.line.text
-  if at == 0 and item.line.dates.is_empty() and heads_titled_stories(items, at) {
+  if at == 0 and item.line.dates.is_empty() and not heads_entries(items, at) {
     @context.page_label = item.line.text
   }
 
@@ -347,8 +343,13 @@ fn Cutter.use_of_title(edit self, items: [Item], at: Int) -> Use {
 
 // Whether a title heads several entries, or a whole page of them.
 pub fn is_label(items: [Item], at: Int) -> Bool {
+  not items[at].line.starts_with_date()
+    and (heads_entries(items, at) or heads_titled_stories(items, at))
+}
+
+// Whether its words show that, or what stands between it and the next title.
+fn heads_entries(items: [Item], at: Int) -> Bool {
   item = items[at]
-  if item.line.starts_with_date() { return false }
   if item.line.is_generic() or (at == 0 and item.line.names_news()) { return true }
 
   // A diary may have just one date left in it, but "A date for your diary" is a title.
@@ -369,7 +370,7 @@ pub fn is_label(items: [Item], at: Int) -> Bool {
     and end < items.size
     and item.rank < items[end].rank
     and (items[end].rank < bold_rank or at == 0)
-  heads_titles or datelines >= 2 or dated_lines >= 2 or heads_titled_stories(items, at)
+  heads_titles or datelines >= 2 or dated_lines >= 2
 }
 
 // The same on a page of sermons, where "Good news" is a title, and a letter may list some dates.
@@ -383,7 +384,7 @@ fn labels_sermons(page: [Item], at: Int) -> Bool {
     return false
   }
 
-  if under_first_date(items, at) is not none { return true }
+  if two_dates_under(items, at) is not none { return true }
 
   end = next_title(items, at)
   under = items[at + 1..end]
@@ -397,7 +398,7 @@ fn labels_sermons(page: [Item], at: Int) -> Bool {
       or items[end + 1..].first_where(next => next.rank <= title.rank)?.rank == title.rank
   }
 
-  under.count(each => each.is_dateline) >= 2 or (not has_date and under.count(is_dated_line) >= 2)
+  under.count(each => each.is_dateline or (not has_date and is_dated_line(each))) >= 2
 }
 
 // The next title, apart from the lesser ones that begin with a date, or else the end of the page.
@@ -414,12 +415,16 @@ fn next_title(items: [Item], at: Int) -> Int {
 
 fn is_dated_line(item: Item) -> Bool { item.line.starts_with_date() and not item.is_dateline }
 
+// Over titles that are more prominent than their dates, it takes two to show which is whose.
 fn heads_titled_stories(items: [Item], at: Int) -> Bool {
-  under_first_date(items, at) is some(story) and story.any(item => item.rank < plain_rank)
+  some((first, second)) = two_dates_under(items, at) else return false
+  titles = items[first + 1..second].filter(item => item.rank < plain_rank)
+  titles.any(title => title.rank > items[first].rank)
+    or (not titles.is_empty() and second + 1 < items.size and is_title(items, second + 1))
 }
 
-// If a title stands over several dates in one style, returns what lies between the first two.
-fn under_first_date(items: [Item], at: Int) -> [Item]? {
+// The first two dates under a title, if they're in one style and have only a story between them.
+fn two_dates_under(items: [Item], at: Int) -> (Int, Int)? {
   var first = at + 1
   while first < items.size and not (items[first].is_dateline or is_title(items, first)) {
     first += 1
@@ -437,11 +442,7 @@ fn under_first_date(items: [Item], at: Int) -> [Item]? {
     item = items[next]
     if item.rank == date.rank and headings.is_date_heading(item) {
       // Straight under a later title, it's that title's date.
-      return if next > first + 2 and is_title(items, next - 1) {
-        none
-      } else {
-        items[first + 1..next]
-      }
+      return if next > first + 2 and is_title(items, next - 1) { none } else { (first, next) }
     }
 
     // A date's titles may be more prominent than it is, and the first of them shows their style.

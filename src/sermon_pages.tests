@@ -298,6 +298,10 @@ test "a heading over several sermons, or over a sermon's own heading, is a label
     ("<h2>{sunday}</h2><h3>Coin</h3>{coin}", "Coin"),
     ("<p>{sunday}<h2>Coin</h2>{coin}", "Coin"),
     ("<h2>Coin</h2><p>{sunday}{coin}", "Coin"),
+    (
+      "<h2>1 September 2019 - Coin</h2>{coin}<h2>{sunday}</h2><p>Sheep",
+      "1 September 2019 - Coin, Sheep",
+    ),
     ("<p><b>Coin</b>{coin}<p><b>Sheep</b>{sheep}", "Coin, Sheep"),
     ("<p>1 September 2019 - Coin{coin}<p>8 September 2019 - Sheep{sheep}", "Coin, Sheep"),
   )

@@ -95,3 +95,17 @@ test "a title over its own date stays a title, whatever lesser headings follow" 
   expect found.of("Supper") + found.of("Quiz")
     == ["event 2019-10-05 19:00", "event 2019-10-12 19:00"]
 }
+
+test "an event keeps its title and its date, though a subheading has another date under it" {
+  source = """
+    <h2>Supper</h2><p>5 October 2019<p>At 7pm<h3>Tickets</h3><p>Book by<p>27 September 2019<p>Ask Ann
+    """
+  expect results([("news.html", source)]).of("Supper") == ["event 2019-10-05 19:00"]
+}
+
+test "the headings of two calendars still keep their meetings apart" {
+  months =
+    "<h2>May 2019</h2><h3>4 May 2019</h3>Meeting at 7pm<h2>June 2019</h2><h3>1 June 2019</h3>Tea"
+  found = results([("a.html", "<h1>Choir</h1>{months}"), ("b.html", "<h1>Youth</h1>{months}")])
+  expect found.of("Meeting") == ["event 2019-05-04 19:00", "event 2019-05-04 19:00"]
+}
