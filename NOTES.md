@@ -64,8 +64,9 @@ The head of a sheet
 Sermons and letters (README.md has the main rule)
 - A page that holds sermons is never a sheet, and none of its dates heads a week's notices. It still counts as another day's page when the sheets are found.
 - A page's first heading is the first heading or short bold line that isn't furniture. One that opens the page and was set aside counts too, unless it has a link, or also opens an undated page, as the site's banner does.
-- The line that gives a page's date is the first of its first four blocks to name a day or a month. It has to be a dateline, to be a date that could head a sheet, or to agree with any date that the page has already. A sentence counts only as the page's first text, with the page's own day. A line of a diary doesn't count, and nor does the first of several dated titles.
+- The line that gives a page's date is the first of its first four blocks to name a day or a month. It has to be a dateline, to be a date that could head a sheet, or to agree with any date that the page has already, as a Sunday within six days does. A sentence counts only as the page's first text, with the page's own day. A line of a diary doesn't count, and nor does the first of several dated titles.
 - A heading over one sermon is its title, even if it says "news". Of two headings above its text, the lower is the title and the upper the `section`, unless the date is above both, or the lower is a bold line or has the date in it.
+- Bold words that open a paragraph don't end a sermon, unless its first paragraph opens that way too.
 - A sermon's title and date stay with its text, even if the date is the more prominent, or a rule or a bold line follows them.
 - A date heading with a Sunday's name, such as "Sunday 15 September 2019 - Trinity 13", both dates a sermon and titles it, if it has no other title.
 

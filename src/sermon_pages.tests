@@ -137,6 +137,7 @@ table Paragraph | text: Str {
   prayer        | "In the name of the Father."
   greeting      | "Dear friends,"
   as_on_sheets  | "Copies of the sermon are in the porch."
+  stressed      | "<strong>First,</strong> listen."
   other_words   | "See the notices in the bulletin."
 }
 
@@ -253,6 +254,11 @@ test "a sermon needs no date but its file's, and may begin with a time of day" {
   expect not is_cut("sermons/2019-09-#.html", each("", "<p>At 6am they came."))
   found = site([("letters/2019-09-15.html", "<p>At 6am they came.{coin}")])
   expect found.titles() == ["notice 2019-09-15 At 6am they came"]
+}
+
+test "a letter may be filed a few days from its Sunday" {
+  path = each("2019-09-13.html", "2019-09-16.html")
+  expect site([(path, "<p>Letter for Sunday 15 September 2019{coin}")]).ends_with([coin])
 }
 
 const menu = "<p><a href=/>Home</a> <a href=s>Sermons</a> <a href=n>Notices</a></p>"

@@ -1,5 +1,6 @@
 // Finds the pages that hold sermons or letters. One may look just like a weekly sheet, so this goes
 // by a few words in a few places, as README.md says, and not by what the page's text is like.
+import time
 import ./blocks { Block }
 import ./cutting { Item }
 import ./dates { Order }
@@ -80,5 +81,11 @@ fn dating_line(page: Content, order: Order?) -> Line? {
 fn agrees(item: Item, page: PageDate?) -> Bool {
   stated = item.line.page_date() else return false
   filed = page else return true
+
+  // A page may be filed a few days before its Sunday, or after it.
+  if (stated, filed) is (:day(day), :day(other)) and day.weekday() == 7 {
+    return time.days_between(day, other).abs() < 7
+  }
+
   page_dates.contains(filed, stated) or page_dates.contains(stated, filed)
 }
