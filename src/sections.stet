@@ -1,10 +1,11 @@
 // Follows a page's headings, to find which of its parts are news and which are diaries.
 import time
-import ./cutting { Context, Item, PageKind, bold_rank, is_label, is_title, plain_rank }
+import ./cutting { Context, Item, PageKind, bold_rank, is_title, plain_rank }
 import ./headings {
   heads_diary, heads_news, is_date, is_date_heading, is_sunday, states_year, weekday_of,
 }
 import ./years { PageDate }
+import ./labels
 
 // A diary in news, which the date above it is no day of. Its fields are positions of items.
 pub data Diary {
@@ -187,7 +188,7 @@ fn heads_section(items: [Item], at: Int) -> Bool {
   heads_date = items.get(at + 1) is some(next)
     and ((item.rank < next.rank < plain_rank and is_date(next))
       or (heads_diary(item.line) and item.rank < next.rank and next.line.starts_with_date()))
-  is_date(item) or heads_date or (is_title(items, at) and is_label(items, at))
+  is_date(item) or heads_date or (is_title(items, at) and labels.is_label(items, at))
 }
 
 // A sheet that's laid out as a table may have its own date in the first row.

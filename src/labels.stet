@@ -1,0 +1,115 @@
+// Tells a label, which heads several entries, from the title of one.
+import ./cutting { Item, bold_rank, is_title, plain_rank }
+import ./headings
+
+// Whether a title heads several entries, or a whole page of them.
+pub fn is_label(items: [Item], at: Int) -> Bool {
+  not items[at].line.starts_with_date()
+    and (heads_entries(items, at) or heads_titled_stories(items, at))
+}
+
+// Whether its words show that, or what stands between it and the next title.
+pub fn heads_entries(items: [Item], at: Int) -> Bool {
+  item = items[at]
+  if item.line.is_generic() or (at == 0 and item.line.names_news()) { return true }
+
+  // A diary may have just one date left in it, but "A date for your diary" is a title.
+  if item.line.has_word(word => word is "diary" | "calendar")
+      and not item.line.has_word(word => word == "date")
+      and items.get(at + 1) is some(next)
+      and next.rank > item.rank
+      and next.line.starts_with_date() {
+    return true
+  }
+
+  end = next_title(items, at)
+  datelines = items[at + 1..end].count(under => under.is_dateline)
+  dated_lines = items[at + 1..end].count(is_dated_line)
+
+  // A real heading with only a bold line under it is more often a title and a subtitle.
+  heads_titles = end == at + 1
+    and end < items.size
+    and item.rank < items[end].rank
+    and (items[end].rank < bold_rank or at == 0)
+  heads_titles or datelines >= 2 or dated_lines >= 2
+}
+
+// The same on a page of sermons, where "Good news" is a title, and a letter may list some dates.
+pub fn is_label_among_sermons(page: [Item], at: Int) -> Bool {
+  // A letter may end with its date.
+  items = if page.last()?.is_dateline == true { page[..page.size - 1] } else { page }
+  item = items[at]
+  if item.line.starts_with_date() { return false }
+  if item.line.is_generic() and item.line.names_news() { return true }
+  if items.get(at - 1) is some(above) and above.is_dateline and not above.line.dates.is_empty() {
+    return false
+  }
+
+  if two_dates_under(items, at) is not none { return true }
+
+  end = next_title(items, at)
+  under = items[at + 1..end]
+  has_date =
+    under.first() is some(first) and not first.line.dates.is_empty() and not is_dated_line(first)
+  if under.size == (if has_date { 1 } else { 0 })
+      and items.get(end) is some(title)
+      and title.rank > item.rank {
+    // A bold line or a date is only a subtitle, unless it's the first of several.
+    return (title.rank < bold_rank and title.line.dates.is_empty())
+      or items[end + 1..].first_where(next => next.rank <= title.rank)?.rank == title.rank
+  }
+
+  under.count(each => each.is_dateline or (not has_date and is_dated_line(each))) >= 2
+}
+
+// The next title, apart from the lesser ones that begin with a date, or else the end of the page.
+fn next_title(items: [Item], at: Int) -> Int {
+  for next in at + 1..items.size {
+    is_dated = items[next].is_dateline or items[next].line.starts_with_date()
+    if is_title(items, next) and (not is_dated or items[next].rank <= items[at].rank) {
+      return next
+    }
+  }
+
+  items.size
+}
+
+fn is_dated_line(item: Item) -> Bool { item.line.starts_with_date() and not item.is_dateline }
+
+// Over titles that are more prominent than their dates, it takes two to show which is whose.
+fn heads_titled_stories(items: [Item], at: Int) -> Bool {
+  some((first, second)) = two_dates_under(items, at) else return false
+  titles = items[first + 1..second].filter(item => item.rank < plain_rank)
+  titles.any(title => title.rank > items[first].rank)
+    or (not titles.is_empty() and second + 1 < items.size and is_title(items, second + 1))
+}
+
+// The first two dates under a title, if they're in one style and have only a story between them.
+fn two_dates_under(items: [Item], at: Int) -> (Int, Int)? {
+  var first = at + 1
+  while first < items.size and not (items[first].is_dateline or is_title(items, first)) {
+    first += 1
+  }
+
+  (rank, date) = (items[at].rank, try items.get(first))
+  is_under = if first == at + 1 {
+    at == 0 or rank < date.rank
+  } else {
+    rank < date.rank < plain_rank and not items[..at].any(item => item.is_dateline)
+  }
+
+  if not (is_under and headings.is_date(date)) { return none }
+  for next in first + 1..items.size {
+    item = items[next]
+    if item.rank == date.rank and headings.is_date_heading(item) {
+      // Straight under a later title, it's that title's date.
+      return if next > first + 2 and is_title(items, next - 1) { none } else { (first, next) }
+    }
+
+    // A date's titles may be more prominent than it is, and the first of them shows their style.
+    is_in_story = item.rank > date.rank or (item.rank > rank and item.rank >= items[first + 1].rank)
+    if is_title(items, next) and not is_in_story { break }
+  }
+
+  none
+}
