@@ -98,7 +98,7 @@ fn two_dates_under(items: [Item], at: Int) -> (Int, Int)? {
     rank < date.rank < plain_rank and not items[..at].any(item => item.is_dateline)
   }
 
-  if not (is_under and headings.is_date(date)) { return none }
+  if not (is_under and headings.is_date_heading(date)) { return none }
   for next in first + 1..items.size {
     item = items[next]
     if item.rank == date.rank and headings.is_date_heading(item) {

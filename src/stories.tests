@@ -75,6 +75,13 @@ test "the first story has its date, even if it's only a title" {
   expect results([("a.html", source)]).texts_of("label") == ["Talks"]
 }
 
+test "the first story has its date, even if a name is beside that date" {
+  story = "<h2># June 2019 - Gift day</h2><h3>Roof</h3>It leaks"
+  found = results([("a.html", "<h1>Us</h1>{story.replace("#", "3")}{story.replace("#", "4")}")])
+  expect found.entries.filter_map(entry => entry.published) == ["2019-06-03", "2019-06-04"]
+  expect found.texts_of("label") == ["Us"]
+}
+
 test "a story on two pages is one entry, whatever the pages are headed" {
   stories = "<h2>3 June 2019</h2><h3>Roof</h3>It leaks<h2>4 June 2019</h2><h3>Organ</h3>It squeaks"
   found = results([("a.html", "<h1>Parish life</h1>{stories}"), ("b.html", "<h1>Us</h1>{stories}")])
