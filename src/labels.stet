@@ -92,10 +92,12 @@ fn two_dates_under(items: [Item], at: Int) -> (Int, Int)? {
   }
 
   (rank, date) = (items[at].rank, try items.get(first))
+
+  // Only above the page's first date may a label have an introduction.
   is_under = if first == at + 1 {
     at == 0 or rank < date.rank
   } else {
-    rank < date.rank < plain_rank and not items[..at].any(item => item.is_dateline)
+    rank < date.rank < plain_rank and items[..at].find_last_where(item => item.is_dateline) is none
   }
 
   if not (is_under and headings.is_date_heading(date)) { return none }

@@ -48,6 +48,13 @@ awk 'BEGIN {
 grep -qF 'Read 1,300 pages, and merged 975 repeats.' summary
 grep -qF 'Notices: 1,625. Events: 0. Standing information: 0.' summary
 
+# The same pages are sermons if their folder says so.
+mkdir preached
+cp -R named preached/sermons
+"$PROGRAM" preached preached-out > summary
+grep -qF 'Read 1,300 pages, and merged 0 repeats.' summary
+test "$(grep -c 'Helpers wanted.*Flowers from' preached-out/import.csv)" = 1300
+
 repeat() { awk -v text="$1" 'BEGIN { for (n = 0; n < 50000; n++) printf "%s", text }'; }
 repeat '<font><b>x </i>' > odd/unclosed.html
 repeat '<table><tr><td>x' > odd/nested.html
@@ -59,5 +66,6 @@ repeat '<p>5 May 2018<p>x' > odd/news-datelines.html
 repeat '<tr><td>5 May 2018<td>Fair<tr><td><td>Quiz at 7pm' > odd/diary-rows.html
 repeat '<a href=x>x</a><br>' > odd/links.html
 repeat '<h2>Sunday 6 May 2018</h2>x<h3>Diary</h3>Sat 12 May - Fair' > odd/news-weeks.html
+repeat '<h2>Sunday 6 May 2018</h2><h3>Coin</h3>x<p>y' > odd/sermons.html
 "$PROGRAM" odd odd-out > summary
-grep -qF 'Read 10 pages' summary
+grep -qF 'Read 11 pages' summary
