@@ -45,7 +45,7 @@ Dates and times
 Cutting and classifying
 - A page is cut if its name, title or first heading says news or diary, if it's a dated issue, or if it has a news section or two dated parts. Any other page is one entry.
 - An entry begins at a heading, a short bold line, a rule or a date. Without a title, each paragraph of a week's notices is an entry, while a dated story runs to the next date.
-- A heading over two or more dates in one style is a label, also where each has titles under it. If each of those dates is straight over a story's title, the page's own heading doesn't keep its stories from merging with another page's, unless it has a date.
+- A heading over two or more dates in one style is a label, also where each has titles under it. If it's the page's own heading, has no date, and has just one date between it and the first story's title, it doesn't keep those stories from merging with another page's.
 - A dateline heads a week's notices if it says "Sunday", "week" or "notices", if it's a Sunday with a diary under it, or if all of the page's datelines are Sundays.
 - An event has a date, and a time or a word such as "concert", and doesn't look back as "thanks" does. In a diary, a date is enough if it begins a line or a row, and on a diary page wherever it is. Outside news, a time under a date is enough too.
 - In a diary, a line that begins with a date isn't a story, and ends an entry that's on another day. "1 December - Advent Sunday" is an event there, unless something is listed under it.
@@ -66,7 +66,7 @@ Sermons and letters (README.md has the main rule)
 - A page's first heading is the first heading or short bold line that isn't furniture. One that opens the page and was set aside counts too, unless it has a link, or also opens an undated page, as the site's banner does.
 - The line that gives a page's date is the first of its first four blocks to name a day or a month. It has to be a dateline, to be a date that could head a sheet, or to agree with any date that the page has already, as a Sunday within six days does. A sentence counts only as the page's first text, with the page's own day. A line of a diary doesn't count, and nor does the first of several dated titles.
 - A heading over one sermon is its title, even if it says "news". Of two headings above its text, the lower is the title and the upper the `section`, unless the date is above both, or the lower is a bold line or has the date in it.
-- Bold words that open a paragraph don't end a sermon, unless its first paragraph opens that way too.
+- Bold words that open a paragraph don't end a sermon, unless it has no date and its first paragraph opens that way too.
 - A sermon's title and date stay with its text, even if the date is the more prominent, or a rule or a bold line follows them.
 - A date heading with a Sunday's name, such as "Sunday 15 September 2019 - Trinity 13", both dates a sermon and titles it, if it has no other title.
 

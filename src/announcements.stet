@@ -456,12 +456,16 @@ fn title_of(entry: [Passage], context: Context) -> (Text, Bool, List<Doubt>) {
     return (first.line.text, first.block.link_labels().is_empty() and entry.size > 1, [])
   }
 
-  if first.block.lead_in() is some(lead) and not lines.parse(lead, none).other_words().is_empty() {
+  heading = if context.has_titled_dateline { context.dateline } else { none }
+  if heading is none
+      and first.block.lead_in() is some(lead)
+      and not lines.parse(lead, none).other_words().is_empty() {
     return (unicode.trim_where(lead, c => c is ' ' | ':' | '.' | '-' | '–' | '—'), false, [])
   }
 
   page_title = if context.kind is :single { context.page_title } else { none }
-  title = (if context.has_titled_dateline { context.dateline } else { page_title })
+  title = heading
+    else page_title
     else entry.first_items(2).filter_map(passage => opening_words(passage.line)).first()
     else context.section
     else first.line.text

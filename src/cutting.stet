@@ -377,10 +377,13 @@ fn Cutter.starts_untitled(self, items: [Item], at: Int) -> Bool {
     return true
   }
 
-  // A sermon's bold words are only emphasis, unless it began with such words for a title.
-  is_sermon = @context.holds_sermons and not @part.is_diary
+  // A sermon's bold words are only emphasis, unless such words are all that parts the sermons.
+  is_dated = @context.dateline is not none or @context.issue_date() is some(:day(_))
+  is_emphasis =
+    @context.holds_sermons and not @part.is_diary and (is_dated or first.block.lead_in() is none)
   if item.block.lead_in() is not none
-      and (not (is_same_paragraph or is_sermon) or first.block.lead_in() is not none) {
+      and not is_emphasis
+      and (not is_same_paragraph or first.block.lead_in() is not none) {
     return not first.line.starts_with_date() or not is_same_paragraph
   }
 

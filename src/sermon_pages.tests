@@ -256,6 +256,14 @@ test "a sermon needs no date but its file's, and may begin with a time of day" {
   expect found.titles() == ["notice 2019-09-15 At 6am they came"]
 }
 
+test "bold opening words neither title nor cut a sermon, unless nothing else parts the sermons" {
+  body = "<p><strong>First,</strong> listen.</p><p><strong>Then,</strong> go.</p>"
+  head = "Sunday 15 September 2019 - Trinity 13"
+  found = site([("sermons/2019-09-15.html", "<h1>{head}</h1>{body}")])
+  expect found.titles() == ["notice 2019-09-15 {head}"] and found.ends_with([body])
+  expect site([("news/sermons.html", body)]).entries.size == 2
+}
+
 test "a letter may be filed a few days from its Sunday" {
   path = each("2019-09-13.html", "2019-09-16.html")
   expect site([(path, "<p>Letter for Sunday 15 September 2019{coin}")]).ends_with([coin])
