@@ -11,3 +11,50 @@ test "the day that a footer says the page was changed is no event's" {
   source = "<h1>News</h1><h3>Quiz</h3>At 7pm<p>&copy; St Mary's. Last updated 3 May 2019"
   expect results([("news.html", source)]).of("") == ["notice"]
 }
+
+const openings: [Str] = [
+  "Update:", "UPDATE -", "Updated", "Revised", "Modified", "Added", "Published", "Posted",
+  "Website update:", "Site plans updated",
+]
+
+// Each # is a date.
+const announcements: [Str] = [
+  "now on # at 7pm",
+  "date: #",
+  "rota from #",
+  "#: the fete is off",
+  "concert in church, #",
+  "2019 fees apply",
+  "in 2019, our history is for sale",
+]
+
+test "a line that announces something is imported, whatever word it opens with" {
+  line = "{each(openings)} {each(announcements).replace("#", "12 October 2019")}"
+  source = each("<p>{line}<p>More", "<h3>Title</h3>Text<p>{line}")
+  found = results([(each("news.html", "a.html"), source)])
+  expect found.of(line).size == 1 and found.count("page_date") == 0
+}
+
+const stamps: [Str] = [
+  "Updated #",
+  "Last update: #",
+  "This page was last modified on # at 10:15 GMT",
+  "Revised # by Ann Smith",
+  "Last updated by Ann, #",
+  "Last updated # (JS)",
+  "&copy; 2018 St Mary's PCC, registered charity 1234. Last updated #",
+  "Page maintained by Ann, last updated on #",
+  "St Mary's &copy; PCC | Updated: #",
+]
+
+test "a line that says when its page was changed dates the page, and is in no entry" {
+  source = "<h3>Quiz</h3>At 7pm<p>{each(stamps).replace("#", each("3 May 2019", "3/5/2019"))}"
+  [quiz] = results([(each("news.html", "a.html"), source)]).entries else panic("{source}")
+  expect quiz.html == "<p>At 7pm</p>" and quiz.published == "2019-05-03"
+}
+
+test "a line that says when a story was posted dates the story" {
+  line = each("Posted #", "Added by Ann on #", "Posted in Music on #", "Posted # | 2 comments")
+  source = "<h3>Roof</h3>It leaks<p>{line.replace("#", "3 May 2019")}"
+  expect results([("news.html", source)]).entries.map(entry => entry.published) == ["2019-05-03"]
+}
