@@ -210,15 +210,53 @@ pub fn is_liturgical(word: Str) -> Bool {
 // A line that says when the page was last changed, or when a story was put on it.
 pub type Stamp = updated | posted
 
+table stamp_named(word: Str) -> Stamp? {
+  "updated" or "modified" or "revised" or "update" => :updated
+  "posted" or "published" or "added" => :posted
+  else                               => none
+}
+
+const words_in_stamp = 8
+
+// "Update: now on 12 October" opens as a stamp does, but has something of its own to say.
 pub fn Line.stamp(self) -> Stamp? {
   if @dates.is_empty() and @page_date() is none { return none }
-  words = @other_words().map(word => word.text)
-  opening =
-    words.first_where(word => word is not "this" | "page" | "site" | "website" | "was" | "last")
-  is_short = words.size <= 8
-  match try opening {
-    "updated" | "modified" | "revised" | "update" if is_short => :updated
-    "posted" | "published" | "added" if is_short => :posted
-    else => none
-  }
+  if @is_dated_footer() { return :updated }
+  words = @other_words()
+  at = try words.find_where(
+    word => word.text is not "this" | "page" | "site" | "website" | "was" | "last"
+  )
+  stamp = try stamp_named(words[at].text)
+  if words.size > words_in_stamp { return none }
+
+  date = @dates.first().map(first => @tokens[first.first].start)
+    else words.first_where(word => is_web_age(word.text.to_int()))?.start
+    else @text.size
+  rest = words[at + 1..].filter(word => word.start != date and not is_part_of_when(word))
+  (before, after) = (rest.filter(word => word.start < date), rest.filter(word => word.start > date))
+  says_last = words[..at].any(word => word.text == "last")
+  if is_credit(before, stamp) and (says_last or is_credit(after, stamp)) { stamp } else { none }
+}
+
+fn is_part_of_when(word: Token) -> Bool {
+  word.text is "on" | "at" | "gmt" | "bst" | "utc" or tokens.month_at([word], 0) is not none
+}
+
+// Whether the words say nothing, or only who wrote something, where it's filed or who replied.
+fn is_credit(words: [Token], stamp: Stamp) -> Bool {
+  first = words.first() else return true
+  first.text == "by"
+    or (first.text is "in" | "under" and (words.size == 1 or stamp is :posted))
+    or words.last()?.text is some("comment" | "comments")
+}
+
+// As in "© St Mary's. Updated 3 May 2019", or "Page kept by Ann, last updated 3 May 2019".
+fn Line.is_dated_footer(self) -> Bool {
+  [date] = @dates else return false
+  before = @tokens[..date.first].filter(token => token.kind is :word and token.text != "on")
+  if before.size < 2 or stamp_named(before[before.size - 1].text) != :updated { return false }
+  @text.contains("©")
+    or (before[0].text is "copyright" | "webmaster" | "page" | "site" | "website"
+      and before[before.size - 2].text == "last"
+      and @tokens[date.after..].all(token => token.kind is :mark))
 }
