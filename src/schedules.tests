@@ -1,4 +1,5 @@
 // An event's days and times, among the other numbers and words that a page puts beside them.
+import time
 import ./results { Results, results }
 
 fn sheet_with(text: Str) -> Results { results([("2019-09-01.html", "<h3>Talk</h3><p>{text}")]) }
@@ -6,4 +7,43 @@ fn sheet_with(text: Str) -> Results { results([("2019-09-01.html", "<h3>Talk</h3
 test "the number of a session isn't its day" {
   found = sheet_with("Session 1 - Wednesday 16 October 2019 at 7pm")
   expect found.of("") == ["event 2019-10-16 19:00"] and found.entries[0].end_date is none
+}
+
+type Number = Int where 1 <= it <= 31
+
+// Each # is a number that's no day. Some words leave no doubt of that.
+table Counting | text: Str       | is_plain: Bool {
+  session      | "Session #"     | true
+  price        | "Tickets £#"    | true
+  pence        | "Just £2.#"     | true
+  ages         | "Ages 3-#"      | true
+  week         | "Week #"        | false
+  group        | "House group #" | false
+  classes      | "Years 1 and #" | false
+}
+
+test "a number before a date is never taken for a day, unless that's listed as a guess" (
+  number: Number,
+  day: Number,
+) {
+  date = time.Date.of(2019, 10, day) else panic("October has 31 days")
+  weekday = ["Mon", "Tue", "Wed", "Thu", "Fri", "Sat", "Sun"][date.weekday() - 1]
+  for counting in Counting.all {
+    for joint in [" - ", ", ", " – "] {
+      for stated in ["", weekday] {
+        counted = counting.text.replace("#", "{number}")
+        found = sheet_with("{counted}{joint}{stated} {day} October 2019 at 7pm")
+        is_guess = found.rows.any(row => row.finding.topic == "number_as_day")
+        expect found.entries[0].dates_mentioned == [date] or is_guess
+        if counting.is_plain or stated != "" { expect not is_guess }
+      }
+    }
+  }
+}
+
+test "a range of days is no guess" {
+  days = each("Retreat 4-6", "from 4 to 6", "Retreat, 4 - 6", "Retreat 4th - 6th", "Fri 4 - Sun 6")
+  found = sheet_with("{days} October 2019 at 7pm")
+  expect found.of("") == ["event 2019-10-04 19:00"] and found.count("number_as_day") == 0
+  expect found.entries[0].end_date?.text() == "2019-10-06"
 }
