@@ -35,6 +35,7 @@ Dates and times
 - On a page that covers years, "the page's date" is the date that the page puts on that part of itself, if there is one.
 - The page's date and a weekday "agree" when the day falls on that weekday within six months of the page's date, or later in the page's own year.
 - The start of "28 September - 2 October 2019" has the year of its end, if the range ends in the same month or the next.
+- A number before a date isn't a day if it's a price, part of a figure, follows a word such as "session", or has no weekday where the date has one. After another word, as in "Week 2 - 20 March", it's read as a day, and reported.
 - A two-digit year is from 1970 to 2069, and is reported.
 - A year before 1990 is history, and dates no page, story or event.
 - A page that gives only a year can fill in only that year.

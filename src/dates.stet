@@ -14,6 +14,7 @@ pub data DateMention {
   after: Int,
   is_order_guessed: Bool = false,
   is_century_guessed: Bool = false,
+  is_day_guessed: Bool = false,  // It may only count something, as in "Week 2 - 20 March".
 }
 
 // With no `order`, the day is taken to come first, and a date that could go either way is marked.
@@ -96,21 +97,44 @@ fn days_then_month(line: [Token], first: Int) -> List<DateMention>? {
   days = try days_at(line, first)
 
   // In "Year 3 - 5 March" and "Psalm 23, 24 March", the first number isn't a day.
-  is_bare = days[0].after == first + 1
-  if days.size > 1 and is_bare and takes_number(text_at(line, first - 1)) { return none }
+  may_count = days.size > 1 and days[0].after == first + 1
+  if may_count
+      and (takes_number(text_at(line, first - 1))
+        or ends_figure(line, first)
+        or days.any(day => day.weekday is not none)) {
+    return none
+  }
 
   var at = days[days.size - 1].after
   if text_at(line, at) == "of" or (text_at(line, at) == "-" and is_attached(line, at)) { at += 1 }
   month = try month_at(line, at)
   (year, after) = skip_year(line, at + 1)
   var dates = days.map(day => day.in_month(month, year))
+  dates[0].is_day_guessed = may_count and follows_noun(line, first)
   dates[dates.size - 1].after = after
   dates
 }
 
 fn takes_number(word: Str) -> Bool {
   word is "year" | "room" | "psalm" | "advent" | "epiphany" | "lent" | "easter" | "pentecost"
-    | "trinity"
+    | "trinity" | "session" | "part" | "chapter" | "hymn" | "number" | "age" | "aged" | "ages"
+}
+
+// Whether a number is the end of another, as in "£5", "10.15" and "5-11".
+fn ends_figure(line: [Token], at: Int) -> Bool {
+  mark = text_at(line, at - 1)
+  is_joined = mark is "." | ":" | "-" and is_attached(line, at - 1) and line[at - 2].kind is :number
+  is_attached(line, at) and (is_joined or mark is "£" | "$" | "€" | "#")
+}
+
+// Whether a number may go with the word before it. That of "Retreat 4-6 May" doesn't.
+fn follows_noun(line: [Token], at: Int) -> Bool {
+  before = line.get(at - 1) else return false
+  is_tight_range =
+    text_at(line, at + 1) == "-" and is_attached(line, at + 1) and is_attached(line, at + 2)
+  before.kind is :word
+    and before.text is not "on" | "from" | "between" | "of" | "for"
+    and not is_tight_range
 }
 
 fn month_then_days(line: [Token], first: Int) -> List<DateMention>? {

@@ -12,6 +12,7 @@ pub table Topic      | action: Str | advice: Str {
   year_filled        | "guessed"   | "The year was filled in, as the weekday agrees with the page's date."
   date_order         | "guessed"   | "The day and the month may be the other way around."
   century            | "guessed"   | "The year has only two digits."
+  number_as_day      | "guessed"   | "This number was read as a day, but may count something else."
   half_of_day        | "guessed"   | "The time doesn't say am or pm."
   event_day          | "guessed"   | "The event may be on another day."
   event_time         | "guessed"   | "The event may start at another time."

@@ -39,6 +39,7 @@ spec fn has_topic(doubts: [Doubt], topic: Topic) -> Bool {
 spec fn is_doubted(mention: DateMention, reading: Reading, doubts: [Doubt]) -> Bool {
   (not mention.is_order_guessed or has_topic(doubts, :date_order))
     and (not mention.is_century_guessed or has_topic(doubts, :century))
+    and (not mention.is_day_guessed or has_topic(doubts, :number_as_day))
     and match reading {
       :stated(_) => true
       :stated_with_wrong_weekday(_) => has_topic(doubts, :wrong_weekday)
@@ -114,6 +115,7 @@ fn date_doubts(
 
   if mention.is_order_guessed { found.push((:date_order, date)) }
   if mention.is_century_guessed { found.push((:century, date)) }
+  if mention.is_day_guessed { found.push((:number_as_day, date)) }
   found.map(((topic, outcome)) => Doubt {
     topic,
     place: block.place(),
