@@ -47,3 +47,8 @@ test "a range of days is no guess" {
   expect found.of("") == ["event 2019-10-04 19:00"] and found.count("number_as_day") == 0
   expect found.entries[0].end_date?.text() == "2019-10-06"
 }
+
+test "a postponed event is on its new day" {
+  found = sheet_with("Postponed from 5 October 2019 to 12 October 2019 at 7pm")
+  expect found.of("") == ["event 2019-10-12 19:00"] and found.entries[0].end_date is none
+}
