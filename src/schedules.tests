@@ -52,3 +52,31 @@ test "a postponed event is on its new day" {
   found = sheet_with("Postponed from 5 October 2019 to 12 October 2019 at 7pm")
   expect found.of("") == ["event 2019-10-12 19:00"] and found.entries[0].end_date is none
 }
+
+// The # is the old day, and the % is the new one.
+const moves: [Str] = [
+  "Postponed from # to %",
+  "Moved from # to %",
+  "Brought forward from # to %",
+  "On # is put back until %",
+  "On # is postponed until %",
+  "Date changed: # to %",
+]
+
+test "an event that was moved is on its new day alone, as a guess" (from: Number, to: Number) {
+  if from == to { return }
+  for move in moves {
+    text = move.replace("#", "{from} October 2019").replace("%", "{to} October 2019")
+    found = sheet_with("{text} at 7pm")
+    expect found.of("") == ["event 2019-10-{to.zero_pad(2)} 19:00"]
+    expect found.entries[0].end_date is none and found.count("event_day") == 1
+  }
+}
+
+test "no event ends before it begins" (first: Number, last: Number, is_above: Bool) {
+  days = "{first} October 2019 - {last} October 2019"
+  source = if is_above { "<h2>{days}</h2><p>Fair" } else { "<p>{days}: Fair" }
+  found = results([("diary.html", source)])
+  expect found.entries[0].end_date?.day == if first <= last { some(last) } else { none }
+  if first > last { expect found.count("event_day") == 1 }
+}
