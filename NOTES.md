@@ -50,6 +50,7 @@ Cutting and classifying
 - A heading over two or more dates in one style is a label, also where each has titles under it. If it's the page's own heading, has no date, and has just one date between it and the first story's title, it doesn't keep those stories from merging with another page's.
 - A dateline heads a week's notices if it says "Sunday", "week" or "notices", if it's a Sunday with a diary under it, or if all of the page's datelines are Sundays.
 - An event has a date, and a time or a word such as "concert", and doesn't look back as "thanks" does. In a diary, a date is enough if it begins a line or a row, and on a diary page wherever it is. Outside news, a time under a date is enough too.
+- "Postponed from 5 to 12 October" is no range, and nor is one that would end before it begins. The event is on the first of its days that has a time beside it, or else on the first, as an `event_day` guess.
 - In a diary, a line that begins with a date isn't a story, and ends an entry that's on another day. "1 December - Advent Sunday" is an event there, unless something is listed under it.
 - Standing information is an uncut page, something regular such as "every Thursday", or an undated part of a page that isn't called news. The rest are notices.
 

@@ -105,7 +105,7 @@ fn possible_days(entry: [Passage]) -> List<Spot> {
     line = passage.line
     if line.stamp() is not none { continue }
     for index, date in line.dates {
-      is_end = index > 0 and dates.is_range(line.tokens, line.dates[index - 1], date)
+      is_end = index > 0 and starts_range(passage, index - 1)
       is_history = date.written.year is not none and not lines.is_web_age(date.written.year)
       if not (is_end or is_history or wording.is_deadline(line, date.first)) {
         spots.push(Spot { passage: at, index })
@@ -319,13 +319,28 @@ fn event_on(entry: [Passage], spots: [Spot]) -> Verdict {
 fn days_from(passage: Passage, index: Int) -> Schedule {
   claim passage.has_read(result.date) and passage.has_read(result.end_date)
 
-  line = passage.line
-  has_end =
-    line.dates.get(index + 1) is some(next) and dates.is_range(line.tokens, line.dates[index], next)
+  // No event ends before it begins.
+  claim if result.date is some(first) and result.end_date is some(last) { first <= last }
+
   Schedule {
     date: passage.date(index),
-    end_date: if has_end { passage.date(index + 1) } else { none },
+    end_date: if starts_range(passage, index) { passage.date(index + 1) } else { none },
   }
+}
+
+// Whether something lasts from one of a passage's dates to the next.
+fn starts_range(passage: Passage, index: Int) -> Bool {
+  claim if result and passage.date(index) is some(first) and passage.date(index + 1) is some(last) {
+    first <= last
+  }
+
+  line = passage.line
+  (start, end) = (line.dates[index], line.dates.get(index + 1) else return false)
+  is_backward =
+    passage.date(index) is some(first) and passage.date(index + 1) is some(last) and last < first
+  dates.is_range(line.tokens, start, end)
+    and not is_backward
+    and not wording.is_move(line, start.first)
 }
 
 // Makes an event that starts at the time beside its day, or else at the entry's first time.

@@ -52,8 +52,18 @@ pub fn looks_back(line: Line) -> Bool {
 
 // Whether the date that starts at `first` is a limit, as in "names by 5 May".
 pub fn is_deadline(line: Line, first: Int) -> Bool {
-  text_at(line.tokens, first - 1) is "by" | "before" | "until" | "till" | "since" | "than"
+  before = text_at(line.tokens, first - 1)
+  before is "by" | "before" | "since" | "than"
+    or (before is "until" | "till" and not is_move(line, first))
     or line.tokens[max(first - 4, 0)..first].any(token => token.text is "deadline" | "closing")
+}
+
+// Whether something was moved from or to the date that starts at `first`.
+pub fn is_move(line: Line, first: Int) -> Bool {
+  line.tokens[max(first - 3, 0)..first].any(token => {
+    token.text is "postponed" | "moved" | "changed" | "rearranged" | "rescheduled" | "deferred"
+      | "brought" | "put"
+  })
 }
 
 // Whether the line tells of something regular, as "every week", "Tuesdays" and "Mon-Fri" do.
