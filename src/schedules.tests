@@ -80,3 +80,8 @@ test "no event ends before it begins" (first: Number, last: Number, is_above: Bo
   expect found.entries[0].end_date?.day == if first <= last { some(last) } else { none }
   if first > last { expect found.count("event_day") == 1 }
 }
+
+test "a short year after a month's name is kept" {
+  // 5 October was a Saturday in 2019 too.
+  expect sheet_with("Sat 5-Oct-13 at 7pm").of("") == ["event 2013-10-05 19:00"]
+}
