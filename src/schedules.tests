@@ -85,3 +85,26 @@ test "a short year after a month's name is kept" {
   // 5 October was a Saturday in 2019 too.
   expect sheet_with("Sat 5-Oct-13 at 7pm").of("") == ["event 2013-10-05 19:00"]
 }
+
+type Year = Int where 1990 <= it < 2070
+
+// Each # is a year in full, and each % is its last two digits.
+const stated_years: [Str] = [
+  "5 October #", "5 October, #", "5 October , #", "5 Oct., #", "5 October (#)", "5-Oct-#",
+  "5-Oct-%", "5 Oct '%", "5th October ’%", "Oct 5, '%",
+]
+
+test "an event is in the year that it states, however that's written" (year: Year) {
+  for form in stated_years {
+    date = form.replace("#", "{year}").replace("%", (year % 100).zero_pad(2))
+    found = sheet_with("Sat {date} at 7pm")
+    expect found.of("") == ["event {year}-10-05 19:00"]
+    expect found.count("century") == form.count("%") and found.count("year_filled") == 0
+  }
+}
+
+test "the start of a time or of another date is no short year" {
+  after = each("-10.30am", "-11am", "-12-Oct", "-12 Oct", " '50 Years On'", " (2000 seats)")
+  found = sheet_with("Concert, Sat 5-Oct{after}")
+  expect found.entries[0].dates_mentioned.map(date => date.text()) == ["2019-10-05"]
+}
