@@ -36,7 +36,7 @@ Dates and times
 - The page's date and a weekday "agree" when the day falls on that weekday within six months of the page's date, or later in the page's own year.
 - The start of "28 September - 2 October 2019" has the year of its end, if the range ends in the same month or the next.
 - A number before a date isn't a day if it's a price, part of a figure, follows a word such as "session", or has no weekday where the date has one. After another word, as in "Week 2 - 20 March", it's read as a day, and reported.
-- A two-digit year is from 1970 to 2069, and is reported.
+- A two-digit year is from 1970 to 2069, and is reported. After a month's name it needs a mark, as in "5-Oct-19" or "5 Oct '19".
 - A year before 1990 is history, and dates no page, story or event.
 - A page that gives only a year can fill in only that year.
 - A stated year is kept even if the weekday disagrees, and that's reported.

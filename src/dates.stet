@@ -62,9 +62,9 @@ fn day_at(line: [Token], first: Int) -> Day? {
   Day { weekday, number, first, after: at + if has_suffix { 2 } else { 1 } }
 }
 
-fn Day.in_month(self, month: time.Month, year: time.Year?) -> DateMention {
-  written = WrittenDate { weekday: @weekday, day: @number, month, year }
-  DateMention { written, first: @first, after: @after }
+fn Day.in_month(self, month: time.Month, year: Year?) -> DateMention {
+  written = WrittenDate { weekday: @weekday, day: @number, month, year: year?.number }
+  DateMention { written, first: @first, after: @after, is_century_guessed: year?.is_short == true }
 }
 
 // Reads rising days of one month, such as "5th, 12th and 19th".
@@ -80,11 +80,37 @@ fn days_at(line: [Token], first: Int) -> List<Day>? {
   }
 }
 
+data Year { number: time.Year, is_short: Bool = false }
+
 // Returns the year at `at`, if there is one, and where the date ends.
-fn skip_year(line: [Token], at: Int) -> (time.Year?, Int) {
-  start = if text_at(line, at) is "," | "-" | "." and is_attached(line, at) { at + 1 } else { at }
-  year = year_at(line, start) else return (none, at)
-  (year, start + 1)
+fn skip_year(line: [Token], at: Int) -> (Year?, Int) {
+  var start = if text_at(line, at) is "-" | "." and is_attached(line, at) { at + 1 } else { at }
+  if text_at(line, start) == "," { start += 1 }
+  if year_at(line, start) is some(number) { return (Year { number }, start + 1) }
+  if text_at(line, start) == "("
+      and text_at(line, start + 2) == ")"
+      and year_at(line, start + 1) is some(number) {
+    return (Year { number }, start + 3)
+  }
+
+  digits_at = if text_at(line, start) == "'" { start + 1 } else { start }
+  number = short_year_at(line, digits_at) else return (none, at)
+  (Year { number, is_short: true }, digits_at + 1)
+}
+
+// Reads the year of "5-Oct-19" or "5 Oct '19", but not of "5-Oct-10.30am" or "5 Oct '50 Years On'".
+fn short_year_at(line: [Token], at: Int) -> time.Year? {
+  is_marked = match text_at(line, at - 1) {
+    "-" => text_at(line, at - 3) == "-" and is_attached(line, at - 2)
+    "'" => line.get(at + 1)?.is_capitalized != true
+    else => false
+  }
+
+  starts_more = times.time_at(line, at) is not none
+    or month_at(line, at + 1) is not none
+    or (is_attached(line, at + 1) and (line[at + 1].kind is :word or is_attached(line, at + 2)))
+  if not (is_marked and is_attached(line, at)) or starts_more { return none }
+  time.Year.of(in_century(try number_at(line, at, 2, 2)))
 }
 
 pub fn year_at(line: [Token], at: Int) -> time.Year? {
@@ -168,6 +194,7 @@ fn share_years(line: [Token], edit found: List<DateMention>) {
         and is_range(line, start, end)
         and 0 <= end.written.month - start.written.month <= 1 {
       found[at - 1].written.year = end.written.year
+      found[at - 1].is_century_guessed = end.is_century_guessed
     }
   }
 }
