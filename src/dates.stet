@@ -101,7 +101,9 @@ fn skip_year(line: [Token], at: Int) -> (Year?, Int) {
 // Reads the year of "5-Oct-19" or "5 Oct '19", but not of "5-Oct-10.30am" or "5 Oct '50 Years On'".
 fn short_year_at(line: [Token], at: Int) -> time.Year? {
   is_marked = match text_at(line, at - 1) {
-    "-" => text_at(line, at - 3) == "-" and is_attached(line, at - 2)
+    "-" => text_at(line, at - 3) == "-"
+      and is_attached(line, at - 2)
+      and not ends_figure(line, at - 4)
     "'" => line.get(at + 1)?.is_capitalized != true
     else => false
   }

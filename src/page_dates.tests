@@ -16,6 +16,7 @@ test "a date in a file name" {
   )
   expect date_of(path) == "2019-03-10 file_name"
   expect date_of(each("mag-2019-03.htm", "march2019.htm")) == "2019-03 file_name"
+  expect date_of("2019/09-sept/15.htm") == "2019-09 file_name"
   expect date_of("2019/news.htm") == "2019 file_name"
   expect date_of(each("war-1914.htm", "page12.htm", "n87650310.htm")) == "none"
 }
