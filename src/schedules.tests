@@ -108,3 +108,11 @@ test "the start of a time or of another date is no short year" {
   found = sheet_with("Concert, Sat 5-Oct{after}")
   expect found.entries[0].dates_mentioned.map(date => date.text()) == ["2019-10-05"]
 }
+
+test "Midnight Mass isn't in the morning" {
+  expect sheet_with("24 December 2019, 11.30 Midnight Mass").of("") == ["event 2019-12-24 23:30"]
+}
+
+test "an event between two times starts at the first" {
+  expect sheet_with("5 October 2019, between 2 and 4pm").of("") == ["event 2019-10-05 14:00"]
+}
