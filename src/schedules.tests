@@ -116,3 +116,57 @@ test "Midnight Mass isn't in the morning" {
 test "an event between two times starts at the first" {
   expect sheet_with("5 October 2019, between 2 and 4pm").of("") == ["event 2019-10-05 14:00"]
 }
+
+type Hour = Int where 1 <= it <= 10
+
+table Minute | text: Str {
+  sharp      | "00"
+  quarter    | "15"
+  half       | "30"
+}
+
+// Each # is the hour at which it starts, after noon, each % is the minute, and @ is the next hour.
+table Timing | text: Str             | is_read: Bool {
+  dotted     | "#.%pm"               | true
+  comma      | "#,%pm"               | true
+  dashed     | "#-%pm"               | true
+  semicolon  | "#;% pm"              | true
+  range      | "#.%-@pm"             | true
+  between    | "between #.% and @pm" | true
+  either     | "#.% or @pm"          | true
+  both       | "#.% &amp; @pm"       | true
+  arrival    | "#.% for @pm"         | false
+  listed     | "#.%, @pm"            | false
+  spaced     | "#. %pm"              | false
+  end_only   | "until @pm"           | false
+  in_words   | "quarter to @pm"      | false
+}
+
+test "an event starts when the page says, or else its time is listed as a guess" (
+  hour: Hour,
+  minute: Minute,
+) {
+  for timing in Timing.all {
+    text = timing.text.replace("#", "{hour}").replace("%", minute.text).replace("@", "{hour + 1}")
+    found = sheet_with("5 October 2019, {text}")
+    is_right = found.entries[0].time == "{hour + 12}:{minute.text}"
+    expect is_right or (not timing.is_read and found.count("event_time") == 1)
+  }
+}
+
+test "a time that's named for noon or midnight is near it" {
+  (digits, by_day, by_night) =
+    each(("11.30", "11:30", "23:30"), ("10:45", "10:45", "22:45"), ("12.15", "12:15", "00:15"))
+  (name, is_night) = each(("Midnight Mass", true), ("noon prayers", false), ("Midday Mass", false))
+  found = sheet_with("24 December 2019{each(",", " at")} {digits} {name}")
+  expect found.entries[0].time == if is_night { by_night } else { by_day }
+  expect found.count("half_of_day") == 1
+}
+
+test "midnight may be at either end of its day" {
+  expect sheet_with("24 December 2019 at 12 midnight").count("event_time") == 1
+}
+
+test "a day before noon is no hour" {
+  expect sheet_with("Sat October 5 noon").of("") == ["event 2019-10-05 12:00"]
+}
