@@ -370,12 +370,25 @@ fn with_time(schedule: Schedule, entry: [Passage], day: Spot?) -> Verdict {
   Verdict {
     kind: :event,
     schedule: Schedule { ..schedule, time: start.time, end_time },
-    doubts: if has_others {
+    doubts: if has_others or is_doubtful_start(line, start) {
       [doubt(:event_time, entry[passage], passages.clock_text(start.time))]
     } else {
       []
     },
   }
+}
+
+// Whether a time may be an end, or follow one that wasn't read, as in "until 4pm" and "7 for
+// 7.30pm". Midnight may be at either end of its day.
+fn is_doubtful_start(line: Line, start: TimeMention) -> Bool {
+  if start.time.hour == 0 { return true }
+  before = line.tokens.get(start.first - 1) else return false
+  follows_number = line.tokens.get(start.first - 2) is some(number)
+    and number.kind is :number
+    and number.text.size <= 2
+    and line.other_words().has(number)
+  before.text is "until" | "till" | "to" | "past" | "by" | "before"
+    or (follows_number and before.text is "for" | "," | "." | "/")
 }
 
 fn is_span(line: Line, start: TimeMention, end: TimeMention) -> Bool {

@@ -25,16 +25,25 @@ pub fn find(line: [Token]) -> List<TimeMention> {
 }
 
 pub fn time_at(line: [Token], first: Int) -> TimeMention? {
-  if text_at(line, first) is "noon" | "midday" { return mention(12, 0, first, first + 1) }
+  if text_at(line, first) is "noon" | "midday" {
+    has_own_time = digits_at(line, first - 3)?.after == first
+    return if has_own_time { none } else { mention(12, 0, first, first + 1) }
+  }
+
   if is_attached(line, first) and text_at(line, first - 1) is "£" | "$" | "€" | "/" { return none }
   digits = try digits_at(line, first)
-  if half_at(line, digits.after) is some((half, after)) {
+  if half_after(line, digits) is some((half, after)) {
     return mention(try hour_in(half, digits.hour), digits.minute, first, after)
+  }
+
+  if hour_near_twelve(line, digits) is some(hour) {
+    return mention(hour, digits.minute, first, digits.after, is_guessed: true)
   }
 
   if start_of_range(line, digits) is some(hour) {
     // "Year 6 - 7pm" looks like a range too.
-    is_unsure = digits.separator == "" and not is_attached(line, digits.after)
+    is_unsure = not is_range_word(text_at(line, digits.after))
+      or (digits.separator == "" and not is_attached(line, digits.after))
     return mention(hour, digits.minute, first, digits.after, is_guessed: is_unsure)
   }
 
@@ -67,10 +76,10 @@ fn mention(
 fn digits_at(line: [Token], at: Int) -> Digits? {
   hour = try number_at(line, at, 1, 2)
   separator = text_at(line, at + 1)
-  if separator is ":" | "."
-      and is_attached(line, at + 1)
-      and is_attached(line, at + 2)
-      and number_at(line, at + 2, 2, 2) is some(minute) {
+  if is_attached(line, at + 1)
+      and number_at(line, at + 2, 2, 2) is some(minute)
+      and ((separator is ":" | "." and is_attached(line, at + 2))
+        or has_mistyped_separator(line, at, minute)) {
     // 5.10.19 is a date.
     if text_at(line, at + 3) == "." and is_attached(line, at + 4) and line[at + 4].kind is :number {
       return none
@@ -82,12 +91,40 @@ fn digits_at(line: [Token], at: Int) -> Digits? {
   Digits { hour, minute: 0, separator: "", after: at + 1 }
 }
 
+// "7-30pm" and "7. 30pm" are one time, since 30 is no hour. "7-10pm" is two.
+fn has_mistyped_separator(line: [Token], at: Int, minute: Int) -> Bool {
+  text_at(line, at + 1) is "." | ":" | "," | ";" | "-"
+    and (minute == 0 or minute > 12)
+    and half_at(line, at + 3) is not none
+}
+
+// "Noon" and "midnight" name a half of the day only after twelve o'clock itself.
+fn half_after(line: [Token], digits: Digits) -> (Half, Int)? {
+  is_twelve = digits.hour == 12 and digits.minute == 0
+  match text_at(line, digits.after) {
+    "midnight" if is_twelve => (:am, digits.after + 1)
+    "noon" | "midday" if is_twelve => (:pm, digits.after + 1)
+    else => half_at(line, digits.after)
+  }
+}
+
+// In "11.30 Midnight Mass", the hour is the one that's nearer to midnight.
+fn hour_near_twelve(line: [Token], digits: Digits) -> Int? {
+  if digits.separator == "" or not (1 <= digits.hour <= 12) { return none }
+  is_before_twelve = 6 < digits.hour < 12
+  match text_at(line, digits.after) {
+    "midnight" => hour_in(if is_before_twelve { :pm } else { :am }, digits.hour)
+    "noon" | "midday" => hour_in(if is_before_twelve { :am } else { :pm }, digits.hour)
+    else => none
+  }
+}
+
 // Returns the half of the day that's named at `at`, and where its name ends.
 fn half_at(line: [Token], at: Int) -> (Half, Int)? {
   is_dotted = text_at(line, at + 1) == "." and text_at(line, at + 2) == "m"
   match text_at(line, at) {
-    "am" | "midnight" => (:am, at + 1)
-    "pm" | "noon" => (:pm, at + 1)
+    "am" => (:am, at + 1)
+    "pm" => (:pm, at + 1)
     "a" if is_dotted => (:am, at + 3)
     "p" if is_dotted => (:pm, at + 3)
     else => none
@@ -102,11 +139,13 @@ fn hour_in(half: Half, hour: Int) -> Int? {
   }
 }
 
-// In "7-9pm" and "10-12 noon", the start is the last such hour before the end.
+// In "7-9pm", "10-12 noon" and "2 and 4pm", the start is the last such hour before the end.
 fn start_of_range(line: [Token], start: Digits) -> Int? {
-  if not is_range_word(text_at(line, start.after)) or not (1 <= start.hour <= 12) { return none }
+  joint = text_at(line, start.after)
+  is_joined = is_range_word(joint) or joint is "and" | "&" | "or"
+  if not is_joined or not (1 <= start.hour <= 12) { return none }
   end = try digits_at(line, start.after + 1)
-  (half, _) = try half_at(line, end.after)
+  (half, _) = try half_after(line, end)
   end_hour = try hour_in(half, end.hour)
   morning = start.hour % 12
   if morning + 12 <= end_hour or morning > end_hour { morning + 12 } else { morning }
