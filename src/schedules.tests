@@ -170,3 +170,8 @@ test "midnight may be at either end of its day" {
 test "a day before noon is no hour" {
   expect sheet_with("Sat October 5 noon").of("") == ["event 2019-10-05 12:00"]
 }
+
+test "a sermon's readings don't make it an event" {
+  source = "<h1>Trinity 13</h1><p>Sunday 15 September 2019<p>1 Tim 1:12-17; Lk. 15:11<p>Friends,"
+  expect results([("sermons/2019-09-15.html", source)]).of("") == ["notice"]
+}
