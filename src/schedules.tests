@@ -175,3 +175,26 @@ test "a sermon's readings don't make it an event" {
   source = "<h1>Trinity 13</h1><p>Sunday 15 September 2019<p>1 Tim 1:12-17; Lk. 15:11<p>Friends,"
   expect results([("sermons/2019-09-15.html", source)]).of("") == ["notice"]
 }
+
+const books: [Str] = [
+  "Genesis", "Exod", "Exod.", "1 Sam", "2 Chron.", "Prov", "Song of Songs", "Jer.", "Ezek",
+  "Haggai", "Ecclesiasticus", "Matt.", "Luke", "Lk.", "1 Cor.", "Gal", "Eph.", "Phil.", "Col",
+  "1 Thess", "2 Tim.", "Heb", "1 Pet", "Rev", "Rev.",
+]
+
+type Chapter = Int where 1 <= it <= 22
+
+test "a reading gives an event no time, and hides none" (chapter: Chapter, verse: Number) {
+  (start, next) = ("{chapter}:{verse}", "{chapter + 1}:{verse}")
+  for book in books {
+    for verses in [start, "{start}-{next}", "{start}-40, 42; {next}"] {
+      found = sheet_with("5 October 2019, on {book} {verses}, 10:30 in church")
+      expect found.entries[0].time == "10:30" and found.count("event_time") == 0
+    }
+  }
+}
+
+test "a name before a time is no book" {
+  found = sheet_with("5 October 2019, with {each("Sam", "Tim", "Phil", "John.")} 10:30")
+  expect found.entries[0].time == "10:30"
+}
