@@ -43,6 +43,7 @@ Dates and times
 - A date in the heading over an entry, such as "Mission week, 9/10/2019", is among the entry's dates if its year is known, and any guess about it is reported.
 - A day without its month, such as "Saturday 5th", isn't read as a date.
 - Without am or pm, 1 to 7 o'clock is after noon and 8 to 11 is before it, and that's reported. "11.30 Midnight Mass" is the half past eleven that's nearer to midnight, and the 2 of "2 and 4pm" is the last before 4pm. Those are reported too.
+- A chapter and verse after a book of the Bible, in full or in short, isn't a time.
 - An event's start is an `event_time` guess if it's in the hour from midnight, or follows "until", "by" or a number that may be a time.
 
 Cutting and classifying

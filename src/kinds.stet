@@ -386,6 +386,7 @@ fn is_doubtful_start(line: Line, start: TimeMention) -> Bool {
   follows_number = line.tokens.get(start.first - 2) is some(number)
     and number.kind is :number
     and number.text.size <= 2
+    and tokens.text_at(line.tokens, start.first - 3) != ":"  // That's a verse.
     and line.other_words().has(number)
   before.text is "until" | "till" | "to" | "past" | "by" | "before"
     or (follows_number and before.text is "for" | "," | "." | "/")

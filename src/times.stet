@@ -1,5 +1,6 @@
 // Finds times of day in a line.
 import time { TimeOfDay }
+import ./verses
 import ./tokens { Token, is_attached, is_range_word, number_at, text_at }
 
 // `first..after` are the tokens that it covers.
@@ -50,7 +51,7 @@ pub fn time_at(line: [Token], first: Int) -> TimeMention? {
   before = text_at(line, first - 1)
   is_on_the_hour = text_at(line, digits.after) == "o" and text_at(line, digits.after + 2) == "clock"
   is_time = match digits.separator {
-    ":" => not is_book_of_bible(before)
+    ":" => not verses.is_verse_at(line, first)
     "." => before is "at" | "from" | "until"
     else => is_on_the_hour
   }
@@ -149,16 +150,4 @@ fn start_of_range(line: [Token], start: Digits) -> Int? {
   end_hour = try hour_in(half, end.hour)
   morning = start.hour % 12
   if morning + 12 <= end_hour or morning > end_hour { morning + 12 } else { morning }
-}
-
-// "John 3:16" is a reading.
-fn is_book_of_bible(word: Str) -> Bool {
-  word is "genesis" | "gen" | "exodus" | "leviticus" | "numbers" | "deuteronomy" | "deut" | "joshua"
-    | "judges" | "ruth" | "samuel" | "kings" | "chronicles" | "ezra" | "nehemiah" | "esther" | "job"
-    | "psalm" | "psalms" | "ps" | "proverbs" | "ecclesiastes" | "isaiah" | "isa" | "jeremiah"
-    | "lamentations" | "ezekiel" | "daniel" | "hosea" | "joel" | "amos" | "jonah" | "micah"
-    | "habakkuk" | "zephaniah" | "zechariah" | "malachi" | "wisdom" | "sirach" | "matthew" | "matt"
-    | "mt" | "mark" | "mk" | "luke" | "lk" | "john" | "jn" | "acts" | "romans" | "rom" | "cor"
-    | "corinthians" | "galatians" | "ephesians" | "philippians" | "colossians" | "thessalonians"
-    | "timothy" | "titus" | "hebrews" | "james" | "peter" | "revelation"
 }
