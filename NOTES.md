@@ -94,6 +94,7 @@ Merging
 - Repeats have the same words and links, apart from case, spacing and punctuation. The earliest is the one that's imported.
 - "On Tuesday", in two weeks' sheets, differs in a date, so the two aren't merged. "Every Tuesday" is merged.
 - A repeat with no full date isn't merged after a pause of over 45 days, unless it's standing information.
+- What's dated only by a year repeats anything from that year, and counts as appearing on 31 December. So the same notice on two years' pages is two entries.
 - A date whose year is unknown is merged only between dated issues.
 - Entries that share a title but weren't merged are reported, unless they're events on different days.
 

@@ -32,7 +32,8 @@ pub type Announcement {
   pub readonly dateline: Text?,         // Kept if it says when this happens, or has no year.
   pub readonly doubtful_sunday: Text?,  // It's an event under this day, which may be a week's date.
   pub readonly published: PageDate?,
-  pub readonly issued: Date?,  // The day of its issue or its dateline, or a monthly issue's first.
+  // The day of its issue or its dateline, a monthly issue's first, or a year's last.
+  pub readonly issued: Date?,
   pub readonly particulars: Particulars,
   pub readonly doubts: List<Doubt>,
   pub readonly text: ProofOnly<List<Passage>>,  // Its blocks, as they were read.
@@ -134,7 +135,7 @@ pub fn announce(content: [Block], place: Context, order: Order?) -> Announcement
       else if footing.lacks_year { context.dateline } else { none },
     doubtful_sunday: if footing.verdict.kind is :event { context.doubtful_sunday } else { none },
     published,
-    issued,
+    issued: issued else year_end(published, context),
     particulars: particulars_of(entry, context, section, footing, issued),
     doubts,
   }
@@ -337,6 +338,13 @@ fn publication(context: Context, dateline: Passage?) -> (PageDate?, Date?) {
   is_issue =
     published is some(:day(_) | :month(_)) and (is_from_dateline or not context.is_dated_by_stamp)
   (published, if is_issue { published?.first_day() } else { none })
+}
+
+// What's dated only by its year may have come out at any time in it, so it sorts after the rest.
+fn year_end(published: PageDate?, context: Context) -> Date? {
+  some(:year(year)) = published else return none
+  is_last_change = context.is_dated_by_stamp and context.dateline is none
+  if is_last_change { none } else { Date { year, month: 12, day: 31 } }
 }
 
 // A heading such as "Christmas Day" is part of what each entry under it says.

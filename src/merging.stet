@@ -46,7 +46,10 @@ fn is_new_run(last: Announcement, later: Announcement) -> Bool {
     and last.issued is some(before)
     and later.issued is some(after)
     and time.days_between(before, after) > longest_pause
+    and (later.published is not some(:year(year)) or before.day_number() < new_year(year))
 }
+
+fn new_year(year: time.Year) -> Int { time.Date { year, month: 1, day: 1 }.day_number() }
 
 // Whether the entry `later` has a reason not to be part of `earlier`, though they say the same.
 spec fn is_another_run(earlier: Entry, later: Entry) -> Bool {
@@ -58,6 +61,7 @@ spec fn is_another_run(earlier: Entry, later: Entry) -> Bool {
         one.issued is some(before)
           and first.issued is some(after)
           and after.day_number() - before.day_number() > 45
+          and (first.published is not some(:year(year)) or before.day_number() < new_year(year))
       })
 }
 
