@@ -39,3 +39,17 @@ test "a notice is one entry in each year, and standing information is from its f
   expect published_in([one, other], "On Christmas Eve at 4pm") == years
   expect published_in([one, other], "Practice is every Thursday") == years[..1]
 }
+
+test "services under two days that have no month are two entries" {
+  source =
+    "<h1>Diary</h1><h2>October 2019</h2><p>Sunday 6th<p>Mass at 8am<p>Sunday 13th<p>Mass at 8am"
+  expect results([("diary.html", source)]).of("Mass") == ["notice", "notice"]
+}
+
+test "talks under two dated headings are two entries, though a lesser heading comes between" {
+  days = ["5 October", "2 November"].map(
+    day => "<h2>Quiet day, {day} 2019</h2><h3>Morning</h3><h4>Talk</h4>At 10am"
+  )
+  expect results([("events.html", "<h1>Events</h1>{days.join("")}")]).of("Talk")
+    == ["notice", "notice"]
+}
