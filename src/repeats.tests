@@ -1,5 +1,5 @@
 // Which announcements are one entry, from the markup to the results.
-import ./results { results }
+import ./results { results, sheets }
 
 test "the carols of two years' news pages are two entries" {
   source = "<h3>Carols</h3>On Christmas Eve at 4pm"
@@ -52,4 +52,46 @@ test "talks under two dated headings are two entries, though a lesser heading co
   )
   expect results([("events.html", "<h1>Events</h1>{days.join("")}")]).of("Talk")
     == ["notice", "notice"]
+}
+
+// Each # is a day of October 2019, and the @ is what stands under it.
+table Above | path: Str    | markup: Str {
+  plain     | "diary"      | "<p>#th<p>@"
+  line      | "diary"      | "<p>#th - Fair<p>@"
+  row       | "diary"      | "<table><tr><td>#th<td>Fair<tr><td><td>@</table>"
+  in_month  | "diary"      | "<h2>October 2019</h2><p>Sunday #th<p>@"
+  in_sheet  | "2019-09-29" | "<h2>Diary</h2><p>1 October - Fair<p>#th<p>@"
+  heading   | "events"     | "<h2>Quiet day, # October 2019</h2><h3>Talk</h3>@"
+  outer     | "events"     | "<h2>Quiet day, # October 2019</h2><h3>Morning</h3><h4>Talk</h4>@"
+  in_news   | "news"       | "<h2>Quiet day, # October 2019</h2><h3>Morning</h3><h4>Talk</h4>@"
+  window    | "a"          | "<title>Concert, # October 2019 (%)</title><p>@"
+}
+
+type Day = Int where 4 <= it <= 20
+
+test "an announcement is merged only under the same day, wherever that stands above it" (
+  first: Day,
+  second: Day,
+) {
+  for above in Above.all {
+    source = above.markup.replace("@", "Prayers at 8am")
+    found = results(
+      [
+        ("one/{above.path}.html", source.replace("#", "{first}").replace("(%)", "")),
+        ("two/{above.path}.html", source.replace("#", "{second}").replace("(%)", ".")),
+      ] + [("x.html", "X"), ("y.html", "Y")]
+    )
+    expect "{above.name} {found.of("Prayers").size}"
+      == "{above.name} {if first == second { 1 } else { 2 }}"
+  }
+}
+
+test "a weekday in two weeks' diaries is two days" {
+  source = "<h2>Diary</h2><p># October - Fair<p>Tuesday<p>Prayers at 8am"
+  expect sheets(source).of("Prayers") == ["notice", "notice"]
+}
+
+test "the date of a sheet keeps nothing apart, though a lesser heading comes between" {
+  source = "<h1>Harvest, # September 2019</h1><h2>Notices</h2><h3>Church</h3>Open at 9am<h3>#</h3>a"
+  expect sheets(source).of("Open") == ["notice x2"]
 }
