@@ -87,6 +87,7 @@ The date that an announcement stands under (README.md has the main rule)
 - A heading that begins with a date, as in "6 October - Harvest", reaches over the lesser headings under it, as far as a rule.
 - What a date heading would make an event moves to a nearer dated line, even if it has no time or is regular. A line that only repeats the heading's day changes nothing.
 - A dated line also ends at a line that begins with a day but no month, such as "Sat 12th". It doesn't end at a date in the middle of a line.
+- Such a day keeps what follows it apart from what follows another, but makes no event. So does a date or a year in any heading over the entry, unless it's an issue's, or in the `<title>` of a page that isn't cut.
 - A section is a diary if its heading says "diary", "calendar", "events", "what's on" or "this week". In a dated sheet, so is a table whose rows begin with dates, as far as its last row. "This week" at the head of a sheet names the sheet.
 - "Tomorrow", "next Sunday" and another weekday are dates of an announcement's own. "Tonight" and the weekday that it stands under aren't. A deadline is one only in news.
 

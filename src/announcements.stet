@@ -17,7 +17,7 @@ pub type Day =
   | known(Date)
   | stood_under(Date)  // It belongs to this day, though its text doesn't show it.
   | next_after_issue(Int, time.Month, time.Day)  // The year only tells days apart, and isn't shown.
-  | period(Text)  // The month or the year from which "next month" or "this year" is counted.
+  | period(Text)  // A month, a year or a day's number, such as "next month" is counted from.
   | unknown  // As "tomorrow" is. It may differ from any day, even another that's written the same.
 
 // All that two announcements must share to be the same one.
@@ -267,6 +267,13 @@ fn footing_of(
     }
   }
 
+  // These dates make no event, but they do tell one announcement from another.
+  var others = copy context.dated_titles
+  if context.setting.day is some(day) { others.push(day) }
+  if not others.is_empty() and kinds.takes_date_above(entry, context.setting) {
+    footing.unshown.extend(others.map(text => read_at(entry[0].block, text, context.anchor, order)))
+  }
+
   footing
 }
 
@@ -445,13 +452,16 @@ fn days_of(passage: Passage, issued: Date?) -> List<Day> {
   days
 }
 
-// The days of a date that an entry belongs to, but doesn't show. It may be only a month or a year.
+// The days of a date that an entry belongs to, but doesn't show. It may be only a month, a year,
+// or a day of some month or week.
 fn unshown_days(above: Passage, issued: Date?) -> List<Day> {
   claim has_dates(result, above.line)
   claim every day in result { day is not :known(_) }
 
-  if above.readings.is_empty() and above.line.page_date() is some(period) {
-    return [:period(period.text())]
+  if above.readings.is_empty() {
+    period = above.line.page_date()?.text()
+      else above.line.tokens.first_where(token => token.kind is :number)?.text
+    return [period.map(text => Day.period(text)) else :unknown]
   }
 
   days_of(above, issued).map(day => if day is :known(date) { Day.stood_under(date) } else { day })

@@ -32,8 +32,10 @@ pub data Context {
   is_under_issue: Bool = false,  // The dateline is a week's or an issue's, and not one day's.
   is_under_week: Bool = false,   // It's known to be the date of the sheet or the week itself.
   section: Text? = none,         // A heading over several entries.
-  page_label: Text? = none,      // A page's heading over its stories, which isn't part of them.
-  issue: Issue? = none,          // Only in a diary, whose `dateline` is always one of its own.
+  // The headings above that which name a day or a year, or the title of a page that isn't cut.
+  dated_titles: List<Text> = [],
+  page_label: Text? = none,  // A page's heading over its stories, which isn't part of them.
+  issue: Issue? = none,      // Only in a diary, whose `dateline` is always one of its own.
   // The day of a diary that it's under, if that may be a week's date.
   doubtful_sunday: Text? = none,
   setting: Setting = Setting {},
@@ -104,6 +106,7 @@ pub fn cut(
     uses.push(cutter.use_of(items, at))
     if edit uses[at] is :starts_entry(entry) {
       entry.doubtful_sunday = cutter.doubtful_sunday(items, at)
+      entry.dated_titles = cutter.dated_titles(items, order)
     }
   }
 
@@ -201,6 +204,20 @@ fn Cutter.doubtful_sunday(self, items: [Item], at: Int) -> Text? {
     day.rank == week.rank and day.line.times.is_empty() and not week.line.dates.is_empty()
   is_in_force = is_day or @context.dateline is not none
   if is_in_force and is_like_week and headings.is_sunday(day) { day.line.text } else { none }
+}
+
+// The date of an issue isn't one of them.
+fn Cutter.dated_titles(self, items: [Item], order: Order?) -> List<Text> {
+  var titles = @labels.map(label => items[label].line)
+  titles.retain(line => line.text != @context.section and line.text != @context.page_label)
+  if @context.kind is :single and @context.page_title is some(title) {
+    titles.push(lines.parse(title, order))
+  }
+
+  titles
+    .filter(line => not line.dates.is_empty() or line.page_date() is not none)
+    .filter(line => not (line.names_issue() or line.restates(@context.issue_date())))
+    .map(line => line.text)
 }
 
 fn Cutter.start_if(edit self, starts: Bool, opening: Opening, at: Int) -> Use {

@@ -258,14 +258,17 @@ pub fn date_above(entry: [Passage], setting: Setting) -> Text? {
     result == setting.date()
   }
 
-  text = try setting.date()
+  if takes_date_above(entry, setting) { setting.date() } else { none }
+}
+
+pub inline fn takes_date_above(entry: [Passage], setting: Setting) -> Bool {
   is_dated =
     not possible_days(entry).is_empty() or entry.any(passage => passage.line.stamp() is not none)
 
   // News repeats a reminder each week until its deadline.
   is_weekly_news = setting.is_news
     and (not has_time(entry) or entry.any(passage => not passage.readings.is_empty()))
-  if is_dated or is_weekly_news or recurs(entry) { none } else { text }
+  not (is_dated or is_weekly_news or recurs(entry))
 }
 
 // The event that an entry is by belonging to the date `above`, unless `verdict` has it as one.

@@ -79,6 +79,14 @@ pub fn Line.starts_with_day(self) -> Bool {
   @starts_with_date() or ((is_weekday or is_ordinal) and next?.kind != :word)
 }
 
+// The weekday and the number that open the line, as in "Sat 12th | Fair".
+pub fn Line.opening_day(self) -> Text {
+  var after = if tokens.weekday_at(@tokens, 0) is none { 0 } else { 1 }
+  if @tokens.get(after)?.kind == :number and @times.first()?.first != after { after += 1 }
+  if tokens.text_at(@tokens, after) is "st" | "nd" | "rd" | "th" { after += 1 }
+  @excerpt(0, max(after, 1))
+}
+
 pub fn Line.starts_with_time(self) -> Bool { @times.first()?.first == 0 }
 
 // An earlier year is history, and not the date of a page or a story.
@@ -144,6 +152,9 @@ pub fn is_diary_word(word: Str) -> Bool { word is "diary" | "calendar" | "events
 
 // Whether the line names a list of announcements, as "Parish News" and "What's on" do.
 pub fn Line.names_news(self) -> Bool { @has_word(word => is_news_word(word)) or @names_diary() }
+
+// Whether a date in the line would be that of an issue, as in "Notices for" or "Week beginning".
+pub fn Line.names_issue(self) -> Bool { @has_word(word => is_news_word(word) or word == "week") }
 
 pub fn Line.names_diary(self) -> Bool {
   words = @other_words().map(word => word.text).join(" ")

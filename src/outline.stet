@@ -18,6 +18,7 @@ pub data Setting {
   is_in_news_diary: Bool = false,
   heading: Heading? = none,
   line: Text? = none,  // The date that begins a line or a row, nearer than the heading.
+  day: Text? = none,   // The same for a day with no month, such as "Sat 12th".
 }
 
 pub fn Setting.date(self) -> Text? {
@@ -27,7 +28,18 @@ pub fn Setting.date(self) -> Text? {
 pub fn Setting.is_in_doubt(self) -> Bool { @line is none and @heading is some(:passed(_)) }
 
 // The dates that are in force, and the items that gave them.
-data Above { heading: Heading? = none, heading_at: Int = 0, line: Text? = none, line_at: Int = 0 }
+data Above {
+  heading: Heading? = none,
+  heading_at: Int = 0,
+  line: Text? = none,
+  day: Text? = none,
+  line_at: Int = 0,  // That of the line or the day.
+}
+
+fn Above.end_line(edit self) {
+  @line = none
+  @day = none
+}
 
 type Outline {
   issue_date: PageDate?,
@@ -90,7 +102,7 @@ fn Outline.step(edit self, items: [Item], at: Int, use: Use, part: Part) -> Sett
   item = items[at]
   @enter(part)
   is_rule = item.block.gap is :rule or use == :omitted(:decoration)
-  if is_rule or item.line.starts_with_day() { @above.line = none }
+  if is_rule or item.line.starts_with_day() { @above.end_line() }
   if is_title(items, at) or use == :omitted(:page_date) { @close_above(items, at) }
   setting = Setting {
     is_news: part.is_news,
@@ -98,6 +110,7 @@ fn Outline.step(edit self, items: [Item], at: Int, use: Use, part: Part) -> Sett
     is_in_news_diary: part.is_diary and part.diary is not none,
     heading: @above.heading,
     line: @above.line,
+    day: @above.day,
   }
 
   @open_below(items, at, use)
@@ -105,7 +118,7 @@ fn Outline.step(edit self, items: [Item], at: Int, use: Use, part: Part) -> Sett
 }
 
 fn Outline.enter(edit self, part: Part) {
-  if @part.is_in_table and not part.is_in_table { @above.line = none }
+  if @part.is_in_table and not part.is_in_table { @above.end_line() }
   if part.resumes_news { @above = @above_diary }
   if part.diary is not none and part.diary != @part.diary {
     @above_diary = replace(edit @above, Above {})
@@ -117,7 +130,7 @@ fn Outline.enter(edit self, part: Part) {
 // Ends whatever a title or a dateline is too prominent to stand under.
 fn Outline.close_above(edit self, items: [Item], at: Int) {
   (rank, is_dateline) = (items[at].rank, items[at].is_dateline)
-  if rank <= items[@above.line_at].rank { @above.line = none }
+  if rank <= items[@above.line_at].rank { @above.end_line() }
 
   some(:over(text) | :passed(text)) = @above.heading else return
   if is_dateline or stands_under(items, at, @above.heading_at) { return }
@@ -134,11 +147,14 @@ fn Outline.open_below(edit self, items: [Item], at: Int, use: Use) {
   if is_dateline and (use == :omitted(:page_date) or heads_title) {
     @above.heading = if @is_issue(item.line, at) { :issue } else { :over(item.line.text) }
     @above.heading_at = at
-    @above.line = none
+    @above.end_line()
   } else if is_date_heading(item) {
     if not @is_issue(item.line, at) { @open_line(items, at) }
   } else if item.line.starts_with_date() and not @part.is_news {
     @open_line(items, at)
+  } else if item.line.starts_with_day() and not @part.is_news {
+    @above.day = item.line.opening_day()
+    @above.line_at = at
   }
 }
 
@@ -154,6 +170,6 @@ fn Outline.open_line(edit self, items: [Item], at: Int) {
 // In news, a month or a year alone names an issue too.
 fn Outline.is_issue(self, line: Line, at: Int) -> Bool {
   (@part.diary is none and (at == @own_date or line.restates(@issue_date)))
-    or line.has_word(word => lines.is_news_word(word) or word == "week")
+    or line.names_issue()
     or (line.dates.is_empty() and @part.is_news)
 }
