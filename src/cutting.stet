@@ -4,6 +4,7 @@ import ./dates { Order }
 import ./headings
 import ./lines { Line }
 import ./outline { Setting }
+import ./page_dates
 import ./sections { Part }
 import ./years { PageDate }
 import ./labels
@@ -216,8 +217,16 @@ fn Cutter.dated_titles(self, items: [Item], order: Order?) -> List<Text> {
 
   titles
     .filter(line => not line.dates.is_empty() or line.page_date() is not none)
-    .filter(line => not (line.names_issue() or line.restates(@context.issue_date())))
+    .filter(line => not (line.names_issue() or @restates_issue(line)))
     .map(line => line.text)
+}
+
+fn Cutter.restates_issue(self, line: Line) -> Bool {
+  issue = @context.issue_date() else return false
+  line.restates(issue)
+    or (@context.kind is not :single
+      and line.page_date() is some(period)
+      and page_dates.contains(period, issue))
 }
 
 fn Cutter.start_if(edit self, starts: Bool, opening: Opening, at: Int) -> Use {

@@ -41,7 +41,7 @@ pub fn plan(pages: [Page], order: Order?) -> List<Plan> {
   List.filled_by(pages.size, at => {
     content = contents[at]
     content_uses = if holds_sermons[at] {
-      cutting.cut(content.blocks, Context { ..content.context, holds_sermons: true }, order)
+      cutting.cut(content.blocks, Context { ..copy content.context, holds_sermons: true }, order)
     } else {
       uses_of(content, heads[at], order)
     }

@@ -95,3 +95,13 @@ test "the date of a sheet keeps nothing apart, though a lesser heading comes bet
   source = "<h1>Harvest, # September 2019</h1><h2>Notices</h2><h3>Church</h3>Open at 9am<h3>#</h3>a"
   expect sheets(source).of("Open") == ["notice x2"]
 }
+
+test "nor does the month of a magazine" {
+  pages = [("mag-2019-09.html", "September"), ("mag-2019-10.html", "October")].map(
+    ((path, month)) => (
+      path,
+      "<h1>The Link, {month} 2019</h1><h2>News</h2><h3>Church</h3>Open at 9am<h3>{month} rota</h3>5 {month}<h2>Diary</h2>6 {month} - Fair",
+    )
+  )
+  expect results(pages.map(((path, source)) => (path, source[..]))).of("Open") == ["standing x2"]
+}
