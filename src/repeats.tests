@@ -105,3 +105,11 @@ test "nor does the month of a magazine" {
   )
   expect results(pages.map(((path, source)) => (path, source[..]))).of("Open") == ["standing x2"]
 }
+
+test "a repeat with a dash for its colon is merged" {
+  found = results([
+    ("2019-09-22.html", "<p>Supper: Saturday 5 October, 7pm"),
+    ("2019-09-29.html", "<p>Supper - Saturday 5 October - 7pm"),
+  ])
+  expect found.of("") == ["event 2019-10-05 19:00 x2"]
+}
