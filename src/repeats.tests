@@ -113,3 +113,55 @@ test "a repeat with a dash for its colon is merged" {
   ])
   expect found.of("") == ["event 2019-10-05 19:00 x2"]
 }
+
+table Mark  | text: Str {
+  space     | " "
+  comma     | ", "
+  colon     | ": "
+  dash      | " - "
+  long_dash | " — "
+  question  | "? "
+  opening   | " ("
+  closing   | ") "
+  dots      | "… "
+  star      | " * "
+}
+
+const phrases: [Str] = [
+  "Supper",
+  "Saturday 5 October 2019",
+  "7.30pm",
+  "in the hall",
+  "can you help",
+]
+
+test "repeats are merged whatever marks part their phrases" (one: [Mark; 5], other: [Mark; 5]) {
+  texts =
+    [one, other].map(marks => List.filled_by(5, at => "{phrases[at]}{marks[at].text}").join(""))
+  found =
+    results([("2019-09-22.html", texts[0]), ("2019-09-29.html", texts[1].replace("7.30", "7:30"))])
+  expect found.of("") == ["event 2019-10-05 19:30 x2"]
+}
+
+test "a range is never merged with a list of its two ends" {
+  text = each(
+    "5#12 October",
+    "5th#12th October",
+    "5 May#12 May",
+    "Sat 5 Oct#Sat 12 Oct",
+    "7pm#9pm",
+    "7 p.m.#9 p.m.",
+    "10am#noon",
+    "every Mon#Fri",
+    "Mondays#Fridays",
+    "June#August",
+    "Christmas#Easter",
+    "rooms 1#4",
+    "£5#£10",
+  )
+  found = results([
+    ("2019-04-21.html", "Closed {text.replace("#", each("-", " - "))}"),
+    ("2019-04-28.html", "Closed {text.replace("#", ", ")}"),
+  ])
+  expect found.entries.size == 2
+}
