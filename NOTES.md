@@ -92,7 +92,7 @@ The date that an announcement stands under (README.md has the main rule)
 - "Tomorrow", "next Sunday" and another weekday are dates of an announcement's own. "Tonight" and the weekday that it stands under aren't. A deadline is one only in news.
 
 Merging
-- Repeats have the same words and links, apart from case, spacing and punctuation. The earliest is the one that's imported.
+- Repeats have the same words and links, apart from case, spacing and punctuation. A mark between two numbers counts, and so does the dash of a range. The earliest is the one that's imported.
 - "On Tuesday", in two weeks' sheets, differs in a date, so the two aren't merged. "Every Tuesday" is merged.
 - A repeat with no full date isn't merged after a pause of over 45 days, unless it's standing information.
 - What's dated only by a year repeats anything from that year, and counts as appearing on 31 December. So the same notice on two years' pages is two entries.

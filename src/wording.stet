@@ -5,14 +5,53 @@ import ./years { Weekday }
 
 // The words, numbers and meaningful marks of a line, without its case, spacing or punctuation.
 pub fn normalized(line: Line) -> Text {
+  figures = figures_of(line)
   var kept = List<Text>()
   for at, token in line.tokens {
-    is_punctuation = token.text is "." | "," | "!" | ";" | ":" | "'" | "\""
-    is_in_number = [at - 1, at + 1].all(beside => line.tokens.get(beside)?.kind == :number)
-    if is_in_number or not is_punctuation { kept.push(token.text) }
+    if not is_punctuation(token.text) or is_meaningful(line.tokens, figures, at) {
+      kept.push(token.text)
+    }
   }
 
   kept.join(" ")
+}
+
+fn is_punctuation(text: Str) -> Bool {
+  text is "." | "," | "!" | "?" | ";" | ":" | "'" | "\"" | "-" | "(" | ")" | "[" | "]" | "…" | "*"
+}
+
+// What a token is part of. A range may run between two of any kind but `text`.
+type Figure = text | date | time | other
+
+fn figures_of(line: Line) -> List<Figure> {
+  var figures = line.tokens.map(token => if may_end_range(token) { Figure.other } else { :text })
+  for date in line.dates {
+    for at in date.first..date.after { figures[at] = :date }
+  }
+
+  for time in line.times {
+    for at in time.first..time.after { figures[at] = :time }
+  }
+
+  figures
+}
+
+fn may_end_range(token: Token) -> Bool {
+  token.kind is :number
+    or token.text is "£" | "$" | "€" | "st" | "nd" | "rd" | "th" | "midnight" | "advent"
+      | "christmas" | "epiphany" | "lent" | "easter" | "pentecost" | "trinity"
+    or tokens.month_at([token], 0) is not none
+    or tokens.weekday_named(token.text) is not none
+    or tokens.weekday_named(token.text.trim_suffix("s")) is not none
+}
+
+// Whether a mark is inside a number, or is the dash of a range.
+fn is_meaningful(line: [Token], figures: [Figure], at: Int) -> Bool {
+  left = if text_at(line, at - 1) == "." { at - 2 } else { at - 1 }  // As in "7 p.m. - 9 p.m.".
+  (some(before), some(after)) = (figures.get(left), figures.get(at + 1)) else return false
+  if figures[at] is :time or (before, after) is (:date, :time) | (:time, :date) { return false }
+  (line[at - 1].kind is :number and line[at + 1].kind is :number)
+    or (line[at].text == "-" and before is not :text and after is not :text)
 }
 
 pub fn names_gathering(line: Line) -> Bool {
