@@ -165,3 +165,9 @@ test "a range is never merged with a list of its two ends" {
   ])
   expect found.entries.size == 2
 }
+
+test "an event has one event_day row, though its repeats differ in punctuation" {
+  source = "<h2>Diary</h2><p>Sun 6 October - Harvest<p>Evensong at 6pm"
+  found = results([("2019-09-22.html", "{source}."), ("2019-09-29.html", "{source}!<p>Hello")])
+  expect found.texts_of("event_day") == ["Evensong at 6pm."] and found.count("event_day") == 2
+}
