@@ -171,3 +171,21 @@ test "an event has one event_day row, though its repeats differ in punctuation" 
   found = results([("2019-09-22.html", "{source}."), ("2019-09-29.html", "{source}!<p>Hello")])
   expect found.texts_of("event_day") == ["Evensong at 6pm."] and found.count("event_day") == 2
 }
+
+// Each gives its Evensong an `event_day` guess. The # is where a repeat may differ.
+const doubted_days: [Str] = [
+  "<p>Set up Fri 4 Oct# Evensong Sat 5 Oct at 6pm",
+  "<h2>Diary</h2><p>Sun# 6 October - Harvest<p>Evensong at 6pm",
+  "<h2>Diary</h2><p>Sun 6 October - Harvest<p>Evensong# at 6pm",
+  "<h2>Diary</h2><h3>5 October 2019</h3><p>Sun# 6 October - Harvest<p>Evensong# at 6pm",
+]
+
+test "the guesses about an event's day are one row, which names each of its pages" {
+  source = each(doubted_days)
+  found = results([
+    ("2019-09-22.html", "<p>A{source.replace("#", ",")}<hr>a"),
+    ("2019-09-29.html", "<p>B{source.replace("#", each(",", ".", ""))}<hr>b"),
+  ])
+  expect found.of("Evensong").size == 1
+  expect found.texts_of("event_day").size == 1 and found.count("event_day") == 2
+}
