@@ -80,7 +80,8 @@ The date that an announcement stands under (README.md has the main rule)
 - On a page with a diary heading, a Sunday's date with a short name, such as "- Harvest", heads its sheet or its week as a bare date does. Over a single paragraph, it's also that paragraph's title, unless it's the head of a sheet by the rules above.
 - A diary in news takes no day from the date above it. Its entries are published on its sheet's or its week's date, which also fills in their years. After the diary, that date holds again.
 - A diary in news ends at a date heading that's more prominent than its own heading, or that says "notices" or the like. That date is the next week's, whose entries are published on it.
-- Where a day of a diary in news is a Sunday's date, in the style of its week's or its sheet's date, each event under it has an `event_day` guess. The style is the level of heading, or bold, or plain. It reaches to the diary's next date heading. An event that has such a row already, on any of its repeats, gets no second one.
+- Where a day of a diary in news is a Sunday's date, in the style of its week's or its sheet's date, each event under it has an `event_day` guess. The style is the level of heading, or bold, or plain. It reaches to the diary's next date heading.
+- An event has at most one `event_day` row, for all of its repeats.
 - In a dated sheet, a later date heading is a day that the sheet looks ahead to, and a list of events under it stays on that day. That doesn't apply to the coming Sunday at the top of the sheet, or to a Sunday that heads another week: it stands over a diary, or ends one in the style of the week before.
 - A heading that says "week" is the date of an issue. So is a month or a year alone in news. Elsewhere that keeps announcements apart, but makes no event.
 - A date heading reaches as far as the next date heading, or a more prominent heading. Past a heading that's only as prominent, or any heading if the date is plain text, announcements are kept apart but don't become events. That doesn't apply to bold lines, or to headings like the one directly under the date.

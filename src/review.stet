@@ -50,9 +50,8 @@ spec fn has_doubt(rows: [Row], doubt: Doubt, entry: Str) -> Bool {
 spec fn Finding.is_about(self, doubt: Doubt, entry: Str) -> Bool {
   @action == doubt.topic.action
     and @topic == doubt.topic.name
-    and @text == doubt.text
-    and @outcome == doubt.outcome
     and @entry == entry
+    and (doubt.topic is :event_day or (@text == doubt.text and @outcome == doubt.outcome))
 }
 
 spec fn has_omission(rows: [Row], text: Str, place: Text) -> Bool {
@@ -149,14 +148,22 @@ fn notes_of(take doubts: List<(Doubt, Text)>) -> List<Note> {
   claim has_checks_first(result.map(note => note.finding))
 
   doubts.sort_by_int(((doubt, _)) => Int(doubt.topic))
+
+  // An event's day is one guess, so it's worded alike for all of its repeats.
+  var first_days = Map<Text, Doubt>()
+  for (doubt, entry) in reverse doubts {
+    if doubt.topic is :event_day { first_days[entry] = doubt }
+  }
+
   doubts.map(((doubt, entry)) => {
     topic = doubt.topic
+    model = if topic is :event_day { first_days[entry] } else { doubt }
     finding = Finding {
       action: topic.action,
       topic: topic.name,
       entry,
-      text: doubt.text,
-      outcome: doubt.outcome,
+      text: model.text,
+      outcome: model.outcome,
       advice: topic.advice,
     }
 
@@ -199,7 +206,7 @@ fn doubts_of(entry: Entry) -> List<Doubt> {
   }
 
   var all = entry.copies.flat_map(one => one.doubts)
-  all.append(sunday_doubts(entry, all))
+  all.append(sunday_doubts(entry))
   for block in entry.first().blocks {
     for link in Set.of(block.spans.filter_map(span => span.link)) {
       if link.starts_with("/") {
@@ -219,21 +226,17 @@ fn doubts_of(entry: Entry) -> List<Doubt> {
   all
 }
 
-// Doubts the day of each copy that's under a doubtful Sunday. All of them are worded alike, and as
-// any doubt about its day in `raised` is, so that they're one row.
-fn sunday_doubts(entry: Entry, raised: [Doubt]) -> List<Doubt> {
-  sunday = entry.copies.filter_map(one => one.doubtful_sunday).first() else return []
-  model = raised.first_where(doubt => doubt.topic is :event_day) else Doubt {
-    topic: :event_day,
-    place: "",
-    text: entry.first().blocks[0].text(),
-    outcome: sunday,
-  }
-
+// Doubts the day of each copy that's under a doubtful Sunday, unless that's doubted already.
+fn sunday_doubts(entry: Entry) -> List<Doubt> {
   entry.copies.filter_map(one => {
-    is_doubted = one.doubts.any(doubt => doubt.topic is :event_day)
-    if one.doubtful_sunday is none or is_doubted { return none }
-    Doubt { ..model, place: one.blocks[0].place() }
+    sunday = try one.doubtful_sunday
+    if one.doubts.any(doubt => doubt.topic is :event_day) { return none }
+    Doubt {
+      topic: :event_day,
+      place: one.blocks[0].place(),
+      text: one.blocks[0].text(),
+      outcome: sunday,
+    }
   })
 }
 
