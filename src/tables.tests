@@ -9,3 +9,50 @@ test "a row with a line break in it is one event, on its own day" {
   expect results([("diary.html", source)]).of("")
     == ["event 2019-10-06 19:00", "event 2019-10-13 14:00"]
 }
+
+table Columns | cells: Str {
+  date_first  | "<td>#<td>%<td>@"
+  time_last   | "<td>#<td>@<td>%"
+  name_first  | "<td>@<td>#<td>%"
+  date_last   | "<td>@ at %<td>#"
+}
+
+// The @ is the event's name.
+table Wording | text: Str {
+  short       | "@"
+  broken      | "@<br>in the hall"
+  bold        | "<b>@</b><br>in the hall"
+  paragraphs  | "<p>@<p>in the hall"
+  long        | "@ ~"
+  stray_end   | "@</font>"
+}
+
+test "each row of a diary is one event, whatever is in its cells" (
+  columns: Columns,
+  wordings: [Wording; 3],
+) {
+  var source = "<h1>Diary</h1><font face=Arial><table>"
+  for at, wording in wordings {
+    what = wording.text.replace("@", "Fair {at}x").replace("~", "and stalls ".repeat(30))
+    when = columns.cells.replace("#", "{at + 10} October 2019").replace("%", "{at + 1}pm")
+    source.add("<tr>{when.replace("@", what)}")
+  }
+
+  found = results([("diary.html", "{source}</table>")])
+  expect found.entries.size == 3
+  for at in 0..3 {
+    expect found.of("Fair {at}x") == ["event 2019-10-{at + 10} {at + 13}:00"]
+  }
+}
+
+test "a day's services in one cell are still an event each" {
+  source = "<h1>Diary</h1><table><tr><td>6 October 2019<td>8am Mass<br>6pm Evensong</table>"
+  expect results([("diary.html", source)]).of("")
+    == ["event 2019-10-06 08:00", "event 2019-10-06 18:00"]
+}
+
+test "a sheet's banner is no row of data" {
+  source = "<table><tr><td>St Mary<br>Wenlow<td>Notices for 6 October 2019<tr><td>Hello</table>"
+  page = source.replace("Notices for", each("Notices for", "Sunday"))
+  expect results([("news.html", page)]).entries.last()?.published == "2019-10-06"
+}
