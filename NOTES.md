@@ -20,7 +20,7 @@ Reading
 - Pages are the .html, .htm, .shtml and .xhtml files. Symbolic links, and hidden files and folders, are reported and not read.
 - A page that isn't UTF-8 and names no character set is read as Windows-1252, and reported.
 - Comments, and hidden or struck-out text, are reported and not imported. Text that only a style sheet hides is imported.
-- A row of a data table becomes one line, with " | " between its cells.
+- A row of a data table becomes one line, with " | " between its cells. A row with several lines in a cell, or a long one, does so only if it has a cell that's just a time, or is one of several with a date in a later column. Empty cells are left out.
 - A link within the old site is rewritten as a path from its top, and reported.
 
 Furniture

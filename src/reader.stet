@@ -4,6 +4,7 @@ import unicode
 import url
 import html/appearance
 import ./blocks { Block, Gap, Link, Omission, Omitted, Role, Span }
+import ./tables { Cell }
 
 pub data Page { path: Text, title: Text, blocks: List<Block>, omitted: List<Omitted> }
 
@@ -17,15 +18,13 @@ data Element {
   keeps_line_breaks: Bool = false,
   role: Role = :paragraph,
   omission: Omission? = none,
-  cell: Cell = Cell {},
 }
-
-// The offsets in the source of a table's row and of a cell in it. They're 0 outside a table.
-data Cell { row: Int = 0, start: Int = 0 }
 
 type Reader {
   page: Page,
-  cells: List<Cell> = [],  // The cell of each of the page's blocks.
+  cells: List<Cell> = [],        // The cell of each of the page's blocks.
+  cell: Cell = Cell {},          // It's kept apart from `open`, which a stray end tag may empty.
+  outer_cells: List<Cell> = [],  // The one that each open table stands in.
   line: Int = 1,
   open: List<Element> = [],
   open_counts: Map<Text, Int> = Map(),  // So that a stray end tag needs no search.
@@ -51,31 +50,7 @@ pub fn read(path: Str, source: Str) -> Page {
   }
 
   reader.end_block(:paragraph)
-  Page { ..reader.page, blocks: join_rows(reader.page.blocks, reader.cells) }
-}
-
-const longest_data_cell = 200  // In bytes. A longer cell is taken to be a column of the page.
-
-// Makes one block of each row of a table of data, such as service times. A table that lays out the
-// page is left as it is.
-fn join_rows(blocks: [Block], cells: [Cell]) -> List<Block> {
-  var joined = List<Block>(), start = 0
-  for row_cells in cells.chunks_by(cell => cell.row) {
-    row = blocks[start..start + row_cells.size]
-    start += row.size
-    is_data = row_cells[0].row != 0
-      and row_cells.chunks_by(cell => cell.start).all(cell => cell.size == 1)
-      and row.all(block => block.text().size <= longest_data_cell and block.link_labels().size <= 1)
-    if is_data {
-      separator: List<Span> = [Span { text: " | " }]
-      spans = row.map(block => block.spans).join(separator)
-      joined.push(Block { ..row[0], spans, cell_count: row.size })
-    } else {
-      joined.extend(row)
-    }
-  }
-
-  joined
+  Page { ..reader.page, blocks: tables.join_rows(reader.page.blocks, reader.cells) }
 }
 
 fn is_declaration(comment: Str) -> Bool {
@@ -117,8 +92,9 @@ fn Reader.start(edit self, tag: html.Tag, offset: Int) {
   if is_block_element(name) { @end_block(:paragraph) }
   if html.is_void(tag.name) or (tag.is_self_closing and (tag.foreign or name == "svg")) { return }
   var element = styled(@current(), tag)
-  if name == "tr" { element.cell.row = offset }
-  if name is "td" | "th" { element.cell.start = offset }
+  if name == "table" { @outer_cells.push(@cell) }
+  if name == "tr" { @cell.row = offset }
+  if name is "td" | "th" { @cell.start = offset }
   if name == "a" and tag.get("href") is some(href) {
     element.link = resolve_link(@page.path, href)
     if element.link is none { @omit(:unusable_link, href) }
@@ -151,6 +127,8 @@ fn Reader.end(edit self, tag_name: Str) {
   name = family(tag_name)
   if name == "br" { @break_line() }
   if is_block_element(name) { @end_block(:paragraph) }
+  if name == "tr" { @cell = @outer_cells.last() else Cell {} }
+  if name == "table" { @cell = @outer_cells.pop() else Cell {} }
   if (@open_counts.get(name) else 0) == 0 { return }
   while @open.pop() is some(element) {
     @open_counts[element.name] -= 1
@@ -236,7 +214,7 @@ fn Reader.add_text(edit self, text: Str) {
 
 fn Reader.add_char(edit self, c: Char, element: Element) {
   if @unfinished is none {
-    @cells.push(element.cell)
+    @cells.push(@cell)
     @unfinished = Block {
       page: @page.path,
       line: @line,

@@ -54,5 +54,6 @@ test "a day's services in one cell are still an event each" {
 test "a sheet's banner is no row of data" {
   source = "<table><tr><td>St Mary<br>Wenlow<td>Notices for 6 October 2019<tr><td>Hello</table>"
   page = source.replace("Notices for", each("Notices for", "Sunday"))
-  expect results([("news.html", page)]).entries.last()?.published == "2019-10-06"
+  hello = results([("news.html", page)]).entries.first_where(entry => entry.title == "Hello")
+  expect hello?.published == "2019-10-06"
 }
