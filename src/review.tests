@@ -44,3 +44,8 @@ test "entries that look alike but weren't merged are pointed out" {
 test "a page's text can't become a formula" {
   expect sheet_of([("a.htm", "<h1>A</h1><!-- =cmd() -->")])[0][2] == "'=cmd()"
 }
+
+test "the address of a magazine isn't lost with its dateline" {
+  source = "<p>Hello<p><a href=https://example.org/march>Magazine for March 2019</a>"
+  expect sheet_of([("news.htm", source)]).any(row => row[3] == "https://example.org/march")
+}
