@@ -49,3 +49,27 @@ test "the address of a magazine isn't lost with its dateline" {
   source = "<p>Hello<p><a href=https://example.org/march>Magazine for March 2019</a>"
   expect sheet_of([("news.htm", source)]).any(row => row[3] == "https://example.org/march")
 }
+
+// The # is the start of a link.
+const linked: [Str] = [
+  "<h1>#News</a></h1>",
+  "<h2>#Diary</a></h2>",
+  "<h2>#10 March 2019</a></h2>",
+  "<h3>#Roof</a></h3>",
+  "<p>#March 2019</a>",
+  "<p>See #this</a>",
+  "<p>#***</a>",
+  "<p>Updated 3 May 2019 by #Ann</a>",
+]
+
+test "each link on a page is in the import or on the review list" (picks: List<u8>) {
+  var source = ""
+  for at, pick in picks {
+    source.add(linked[pick % linked.size].replace("#", "<a href=https://example.org/{at}x>"))
+  }
+
+  found = migration.migrate([reader.read("news.htm", source)], none)
+  imported = records.of_entries(found.entries)
+  written = records.to_json(imported) + to_csv(rows(found, imported, []))
+  for at in 0..picks.size { expect written.contains("example.org/{at}x") }
+}
