@@ -22,6 +22,7 @@ Reading
 - Comments, and hidden or struck-out text, are reported and not imported. Text that only a style sheet hides is imported.
 - A row of a data table becomes one line, with " | " between its cells. A row with several lines in a cell, or a long one, does so only if it has a cell that's just a time, or is one of several with a date in a later column. Empty cells are left out.
 - A link within the old site is rewritten as a path from its top, and reported.
+- The links of a date or a label that's left out are in its row's `outcome`. Those of furniture aren't listed.
 
 Furniture
 - Text is repeated if it's on three different pages, or on both pages of a site that has two.

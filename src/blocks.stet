@@ -32,6 +32,8 @@ pub fn Block.text(self) -> Text { @spans.map(span => span.text).join("") }
 
 pub fn Block.place(self) -> Text { "{@page}:{@line}" }
 
+pub fn Block.links(self) -> List<Link> { Set.of(@spans.filter_map(span => span.link)).keys() }
+
 pub fn Block.link_labels(self) -> List<Text> {
   @spans
     .chunks_by(span => span.link)

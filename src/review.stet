@@ -95,18 +95,26 @@ pub fn rows(migration: Migration, imported: [Record], file_doubts: [Doubt]) -> L
   omitted = migration.omitted.sorted_by(each => Int(each.reason))
   grouped(
     notes_of(doubts)
-      + omitted.map(each => omission(each.block, each.reason.name, advice_for(each.reason)))
+      + omitted.map(
+        each => omission(
+          each.block,
+          each.reason.name,
+          advice_for(each.reason),
+          each.block.links().join(" "),
+        )
+      )
       + migration.furniture.map(block => omission(block, "furniture", furniture_advice))
   )
 }
 
 const furniture_advice = "This repeats from page to page, as a menu, a banner or a footer does."
 
-fn omission(block: Block, topic: Str, advice: Str) -> Note {
+// `links` are the addresses that go with its words.
+fn omission(block: Block, topic: Str, advice: Str, links: Str = "") -> Note {
   claim result.finding.action == "omitted"
   claim result.finding.text == block.text() and result.place == block.place()
 
-  finding = Finding { action: "omitted", topic, text: block.text(), advice }
+  finding = Finding { action: "omitted", topic, text: block.text(), outcome: links, advice }
   Note { finding, place: block.place() }
 }
 
@@ -208,7 +216,7 @@ fn doubts_of(entry: Entry) -> List<Doubt> {
   var all = entry.copies.flat_map(one => one.doubts)
   all.append(sunday_doubts(entry))
   for block in entry.first().blocks {
-    for link in Set.of(block.spans.filter_map(span => span.link)) {
+    for link in block.links() {
       if link.starts_with("/") {
         all.push(Doubt { topic: :old_link, place: block.place(), text: link })
       }
