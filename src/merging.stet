@@ -22,6 +22,19 @@ pub type Entry { pub readonly copies: List<Announcement> }
       and one.particulars.schedule == @copies[0].particulars.schedule
   }
 
+  // Another year's announcement is never taken for a repeat, though its words are the same.
+  claim every at in 1..@copies.size { may_follow(@copies[at - 1], @copies[at]) }
+
+// A repeat with no full date comes within 45 days or, if only its year is known, in the same year.
+spec fn may_follow(last: Announcement, repeat: Announcement) -> Bool {
+  repeat.kind is :standing
+    or any day in repeat.particulars.days { day is :known(_) }
+    or if last.issued is some(before) and repeat.issued is some(after) {
+      after.day_number() - before.day_number() <= 45
+        or (repeat.published is some(:year(year)) and before.day_number() >= new_year(year))
+    }
+}
+
 pub fn Entry.first(self) -> read Announcement { @copies[0] }
 
 // How many times the announcements hold this block.
