@@ -32,7 +32,7 @@ Furniture
 
 Dates and times
 - A page's date is the most exact of those in its file name, a heading that names an issue, and a title that no other page shares. On a tie they count in that order, and a conflict is reported. Failing those, it's the "last updated" line. A file's own time is never used.
-- A "last updated" or "posted" line has only those words, its date, and perhaps who wrote it. "Update: now on 12 October" is an announcement. A copyright or webmaster's line that says "last updated" before its date is such a line too.
+- A "last updated" or "posted" line has only those words, its date, and perhaps who wrote it. "Update: now on 12 October" is an announcement. A copyright or webmaster's line that says "last updated" before its date is such a line too. In a longer line, a date straight after "updated" or an opening "posted" is no event's day.
 - On a page that covers years, "the page's date" is the date that the page puts on that part of itself, if there is one.
 - The page's date and a weekday "agree" when the day falls on that weekday within six months of the page's date, or later in the page's own year.
 - The start of "28 September - 2 October 2019" has the year of its end, if the range ends in the same month or the next.

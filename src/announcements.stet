@@ -17,7 +17,7 @@ pub type Day =
   | known(Date)
   | stood_under(Date)  // It belongs to this day, though its text doesn't show it.
   | next_after_issue(Int, time.Month, time.Day)  // The year only tells days apart, and isn't shown.
-  | period(Text)  // A month, a year or a day's number, such as "next month" is counted from.
+  | period(Text)  // Only a month, a year or a day's number, as "next month" or "Sat 12th" gives.
   | unknown  // As "tomorrow" is. It may differ from any day, even another that's written the same.
 
 // All that two announcements must share to be the same one.

@@ -33,7 +33,7 @@ pub data Context {
   is_under_issue: Bool = false,  // The dateline is a week's or an issue's, and not one day's.
   is_under_week: Bool = false,   // It's known to be the date of the sheet or the week itself.
   section: Text? = none,         // A heading over several entries.
-  // The headings above that which name a day or a year, or the title of a page that isn't cut.
+  // Any higher headings that name a day or a year, or such a <title> of a page that isn't cut.
   dated_titles: List<Text> = [],
   page_label: Text? = none,  // A page's heading over its stories, which isn't part of them.
   issue: Issue? = none,      // Only in a diary, whose `dateline` is always one of its own.
@@ -207,7 +207,7 @@ fn Cutter.doubtful_sunday(self, items: [Item], at: Int) -> Text? {
   if is_in_force and is_like_week and headings.is_sunday(day) { day.line.text } else { none }
 }
 
-// The date of an issue isn't one of them.
+// The dated titles over the open entry's section, apart from those that date an issue.
 fn Cutter.dated_titles(self, items: [Item], order: Order?) -> List<Text> {
   var titles = @labels.map(label => items[label].line)
   titles.retain(line => line.text != @context.section and line.text != @context.page_label)

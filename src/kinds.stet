@@ -107,7 +107,8 @@ fn possible_days(entry: [Passage]) -> List<Spot> {
     for index, date in line.dates {
       is_end = index > 0 and starts_range(passage, index - 1)
       is_history = date.written.year is not none and not lines.is_web_age(date.written.year)
-      if not (is_end or is_history or wording.is_deadline(line, date.first)) {
+      is_stamp = line.stamp_before(date) is not none
+      if not (is_end or is_history or is_stamp or wording.is_deadline(line, date.first)) {
         spots.push(Spot { passage: at, index })
       }
     }
@@ -119,8 +120,11 @@ fn possible_days(entry: [Passage]) -> List<Spot> {
 fn posting_stamp(entry: [Passage]) -> Date? {
   claim is_read_in(entry, result)
 
-  stamp =
-    try entry.first_where(passage => passage.line.stamp() == :posted and passage.readings.size > 0)
+  stamp = try entry.first_where(passage => {
+    line = passage.line
+    line.dates.first() is some(date) and (line.stamp() else line.stamp_before(date)) == :posted
+  })
+
   stamp.date(0)
 }
 
@@ -261,6 +265,7 @@ pub fn date_above(entry: [Passage], setting: Setting) -> Text? {
   if takes_date_above(entry, setting) { setting.date() } else { none }
 }
 
+// Whether an entry belongs to whatever dates stand above it.
 pub inline fn takes_date_above(entry: [Passage], setting: Setting) -> Bool {
   is_dated =
     not possible_days(entry).is_empty() or entry.any(passage => passage.line.stamp() is not none)

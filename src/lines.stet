@@ -249,6 +249,22 @@ pub fn Line.stamp(self) -> Stamp? {
   if is_credit(before, stamp) and (says_last or is_credit(after, stamp)) { stamp } else { none }
 }
 
+// What the word before one of the line's dates says of it, as in "Posted 3 May. The roof is
+// mended".
+pub fn Line.stamp_before(self, date: DateMention) -> Stamp? {
+  at = if tokens.text_at(@tokens, date.first - 1) is "on" | ":" {
+    date.first - 2
+  } else {
+    date.first - 1
+  }
+
+  match tokens.text_at(@tokens, at) {
+    "updated" | "modified" => :updated
+    "posted" | "published" if at == 0 => :posted
+    else => none
+  }
+}
+
 fn is_part_of_when(word: Token) -> Bool {
   word.text is "on" | "at" | "gmt" | "bst" | "utc" or tokens.month_at([word], 0) is not none
 }

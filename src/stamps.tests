@@ -58,3 +58,12 @@ test "a line that says when a story was posted dates the story" {
   source = "<h3>Roof</h3>It leaks<p>{line.replace("#", "3 May 2019")}"
   expect results([("news.html", source)]).entries.map(entry => entry.published) == ["2019-05-03"]
 }
+
+test "the day that an announcement says it was posted or updated isn't the day of its event" {
+  (word, published) =
+    each(("Posted", "2019-05-03"), ("Published on", "2019-05-03"), ("Updated", ""))
+  text = each("Quiz at 7pm", "There will be a quiz in the village hall at 7pm, so do come")
+  [quiz] =
+    results([("news.html", "{word} 3 May 2019. {text}")]).entries else panic("it's one entry")
+  expect quiz.kind == :notice and (quiz.published else "") == published
+}
