@@ -1,7 +1,20 @@
 # Notes
 
 ## Open questions
-None.
+Each follows from a rule as it stands, or is a case that no rule covers.
+1. **Should a sermon stay whole over a subheading or a rule?** Today each begins another entry, as in any story, so rule 9 fails for such a sermon, and the review list doesn't say that it was cut. A page with one sermon could be one entry.
+2. **Should a sermon always be a notice?** "At 9am the shepherd left" makes it an event at 09:00, with no review row. A titled sermon alone on sermons/coin.html is standing information, with no `published`.
+3. **Should these be kept apart?** Each is one entry today, with a `merged` row, so the later day isn't imported.
+   - "Monthly family service at 10am" under two Sundays, since it's regular.
+   - "Rehearsal for 21 April at 7pm" under two dates, since it names a date of its own.
+   - "Quiz at 7pm" after each of two rows whose date isn't in the first column.
+   - "Quiz in a fortnight" on two weeks' sheets.
+   - christmas2013.html and christmas2019.html with the same words, since an uncut page is standing information.
+4. **Should a table keep its empty cells?** Today they're left out, so a rota's "6 October | | Ann" puts Ann under the wrong column, with no review row. Keeping them would also show the cells that are only spacers.
+5. **Should a notice that ends most sheets be imported?** With only dated sheets on a site, "Helpers are wanted" as their last line is taken for a footer. It has a `furniture` row.
+6. **Should a sheet headed only "Welcome", or with a time in its head, be cut?** README.md lists these. Each such sheet becomes one entry, often an event, and its repeats aren't merged.
+7. **Should a weekday after or apart from its date count?** "5 October (Saturday)" and "Saturday evening, 5 October" get no year, and a `year_missing` row. A wrong weekday there isn't reported.
+8. **Should a numbered list keep its numbers?** Today it becomes a list of bullets, with no review row.
 
 ## Rules that must always hold
 1. None of my text is lost. Every block is in an entry, is recognized as site furniture, or is reported.
