@@ -5,7 +5,6 @@ Each follows from a rule as it stands, or is a case that no rule covers.
 1. **Should a sermon stay whole over a subheading or a rule?** Today each begins another entry, as in any story, so rule 9 fails for such a sermon, and the review list doesn't say that it was cut. A page with one sermon could be one entry.
 2. **Should a sermon always be a notice?** "At 9am the shepherd left" makes it an event at 09:00, with no review row. A titled sermon alone on sermons/coin.html is standing information, with no `published`.
 3. **Should these be kept apart?** Each is one entry today, with a `merged` row, so the later day isn't imported.
-   - "Monthly family service at 10am" under two Sundays, since it's regular.
    - "Rehearsal for 21 April at 7pm" under two dates, since it names a date of its own.
    - "Quiz at 7pm" after each of two rows whose date isn't in the first column.
    - "Quiz in a fortnight" on two weeks' sheets.
@@ -104,6 +103,7 @@ The date that an announcement stands under (README.md has the main rule)
 - A dated line also ends at a line that begins with a day but no month, such as "Sat 12th". It doesn't end at a date in the middle of a line.
 - Such a day keeps what follows it apart from what follows another, but makes no event. So does a date or a year in any heading over the entry, unless it's an issue's, or in the `<title>` of a page that isn't cut.
 - A section is a diary if its heading says "diary", "calendar", "events", "what's on" or "this week". In a dated sheet, so is a table whose rows begin with dates, as far as its last row. "This week" at the head of a sheet names the sheet.
+- Outside news, a time with no weekday isn't regular under any of these dates, so "Monthly quiz at 7pm" under two months is two notices. "Fridays" and "Mon-Fri" name a weekday, and "weekdays" doesn't.
 - "Tomorrow", "next Sunday" and another weekday are dates of an announcement's own. "Tonight" and the weekday that it stands under aren't. A deadline is one only in news.
 
 Merging

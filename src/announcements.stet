@@ -397,8 +397,8 @@ fn particulars_of(
   is_listed = entry[0].line.starts_with_time()
     or wording.points_to(lines.parse(context.section else "", none), "week")
   has_implied_day =
-    is_listed and days.is_empty() and not times.is_empty() and not kinds.recurs(entry)
-  if has_implied_day or kinds.has_relative_day(said) { days.push(:unknown) }
+    is_listed and days.is_empty() and not times.is_empty() and not kinds.is_regular(entry, context)
+  if has_implied_day or kinds.has_relative_day(said, context) { days.push(:unknown) }
   unshown = footing.unshown.flat_map(above => unshown_days(above, issued))
   prove every passage in footing.unshown { has_dates(unshown, passage.line) }
   days.extend(unshown)

@@ -56,14 +56,14 @@ pub fn classify(entry: [Passage], context: Context, dateline: Passage?, issued: 
   claim result.is_grounded(entry, dateline)
   claim is_read_in(entry, result.posted)
 
-  if context.kind is :single { return classify_page(entry) }
+  if context.kind is :single { return classify_page(entry, context) }
   var spots = possible_days(entry), posted = posting_stamp(entry)
   var guesses = List<Doubt>()
   if posted is none
       and issued is none
       and not is_date_enough(entry, context)
       and opening_date(entry) is some(date)
-      and is_posting_date(entry, spots, date) {
+      and is_posting_date(entry, spots, date, context) {
     posted = date
     guesses.push(doubt(:posting_date, entry[spots.remove(0).passage], "{date}"))
   }
@@ -86,11 +86,36 @@ fn is_date_enough(entry: [Passage], context: Context) -> Bool {
 }
 
 fn has_time(entry: [Passage]) -> Bool { entry.any(passage => not passage.line.times.is_empty()) }
-pub fn recurs(entry: [Passage]) -> Bool { entry.any(passage => wording.recurs(passage.line)) }
+fn recurs(entry: [Passage]) -> Bool { entry.any(passage => wording.recurs(passage.line)) }
 fn looks_back(entry: [Passage]) -> Bool { entry.any(passage => wording.looks_back(passage.line)) }
 
-pub fn has_relative_day(entry: [Passage]) -> Bool {
-  is_recurring = recurs(entry)
+// "Monthly service at 10am" is one occasion if it stands under a date, and "every Friday" isn't.
+pub fn is_regular(entry: [Passage], context: Context) -> Bool {
+  recurs(entry) and not (may_be_occasion(entry, context.setting) and is_under_date(entry, context))
+}
+
+fn may_be_occasion(entry: [Passage], setting: Setting) -> Bool {
+  not setting.is_news
+    and has_time(entry)
+    and not entry.any(passage => wording.names_weekday(passage.line))
+}
+
+// Whether a date stands over an entry's time, even one that was cut into the entry itself.
+fn is_under_date(entry: [Passage], context: Context) -> Bool {
+  setting = context.setting
+  if setting.date() is not none or setting.day is not none { return true }
+  untimed = entry[..entry.find_where(passage => not passage.line.times.is_empty()) else 0]
+  if untimed.any(passage => passage.line.starts_with_date()) { return true }
+
+  // A diary's day may be the date of its page too.
+  own_day = if setting.heading == :issue { context.dateline } else { none }
+  ([context.section, own_day].filter_map(text => text) + context.dated_titles)
+    .map(text => lines.parse(text, none))
+    .any(line => not line.dates.is_empty() and not line.names_issue())
+}
+
+pub fn has_relative_day(entry: [Passage], context: Context) -> Bool {
+  is_recurring = is_regular(entry, context)
   entry.any(passage => wording.has_relative_day(passage.line, is_recurring))
 }
 
@@ -143,25 +168,28 @@ pub fn opening_date(entry: [Passage]) -> Date? {
 }
 
 // An entry's opening date is when it was posted, unless it looks like the day of an event.
-fn is_posting_date(entry: [Passage], spots: [Spot], date: Date) -> Bool {
+fn is_posting_date(entry: [Passage], spots: [Spot], date: Date, context: Context) -> Bool {
   if spots.is_empty() { return false }
   announces_later_day =
     spots[1..].any(spot => entry[spot.passage].date(spot.index) is not some(other) or other > date)
   announces_later_day
     or not has_time(entry)
-    or recurs(entry)
+    or is_regular(entry, context)
     or looks_back(entry)
-    or has_relative_day(entry)
+    or has_relative_day(entry, context)
 }
 
 const top_of_page = 4  // A page about one event says when it is in this many blocks.
 
-fn classify_page(entry: [Passage]) -> Verdict {
+fn classify_page(entry: [Passage], context: Context) -> Verdict {
   claim is_set_by(result.schedule, entry) and not result.is_on_dateline and result.posted is none
 
   top = entry.first_items(top_of_page)
   spots = possible_days(top)
-  if not spots.is_empty() and has_time(top) and not recurs(top) and not looks_back(top) {
+  if not spots.is_empty()
+      and has_time(top)
+      and not is_regular(top, context)
+      and not looks_back(top) {
     var verdict = event_on(top, spots)
     verdict.doubts.push(doubt(:kind, entry[0], "the whole page is one event"))
     return verdict
@@ -211,16 +239,17 @@ pub fn is_diary_day(context: Context, dateline: Passage?) -> Bool {
 fn classify_undated(entry: [Passage], context: Context, dateline: Passage?) -> Verdict {
   claim result.is_grounded(entry, dateline)
 
-  is_regular = recurs(entry) and not has_relative_day(entry)
+  is_relative = has_relative_day(entry, context)
+  is_standing = is_regular(entry, context) and not is_relative
   if dateline is some(above) and not above.readings.is_empty() and above.line.stamp() is none {
     is_listed = if is_diary_day(context, dateline) {
-      not (is_regular and entry[0].block.looks_like_heading())
+      not (is_standing and entry[0].block.looks_like_heading())
     } else {
-      entry[0].line.starts_with_time() and not is_regular and not has_relative_day(entry)
+      entry[0].line.starts_with_time() and not is_standing and not is_relative
     }
 
     is_likely = has_time(entry)
-      and not (context.is_under_issue or is_regular or looks_back(entry) or has_relative_day(entry))
+      and not (context.is_under_issue or is_standing or looks_back(entry) or is_relative)
     if is_listed or is_likely {
       var verdict = with_time(days_from(above, 0), entry, none)
       verdict.is_on_dateline = true
@@ -232,7 +261,7 @@ fn classify_undated(entry: [Passage], context: Context, dateline: Passage?) -> V
     }
   }
 
-  if is_regular {
+  if is_standing {
     return Verdict { kind: :standing, doubts: [doubt(:kind, entry[0], "standing, as it recurs")] }
   }
 
@@ -262,6 +291,14 @@ pub fn date_above(entry: [Passage], setting: Setting) -> Text? {
     result == setting.date()
   }
 
+  // Outside news, a time and no weekday are enough, however often it's said to come.
+  claim if entry.all(passage => passage.line.dates.is_empty() and passage.line.stamp() is none)
+      and not setting.is_news
+      and entry.any(passage => not passage.line.times.is_empty())
+      and not entry.any(passage => wording.names_weekday(passage.line)) {
+    result == setting.date()
+  }
+
   if takes_date_above(entry, setting) { setting.date() } else { none }
 }
 
@@ -273,7 +310,7 @@ pub inline fn takes_date_above(entry: [Passage], setting: Setting) -> Bool {
   // News repeats a reminder each week until its deadline.
   is_weekly_news = setting.is_news
     and (not has_time(entry) or entry.any(passage => not passage.readings.is_empty()))
-  not (is_dated or is_weekly_news or recurs(entry))
+  not (is_dated or is_weekly_news or (recurs(entry) and not may_be_occasion(entry, setting)))
 }
 
 // The event that an entry is by belonging to the date `above`, unless `verdict` has it as one.

@@ -113,8 +113,6 @@ pub fn recurs(line: Line) -> Bool {
     is_period = weekday_at(all, at + 1) is not none
       or next is "day" | "morning" | "evening" | "week" | "month" | "other" | "first" | "second"
         | "third" | "last"
-    is_plural_day =
-      token.text.ends_with("days") and tokens.weekday_named(token.text.trim_suffix("s")) is not none
     is_day_range = weekday_at(all, at) is not none
       and is_range_word(next)
       and weekday_at(all, at + 2) is not none
@@ -123,7 +121,7 @@ pub fn recurs(line: Line) -> Bool {
     is_timetable =
       token.text is "mass" | "service" | "office" | "opening" and next is "times" | "hours"
     if (token.text is "every" | "each" and is_period)
-        or is_plural_day
+        or is_plural_day(token.text)
         or is_day_range
         or is_regular
         or is_timetable
@@ -133,6 +131,15 @@ pub fn recurs(line: Line) -> Bool {
   }
 
   false
+}
+
+fn is_plural_day(word: Str) -> Bool {
+  word.ends_with("days") and tokens.weekday_named(word.trim_suffix("s")) is not none
+}
+
+// Whether the line names a weekday, apart from those of its dates.
+pub fn names_weekday(line: Line) -> Bool {
+  line.other_words().any(word => weekday_at([word], 0) is not none or is_plural_day(word.text))
 }
 
 // As in "the first Sunday of the month".
