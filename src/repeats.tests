@@ -189,3 +189,9 @@ test "the guesses about an event's day are one row, which names each of its page
   expect found.of("Evensong").size == 1
   expect found.texts_of("event_day").size == 1 and found.count("event_day") == 2
 }
+
+test "a quiz in a fortnight, on two weeks' sheets, is two notices" {
+  sheet = "<h1>Notices for Sunday # September 2019</h1><p>Flowers by no. #.<p>@<p>Coffee by no. #."
+  found = sheets(sheet.replace("@", "Quiz in a fortnight."))
+  expect found.of("Quiz") == ["notice", "notice"] and found.rows.size == 11
+}
