@@ -195,3 +195,38 @@ test "a quiz in a fortnight, on two weeks' sheets, is two notices" {
   found = sheets(sheet.replace("@", "Quiz in a fortnight."))
   expect found.of("Quiz") == ["notice", "notice"] and found.rows.size == 11
 }
+
+const counts: [Str] = [
+  "a", "one", "two", "three", "four", "five", "six", "seven", "eight", "nine", "Ten", "2", "100",
+]
+
+type Count = Int where 0 <= it < counts.size
+
+table Unit | text: Str {
+  day      | "day"
+  days     | "days' time"
+  week     | "week"
+  weeks    | "WEEKS"
+}
+
+// The @ says when the quiz is.
+const quizzes: [Str] = [
+  "<p>Quiz @.",
+  "<p>Our monthly quiz is @.",
+  "<h3>Quiz @</h3>Come",
+  "<h2>Diary</h2><p>5 October 2019 - Fair<p>Quiz @ at 7pm",
+]
+
+test "a day that's counted from the issue is treated as next week is" (count: Count, unit: Unit) {
+  for quiz in quizzes {
+    found = ["next week", "in a fortnight", "In {counts[count]} {unit.text}"].map(
+      when => sheets(quiz.replace("@", when)).entries.map(one => (one.kind, one.sources.size))
+    )
+    expect found[1] == found[0] and found[2] == found[0]
+  }
+}
+
+test "a length of time is no day" {
+  text = each("for two weeks", "in the week", "in 2 rooms", "in ten minutes", "lasts a fortnight")
+  expect sheets("<p>Quiz {text}.").of("Quiz") == ["notice x2"]
+}
