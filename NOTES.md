@@ -7,7 +7,6 @@ Each follows from a rule as it stands, or is a case that no rule covers.
 3. **Should these be kept apart?** Each is one entry today, with a `merged` row, so the later day isn't imported.
    - "Rehearsal for 21 April at 7pm" under two dates, since it names a date of its own.
    - "Quiz at 7pm" after each of two rows whose date isn't in the first column.
-   - "Quiz in a fortnight" on two weeks' sheets.
    - christmas2013.html and christmas2019.html with the same words, since an uncut page is standing information.
 4. **Should a table keep its empty cells?** Today they're left out, so a rota's "6 October | | Ann" puts Ann under the wrong column, with no review row. Keeping them would also show the cells that are only spacers.
 5. **Should a notice that ends most sheets be imported?** With only dated sheets on a site, "Helpers are wanted" as their last line is taken for a footer. It has a `furniture` row.
@@ -109,6 +108,7 @@ The date that an announcement stands under (README.md has the main rule)
 Merging
 - Repeats have the same words and links, apart from case, spacing and punctuation. A mark between two numbers counts, and so does the dash of a range. The earliest is the one that's imported.
 - "On Tuesday", in two weeks' sheets, differs in a date, so the two aren't merged. "Every Tuesday" is merged.
+- "In a fortnight", and "in" a number of days or weeks (in figures, "a", or "one" to "ten"), differ in a date as "next week" does. A heading such as "Raised in three days" doesn't begin a diary.
 - A repeat with no full date isn't merged after a pause of over 45 days, unless it's standing information.
 - What's dated only by a year repeats anything from that year, and counts as appearing on 31 December. So the same notice on two years' pages is two entries.
 - A date whose year is unknown is merged only between dated issues.

@@ -191,7 +191,7 @@ test "the guesses about an event's day are one row, which names each of its page
 }
 
 test "a quiz in a fortnight, on two weeks' sheets, is two notices" {
-  sheet = "<h1>Notices for Sunday # September 2019</h1><p>Flowers by no. #.<p>@<p>Coffee by no. #."
+  sheet = "<h1>Notices for Sunday # September 2019</h1><p>Flowers by #.<p>@<p>Coffee by #."
   found = sheets(sheet.replace("@", "Quiz in a fortnight."))
   expect found.of("Quiz") == ["notice", "notice"] and found.rows.size == 11
 }

@@ -190,6 +190,7 @@ pub fn has_relative_day(line: Line, is_recurring: Bool) -> Bool {
   for at, token in all {
     if not outside_dates.has(token.start) { continue }
     if token.text is "today" | "tonight" | "tomorrow" | "yesterday" { return true }
+    if counts_ahead(all, at) { return true }
     before = text_at(all, at - 1)
     next = text_at(all, at + 1)
     if weekday_at(all, at) is not none and not is_day_of_month(all, at) {
@@ -210,4 +211,15 @@ pub fn has_relative_day(line: Line, is_recurring: Bool) -> Bool {
   }
 
   false
+}
+
+// As in "in a fortnight", "in two weeks" and "in 10 days".
+fn counts_ahead(all: [Token], at: Int) -> Bool {
+  if all[at].text != "in" { return false }
+  (count, unit) = (all.get(at + 1) else return false, text_at(all, at + 2))
+  is_count = count.kind is :number
+    or count.text is "a" | "one" | "two" | "three" | "four" | "five" | "six" | "seven" | "eight"
+      | "nine" | "ten"
+  (is_count and unit is "day" | "days" | "week" | "weeks")
+    or (count.text == "a" and unit == "fortnight")
 }
