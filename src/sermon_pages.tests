@@ -331,3 +331,11 @@ test "a diary under a letter is cut as usual, and the letter keeps its title" {
   expect found.of("") == ["notice", "event 2019-10-05 14:00", "event 2019-10-05 19:00"]
   expect found.entries[0].title.ends_with("Harvest") and found.entries[0].html.ends_with(coin)
 }
+
+test "a time in a sermon doesn't put it in the calendar" {
+  source = "<h1>The lost sheep</h1><p>Sunday 15 September 2019<p>At 9am the shepherd left.<p>Amen."
+  found = results([("sermons/2019-09-15.html", source)])
+  expect found.titles() == ["notice 2019-09-15 The lost sheep"]
+  expect found.ends_with(["<p>At 9am the shepherd left.</p><p>Amen.</p>"])
+  expect found.count("kind") == 1 and found.rows.size == 2
+}
