@@ -339,3 +339,48 @@ test "a time in a sermon doesn't put it in the calendar" {
   expect found.ends_with(["<p>At 9am the shepherd left.</p><p>Amen.</p>"])
   expect found.count("kind") == 1 and found.rows.size == 2
 }
+
+// Each # is the day, and the @ is the sermon's text.
+table Layout | path: Str                | markup: Str {
+  filed      | "sermons/2019-09-#.html" | "<h1>Coin #</h1><p>Sunday # September 2019@"
+  undated    | "sermons/coin#x.html"    | "<h1>Coin #</h1>@"
+  alone      | "sermons/coin#x.html"    | "<h1>Coin #</h1><p>Sunday # September 2019@"
+  dated      | "sermons.html"           | "<h2>Sunday # September 2019</h2><h3>Coin #</h3>@"
+  untitled   | "sermons.html"           | "<h2># September 2019</h2><p>Coin #.@"
+  titled     | "news/letters.html"      | "<h2>Coin #</h2><p># September 2019@"
+}
+
+table Occasion | text: Str {
+  time         | "At 9am the shepherd left."
+  listed       | "9am was the hour."
+  times        | "He left at 9am, and is home by 5pm."
+  date         | "Come on 5 October 2019 at 7pm."
+  dates        | "Come on 5 October 2019 or 12 October 2019."
+  gathering    | "The wedding is on 5 October 2019."
+}
+
+test "only a diary has events on a page of sermons, and what might be one is listed once" (
+  layout: Layout,
+  occasions: [Occasion; 2],
+  has_diary: Bool,
+) {
+  var pages = Map<Text, Text>()
+  for at, occasion in occasions {
+    day = (8 + 7 * at).zero_pad(2)
+    pages.get_or_insert(layout.path.replace("#", day), "")
+      .add(layout.markup.replace("#", day).replace("@", "<p>{occasion.text}<p>Thought {day}."))
+  }
+
+  diary = if has_diary { "<h1>Diary</h1><p>2 November 2019 - Fair at 2pm" } else { "" }
+  sources = pages.map((path, source) => (copy path, "{source}{diary}"))
+  found = site(sources.map(((path, source)) => (path[..], source[..])))
+  expect found.entries.filter(entry => entry.kind is :event).map(entry => entry.title)
+    == List.filled(if has_diary { 1 } else { 0 }, Text("Fair at 2pm"))
+
+  for entry in found.entries.filter(each => each.title.starts_with("Coin")) {
+    topics = found.rows.filter(row => row.finding.entry == entry.id).map(row => row.finding.topic)
+    expect entry.date is none and entry.time is none
+    expect not topics.has("event_day") and not topics.has("event_time")
+    if entry.kind is :notice { expect topics.count(topic => topic == "kind") == 1 }
+  }
+}
