@@ -90,6 +90,9 @@ pub fn announce(content: [Block], place: Context, order: Order?) -> Announcement
     has_line(result.belongs_to, date)
   }
 
+  // On a page that holds sermons, nothing outside a diary is an event.
+  claim if place.holds_sermons and not place.setting.is_diary { result.kind is not :event }
+
   // Its years are filled in by the date of its place, unless it's a story that dates itself.
   claim every passage in result.cited { passage.anchor == place.anchor }
   claim every passage in result.text {
@@ -109,7 +112,11 @@ pub fn announce(content: [Block], place: Context, order: Order?) -> Announcement
     issued = day
   }
 
-  footing = footing_of(entry, verdict, dateline, context, order)
+  var footing = footing_of(entry, verdict, dateline, context, order)
+  if place.holds_sermons {
+    footing.verdict = kinds.among_sermons(footing.verdict, entry, place)
+  }
+
   section = section_of(content[0], context, order)
   var cited = copy footing.cited
   if section is some(heading) and heading.readings.any(each => each.date() is not none) {

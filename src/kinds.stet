@@ -344,6 +344,14 @@ pub fn guessed_event(above: Passage, entry: [Passage]) -> Verdict {
   event
 }
 
+// A sermon may give a time or name a gathering, but on its page only a diary has events.
+pub fn among_sermons(take verdict: Verdict, entry: [Passage], context: Context) -> Verdict {
+  if verdict.kind is not :event or context.setting.is_diary { return verdict }
+  var doubts = verdict.doubts.filter(each => each.topic is :posting_date)
+  doubts.push(doubt(:kind, entry[0], "a notice, as its page holds sermons"))
+  Verdict { kind: :notice, doubts, posted: verdict.posted }
+}
+
 // The event is on the first day that has a time beside it, or else on the first day.
 fn event_on(entry: [Passage], spots: [Spot]) -> Verdict {
   claim is_set_by(result.schedule, entry) and not result.is_on_dateline and result.posted is none
