@@ -19,3 +19,70 @@ test "a sermon that only its top line dates is a notice of that day" {
   expect found.shown() == ["notice 2019-09-15 The lost coin: {text}"]
   expect found.count("posting_date") == 1 and found.rows.size == 1
 }
+
+table Filing | path: Str                 | has_day: Bool {
+  by_day     | "sermons/2019-09-15.html" | true
+  by_month   | "sermons/2019-09/a.html"  | false
+  by_name    | "sermons/coin.html"       | false
+  in_news    | "news/letter.html"        | false
+}
+
+// Each # is the sermon's day.
+table Head    | markup: Str {
+  title       | "<h1>Coin</h1>"
+  over_plain  | "<h1>Coin</h1><p>#"
+  over_date   | "<h1>Coin</h1><h2>#</h2><hr>"
+  under_date  | "<p>#<h1>Coin</h1>"
+  bold        | "<p><b>Coin<br>#</b>"
+  preached    | "<h1>Coin</h1><p>Preached on #"
+  after_words | "<p>Preached on #<h1>Coin</h1>"
+  labeled     | "<h1>Sermons</h1><h2>Coin</h2><p>#"
+  stamped     | "<p>Last updated 3 May 2020<h1>Coin</h1><p>#"
+}
+
+// Each # is a word that's nowhere else.
+table Piece  | markup: Str {
+  paragraph  | "<p>So #."
+  subheading | "<h2>On #</h2>"
+  lesser     | "<h3>On #</h3>"
+  greater    | "<h1>On #</h1>"
+  bold_line  | "<p><b>On #</b>"
+  lead_in    | "<p><b>First,</b> #."
+  rule       | "<hr><p>Amen #."
+  stars      | "<p>* * *<p>So #."
+  item       | "<ul><li>#</ul>"
+  timed      | "<p>At 9am # left."
+  regular    | "<p>Give us our daily #."
+  dated      | "<p>6 October 2019 - Gift day #."
+  news       | "<h2>Good news, #</h2>"
+  ahead      | "<h2>In three days, #</h2>"
+}
+
+test "a page with one sermon gives one notice, with its title, its day and all of its text" (
+  filing: Filing,
+  head: Head,
+  pieces: List<Piece>,
+) {
+  if head is :title and not filing.has_day { return }
+  var source = "{head.markup.replace("#", "Sunday 15 September 2019")}<p>She swept."
+  for at, piece in pieces { source.add(piece.markup.replace("#", "zq{at}z")) }
+
+  found = results([(filing.path, source)])
+  expect found.entries.map(entry => "{entry.kind.name} {entry.published else ""} {entry.title}")
+    == ["notice 2019-09-15 Coin"]
+  for at in 0..pieces.size { expect found.entries[0].html.contains("zq{at}z") }
+  expect found.count("posting_date") == if filing.has_day { 0 } else { 1 }
+  expect found.count("kind") <= 1 and (found.count("kind") == 1 or not pieces.has(:timed))
+}
+
+test "a page with another date or a diary is cut as before" {
+  rest = each(
+    "<h2>Gift day, 6 October</h2><p>Come.",
+    "<p><b>Gift day, 6 October</b><p>Come.",
+    "<p>6 October 2019<p>Come.",
+    "<h2>Diary</h2><p>Come.",
+    "<h2>This week</h2><p>Come.",
+  )
+  source = "<h1>Coin</h1><p>She swept.<h2>Lamp</h2><p>She lit it.{rest}"
+  expect results([("sermons/2019-09-15.html", source)]).entries[0].html == "<p>She swept.</p>"
+}
