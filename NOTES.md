@@ -2,8 +2,6 @@
 
 ## Open questions
 Each follows from a rule as it stands, or is a case that no rule covers.
-1. **Should a sermon stay whole over a subheading or a rule?** Today each begins another entry, as in any story, so rule 9 fails for such a sermon, and the review list doesn't say that it was cut. A page with one sermon could be one entry.
-2. **Should a sermon always be a notice?** "At 9am the shepherd left" makes it an event at 09:00, with no review row. A titled sermon alone on sermons/coin.html is standing information, with no `published`.
 3. **Should these be kept apart?** Each is one entry today, with a `merged` row, so the later day isn't imported.
    - "Rehearsal for 21 April at 7pm" under two dates, since it names a date of its own.
    - "Quiz at 7pm" after each of two rows whose date isn't in the first column.
@@ -23,7 +21,7 @@ Each follows from a rule as it stands, or is a case that no rule covers.
 6. My old site and my earlier results are never changed, and I never get an import without its review list.
 7. Nothing from the old pages can run as a script in the new site, or as a formula in my spreadsheet. `title` and `section` are plain text, for the content system to escape.
 8. The date at the head of a sheet is never taken for a day of its diary.
-9. On a page that holds sermons, none is cut into weekly notices, or loses its title.
+9. On a page that holds sermons, none is cut into weekly notices, or loses its title. A page with one sermon gives one notice. On any other, a subheading or a rule still begins another entry.
 10. Weekly sheets on the same site as sermons are still cut, and their repeats still merge.
 
 ## Other rules
@@ -59,7 +57,7 @@ Dates and times
 - An event's start is an `event_time` guess if it's in the hour from midnight, or follows "until", "by" or a number that may be a time.
 
 Cutting and classifying
-- A page is cut if its name, title or first heading says news or diary, if it's a dated issue, or if it has a news section or two dated parts. Any other page is one entry.
+- A page is cut if its name, title or first heading says news or diary, if it's a dated issue, or if it has a news section or two dated parts. Any other page is one entry, and so is a page with one sermon.
 - An entry begins at a heading, a short bold line, a rule or a date. Without a title, each paragraph of a week's notices is an entry, while a dated story runs to the next date.
 - A heading over two or more dates in one style is a label, also where each has titles under it. If it's the page's own heading, has no date, and has just one date between it and the first story's title, it doesn't keep those stories from merging with another page's.
 - A dateline heads a week's notices if it says "Sunday", "week" or "notices", if it's a Sunday with a diary under it, or if all of the page's datelines are Sundays.
@@ -83,6 +81,9 @@ Sermons and letters (README.md has the main rule)
 - A page's first heading is the first heading or short bold line that isn't furniture. One that opens the page and was set aside counts too, unless it has a link, or also opens an undated page, as the site's banner does.
 - The line that gives a page's date is the first of its first four blocks to name a day or a month. It has to be a dateline, to be a date that could head a sheet, or to agree with any date that the page has already, as a Sunday within six days does. A sentence counts only as the page's first text, with the page's own day. A line of a diary doesn't count, and nor does the first of several dated titles.
 - A heading over one sermon is its title, even if it says "news". Of two headings above its text, the lower is the title and the upper the `section`, unless the date is above both, or the lower is a bold line or has the date in it.
+- On a page with one sermon, the upper heading is the title too if the lower is the first of several in its style and has no date under it, or if only the line at its top dates a page that isn't called news. "Sermons" alone is still a label. A heading that follows a lesser line, such as "Preached on 15 September", is a `title` guess.
+- A page's only sermon is published on its file name's day, even if the line at its top gives another. If only that line gives the day, and its year can't be filled in, it's still one notice. A "last updated" line doesn't count as a date.
+- A page's only sermon has a `kind` guess if its text has a time, or a date that isn't its `posting_date`. It's never merged with another day's.
 - Bold words that open a paragraph don't end a sermon, unless it has no date and its first paragraph opens that way too.
 - A sermon's title and date stay with its text, even if the date is the more prominent, or a rule or a bold line follows them.
 - A date heading with a Sunday's name, such as "Sunday 15 September 2019 - Trinity 13", both dates a sermon and titles it, if it has no other title.

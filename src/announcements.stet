@@ -9,6 +9,7 @@ import ./headings { heads_news }
 import ./kinds { Kind, Schedule, Verdict }
 import ./lines { Line }
 import ./passages { Passage, is_read_in }
+import ./sheets
 import ./wording
 import ./years { PageDate, WrittenDate }
 
@@ -92,6 +93,11 @@ pub fn announce(content: [Block], place: Context, order: Order?) -> Announcement
 
   // On a page that holds sermons, nothing outside a diary is an event.
   claim if place.holds_sermons and not place.setting.is_diary { result.kind is not :event }
+
+  // A page's only sermon is a notice, published on its day.
+  claim if place.holds_sermons and place.sermon is some(sermon) {
+    result.kind is :notice and if sermon.day is some(day) { result.published == :day(day) }
+  }
 
   // Its years are filled in by the date of its place, unless it's a story that dates itself.
   claim every passage in result.cited { passage.anchor == place.anchor }
@@ -340,9 +346,12 @@ fn dateline_of(first: Block, context: Context, order: Order?) -> Passage? {
 // When an entry in this place was published, and the day of its issue. A page's last change isn't
 // an issue, since what's on the page may be much older.
 fn publication(context: Context, dateline: Passage?) -> (PageDate?, Date?) {
+  if context.sermon?.day is some(day) { return (:day(day), day) }
   is_in_dated_diary = context.setting.is_in_news_diary and context.issue_date() is some(:day(_))
-  is_from_dateline =
-    dateline is not none and not is_in_dated_diary and not kinds.is_diary_day(context, dateline)
+  is_from_dateline = dateline is not none
+    and context.sermon is none
+    and not is_in_dated_diary
+    and not kinds.is_diary_day(context, dateline)
   published = if is_from_dateline and dateline is some(above) {
     page_date_of(above)
   } else {
@@ -409,6 +418,12 @@ fn particulars_of(
   unshown = footing.unshown.flat_map(above => unshown_days(above, issued))
   prove every passage in footing.unshown { has_dates(unshown, passage.line) }
   days.extend(unshown)
+
+  // The same sermon on another day's page is another notice.
+  if context.sermon?.day is some(day) and not days.has(:known(day)) {
+    days.push_unique(:stood_under(day))
+  }
+
   prove every passage in said { has_dates(days, passage.line) }
   prove every passage in footing.unshown { has_dates(days, passage.line) }
 
@@ -477,6 +492,10 @@ fn unshown_days(above: Passage, issued: Date?) -> List<Day> {
 // Returns the title, whether it's the first block, and a doubt if it had to be made up.
 fn title_of(entry: [Passage], context: Context) -> (Text, Bool, List<Doubt>) {
   first = entry[0]
+  if context.sermon is not none and later_title(entry) is some(title) {
+    return (title, false, [Doubt { topic: :title, place: first.block.place(), text: title }])
+  }
+
   if first.block.looks_like_heading() and not first.line.other_words().is_empty() {
     return (first.line.text, first.block.link_labels().is_empty() and entry.size > 1, [])
   }
@@ -495,6 +514,16 @@ fn title_of(entry: [Passage], context: Context) -> (Text, Bool, List<Doubt>) {
     else context.section
     else first.line.text
   (title, false, [Doubt { topic: :title, place: first.block.place(), text: title }])
+}
+
+// A sermon's title may come after a lesser line, such as "Preached on 15 September".
+fn later_title(entry: [Passage]) -> Text? {
+  top = entry.first_items(sheets.longest_head)
+  text = top.find_where(each => each.line.text.ends_with(".") or each.line.text.ends_with(","))
+  above = min(cutting.rank_of(entry[0].block), cutting.bold_rank)
+  top[..text else top.size].first_where(
+    each => cutting.rank_of(each.block) < above and each.line.dates.is_empty()
+  )?.line.text
 }
 
 const words_in_title = 10

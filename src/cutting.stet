@@ -1,4 +1,5 @@
 // Decides where each entry of a page begins, and which date it stands under.
+import time { Date }
 import ./blocks { Block, Omission }
 import ./dates { Order }
 import ./headings
@@ -19,11 +20,18 @@ pub type PageKind =
 // The date of the sheet or the week that a diary is in, and what its year is read by.
 pub data Issue { text: Text, anchor: PageDate? }
 
+// The only sermon on its page, which is one entry.
+pub data Sermon {
+  day: Date?,          // None if its year isn't known.
+  line: Text? = none,  // The line at its top, if only that gives its day.
+}
+
 // Where on its page an entry stands.
 pub data Context {
   kind: PageKind,
   holds_sermons: Bool = false,  // Whatever its kind, it has no weekly notices and no sheet's name.
-  page_title: Text? = none,     // None if other pages have the same one.
+  sermon: Sermon? = none,
+  page_title: Text? = none,  // None if other pages have the same one.
   page_date: PageDate? = none,
   is_dated_by_stamp: Bool = false,  // The page only says when it was last changed.
   anchor: PageDate? = none,  // The last dateline that stated its year, or else the page's date.
@@ -172,9 +180,18 @@ fn Cutter.use_of(edit self, items: [Item], at: Int) -> Use {
 
   item = items[at]
   if item.line.stamp() == :updated { return :omitted(:page_date) }
-  if @context.kind is :single { return @start_if(@opening is none, :story, at) }
+
+  // A page with one sermon is read as far as its title or its text, and the rest follows that.
+  is_one_sermon = @context.sermon is not none
+  if @context.kind is :single and (@opening is not none or not is_one_sermon) {
+    return @start_if(@opening is none, :story, at)
+  }
 
   is_decoration = item.line.tokens.all(token => token.kind is :mark)
+  if is_one_sermon and @opening is not none {
+    return if is_decoration { :omitted(:decoration) } else { :continues_entry }
+  }
+
   if (item.block.gap is :rule or is_decoration)
       and not (@is_after_title(at) or @is_after_sermon_head(items, at)) {
     @opening = none
@@ -355,7 +372,9 @@ fn Cutter.use_of_title(edit self, items: [Item], at: Int) -> Use {
   }
 
   if @names_issue(items, at) { return :omitted(:label) }
-  is_section = if @context.holds_sermons {
+  is_section = if @context.sermon is not none {
+    labels.is_label_over_sermon(items, at, is_uncut: @context.kind is :single)
+  } else if @context.holds_sermons {
     labels.is_label_among_sermons(items, at)
   } else {
     labels.is_label(items, at)

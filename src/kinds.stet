@@ -1,6 +1,6 @@
 // Decides whether an entry is a notice, an event or standing information, and when an event is.
 import time { Date, TimeOfDay }
-import ./cutting { Context }
+import ./cutting { Context, Sermon }
 import ./dates
 import ./doubts { Doubt, Topic }
 import ./lines { Line }
@@ -56,6 +56,7 @@ pub fn classify(entry: [Passage], context: Context, dateline: Passage?, issued: 
   claim result.is_grounded(entry, dateline)
   claim is_read_in(entry, result.posted)
 
+  if context.sermon is some(sermon) { return classify_sermon(entry, sermon) }
   if context.kind is :single { return classify_page(entry, context) }
   var spots = possible_days(entry), posted = posting_stamp(entry)
   var guesses = List<Doubt>()
@@ -177,6 +178,31 @@ fn is_posting_date(entry: [Passage], spots: [Spot], date: Date, context: Context
     or is_regular(entry, context)
     or looks_back(entry)
     or has_relative_day(entry, context)
+}
+
+// A page's only sermon is a notice, whatever it says.
+fn classify_sermon(entry: [Passage], sermon: Sermon) -> Verdict {
+  claim result.kind is :notice and result.schedule is none
+  claim not result.is_on_dateline and result.posted is none
+
+  var doubts = List<Doubt>()
+  if sermon.line is some(text) and sermon.day is some(day) {
+    doubts.push(Doubt {
+      topic: :posting_date,
+      place: entry[0].block.place(),
+      text,
+      outcome: "{day}",
+    })
+  }
+
+  if possible_days(entry).first_where(spot => entry[spot.passage].line.text != sermon.line)
+      is some(spot) {
+    doubts.push(doubt(:kind, entry[spot.passage], "a notice, though it has a date"))
+  } else if has_time(entry) {
+    doubts.push(doubt(:kind, entry[0], "a notice, though it has a time"))
+  }
+
+  Verdict { kind: :notice, doubts }
 }
 
 const top_of_page = 4  // A page about one event says when it is in this many blocks.
@@ -346,6 +372,7 @@ pub fn guessed_event(above: Passage, entry: [Passage]) -> Verdict {
 
 // A sermon may give a time or name a gathering, but on its page only a diary has events.
 pub fn among_sermons(take verdict: Verdict, entry: [Passage], context: Context) -> Verdict {
+  if context.sermon is some(sermon) { return classify_sermon(entry, sermon) }
   if verdict.kind is not :event or context.setting.is_diary { return verdict }
   var doubts = verdict.doubts.filter(each => each.topic is :posting_date)
   doubts.push(doubt(:kind, entry[0], "a notice, as its page holds sermons"))

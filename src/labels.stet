@@ -1,6 +1,7 @@
 // Tells a label, which heads several entries, from the title of one.
 import ./cutting { Item, bold_rank, is_title, plain_rank }
 import ./headings
+import ./lines
 
 // Whether a title heads several entries, or a whole page of them.
 pub fn is_label(items: [Item], at: Int) -> Bool {
@@ -60,6 +61,24 @@ pub fn is_label_among_sermons(page: [Item], at: Int) -> Bool {
   }
 
   under.count(each => each.is_dateline or (not has_date and is_dated_line(each))) >= 2
+}
+
+// The same over a page's only sermon, whose first subheading mustn't be taken for its title. A page
+// that wouldn't have been cut is titled by its first heading, unless that only says "Sermons".
+pub fn is_label_over_sermon(items: [Item], at: Int, is_uncut: Bool) -> Bool {
+  line = items[at].line
+  if line.is_generic() and line.names_news() { return true }
+  lower = next_title(items, at)
+  if lower == items.size or lower > at + 2 or not is_label_among_sermons(items, at) { return false }
+
+  is_series = line.other_words().all(word => {
+    lines.is_filler(word.text) or word.text is "sermons" | "homilies" | "reflections" | "letters"
+  })
+
+  rest = items[lower + 1..]
+  is_subheading =
+    rest.first()?.is_dateline != true and rest.any(item => item.rank == items[lower].rank)
+  is_series or not (is_uncut or is_subheading)
 }
 
 // The next title, apart from the lesser ones that begin with a date, or else the end of the page.

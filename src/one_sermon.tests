@@ -86,3 +86,37 @@ test "a page with another date or a diary is cut as before" {
   source = "<h1>Coin</h1><p>She swept.<h2>Lamp</h2><p>She lit it.{rest}"
   expect results([("sermons/2019-09-15.html", source)]).entries[0].html == "<p>She swept.</p>"
 }
+
+test "a title isn't lost to the first of several subheadings, or to dates in the text" {
+  text = each(
+    "<h2>Lamp</h2><p>She lit it.<h2>Broom</h2><p>She swept.",
+    "<p>Sunday 15 September 2019<h2>Lamp</h2><p>She lit it.<h2>Broom</h2><p>She swept.",
+    "<p>She swept.<p>5 October - Fair<p>12 October - Quiz",
+  )
+  found = results([("sermons/2019-09-15.html", "<h1>Coin</h1>{text}")])
+  expect found.entries.map(entry => entry.title) == ["Coin"]
+}
+
+test "a title such as this week's sermon makes no diary" {
+  source = "<h1>This week's sermon</h1><h2>Sunday 15 September 2019</h2><p>At 9am he left.<hr>Amen."
+  expect results([(each("a.html", "2019-09-15.html"), source)]).of("") == ["notice"]
+}
+
+test "the year of a sermon's day is filled in or reported as any other is" {
+  (path, date, published, topic) = each(
+    ("sermons/2019/coin.html", "Sunday 15 September", "2019-09-15", "year_filled"),
+    ("sermons/2019/coin.html", "Monday 15 September", "2019", "year_missing"),
+    ("sermons/coin.html", "Sunday 15 September", "", "year_missing"),
+    ("sermons/coin.html", "8/9/2019", "2019-09-08", "date_order"),
+  )
+  head = each("<h1>Coin</h1><p>{date}", "<p>{date}<h1>Coin</h1>")
+  found = results([(path, "{head}<p>She swept.<hr>Amen.")])
+  expect found.of("") == ["notice"] and (found.entries[0].published else "") == published
+  expect found.count(topic) == 1
+}
+
+test "one sermon on the pages of two days is a notice of each, and a spare copy is a repeat" {
+  pages = ["2019-09-08", "2019-09-15", "2019-09-15 copy"].map(name => "sermons/{name}.html")
+  found = results(pages.map(path => (path[..], "<h1>Coin</h1><p>She swept.")))
+  expect found.of("") == ["notice", "notice x2"]
+}

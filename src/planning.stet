@@ -41,7 +41,7 @@ pub fn plan(pages: [Page], order: Order?) -> List<Plan> {
   List.filled_by(pages.size, at => {
     content = contents[at]
     content_uses = if holds_sermons[at] {
-      cutting.cut(content.blocks, Context { ..copy content.context, holds_sermons: true }, order)
+      uses_among_sermons(content, findings[at], order)
     } else {
       uses_of(content, heads[at], order)
     }
@@ -77,6 +77,18 @@ fn content_of(
   }
 
   Content { path: page.path, blocks, context }
+}
+
+fn uses_among_sermons(content: Content, finding: Finding?, order: Order?) -> List<Use> {
+  filed = match (finding?.chosen.source, finding?.chosen.date) {
+    (some(:file_name), some(:day(day))) => some(day)
+    else => none
+  }
+
+  var context = Context { ..copy content.context, holds_sermons: true }
+  context.sermon = sermons.only_one(content, filed, order)
+  if context.sermon?.day is some(day) { context.anchor = :day(day) }
+  cutting.cut(content.blocks, context, order)
 }
 
 // A sheet is cut as if its names weren't there.

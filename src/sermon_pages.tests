@@ -316,12 +316,21 @@ test "a heading over several sermons, or over a sermon's own heading, is a label
       "<h2>1 September 2019 - Coin</h2>{coin}<h2>{sunday}</h2><p>Sheep",
       "1 September 2019 - Coin, Sheep",
     ),
-    ("<p><b>Coin</b>{coin}<p><b>Sheep</b>{sheep}", "Coin, Sheep"),
-    ("<p>1 September 2019 - Coin{coin}<p>8 September 2019 - Sheep{sheep}", "Coin, Sheep"),
   )
   found = site([("2019-09-15.html", "<h1>Sermons</h1>{source.replace("#", "15")}")])
   expect found.entries.map(entry => entry.title).join(", ") == titles
   expect found.texts_of("label") == ["Sermons"]
+}
+
+test "bold or dated lines part the sermons, unless the file name's day makes them one" {
+  source = "<h1>Sermons</h1>" + each(
+    "<p><b>Coin</b>{coin}<p><b>Sheep</b>{sheep}",
+    "<p>1 September 2019 - Coin{coin}<p>8 September 2019 - Sheep{sheep}",
+  )
+  found = site([("news-2019-09.html", source)])
+  expect found.entries.map(entry => entry.title) == ["Coin", "Sheep"]
+  expect found.texts_of("label") == ["Sermons"]
+  expect site([("2019-09-15.html", source)]).ends_with([sheep])
 }
 
 test "a diary under a letter is cut as usual, and the letter keeps its title" {

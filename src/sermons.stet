@@ -2,12 +2,13 @@
 // by a few words in a few places, as README.md says, and not by what the page's text is like.
 import time
 import ./blocks { Block }
-import ./cutting { Item }
+import ./cutting { Context, Item, Sermon, is_title, plain_rank }
 import ./dates { Order }
 import ./headings
 import ./lines { Line }
 import ./page_dates
 import ./reader { Page }
+import ./sections
 import ./sheets { Content }
 import ./years { PageDate }
 
@@ -27,9 +28,47 @@ pub fn find(pages: [Page], contents: [Content], is_issue: [Bool], order: Order?)
     own = openers[at].filter(block => not banners.has(block.text())) + first_heading(content.blocks)
     var names =
       (own.map(block => block.text()) + [content.path]).map(text => lines.parse(text, order))
-    if dating_line(content, order) is some(line) { names.push(line) }
+    if dating_line(content, order) is some(top) and not is_one_of_several(content, top, order) {
+      names.push(lines.parse(content.blocks[top].text(), order))
+    }
+
     names.any(says_sermons) and not names.any(says_notices)
   })
+}
+
+// The sermon of a page that holds sermons, if it has just one. `filed` is its file name's day.
+pub fn only_one(page: Content, filed: time.Date?, order: Order?) -> Sermon? {
+  items = cutting.items_of(page.blocks, order).filter(item => item.line.stamp() != :updated)
+  content = Content { ..page, blocks: items.map(item => item.block) }
+  top = dating_line(content, order)
+  for at in 0..items.size {
+    if at != top and may_date_another(items, at) { return none }
+  }
+
+  if has_diary(items, page.context) { return none }
+  if filed is not none { return Sermon { day: filed } }
+  at = try top
+  line = items[at].line
+  if line.starts_with_date() and is_one_of_several(content, at, order) { return none }
+  day = years.read((try line.dates.first()).written, page.context.anchor).date()
+  Sermon { day, line: line.text }
+}
+
+// Whether it's a heading that names a date, or a line that's just a date.
+fn may_date_another(items: [Item], at: Int) -> Bool {
+  line = items[at].line
+  is_just_date = line.other_words().is_empty() and line.times.is_empty()
+  items[at].is_dateline or (not line.dates.is_empty() and (is_title(items, at) or is_just_date))
+}
+
+// A title such as "This week's sermon" heads no diary.
+fn has_diary(items: [Item], page: Context) -> Bool {
+  below_titles = items.find_where(item => {
+    item.rank == plain_rank or item.is_dateline or item.line.is_generic() or item.line.names_diary()
+  })
+
+  page.kind is :diary
+    or sections.parts(items[(below_titles else items.size)..], page).any(part => part.is_diary)
 }
 
 fn says_sermons(line: Line) -> Bool {
@@ -52,13 +91,13 @@ fn first_heading(blocks: [Block]) -> List<Block> {
 }
 
 // The line at the top of a page that gives its date, and not that of its first notice or event.
-fn dating_line(page: Content, order: Order?) -> Line? {
+fn dating_line(page: Content, order: Order?) -> Int? {
   top = cutting.items_of(page.blocks.first_items(sheets.longest_head), order)
   at = try top.find_where(
     item => not item.line.dates.is_empty() or item.line.page_date() is some(:month(_))
   )
   (item, filed) = (top[at], page.context.issue_date())
-  if item.is_dateline { return item.line }
+  if item.is_dateline { return at }
 
   is_listed = item.line.starts_with_date()
     and (page.context.kind is :diary or top[..at].any(above => above.line.names_diary()))
@@ -72,9 +111,15 @@ fn dating_line(page: Content, order: Order?) -> Line? {
       or (not is_sentence and not is_under_news and agrees(item, filed))
   }
 
-  is_one_of_several =
-    filed is not some(:day(_)) and sheets.has_like_date(item, page.blocks[at + 1..])
-  if gives_date and not is_listed and not is_one_of_several { item.line } else { none }
+  if gives_date and not is_listed { at } else { none }
+}
+
+// Whether a dated line is only the first of several like it, on a page that has no day of its own.
+fn is_one_of_several(page: Content, at: Int, order: Order?) -> Bool {
+  item = cutting.items_of(page.blocks[at..=at], order)[0]
+  not item.is_dateline
+    and page.context.issue_date() is not some(:day(_))
+    and sheets.has_like_date(item, page.blocks[at + 1..])
 }
 
 // Whether a line states a year, and a date that may be the one that its page is filed under.
