@@ -57,3 +57,16 @@ test "a sheet's banner is no row of data" {
   hello = results([("news.html", page)]).entries.first_where(entry => entry.title == "Hello")
   expect hello?.published == "2019-10-06"
 }
+
+test "a rota's empty cell keeps the next name in its column" {
+  source = """
+    <h1>Rota</h1><table>
+    <tr><th>Week</th><th></th><th>Reader</th><th>Coffee</th></tr>
+    <tr><td>First</td><td></td><td>&nbsp;</td><td>Ann</td></tr>
+    <tr><td>Second</td><td></td><td>Bob</td><td></td></tr></table>
+    """
+  found = results([("rota.html", source)])
+  expect found.entries.map(entry => entry.html)
+    == ["<p>Week | Reader | Coffee</p><p>First | | Ann</p><p>Second | Bob</p>"]
+  expect found.of("") == ["standing"] and found.rows.is_empty()
+}
