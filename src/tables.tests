@@ -70,3 +70,68 @@ test "a rota's empty cell keeps the next name in its column" {
     == ["<p>Week | Reader | Coffee</p><p>First | | Ann</p><p>Second | Bob</p>"]
   expect found.of("") == ["standing"] and found.rows.is_empty()
 }
+
+// The # is a word that's in no other cell.
+table Filling | markup: Str {
+  word        | "<td>#</td>"
+  unclosed    | "<td>#"
+  empty       | "<td></td>"
+  spaces      | "<td> \n"
+  hard_space  | "<th><font>&nbsp;</font></th>"
+}
+
+fn Filling.has_text(self) -> Bool { self is :word | :unclosed }
+
+test "each cell's text stays in its column, among those of its own table that have any" (
+  grids: [[[Filling; 5]; 3]; 2],
+) {
+  var source = "<h1>Rota</h1><table><tr><td>", expected = "<p>Thanks</p>"
+  source.add("Thanks")
+  for number, grid in grids {
+    source.add("<table>")
+    for at, row in grid {
+      var cells = List<Text>()
+      source.add("<tr>")
+      for column, cell in row {
+        word = "x{number}{at}{column}"
+        source.add(cell.markup.replace("#", word))
+        if grid.any(other => other[column].has_text()) {
+          cells.push(if cell.has_text() { " {word} " } else { " " })
+        }
+      }
+
+      line = cells.join("|").trim_chars(cell_edges)
+      if not line.is_empty() { expected.add("<p>{line}</p>") }
+    }
+
+    source.add("</table>")
+  }
+
+  expect results([("rota.html", source)]).entries[0].html == expected
+}
+
+const cell_edges = ascii_set(" |")
+
+test "a cell that spans columns or rows doesn't make a spacer count" {
+  source = """
+    <h1>Rota</h1><table><tr><td colspan=6>Autumn
+    <tr><td rowspan=2>May<td>First<td><td>Al<td>Bo<td>Cy
+    <tr><td>Second<td><td><td>Di
+    <tr><td>June<td>First<td colspan=3><td>Ed
+    """
+  expect results([("rota.html", source)]).entries[0].html
+    == "<p>Autumn</p><p>May | First | Al | Bo | Cy</p><p>Second | | Di</p><p>June | First | | | Ed</p>"
+}
+
+test "an empty cell changes no title, day or merging" {
+  top = "<table><tr><td>Week #<td>Day<td>Place<td>Time"
+  found = results([
+    ("2019-09-22.html", "{top.replace("#", "1")}<tr><td>Saturday<td>5 October<td><td>Fair, 2pm"),
+    ("2019-09-29.html", "{top.replace("#", "2")}<tr><td>Saturday<td><td>5 October<td>Fair, 2pm"),
+    ("2019-09-30.html", "<table><tr><td>Ann<td><td>Coffee<tr><td><td>Bob"),
+  ])
+  expect found.of("Fair") == ["event 2019-10-05 14:00 x2"]
+  expect found.entries.any(
+    one => one.title == "Ann | Coffee" and one.html == "<p>Ann | | Coffee</p>"
+  )
+}
