@@ -6,7 +6,6 @@ Each follows from a rule as it stands, or is a case that no rule covers.
    - "Rehearsal for 21 April at 7pm" under two dates, since it names a date of its own.
    - "Quiz at 7pm" after each of two rows whose date isn't in the first column.
    - christmas2013.html and christmas2019.html with the same words, since an uncut page is standing information.
-4. **Should a table keep its empty cells?** Today they're left out, so a rota's "6 October | | Ann" puts Ann under the wrong column, with no review row. Keeping them would also show the cells that are only spacers.
 5. **Should a notice that ends most sheets be imported?** With only dated sheets on a site, "Helpers are wanted" as their last line is taken for a footer. It has a `furniture` row.
 6. **Should a sheet headed only "Welcome", or with a time in its head, be cut?** README.md lists these. Each such sheet becomes one entry, often an event, and its repeats aren't merged.
 7. **Should a weekday after or apart from its date count?** "5 October (Saturday)" and "Saturday evening, 5 October" get no year, and a `year_missing` row. A wrong weekday there isn't reported.
@@ -29,7 +28,8 @@ Reading
 - Pages are the .html, .htm, .shtml and .xhtml files. Symbolic links, and hidden files and folders, are reported and not read.
 - A page that isn't UTF-8 and names no character set is read as Windows-1252, and reported.
 - Comments, and hidden or struck-out text, are reported and not imported. Text that only a style sheet hides is imported.
-- A row of a data table becomes one line, with " | " between its cells. A row with several lines in a cell, or a long one, does so only if it has a cell that's just a time, or is one of several with a date in a later column. Empty cells are left out.
+- A row of a data table becomes one line, with " | " between its cells. A row with several lines in a cell, or a long one, does so only if it has a cell that's just a time, or is one of several with a date in a later column.
+- In `html`, a row keeps each empty cell that lies between two with text, as in "First | | Ann", unless its column is empty in every row. A cell of spaces, or with only a picture, is empty. One that spans columns counts once for each, and a cell's text is in its first column. Titles, dates and merging don't see empty cells.
 - A link within the old site is rewritten as a path from its top, and reported.
 - The links of a date or a label that's left out are in its row's `outcome`. Those of furniture aren't listed.
 

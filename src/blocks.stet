@@ -11,7 +11,14 @@ fn is_safe_link(address: Str) -> Bool {
 }
 
 // A run of text in one style.
-pub data Span { text: Text, link: Link? = none, is_bold: Bool = false, is_italic: Bool = false }
+pub data Span {
+  text: Text,
+  link: Link? = none,
+  is_bold: Bool = false,
+  is_italic: Bool = false,
+  // Those that follow a row's " | ". They're shown, and are no part of its text.
+  empty_cells: Int = 0,
+}
 
 // What separates a block from the one before it.
 pub type Gap = line_break | paragraph | rule

@@ -4,7 +4,7 @@ import unicode
 import url
 import html/appearance
 import ./blocks { Block, Gap, Link, Omission, Omitted, Role, Span }
-import ./tables { Cell }
+import ./tables { Cell, Grid, Slot }
 
 pub data Page { path: Text, title: Text, blocks: List<Block>, omitted: List<Omitted> }
 
@@ -25,6 +25,9 @@ type Reader {
   cells: List<Cell> = [],        // The cell of each of the page's blocks.
   cell: Cell = Cell {},          // It's kept apart from `open`, which a stray end tag may empty.
   outer_cells: List<Cell> = [],  // The one that each open table stands in.
+  grid: Grid = Grid {},          // That of the innermost open table.
+  outer_grids: List<Grid> = [],
+  closed_grids: List<Grid> = [],
   line: Int = 1,
   open: List<Element> = [],
   open_counts: Map<Text, Int> = Map(),  // So that a stray end tag needs no search.
@@ -50,7 +53,8 @@ pub fn read(path: Str, source: Str) -> Page {
   }
 
   reader.end_block(:paragraph)
-  Page { ..reader.page, blocks: tables.join_rows(reader.page.blocks, reader.cells) }
+  grids = reader.closed_grids + reader.outer_grids + [reader.grid]
+  Page { ..reader.page, blocks: tables.join_rows(reader.page.blocks, reader.cells, grids) }
 }
 
 fn is_declaration(comment: Str) -> Bool {
@@ -92,9 +96,7 @@ fn Reader.start(edit self, tag: html.Tag, offset: Int) {
   if is_block_element(name) { @end_block(:paragraph) }
   if html.is_void(tag.name) or (tag.is_self_closing and (tag.foreign or name == "svg")) { return }
   var element = styled(@current(), tag)
-  if name == "table" { @outer_cells.push(@cell) }
-  if name == "tr" { @cell.row = offset }
-  if name is "td" | "th" { @cell.start = offset }
+  @start_table_part(tag, offset)
   if name == "a" and tag.get("href") is some(href) {
     element.link = resolve_link(@page.path, href)
     if element.link is none { @omit(:unusable_link, href) }
@@ -103,6 +105,35 @@ fn Reader.start(edit self, tag: html.Tag, offset: Int) {
   @open_counts.increment(name)
   @open.push(element)
 }
+
+// HTML's own limits.
+const widest_cell = 1000
+const tallest_cell = 65_534
+
+fn Reader.start_table_part(edit self, tag: html.Tag, offset: Int) {
+  match tag.name {
+    "table" => {
+      @outer_cells.push(@cell)
+      @outer_grids.push(replace(edit @grid, Grid {}))
+    }
+    "tr" => {
+      @cell.row = offset
+      @grid.rows.push([])
+    }
+    "td" | "th" => {
+      @cell.start = offset
+      if @grid.rows.is_empty() { @grid.rows.push([]) }
+      @grid.rows[@grid.rows.size - 1].push(Slot {
+        start: offset,
+        columns: (number_in(tag, "colspan") else 1).clamp(1, widest_cell),
+        rows: (number_in(tag, "rowspan") else 1).clamp(1, tallest_cell),
+      })
+    }
+    else => {}
+  }
+}
+
+fn number_in(tag: html.Tag, attribute: Str) -> Int? { (try tag.get(attribute)).trim().to_int() }
 
 // Closes the paragraph, heading or item that a new block element ends, with any inline elements
 // that were left open in it.
@@ -128,7 +159,11 @@ fn Reader.end(edit self, tag_name: Str) {
   if name == "br" { @break_line() }
   if is_block_element(name) { @end_block(:paragraph) }
   if name == "tr" { @cell = @outer_cells.last() else Cell {} }
-  if name == "table" { @cell = @outer_cells.pop() else Cell {} }
+  if name == "table" {
+    @cell = @outer_cells.pop() else Cell {}
+    @closed_grids.push(replace(edit @grid, @outer_grids.pop() else Grid {}))
+  }
+
   if (@open_counts.get(name) else 0) == 0 { return }
   while @open.pop() is some(element) {
     @open_counts[element.name] -= 1

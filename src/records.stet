@@ -179,7 +179,7 @@ fn paragraphs(run: [Block]) -> List<List<Html>> {
 }
 
 fn html_of(span: Span) -> Html {
-  var html: Html = "{span.text}"
+  var html: Html = "{span.text}{"| ".repeat(span.empty_cells)}"
   if span.is_italic { html = "<em>{html}</em>" }
   if span.is_bold { html = "<strong>{html}</strong>" }
   if span.link is some(link) { html = "<a href='{link}'>{html}</a>" }

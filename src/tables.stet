@@ -6,16 +6,25 @@ import ./lines
 // The offsets in the source of a table's row and of a cell in it. They're 0 outside a table.
 pub data Cell { row: Int = 0, start: Int = 0 }
 
+// A cell as its tag gives it, whether or not it has text. `start` is its offset in the source.
+pub data Slot { start: Int, columns: Int, rows: Int }
+
+// The rows of one table.
+pub data Grid { rows: List<List<Slot>> = [] }
+
 // The blocks of one row, or those between two tables.
 data Row {
   blocks: [Block],
+  cells: [Cell],
   cell_count: Int = 0,
   date_cell: Int? = none,  // The first that has nothing but a date.
   has_time_cell: Bool = false,
 }
 
 // `cells` has the cell of each block.
-pub fn join_rows(blocks: [Block], cells: [Cell]) -> List<Block> {
+pub fn join_rows(blocks: [Block], cells: [Cell], grids: [Grid]) -> List<Block> {
+  with_text = Set.of(cells.map(cell => cell.start))
+  gaps = Map.of_pairs(grids.flat_map(grid => grid.gaps(with_text)))
   var rows = List<Row>(), start = 0
   for run in cells.chunks_by(cell => cell.row) {
     rows.push(row_of(blocks[start..start + run.size], run))
@@ -26,9 +35,7 @@ pub fn join_rows(blocks: [Block], cells: [Cell]) -> List<Block> {
   for at, row in rows {
     is_beside_date = [at - 1, at + 1].any(other => rows.get(other)?.date_cell is not none)
     if row.is_short() or row.is_one_event(is_beside_date) {
-      separator: List<Span> = [Span { text: " | " }]
-      spans = row.blocks.map(block => block.spans).join(separator)
-      joined.push(Block { ..row.blocks[0], spans, cell_count: row.cell_count })
+      joined.push(Block { ..row.blocks[0], spans: row.spans(gaps), cell_count: row.cell_count })
     } else {
       joined.extend(row.blocks)
     }
@@ -37,8 +44,68 @@ pub fn join_rows(blocks: [Block], cells: [Cell]) -> List<Block> {
   joined
 }
 
+// For each cell with text, its offset and how many empty cells come straight before it. A column
+// that's empty in every row is only a spacer, and doesn't count.
+fn Grid.gaps(self, with_text: Set<Int>) -> List<(Int, Int)> {
+  first_columns = @first_columns()
+  slots = @rows.flat_map(row => row)
+  used =
+    Set.of(slots.filter(slot => with_text.has(slot.start)).map(slot => first_columns[slot.start]))
+
+  var gaps = List<(Int, Int)>()
+  for row in @rows {
+    var empty = 0
+    for slot in row {
+      if with_text.has(slot.start) {
+        gaps.push((slot.start, replace(edit empty, 0)))
+        continue
+      }
+
+      first = first_columns[slot.start]
+      for column in first..first + slot.columns {
+        if used.has(column) { empty += 1 }
+      }
+    }
+  }
+
+  gaps
+}
+
+// The column that each cell begins in, by its offset. A cell of an earlier row may push it along.
+fn Grid.first_columns(self) -> Map<Int, Int> {
+  var found = Map<Int, Int>(), reaching_down = Map<Int, (Int, Slot)>()
+  for at, row in @rows {
+    var column = 0
+    for slot in row {
+      while reaching_down.get(column) is some((top, above)) and at < top + above.rows {
+        column += above.columns
+      }
+
+      found[slot.start] = column
+      if slot.rows > 1 { reaching_down[column] = (at, slot) }
+      column += slot.columns
+    }
+  }
+
+  found
+}
+
+fn Row.spans(self, gaps: Map<Int, Int>) -> List<Span> {
+  var spans = copy @blocks[0].spans
+  for at in 1..@blocks.size {
+    start = @cells[at].start
+
+    // Text may stand in a row, and in none of its cells.
+    empty_cells = if start == @cells[at - 1].start { 0 } else { gaps.get(start) else 0 }
+    spans.push(Span { text: " | ", empty_cells })
+    spans.extend(@blocks[at].spans)
+  }
+
+  spans
+}
+
 fn row_of(blocks: [Block], cells: [Cell]) -> Row {
-  var row = Row { blocks }, first = 0
+  var row = Row { blocks, cells }, first = 0
   if cells[0].row == 0 { return row }
   for cell in cells.chunks_by(each => each.start) {
     line = lines.parse(blocks[first].text(), none)
