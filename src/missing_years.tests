@@ -84,3 +84,16 @@ test "the import has a missing year just when the page's date and the weekday ag
     expect topics.has("year_missing") == (expected is none)
   }
 }
+
+test "a weekday counts in brackets after its date, or before a part of the day" {
+  concert = "<p>Concert on Saturday evening, 12 October at 7pm.</p>"
+  first = """
+    <h1>Notices for Sunday 15 September 2019</h1><p>Fair on 5 October (Saturday) at 2pm.</p>
+    {concert}<p>Quiz on 18 October 2019 (Saturday) at 7pm.</p>
+    """
+  second = "<h1>Notices for Sunday 22 September 2019</h1><p>Flowers by Cy.{concert}<p>Coffee by Di."
+  found = results([("notices/2019-09-15.html", first), ("notices/2019-09-22.html", second)])
+  expect found.of(" at ")
+    == ["event 2019-10-05 14:00", "event 2019-10-12 19:00 x2", "event 2019-10-18 19:00"]
+  expect found.texts_of("wrong_weekday") == ["18 October 2019 (Saturday)"] and found.rows.size == 13
+}
