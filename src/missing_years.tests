@@ -97,3 +97,65 @@ test "a weekday counts in brackets after its date, or before a part of the day" 
     == ["event 2019-10-05 14:00", "event 2019-10-12 19:00 x2", "event 2019-10-18 19:00"]
   expect found.texts_of("wrong_weekday") == ["18 October 2019 (Saturday)"] and found.rows.size == 13
 }
+
+// The # is the date, the % is the weekday that counts, and the $ is another.
+table Placing | text: Str {
+  bracketed   | "# (%)"
+  dotted      | "#(%.)"
+  squared     | "# [%]"
+  morning     | "% morning #"
+  afternoon   | "% afternoon, #"
+  evening     | "%, Evening #"
+  night       | "% night, #"
+  both_sides  | "% # ($)"
+  both_apart  | "% evening, # ($)"
+}
+
+// The # is a day of October.
+table Spelling | text: Str {
+  no_year      | "# October"
+  month_first  | "October #th"
+  full         | "# October 2019"
+  in_figures   | "#/10/2019"
+  short        | "#/10"
+}
+
+type Weekday = Int where 0 <= it < 7
+type Day = Int where 13 <= it <= 20
+
+// What two weeks' sheets make of a talk on this date: its entries, and the topics of their rows.
+fn talk_on(date: Str) -> Text {
+  source = "<h3>Talk</h3>On {date} at 7pm"
+  found = results([("2019-09-22.html", source), ("2019-09-29.html", source)])
+  "{found.of("Talk")} {found.rows.map(row => "{row.finding.topic} {row.finding.outcome}")}"
+}
+
+test "a weekday does the same wherever it may stand, and of two the first counts" (
+  placing: Placing,
+  spelling: Spelling,
+  day: Day,
+  other: Weekday,
+) {
+  date = spelling.text.replace("#", "{day}")
+  for weekday in weekdays {
+    placed = placing.text.replace("#", date).replace("%", weekday).replace("$", weekdays[other])
+    expect talk_on(placed) == talk_on("{weekday} {date}")
+  }
+}
+
+test "a weekday that's further from a date fills in no year" {
+  date = each(
+    "5 October (Saturday club)",
+    "5 October, (Saturday)",
+    "5 October (or Saturday)",
+    "Saturday lunch, 5 October",
+    "Saturday evening. 5 October",
+    "Saturday evening and 5 October",
+  )
+  expect not talk_on(date).contains("2019-10-05")
+}
+
+test "a year after the brackets is stated, and a time after a part of the day is no day" {
+  expect talk_on("5 October (Saturday) 2013") == talk_on("Saturday 5 October 2013")
+  expect not talk_on("October 5 2019, or October 6, Monday evening 7pm").contains("year_filled")
+}
