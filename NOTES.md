@@ -8,7 +8,6 @@ Each follows from a rule as it stands, or is a case that no rule covers.
    - christmas2013.html and christmas2019.html with the same words, since an uncut page is standing information.
 5. **Should a notice that ends most sheets be imported?** With only dated sheets on a site, "Helpers are wanted" as their last line is taken for a footer. It has a `furniture` row.
 6. **Should a sheet headed only "Welcome", or with a time in its head, be cut?** README.md lists these. Each such sheet becomes one entry, often an event, and its repeats aren't merged.
-7. **Should a weekday after or apart from its date count?** "5 October (Saturday)" and "Saturday evening, 5 October" get no year, and a `year_missing` row. A wrong weekday there isn't reported.
 8. **Should a numbered list keep its numbers?** Today it becomes a list of bullets, with no review row.
 
 ## Rules that must always hold
@@ -43,6 +42,8 @@ Dates and times
 - A page's date is the most exact of those in its file name, a heading that names an issue, and a title that no other page shares. On a tie they count in that order, and a conflict is reported. Failing those, it's the "last updated" line. A file's own time is never used.
 - A "last updated" or "posted" line has only those words, its date, and perhaps who wrote it. "Update: now on 12 October" is an announcement. A copyright or webmaster's line that says "last updated" before its date is such a line too. In a longer line, a date straight after "updated" or an opening "posted" is no event's day.
 - On a page that covers years, "the page's date" is the date that the page puts on that part of itself, if there is one.
+- A date's weekday stands straight before it, before it with only "morning", "afternoon", "evening" or "night" and perhaps a comma between, or alone in round or square brackets straight after it. If there's one on each side, the first counts. After a range or a list of days, the brackets are the last day's.
+- "Sunday morning, 6 October" is a date heading like any other, and keeps what's under it apart from what's under "Sunday evening, 6 October".
 - The page's date and a weekday "agree" when the day falls on that weekday within six months of the page's date, or later in the page's own year.
 - The start of "28 September - 2 October 2019" has the year of its end, if the range ends in the same month or the next.
 - A number before a date isn't a day if it's a price, part of a figure, follows a word such as "session", or has no weekday where the date has one. After another word, as in "Week 2 - 20 March", it's read as a day, and reported.

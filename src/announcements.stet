@@ -18,7 +18,7 @@ pub type Day =
   | known(Date)
   | stood_under(Date)  // It belongs to this day, though its text doesn't show it.
   | next_after_issue(Int, time.Month, time.Day)  // The year only tells days apart, and isn't shown.
-  | period(Text)  // Only a month, a year or a day's number, as "next month" or "Sat 12th" gives.
+  | period(Text)  // A month, a year, a day's number or a part of a day, as "Sat 12th" gives.
   | unknown  // As "tomorrow" is. It may differ from any day, even another that's written the same.
 
 // All that two announcements must share to be the same one.
@@ -486,7 +486,9 @@ fn unshown_days(above: Passage, issued: Date?) -> List<Day> {
     return [period.map(text => Day.period(text)) else :unknown]
   }
 
-  days_of(above, issued).map(day => if day is :known(date) { Day.stood_under(date) } else { day })
+  days =
+    days_of(above, issued).map(day => if day is :known(date) { Day.stood_under(date) } else { day })
+  days + above.line.parts_of_day().map(part => Day.period(part))
 }
 
 // Returns the title, whether it's the first block, and a doubt if it had to be made up.

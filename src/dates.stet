@@ -37,19 +37,63 @@ pub fn find(line: [Token], order: Order?) -> List<DateMention> {
 }
 
 fn dates_at(line: [Token], first: Int, order: Order?) -> List<DateMention> {
-  if numeric_date(line, first, order) is some(date) { return [date] }
-  days_then_month(line, first) else month_then_days(line, first) else []
+  dates = if numeric_date(line, first, order) is some(date) {
+    [date]
+  } else {
+    days_then_month(line, first) else month_then_days(line, first) else return []
+  }
+
+  with_later_weekday(line, dates)
+}
+
+// Takes in the weekday of "5 October (Saturday)", and any year after it. One that stands before the
+// date counts first.
+fn with_later_weekday(line: [Token], take dates: List<DateMention>) -> List<DateMention> {
+  last = dates.size - 1
+  (weekday, after) = bracketed_weekday(line, dates[last].after) else return dates
+  dates[last].written.weekday = dates[last].written.weekday else weekday
+  dates[last].after = after
+  if dates[last].written.year is none and skip_year(line, after) is (some(year), end) {
+    for edit date in dates {
+      date.written.year = year.number
+      date.is_century_guessed = year.is_short
+    }
+
+    dates[last].after = end
+  }
+
+  dates
+}
+
+// Returns the weekday that's alone in brackets at `at`, and where they end.
+fn bracketed_weekday(line: [Token], at: Int) -> (Weekday, Int)? {
+  weekday = try weekday_at(line, at + 1)
+  close = if text_at(line, at + 2) == "." { at + 3 } else { at + 2 }
+  is_alone = text_at(line, at) is "(" | "[" and text_at(line, close) is ")" | "]"
+  if is_alone { (weekday, close + 1) } else { none }
 }
 
 // Returns the weekday at `at`, if there is one, and where the rest of its date would begin.
 fn skip_weekday(line: [Token], at: Int) -> (Weekday?, Int) {
   weekday = weekday_at(line, at) else return (none, at)
-  var next = at + 1
-  for word in [".", ",", "|", "the"] {
+  next = skip_words(line, at + 1, [".", ","])
+  if tokens.is_part_of_day(text_at(line, next)) {
+    // "Saturday evening, 7pm" has no day.
+    date = skip_words(line, next + 1, [",", "the"])
+    if times.time_at(line, date) is none { return (weekday, date) }
+  }
+
+  (weekday, skip_words(line, next, ["|", "the"]))
+}
+
+// Skips those of `words` that stand at `at`, in that order.
+fn skip_words(line: [Token], at: Int, words: [Str]) -> Int {
+  var next = at
+  for word in words {
     if text_at(line, next) == word { next += 1 }
   }
 
-  (weekday, next)
+  next
 }
 
 // A day of a month that's named before or after it, as the "Friday 4th" of "Friday 4th-6th May".
@@ -205,7 +249,7 @@ pub fn is_range(line: [Token], start: DateMention, end: DateMention) -> Bool {
   end.first == start.after + 1 and is_range_word(text_at(line, start.after))
 }
 
-// Reads 2019-03-05, 5/3/2019, 5.3.19 or, after a weekday, 5/3.
+// Reads 2019-03-05, 5/3/2019, 5.3.19 or, with a weekday, 5/3.
 fn numeric_date(line: [Token], first: Int, order: Order?) -> DateMention? {
   (weekday, at) = skip_weekday(line, first)
   separator = text_at(line, at + 1)
@@ -231,8 +275,9 @@ fn numeric_date(line: [Token], first: Int, order: Order?) -> DateMention? {
   }
 
   short_year = if size == 5 { number_at(line, at + 4, 2, 2) } else { none }
+  has_weekday = weekday is not none or bracketed_weekday(line, after) is not none
   year = match size {
-    3 if weekday is not none and separator == "/" => none
+    3 if has_weekday and separator == "/" => none
     5 => some(try (year_at(line, at + 4) else short_year.map(digits => in_century(digits))))
     else => return none
   }

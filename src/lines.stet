@@ -87,6 +87,15 @@ pub fn Line.opening_day(self) -> Text {
   @excerpt(0, max(after, 1))
 }
 
+// The "evening" of "Saturday evening, 5 October".
+pub fn Line.parts_of_day(self) -> List<Text> {
+  @dates.flat_map(date => {
+    @tokens[date.first..date.after]
+      .map(token => token.text)
+      .filter(word => tokens.is_part_of_day(word))
+  })
+}
+
 pub fn Line.starts_with_time(self) -> Bool { @times.first()?.first == 0 }
 
 // An earlier year is history, and not the date of a page or a story.

@@ -230,3 +230,8 @@ test "a length of time is no day" {
   text = each("for two weeks", "in the week", "in 2 rooms", "in ten minutes", "lasts a fortnight")
   expect sheets("<p>Quiz {text}.").of("Quiz") == ["notice x2"]
 }
+
+test "what stands under the morning and the evening of one day is two entries" {
+  parts = ["morning", "evening"].map(part => "<h2>Sunday {part}, 6 October 2019</h2><p>Communion")
+  expect results([(each("services.html", "diary.html"), parts.join(""))]).of("Communion").size == 2
+}

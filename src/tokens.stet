@@ -97,6 +97,8 @@ pub table weekday_named(word: Str) -> Weekday? {
   else                                     => none
 }
 
+pub fn is_part_of_day(word: Str) -> Bool { word is "morning" | "afternoon" | "evening" | "night" }
+
 // Whether the word can join the ends of a range, as in "7 to 9pm".
 pub fn is_range_word(word: Str) -> Bool { word is "-" | "to" | "until" | "till" }
 
