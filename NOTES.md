@@ -8,7 +8,6 @@ Each follows from a rule as it stands, or is a case that no rule covers.
    - christmas2013.html and christmas2019.html with the same words, since an uncut page is standing information.
 5. **Should a notice that ends most sheets be imported?** With only dated sheets on a site, "Helpers are wanted" as their last line is taken for a footer. It has a `furniture` row.
 6. **Should a sheet headed only "Welcome", or with a time in its head, be cut?** README.md lists these. Each such sheet becomes one entry, often an event, and its repeats aren't merged.
-8. **Should a numbered list keep its numbers?** Today it becomes a list of bullets, with no review row.
 
 ## Rules that must always hold
 1. None of my text is lost. Every block is in an entry, is recognized as site furniture, or is reported.
@@ -118,3 +117,5 @@ Merging
 
 Writing
 - The import is for no particular content system. It's the same entries as JSON and as CSV.
+- In `html`, a numbered list stays numbered, and each item has the number that it had, in figures even if it had letters. Lists aren't nested, so one that's broken by another, or whose numbers jump, goes on as a new list from that number.
+- A weekly notice, or any other entry that's cut out of a numbered list, shows no number.

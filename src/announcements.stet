@@ -28,7 +28,8 @@ pub type Announcement {
   pub readonly blocks: List<Block>,
   pub readonly kind: Kind,
   pub readonly title: Text,
-  pub readonly has_heading: Bool,  // The first block is the title, and nothing more.
+  pub readonly has_heading: Bool,   // The first block is the title, and nothing more.
+  pub readonly is_list_item: Bool,  // It was cut out of a list, whose numbers it doesn't show.
   pub readonly section: Text?,
   pub readonly dateline: Text?,         // Kept if it says when this happens, or has no year.
   pub readonly doubtful_sunday: Text?,  // It's an event under this day, which may be a week's date.
@@ -143,6 +144,7 @@ pub fn announce(content: [Block], place: Context, order: Order?) -> Announcement
     kind: footing.verdict.kind,
     title,
     has_heading,
+    is_list_item: context.is_list_item,
     section: context.section,
     dateline: footing.shown?.line.text
       else if footing.lacks_year { context.dateline } else { none },

@@ -25,12 +25,16 @@ pub type Gap = line_break | paragraph | rule
 
 pub type Role = paragraph | heading(Int) | list_item
 
+// An item of a numbered list. `list` and `id` tell its list and itself from the others on its page.
+pub data Step { list: Int, id: Int, number: Int }
+
 pub data Block {
   page: Text,
   line: Int,
   spans: List<Span>,
   gap: Gap = :paragraph,
   role: Role = :paragraph,
+  step: Step? = none,
   is_in_landmark: Bool = false,  // It's inside a <nav> or a <footer>.
   cell_count: Int = 0,           // How many cells have text, if it's a row of a data table.
 }

@@ -47,6 +47,7 @@ pub data Context {
   issue: Issue? = none,      // Only in a diary, whose `dateline` is always one of its own.
   // The day of a diary that it's under, if that may be a week's date.
   doubtful_sunday: Text? = none,
+  is_list_item: Bool = false,  // It was cut out of a list, as a weekly notice may be.
   setting: Setting = Setting {},
 }
 
@@ -116,6 +117,7 @@ pub fn cut(
     if edit uses[at] is :starts_entry(entry) {
       entry.doubtful_sunday = cutter.doubtful_sunday(items, at)
       entry.dated_titles = cutter.dated_titles(items, order)
+      entry.is_list_item = cutter.opens_with_own_item(items[at])
     }
   }
 
@@ -222,6 +224,15 @@ fn Cutter.doubtful_sunday(self, items: [Item], at: Int) -> Text? {
     day.rank == week.rank and day.line.times.is_empty() and not week.line.dates.is_empty()
   is_in_force = is_day or @context.dateline is not none
   if is_in_force and is_like_week and headings.is_sunday(day) { day.line.text } else { none }
+}
+
+// Whether an item of a list begins an entry of its own, and not a page or a story that has the
+// list.
+fn Cutter.opens_with_own_item(self, item: Item) -> Bool {
+  is_uncut = @context.kind is :single or @context.sermon is not none
+  item.block.role is :list_item
+    and not is_uncut
+    and (@opening != :story or item.line.starts_with_date())
 }
 
 // The dated titles over the open entry's section, apart from those that date an issue.

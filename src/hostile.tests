@@ -57,6 +57,8 @@ table Spot  | markup: Str {
   lead_in   | "<p><b>#</b> text"
   section   | "<h2>#</h2><h3>Roof</h3>Text<h3>Bells</h3>Text"
   item      | "<ul><li>#<li>Text</ul>"
+  step      | "<ol start=3><li>#<li value=\"9' onclick='go()\">Text</ol>"
+  start     | "<ol start=\"#\"><li>Text<li value=9223372036854775807>Text<li>Text</ol>"
   cell      | "<table><tr><td>#<td>Text</table>"
   sunday    | "<h2>Sunday 6 October - #</h2><p>8am Mass<h3>Diary</h3><p>5 May - Fair"
   window    | "<title>#</title>"
@@ -65,7 +67,7 @@ table Spot  | markup: Str {
   picture   | "<img alt=\"#\">"
 }
 
-const allowed_tags: [Str] = ["p", "br", "h2", "h3", "ul", "li", "em", "strong", "a"]
+const allowed_tags: [Str] = ["p", "br", "h2", "h3", "ul", "ol", "li", "em", "strong", "a"]
 const allowed_starts: [Str] = ["/", "http:", "https:", "mailto:", "tel:"]
 
 test "an entry's markup has only plain tags, and only links that can't run" (
@@ -81,6 +83,11 @@ test "an entry's markup has only plain tags, and only links that can't run" (
       :start(tag) = token else continue
       expect allowed_tags.has(tag.name)
       for (name, value) in tag.attributes {
+        if tag.name == "ol" {
+          expect name == "start" and value.to_int() is not none
+          continue
+        }
+
         expect tag.name == "a" and name == "href"
         expect allowed_starts.any(start => value.lower_ascii().starts_with(start))
       }

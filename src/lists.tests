@@ -99,3 +99,8 @@ test "weekly notices that are cut from a numbered list are as those from bullets
   expect bodies("2019-09-15.html", "<ol start=3>{items}</ol>")
     == bodies("2019-09-15.html", "<ul>{items}</ul>")
 }
+
+test "a notice that's cut from one list keeps the numbers of another" {
+  expect bodies("2019-09-15.html", "<ol><li><b>Weddings</b><br>Do this:<ol><li>a<li>b</ol></ol>")
+    == ["<ul><li>Do this:</li></ul><ol><li>a</li><li>b</li></ol>"]
+}

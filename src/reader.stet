@@ -4,6 +4,7 @@ import unicode
 import url
 import html/appearance
 import ./blocks { Block, Gap, Link, Omission, Omitted, Role, Span }
+import ./numbering { Lists }
 import ./tables { Cell, Grid, Slot }
 
 pub data Page { path: Text, title: Text, blocks: List<Block>, omitted: List<Omitted> }
@@ -17,6 +18,7 @@ data Element {
   is_in_landmark: Bool = false,
   keeps_line_breaks: Bool = false,
   role: Role = :paragraph,
+  step: Int? = none,  // The id of the numbered item that it's in.
   omission: Omission? = none,
 }
 
@@ -28,6 +30,8 @@ type Reader {
   grid: Grid = Grid {},          // That of the innermost open table.
   outer_grids: List<Grid> = [],
   closed_grids: List<Grid> = [],
+  lists: Lists = Lists(),  // These are kept apart from `open` too.
+  steps: List<Int?> = [],  // The numbered item of each of the page's blocks.
   line: Int = 1,
   open: List<Element> = [],
   open_counts: Map<Text, Int> = Map(),  // So that a stray end tag needs no search.
@@ -53,6 +57,9 @@ pub fn read(path: Str, source: Str) -> Page {
   }
 
   reader.end_block(:paragraph)
+  steps = reader.lists.steps()
+  for at, id in reader.steps { reader.page.blocks[at].step = id.map(each => steps[each]) }
+
   grids = reader.closed_grids + reader.outer_grids + [reader.grid]
   Page { ..reader.page, blocks: tables.join_rows(reader.page.blocks, reader.cells, grids) }
 }
@@ -97,6 +104,15 @@ fn Reader.start(edit self, tag: html.Tag, offset: Int) {
   if html.is_void(tag.name) or (tag.is_self_closing and (tag.foreign or name == "svg")) { return }
   var element = styled(@current(), tag)
   @start_table_part(tag, offset)
+  if name == "ul" { @lists.open_bullets() }
+  if name == "ol" {
+    @lists.open_numbered(number_in(tag, "start"), tag.get("reversed") is not none)
+  }
+
+  if name == "li" and element.omission != :hidden {
+    element.step = @lists.add_item(number_in(tag, "value"))
+  }
+
   if name == "a" and tag.get("href") is some(href) {
     element.link = resolve_link(@page.path, href)
     if element.link is none { @omit(:unusable_link, href) }
@@ -133,7 +149,10 @@ fn Reader.start_table_part(edit self, tag: html.Tag, offset: Int) {
   }
 }
 
-fn number_in(tag: html.Tag, attribute: Str) -> Int? { (try tag.get(attribute)).trim().to_int() }
+// As a browser does, this ignores a number that doesn't fit in 32 bits.
+fn number_in(tag: html.Tag, attribute: Str) -> Int? {
+  Int(try i32.of(try (try tag.get(attribute)).trim().to_int()))
+}
 
 // Closes the paragraph, heading or item that a new block element ends, with any inline elements
 // that were left open in it.
@@ -158,6 +177,7 @@ fn Reader.end(edit self, tag_name: Str) {
   name = family(tag_name)
   if name == "br" { @break_line() }
   if is_block_element(name) { @end_block(:paragraph) }
+  if name is "ul" | "ol" { @lists.close(is_numbered: name == "ol") }
   if name == "tr" { @cell = @outer_cells.last() else Cell {} }
   if name == "table" {
     @cell = @outer_cells.pop() else Cell {}
@@ -250,6 +270,7 @@ fn Reader.add_text(edit self, text: Str) {
 fn Reader.add_char(edit self, c: Char, element: Element) {
   if @unfinished is none {
     @cells.push(@cell)
+    @steps.push(element.step)
     @unfinished = Block {
       page: @page.path,
       line: @line,

@@ -143,7 +143,13 @@ fn body_of(announcement: Announcement) -> Html {
   var parts = List<Html>()
   if announcement.dateline is some(dateline) { parts.push("<p>{dateline}</p>") }
   body = announcement.blocks[if announcement.has_heading { 1 } else { 0 }..]
-  for run in body.chunks_by(block => block.role) {
+  var shown_steps = Set<Int>()
+  for run in body.chunks_by(block => (block.role, is_numbered(block, announcement))) {
+    if is_numbered(run[0], announcement) {
+      parts.extend(numbered_lists(run, edit shown_steps))
+      continue
+    }
+
     texts = paragraphs(run)
     is_lone_item = body.size == 1 and run[0].role is :list_item
     match if is_lone_item { Role.paragraph } else { run[0].role } {
@@ -160,6 +166,46 @@ fn body_of(announcement: Announcement) -> Html {
   }
 
   "{parts}"
+}
+
+fn is_numbered(block: Block, announcement: Announcement) -> Bool {
+  step = block.step else return false
+  is_cut_out = announcement.is_list_item and announcement.blocks[0].step?.list == step.list
+  block.role is :list_item and not is_cut_out
+}
+
+// A list ends wherever its numbers don't follow on. `shown` has the ids of the steps so far, since
+// a step may go on after a list of its own.
+fn numbered_lists(run: [Block], edit shown: Set<Int>) -> List<Html> {
+  var parts = List<Html>(), items = List<Html>(), start = 1
+  for blocks in run.chunks_by(block => block.step) {
+    step = blocks[0].step else panic("each block is numbered")
+    is_resumed = shown.has(step.id)
+    shown.add(step.id)
+    if not items.is_empty() and (is_resumed or step.number != start + items.size) {
+      parts.push(numbered_list(start, replace(edit items, [])))
+    }
+
+    var lines = List<Html>()
+    for block in blocks {
+      if not lines.is_empty() { lines.push("<br>") }
+      lines.extend(block.spans.map(span => html_of(span)))
+    }
+
+    if is_resumed {
+      parts.push("<p>{lines}</p>")
+    } else {
+      if items.is_empty() { start = step.number }
+      items.push("<li>{lines}</li>")
+    }
+  }
+
+  if not items.is_empty() { parts.push(numbered_list(start, items)) }
+  parts
+}
+
+fn numbered_list(start: Int, items: List<Html>) -> Html {
+  if start == 1 { "<ol>{items}</ol>" } else { "<ol start='{start}'>{items}</ol>" }
 }
 
 // Joins the blocks that only a line break separates.
