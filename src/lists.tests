@@ -104,3 +104,14 @@ test "a notice that's cut from one list keeps the numbers of another" {
   expect bodies("2019-09-15.html", "<ol><li><b>Weddings</b><br>Do this:<ol><li>a<li>b</ol></ol>")
     == ["<ul><li>Do this:</li></ul><ol><li>a</li><li>b</li></ol>"]
 }
+
+test "a start is read as a browser reads it" {
+  (start, tag) = each(
+    (" 3.", "<ol start='3'>"),
+    ("+3rd", "<ol start='3'>"),
+    ("é", "<ol>"),
+    ("-", "<ol>"),
+    ("9999999999", "<ol>"),
+  )
+  expect bodies("a.html", "<ol start='{start}'><li>a</ol>") == ["{tag}<li>a</li></ol>"]
+}

@@ -149,9 +149,13 @@ fn Reader.start_table_part(edit self, tag: html.Tag, offset: Int) {
   }
 }
 
-// As a browser does, this ignores a number that doesn't fit in 32 bits.
+const digits = ascii_set("0123456789")
+
+// As a browser does, this reads "3." as 3, and ignores a number that doesn't fit in 32 bits.
 fn number_in(tag: html.Tag, attribute: Str) -> Int? {
-  Int(try i32.of(try (try tag.get(attribute)).trim().to_int()))
+  value = (try tag.get(attribute)).trim()
+  end = value.skip(if value.starts_with("-") or value.starts_with("+") { 1 } else { 0 }, digits)
+  Int(try i32.of(try value[..end].to_int()))
 }
 
 // Closes the paragraph, heading or item that a new block element ends, with any inline elements
