@@ -67,5 +67,10 @@ repeat '<tr><td>5 May 2018<td>Fair<tr><td><td>Quiz at 7pm' > odd/diary-rows.html
 repeat '<a href=x>x</a><br>' > odd/links.html
 repeat '<h2>Sunday 6 May 2018</h2>x<h3>Diary</h3>Sat 12 May - Fair' > odd/news-weeks.html
 repeat '<h2>Sunday 6 May 2018</h2><h3>Coin</h3>x<p>y' > odd/sermons.html
+{ echo '<h1>Coin</h1>'; repeat '<h2>Lamp</h2>At 9am<hr>y'; } > odd/sermon-2018-05-06.html
+{ echo '<ol reversed>'; repeat '<li>y<ol><li>z</ol>'; } > odd/steps.html
+repeat '<tr><td rowspan=3>a<td colspan=9><td>b<td><td>c' > odd/rota.html
+repeat '<p>Sat night, 5 May (Sat)<p>Weekly at 9am' > odd/services.html
 "$PROGRAM" odd odd-out > summary
-grep -qF 'Read 11 pages' summary
+grep -qF 'Read 15 pages' summary
+test "$(grep -c 'sermon-2018-05-06.html' odd-out/import.csv)" = 1
