@@ -1,13 +1,8 @@
 # Notes
 
 ## Open questions
-Each follows from a rule as it stands, or is a case that no rule covers.
-3. **Should these be kept apart?** Each is one entry today, with a `merged` row, so the later day isn't imported.
-   - "Rehearsal for 21 April at 7pm" under two dates, since it names a date of its own.
-   - "Quiz at 7pm" after each of two rows whose date isn't in the first column.
-   - christmas2013.html and christmas2019.html with the same words, since an uncut page is standing information.
-5. **Should a notice that ends most sheets be imported?** With only dated sheets on a site, "Helpers are wanted" as their last line is taken for a footer. It has a `furniture` row.
-6. **Should a sheet headed only "Welcome", or with a time in its head, be cut?** README.md lists these. Each such sheet becomes one entry, often an event, and its repeats aren't merged.
+1. **Which day should a sermon have, if its file name and its top line differ?** Today sermons/2019-09-13.html, headed "Sunday 15 September 2019", is published on the 13th. No row marks the difference.
+2. **Should a sermon titled "The events of Holy Week" be a diary?** Today it is, as any page so headed is, so it's cut and may be an event. A subheading "Next week" begins a diary too.
 
 ## Rules that must always hold
 1. None of my text is lost. Every block is in an entry, is recognized as site furniture, or is reported.
