@@ -1,20 +1,21 @@
 # Notes
 
 ## Open questions
-1. **Which day should a sermon have, if its file name and its top line differ?** Today sermons/2019-09-13.html, headed "Sunday 15 September 2019", is published on the 13th. No row marks the difference.
-2. **Should a sermon titled "The events of Holy Week" be a diary?** Today it is, as any page so headed is, so it's cut and may be an event. A subheading "Next week" begins a diary too.
+1. **May `merge` join two announcements if only one gives a date, a time or a year?** Today it's refused, as for "8 October" and "Tuesday 8 October", since they can't be told to be on the same day. Either can be dropped.
 
 ## Rules that must always hold
-1. None of my text is lost. Every block is in an entry, is recognized as site furniture, or is reported.
-2. Announcements that differ in a date or a time are never merged, also where the date stands above them.
+1. None of my text is lost. Every block is in an entry, is recognized as site furniture, or is reported, whatever I answer.
+2. Announcements that differ in a date or a time are never merged, also where the date stands above them, and whatever I answer.
 3. An announcement that's repeated from sheet to sheet is one entry, however the sheets are headed, apart from the heads that README.md lists.
-4. A missing year is filled in only when the page's date and the stated weekday agree.
+4. A missing year is filled in only when the page's date and the stated weekday agree. A date that I answer isn't a filled-in year, and fills in none.
 5. Whatever was left out or guessed is on the review list, and every row that needs a person is at the top.
 6. My old site and my earlier results are never changed, and I never get an import without its review list.
 7. Nothing from the old pages can run as a script in the new site, or as a formula in my spreadsheet. `title` and `section` are plain text, for the content system to escape.
 8. The date at the head of a sheet is never taken for a day of its diary.
 9. On a page that holds sermons, none is cut into weekly notices, or loses its title. A page with one sermon gives one notice. On any other, a subheading or a rule still begins another entry.
 10. Weekly sheets on the same site as sermons are still cut, and their repeats still merge.
+11. An answer changes only the entries that it names, whatever the order of my rows. None changes an id, `html` or `dates_mentioned`, or causes another merge.
+12. Running again with the new review.csv as my answers gives the same import.
 
 ## Other rules
 Reading
@@ -114,3 +115,17 @@ Writing
 - The import is for no particular content system. It's the same entries as JSON and as CSV.
 - In `html`, a numbered list stays numbered, and each item has the number that it had, in figures even if it had letters. Lists aren't nested, so one that's broken by another, or whose numbers jump, goes on as a new list from that number.
 - A weekly notice, or any other entry that's cut out of a numbered list, shows no number.
+
+Answers (README.md has the main rules)
+- The file is UTF-8, with commas. Its headings may be in capitals, and spaces around a cell don't count. It can't be read if it has one of the four columns twice, or an answered row has text beyond the last heading.
+- Rows are numbered as a spreadsheet shows them, so a blank line counts, and a line break in a cell doesn't.
+- A day is written in full, as 2019-10-08, also for `published`. A time is 19:45 or 9:30, and may end after midnight.
+- An added row's `where` is a page's name, with no line. It has to be one of the entry's pages before any merge.
+- An unreadable answer is refused even if it's stale, and so is anything but `ok` with no `entry`. Otherwise a stale answer is never refused. Its row is at the very top, with its old topic as the `outcome`.
+- Saying the same thing twice is no disagreement. If several of my rows match one row, it keeps all of their answers, with any title last.
+- An entry can't be merged into two others, or into one that's merged away itself.
+- An entry that's gone has a `dropped` or a `merged_away` row, whose `outcome` has its links. A replaced title has an `old_title` row, unless the new one is the same.
+- After a `merge`, an entry's own sources come first. In choosing the earliest `published`, a month counts as its first day and a year as its last, as for any repeat.
+- A `merge` goes by what the pages say, and not by my `date` or `time`. Each has to give the same dates and times, though it may give one twice. If there are several times, they and the dates have to be in the same order. Events have to start and end alike.
+- Nor may they name different weekdays, months or years apart from their dates, as "every Tuesday" and "every Friday" do, or "this month" and "next month".
+- A day that can't be told, such as "tomorrow" or a date with no year on an undated page, is never merged. Nor are two with a time or a date, but no full date, that appeared over six months apart, unless one is standing information.
