@@ -18,7 +18,7 @@ pub data Finding {
   advice: Text,
 }
 
-pub data Row { finding: Finding, places: List<Text> }
+pub data Row { finding: Finding, places: List<Text>, answer: Text = "" }
 
 table advice_for(reason: Omission) -> Str {
   :picture       => "Pictures aren't imported."
@@ -93,7 +93,7 @@ pub fn rows(migration: Migration, imported: [Record], file_doubts: [Doubt]) -> L
 
   doubts = all_doubts(migration, imported, file_doubts)
   omitted = migration.omitted.sorted_by(each => Int(each.reason))
-  grouped(
+  all = grouped(
     notes_of(doubts)
       + omitted.map(
         each => omission(
@@ -105,6 +105,7 @@ pub fn rows(migration: Migration, imported: [Record], file_doubts: [Doubt]) -> L
       )
       + migration.furniture.map(block => omission(block, "furniture", furniture_advice))
   )
+  with_look_alikes(all, imported)
 }
 
 const furniture_advice = "This repeats from page to page, as a menu, a banner or a footer does."
@@ -137,7 +138,7 @@ fn all_doubts(
     doubts.extend(doubts_of(entry).map(doubt => (doubt, imported[at].id)))
   }
 
-  doubts + look_alikes(imported)
+  doubts
 }
 
 spec fn has_doubts_of(doubts: [(Doubt, Text)], entry: Entry, id: Text) -> Bool {
@@ -248,17 +249,33 @@ fn sunday_doubts(entry: Entry) -> List<Doubt> {
   })
 }
 
+// These rows are made whole, since a doubt for each entry would copy the ids of all the others.
+fn with_look_alikes(take all: List<Row>, imported: [Record]) -> List<Row> {
+  earlier = Topic.all.filter(topic => Int(topic) < Int(Topic.look_alike)).map(topic => topic.name)
+  at = all.find_where(row => row.finding.action != "check" or not earlier.has(row.finding.topic))
+  later = all.split_off(at else all.size)
+  all + look_alikes(imported) + later
+}
+
 // Finds the entries that share a title, unless they're events on different days.
-fn look_alikes(imported: [Record]) -> List<(Doubt, Text)> {
-  var found = List<(Doubt, Text)>()
+fn look_alikes(imported: [Record]) -> List<Row> {
+  var found = List<Row>()
   for _, group in imported.group_by(
     record => (wording.normalized(lines.parse(record.title, none)), record.date)
   ) {
     if group.size == 1 { continue }
-    for record in group {
-      place = "{record.sources[0].page}:{record.sources[0].first_line}"
-      found.push((Doubt { topic: :look_alike, place, text: group[0].title }, group[0].id))
+    topic = Topic.look_alike
+    finding = Finding {
+      action: topic.action,
+      topic: topic.name,
+      entry: group[0].id,
+      text: group[0].title,
+      outcome: group.map(record => record.id).join(" "),
+      advice: topic.advice,
     }
+
+    places = group.map(record => "{record.sources[0].page}:{record.sources[0].first_line}")
+    found.push(Row { finding, places })
   }
 
   found
@@ -269,8 +286,9 @@ const places_shown = 20  // A footer may be on more pages than a spreadsheet's c
 pub fn to_csv(all: [Row]) -> Text {
   claim spreadsheet.is_safe(result)
 
-  var sheet =
-    Spreadsheet(["action", "topic", "text", "outcome", "advice", "entry", "times", "where"])
+  var sheet = Spreadsheet([
+    "action", "topic", "text", "outcome", "advice", "entry", "times", "where", "answer",
+  ])
   for row in all {
     var shown = row.places.first_items(places_shown).join(", ")
     if row.places.size > places_shown { shown.add(" and {row.places.size - places_shown} more") }
@@ -284,6 +302,7 @@ pub fn to_csv(all: [Row]) -> Text {
       found.entry,
       "{row.places.size}",
       shown,
+      row.answer,
     ])
   }
 

@@ -14,7 +14,7 @@ test "guesses come before omissions, and a repeated finding is one row" {
   expect sheet.map(row => row[1]).chunks_by(topic => topic).map(run => run[0])
     == ["old_link", "year_filled", "page_date", "merged", "picture", "furniture"]
   expect sheet[1][2..4] == ["Sat 5 Oct", "2019-10-05"]
-  expect sheet[1][5..] == ["supper", "2", "2019-09-22.htm:1, 2019-09-29.htm:1"]
+  expect sheet[1][5..] == ["supper", "2", "2019-09-22.htm:1, 2019-09-29.htm:1", ""]
 }
 
 test "a link into the old site comes before the guesses" {
@@ -38,7 +38,17 @@ test "entries that look alike but weren't merged are pointed out" {
       "<h3>Quiz</h3>5 May 2019, 7pm<h3>Quiz</h3>5 May 2019, 8pm<h3>Quiz</h3>9 May 2019, 8pm",
     ),
   ])
-  expect sheet.map(row => (row[1], row[6])) == [("look_alike", "2")]
+  expect sheet.map(row => (row[1], row[3], row[6])) == [("look_alike", "quiz quiz-2", "2")]
+}
+
+test "look-alikes keep their place among the rows to check" {
+  source = "<h3>Quiz</h3>5 May, 7pm<h3>Quiz</h3>Bring a <a href=pen.htm>pen</a>"
+  expect sheet_of([("news.htm", source)]).map(row => row[1])
+    == ["year_missing", "look_alike", "old_link"]
+}
+
+test "the last column is for my answers" {
+  expect to_csv([]) == "\u{feff}action,topic,text,outcome,advice,entry,times,where,answer\r\n"
 }
 
 test "a page's text can't become a formula" {
