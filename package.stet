@@ -2,7 +2,7 @@ stet 55 sha384:26ddffcae810c9e652173bd82c143449b901fbec22662ef3d37be99e9c436ea6b
 
 // All that this program may access. If its code needs more, stet check says what to add.
 limits src/main.stet
-  may read $1
+  may read $1, $--answers
   may edit $2
 
   // Markup is only built by templates that escape their text, and CSV by the proved writer.

@@ -24,6 +24,14 @@ pub fn parse(answer: Str) -> List<Change> {
   all.flat_map(clause => changes_of(clause))
 }
 
+// One answer that asks for all that these do. Any titles among them have to be the same.
+pub fn combined(answers: [Text]) -> Text {
+  if Set.of(answers).size == 1 { return answers[0] }
+  all = Set.of(answers.flat_map(answer => clauses(answer))).keys().sorted()
+  titles = all.filter(clause => is_title(clause))
+  (all.filter(clause => not is_title(clause)) + titles.first_items(1)).join("; ")
+}
+
 // The parts between semicolons, of which a title takes all that are left.
 fn clauses(answer: Str) -> List<Text> {
   var all = List<Text>(), start = 0

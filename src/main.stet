@@ -1,10 +1,12 @@
-// parish-pages SITE OUT
+// parish-pages SITE OUT [--answers FILE]
 //
 // Reads the old site, and writes the import and the review list to a new folder.
 import cli
 import file_trees
 import io
 import system
+import ./answering { Outcome }
+import ./answers { Refusal }
 import ./dates { Order }
 import ./kinds { Kind }
 import ./migration
@@ -18,10 +20,13 @@ import ./spreadsheet
 data Options {
   site: cli.File,
   out: cli.File,
-  dates: Order?,  // how to read a date such as 5/3/2019
+  dates: Order?,       // how to read a date such as 5/3/2019
+  answers: cli.File?,  // an earlier review.csv, with your answers in its last column
 }
 
-Options is cli.Cli { site as "SITE", out as "OUT", dates as "--dates" }
+Options is cli.Cli {
+  site as "SITE", out as "OUT", dates as "--dates", answers as "--answers FILE"
+}
 
 // No CSV file that's saved has a formula in it.
 claim before save(_, files) {
@@ -63,10 +68,21 @@ fn main() -> u8 {
   migrated = migration.migrate(old_site.pages, options.dates)
   imported = records.of_entries(migrated.entries)
   rows = review.rows(migrated, imported, old_site.doubts)
+  outcome = if options.answers is some(file) {
+    answering.apply(answers.read(io.read_text(file.path())), imported, rows) catch e {
+      return match e {
+        io.Error(error) => report(refused, "{error}")
+        Refusal(refusal) => report_all(refusal)
+      }
+    }
+  } else {
+    Outcome { imported, rows }
+  }
+
   save(options.out.path(), [
-    ("import.json", records.to_json(imported)),
-    ("import.csv", records.to_csv(imported)),
-    ("review.csv", review.to_csv(rows)),
+    ("import.json", records.to_json(outcome.imported)),
+    ("import.csv", records.to_csv(outcome.imported)),
+    ("review.csv", review.to_csv(outcome.rows)),
   ]) catch e {
     if e.code == "exists" {
       return report(refused, "OUT already exists, so name a new folder")
@@ -75,7 +91,8 @@ fn main() -> u8 {
     return report(not_written, "the results weren't saved: {e}")
   }
 
-  Console.print(summary(old_site.pages.size, imported, rows.size))
+  Console.print(summary(old_site.pages.size, outcome.imported, outcome.rows.size))
+  if options.answers is not none { Console.print(summary_of_answers(outcome)) }
   0
 }
 
@@ -101,6 +118,20 @@ fn summary(page_count: Int, imported: [Record], row_count: Int) -> Text {
     Notices: {counts[0]}. Events: {counts[1]}. Standing information: {counts[2]}.
     review.csv has {row_count.with_noun("row", "rows")}, with the most important first.
     """
+}
+
+fn summary_of_answers(outcome: Outcome) -> Text {
+  left = outcome.rows.count(row => row.finding.action == "check").with_commas()
+  (used, stale) = (outcome.used.with_commas(), outcome.stale.with_commas())
+  "Answers used: {used}. Stale: {stale}. Rows left to check: {left}."
+}
+
+fn report_all(refusal: Refusal) -> u8 {
+  for problem in refusal.problems {
+    io.print_error("parish-pages: --answers: {problem.message()}")
+  }
+
+  refused
 }
 
 fn report(exit_code: u8, message: Str) -> u8 {

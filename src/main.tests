@@ -92,3 +92,43 @@ test "of two runs at once, one writes the results" with scenarios {
 test "whatever fails, there are all of the results or none" with scenarios {
   with_site(() => check_all_or_nothing("site out"))
 }
+
+const with_answers = "site out --answers answers.csv"
+
+test "my answers change the import, and are counted" with scenarios {
+  with_site(() => {
+    write_file(
+      "answers.csv",
+      "topic,entry,where,answer\n,roof,2019-09-29.HTM,standing\n,a,b,notice",
+    )
+    stdout = """
+      Read 2 pages, and merged 2 repeats.
+      Notices: 0. Events: 1. Standing information: 1.
+      review.csv has 7 rows, with the most important first.
+      Answers used: 1. Stale: 1. Rows left to check: 1.
+
+      """
+    expect run_command(with_answers) == CommandResult { stdout }
+    expect csv.rows(output("import.csv"), ',')[2][..2] == ["roof", "standing"]
+    expect json.parse(output("import.json")).at("entries").item(1).at("kind").text() == "standing"
+    expect review_rows("").map(row => row[8]) == ["standing"]
+  })
+}
+
+test "nothing is written if my answers can't be read or used" with scenarios {
+  with_site(() => {
+    expect run_command(with_answers) == refusal("\"answers.csv\": no such file or folder")
+    write_file("answers.csv", concat(["topic,entry,where,answer\n,a,b,title F", [0xea], "te"]))
+    expect run_command(with_answers) == refusal("\"answers.csv\": it isn't UTF-8 text")
+    write_file("answers.csv", "topic,entry,where")
+    expect run_command(with_answers) == refusal("--answers: it has no column called answer")
+    write_file("answers.csv", "topic,entry,where,answer\n,a,b,yes\n,a,b,no")
+    stderr = """
+      parish-pages: --answers: row 2: the answer can't be read
+      parish-pages: --answers: row 3: the answer can't be read
+
+      """
+    expect run_command(with_answers) == CommandResult { exit_code: 2, stderr }
+    expect read_file("out/review.csv") is none
+  })
+}

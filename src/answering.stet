@@ -1,0 +1,109 @@
+// Applies my answers to the import, and makes the new review list.
+import ./amending { Request }
+import ./answers { Answer, Problem, Refusal }
+import ./changes
+import ./matching { Key }
+import ./records { Record }
+import ./review { Finding, Row }
+
+// `used` and `stale` count my rows.
+pub data Outcome { imported: List<Record>, rows: List<Row>, used: Int = 0, stale: Int = 0 }
+
+// `imported` and `rows` are what would be written without answers.
+pub fn apply(mine: [Answer], imported: [Record], rows: [Row]) -> Outcome {
+  sorted = sort_out(mine, matching.keys_of(rows, imported))
+  problems = sorted.problems + amending.problems(imported, sorted.requests)
+  if not problems.is_empty() {
+    fail Refusal { problems: problems.sorted_by(problem => problem.rows.min() else 0) }
+  }
+
+  Outcome {
+    imported: amending.amend(imported, sorted.requests),
+    rows: new_list(rows, sorted),
+    used: sorted.matched.size,
+    stale: sorted.stale.size,
+  }
+}
+
+data Match { key: Key, answer: Text }
+
+data Sorted {
+  matched: List<Match> = [],
+  stale: List<Answer> = [],
+  requests: List<Request> = [],
+  problems: List<Problem> = [],
+}
+
+fn sort_out(mine: [Answer], keys: Set<Key>) -> Sorted {
+  var sorted = Sorted {}
+  for answer in mine {
+    asked = changes.parse(answer.text) catch mistake {
+      sorted.problems.push(Problem { rows: [answer.row], reason: mistake.reason })
+      continue
+    }
+
+    if answer.entry.is_empty() and not asked.is_empty() {
+      reason = "a row with no entry can only be answered with ok"
+      sorted.problems.push(Problem { rows: [answer.row], reason })
+    } else if matching.find(answer, keys) is some(key) {
+      sorted.matched.push(Match { key, answer: answer.text })
+      sorted.requests.extend(asked.map(change => Request {
+        row: answer.row,
+        entry: answer.entry,
+        change,
+      }))
+    } else if not asked.is_empty() {
+      sorted.stale.push(answer)
+    }
+  }
+
+  sorted
+}
+
+// The rows that come from my file are sorted, so that its order makes no difference.
+fn new_list(rows: [Row], sorted: Sorted) -> List<Row> {
+  var answers_by_key = Map<Key, Text>()
+  for key, group in sorted.matched.group_by(each => each.key) {
+    answers_by_key[key] = changes.combined(group.map(each => each.answer))
+  }
+
+  var open = List<Row>(), closed = List<Row>()
+  for row in rows {
+    if answers_by_key.get(matching.key_of(row)) is some(answer) {
+      closed.push(answered(row, answer))
+    } else {
+      open.push(row)
+    }
+  }
+
+  stale = sorted.stale.sorted_by(each => (each.entry, each.places, each.topic, each.text))
+  added = sorted.matched
+    .filter(each => each.key.topic.is_empty())
+    .sorted_by(each => (each.key.entry, each.key.place, each.answer))
+  stale.map(each => stale_row(each)) + open + closed + added.map(each => added_row(each))
+}
+
+fn answered(take row: Row, answer: Text) -> Row {
+  row.finding.action = "answered"
+  row.answer = answer
+  row
+}
+
+fn added_row(added: Match) -> Row {
+  advice = "This row was added by hand."
+  finding = Finding { action: "answered", topic: "", entry: added.key.entry, text: "", advice }
+  Row { finding, places: [added.key.place], answer: added.answer }
+}
+
+fn stale_row(answer: Answer) -> Row {
+  finding = Finding {
+    action: "check",
+    topic: "stale_answer",
+    entry: answer.entry,
+    text: answer.text,
+    outcome: answer.topic,
+    advice: "This answer matches no row, so it wasn't used.",
+  }
+
+  Row { finding, places: [answer.places] }
+}

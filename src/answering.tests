@@ -1,0 +1,120 @@
+import ./results { results }
+
+const first_sheet = """
+  <h1>Notices for Sunday 15 September 2019</h1>
+  <p>Flowers by Ann.</p>
+  <p><b>PCC:</b> we meet on 8 October at 7.45pm.</p>
+  <p><b>Harvest Supper:</b> Saturday 5 October at 7pm.</p>
+  <p>Coffee this Tuesday at 10am.</p>
+  <p>A blue scarf was left in the porch.</p>
+  """
+
+const second_sheet = """
+  <h1>Notices for Sunday 22 September 2019</h1>
+  <p>Flowers by Bob.</p>
+  <p><b>Harvest Supper:</b> Saturday 5th October at 7pm. Do come!</p>
+  <p>Coffee this Tuesday at 10am.</p>
+  <p>The food bank needs tins.</p>
+  """
+
+// The ticket's site.
+fn parish(supper_time: Str = "7pm") -> List<(Text, Text)> {
+  [
+    ("history.html", "<h1>Our history</h1>\n<p>The tower is Norman.</p>"),
+    ("notices/2019-09-15.html", first_sheet),
+    ("notices/2019-09-22.html", second_sheet.replace("7pm", supper_time)),
+  ]
+}
+
+fn run_file(site: [(Text, Text)], file: Str) -> Outcome {
+  plain = results(site.map(page => (page.0[..], page.1[..])))
+  apply(answers.read(file), plain.entries, plain.rows)
+}
+
+// Each line has a topic, an entry, a where and an answer.
+fn run(site: [(Text, Text)], lines: [Str]) -> Outcome {
+  run_file(site, "topic,entry,where,answer\n{lines.join("\n")}")
+}
+
+fn refusals(site: [(Text, Text)], lines: [Str]) -> List<Text> {
+  _ = run(site, lines) catch e { return e.problems.map(problem => problem.message()) }
+  []
+}
+
+fn Outcome.entry(self, id: Str) -> Record {
+  @imported.first_where(record => record.id == id) else panic("{id} is imported")
+}
+
+fn Outcome.listed(self, action: Str) -> List<Text> {
+  @rows
+    .filter(row => row.finding.action == action)
+    .map(row => "{row.finding.topic} {row.finding.entry}: {row.answer}")
+}
+
+// The rows, the answers that were used, those that are stale, and the rows to check.
+fn Outcome.counts(self) -> (Int, Int, Int, Int) {
+  (@rows.size, @used, @stale, @listed("check").size)
+}
+
+test "my date fills an empty year, and its row goes to the end" {
+  plain = run(parish(), [])
+  found = run_file(
+    parish(),
+    review.to_csv(plain.rows).replace(".html:3,\r\nche", ".html:3,date 2019-10-08\r\nche"),
+  )
+  expect found.counts() == (17, 1, 0, 2)
+  pcc = found.entry("pcc")
+  expect pcc.date?.text() == "2019-10-08" and pcc.time == "19:45" and pcc.dates_mentioned == []
+  expect found.rows[..16] == plain.rows[1..]
+  expect found.listed("answered") == ["year_missing pcc: date 2019-10-08"]
+}
+
+test "an answer that matches nothing is stale, and comes first" {
+  line = each(
+    "kind,pcc,notices/2019-09-15.html:3",
+    "year_missing,pcc-2,notices/2019-09-15.html:3",
+    "year_missing,pcc,notices/2019-09-15.html:33",
+    "year_missing,pcc,notices/2019-09-15.html",
+    "look_alike,harvest-supper,notices/2019-09-22.html:3",
+    ",pcc,notices/2019-09-22.html",
+    ",pcc,",
+  )
+  (plain, found) = (run(parish(), []), run(parish(), ["{line},Notice"]))
+  expect found.counts() == (18, 0, 1, 4) and found.imported == plain.imported
+  top = found.rows[0]
+  expect top.finding.topic == "stale_answer" and top.finding.text == "Notice" and top.answer == ""
+  expect "{top.finding.outcome},{top.finding.entry},{top.places[0]}" == line
+  expect run(parish(), ["{line},OK"]) == plain
+}
+
+test "an answer belongs to each row that matches, which keeps all of its answers" {
+  site: List<(Text, Text)> = [("news.htm", "<h3>Quiz</h3>8 October or 9 October at 7pm")]
+  found = run(site, [
+    "year_missing,quiz,news.htm:1,title Pub; quiz",
+    "year_missing,quiz,news.htm:1,time 20:00; Title Pub; quiz",
+  ])
+  expect found.used == 2
+  expect found.listed("answered")
+    == List.filled(2, Text("year_missing quiz: time 20:00; Title Pub; quiz"))
+}
+
+test "only the first place counts, even if its page has a comma in its name" {
+  site: List<(Text, Text)> = [("news, old.htm", "<h3>Quiz</h3>8 October at 7pm")]
+  expect run(site, ["year_missing,quiz,\"news, old.htm:1, a.htm:2\",notice"]).used == 1
+  expect run(site, [",quiz,\"news, old.htm\",notice"]).used == 1
+}
+
+test "every row with a problem is named" {
+  expect refusals(parish(), [
+    ",pcc,notices/2019-09-15.html,notice",
+    "page_date,,notices/2019-09-15.html,standing",
+    "page_date,,notices/2019-09-22.html,ok",
+    ",lost,lost.html,date 2019-02-30",
+    "year_missing,pcc,notices/2019-09-15.html:3,date 2019-10-08",
+  ])
+    == [
+      "row 2, row 6: these disagree about the kind of pcc",
+      "row 3: a row with no entry can only be answered with ok",
+      "row 5: there is no such day, or it isn't written as 2019-10-08",
+    ]
+}
