@@ -14,6 +14,7 @@ table subject_of(change: Change) -> Str {
   :times(_, _)  => "time"
   :published(_) => "published date"
   :title(_)     => "title"
+  :drop         => "fate"
 }
 
 pub fn problems(imported: [Record], requests: [Request]) -> List<Problem> {
@@ -22,6 +23,11 @@ pub fn problems(imported: [Record], requests: [Request]) -> List<Problem> {
 }
 
 fn problems_with(record: Record, requests: [Request]) -> List<Problem> {
+  if fate_asked(requests) is some(fate) {
+    if requests.all(request => request.change == fate) { return [] }
+    return [problem(requests, "{record.id} is dropped or merged away, so it can't be changed too")]
+  }
+
   var found = List<Problem>()
   for subject, group in requests.group_by(request => Text(subject_of(request.change))) {
     if group.any(request => request.change != group[0].change) {
@@ -38,6 +44,11 @@ fn problems_with(record: Record, requests: [Request]) -> List<Problem> {
   found
 }
 
+// The change that takes an entry out of the import, if there is one.
+fn fate_asked(requests: [Request]) -> Change? {
+  requests.first_where(request => request.change is :drop)?.change
+}
+
 fn may_be_event(record: Record, requests: [Request]) -> Bool {
   kinds =
     requests.filter_map(request => if request.change is :kind(kind) { some(kind) } else { none })
@@ -48,10 +59,19 @@ fn problem(requests: [Request], reason: Text) -> Problem {
   Problem { rows: requests.map(request => request.row), reason }
 }
 
-// Returns a record for each of `imported`. The requests are those that have no problems.
-pub fn amend(imported: [Record], requests: [Request]) -> List<Record> {
+pub type Fate = kept(Record) | dropped
+
+pub fn Fate.record(self) -> Record? {
+  if self is :kept(record) { record } else { none }
+}
+
+// Returns a fate for each of `imported`. The requests are those that have no problems.
+pub fn amend(imported: [Record], requests: [Request]) -> List<Fate> {
   by_entry = requests.group_by(request => request.entry)
-  imported.map(record => amended(record, by_entry.get(record.id) else return record))
+  imported.map(record => {
+    own = by_entry.get(record.id) else return Fate.kept(record)
+    if fate_asked(own) is none { :kept(amended(record, own)) } else { :dropped }
+  })
 }
 
 fn amended(take record: Record, requests: [Request]) -> Record {
@@ -73,6 +93,7 @@ fn amended(take record: Record, requests: [Request]) -> Record {
       }
       :published(day) => record.published = "{day}"
       :title(title) => record.title = title
+      :drop => panic("an entry that's gone isn't amended")
     }
   }
 

@@ -20,7 +20,10 @@ fn requests_of(all: [(Str, Str)]) -> List<Request> {
 fn shown(entry: Str, answer: Str) -> Text {
   requests = requests_of([(entry, answer)])
   expect problems(imported(), requests) == []
-  record = amend(imported(), requests).first_where(each => each.id == entry) else panic("it's kept")
+  record = amend(imported(), requests)
+      .filter_map(fate => fate.record())
+      .first_where(each => each.id == entry)
+    else panic("it's kept")
   days = "{record.date?.text() else ""}/{record.end_date?.text() else ""}"
   "{record.kind.name} {days} {record.time else ""}/{record.end_time else ""}"
 }
@@ -45,7 +48,7 @@ test "a notice or standing information has no days or times" {
 test "a title and a published date change only themselves" {
   [fair, roof] = imported() else panic("there are two entries")
   expect amend(imported(), requests_of([("fair", "published 2010-05-01; title Fete")]))
-    == [Record { ..copy fair, title: "Fete", published: "2010-05-01" }, roof]
+    == [:kept(Record { ..copy fair, title: "Fete", published: "2010-05-01" }), :kept(roof)]
 }
 
 test "answers may say the same thing twice, but may not disagree" {
@@ -68,4 +71,12 @@ test "only an event has a time" {
   expect messages([("fair", "time 10:00"), ("fair", "title Fete"), ("fair", "notice")])
     == ["row 2, row 4: fair isn't an event, so it can't have a time"]
   expect messages([("roof", "time 10:00"), ("roof", "date 2019-10-12")]) == []
+}
+
+test "an entry that's dropped can't be changed too" {
+  expect messages([("fair", "drop"), ("fair", "ok"), ("fair", "ok; drop")]) == []
+  expect messages([
+    ("fair", each("notice", "title Fair", "published 2019-09-15")),
+    ("fair", "drop"),
+  ]) == ["row 2, row 3: fair is dropped or merged away, so it can't be changed too"]
 }

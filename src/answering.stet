@@ -3,23 +3,29 @@ import ./amending { Request }
 import ./answers { Answer, Problem, Refusal }
 import ./changes
 import ./matching { Key }
+import ./losses
+import ./merging { Entry }
 import ./records { Record }
 import ./review { Finding, Row }
 
 // `used` and `stale` count my rows.
 pub data Outcome { imported: List<Record>, rows: List<Row>, used: Int = 0, stale: Int = 0 }
 
-// `imported` and `rows` are what would be written without answers.
-pub fn apply(mine: [Answer], imported: [Record], rows: [Row]) -> Outcome {
+// `imported` has a record for each entry. It and `rows` are what would be written without answers.
+pub fn apply(mine: [Answer], entries: [Entry], imported: [Record], rows: [Row]) -> Outcome {
+  require imported.size == entries.size
+
   sorted = sort_out(mine, matching.keys_of(rows, imported))
   problems = sorted.problems + amending.problems(imported, sorted.requests)
   if not problems.is_empty() {
     fail Refusal { problems: problems.sorted_by(problem => problem.rows.min() else 0) }
   }
 
+  fates = amending.amend(imported, sorted.requests)
+  kept = fates.filter_map(fate => fate.record())
   Outcome {
-    imported: amending.amend(imported, sorted.requests),
-    rows: new_list(rows, sorted),
+    rows: new_list(rows, sorted, kept, losses.rows(entries, imported, fates)),
+    imported: kept,
     used: sorted.matched.size,
     stale: sorted.stale.size,
   }
@@ -61,16 +67,19 @@ fn sort_out(mine: [Answer], keys: Set<Key>) -> Sorted {
 }
 
 // The rows that come from my file are sorted, so that its order makes no difference.
-fn new_list(rows: [Row], sorted: Sorted) -> List<Row> {
+fn new_list(rows: [Row], sorted: Sorted, kept: [Record], lost: [Row]) -> List<Row> {
   var answers_by_key = Map<Key, Text>()
   for key, group in sorted.matched.group_by(each => each.key) {
     answers_by_key[key] = changes.combined(group.map(each => each.answer))
   }
 
+  ids = Set.of(kept.map(record => record.id))
   var open = List<Row>(), closed = List<Row>()
   for row in rows {
     if answers_by_key.get(matching.key_of(row)) is some(answer) {
       closed.push(answered(row, answer))
+    } else if not row.finding.entry.is_empty() and not ids.has(row.finding.entry) {
+      closed.push(answered(row, ""))
     } else {
       open.push(row)
     }
@@ -80,7 +89,7 @@ fn new_list(rows: [Row], sorted: Sorted) -> List<Row> {
   added = sorted.matched
     .filter(each => each.key.topic.is_empty())
     .sorted_by(each => (each.key.entry, each.key.place, each.answer))
-  stale.map(each => stale_row(each)) + open + closed + added.map(each => added_row(each))
+  stale.map(each => stale_row(each)) + open + lost + closed + added.map(each => added_row(each))
 }
 
 fn answered(take row: Row, answer: Text) -> Row {

@@ -1,4 +1,5 @@
-import ./results { results }
+import ./migration
+import ./reader
 
 const first_sheet = """
   <h1>Notices for Sunday 15 September 2019</h1>
@@ -27,8 +28,9 @@ fn parish(supper_time: Str = "7pm") -> List<(Text, Text)> {
 }
 
 fn run_file(site: [(Text, Text)], file: Str) -> Outcome {
-  plain = results(site.map(page => (page.0[..], page.1[..])))
-  apply(answers.read(file), plain.entries, plain.rows)
+  found = migration.migrate(site.map(((path, source)) => reader.read(path, source)), none)
+  imported = records.of_entries(found.entries)
+  apply(answers.read(file), found.entries, imported, review.rows(found, imported, []))
 }
 
 // Each line has a topic, an entry, a where and an answer.
@@ -117,4 +119,56 @@ test "every row with a problem is named" {
       "row 3: a row with no entry can only be answered with ok",
       "row 5: there is no such day, or it isn't written as 2019-10-08",
     ]
+}
+
+// The text, the outcome and the places of each omitted row on this topic.
+fn Outcome.lost(self, topic: Str) -> List<Text> {
+  @rows
+    .filter(row => row.finding.action == "omitted" and row.finding.topic == topic)
+    .map(row => "{row.finding.text} | {row.finding.outcome} | {row.places.join(" ")}")
+}
+
+test "a dropped entry's rows are moved, and its stale answers aren't" {
+  found = run(parish(), [
+    ",pcc,notices/2019-09-15.html,drop",
+    "year_missing,pcc,notices/2019-09-15.html:9,date 2019-10-08",
+    ",our-history,notices/2019-09-22.html,drop",
+    "old_link,our-history,history.html:2,ok",
+  ])
+  expect found.counts() == (21, 1, 2, 4)
+  expect found.imported == run(parish(), []).imported.filter(record => record.id != "pcc")
+  expect found.listed("answered") == ["year_missing pcc: ", " pcc: drop"]
+  expect found.lost("dropped")
+    == ["PCC: we meet on 8 October at 7.45pm. |  | notices/2019-09-15.html:3"]
+}
+
+test "dropping a look-alike changes no other id" {
+  found = run_file(parish("7.30pm"), """
+    answer,where,entry,topic
+    drop,"notices/2019-09-15.html:4, notices/2019-09-22.html:3",harvest-supper,look_alike
+    standing,notices/2019-09-15.html:3,pcc,year_missing
+    OK,notices/2019-09-15.html:5,coffee-this-tuesday-at-10am,look_alike
+    """)
+  expect found.counts() == (18, 3, 0, 0)
+  expect found.entry("harvest-supper-2").time == "19:30"
+  expect found.entry("pcc").kind is :standing and found.entry("pcc").time is none
+}
+
+test "a dropped entry has one row, with all of its words, links and places" {
+  source = "<h2>Fabric</h2><h3>Roof</h3>It <a href=a.pdf>leaks</a><p>badly<h3>Bells</h3>Fine"
+  site: List<(Text, Text)> = [
+    ("2019-09-15.htm", "<p>A{source} now"),
+    ("2019-09-22.htm", "<p>B{source}"),
+  ]
+  expect run(site, [",roof,2019-09-22.htm,drop", ",roof,2019-09-15.htm,drop"]).lost("dropped")
+    == ["Fabric Roof It leaks badly | /a.pdf | 2019-09-15.htm:1 2019-09-22.htm:1"]
+  titled: List<(Text, Text)> = [("a.htm", "<title>Our tower</title><p>It is Norman.")]
+  expect run(titled, [",our-tower,a.htm,drop"]).lost("dropped")
+    == ["Our tower It is Norman. |  | a.htm:1"]
+}
+
+test "a title that's replaced is reported" {
+  expect run(parish(), [",our-history,history.html,title The tower"]).lost("old_title")
+    == ["Our history |  | history.html:1"]
+  expect run(parish(), [",our-history,history.html,title Our history"]).lost("old_title") == []
 }

@@ -9,6 +9,7 @@ pub type Change =
   | times(TimeOfDay, TimeOfDay?)
   | published(Date)
   | title(Text)
+  | drop
 
 pub table Mistake | reason: Str {
   unreadable      | "the answer can't be read"
@@ -50,6 +51,7 @@ fn changes_of(clause: Str) -> List<Change> {
   lowered = clause.lower_ascii()
   match unicode.words(lowered) {
     ["ok"] => []
+    ["drop"] => [:drop]
     ["notice"] => [:kind(:notice)]
     ["standing"] => [:kind(:standing)]
     ["date", first] => [:kind(:event), :days(day_of(first), none)]

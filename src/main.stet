@@ -69,7 +69,12 @@ fn main() -> u8 {
   imported = records.of_entries(migrated.entries)
   rows = review.rows(migrated, imported, old_site.doubts)
   outcome = if options.answers is some(file) {
-    answering.apply(answers.read(io.read_text(file.path())), imported, rows) catch e {
+    answering.apply(
+      answers.read(io.read_text(file.path())),
+      migrated.entries,
+      imported,
+      rows,
+    ) catch e {
       return match e {
         io.Error(error) => report(refused, "{error}")
         Refusal(refusal) => report_all(refusal)
