@@ -142,6 +142,50 @@ pub fn names_weekday(line: Line) -> Bool {
   line.other_words().any(word => weekday_at([word], 0) is not none or is_plural_day(word.text))
 }
 
+// What a line says of when something is, without giving a date.
+pub type Period =
+  | weekday(Weekday, Text)  // With the "1" of "first Sunday", or "last".
+  | month(Text)
+  | year(Text)
+
+pub fn periods_named(line: Line) -> List<Period> {
+  words = line.other_words()
+  var found = List<Period>()
+  for at, word in words {
+    before = text_at(words, at - 1)
+    singular = if is_plural_day(word.text) {
+      tokens.weekday_named(word.text.trim_suffix("s"))
+    } else {
+      none
+    }
+
+    if (weekday_at(words, at) else singular) is some(weekday) {
+      is_figure = before is "st" | "nd" | "rd" | "th"
+      found.push(
+        :weekday(weekday, if is_figure { text_at(words, at - 2) } else { week_named(before) })
+      )
+    } else if tokens.month_at(words, at) is some(month) {
+      found.push(:month("{month}"))
+    } else if lines.is_web_age(word.text.to_int()) {
+      found.push(:year(word.text))
+    } else if word.text is "month" | "year" and is_pointer(before) {
+      found.push(if word.text == "month" { :month(before) } else { :year(before) })
+    }
+  }
+
+  found
+}
+
+table week_named(word: Str) -> Str {
+  "first"  => "1"
+  "second" => "2"
+  "third"  => "3"
+  "fourth" => "4"
+  "fifth"  => "5"
+  "last"   => "last"
+  else     => ""
+}
+
 // As in "the first Sunday of the month".
 fn is_day_of_month(all: [Token], at: Int) -> Bool {
   weekday_at(all, at) is not none
