@@ -1,11 +1,16 @@
-import ./results { results }
+import ./migration
+import ./reader
 
 const news = """
   <h3>Fair</h3>5 - 6 October 2019, 2-4pm
   <h3>Roof</h3>It leaks
   """
 
-fn imported() -> List<Record> { results([("news-2019-09-15.htm", news)]).entries }
+fn entries() -> List<Entry> {
+  migration.migrate([reader.read("news-2019-09-15.htm", news)], none).entries
+}
+
+fn imported() -> List<Record> { records.of_entries(entries()) }
 
 // The first answer is in row 2.
 fn requests_of(all: [(Str, Str)]) -> List<Request> {
@@ -19,8 +24,7 @@ fn requests_of(all: [(Str, Str)]) -> List<Request> {
 
 fn shown(entry: Str, answer: Str) -> Text {
   requests = requests_of([(entry, answer)])
-  expect problems(imported(), requests) == []
-  record = amend(imported(), requests)
+  record = amend(entries(), imported(), requests)
       .filter_map(fate => fate.record())
       .first_where(each => each.id == entry)
     else panic("it's kept")
@@ -29,7 +33,12 @@ fn shown(entry: Str, answer: Str) -> Text {
 }
 
 fn messages(all: [(Str, Str)]) -> List<Text> {
-  problems(imported(), requests_of(all)).map(each => each.message())
+  requests = requests_of(all)
+  _ = amend(entries(), imported(), requests) catch e {
+    return e.problems.map(each => each.message())
+  }
+
+  []
 }
 
 test "a date or a time replaces its own start and end, and nothing else" {
@@ -47,7 +56,7 @@ test "a notice or standing information has no days or times" {
 
 test "a title and a published date change only themselves" {
   [fair, roof] = imported() else panic("there are two entries")
-  expect amend(imported(), requests_of([("fair", "published 2010-05-01; title Fete")]))
+  expect amend(entries(), imported(), requests_of([("fair", "published 2010-05-01; title Fete")]))
     == [:kept(Record { ..copy fair, title: "Fete", published: "2010-05-01" }), :kept(roof)]
 }
 
@@ -57,7 +66,7 @@ test "answers may say the same thing twice, but may not disagree" {
     ("time 10:00", "time 10:01", "time"),
     ("date 2019-10-12", "notice", "kind"),
     ("standing", "notice", "kind"),
-    ("published 2019-01-01", "published 2019-01-02", "published date"),
+    ("published 2019-01-01", "published 2019-01-02", "publication"),
     ("title Fete", "title fete", "title"),
   )
   expect messages([("fair", one), ("fair", one)]) == []

@@ -16,12 +16,11 @@ pub fn apply(mine: [Answer], entries: [Entry], imported: [Record], rows: [Row]) 
   require imported.size == entries.size
 
   sorted = sort_out(mine, matching.keys_of(rows, imported))
-  problems = sorted.problems + amending.problems(imported, sorted.requests)
-  if not problems.is_empty() {
-    fail Refusal { problems: problems.sorted_by(problem => problem.rows.min() else 0) }
+  fates = amending.amend(entries, imported, sorted.requests) catch e {
+    fail refusal(sorted.problems + e.problems)
   }
 
-  fates = amending.amend(imported, sorted.requests)
+  if not sorted.problems.is_empty() { fail refusal(sorted.problems) }
   kept = fates.filter_map(fate => fate.record())
   Outcome {
     rows: new_list(rows, sorted, kept, losses.rows(entries, imported, fates)),
@@ -29,6 +28,10 @@ pub fn apply(mine: [Answer], entries: [Entry], imported: [Record], rows: [Row]) 
     used: sorted.matched.size,
     stale: sorted.stale.size,
   }
+}
+
+fn refusal(problems: [Problem]) -> Refusal {
+  Refusal { problems: problems.sorted_by(problem => problem.rows.min() else 0) }
 }
 
 data Match { key: Key, answer: Text }

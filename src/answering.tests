@@ -1,3 +1,4 @@
+import ./kinds { Kind }
 import ./migration
 import ./reader
 
@@ -171,4 +172,86 @@ test "a title that's replaced is reported" {
   expect run(parish(), [",our-history,history.html,title The tower"]).lost("old_title")
     == ["Our history |  | history.html:1"]
   expect run(parish(), [",our-history,history.html,title Our history"]).lost("old_title") == []
+}
+
+const suppers = "look_alike,harvest-supper,\"notices/2019-09-15.html:4, notices/2019-09-22.html:3\""
+
+test "answers of every sort are used, and again from the new list" {
+  found = run(parish(), [
+    "{suppers},merge harvest-supper-2",
+    "kind,coffee-this-tuesday-at-10am,notices/2019-09-15.html:5,Date 2019-09-17; time 10:00 to 11:30; title Coffee morning; all welcome",
+    "title,a-blue-scarf-was-left-in-the-porch,notices/2019-09-15.html:6,drop",
+    ",our-history,history.html,notice; published 2010-05-01",
+    "page_date,,notices/2019-09-15.html,ok",
+  ])
+  expect found.counts() == (21, 5, 0, 2)
+  expect Kind.all.map(kind => found.imported.count(record => record.kind == kind)) == [5, 3, 0]
+  expect found.entry("harvest-supper").sources.map(source => source.first_line) == [4, 3]
+  expect found.lost("merged_away")
+    == ["Harvest Supper: Saturday 5th October at 7pm. Do come! |  | notices/2019-09-22.html:3"]
+  coffee = found.entry("coffee-this-tuesday-at-10am")
+  expect coffee.title == "Coffee morning; all welcome" and coffee.date?.text() == "2019-09-17"
+  expect coffee.time == "10:00" and coffee.end_time == "11:30"
+  expect run_file(parish(), review.to_csv(found.rows)) == found
+}
+
+test "a merge keeps its words, and gains the earliest published unless I set that" {
+  merge = ",harvest-supper-2,notices/2019-09-22.html,merge harvest-supper harvest-supper"
+  plain = run(parish(), [])
+  (first, second) = (plain.entry("harvest-supper"), plain.entry("harvest-supper-2"))
+  expect run(parish(), [merge, merge]).entry("harvest-supper-2")
+    == Record { ..copy second, published: "2019-09-15", sources: second.sources + first.sources }
+  expect run(parish(), ["{merge}; published 2020-01-01"]).entry("harvest-supper-2").published
+    == "2020-01-01"
+}
+
+test "the earliest published may be a month or a year" {
+  (path, published) = each(
+    ("news.htm", "2019-09-15"),
+    ("news-2018.htm", "2018"),
+    ("news-2019.htm", "2019-09-15"),
+    ("news-september-2019.htm", "2019-09"),
+  )
+  site: List<(Text, Text)> = [("2019-09-15.htm", "<h3>Tins</h3>Please"), (path, "<h3>Jars</h3>Do")]
+  expect run(site, [",jars,{path},merge tins"]).entry("jars").published == published
+}
+
+test "no answer merges announcements whose pages give different dates or times" {
+  expect refusals(parish("7.30pm"), ["{suppers},merge harvest-supper-2; time 19:30"])
+    == ["row 2: the pages don't give harvest-supper and its repeats the same dates and times"]
+  coffee = "coffee-this-tuesday-at-10am"
+  expect refusals(parish(), [
+    "year_missing,pcc,notices/2019-09-15.html:3,",
+    "look_alike,{coffee},\"notices/2019-09-15.html:5, notices/2019-09-22.html:4\",merge {coffee}-2",
+  ]) == ["row 3: the pages don't give {coffee} and its repeats the same dates and times"]
+  expect refusals(parish(), ["{suppers},merge harvest-supper-2", "{suppers},merge pcc"])
+    == ["row 3: the pages don't give harvest-supper and its repeats the same dates and times"]
+}
+
+test "a merge with itself or an unknown id is refused, unless it's stale" {
+  expect refusals(parish(), ["{suppers},merge harvest-supper", "{suppers},merge x", ",a,b,merge x"])
+    == ["row 2: harvest-supper can't be merged with itself", "row 3: no entry has the id x"]
+}
+
+test "an entry that's merged away can't be changed, dropped or merged again" {
+  merge = ",flowers-by-ann,notices/2019-09-15.html,merge flowers-by-bob"
+  bob = ",flowers-by-bob,notices/2019-09-22.html"
+  other = each(
+    "{bob},notice",
+    "{bob},drop",
+    "{bob},merge our-history",
+    ",our-history,history.html,merge flowers-by-bob",
+  )
+  expect refusals(parish(), [merge, "{bob},ok", other])
+    == ["row 2, row 4: flowers-by-bob is dropped or merged away, so it can't be changed too"]
+  expect refusals(parish(), [merge, "{bob},merge flowers-by-ann"]).size == 2
+  expect refusals(parish(), ["{merge}; drop"]).size == 1
+}
+
+test "answers that disagree are refused, though their topics differ" {
+  expect refusals(parish(), [
+    "{suppers},date 2019-10-12",
+    "year_missing,pcc,notices/2019-09-15.html:3,ok",
+    "year_filled,harvest-supper,notices/2019-09-15.html:4,notice",
+  ]) == ["row 2, row 4: these disagree about the kind of harvest-supper"]
 }

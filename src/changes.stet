@@ -10,6 +10,8 @@ pub type Change =
   | published(Date)
   | title(Text)
   | drop
+  | merge(Text)
+  | merge_into(Text)  // What a merge asks of the other entry. No answer is read as this.
 
 pub table Mistake | reason: Str {
   unreadable      | "the answer can't be read"
@@ -49,9 +51,11 @@ fn is_title(clause: Str) -> Bool { unicode.words(clause).first()?.lower_ascii() 
 
 fn changes_of(clause: Str) -> List<Change> {
   lowered = clause.lower_ascii()
-  match unicode.words(lowered) {
+  words = unicode.words(lowered)
+  match words {
     ["ok"] => []
     ["drop"] => [:drop]
+    ["merge", _, ..] => words[1..].map(id => Change.merge(id))
     ["notice"] => [:kind(:notice)]
     ["standing"] => [:kind(:standing)]
     ["date", first] => [:kind(:event), :days(day_of(first), none)]

@@ -5,6 +5,7 @@ test "answers are in capitals or not, with semicolons between several" {
   expect parse(each("ok", "OK", "ok; Ok;")) == []
   expect parse("Notice;PUBLISHED  2010-05-01") == [:kind(:notice), :published(day("2010-05-01"))]
   expect parse("ok; standing") == [:kind(:standing)]
+  expect parse("Merge QUIZ-2  quiz-3; Drop") == [:merge("quiz-2"), :merge("quiz-3"), :drop]
 }
 
 test "a day or a time has no end unless one follows" {
@@ -22,7 +23,7 @@ test "a title takes the rest of the cell" {
 
 test "anything else is a mistake" {
   expect parse(
-    each(";", "yes", "ok ok", "date", "date 2019-10-08 to", "titles a", "title", "title;a")
+    each(";", "yes", "ok ok", "date", "merge", "date 2019-10-08 to", "titles a", "title", "title;a")
   ) fails :unreadable
   expect parse(
     each("date 2019-02-29", "date 8/10/2019", "published 2019-13-01", "published 2019")

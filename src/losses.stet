@@ -4,9 +4,10 @@ import ./merging { Entry }
 import ./records { Record }
 import ./review { Finding, Row }
 
-table Loss  | advice: Str {
-  dropped   | "An answer left this entry out."
-  old_title | "An answer replaced this title."
+table Loss    | advice: Str {
+  dropped     | "An answer left this entry out."
+  merged_away | "An answer made this entry a repeat of another, whose words were kept."
+  old_title   | "An answer replaced this title."
 }
 
 // `imported` has each entry's record as it was before the answers.
@@ -21,6 +22,8 @@ pub fn rows(entries: [Entry], imported: [Record], fates: [Fate]) -> List<Row> {
         all.push(row_of(:old_title, entry, record.id, record.title))
       }
       :dropped => all.push(row_of(:dropped, entry, record.id, words_of(entry), links_of(entry)))
+      :merged_away =>
+        all.push(row_of(:merged_away, entry, record.id, words_of(entry), links_of(entry)))
     }
   }
 
