@@ -17,13 +17,52 @@ pub fn Fate.record(self) -> Record? {
   if self is :kept(record) { record } else { none }
 }
 
+// Whether a record has the id and the words of the one at `at`, and was merged with no entry whose
+// pages give other dates or times.
+pub spec fn is_faithful(record: Record, entries: [Entry], imported: [Record], at: Int) -> Bool {
+  0 <= at < imported.size
+    and imported.size == entries.size
+    and record.id == imported[at].id
+    and record.html == imported[at].html
+    and record.dates_mentioned == imported[at].dates_mentioned
+    and every source in imported[at].sources { record.sources.has(source) }
+    and every source in record.sources {
+      any other in 0..imported.size {
+        imported[other].sources.has(source)
+          and (other == at or occasions.is_simultaneous(entries[at], entries[other]))
+      }
+    }
+}
+
+pub spec fn Request.names(self, id: Text) -> Bool { @entry == id or @change == :merge(id) }
+
 // `imported` has a record for each entry, and the result has a fate for each.
 pub fn amend(entries: [Entry], imported: [Record], requests: [Request]) -> List<Fate> {
   require imported.size == entries.size
+  claim if succeeds { result.size == imported.size }
+  claim if succeeds {
+    every at, fate in result {
+      if fate is :kept(record) { is_faithful(record, entries, imported, at) }
+    }
+  }
+
+  // An entry that isn't named is left as it was.
+  claim if succeeds {
+    every at, record in imported {
+      result[at] == :kept(record) or any request in requests { request.names(record.id) }
+    }
+  }
 
   var (plans, problems) = plans_of(imported, requests)
   var fates = List<Fate>()
   for at, plan in plans {
+    invariant if problems.is_empty() {
+      fates.size == at and every done, fate in fates {
+        (not plans[done].requests.is_empty() or fate == :kept(imported[done]))
+          and if fate is :kept(record) { is_faithful(record, entries, imported, done) }
+      }
+    }
+
     fates.push(fate_of(entries, imported, at, plan) catch refusal {
       problems.extend(refusal.problems)
       continue
@@ -41,8 +80,18 @@ data Plan { requests: List<Request> = [], repeats: List<Repeat> = [] }
 data Repeat { at: Int, row: Int }
 
 fn plans_of(imported: [Record], requests: [Request]) -> (List<Plan>, List<Problem>) {
+  claim result.0.size == imported.size
+  claim every at, plan in result.0 {
+    plan.requests.is_empty() or any request in requests { request.names(imported[at].id) }
+  }
+
   var positions = Map<Text, Int>()
-  for at, record in imported { positions[record.id] = at }
+  for at, record in imported {
+    invariant every id, position in positions { 0 <= position < at and imported[position].id == id }
+
+    positions[record.id] = at
+  }
+
   var plans = List.filled(imported.size, Plan {}), problems = List<Problem>()
   for request in requests {
     own = positions[request.entry]
@@ -66,11 +115,16 @@ fn plans_of(imported: [Record], requests: [Request]) -> (List<Plan>, List<Proble
 }
 
 fn fate_of(entries: [Entry], imported: [Record], at: Int, plan: Plan) -> Fate {
+  require imported.size == entries.size
+  claim if fails Refusal(refusal) { not refusal.problems.is_empty() }
+  claim if plan.requests.is_empty() { succeeds and result == :kept(imported[at]) }
+  claim if succeeds and result is :kept(record) { is_faithful(record, entries, imported, at) }
+
   record = imported[at]
   if plan.requests.is_empty() { return :kept(record) }
   repeats = Set.of(plan.repeats.map(repeat => repeat.at).sorted()).keys()
   var problems = problems_with(record, plan.requests)
-  if not may_merge(entries, at, repeats) {
+  if not occasions.may_merge(entries, at, repeats) {
     reason = "the pages don't give {record.id} and its repeats the same dates and times"
     problems.push(Problem { rows: rows_at_odds(entries, at, plan.repeats), reason })
   }
@@ -81,11 +135,6 @@ fn fate_of(entries: [Entry], imported: [Record], at: Int, plan: Plan) -> Fate {
     some(_) => :merged_away
     none => :kept(amended(with_repeats(entries, imported, at, repeats), plan.requests))
   }
-}
-
-fn may_merge(entries: [Entry], at: Int, repeats: [Int]) -> Bool {
-  repeats.is_empty()
-    or occasions.coincide(Occasion(entries[at]), repeats.map(each => Occasion(entries[each])))
 }
 
 // The rows whose repeats differ from the entry, or all of them if they only differ from each other.
@@ -109,6 +158,9 @@ fn day_of_issue(published: PageDate) -> Date {
 }
 
 fn amended(take record: Record, requests: [Request]) -> Record {
+  claim result.id == old record.id and result.sources == old record.sources
+  claim result.html == old record.html and result.dates_mentioned == old record.dates_mentioned
+
   for request in requests {
     match request.change {
       :kind(kind) => {

@@ -10,9 +10,26 @@ table Loss    | advice: Str {
   old_title   | "An answer replaced this title."
 }
 
+// Whether an entry's words are reported if it's gone, and its title if that was replaced.
+pub spec fn is_reported(all: [Row], entry: Entry, record: Record, fate: Fate) -> Bool {
+  if fate is :kept(kept) {
+    kept.title == record.title or has_row(all, record.id, record.title)
+  } else {
+    has_row(all, record.id, words_of(entry))
+  }
+}
+
+pub spec fn has_row(all: [Row], id: Text, text: Text) -> Bool {
+  any row in all {
+    row.finding.action == "omitted" and row.finding.entry == id and row.finding.text == text
+  }
+}
+
 // `imported` has each entry's record as it was before the answers.
 pub fn rows(entries: [Entry], imported: [Record], fates: [Fate]) -> List<Row> {
   require imported.size == entries.size and fates.size == entries.size
+  claim every at, entry in entries { is_reported(result, entry, imported[at], fates[at]) }
+  claim every row in result { row.finding.action == "omitted" }
 
   var all = List<Row>()
   for at, entry in entries {
@@ -44,7 +61,7 @@ fn row_of(loss: Loss, entry: Entry, id: Text, text: Text, links: Text = "") -> R
 }
 
 // Its text, after whatever the import would have shown from above it.
-fn words_of(entry: Entry) -> Text {
+pub fn words_of(entry: Entry) -> Text {
   first = entry.first()
   text = first.blocks.map(block => block.text()).join(" ")
   above = Set.of([first.section, some(first.title), first.dateline].filter_map(part => part))

@@ -1,7 +1,7 @@
 // Tells whether entries that are worded differently are on the same days and at the same times.
 // It goes by their pages alone, so no answer can change what it says.
 import time { Date, TimeOfDay }
-import ./announcements { Announcement, Day }
+import ./announcements { Announcement, Day, Particulars }
 import ./headings { heads_news }
 import ./kinds { Schedule }
 import ./lines
@@ -18,7 +18,61 @@ pub type Occasion {
   run: (Date, Date)?,
 }
 
+// Whether the pages of two entries give the same days and times, and none that can't be told.
+pub spec fn is_simultaneous(one: Entry, other: Entry) -> Bool {
+  opaque
+  gives_all_of(one.copies[0].particulars, other.copies[0].particulars)
+    and gives_all_of(other.copies[0].particulars, one.copies[0].particulars)
+}
+
+spec fn gives_all_of(one: Particulars, other: Particulars) -> Bool {
+  every time in other.times { one.times.has(time) } and every day in other.days {
+    match day {
+      :known(date) | :stood_under(date) =>
+        one.days.has(:known(date)) or one.days.has(:stood_under(date))
+      :next_after_issue(_, _, _) | :period(_) => one.days.has(day)
+      :unknown => false
+    }
+  }
+}
+
+// Whether the entries at `repeats` may be merged into the one at `at`.
+pub fn may_merge(entries: [Entry], at: Int, repeats: [Int]) -> Bool {
+  claim if result {
+    every each in repeats { is_simultaneous(entries[at], entries[each]) }
+  }
+
+  if repeats.is_empty() { return true }
+  (first, others) = (Occasion(entries[at]), repeats.map(each => Occasion(entries[each])))
+  if not coincide(first, others) { return false }
+  prove every index, each in repeats { is_simultaneous(entries[at], entries[each]) } by {
+    same_occasion(entries[at], entries[each], first, others[index])
+  }
+
+  true
+}
+
+proof fn same_occasion(one: Entry, other: Entry, first: Occasion, second: Occasion) {
+  require first.is_of(one.copies[0].particulars) and second.is_of(other.copies[0].particulars)
+  require has_same_days(first, second)
+  claim is_simultaneous(one, other)
+
+  prove every day in first.days { second.days.has(day) }
+  prove every day in second.days { first.days.has(day) }
+}
+
+spec fn Occasion.is_of(self, particulars: Particulars) -> Bool {
+  every time in particulars.times { @times.has(time) }
+    and every time in @times { particulars.times.has(time) }
+    and every day in particulars.days { @days.has(plain(day)) }
+    and every day in @days {
+      any given in particulars.days { plain(given) == day }
+    }
+}
+
 pub fn Occasion.new(entry: Entry) -> Occasion {
+  claim result.is_of(entry.copies[0].particulars)
+
   first = entry.first()
   days = Set.of(first.particulars.days.map(day => plain(day))).keys()
   times = Set.of(first.particulars.times).keys()
@@ -53,6 +107,10 @@ fn periods_of(one: Announcement) -> List<Period> {
 
 // Whether the others may all be repeats of the first.
 pub fn coincide(first: Occasion, others: [Occasion]) -> Bool {
+  claim if result {
+    every other in others { has_same_days(first, other) }
+  }
+
   all = [first] + others
   schedules = all.filter_map(each => each.schedule)
   runs = all.filter_map(each => each.run)

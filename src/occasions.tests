@@ -2,7 +2,7 @@ import ./migration
 import ./reader
 
 // Each page has a path, and one announcement, which is given a word of its own.
-fn may_merge(pages: [(Str, Str)]) -> Bool {
+fn are_alike(pages: [(Str, Str)]) -> Bool {
   read = List.filled_by(
     pages.size,
     at => reader.read(pages[at].0, "{pages[at].1} {"z".repeat(at + 1)}."),
@@ -13,7 +13,7 @@ fn may_merge(pages: [(Str, Str)]) -> Bool {
 }
 
 fn on_sheets(one: Str, other: Str) -> Bool {
-  may_merge([("2019-09-15.htm", one), ("2019-09-22.htm", other)])
+  are_alike([("2019-09-15.htm", one), ("2019-09-22.htm", other)])
 }
 
 test "the same days and times may be put in other words" {
@@ -52,16 +52,16 @@ test "any other day or time keeps two apart" {
 }
 
 test "the date or the weekday above an announcement counts" {
-  expect may_merge([
+  expect are_alike([
     ("diary.htm", "<h2>5 October 2019</h2>Quiz at 7pm"),
     ("news.htm", "Quiz, 5 October 2019 at 7pm"),
   ])
-  expect not may_merge([
+  expect not are_alike([
     ("diary.htm", "<h2>5 October 2019</h2>Quiz at 7pm"),
     ("events.htm", "<h2>6 October 2019</h2>Quiz at 7pm"),
   ])
-  expect not may_merge([("sermon-2019-09-15.htm", "Amen"), ("sermon-2019-09-22.htm", "Amen")])
-  expect not may_merge([
+  expect not are_alike([("sermon-2019-09-15.htm", "Amen"), ("sermon-2019-09-22.htm", "Amen")])
+  expect not are_alike([
     ("news1.htm", "<h2>Mondays</h2><h3>Toddlers</h3>Weekly at 10am"),
     ("news2.htm", "<h2>Fridays</h2><h3>Toddlers</h3>Weekly at 10am"),
   ])
@@ -70,22 +70,22 @@ test "the date or the weekday above an announcement counts" {
 test "another year's announcement is on another day, unless it names none" {
   years = each(("2018-10-14.htm", "2019-09-22.htm"), ("2019-09-22.htm", "2020-09-20.htm"))
   text = each("Supper, 5 October", "Carols on Christmas Eve at 4pm")
-  expect not may_merge([(years.0, text), (years.1, text)])
-  expect may_merge([("2019-06-02.htm", text), ("2019-09-22.htm", text)])
+  expect not are_alike([(years.0, text), (years.1, text)])
+  expect are_alike([("2019-06-02.htm", text), ("2019-09-22.htm", text)])
   timeless = each("Tins are wanted", "Choir on Thursdays at 7pm", "Fair, 5 May 2021 at 2pm")
-  expect may_merge([(years.0, timeless), (years.1, timeless)])
+  expect are_alike([(years.0, timeless), (years.1, timeless)])
 }
 
 test "two that differ aren't joined through a third that says less" {
   (vague, one, other) = ("Choir", "Choir on Thursdays", "Choir on Fridays")
   expect on_sheets(vague, one) and on_sheets(vague, other)
-  expect not may_merge([
+  expect not are_alike([
     ("2019-09-15.htm", vague),
     ("2019-09-22.htm", one),
     ("2019-09-29.htm", other),
   ])
   carols = "Carols on Christmas Eve at 4pm"
-  expect not may_merge([
+  expect not are_alike([
     ("news.htm", carols),
     ("2018-12-16.htm", carols),
     ("2019-12-15.htm", carols),

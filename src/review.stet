@@ -60,7 +60,7 @@ spec fn has_omission(rows: [Row], text: Str, place: Text) -> Bool {
   }
 }
 
-spec fn has_checks_first(findings: [Finding]) -> Bool {
+pub spec fn has_checks_first(findings: [Finding]) -> Bool {
   every later in 0..findings.size {
     every earlier in 0..later {
       findings[later].action != "check" or findings[earlier].action == "check"
@@ -251,6 +251,11 @@ fn sunday_doubts(entry: Entry) -> List<Doubt> {
 
 // These rows are made whole, since a doubt for each entry would copy the ids of all the others.
 fn with_look_alikes(take all: List<Row>, imported: [Record]) -> List<Row> {
+  claim every row in old all { result.has(row) }
+  claim if has_checks_first((old all).map(row => row.finding)) {
+    has_checks_first(result.map(row => row.finding))
+  }
+
   earlier = Topic.all.filter(topic => Int(topic) < Int(Topic.look_alike)).map(topic => topic.name)
   at = all.find_where(row => row.finding.action != "check" or not earlier.has(row.finding.topic))
   later = all.split_off(at else all.size)
@@ -259,6 +264,8 @@ fn with_look_alikes(take all: List<Row>, imported: [Record]) -> List<Row> {
 
 // Finds the entries that share a title, unless they're events on different days.
 fn look_alikes(imported: [Record]) -> List<Row> {
+  claim every row in result { row.finding.action == "check" }
+
   var found = List<Row>()
   for _, group in imported.group_by(
     record => (wording.normalized(lines.parse(record.title, none)), record.date)
