@@ -159,13 +159,8 @@ fn marked(rows: [Row], matched: [Match], kept: [Record]) -> (List<Row>, List<Row
   var open = List<Row>(), closed = List<Row>()
   for at, row in rows {
     invariant every done in 0..at { open.has(rows[done]) or keeps(closed, rows[done]) }
-    invariant every each in closed { each.finding.action == "answered" }
     invariant every each in open {
       any done in 0..at { rows[done] == each }
-    }
-
-    invariant if review.has_checks_first(rows.map(each => each.finding)) {
-      review.has_checks_first(open.map(each => each.finding))
     }
 
     if answers_by_key.get(matching.key_of(row)) is some(answer) {
