@@ -127,5 +127,5 @@ Answers (README.md has the main rules)
 - An entry that's gone has a `dropped` or a `merged_away` row, whose `outcome` has its links. A replaced title has an `old_title` row, unless the new one is the same.
 - After a `merge`, an entry's own sources come first. In choosing the earliest `published`, a month counts as its first day and a year as its last, as for any repeat.
 - A `merge` goes by what the pages say, and not by my `date` or `time`. Each has to give the same dates and times, though it may give one twice. If there are several times, they and the dates have to be in the same order. Events have to start and end alike.
-- Nor may they name different weekdays, months or years apart from their dates, as "every Tuesday" and "every Friday" do, or "this month" and "next month".
+- Nor may they name different weekdays, days of the month, months or years apart from their dates, as "every Tuesday" and "every Friday" do, or "this month" and "next month". Any number from 1990 to 2199 counts as a year there, unless it's a price.
 - A day that can't be told, such as "tomorrow" or a date with no year on an undated page, is never merged. Nor are two with a time or a date, but no full date, that appeared over six months apart, unless one is standing information.

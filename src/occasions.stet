@@ -118,6 +118,7 @@ pub fn coincide(first: Occasion, others: [Occasion]) -> Bool {
     and not runs.any(run => is_another_year(runs[0], run))
     and schedules.all(schedule => schedule == schedules[0])
     and name_same(all, period => period is :weekday(_, _))
+    and name_same(all, period => period is :day(_))
     and name_same(all, period => period is :month(_))
     and name_same(all, period => period is :year(_))
 }

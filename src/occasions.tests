@@ -23,6 +23,7 @@ test "the same days and times may be put in other words" {
     ("Supper 5 October, names by 1 October", "Names by 1 October for the supper on 5 October"),
     ("Supper on 5 October", "Harvest is on 5 October"),
     ("Tins are wanted", "The Sunday school wants tins in May"),
+    ("The roof fund stands at £2000", "The roof fund stands at £2100"),
     ("Choir every Thursday at 7pm", "Choir is on Thursdays at 7pm"),
     ("Lunch every first Sunday of the month", "Lunch every 1st Sunday of the month"),
   )
@@ -44,6 +45,7 @@ test "any other day or time keeps two apart" {
     ("Coffee this Tuesday at 10am", "Coffee this Tuesday at 10am"),
     ("Choir every Thursday at 7pm", "Choir on Fridays at 7pm"),
     ("Lunch every first Sunday of the month", "Lunch every 3rd Sunday of the month"),
+    ("Lunch on the 12th of every month", "Lunch on the 15th of every month"),
     ("Fete this month", "Fete next month"),
     ("Fete in October", "Fete in November"),
     ("Pilgrimage in 2020", "Pilgrimage in 2021"),

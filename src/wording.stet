@@ -145,6 +145,7 @@ pub fn names_weekday(line: Line) -> Bool {
 // What a line says of when something is, without giving a date.
 pub type Period =
   | weekday(Weekday, Text)  // With the "1" of "first Sunday", or "last".
+  | day(Text)               // As in "the 12th of every month".
   | month(Text)
   | year(Text)
 
@@ -166,14 +167,20 @@ pub fn periods_named(line: Line) -> List<Period> {
       )
     } else if tokens.month_at(words, at) is some(month) {
       found.push(:month("{month}"))
-    } else if lines.is_web_age(word.text.to_int()) {
+    } else if lines.is_web_age(word.text.to_int()) and not is_price(line, word) {
       found.push(:year(word.text))
+    } else if word.text is "st" | "nd" | "rd" | "th" and text_at(words, at + 1) == "of" {
+      found.push(:day(before))
     } else if word.text is "month" | "year" and is_pointer(before) {
       found.push(if word.text == "month" { :month(before) } else { :year(before) })
     }
   }
 
   found
+}
+
+fn is_price(line: Line, number: Token) -> Bool {
+  ["£", "$", "€"].any(sign => line.text[..number.start].ends_with(sign))
 }
 
 table week_named(word: Str) -> Str {
