@@ -74,3 +74,24 @@ repeat '<p>Sat night, 5 May (Sat)<p>Weekly at 9am' > odd/services.html
 "$PROGRAM" odd odd-out > summary
 grep -qF 'Read 15 pages' summary
 test "$(grep -c 'sermon-2018-05-06.html' odd-out/import.csv)" = 1
+
+# Every row of the 25 years is answered, and the new list gives the same import again.
+awk 'NR > 1 { sub(/,("")?\r$/, ",ok\r") } { print }' out/review.csv > all-ok.csv
+"$PROGRAM" site all-ok --answers all-ok.csv > summary
+grep -qF 'Stale: 0. Rows left to check: 0.' summary
+cmp out/import.json all-ok/import.json
+
+# Of 50,000 look-alikes, half are merged into the first by one answer, and the rest are dropped.
+mkdir alike
+awk 'BEGIN { for (n = 1; n <= 50000; n++) print "<h3>Tins</h3>At £" n }' > alike/news.html
+awk 'BEGIN {
+  printf "topic,entry,where,answer\nlook_alike,tins,news.html:1,merge"
+  for (n = 2; n <= 25000; n++) printf " tins-%d", n
+  print "; title Jars"
+  for (; n <= 50000; n++) print ",tins-" n ",news.html,drop"
+}' > alike.csv
+"$PROGRAM" alike alike-out --answers alike.csv > summary
+grep -qF 'Read 1 page, and merged 24,999 repeats.' summary
+grep -qF 'Answers used: 25,001. Stale: 0. Rows left to check: 0.' summary
+"$PROGRAM" alike alike-again --answers alike-out/review.csv > summary
+diff -r alike-out alike-again

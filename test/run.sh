@@ -31,6 +31,18 @@ diff -r out again
 expect_exit 2 "$PROGRAM" "$example" out
 expect_text stderr 'OUT already exists'
 
+# The answers that README.md shows.
+cat > answers.csv <<'END'
+topic,entry,where,answer
+year_missing,pcc,notices/2019-09-22.html:15,date 2019-10-08
+,a-new-curate,news.html,notice; title Our new curate
+END
+expect_exit 0 "$PROGRAM" "$example" answered --answers answers.csv
+expect_text stdout 'Answers used: 2. Stale: 0. Rows left to check: 5.'
+expect_text answered/import.json '"date": "2019-10-08"'
+expect_exit 0 "$PROGRAM" "$example" answered-again --answers answered/review.csv
+diff -r answered answered-again
+
 # Links and pipes are reported, and not opened.
 mkdir site
 echo '<h1>About</h1>Hello' > site/about.html
