@@ -1,7 +1,7 @@
 # Notes
 
 ## Open questions
-1. **May `merge` join two announcements if only one gives a date, a time or a year?** Today it's refused, as for "8 October" and "Tuesday 8 October", since they can't be told to be on the same day. Either can be dropped.
+1. **May `merge` join two announcements if only one has a date, a time or a known year for its date?** Today it's refused, as for "8 October" and "Tuesday 8 October", since they can't be told to be on the same day. Either can be dropped.
 
 ## Rules that must always hold
 1. None of my text is lost. Every block is in an entry, is recognized as site furniture, or is reported, whatever I answer.
@@ -127,5 +127,5 @@ Answers (README.md has the main rules)
 - An entry that's gone has a `dropped` or a `merged_away` row, whose `outcome` has its links. A replaced title has an `old_title` row, unless the new one is the same.
 - After a `merge`, an entry's own sources come first. In choosing the earliest `published`, a month counts as its first day and a year as its last, as for any repeat.
 - A `merge` goes by what the pages say, and not by my `date` or `time`. Each has to give the same dates and times, though it may give one twice. If there are several times, they and the dates have to be in the same order. Events have to start and end alike.
-- Nor may they name different weekdays, days of the month, months or years apart from their dates, as "every Tuesday" and "every Friday" do, or "this month" and "next month". Any number from 1990 to 2199 counts as a year there, unless it's a price.
+- Nor may they name different weekdays, days of the month, months or years apart from their dates, as "every Tuesday" and "every Friday" do, or "this month" and "next month". Any number from 1990 to 2199 counts as a year there, unless it's a price. One that names none may be merged with one that does.
 - A day that can't be told, such as "tomorrow" or a date with no year on an undated page, is never merged. Nor are two with a time or a date, but no full date, that appeared over six months apart, unless one is standing information.
