@@ -1,14 +1,14 @@
 # Notes
 
 ## Open questions
-1. **May `merge` join two announcements if only one has a date, a time or a known year for its date?** Today it's refused, as for "8 October" and "Tuesday 8 October", since they can't be told to be on the same day. Either can be dropped.
+1. **May a notice grow by a sentence that gives another date or time?** Today it doesn't, since rule 2 comes first. So "Supper at 7pm." and "Supper at 7pm. Doors open at 6.30pm." stay two entries, and the shorter can be dropped.
 
 ## Rules that must always hold
 1. None of my text is lost. Every block is in an entry, is recognized as site furniture, or is reported, whatever I answer.
-2. Announcements that differ in a date or a time are never merged, also where the date stands above them, and whatever I answer.
-3. An announcement that's repeated from sheet to sheet is one entry, however the sheets are headed, apart from the heads that README.md lists.
+2. Announcements that differ in a date or a time are never merged, also where the date stands above them or is in words that were added, and whatever I answer.
+3. An announcement that's repeated from sheet to sheet is one entry, however the sheets are headed, apart from the heads that README.md lists. Growing never parts such repeats.
 4. A missing year is filled in only when the page's date and the stated weekday agree. A date that I answer isn't a filled-in year, and fills in none.
-5. Whatever was left out or guessed is on the review list, and every row that needs a person is at the top.
+5. Whatever was left out or guessed is on the review list, and every row that needs a person is at the top. A guess about a grown entry's kind or title is listed once, for its longest wording.
 6. My old site and my earlier results are never changed, and I never get an import without its review list.
 7. Nothing from the old pages can run as a script in the new site, or as a formula in my spreadsheet. `title` and `section` are plain text, for the content system to escape.
 8. The date at the head of a sheet is never taken for a day of its diary.
@@ -16,6 +16,7 @@
 10. Weekly sheets on the same site as sermons are still cut, and their repeats still merge.
 11. An answer changes only the entries that it names, whatever the order of my rows. None changes an id, `html` or `dates_mentioned`, or causes another merge.
 12. Running again with the new review.csv as my answers gives the same import.
+13. An entry that has grown is imported with its fullest wording, and the day that it first came out.
 
 ## Other rules
 Reading
@@ -103,13 +104,24 @@ The date that an announcement stands under (README.md has the main rule)
 - "Tomorrow", "next Sunday" and another weekday are dates of an announcement's own. "Tonight" and the weekday that it stands under aren't. A deadline is one only in news.
 
 Merging
-- Repeats have the same words and links, apart from case, spacing and punctuation. A mark between two numbers counts, and so does the dash of a range. The earliest is the one that's imported.
+- Repeats have the same words and links, apart from case, spacing and punctuation. A mark between two numbers counts, and so does the dash of a range. The earliest is the one that's imported, or the earliest with the longest wording if the entry has grown.
 - "On Tuesday", in two weeks' sheets, differs in a date, so the two aren't merged. "Every Tuesday" is merged.
 - "In a fortnight", and "in" a number of days or weeks (in figures, "a", or "one" to "ten"), differ in a date as "next week" does. A heading such as "Raised in three days" doesn't begin a diary.
 - A repeat with no full date isn't merged after a pause of over 45 days, unless it's standing information.
 - What's dated only by a year repeats anything from that year, and counts as appearing on 31 December. So the same notice on two years' pages is two entries.
 - A date whose year is unknown is merged only between dated issues.
 - Entries that share a title but weren't merged are reported, unless they're events on different days.
+
+Growing (README.md has the main rule)
+- A line break counts as a space, and not as a new paragraph. A closing quote or bracket after the full stop isn't a space. Marks alone aren't more words.
+- The longer has just the shorter's links before the added words, and stands under the same heading and date, where those count for a repeat.
+- The added words may give one of its dates or times again. They may name a weekday or a month that isn't read as a date, as in "Not in August."
+- A month counts as its first day and a year as its last, as for any repeat. What's undated, or dated only by a "last updated" line, doesn't grow, and nothing grows into it.
+- Each wording came out on its own first day, whatever has joined it. But a pause is counted from the last time that any wording of the entry appeared.
+- Several may grow into one, unless that would join two across a long pause. Then it takes the one that came out first.
+- A sermon that's titled by its date heading or its page's `<title>` doesn't grow into an entry with another title, since rule 9 comes first.
+- A grown entry has the place in the import, and so the turn for an id, of its earliest source. Sources from one day are in the order of page name and line.
+- Its `merged` row has all that follows its shortest wording, as the longest writes it. Its `kind` and `title` rows name only the places of the longest wording, and other guesses are listed for every wording.
 
 Writing
 - The import is for no particular content system. It's the same entries as JSON and as CSV.
