@@ -5,15 +5,21 @@ import ./years { Weekday }
 
 // The words, numbers and meaningful marks of a line, without its case, spacing or punctuation.
 pub fn normalized(line: Line) -> Text {
-  figures = figures_of(line)
   var kept = List<Text>()
-  for at, token in line.tokens {
-    if not is_punctuation(token.text) or is_meaningful(line.tokens, figures, at) {
-      kept.push(token.text)
-    }
+  for at, counts in counted(line) {
+    if counts { kept.push(line.tokens[at].text) }
   }
 
   kept.join(" ")
+}
+
+// Says whether each of a line's tokens counts when repeats are compared.
+pub fn counted(line: Line) -> List<Bool> {
+  (all, figures) = (line.tokens, figures_of(line))
+  List.filled_by(
+    all.size,
+    at => not is_punctuation(all[at].text) or is_meaningful(all, figures, at),
+  )
 }
 
 fn is_punctuation(text: Str) -> Bool {
