@@ -9,6 +9,7 @@ import ./headings { heads_news }
 import ./kinds { Kind, Schedule, Verdict }
 import ./lines { Line }
 import ./passages { Passage, is_read_in }
+import ./sentences { Phrasing }
 import ./sheets
 import ./wording
 import ./years { PageDate, WrittenDate }
@@ -24,6 +25,9 @@ pub type Day =
 // All that two announcements must share to be the same one.
 pub data Particulars { wording: Text, days: List<Day>, times: List<TimeOfDay>, schedule: Schedule? }
 
+// The words of the heading and the date over an announcement, if they're part of what it says.
+pub data Above { section: Text?, date: Text? }
+
 pub type Announcement {
   pub readonly blocks: List<Block>,
   pub readonly kind: Kind,
@@ -37,6 +41,8 @@ pub type Announcement {
   // The day of its issue or its dateline, a monthly issue's first, or a year's last.
   pub readonly issued: Date?,
   pub readonly particulars: Particulars,
+  pub readonly phrasing: Phrasing,  // This and `above` are the parts of its particulars' wording.
+  pub readonly above: Above,
   pub readonly doubts: List<Doubt>,
   pub readonly text: ProofOnly<List<Passage>>,  // Its blocks, as they were read.
   pub readonly belongs_to: ProofOnly<List<Passage>>,  // The dates above it that are its own.
@@ -152,6 +158,11 @@ pub fn announce(content: [Block], place: Context, order: Order?) -> Announcement
     published,
     issued: issued else year_end(published, context),
     particulars: particulars_of(entry, context, section, footing, issued),
+    phrasing: sentences.phrasing_of(entry),
+    above: Above {
+      section: section.map(heading => wording.normalized(heading.line)),
+      date: footing.shown.map(date => wording.normalized(date.line)),
+    },
     doubts,
   }
 }

@@ -62,14 +62,14 @@ fn row_of(loss: Loss, entry: Entry, id: Text, text: Text, links: Text = "") -> R
 
 // Its text, after whatever the import would have shown from above it.
 pub fn words_of(entry: Entry) -> Text {
-  first = entry.first()
-  text = first.blocks.map(block => block.text()).join(" ")
-  above = Set.of([first.section, some(first.title), first.dateline].filter_map(part => part))
+  fullest = entry.fullest()
+  text = fullest.blocks.map(block => block.text()).join(" ")
+  above = Set.of([fullest.section, some(fullest.title), fullest.dateline].filter_map(part => part))
     .keys()
     .filter(part => not text.contains(part.trim_suffix("…")))
   (above + [text]).join(" ")
 }
 
 fn links_of(entry: Entry) -> Text {
-  Set.of(entry.first().blocks.flat_map(block => block.links())).keys().join(" ")
+  Set.of(entry.fullest().blocks.flat_map(block => block.links())).keys().join(" ")
 }

@@ -1,29 +1,54 @@
 // Merges the announcements that were repeated from week to week.
-import time
-import ./announcements { Announcement, Particulars }
+import time { TimeOfDay }
+import ./announcements { Announcement, Day, Particulars }
 import ./blocks { Block }
+import ./kinds { Schedule }
 
-// An announcement and its repeats, earliest first.
-pub type Entry { pub readonly copies: List<Announcement> }
-  claim @copies.size > 0
+// An announcement and its repeats, earliest first. Some may have grown by a sentence.
+pub type Entry { pub readonly copies: List<Announcement>, pub readonly fullest_at: Int = 0 }
+  claim 0 <= @fullest_at < @copies.size
+  claim every one in @copies { order_of(@copies[0]) <= order_of(one) }
 
   // Announcements that differ in a date or a time are never merged.
-  claim every one in @copies {
-    one.particulars.days == @copies[0].particulars.days
-      and one.particulars.times == @copies[0].particulars.times
-  }
+  claim every one in @copies { is_timed_alike(one.particulars, @copies[0].particulars) }
 
   // Nor is one whose day can't be told, such as "tomorrow".
   claim @copies.size == 1 or not @copies[0].particulars.days.has(:unknown)
 
-  // The harm: only the first is imported, so no repeat may be worded or scheduled differently.
-  claim every one in @copies {
-    one.particulars.wording == @copies[0].particulars.wording
-      and one.particulars.schedule == @copies[0].particulars.schedule
-  }
+  // The harm: only the fullest is imported, so no repeat may say anything that it doesn't.
+  claim every one in @copies { is_said_by(@copies[@fullest_at], one, @copies) }
 
   // Another year's announcement is never taken for a repeat, though its words are the same.
-  claim every at in 1..@copies.size { may_follow(@copies[at - 1], @copies[at]) }
+  claim every one in @copies {
+    order_of(one) == order_of(@copies[0]) or is_reached(@copies, order_of(one))
+  }
+
+// Either may give a day or a time twice.
+pub spec fn is_timed_alike(one: Particulars, other: Particulars) -> Bool {
+  one.schedule == other.schedule
+    and every day in one.days { other.days.has(day) }
+    and every day in other.days { one.days.has(day) }
+    and every time in one.times { other.times.has(time) }
+    and every time in other.times { one.times.has(time) }
+}
+
+// Whether `fullest` begins with all the words and links of `one`, or of an exact repeat of it.
+spec fn is_said_by(fullest: Announcement, one: Announcement, copies: [Announcement]) -> Bool {
+  any same in copies {
+    same.particulars == one.particulars
+      and fullest.above == same.above
+      and fullest.phrasing.begins_with(same.phrasing)
+  }
+}
+
+// Whether a copy of this day follows an earlier one with no long pause.
+spec fn is_reached(copies: [Announcement], day: Int) -> Bool {
+  any last in copies {
+    any repeat in copies {
+      order_of(last) < day == order_of(repeat) and may_follow(last, repeat)
+    }
+  }
+}
 
 // A repeat with no full date comes within 45 days or, if only its year is known, in the same year.
 spec fn may_follow(last: Announcement, repeat: Announcement) -> Bool {
@@ -36,6 +61,9 @@ spec fn may_follow(last: Announcement, repeat: Announcement) -> Bool {
 }
 
 pub fn Entry.first(self) -> read Announcement { @copies[0] }
+
+// The copy that's imported, which is the earliest with the longest wording.
+pub fn Entry.fullest(self) -> read Announcement { @copies[@fullest_at] }
 
 // How many times the announcements hold this block.
 pub spec fn times_held(announcements: [Announcement], block: Block) -> Int {
@@ -91,7 +119,7 @@ pub spec fn has_no_repeats(entries: [Entry]) -> Bool {
 }
 
 // An announcement that's in no issue comes last.
-fn order_of(one: Announcement) -> Int { one.issued?.day_number() else Int.max_value() }
+pub fn order_of(one: Announcement) -> Int { one.issued?.day_number() else Int.max_value() }
 
 pub fn merge(take announcements: List<Announcement>) -> List<Entry> {
   // Each announcement is in exactly one entry.
@@ -101,12 +129,13 @@ pub fn merge(take announcements: List<Announcement>) -> List<Entry> {
 
   claim has_no_repeats(result)
 
-  // The copy that's imported is the earliest.
+  // Each repeat is exact, and the copy that's imported is the earliest.
   claim every entry in result {
-    every one in entry.copies {
-      if one.issued is some(day) {
-        entry.copies[0].issued is some(first) and first.day_number() <= day.day_number()
-      }
+    entry.fullest_at == 0 and every one in entry.copies {
+      one.particulars == entry.copies[0].particulars
+        and if one.issued is some(day) {
+          entry.copies[0].issued is some(first) and first.day_number() <= day.day_number()
+        }
     }
   }
 
@@ -141,4 +170,49 @@ pub fn merge(take announcements: List<Announcement>) -> List<Entry> {
   }
 
   entries
+}
+
+// Earliest first, and then by page name and line.
+pub fn turn_of(one: Announcement) -> (Int, Str, Int) {
+  (order_of(one), one.blocks[0].page, one.blocks[0].line)
+}
+
+// Whether `later` came out on the entry's first day, or after that with no long pause.
+pub fn Entry.reaches(self, later: Announcement) -> Bool {
+  earlier = @copies.partition_point(one => order_of(one) < order_of(later))
+  if earlier == 0 { return order_of(@copies[0]) == order_of(later) }
+  not is_new_run(@copies[earlier - 1], later)
+}
+
+// Whether the two can be one entry, in the words of `longer`.
+pub fn may_join(shorter: Entry, longer: Entry) -> Bool {
+  (short, long) = (shorter.fullest(), longer.fullest())
+  (shorter.reaches(longer.first()) or longer.reaches(shorter.first()))
+    and not short.particulars.days.has(:unknown)
+    and Timing(short.particulars) == Timing(long.particulars)
+    and short.above == long.above
+    and long.phrasing.begins_with(short.phrasing)
+}
+
+// An announcement's days and times, each once.
+pub data Timing { days: List<Day>, times: List<TimeOfDay>, schedule: Schedule? }
+
+pub fn Timing.new(particulars: Particulars) -> Timing {
+  Timing {
+    days: Set.of(particulars.days).keys(),
+    times: Set.of(particulars.times).keys(),
+    schedule: particulars.schedule,
+  }
+}
+
+pub fn join(take shorter: Entry, take longer: Entry) -> Entry {
+  require may_join(shorter, longer)
+
+  var Entry { copies, fullest_at } = take longer
+  fullest = copies.remove(fullest_at)
+  copies.append(take shorter.copies)
+  copies.sort_by(one => turn_of(one))
+  fullest_at = copies.partition_point(one => turn_of(one) < turn_of(fullest))
+  copies.insert(fullest_at, fullest)
+  Entry { copies, fullest_at }
 }

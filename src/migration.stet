@@ -4,6 +4,7 @@ import ./blocks { Block, Omitted }
 import ./cutting { Context, Use }
 import ./dates { Order }
 import ./doubts { Doubt }
+import ./growing
 import ./merging { Entry, times_held }
 import ./planning
 import ./reader { Page }
@@ -53,7 +54,7 @@ pub fn migrate(pages: [Page], order: Order?) -> Migration {
   }
 
   Migration {
-    entries: merging.merge(found),
+    entries: growing.grow(merging.merge(found)),
     furniture,
     omitted,
     doubts: plans.flat_map(plan => plan.doubts),

@@ -84,7 +84,7 @@ pub fn Occasion.new(entry: Entry) -> Occasion {
     days,
     times,
     schedule: first.particulars.schedule,
-    periods: periods_of(first),
+    periods: periods_of(entry.fullest()),
     run: if is_yearly and not issues.is_empty() {
       (issues[0], issues[issues.size - 1])
     } else {

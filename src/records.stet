@@ -63,7 +63,7 @@ pub fn to_csv(records: [Record]) -> Text {
 
 // Whether a record has its entry's days and no others, and names the page of each of its copies.
 spec fn shows(record: Record, entry: Entry) -> Bool {
-  particulars = entry.copies[0].particulars
+  particulars = entry.fullest().particulars
   record.date == particulars.schedule?.date
     and record.end_date == particulars.schedule?.end_date
     and every date in record.dates_mentioned { particulars.days.has(:known(date)) }
@@ -83,7 +83,7 @@ pub fn of_entries(entries: [Entry]) -> List<Record> {
   for at, entry in entries {
     invariant records.size == at
 
-    base = slug(entry.first())
+    base = slug(entry.fullest())
     var id = base
     while uses_of_id.has(id) {
       uses_of_id.increment(base)
@@ -111,24 +111,24 @@ fn slug(announcement: Announcement) -> Text {
 fn record_of(entry: Entry, id: Text) -> Record {
   claim shows(result, entry)
 
-  first = entry.first()
-  schedule = first.particulars.schedule else kinds.Schedule {}
+  fullest = entry.fullest()
+  schedule = fullest.particulars.schedule else kinds.Schedule {}
   Record {
     id,
-    kind: first.kind,
-    title: first.title,
-    section: first.section,
-    published: first.published?.text(),
+    kind: fullest.kind,
+    title: fullest.title,
+    section: fullest.section,
+    published: entry.first().published?.text(),
     date: schedule.date,
     end_date: schedule.end_date,
     time: schedule.time.map(each => clock_text(each)),
     end_time: schedule.end_time.map(each => clock_text(each)),
-    dates_mentioned: Set.of(first.particulars.days.filter_map(day => if day is :known(date) {
+    dates_mentioned: Set.of(fullest.particulars.days.filter_map(day => if day is :known(date) {
       some(date)
     } else {
       none
     })).keys(),
-    html: body_of(first).into_text(),
+    html: body_of(fullest).into_text(),
     sources: entry.copies.map(one => Source {
       page: one.blocks[0].page,
       first_line: one.blocks[0].line,

@@ -216,7 +216,7 @@ fn doubts_of(entry: Entry) -> List<Doubt> {
 
   var all = entry.copies.flat_map(one => one.doubts)
   all.append(sunday_doubts(entry))
-  for block in entry.first().blocks {
+  for block in entry.fullest().blocks {
     for link in block.links() {
       if link.starts_with("/") {
         all.push(Doubt { topic: :old_link, place: block.place(), text: link })
@@ -228,7 +228,7 @@ fn doubts_of(entry: Entry) -> List<Doubt> {
     all.extend(entry.copies.map(one => Doubt {
       topic: :merged,
       place: one.blocks[0].place(),
-      text: entry.first().title,
+      text: entry.fullest().title,
     }))
   }
 
