@@ -148,3 +148,38 @@ test "a month is its first day and a year its last, and an undated page is neith
   )
   expect on_pages([(short, "Tins."), (long, "Tins. Jars.")]).entries.size == count
 }
+
+// The text, the outcome and the places of each row on this topic.
+fn Results.listed(self, topic: Str) -> List<Text> {
+  @rows
+    .filter(row => row.finding.topic == topic and not row.finding.entry.starts_with("about"))
+    .map(row => "{row.finding.text} | {row.finding.outcome} | {row.places.join(" ")}")
+}
+
+test "one merged row has all of the added words, and an exact repeat's has none" {
+  expect weekly([(1, "Tins. Jars"), (2, "Tins."), (3, "Tins. Jars! Lids.")]).listed("merged")
+    == ["Tins | Jars! Lids. | 2019-09-08.html:2 2019-09-15.html:2 2019-09-22.html:2"]
+  expect weekly([(1, "Tins."), (2, "Tins. Jars."), (3, "Tins, jars. Lids.")]).listed("merged")
+    == ["Tins, jars | jars. Lids. | 2019-09-08.html:2 2019-09-15.html:2 2019-09-22.html:2"]
+  expect weekly([(1, "Tins."), (2, "Tins!")]).listed("merged")
+    == ["Tins |  | 2019-09-08.html:2 2019-09-15.html:2"]
+}
+
+test "a guess about the kind or the title is listed once, for the longest wording" {
+  found = weekly([
+    (1, "Choir on Thursdays"),
+    (2, "Choir, on Thursdays. Do come."),
+    (3, "Choir on Thursdays! Do come!"),
+  ])
+  places = "2019-09-15.html:2 2019-09-22.html:2"
+  expect found.listed("kind")
+    == ["Choir, on Thursdays. Do come. | standing, as it recurs | {places}"]
+  expect found.listed("title") == ["Choir, on Thursdays |  | {places}"]
+  expect weekly([(1, "Tins wanted."), (2, "<b>Tins</b> wanted. Jars too.")]).listed("title") == []
+}
+
+test "any other guess is listed for every wording" {
+  short = "Supper on Saturday 5 October at 7.30."
+  found = weekly([(1, short), (2, "{short} Do come!")])
+  expect found.count("year_filled") == 2 and found.count("half_of_day") == 2
+}

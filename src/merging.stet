@@ -65,6 +65,13 @@ pub fn Entry.first(self) -> read Announcement { @copies[0] }
 // The copy that's imported, which is the earliest with the longest wording.
 pub fn Entry.fullest(self) -> read Announcement { @copies[@fullest_at] }
 
+// Whether one of its copies has a wording that has since grown.
+pub fn Entry.has_outgrown(self, one: Announcement) -> Bool {
+  one.particulars.wording != @fullest().particulars.wording
+}
+
+pub fn Entry.has_grown(self) -> Bool { @copies.any(one => @has_outgrown(one)) }
+
 // How many times the announcements hold this block.
 pub spec fn times_held(announcements: [Announcement], block: Block) -> Int {
   announcements.sum(one => one.blocks.count(each => each == block))

@@ -5,6 +5,7 @@ import ./lines
 import ./merging { Entry }
 import ./migration { Migration }
 import ./records { Record }
+import ./sentences
 import ./spreadsheet { Spreadsheet }
 import ./wording
 
@@ -54,6 +55,14 @@ spec fn Finding.is_about(self, doubt: Doubt, entry: Str) -> Bool {
     and (doubt.topic is :event_day or (@text == doubt.text and @outcome == doubt.outcome))
 }
 
+// Whether a doubt of the copy at `at` is listed as it is. Of the guesses about a grown entry's kind
+// or title, only those for its longest wording are.
+spec fn is_due(entry: Entry, at: Int, doubt: Doubt) -> Bool {
+  doubt.topic is not :kind | :title or at == entry.fullest_at or every one in entry.copies {
+    one.particulars.wording == entry.fullest().particulars.wording
+  }
+}
+
 spec fn has_omission(rows: [Row], text: Str, place: Text) -> Bool {
   any row in rows {
     row.finding.action == "omitted" and row.finding.text == text and row.places.has(place)
@@ -76,8 +85,10 @@ pub fn rows(migration: Migration, imported: [Record], file_doubts: [Doubt]) -> L
   // Each doubt has a row that names its place, and its entry if it has one.
   claim every doubt in file_doubts + migration.doubts { has_doubt(result, doubt, "") }
   claim every at, entry in migration.entries {
-    every one in entry.copies {
-      every doubt in one.doubts { has_doubt(result, doubt, imported[at].id) }
+    every index, one in entry.copies {
+      every doubt in one.doubts {
+        if is_due(entry, index, doubt) { has_doubt(result, doubt, imported[at].id) }
+      }
     }
   }
 
@@ -142,8 +153,10 @@ fn all_doubts(
 }
 
 spec fn has_doubts_of(doubts: [(Doubt, Text)], entry: Entry, id: Text) -> Bool {
-  every one in entry.copies {
-    every doubt in one.doubts { doubts.has((doubt, id)) }
+  every at, one in entry.copies {
+    every doubt in one.doubts {
+      if is_due(entry, at, doubt) { doubts.has((doubt, id)) }
+    }
   }
 }
 
@@ -209,12 +222,23 @@ fn grouped(notes: [Note]) -> List<Row> {
   all
 }
 
+spec fn has_due_doubts(doubts: [Doubt], entry: Entry) -> Bool {
+  every at, one in entry.copies {
+    every doubt in one.doubts {
+      if is_due(entry, at, doubt) { doubts.has(doubt) }
+    }
+  }
+}
+
 fn doubts_of(entry: Entry) -> List<Doubt> {
-  claim every one in entry.copies {
-    every doubt in one.doubts { result.has(doubt) }
+  claim has_due_doubts(result, entry)
+
+  var all = if entry.has_grown() {
+    grown_doubts(entry)
+  } else {
+    entry.copies.flat_map(one => one.doubts)
   }
 
-  var all = entry.copies.flat_map(one => one.doubts)
   all.append(sunday_doubts(entry))
   for block in entry.fullest().blocks {
     for link in block.links() {
@@ -225,14 +249,40 @@ fn doubts_of(entry: Entry) -> List<Doubt> {
   }
 
   if entry.copies.size > 1 {
+    outcome = added_words(entry)
     all.extend(entry.copies.map(one => Doubt {
       topic: :merged,
       place: one.blocks[0].place(),
       text: entry.fullest().title,
+      outcome,
     }))
   }
 
   all
+}
+
+// A guess about the kind or the title is one row, however the longest wording's copies are written.
+fn grown_doubts(entry: Entry) -> List<Doubt> {
+  var all = List<Doubt>(), models = Map.of(entry.fullest().doubts, doubt => (doubt.topic, doubt))
+  for at, one in entry.copies {
+    is_outgrown = entry.has_outgrown(one)
+    for doubt in one.doubts {
+      if doubt.topic is not :kind | :title or at == entry.fullest_at {
+        all.push(doubt)
+      } else if not is_outgrown {
+        all.push(Doubt { ..models.get_or_insert(doubt.topic, doubt), place: doubt.place })
+      }
+    }
+  }
+
+  all
+}
+
+// All that an entry has gained since its shortest wording.
+fn added_words(entry: Entry) -> Text {
+  if not entry.has_grown() { return "" }
+  shortest = entry.copies.min_by(one => one.phrasing.words.size) else panic("it has copies")
+  sentences.added_words(shortest.blocks, entry.fullest().blocks)
 }
 
 // Doubts the day of each copy that's under a doubtful Sunday, unless that's doubted already.

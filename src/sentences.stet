@@ -63,3 +63,18 @@ pub fn Phrasing.continues(self, shorter: Phrasing) -> Bool {
 }
 
 pub fn Phrasing.end(self) -> Stop { Stop { words: @words.size, links: @links.size } }
+
+// The text of `longer` after the words of `shorter`, and after the marks that close those.
+pub fn added_words(shorter: [Block], longer: [Block]) -> Text {
+  text = text_of(longer)
+  (all, count) = (words_in(text), words_in(text_of(shorter)).size)
+  (end, next) = (all.get(count - 1)?.end else 0, all[count].start)
+  start = text[end..next].find(' ').map(space => end + space + 1) else next
+  text[start..]
+}
+
+fn text_of(blocks: [Block]) -> Text { blocks.map(block => block.text()).join(" ") }
+
+fn words_in(text: Str) -> List<Token> {
+  tokens.split(text).filter(token => token.kind is not :mark)
+}

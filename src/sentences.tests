@@ -71,3 +71,13 @@ test "the same links have to come before the added words" {
   )
   expect not goes_on("Give here.", "{shorter} Thanks")
 }
+
+test "the added words are as the longer writes them" {
+  (longer, added) = each(
+    ("See Joan. Do come!", "Do come!"),
+    ("(SEE, Joan!) (Do come.) Or not.", "(Do come.) Or not."),
+    ("See<p>Joan<p>£5 each<br>or less", "£5 each or less"),
+    ("See Joan,or Zoë. Do come", "or Zoë. Do come"),
+  )
+  expect added_words(reader.read("a", "See Joan.").blocks, reader.read("b", longer).blocks) == added
+}
