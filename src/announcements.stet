@@ -32,8 +32,9 @@ pub type Announcement {
   pub readonly blocks: List<Block>,
   pub readonly kind: Kind,
   pub readonly title: Text,
-  pub readonly has_heading: Bool,   // The first block is the title, and nothing more.
+  pub readonly has_heading: Bool,  // The first block is the title, and nothing more.
   pub readonly is_list_item: Bool,  // It was cut out of a list, whose numbers it doesn't show.
+  pub readonly is_titled_from_above: Bool,  // It's a sermon, and its title is no part of its words.
   pub readonly section: Text?,
   pub readonly dateline: Text?,         // Kept if it says when this happens, or has no year.
   pub readonly doubtful_sunday: Text?,  // It's an event under this day, which may be a week's date.
@@ -151,6 +152,9 @@ pub fn announce(content: [Block], place: Context, order: Order?) -> Announcement
     title,
     has_heading,
     is_list_item: context.is_list_item,
+    is_titled_from_above: place.holds_sermons
+      and not has_heading
+      and (context.dateline == title or context.page_title == title),
     section: context.section,
     dateline: footing.shown?.line.text
       else if footing.lacks_year { context.dateline } else { none },

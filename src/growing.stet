@@ -42,6 +42,7 @@ fn target_of(slots: [Slot?], at: Int, candidates: [Candidate]) -> Int? {
 fn has_grown(shorter: Entry, longer: Entry) -> Bool {
   (short, long) = (shorter.fullest(), longer.fullest())
   short.kind == long.kind
+    and (not short.is_titled_from_above or short.title == long.title)
     and shorter.reaches(long)
     and long.phrasing.continues(short.phrasing)
     and merging.may_join(shorter, longer)

@@ -183,3 +183,22 @@ test "any other guess is listed for every wording" {
   found = weekly([(1, short), (2, "{short} Do come!")])
   expect found.count("year_filled") == 2 and found.count("half_of_day") == 2
 }
+
+test "a sermon doesn't grow into one with another title" {
+  sermons = "<h1>Sermons and news</h1>"
+    + "<h2>Sunday 8 September 2019 - Trinity 12</h2><p>Let us pray."
+    + "<h2>Sunday 15 September 2019 - Trinity 13</h2><p>Let us pray.<p>Sheep"
+  expect on_pages([("sermons.html", sermons)]).entries.map(entry => entry.title)
+    == ["Sunday 8 September 2019 - Trinity 12", "Sunday 15 September 2019 - Trinity 13"]
+  expect on_pages([
+    ("letter-2019-08.html", "<title>On hope</title><p>Dear friends."),
+    ("letter-2019-09.html", "<title>On joy</title><p>Dear friends. Rejoice."),
+  ]).entries.map(entry => entry.title) == ["On hope", "On joy"]
+}
+
+test "it may grow under its own title" {
+  expect on_pages([
+    ("letter-2019-08.html", "<title>Hope</title><h1>Hope</h1><p>Dear friends."),
+    ("letter-2019-09.html", "<title>Again</title><h1>HOPE</h1><p>Dear friends.<p>Rejoice."),
+  ]).wordings() == ["Dear friends.Rejoice. x2"]
+}
