@@ -128,6 +128,12 @@ test "a pause runs from the last time that any wording appeared" {
     == ["Tins. x1", "Tins. Jars. x2"]
 }
 
+test "each has to come without a pause, whatever else has joined the longer" {
+  jars = [0, 5, 10].map(week => (week, "Tins. Jars."[..]))
+  expect weekly(jars + [(1, "Tins."), (11, "Tins. Jars. Lids.")]).wordings()
+    == ["Tins. Jars. Lids. x4", "Tins. x1"]
+}
+
 test "an undated copy doesn't bridge a pause, and nor does a year's page" {
   pages: List<(Text, Text)> = [(sheet_of(0), "Tins."), (sheet_of(10), "Tins. Jars.")]
   expect on_pages(pages + [("news.html", "Tins.")]).wordings() == ["Tins. x2", "Tins. Jars. x1"]
