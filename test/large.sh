@@ -95,3 +95,28 @@ grep -qF 'Read 1 page, and merged 24,999 repeats.' summary
 grep -qF 'Answers used: 25,001. Stale: 0. Rows left to check: 0.' summary
 "$PROGRAM" alike alike-again --answers alike-out/review.csv > summary
 diff -r alike-out alike-again
+
+# Notices that grow: 12,500 twice over, one in 12,500 ways, one by 50,000 sentences at once, and one
+# by a sentence on each of 300 sheets.
+mkdir growing
+awk 'BEGIN {
+  for (n = 1; n <= 12500; n++) {
+    text = "<h3>Rota</h3>It is <a href=https://example.org/" n ">here</a>."
+    print text "<h3>Tins</h3>Wanted." > "growing/2019-09-01.html"
+    print text " Do look!<h3>Tins</h3>Wanted. Box " n "." > "growing/2019-09-08.html"
+    print text " Do look!<p>And sign." > "growing/2019-09-15.html"
+  }
+  print "<h3>Roof</h3>It leaks." > "growing/news-2019-07.html"
+  printf "<h3>Roof</h3>It leaks." > "growing/news-2019-08.html"
+  for (n = 0; n < 50000; n++) printf " Still." > "growing/news-2019-08.html"
+  text = "<h3>Bells</h3>They ring."
+  for (n = 0; n < 300; n++) {
+    file = sprintf("growing/%d-%02d-15.html", 1990 + n / 12, 1 + n % 12)
+    print (text = text " Dong.") > file
+    close(file)
+  }
+}'
+"$PROGRAM" growing growing-out > summary
+grep -qF 'Read 305 pages, and merged 37,800 repeats.' summary
+grep -qF 'Notices: 25,002. Events: 0. Standing information: 0.' summary
+test "$(grep -c '^merged,merged,Rota,Do look! And sign.,' growing-out/review.csv)" = 12500
