@@ -1,47 +1,148 @@
 // Merges a notice with a later one that has grown from it by a sentence.
 import ./announcements { Above, Announcement }
+import ./blocks { Block }
 import ./kinds { Kind }
-import ./merging { Entry, Timing, order_of }
+import ./merging { Entry, Timing, order_of, times_held }
 import ./sentences { Phrasing, Stop }
+
+// Whether each run has all of its copies in one of the entries.
+pub spec fn keeps_whole(entries: [Entry], runs: [Entry]) -> Bool {
+  every run in runs {
+    any entry in entries { entry.holds(run) }
+  }
+}
 
 // `runs` have only exact repeats. They're earliest first, and so is the result.
 pub fn grow(take runs: List<Entry>) -> List<Entry> {
+  // Each block is still in exactly one entry.
+  claim every block: Block {
+    result.sum(entry => times_held(entry.copies, block))
+      == (old runs).sum(run => times_held(run.copies, block))
+  }
+
+  // Repeats that were merged are never parted.
+  claim keeps_whole(result, old runs)
+
   index = Index(runs)
-  var slots = List<Slot?>()
-  for place, entry in take runs { slots.push(Slot { entry, place }) }
+  var slots = slots_of(runs)
 
   // Whatever grows into an entry came out before it, and so has joined it by its turn.
   for at in 0..slots.size {
-    target = target_of(slots, at, index.continuing(at)) else continue
-    (some(shorter), some(longer)) =
-      (slots[at].take(), slots[target].take()) else panic("neither has joined another yet")
-    place = min(shorter.place, longer.place)
-    slots[target] = Slot { entry: merging.join(take shorter.entry, take longer.entry), place }
+    invariant every block: Block {
+      times_in(slots, block) == (old runs).sum(run => times_held(run.copies, block))
+    }
+
+    invariant every run in old runs { has_whole(slots, run) }
+
+    if target_of(slots, at, index.continuing(at)) is some(target) { move(edit slots, at, target) }
+  }
+
+  slots.sort_by_int(slot => slot.place)
+  entries_of(slots)
+}
+
+// An entry, unless it has joined another, and the position of its earliest run.
+data Slot { entry: Entry?, place: Int }
+
+spec fn Slot.times_held(self, block: Block) -> Int {
+  if @entry is some(entry) { times_held(entry.copies, block) } else { 0 }
+}
+
+spec fn times_in(slots: [Slot], block: Block) -> Int { slots.sum(slot => slot.times_held(block)) }
+
+spec fn has_whole(slots: [Slot], run: Entry) -> Bool {
+  any slot in slots { slot.entry is some(entry) and entry.holds(run) }
+}
+
+spec fn can_move(slots: [Slot], from: Int, to: Int) -> Bool {
+  0 <= from < slots.size
+    and 0 <= to < slots.size
+    and from != to
+    and slots[from].entry is some(shorter)
+    and slots[to].entry is some(longer)
+    and merging.can_be_one(shorter, longer)
+}
+
+fn slots_of(take runs: List<Entry>) -> List<Slot> {
+  claim every block: Block {
+    times_in(result, block) == (old runs).sum(run => times_held(run.copies, block))
+  }
+
+  claim every run in old runs { has_whole(result, run) }
+
+  var slots = List<Slot>()
+  for place, entry in take runs {
+    invariant every block: Block {
+      times_in(slots, block) == (old runs)[..place].sum(run => times_held(run.copies, block))
+    }
+
+    invariant slots.size == place
+      and every done in 0..place { slots[done].entry == (old runs)[done] }
+
+    slots.push(Slot { entry, place })
+  }
+
+  slots
+}
+
+fn move(edit slots: List<Slot>, from: Int, to: Int) {
+  proved require can_move(slots, from, to)
+  claim every block: Block { times_in(slots, block) == times_in(old slots, block) }
+  claim every run: Entry {
+    if has_whole(old slots, run) { has_whole(slots, run) }
+  }
+
+  shorter = slots[from].entry.take() else panic("it hasn't moved yet")
+  longer = slots[to].entry.take() else panic("its turn is still to come")
+  place = min(slots[from].place, slots[to].place)
+  slots[to] = Slot { entry: merging.join(shorter, longer), place }
+}
+
+fn entries_of(take slots: List<Slot>) -> List<Entry> {
+  claim every block: Block {
+    result.sum(entry => times_held(entry.copies, block)) == times_in(old slots, block)
+  }
+
+  claim every slot in old slots {
+    if slot.entry is some(entry) { result.has(entry) }
   }
 
   var entries = List<Entry>()
-  slots.sort_by_int(slot => slot?.place else 0)
-  for slot in take slots {
-    if take slot is some(kept) { entries.push(take kept.entry) }
+  for at, slot in take slots {
+    invariant every block: Block {
+      entries.sum(entry => times_held(entry.copies, block)) == times_in((old slots)[..at], block)
+    }
+
+    invariant every done in 0..at {
+      if (old slots)[done].entry is some(entry) { entries.has(entry) }
+    }
+
+    if take slot.entry is some(entry) { entries.push(entry) }
   }
 
   entries
 }
 
-// An entry, and the position of its earliest run.
-data Slot { entry: Entry, place: Int }
-
 // The first of the candidates that the entry at `at` has grown into.
-fn target_of(slots: [Slot?], at: Int, candidates: [Candidate]) -> Int? {
-  shorter = (try slots[at]).entry
+fn target_of(slots: [Slot], at: Int, candidates: [Candidate]) -> Int? {
+  claim if result is some(target) { can_move(slots, at, target) }
+
+  shorter = try slots[at].entry
   day = order_of(shorter.fullest())
-  later = candidates[candidates.partition_point(each => each.day <= day)..]
-  later.first_where(each => slots[each.at] is some(longer) and has_grown(shorter, longer.entry))?.at
+  for each in candidates[candidates.partition_point(each => each.day <= day)..] {
+    if slots[each.at].entry is some(longer) and has_grown(shorter, longer) { return each.at }
+  }
+
+  none
 }
 
 fn has_grown(shorter: Entry, longer: Entry) -> Bool {
+  claim if result { merging.can_be_one(shorter, longer) }
+  claim if result { order_of(shorter.fullest()) < order_of(longer.fullest()) }
+
   (short, long) = (shorter.fullest(), longer.fullest())
   short.kind == long.kind
+    and order_of(short) < order_of(long)
     and (not short.is_titled_from_above or short.title == long.title)
     and shorter.reaches(long)
     and long.phrasing.continues(short.phrasing)

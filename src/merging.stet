@@ -186,13 +186,35 @@ pub fn turn_of(one: Announcement) -> (Int, Str, Int) {
 
 // Whether `later` came out on the entry's first day, or after that with no long pause.
 pub fn Entry.reaches(self, later: Announcement) -> Bool {
+  claim if result { @leads_to(later) }
+
   earlier = @copies.partition_point(one => order_of(one) < order_of(later))
   if earlier == 0 { return order_of(@copies[0]) == order_of(later) }
   not is_new_run(@copies[earlier - 1], later)
 }
 
+pub spec fn Entry.holds(self, other: Entry) -> Bool {
+  every one in other.copies { @copies.has(one) }
+}
+
+spec fn Entry.leads_to(self, later: Announcement) -> Bool {
+  order_of(@copies[0]) == order_of(later)
+    or any last in @copies { order_of(last) < order_of(later) and may_follow(last, later) }
+}
+
+pub spec fn can_be_one(shorter: Entry, longer: Entry) -> Bool {
+  (short, long) = (shorter.fullest(), longer.fullest())
+  (shorter.leads_to(longer.copies[0]) or longer.leads_to(shorter.copies[0]))
+    and not short.particulars.days.has(:unknown)
+    and is_timed_alike(short.particulars, long.particulars)
+    and short.above == long.above
+    and long.phrasing.begins_with(short.phrasing)
+}
+
 // Whether the two can be one entry, in the words of `longer`.
 pub fn may_join(shorter: Entry, longer: Entry) -> Bool {
+  claim if result { can_be_one(shorter, longer) }
+
   (short, long) = (shorter.fullest(), longer.fullest())
   (shorter.reaches(longer.first()) or longer.reaches(shorter.first()))
     and not short.particulars.days.has(:unknown)
@@ -213,13 +235,93 @@ pub fn Timing.new(particulars: Particulars) -> Timing {
 }
 
 pub fn join(take shorter: Entry, take longer: Entry) -> Entry {
-  require may_join(shorter, longer)
+  proved require can_be_one(shorter, longer)
+  claim result.holds(old shorter) and result.holds(old longer)
+  claim every block: Block {
+    times_held(result.copies, block)
+      == times_held((old shorter).copies, block) + times_held((old longer).copies, block)
+  }
+
+  spec long = longer.fullest()
+  spec both = longer.copies + shorter.copies
+  prove every one in both { is_timed_alike(one.particulars, long.particulars) } by {
+    timed_as_fullest(longer, long.particulars)
+    timed_as_fullest(shorter, long.particulars)
+  }
+
+  prove every one in both { is_said_by(long, one, both) } by { said_by_longer(shorter, longer) }
+  spec earliest = min(order_of(shorter.copies[0]), order_of(longer.copies[0]))
+  prove every one in both { earliest <= order_of(one) }
+  prove any one in both { earliest == order_of(one) }
+  prove every one in both {
+    order_of(one) == min(order_of(shorter.copies[0]), order_of(longer.copies[0]))
+      or is_reached(both, order_of(one))
+  } by {
+    no_pause(shorter, longer)
+  }
 
   var Entry { copies, fullest_at } = take longer
-  fullest = copies.remove(fullest_at)
   copies.append(take shorter.copies)
-  copies.sort_by(one => turn_of(one))
-  fullest_at = copies.partition_point(one => turn_of(one) < turn_of(fullest))
-  copies.insert(fullest_at, fullest)
+  fullest_at = put_in_order(edit copies, fullest_at)
+  prove every one in both { copies.has(one) }
+  proof still_reached(both, copies)
+  prove order_of(copies[0]) == earliest
   Entry { copies, fullest_at }
+}
+
+proof fn timed_as_fullest(entry: Entry, other: Particulars) {
+  require is_timed_alike(entry.fullest().particulars, other)
+  claim every one in entry.copies { is_timed_alike(one.particulars, other) }
+}
+
+proof fn said_by_longer(shorter: Entry, longer: Entry) {
+  require can_be_one(shorter, longer)
+  claim every one in longer.copies + shorter.copies {
+    is_said_by(longer.fullest(), one, longer.copies + shorter.copies)
+  }
+}
+
+proof fn no_pause(shorter: Entry, longer: Entry) {
+  require can_be_one(shorter, longer)
+  claim every one in longer.copies + shorter.copies {
+    order_of(one) == min(order_of(shorter.copies[0]), order_of(longer.copies[0]))
+      or is_reached(longer.copies + shorter.copies, order_of(one))
+  }
+}
+
+proof fn still_reached(copies: [Announcement], more: [Announcement]) {
+  require every one in copies { more.has(one) }
+  claim every day: Int {
+    if is_reached(copies, day) { is_reached(more, day) }
+  }
+}
+
+// Returns the new position of the copy that was at `at`.
+fn put_in_order(edit copies: List<Announcement>, at: Int) -> Int {
+  require 0 <= at < copies.size
+  claim 0 <= result < copies.size and copies[result] == (old copies)[at]
+  claim copies.size == (old copies).size
+  claim every one in copies {
+    (old copies).has(one) and order_of(copies[0]) <= order_of(one)
+  }
+
+  claim every one in old copies { copies.has(one) }
+  claim every block: Block { times_held(copies, block) == times_held(old copies, block) }
+
+  marked = copies.remove(at)
+  copies.sort_by(one => turn_of(one))
+  prove every one in copies { order_of(copies[0]) <= order_of(one) }
+  day = order_of(marked)
+  position = copies.partition_point(
+    one => order_of(one) < day or (order_of(one) == day and turn_of(one) < turn_of(marked))
+  )
+  prove if position > 0 { order_of(copies[position - 1]) <= order_of(marked) }
+  prove if position < copies.size { order_of(marked) <= order_of(copies[position]) }
+  spec rest = copies
+  spec earliest = if position == 0 { order_of(marked) } else { order_of(copies[0]) }
+  prove earliest <= order_of(marked) and every one in rest { earliest <= order_of(one) }
+  copies.insert(position, marked)
+  prove order_of(copies[0]) == earliest
+  prove every one in copies { one == (old copies)[at] or rest.has(one) }
+  position
 }

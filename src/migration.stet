@@ -14,6 +14,7 @@ pub data Migration {
   furniture: List<Block>,
   omitted: List<Omitted>,
   doubts: List<Doubt>,
+  runs: ProofOnly<List<Entry>>,  // The entries before any has grown into another.
 }
 
 spec fn times_in(blocks: [Block], block: Block) -> Int { blocks.count(each => each == block) }
@@ -36,7 +37,16 @@ pub fn migrate(pages: [Page], order: Order?) -> Migration {
         + times_omitted(result.omitted, block)
   }
 
-  claim merging.has_no_repeats(result.entries)
+  // Exact repeats are in one run, the runs have all that's imported, and no run is parted.
+  claim merging.has_no_repeats(result.runs) and growing.keeps_whole(result.entries, result.runs)
+  claim every run in result.runs {
+    every one in run.copies { one.particulars == run.copies[0].particulars }
+  }
+
+  claim every block: Block {
+    result.runs.sum(run => times_held(run.copies, block))
+      == result.entries.sum(entry => times_held(entry.copies, block))
+  }
 
   plans = planning.plan(pages, order)
   var found = List<Announcement>(), furniture = List<Block>(), omitted = List<Omitted>()
@@ -53,8 +63,10 @@ pub fn migrate(pages: [Page], order: Order?) -> Migration {
     omitted.extend(piles.omitted)
   }
 
+  runs = merging.merge(found)
   Migration {
-    entries: growing.grow(merging.merge(found)),
+    runs: proof_only(runs),
+    entries: growing.grow(runs),
     furniture,
     omitted,
     doubts: plans.flat_map(plan => plan.doubts),

@@ -61,7 +61,8 @@ pub fn to_csv(records: [Record]) -> Text {
   sheet.into_text()
 }
 
-// Whether a record has its entry's days and no others, and names the page of each of its copies.
+// Whether a record has its entry's kind, title and days and no others, and names the page of each
+// of its copies.
 spec fn shows(record: Record, entry: Entry) -> Bool {
   particulars = entry.fullest().particulars
   record.date == particulars.schedule?.date
@@ -70,6 +71,8 @@ spec fn shows(record: Record, entry: Entry) -> Bool {
     and every day in particulars.days {
       if day is :known(date) { record.dates_mentioned.has(date) }
     }
+    and record.kind == entry.fullest().kind
+    and record.title == entry.fullest().title
     and record.sources.size == entry.copies.size
     and every at, one in entry.copies { one.blocks.first()?.page == record.sources[at].page }
 }
@@ -78,6 +81,12 @@ spec fn shows(record: Record, entry: Entry) -> Bool {
 pub fn of_entries(entries: [Entry]) -> List<Record> {
   claim result.size == entries.size
   claim every at, entry in entries { shows(result[at], entry) }
+
+  // It's imported in its fullest wording, and with the day that it first came out.
+  claim every at, entry in entries {
+    result[at].html == body_of(entry.fullest()).into_text()
+      and result[at].published == entry.copies[0].published?.text()
+  }
 
   var uses_of_id = Map<Text, Int>(), records = List<Record>()
   for at, entry in entries {
@@ -110,6 +119,8 @@ fn slug(announcement: Announcement) -> Text {
 
 fn record_of(entry: Entry, id: Text) -> Record {
   claim shows(result, entry)
+  claim result.html == body_of(entry.fullest()).into_text()
+  claim result.published == entry.copies[0].published?.text()
 
   fullest = entry.fullest()
   schedule = fullest.particulars.schedule else kinds.Schedule {}

@@ -263,15 +263,22 @@ fn doubts_of(entry: Entry) -> List<Doubt> {
 
 // A guess about the kind or the title is one row, however the longest wording's copies are written.
 fn grown_doubts(entry: Entry) -> List<Doubt> {
+  require entry.has_grown()
+  claim has_due_doubts(result, entry)
+
   var all = List<Doubt>(), models = Map.of(entry.fullest().doubts, doubt => (doubt.topic, doubt))
   for at, one in entry.copies {
-    is_outgrown = entry.has_outgrown(one)
-    for doubt in one.doubts {
-      if doubt.topic is not :kind | :title or at == entry.fullest_at {
-        all.push(doubt)
-      } else if not is_outgrown {
-        all.push(Doubt { ..models.get_or_insert(doubt.topic, doubt), place: doubt.place })
+    invariant every done in 0..at {
+      every doubt in entry.copies[done].doubts {
+        if doubt.topic is not :kind | :title or done == entry.fullest_at { all.has(doubt) }
       }
+    }
+
+    is_fullest = at == entry.fullest_at
+    all.extend(one.doubts.filter(doubt => is_fullest or doubt.topic is not :kind | :title))
+    if is_fullest or entry.has_outgrown(one) { continue }
+    for doubt in one.doubts.filter(each => each.topic is :kind | :title) {
+      all.push(Doubt { ..models.get_or_insert(doubt.topic, doubt), place: doubt.place })
     }
   }
 
