@@ -72,10 +72,6 @@ fn slots_of(take runs: List<Entry>) -> List<Slot> {
 
   var slots = List<Slot>()
   for place, entry in take runs {
-    invariant every block: Block {
-      times_in(slots, block) == (old runs)[..place].sum(run => times_held(run.copies, block))
-    }
-
     invariant slots.size == place
       and every done in 0..place { slots[done].entry == (old runs)[done] }
 
@@ -108,15 +104,7 @@ fn entries_of(take slots: List<Slot>) -> List<Entry> {
   }
 
   var entries = List<Entry>()
-  for at, slot in take slots {
-    invariant every block: Block {
-      entries.sum(entry => times_held(entry.copies, block)) == times_in((old slots)[..at], block)
-    }
-
-    invariant every done in 0..at {
-      if (old slots)[done].entry is some(entry) { entries.has(entry) }
-    }
-
+  for slot in take slots {
     if take slot.entry is some(entry) { entries.push(entry) }
   }
 

@@ -249,10 +249,8 @@ pub fn join(take shorter: Entry, take longer: Entry) -> Entry {
     timed_as_fullest(shorter, long.particulars)
   }
 
-  prove every one in both { is_said_by(long, one, both) } by { said_by_longer(shorter, longer) }
+  prove every one in both { is_said_by(long, one, both) }
   spec earliest = min(order_of(shorter.copies[0]), order_of(longer.copies[0]))
-  prove every one in both { earliest <= order_of(one) }
-  prove any one in both { earliest == order_of(one) }
   prove every one in both {
     order_of(one) == min(order_of(shorter.copies[0]), order_of(longer.copies[0]))
       or is_reached(both, order_of(one))
@@ -263,7 +261,6 @@ pub fn join(take shorter: Entry, take longer: Entry) -> Entry {
   var Entry { copies, fullest_at } = take longer
   copies.append(take shorter.copies)
   fullest_at = put_in_order(edit copies, fullest_at)
-  prove every one in both { copies.has(one) }
   proof still_reached(both, copies)
   prove order_of(copies[0]) == earliest
   Entry { copies, fullest_at }
@@ -272,13 +269,6 @@ pub fn join(take shorter: Entry, take longer: Entry) -> Entry {
 proof fn timed_as_fullest(entry: Entry, other: Particulars) {
   require is_timed_alike(entry.fullest().particulars, other)
   claim every one in entry.copies { is_timed_alike(one.particulars, other) }
-}
-
-proof fn said_by_longer(shorter: Entry, longer: Entry) {
-  require can_be_one(shorter, longer)
-  claim every one in longer.copies + shorter.copies {
-    is_said_by(longer.fullest(), one, longer.copies + shorter.copies)
-  }
 }
 
 proof fn no_pause(shorter: Entry, longer: Entry) {
@@ -316,10 +306,8 @@ fn put_in_order(edit copies: List<Announcement>, at: Int) -> Int {
     one => order_of(one) < day or (order_of(one) == day and turn_of(one) < turn_of(marked))
   )
   prove if position > 0 { order_of(copies[position - 1]) <= order_of(marked) }
-  prove if position < copies.size { order_of(marked) <= order_of(copies[position]) }
   spec rest = copies
   spec earliest = if position == 0 { order_of(marked) } else { order_of(copies[0]) }
-  prove earliest <= order_of(marked) and every one in rest { earliest <= order_of(one) }
   copies.insert(position, marked)
   prove order_of(copies[0]) == earliest
   prove every one in copies { one == (old copies)[at] or rest.has(one) }
