@@ -23,6 +23,15 @@ pub fn grow(take runs: List<Entry>) -> List<Entry> {
   // Repeats that were merged are never parted.
   claim keeps_whole(result, old runs)
 
+  // The first copy, which gives an entry its `published`, is still the earliest.
+  claim every entry in result {
+    every one in entry.copies {
+      if one.issued is some(day) {
+        entry.copies[0].issued is some(first) and first.day_number() <= day.day_number()
+      }
+    }
+  }
+
   index = Index(runs)
   var slots = slots_of(runs)
 

@@ -251,10 +251,7 @@ pub fn join(take shorter: Entry, take longer: Entry) -> Entry {
 
   prove every one in both { is_said_by(long, one, both) }
   spec earliest = min(order_of(shorter.copies[0]), order_of(longer.copies[0]))
-  prove every one in both {
-    order_of(one) == min(order_of(shorter.copies[0]), order_of(longer.copies[0]))
-      or is_reached(both, order_of(one))
-  } by {
+  prove every one in both { order_of(one) == earliest or is_reached(both, order_of(one)) } by {
     no_pause(shorter, longer)
   }
 

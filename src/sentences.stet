@@ -54,6 +54,11 @@ fn link_starts(block: Block) -> List<Int> {
 }
 
 pub fn Phrasing.begins_with(self, other: Phrasing) -> Bool {
+  claim if result {
+    every at, byte in other.words.bytes { @words.bytes.get(at) == byte }
+      and every at, link in other.links { @links.get(at) == link }
+  }
+
   @words.starts_with(other.words) and @links.first_items(other.links.size) == other.links
 }
 
