@@ -135,6 +135,9 @@ pub fn merge(take announcements: List<Announcement>) -> List<Entry> {
   }
 
   claim has_no_repeats(result)
+  claim every entry in result {
+    every at in 1..entry.copies.size { may_follow(entry.copies[at - 1], entry.copies[at]) }
+  }
 
   // Each repeat is exact, and the copy that's imported is the earliest.
   claim every entry in result {
