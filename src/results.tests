@@ -39,3 +39,21 @@ pub fn sheets(source: Str, path: Str = "2019-09-#.html") -> Results {
     (path.replace("#", "29"), source.replace("#", "29")),
   ])
 }
+
+// A site that also has an undated page, so that a repeat isn't taken for a banner or a footer.
+pub fn parish(pages: [(Str, Str)]) -> Results {
+  results([("history.html", "<h1>Our history</h1><p>The tower is Norman.</p>")] + pages)
+}
+
+// The head of the sheet for this Sunday of September 2019.
+pub fn notices_for(day: Int) -> Text { "<h1>Notices for Sunday {day} September 2019</h1>" }
+
+// The notices, the events, the standing information and the rows.
+pub fn Results.totals(self) -> (Int, Int, Int, Int) {
+  (
+    @entries.count(entry => entry.kind is :notice),
+    @entries.count(entry => entry.kind is :event),
+    @entries.count(entry => entry.kind is :standing),
+    @rows.size,
+  )
+}
