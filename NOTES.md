@@ -17,6 +17,7 @@
 11. An answer changes only the entries that it names, whatever the order of my rows. None changes an id, `html` or `dates_mentioned`, or causes another merge.
 12. Running again with the new review.csv as my answers gives the same import.
 13. An entry that has grown is imported with its fullest wording, and the day that it first came out.
+14. A sum of money never dates anything.
 
 ## Other rules
 Reading
@@ -42,7 +43,8 @@ Dates and times
 - "Sunday morning, 6 October" is a date heading like any other, and keeps what's under it apart from what's under "Sunday evening, 6 October".
 - The page's date and a weekday "agree" when the day falls on that weekday within six months of the page's date, or later in the page's own year.
 - The start of "28 September - 2 October 2019" has the year of its end, if the range ends in the same month or the next.
-- A number before a date isn't a day if it's a price, part of a figure, follows a word such as "session", or has no weekday where the date has one. After another word, as in "Week 2 - 20 March", it's read as a day, and reported.
+- A sum is a figure with any currency sign before it, or touching its end, or with "€" after it. It takes in its thousands, its pence, and the other end of "£7.50-8.50" or "£2000-2100". No part of it is a year, a day or a time.
+- A number before a date isn't a day if it's part of a figure, follows a word such as "session", or has no weekday where the date has one. After another word, as in "Week 2 - 20 March", it's read as a day, and reported.
 - A two-digit year is from 1970 to 2069, and is reported. After a month's name it needs a mark, as in "5-Oct-19" or "5 Oct '19".
 - A year before 1990 is history, and dates no page, story or event.
 - A page that gives only a year can fill in only that year.

@@ -192,11 +192,11 @@ fn takes_number(word: Str) -> Bool {
     | "trinity" | "session" | "part" | "chapter" | "hymn" | "number" | "age" | "aged" | "ages"
 }
 
-// Whether a number is the end of another, as in "£5", "10.15" and "5-11".
+// Whether a number is the end of another, as in "#5", "10.15" and "5-11".
 fn ends_figure(line: [Token], at: Int) -> Bool {
   mark = text_at(line, at - 1)
   is_joined = mark is "." | ":" | "-" and is_attached(line, at - 1) and line[at - 2].kind is :number
-  is_attached(line, at) and (is_joined or mark is "£" | "$" | "€" | "#")
+  is_attached(line, at) and (is_joined or mark == "#")
 }
 
 // Whether a number may go with the word before it. That of "Retreat 4-6 May" doesn't.

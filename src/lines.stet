@@ -101,6 +101,8 @@ pub fn Line.starts_with_time(self) -> Bool { @times.first()?.first == 0 }
 // An earlier year is history, and not the date of a page or a story.
 pub fn is_web_age(year: Int?) -> Bool { year is some(number) and 1990 <= number < 2200 }
 
+pub fn is_year(word: Token) -> Bool { is_web_age(tokens.number_at([word], 0, 4, 4)) }
+
 // The first full date in the line, or else the first month with a year, or else the first year.
 pub fn Line.page_date(self) -> PageDate? {
   for mention in @dates {
@@ -250,7 +252,7 @@ pub fn Line.stamp(self) -> Stamp? {
   if words.size > words_in_stamp { return none }
 
   date = @dates.first().map(first => @tokens[first.first].start)
-    else words.first_where(word => is_web_age(word.text.to_int()))?.start
+    else words.first_where(word => is_year(word))?.start
     else @text.size
   rest = words[at + 1..].filter(word => word.start != date and not is_part_of_when(word))
   (before, after) = (rest.filter(word => word.start < date), rest.filter(word => word.start > date))

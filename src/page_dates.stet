@@ -88,7 +88,7 @@ fn in_figures(name: Line) -> List<PageDate> {
     }
 
     if time.YearMonth.parse("{token.text}-{tokens.text_at(name.tokens, at + 1)}") is some(month)
-        and lines.is_web_age(month.year) {
+        and lines.is_year(token) {
       found.push(:month(month))
     }
   }

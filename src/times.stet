@@ -31,7 +31,7 @@ pub fn time_at(line: [Token], first: Int) -> TimeMention? {
     return if has_own_time { none } else { mention(12, 0, first, first + 1) }
   }
 
-  if is_attached(line, first) and text_at(line, first - 1) is "£" | "$" | "€" | "/" { return none }
+  if is_attached(line, first) and text_at(line, first - 1) == "/" { return none }
   digits = try digits_at(line, first)
   if half_after(line, digits) is some((half, after)) {
     return mention(try hour_in(half, digits.hour), digits.minute, first, after)

@@ -11,6 +11,7 @@ pub data Token {
   start: Int,  // Offsets in the line, in bytes.
   end: Int,
   is_capitalized: Bool,
+  is_money: Bool = false,  // It's part of a sum that has a currency sign.
 }
 
 fn kind_of(c: Char) -> Kind {
@@ -41,7 +42,61 @@ pub fn split(line: Str) -> List<Token> {
     token.end += c.utf8_size()
   }
 
+  mark_sums(edit tokens)
   tokens
+}
+
+fn mark_sums(edit tokens: List<Token>) {
+  var first = 0
+  while first < tokens.size {
+    var after = first + 1
+    if tokens[first].kind is :number {
+      after = end_of_sum(tokens, first)
+      if is_leading_sign(tokens, first - 1) or is_trailing_sign(tokens, after) {
+        for at in first..after { tokens[at].is_money = true }
+      }
+    }
+
+    first = after
+  }
+}
+
+// Where a sum that began at `first` would end. Both ends of "7.50-8.50" or "2000-2100" are in it,
+// but "5-7" may be a price and then a day or a time.
+fn end_of_sum(tokens: [Token], first: Int) -> Int {
+  after = end_of_amount(tokens, first)
+  if text_at(tokens, after) != "-" or not joins_numbers(tokens, after) { return after }
+  end = end_of_amount(tokens, after + 1)
+  is_alike = if after == first + 1 { tokens[after + 1].text.size > 2 } else { end > after + 2 }
+  if is_alike { end } else { after }
+}
+
+// An amount may have thousands and pence, as "2,013.50" does.
+fn end_of_amount(tokens: [Token], first: Int) -> Int {
+  var at = first + 1
+  while text_at(tokens, at) == "," and joins_numbers(tokens, at) and tokens[at + 1].text.size == 3 {
+    at += 2
+  }
+
+  if text_at(tokens, at) == "." and joins_numbers(tokens, at) { at + 2 } else { at }
+}
+
+// Between two numbers, a sign goes with the second, unless it only touches the first.
+fn is_leading_sign(tokens: [Token], at: Int) -> Bool {
+  is_currency(text_at(tokens, at))
+    and tokens.get(at + 1)?.kind == :number
+    and (is_attached(tokens, at + 1)
+      or not (is_attached(tokens, at) and tokens[at - 1].kind is :number))
+}
+
+// As in "5$" and "5 €".
+fn is_trailing_sign(tokens: [Token], at: Int) -> Bool {
+  sign = text_at(tokens, at)
+  is_currency(sign) and (is_attached(tokens, at) or sign == "€") and not is_leading_sign(tokens, at)
+}
+
+fn is_currency(text: Str) -> Bool {
+  text.bytes.decode_char(0) is some((c, _)) and unicode.category(c) is :currency_symbol
 }
 
 // Returns "" beyond either end, so that a pattern can look around without testing the size.
@@ -52,9 +107,19 @@ pub fn is_attached(tokens: [Token], at: Int) -> Bool {
   0 < at < tokens.size and tokens[at - 1].end == tokens[at].start
 }
 
+// Whether the token at `at` touches a number on each side, as the point of "7.30" does.
+pub fn joins_numbers(tokens: [Token], at: Int) -> Bool {
+  is_attached(tokens, at)
+    and is_attached(tokens, at + 1)
+    and tokens[at - 1].kind is :number
+    and tokens[at + 1].kind is :number
+}
+
+// Every year, day and time is read through this, so a sum of money is never one.
 pub fn number_at(tokens: [Token], at: Int, min_digits: Int, max_digits: Int) -> Int? {
-  text = text_at(tokens, at)
-  if min_digits <= text.size <= max_digits { text.to_int() } else { none }
+  token = try tokens.get(at)
+  fits = min_digits <= token.text.size <= max_digits
+  if fits and not token.is_money { token.text.to_int() } else { none }
 }
 
 // Words that are also ordinary English, such as "may" and "sat", count only with a capital.

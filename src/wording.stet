@@ -173,7 +173,7 @@ pub fn periods_named(line: Line) -> List<Period> {
       )
     } else if tokens.month_at(words, at) is some(month) {
       found.push(:month("{month}"))
-    } else if lines.is_web_age(word.text.to_int()) and not is_price(line, word) {
+    } else if lines.is_year(word) {
       found.push(:year(word.text))
     } else if word.text is "st" | "nd" | "rd" | "th" and text_at(words, at + 1) == "of" {
       found.push(:day(before))
@@ -183,10 +183,6 @@ pub fn periods_named(line: Line) -> List<Period> {
   }
 
   found
-}
-
-fn is_price(line: Line, number: Token) -> Bool {
-  ["£", "$", "€"].any(sign => line.text[..number.start].ends_with(sign))
 }
 
 table week_named(word: Str) -> Str {
