@@ -21,6 +21,7 @@ test "the same days and times may be put in other words" {
     ("Supper on Saturday 5 October at 7pm", "Harvest supper, 19:00 on 5th Oct 2019"),
     ("Supper 5 October, 7pm", "Supper 5 October, 7pm. Keep 5 October free, and come at 7pm"),
     ("Supper 5 October, names by 1 October", "Names by 1 October for the supper on 5 October"),
+    ("Supper 5 October, 7.30", "Harvest supper, 5 October at 7.30pm"),
     ("Supper on 5 October", "Harvest is on 5 October"),
     ("Tins are wanted", "The Sunday school wants tins in May"),
     ("The roof fund stands at £2000", "The roof fund stands at £2100"),
@@ -34,6 +35,7 @@ test "any other day or time keeps two apart" {
   (one, other) = each(
     ("Supper 5 October, 7pm", "Supper 12 October, 7pm"),
     ("Supper 5 October, 7pm", "Supper 5 October, 7.30pm"),
+    ("Supper 5 October, 7.30", "Supper 5 October, 8.30"),
     ("Supper 5 October, 7pm", "Supper 5 October, 7-9pm"),
     ("Supper 5 October, 7pm", "Supper 5 October"),
     ("Supper 5 October", "Supper"),
