@@ -18,6 +18,7 @@
 12. Running again with the new review.csv as my answers gives the same import.
 13. An entry that has grown is imported with its fullest wording, and the day that it first came out.
 14. A sum of money never dates anything.
+15. A time keeps announcements apart whether I write it "7.30" or "7:30".
 
 ## Other rules
 Reading
@@ -52,8 +53,9 @@ Dates and times
 - A date in the heading over an entry, such as "Mission week, 9/10/2019", is among the entry's dates if its year is known, and any guess about it is reported.
 - A day without its month, such as "Saturday 5th", isn't read as a date.
 - Without am or pm, 1 to 7 o'clock is after noon and 8 to 11 is before it, and that's reported. "11.30 Midnight Mass" is the half past eleven that's nearer to midnight, and the 2 of "2 and 4pm" is the last before 4pm. Those are reported too.
-- A chapter and verse after a book of the Bible, in full or in short, isn't a time.
-- An event's start is an `event_time` guess if it's in the hour from midnight, or follows "until", "by" or a number that may be a time.
+- A chapter and verse after a book of the Bible, in full or in short, isn't a time. That covers those that follow it after a semicolon or a dash, but not a figure with a colon after a reading with a point.
+- A figure such as "7.30" is no time if a point or a colon joins it to a number before it, a point to one after it, or "%" follows it.
+- An event's start is an `event_time` guess if it's in the hour from midnight, or follows "until", "by" or a number that may be a time. So is one such as "19.30" that doesn't follow "at", "from" or "until", unless one of the event's times has a `half_of_day` row.
 
 Cutting and classifying
 - A page is cut if its name, title or first heading says news or diary, if it's a dated issue, or if it has a news section or two dated parts. Any other page is one entry, and so is a page with one sermon.

@@ -114,7 +114,7 @@ test "a time is read alike with a point and a colon, and with a point is always 
 test "a sum, a reading, a date or a longer figure has no time in it" (figure: Figure) {
   others = [
     "£#", "£ #", "#€", "£#-#", "#%", "Luke #", "1 Sam. #", "Luke 9.51-#; #", "#.19", "#.2019",
-    "1.#", "2019.#", "#5", "10#", "10.1.#",
+    "1.#", "1:#", "2019.#", "#5", "10#", "10.1.#",
   ]
   for other in others {
     expect lines.parse("Study {other.replace("#", figure.text("."))}", none).times == []

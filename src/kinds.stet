@@ -447,10 +447,13 @@ fn with_time(schedule: Schedule, entry: [Passage], day: Spot?) -> Verdict {
   has_others = entry.any(
     each => each.line.times.any(other => other.time != start.time and end_time != other.time)
   )
+
+  // A guess at am or pm has a row already.
+  is_bare = start.is_bare and not entry.any(each => each.line.times.any(other => other.is_guessed))
   Verdict {
     kind: :event,
     schedule: Schedule { ..schedule, time: start.time, end_time },
-    doubts: if has_others or is_doubtful_start(line, start) {
+    doubts: if has_others or is_bare or is_doubtful_start(line, start) {
       [doubt(:event_time, entry[passage], passages.clock_text(start.time))]
     } else {
       []

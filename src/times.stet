@@ -4,7 +4,13 @@ import ./verses
 import ./tokens { Token, is_attached, is_range_word, number_at, text_at }
 
 // `first..after` are the tokens that it covers.
-pub data TimeMention { time: TimeOfDay, is_guessed: Bool, first: Int, after: Int }
+pub data TimeMention {
+  time: TimeOfDay,
+  is_guessed: Bool,  // It may be in the other half of the day.
+  first: Int,
+  after: Int,
+  is_bare: Bool = false,  // It may be no time at all, as "19.30" may be a price.
+}
 
 type Half = am | pm
 
@@ -48,11 +54,11 @@ pub fn time_at(line: [Token], first: Int) -> TimeMention? {
     return mention(hour, digits.minute, first, digits.after, is_guessed: is_unsure)
   }
 
-  before = text_at(line, first - 1)
+  is_bare = digits.separator == "." and text_at(line, first - 1) is not "at" | "from" | "until"
   is_on_the_hour = text_at(line, digits.after) == "o" and text_at(line, digits.after + 2) == "clock"
   is_time = match digits.separator {
     ":" => not verses.is_verse_at(line, first)
-    "." => before is "at" | "from" | "until"
+    "." => not (is_bare and (verses.is_verse_at(line, first) or is_in_longer_figure(line, first)))
     else => is_on_the_hour
   }
 
@@ -61,7 +67,13 @@ pub fn time_at(line: [Token], first: Int) -> TimeMention? {
   // Without am or pm, 1 to 7 o'clock is taken to be after noon, and 8 to 11 before it.
   is_guessed = 1 <= digits.hour <= 11 and not text_at(line, first).starts_with("0")
   hour = if is_guessed and digits.hour <= 7 { digits.hour + 12 } else { digits.hour }
-  mention(hour, digits.minute, first, digits.after, is_guessed)
+  TimeMention { ..try mention(hour, digits.minute, first, digits.after, is_guessed), is_bare }
+}
+
+// As the "10.19" of "5.10.19" and the "3.25" of "3.25%" are.
+fn is_in_longer_figure(line: [Token], first: Int) -> Bool {
+  (text_at(line, first - 1) is "." | ":" and tokens.joins_numbers(line, first - 1))
+    or text_at(line, first + 3) == "%"
 }
 
 fn mention(

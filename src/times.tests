@@ -23,5 +23,7 @@ test "a time without am or pm is a guess" {
 }
 
 test "prices, readings, dates and impossible times aren't times" {
-  expect times_in("from £7.50, John 3:16, from 5.10.19, 2.50 each, 25:00, 7:61pm, 13am") == []
+  expect times_in("from £7.50, John 3:16, from 5.10.19, £2.50 each, 25:00, 7:61pm, 13am") == []
 }
+
+test "a price with no sign can't be told from a time" { expect times_in("2.50 each") == ["14:50?"] }

@@ -1,4 +1,4 @@
-// Tells a chapter and verse of the Bible, such as "John 3:16", from a time of day.
+// Tells a chapter and verse of the Bible, such as "John 3:16" or "John 3.16", from a time of day.
 import ./tokens { Token, is_attached, text_at }
 
 const longest_reading = 24  // In tokens.
@@ -8,10 +8,15 @@ pub fn is_verse_at(line: [Token], at: Int) -> Bool {
   if follows_book(line, at) { return true }
   joint = text_at(line, at - 1)
   if not (joint == ";" or (joint == "-" and is_attached(line, at))) { return false }
+
+  // A colon after "Luke 10.25;" is no longer the reading's.
+  separator = text_at(line, at + 1)
   for first in reverse max(at - longest_reading, 0)..at {
     token = line[first]
-    if token.kind is not :number and token.text is not ":" | "-" | "," | ";" { break }
-    if follows_book(line, first) and text_at(line, first + 1) == ":" { return true }
+    is_separator = token.text == separator and tokens.joins_numbers(line, first)
+    if not (token.kind is :number or is_separator or token.text is ":" | "-" | "," | ";") { break }
+    next = text_at(line, first + 1)
+    if follows_book(line, first) and (next == ":" or next == separator) { return true }
   }
 
   false
