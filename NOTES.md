@@ -103,6 +103,8 @@ The date that an announcement stands under (README.md has the main rule)
 - What a date heading would make an event moves to a nearer dated line, even if it has no time or is regular. A line that only repeats the heading's day changes nothing.
 - A dated line also ends at a line that begins with a day but no month, such as "Sat 12th". It doesn't end at a date in the middle of a line.
 - Such a day keeps what follows it apart from what follows another, but makes no event. So does a date or a year in any heading over the entry, unless it's an issue's, or in the `<title>` of a page that isn't cut.
+- A weekday or a month is alone if only marks are beside it. If it's a heading, it reaches over lesser ones. It ends with a table only if it's in that table, and also ends at a line that's just a date.
+- A month alone reaches over days such as "Sat 12th". Of it and a dated line, the nearer counts, so an earlier dated line makes no event of what follows the month.
 - A section is a diary if its heading says "diary", "calendar", "events", "what's on" or "this week". In a dated sheet, so is a table whose rows begin with dates, as far as its last row. "This week" at the head of a sheet names the sheet.
 - Outside news, a time with no weekday isn't regular under any of these dates, so "Monthly quiz at 7pm" under two months is two notices. "Fridays" and "Mon-Fri" name a weekday, and "weekdays" doesn't.
 - "Tomorrow", "next Sunday" and another weekday are dates of an announcement's own. "Tonight" and the weekday that it stands under aren't. A deadline is one only in news.

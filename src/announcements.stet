@@ -432,6 +432,12 @@ fn particulars_of(
   has_implied_day =
     is_listed and days.is_empty() and not times.is_empty() and not kinds.is_regular(entry, context)
   if has_implied_day or kinds.has_relative_day(said, context) { days.push(:unknown) }
+  match kinds.lone_word_above(entry, context.setting) {
+    some(:weekday) => days.push(:unknown)
+    some(:month(month)) => days.push(:period("month {month}"))
+    none => {}
+  }
+
   unshown = footing.unshown.flat_map(above => unshown_days(above, issued))
   prove every passage in footing.unshown { has_dates(unshown, passage.line) }
   days.extend(unshown)

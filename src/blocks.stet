@@ -36,7 +36,13 @@ pub data Block {
   role: Role = :paragraph,
   step: Step? = none,
   is_in_landmark: Bool = false,  // It's inside a <nav> or a <footer>.
-  cell_count: Int = 0,           // How many cells have text, if it's a row of a data table.
+  cell_count: Int = 0,  // How many cells have text, if it's a row of a data table.
+  table: Int? = none,  // The innermost that it's in, of the tables in order of their ends.
+}
+
+// Whether the table that an earlier block is in has ended.
+pub fn Block.is_past_table_of(self, earlier: Block) -> Bool {
+  earlier.table is some(own) and (@table is not some(later) or later > own)
 }
 
 pub fn Block.text(self) -> Text { @spans.map(span => span.text).join("") }

@@ -3,7 +3,7 @@ import time
 import ./dates { DateMention, Order }
 import ./times { TimeMention }
 import ./tokens { Token }
-import ./years { PageDate }
+import ./years { PageDate, Weekday }
 
 pub data Line {
   text: Text,
@@ -85,6 +85,18 @@ pub fn Line.opening_day(self) -> Text {
   if @tokens.get(after)?.kind == :number and @times.first()?.first != after { after += 1 }
   if tokens.text_at(@tokens, after) is "st" | "nd" | "rd" | "th" { after += 1 }
   @excerpt(0, max(after, 1))
+}
+
+// The weekday that's alone on the line, or in the first cell of its row.
+pub fn Line.lone_weekday(self) -> Weekday? { tokens.weekday_at(@tokens, try @lone_word()) }
+
+// The same for a month.
+pub fn Line.lone_month(self) -> time.Month? { tokens.month_at(@tokens, try @lone_word()) }
+
+fn Line.lone_word(self) -> Int? {
+  at = try @tokens.find_where(token => token.kind is not :mark)
+  next = @tokens[at + 1..].first_where(token => token.kind is not :mark or token.text == "|")
+  if (next?.text else "|") == "|" { at } else { none }
 }
 
 // The "evening" of "Saturday evening, 5 October".

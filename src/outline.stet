@@ -1,5 +1,6 @@
 // Follows a page's headings, to find the date that each of its blocks stands under. This is apart
 // from cutting, since a date may be cut into one entry and still stand over the next.
+import time
 import ./cutting { Context, Item, Use, is_title, plain_rank }
 import ./headings { is_date, is_date_heading, stands_under }
 import ./lines { Line }
@@ -12,6 +13,9 @@ pub type Heading =
   | over(Text)
   | passed(Text)  // A title that's as prominent has come since, so it may have ended.
 
+// A weekday in news or a month in a diary, alone on a line or in a row's first cell.
+pub type LoneWord = weekday | month(time.Month)
+
 pub data Setting {
   is_news: Bool = false,
   is_diary: Bool = false,
@@ -19,13 +23,17 @@ pub data Setting {
   heading: Heading? = none,
   line: Text? = none,  // The date that begins a line or a row, nearer than the heading.
   day: Text? = none,   // The same for a day with no month, such as "Sat 12th".
+  lone_word: LoneWord? = none,
 }
 
 pub fn Setting.date(self) -> Text? {
   @line else if @heading is some(:over(text) | :passed(text)) { text } else { none }
 }
 
-pub fn Setting.is_in_doubt(self) -> Bool { @line is none and @heading is some(:passed(_)) }
+// Whether its date may have ended, at a title or at a nearer month.
+pub fn Setting.is_in_doubt(self) -> Bool {
+  (@line is none and @heading is some(:passed(_))) or @lone_word is some(:month(_))
+}
 
 // The dates that are in force, and the items that gave them.
 data Above {
@@ -46,7 +54,8 @@ type Outline {
   own_date: Int?,  // The item that gives a sheet its date.
   part: Part = Part {},
   above: Above = Above {},
-  above_diary: Above = Above {},  // It's set aside until the diary ends.
+  above_diary: Above = Above {},       // It's set aside until the diary ends.
+  lone_word: (LoneWord, Int)? = none,  // With the item that gave it.
 }
 
 // Returns a setting for each item.
@@ -104,6 +113,7 @@ fn Outline.step(edit self, items: [Item], at: Int, use: Use, part: Part) -> Sett
   is_rule = item.block.gap is :rule or use == :omitted(:decoration)
   if is_rule or item.line.starts_with_day() { @above.end_line() }
   if is_title(items, at) or use == :omitted(:page_date) { @close_above(items, at) }
+  if is_rule or use == :omitted(:page_date) or @ends_lone_word(items, at) { @lone_word = none }
   setting = Setting {
     is_news: part.is_news,
     is_diary: part.is_diary,
@@ -111,10 +121,38 @@ fn Outline.step(edit self, items: [Item], at: Int, use: Use, part: Part) -> Sett
     heading: @above.heading,
     line: @above.line,
     day: @above.day,
+    lone_word: @lone_word_in_force(),
   }
 
   @open_below(items, at, use)
+  if lone_word_of(item, part) is some(word) { @lone_word = (word, at) }
   setting
+}
+
+fn lone_word_of(item: Item, part: Part) -> LoneWord? {
+  if item.is_dateline { return none }
+  if part.is_news and item.line.lone_weekday() is not none { return :weekday }
+  if part.is_diary { :month(try item.line.lone_month()) } else { none }
+}
+
+// One that's a heading itself reaches over lesser headings.
+fn Outline.ends_lone_word(self, items: [Item], at: Int) -> Bool {
+  (item, first) = (items[at], items[(@lone_word else return false).1])
+  item.is_dateline
+    or lone_word_of(item, @part) is not none
+    or (is_title(items, at) and item.rank <= first.rank)
+    or item.block.is_past_table_of(first.block)
+}
+
+// A month says no more than a nearer dated line does.
+fn Outline.lone_word_in_force(self) -> LoneWord? {
+  (word, at) = try @lone_word
+  applies = match word {
+    :weekday => @part.is_news
+    :month(_) => @part.is_diary and (@above.line is none or @above.line_at < at)
+  }
+
+  if applies { word } else { none }
 }
 
 fn Outline.enter(edit self, part: Part) {

@@ -60,6 +60,9 @@ pub fn read(path: Str, source: Str) -> Page {
   steps = reader.lists.steps()
   for at, id in reader.steps { reader.page.blocks[at].step = id.map(each => steps[each]) }
 
+  ends = tables.positions(reader.closed_grids)
+  for at, cell in reader.cells { reader.page.blocks[at].table = ends.get(cell.start) }
+
   grids = reader.closed_grids + reader.outer_grids + [reader.grid]
   Page { ..reader.page, blocks: tables.join_rows(reader.page.blocks, reader.cells, grids) }
 }

@@ -44,6 +44,16 @@ pub fn join_rows(blocks: [Block], cells: [Cell], grids: [Grid]) -> List<Block> {
   joined
 }
 
+// The position of each cell's grid, by the cell's offset.
+pub fn positions(grids: [Grid]) -> Map<Int, Int> {
+  var found = Map<Int, Int>()
+  for at, grid in grids {
+    for slot in grid.rows.flat_map(row => row) { found[slot.start] = at }
+  }
+
+  found
+}
+
 // For each cell with text, its offset and how many empty cells come straight before it. A column
 // that's empty in every row is only a spacer, and doesn't count.
 fn Grid.gaps(self, with_text: Set<Int>) -> List<(Int, Int)> {

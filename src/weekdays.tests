@@ -119,3 +119,9 @@ test "of a month and a dated line, the nearer counts" {
   expect on_sheets("<h2>Diary</h2>{fair}<p>#{quiz}", "November", "December").of("Quiz")
     == ["notice", "notice"]
 }
+
+test "what's monthly is regular under a weekday, and one occasion under a month" {
+  source = "<p>#<p>Monthly quiz at 7pm"
+  expect on_sheets(source, "Tuesday", "Friday").of("quiz") == ["standing x2"]
+  expect on_sheets("<h2>Diary</h2>{source}", "May", "June").of("quiz") == ["notice", "notice"]
+}
