@@ -27,6 +27,7 @@ Reading
 - Comments, and hidden or struck-out text, are reported and not imported. Text that only a style sheet hides is imported.
 - A row of a data table becomes one line, with " | " between its cells. A row with several lines in a cell, or a long one, does so only if it has a cell that's just a time, or is one of several with a date in a later column.
 - In `html`, a row keeps each empty cell that lies between two with text, as in "First | | Ann", unless its column is empty in every row. A cell of spaces, or with only a picture, is empty. One that spans columns counts once for each, and a cell's text is in its first column. Titles, dates and merging don't see empty cells.
+- A link with no `</a>` ends at the next `<a>`, even one with no address, or with the element that it's in.
 - A link within the old site is rewritten as a path from its top, and reported.
 - The links of a date or a label that's left out are in its row's `outcome`. Those of furniture aren't listed.
 

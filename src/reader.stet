@@ -92,6 +92,7 @@ fn Reader.current(self) -> Element { @open.last() else Element {} }
 fn Reader.start(edit self, tag: html.Tag, offset: Int) {
   name = family(tag.name)
   if is_block_element(name) { @close_unended(name) }
+  if name == "a" and not tag.foreign { @close_link() }
   match name {
     "br" => @break_line()
     "hr" => @end_block(:rule)
@@ -172,6 +173,15 @@ fn Reader.close_unended(edit self, name: Str) {
   }
 
   if name is "li" | "tr" | "option" { @close_if_innermost(name) }
+}
+
+// As in a browser, the next <a> ends one that's still open, and leaves open whatever is inside it.
+fn Reader.close_link(edit self) {
+  if (@open_counts.get("a") else 0) == 0 { return }
+  at = @open.find_last_where(element => element.name == "a") else panic("it was counted")
+  _ = @open.remove(at)
+  @open_counts["a"] -= 1
+  for edit element in @open[at..] { element.link = none }
 }
 
 fn Reader.close_if_innermost(edit self, name: Str) {
