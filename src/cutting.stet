@@ -47,7 +47,8 @@ pub data Context {
   issue: Issue? = none,      // Only in a diary, whose `dateline` is always one of its own.
   // The day of a diary that it's under, if that may be a week's date.
   doubtful_sunday: Text? = none,
-  is_list_item: Bool = false,  // It was cut out of a list, as a weekly notice may be.
+  is_list_item: Bool = false,      // It was cut out of a list, as a weekly notice may be.
+  keeps_dated_line: Bool = false,  // Its titles don't end the day of a diary's dated line.
   setting: Setting = Setting {},
 }
 
@@ -84,6 +85,7 @@ type Cutter {
   dateline: Int? = none,   // The item that was the last dateline.
   labels: List<Int> = [],  // The items that head its section and those around it, outermost first.
   part: Part = Part {},
+  dated_line: Int? = none,  // The item in a diary that began an entry, while its day is in force.
   before_diary: Bookmark? = none,
 }
 
@@ -113,8 +115,11 @@ pub fn cut(
   var cutter = Cutter { context, is_weekly }, uses = List<Use>()
   for at, part in parts {
     cutter.enter(items, at, part)
+    cutter.follow_dated_line(items[at], at)
     uses.push(cutter.use_of(items, at))
     if edit uses[at] is :starts_entry(entry) {
+      if part.is_diary and is_dated_line(items[at]) { cutter.dated_line = at }
+      entry.keeps_dated_line = cutter.dated_line is not none
       entry.doubtful_sunday = cutter.doubtful_sunday(items, at)
       entry.dated_titles = cutter.dated_titles(items, order)
       entry.is_list_item = cutter.opens_with_own_item(items[at])
@@ -168,6 +173,39 @@ fn Cutter.enter(edit self, items: [Item], at: Int, part: Part) {
   }
 }
 
+fn is_dated_line(item: Item) -> Bool {
+  item.line.starts_with_date() and not headings.is_date_heading(item)
+}
+
+// Ends the day of a diary's dated line, and with it the entry of any title that's on that day.
+fn Cutter.follow_dated_line(edit self, item: Item, at: Int) {
+  dated = @dated_line else return
+  is_in_title = @opening is some(:title(_)) and @first > dated
+  if is_in_title and @is_after_title(at) { return }
+  is_other_day =
+    item.is_dateline or item.line.starts_with_day() or item.line.lone_month() is not none
+  if is_in_title and is_other_day { @opening = none }
+  if is_other_day or item.block.gap is :rule or item.line.is_decoration() or not @part.is_diary {
+    @dated_line = none
+  }
+}
+
+// Whether a title may be on the day of the dated line before it. If that line is under such a title
+// itself, the diary puts its titles first.
+fn Cutter.may_follow_date(self, items: [Item], at: Int) -> Bool {
+  is_timed_title(items, at) and not (@labels.last() is some(above) and is_timed_title(items, above))
+}
+
+// Whether it's a bold title whose next line has a time, and neither has a date.
+fn is_timed_title(items: [Item], at: Int) -> Bool {
+  (title, next) = (items[at], items.get(at + 1) else return false)
+  title.rank == bold_rank
+    and title.line.dates.is_empty()
+    and not title.line.is_generic()
+    and not next.line.times.is_empty()
+    and next.line.dates.is_empty()
+}
+
 fn Cutter.use_of(edit self, items: [Item], at: Int) -> Use {
   require 0 <= at < items.size
 
@@ -189,7 +227,7 @@ fn Cutter.use_of(edit self, items: [Item], at: Int) -> Use {
     return @start_if(@opening is none, :story, at)
   }
 
-  is_decoration = item.line.tokens.all(token => token.kind is :mark)
+  is_decoration = item.line.is_decoration()
   if is_one_sermon and @opening is not none {
     return if is_decoration { :omitted(:decoration) } else { :continues_entry }
   }
@@ -372,6 +410,7 @@ fn Cutter.use_of_title(edit self, items: [Item], at: Int) -> Use {
     if is_only_when or (is_in_head and is_subtitle) { return :continues_entry }
   }
 
+  if @dated_line is not none and not @may_follow_date(items, at) { @dated_line = none }
   if @labels.last() is some(label) and item.rank <= items[label].rank { @context.section = none }
   @labels.retain(label => items[label].rank < item.rank)
   if @dateline is some(last)
@@ -383,7 +422,9 @@ fn Cutter.use_of_title(edit self, items: [Item], at: Int) -> Use {
   }
 
   if @names_issue(items, at) { return :omitted(:label) }
-  is_section = if @context.sermon is not none {
+  is_section = if @dated_line is not none {
+    false
+  } else if @context.sermon is not none {
     labels.is_label_over_sermon(items, at, is_uncut: @context.kind is :single)
   } else if @context.holds_sermons {
     labels.is_label_among_sermons(items, at)

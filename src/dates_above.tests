@@ -108,7 +108,13 @@ test "a line of a diary is on the day of the dated line above" {
 }
 
 test "a dated line reaches as far as the next date, heading or rule" {
-  end = each("<hr>", "<p>* * *", "<h3>Visitors</h3>", "<p><b>Visitors</b>", "<p>Sat 12th - Fair")
+  end = each(
+    "<hr>",
+    "<p>* * *",
+    "<h3>Visitors</h3>",
+    "<p><b>Visitors</b><p>Come",
+    "<p>Sat 12th - Fair",
+  )
   days = ["5 October", "2 November"].map(day => "<hr>{day} 2019, 10am - Coffee{end}<p>Open at 9am")
   expect results([("diary.html", "<h1>Diary</h1>{days.join("")}")]).of("Open") == ["notice x2"]
 }

@@ -97,6 +97,12 @@ test "a title ends at whatever begins another day" {
   expect after_harvest("<p>Mass at 9am<p><b>Choir</b><p>At 6pm{next}") == ["event 2019-10-06 18:00"]
 }
 
+test "the line with the time may be bold, or name the weekday" {
+  line = each("<br><b>At 6pm</b><br>Come", "<p>Sunday, 6pm")
+  expect after_harvest("<p><b>Choir</b>{line}<p>Sunday 13 October 2019 - Dedication")
+    == ["event 2019-10-06 18:00"]
+}
+
 test "a title that's regular, has its own day or is past the line's reach isn't on that day" {
   next = "<p>Sunday 13 October 2019 - Dedication"
   expect after_harvest("<p><b>Choir</b><p>Every Friday at 6pm{next}") == ["standing"]

@@ -195,6 +195,8 @@ pub fn is_filler(word: Str) -> Bool {
       | "archive" | "from" | "to" | "pew"
 }
 
+pub fn Line.is_decoration(self) -> Bool { @tokens.all(token => token.kind is :mark) }
+
 // Whether the line says nothing of its own, as "Dates for your diary" doesn't.
 pub fn Line.is_generic(self) -> Bool {
   @tokens.all(token => token.kind is :mark or is_filler(token.text))

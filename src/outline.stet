@@ -56,6 +56,7 @@ type Outline {
   above: Above = Above {},
   above_diary: Above = Above {},       // It's set aside until the diary ends.
   lone_word: (LoneWord, Int)? = none,  // With the item that gave it.
+  keeps_line: Bool = false,            // The open entry's titles don't end the dated line.
 }
 
 // Returns a setting for each item.
@@ -112,7 +113,14 @@ fn Outline.step(edit self, items: [Item], at: Int, use: Use, part: Part) -> Sett
   @enter(part)
   is_rule = item.block.gap is :rule or use == :omitted(:decoration)
   if is_rule or item.line.starts_with_day() { @above.end_line() }
-  if is_title(items, at) or use == :omitted(:page_date) { @close_above(items, at) }
+  if use is not :continues_entry {
+    @keeps_line = use is :starts_entry(entry) and entry.keeps_dated_line
+  }
+
+  if (is_title(items, at) and not @keeps_line) or use == :omitted(:page_date) {
+    @close_above(items, at)
+  }
+
   if is_rule or use == :omitted(:page_date) or @ends_lone_word(items, at) { @lone_word = none }
   setting = Setting {
     is_news: part.is_news,
