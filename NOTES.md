@@ -40,6 +40,7 @@ Furniture
 Dates and times
 - A page's date is the most exact of those in its file name, a heading that names an issue, and a title that no other page shares. On a tie they count in that order, and a conflict is reported. Failing those, it's the "last updated" line. A file's own time is never used.
 - A "last updated" or "posted" line has only those words, its date, and perhaps who wrote it. "Update: now on 12 October" is an announcement. A copyright or webmaster's line that says "last updated" before its date is such a line too. In a longer line, a date straight after "updated" or an opening "posted" is no event's day.
+- A line that dates the next newsletter, magazine, bulletin, sheet or the like is read as if it said "issue". It's an announcement, and dates nothing else. That covers "next month's parish magazine", and a title such as "Next newsletter" straight over a plain date. "Notices for next Sunday" still dates what follows.
 - On a page that covers years, "the page's date" is the date that the page puts on that part of itself, if there is one.
 - A date's weekday stands straight before it, before it with only "morning", "afternoon", "evening" or "night" and perhaps a comma between, or alone in round or square brackets straight after it. If there's one on each side, the first counts. After a range or a list of days, the brackets are the last day's.
 - "Sunday morning, 6 October" is a date heading like any other, and keeps what's under it apart from what's under "Sunday evening, 6 October".

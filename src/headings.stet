@@ -4,7 +4,7 @@ import ./lines { Line }
 import ./wording
 import ./years { PageDate }
 
-pub fn heads_news(line: Line) -> Bool { line.has_word(word => lines.is_news_word(word)) }
+pub fn heads_news(line: Line) -> Bool { line.is_called(word => lines.is_news_word(word)) }
 
 pub fn heads_diary(line: Line) -> Bool { wording.heads_diary(line) and not heads_news(line) }
 

@@ -12,6 +12,7 @@ pub fn is_label(items: [Item], at: Int) -> Bool {
 // Whether its words show that, or what stands between it and the next title.
 pub fn heads_entries(items: [Item], at: Int) -> Bool {
   item = items[at]
+  if titles_next_issue(items, at) { return false }
   if item.line.is_generic() or (at == 0 and item.line.names_news()) { return true }
 
   // A diary may have just one date left in it, but "A date for your diary" is a title.
@@ -35,7 +36,16 @@ pub fn heads_entries(items: [Item], at: Int) -> Bool {
   heads_titles or datelines >= 2 or dated_lines >= 2
 }
 
-// The same on a page of sermons, where "Good news" is a title, and a letter may list some dates.
+// As "Next newsletter" does over its date. "Next week's notices" may well be over those.
+fn titles_next_issue(items: [Item], at: Int) -> Bool {
+  (title, next) = (items[at].line, items.get(at + 1) else return false)
+  title.names_next_issue()
+    and not title.has_word(word => word is "week" | "month")
+    and next.is_dateline
+    and next.rank == plain_rank
+}
+
+// A label on a page of sermons, where "Good news" is a title, and a letter may list some dates.
 pub fn is_label_among_sermons(page: [Item], at: Int) -> Bool {
   // A letter may end with its date.
   items = if page.last()?.is_dateline == true { page[..page.size - 1] } else { page }

@@ -173,11 +173,45 @@ pub fn is_news_word(word: Str) -> Bool {
 
 pub fn is_diary_word(word: Str) -> Bool { word is "diary" | "calendar" | "events" | "whatson" }
 
+const longest_issue_name = 5  // In tokens, as in "month's parish magazine".
+
+// Whether the word at `at` names an issue that's still to come, as in "next month's magazine".
+fn Line.is_next_issue_at(self, at: Int) -> Bool {
+  if not is_news_word(@tokens[at].text) { return false }
+  @tokens[max(at - longest_issue_name, 0)..at].last_where(token => {
+    token.text == "next"
+      or not (is_filler(token.text) or token.text is "'" | "sunday" | "issue" | "edition")
+  })?.text == "next"
+}
+
+pub fn Line.names_next_issue(self) -> Bool {
+  for at in 0..@tokens.size {
+    if @is_next_issue_at(at) { return true }
+  }
+
+  false
+}
+
+fn Line.has_date(self) -> Bool { not @dates.is_empty() or @page_date() is not none }
+
+// As "Next newsletter: 6 October" does. That's an announcement, and its date isn't its page's.
+pub fn Line.dates_next_issue(self) -> Bool { @names_next_issue() and @has_date() }
+
+// Whether the line has such a word, apart from the name of a next issue that it dates.
+pub fn Line.is_called(self, is_wanted: fn(Str) -> Bool) -> Bool {
+  skips_next = @dates_next_issue()
+  for at, token in @tokens {
+    if is_wanted(token.text) and not (skips_next and @is_next_issue_at(at)) { return true }
+  }
+
+  false
+}
+
 // Whether the line names a list of announcements, as "Parish News" and "What's on" do.
-pub fn Line.names_news(self) -> Bool { @has_word(word => is_news_word(word)) or @names_diary() }
+pub fn Line.names_news(self) -> Bool { @is_called(word => is_news_word(word)) or @names_diary() }
 
 // Whether a date in the line would be that of an issue, as in "Notices for" or "Week beginning".
-pub fn Line.names_issue(self) -> Bool { @has_word(word => is_news_word(word) or word == "week") }
+pub fn Line.names_issue(self) -> Bool { @is_called(word => is_news_word(word) or word == "week") }
 
 pub fn Line.names_diary(self) -> Bool {
   words = @other_words().map(word => word.text).join(" ")
@@ -204,13 +238,13 @@ pub fn Line.is_generic(self) -> Bool {
 
 // Whether the line says more than when something is, as "5 May - Walk" does.
 pub fn Line.has_own_words(self) -> Bool {
-  @other_words().any(word => not is_filler(word.text) and word.text != "at")
+  @other_words().any(word => not is_filler(word.text) and word.text != "at") or @dates_next_issue()
 }
 
 // Whether the line only dates what follows it, as "Notices for 10 March", "March 2019" and "Third
 // Sunday of Lent, 24 March" do.
 pub fn Line.is_dateline(self) -> Bool {
-  if not @times.is_empty() { return false }
+  if not @times.is_empty() or @names_next_issue() { return false }
   words = @other_words().filter(word => not is_filler(word.text))
   if @dates.first() is some(date) {
     return (date.written.year is none or is_web_age(date.written.year))
@@ -228,7 +262,7 @@ pub fn Line.is_dateline(self) -> Bool {
 pub fn Line.names_feast(self) -> Bool {
   @tokens.all(
     token => token.kind is not :word or is_filler(token.text) or is_liturgical(token.text)
-  )
+  ) and not @dates_next_issue()
 }
 
 fn names_sunday(words: [Token]) -> Bool {
@@ -256,7 +290,7 @@ const words_in_stamp = 8
 
 // "Update: now on 12 October" opens as a stamp does, but has something of its own to say.
 pub fn Line.stamp(self) -> Stamp? {
-  if @dates.is_empty() and @page_date() is none { return none }
+  if not @has_date() { return none }
   if @is_dated_footer() { return :updated }
   words = @other_words()
   at = try words.find_where(

@@ -130,7 +130,7 @@ fn kind_of(
 
   // The heading knows best, since a diary may be kept in the news folder.
   for name in (heading + [path, title else ""]).map(text => lines.parse(text, order)) {
-    if name.has_word(word => lines.is_news_word(word)) { return :news }
+    if headings.heads_news(name) { return :news }
     if name.names_diary() { return :diary }
   }
 

@@ -79,7 +79,7 @@ fn says_sermons(line: Line) -> Bool {
 }
 
 fn says_notices(line: Line) -> Bool {
-  line.has_word(word => {
+  line.is_called(word => {
     word is "notice" | "notices" | "sheet" | "sheets" | "newsletter" | "newsletters" | "bulletin"
       | "bulletins"
   })

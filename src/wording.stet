@@ -73,6 +73,7 @@ pub fn names_gathering(line: Line) -> Bool {
 
 // Whether the line, apart from its date, names a day of the church's year and says nothing else.
 pub fn is_feast(line: Line) -> Bool {
+  if line.dates_next_issue() { return false }
   words = line.other_words().filter(word => word.kind is :word and not lines.is_filler(word.text))
   is_saint = words.size == 2 and words[0].text is "st" | "saint"
   is_saint or (not words.is_empty() and words.all(word => is_feast_word(word.text)))
