@@ -22,6 +22,7 @@ test "the same days and times may be put in other words" {
     ("Supper 5 October, 7pm", "Supper 5 October, 7pm. Keep 5 October free, and come at 7pm"),
     ("Supper 5 October, names by 1 October", "Names by 1 October for the supper on 5 October"),
     ("Supper 5 October, 7.30", "Harvest supper, 5 October at 7.30pm"),
+    ("Supper Sat 5 October, names by 18 September", "Names by 18 September for Sat 5 October"),
     ("Supper on 5 October", "Harvest is on 5 October"),
     ("Tins are wanted", "The Sunday school wants tins in May"),
     ("The roof fund stands at £2000", "The roof fund stands at £2100"),
