@@ -65,6 +65,15 @@ pub type Announcement {
   claim are_read_in(@text + @cited, @particulars.days)
   claim has_doubts_of(@doubts, @text) and has_doubts_of(@doubts, @cited)
 
+// Sets the year that tells the day at `index` from others, if that's a date with no year.
+pub fn Announcement.set_unknown_year(edit self, index: Int, year: Int) {
+  claim @blocks == old @blocks
+
+  if @particulars.days[index] is :next_after_issue(_, month, day) {
+    @particulars.days[index] = :next_after_issue(year, month, day)
+  }
+}
+
 spec fn are_read_in(all: [Passage], days: [Day]) -> Bool {
   every day in days {
     if day is :known(date) { is_read_in(all, date) }

@@ -6,6 +6,7 @@ import ./dates { Order }
 import ./doubts { Doubt }
 import ./growing
 import ./merging { Entry, times_held }
+import ./passing
 import ./planning
 import ./reader { Page }
 
@@ -63,6 +64,7 @@ pub fn migrate(pages: [Page], order: Order?) -> Migration {
     omitted.extend(piles.omitted)
   }
 
+  passing.keep_years(edit found)
   runs = merging.merge(found)
   Migration {
     runs: proof_only(runs),

@@ -130,7 +130,7 @@ fn has_same_days(one: Occasion, other: Occasion) -> Bool {
     and (one.days == other.days or (one.times.size <= 1 and Set.of(one.days) == Set.of(other.days)))
 }
 
-const half_year = 183  // In days.
+pub const half_year = 183  // In days.
 
 // "Carols on Christmas Eve at 4pm" is on another day each year, though it has no date.
 fn is_another_year(one: (Date, Date), other: (Date, Date)) -> Bool {
