@@ -110,7 +110,7 @@ The date that an announcement stands under (README.md has the main rule)
 - A month alone reaches over days such as "Sat 12th". Of it and a dated line, the nearer counts, so an earlier dated line makes no event of what follows the month.
 - A section is a diary if its heading says "diary", "calendar", "events", "what's on" or "this week". In a dated sheet, so is a table whose rows begin with dates, as far as its last row. "This week" at the head of a sheet names the sheet.
 - A bold title that's on a dated line's day has no date itself, and isn't a general heading such as "Coming up". Other lines and other such titles may come between. Its entry ends at the next line that begins with a day, or is just a date or a month. If the dated line is itself under such a title, the diary puts its titles first.
-- Outside news, a time with no weekday isn't regular under any of these dates, so "Monthly quiz at 7pm" under two months is two notices. "Fridays" and "Mon-Fri" name a weekday, and "weekdays" doesn't.
+- Outside news, a time with no weekday isn't regular under any of these dates, so "Monthly quiz at 7pm" under two months is two notices. Under a month with no year, only what says "monthly" or "month" stops being regular. "Fridays" and "Mon-Fri" name a weekday, and "weekdays" doesn't.
 - "Tomorrow", "next Sunday" and another weekday are dates of an announcement's own. "Tonight" and the weekday that it stands under aren't. A deadline is one only in news.
 
 Merging

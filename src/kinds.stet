@@ -104,10 +104,8 @@ fn may_be_occasion(entry: [Passage], setting: Setting) -> Bool {
 // Whether a date stands over an entry's time, even one that was cut into the entry itself.
 fn is_under_date(entry: [Passage], context: Context) -> Bool {
   setting = context.setting
-  if setting.date() is not none or setting.day is not none or setting.lone_word is not none {
-    return true
-  }
-
+  if setting.date() is not none or setting.day is not none { return true }
+  if lone_word_above(entry, setting) is not none { return true }
   untimed = entry[..entry.find_where(passage => not passage.line.times.is_empty()) else 0]
   if untimed.any(passage => passage.line.starts_with_date()) { return true }
 
@@ -342,10 +340,12 @@ pub inline fn takes_date_above(entry: [Passage], setting: Setting) -> Bool {
   not (is_dated or is_weekly_news or (recurs(entry) and not may_be_occasion(entry, setting)))
 }
 
-// The weekday or the month above an entry, if the entry belongs to it. That takes a time.
+// The weekday or the month above an entry, if the entry belongs to it. That takes a time. Of
+// what's regular, only what's monthly can be one month's.
 pub fn lone_word_above(entry: [Passage], setting: Setting) -> LoneWord? {
   word = try setting.lone_word
-  if has_time(entry) and takes_date_above(entry, setting) { word } else { none }
+  is_once = not recurs(entry) or entry.any(passage => wording.is_monthly(passage.line))
+  if is_once and has_time(entry) and takes_date_above(entry, setting) { word } else { none }
 }
 
 // The event that an entry is by belonging to the date `above`, unless `verdict` has it as one.

@@ -121,7 +121,7 @@ fn Outline.step(edit self, items: [Item], at: Int, use: Use, part: Part) -> Sett
     @close_above(items, at)
   }
 
-  if is_rule or use == :omitted(:page_date) or @ends_lone_word(items, at) { @lone_word = none }
+  if is_rule or @ends_lone_word(items, at) { @lone_word = none }
   setting = Setting {
     is_news: part.is_news,
     is_diary: part.is_diary,

@@ -125,3 +125,13 @@ test "what's monthly is regular under a weekday, and one occasion under a month"
   expect on_sheets(source, "Tuesday", "Friday").of("quiz") == ["standing x2"]
   expect on_sheets("<h2>Diary</h2>{source}", "May", "June").of("quiz") == ["notice", "notice"]
 }
+
+test "what's daily or weekly still merges under another month" {
+  source = "<h2>Diary</h2><p>#<p>We open {each("daily", "weekly", "every morning")} at 9am"
+  expect on_sheets(source, "May", "June").of("We open") == ["standing x2"]
+}
+
+test "a last-updated line doesn't end a weekday's reach" {
+  source = "<p>#<p>Last updated 3 May 2019<p>Funeral at 2pm"
+  expect on_sheets(source, "Tuesday", "Friday").of("Funeral") == ["notice", "notice"]
+}

@@ -140,6 +140,8 @@ pub fn recurs(line: Line) -> Bool {
   false
 }
 
+pub fn is_monthly(line: Line) -> Bool { line.has_word(word => word is "monthly" | "month") }
+
 fn is_plural_day(word: Str) -> Bool {
   word.ends_with("days") and tokens.weekday_named(word.trim_suffix("s")) is not none
 }
