@@ -120,3 +120,17 @@ awk 'BEGIN {
 grep -qF 'Read 305 pages, and merged 37,800 repeats.' summary
 grep -qF 'Notices: 25,002. Events: 0. Standing information: 0.' summary
 test "$(grep -c '^merged,merged,Rota,Do look! And sign.,' growing-out/review.csv)" = 12500
+
+# 50,000 each of unclosed links, sums, times with a point, lone weekdays, titles after dated lines,
+# next issues, and dates with no year beside full ones.
+mkdir misread
+repeat '<a href=x><b><div>x' > misread/links.html
+repeat '£2013.10-7.30, Luke 1.10;' > misread/news-sums.html
+{ echo '<p>'; repeat '* '; echo Tuesday; repeat '<table><tr><td>Mass 7.30</table>'; } > misread/news.html
+repeat '<p>5 May 2018 - Fair<p><b>Evensong</b><p>At 6pm' > misread/diary.html
+{ echo '<p><b>'; repeat 'next magazine '; echo '2018'; } > misread/next.html
+{ echo '<p>Supper'; repeat ' 5 May 2018 or 3 June;'; } > misread/2018-04-29.html
+"$PROGRAM" misread misread-out > summary
+grep -qF 'Read 6 pages' summary
+test "$(grep -c '^"mass-7-30.*,"notice",' misread-out/import.csv)" = 50000
+test "$(grep -c '^"evensong.*,"2018-05-05","","18:00",' misread-out/import.csv)" = 1
