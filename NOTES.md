@@ -19,7 +19,7 @@
 13. An entry that has grown is imported with its fullest wording, and the day that it first came out.
 14. A sum of money never dates anything.
 15. A time keeps announcements apart whether I write it "7.30" or "7:30".
-16. Where repeats share a date whose year is known, another date's passing doesn't part them.
+16. Where repeats share a date whose year is known, another date's passing doesn't part them, apart from the cases under "Merging".
 
 ## Other rules
 Reading
@@ -120,6 +120,8 @@ Merging
 - A repeat with no full date isn't merged after a pause of over 45 days, unless it's standing information.
 - What's dated only by a year repeats anything from that year, and counts as appearing on 31 December. So the same notice on two years' pages is two entries.
 - A date whose year is unknown is merged only between dated issues. It's taken for the next such day after its issue, but stays the same day once it has passed if the announcement has a full date, in it or above it. That holds for growing and for `merge` too. Since rule 2 comes first, it doesn't hold after a pause of over six months, once all of the full dates are past.
+- What looks back, as "thanks" does, is an event only until its own day. Its later repeats are a notice, and so another entry.
+- A weekday fills in a past date's year for only six months, so a repeat later than that is another entry.
 - Entries that share a title but weren't merged are reported, unless they're events on different days.
 
 Growing (README.md has the main rule)
