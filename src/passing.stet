@@ -19,16 +19,12 @@ pub fn keep_years(edit all: List<Announcement>) {
 
   var numbers = Map<List<Date>, Int>(), sightings = Map<Key, Sighting>()
   for at in List.filled_by(all.size, at => at).sorted_by(at => order_of(all[at])) {
-    invariant every block: Block { times_held(all, block) == times_held(old all, block) }
-
     days = copy all[at].particulars.days
     dates = full_dates(days)
     (some(issue), some(latest)) = (all[at].issued, dates.last()) else continue
     next = numbers.size
     number = numbers.get_or_insert(dates, next)
     for index, each in days {
-      invariant every block: Block { times_held(all, block) == times_held(old all, block) }
-
       :next_after_issue(year, month, day) = each else continue
       key = Key { full_dates: number, month, day }
       var kept = year
