@@ -70,6 +70,8 @@ fn Figure.text(self, mark: Str) -> Text {
   "{@hour.zero_pad(if @is_padded { 2 } else { 1 })}{mark}{@minute.zero_pad(2)}"
 }
 
+fn Figure.is_time(self) -> Bool { @hour < 24 and @minute < 60 }
+
 fn on_two_pages(place: Place, text: Str) -> Results {
   pages = ["15", "22"].map(
     day => (place.path.replace("#", day), place.markup.replace("#", day).replace("@", text))
@@ -95,7 +97,9 @@ test "a time is read alike with a point and a colon, and with a point is always 
   second: Figure,
 ) {
   found = [".", ":"].map(mark => {
-    text = phrases[phrase].replace("#", first.text(mark)).replace("%", second.text(mark))
+    // Only a time is written both ways. Any other number before a start may make that a guess.
+    figures = [first, second].map(each => each.text(if each.is_time() { mark } else { ":" }))
+    text = phrases[phrase].replace("#", figures[0]).replace("%", figures[1])
     on_two_pages(place, text.replace("20:10", "20{mark}10"))
   })
 
@@ -109,6 +113,16 @@ test "a time is read alike with a point and a colon, and with a point is always 
       expect topics.sorted() == (usual + ["event_time"]).sorted()
     }
   }
+}
+
+test "a figure with a point is a time just if a clock can show it" (figure: Figure) {
+  expect lines.parse("Mass {figure.text(".")}", none).times.is_empty() != figure.is_time()
+}
+
+test "a start after a figure that's no time has the same rows either way" {
+  before = each("24.00,", "Luke 10.25, ")
+  found = [".", ":"].map(mark => on_two_pages(:row, "Mass {before}1{mark}00"))
+  expect found[0].rows.map(row => row.finding.topic) == found[1].rows.map(row => row.finding.topic)
 }
 
 test "a sum, a reading, a date or a longer figure has no time in it" (figure: Figure) {
