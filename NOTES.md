@@ -1,8 +1,5 @@
 # Notes
 
-## Open questions
-1. **May a notice grow by a sentence that gives another date or time?** Today it doesn't, since rule 2 comes first. So "Supper at 7pm." and "Supper at 7pm. Doors open at 6.30pm." stay two entries, and the shorter can be dropped.
-
 ## Rules that must always hold
 1. None of my text is lost. Every block is in an entry, is recognized as site furniture, or is reported, whatever I answer.
 2. Announcements that differ in a date or a time are never merged, also where the date stands above them or is in words that were added, and whatever I answer.
