@@ -500,3 +500,14 @@ test "an event's day is a guess just if it's under a Sunday in the style of its 
   expect found.texts_of("event_day").sorted() == guessed.sorted()
   expect found.count("event_day") == guessed.size
 }
+
+test "an event's row names a guessed day before a Sunday that's only like its week's date" {
+  week = "<h2>Sunday 15 September 2019</h2><p>Tins.<p>Jars."
+  found = results([
+    ("news.html", "<h1>News</h1>{week}<h2>Diary</h2><h2>Sunday 6 October 2019</h2><p>Quiz at 7pm"),
+    ("z.html", "<h2>Sunday 6 October 2019</h2><p>QUIZ at 7pm<h2>Sunday 13 October 2019</h2>Tea"),
+  ])
+  rows = found.rows.filter(row => row.finding.topic == "event_day")
+  expect rows.map(row => "{row.finding.text}: {row.places.join(" ")}")
+    == ["QUIZ at 7pm: z.html:1 news.html:1"]
+}

@@ -1,5 +1,5 @@
 // Bold titles among a diary's dated lines, from the markup to the results.
-import ./results { parish }
+import ./results { parish, results }
 
 test "a bold Evensong after each of two dated lines is on that line's day" {
   evensong = "<p><b>Evensong</b></p><p>At 6pm in the chancel</p>"
@@ -117,4 +117,16 @@ test "a title that comes first may have several days under it" {
   quiz = "<p><b>Quiz</b><p>At 8pm<p>19 October 2019 in the hall"
   expect parish([("diary.html", "<h1>Diary</h1>{talks}{quiz}")]).of("Quiz")
     == ["event 2019-10-19 20:00"]
+}
+
+test "a title and its time take the dated line below, if there's none above" {
+  source = """
+    <h1>Diary</h1>
+    <p><b>Quiz</b></p><p>At 7pm</p><p>Saturday 5 October 2019 in the hall</p>
+    <p><b>Evensong</b></p><p>At 6pm</p><p>Sunday 13 October 2019 in the chancel</p>
+    """
+  found = results([("diary.html", source)])
+  expect found.of("Quiz") == ["event 2019-10-05 19:00"]
+  expect found.of("Evensong") == ["event 2019-10-13 18:00"]
+  expect found.totals() == (0, 2, 0, 1)
 }

@@ -127,3 +127,18 @@ test "no cell of either file is a formula, whatever it begins with" {
 
 const other_separators = ascii_set(";\t\r\n")
 const padding = ascii_set(" \"")
+
+test "what readers couldn't see, or what could run, is left out of a page and listed" {
+  source = """
+    <h1>Our hall</h1>
+    <script>go()</script>
+    <!-- Ask Tom -->
+    <p>It seats <s>60</s> 80. <img src="hall.jpg"></p>
+    <p hidden>Draft</p>
+    <p>See <a href="fees.pdf">the fees</a> or <a href="javascript:go()">book</a>.</p>
+    """
+  found = results([("hall.html", source)])
+  expect found.entries.map(entry => entry.html)
+    == ["<p>It seats 80.</p><p>See <a href='/fees.pdf'>the fees</a> or book.</p>"]
+  expect found.totals() == (0, 0, 1, 7)
+}

@@ -132,3 +132,21 @@ test "nothing is written if my answers can't be read or used" with scenarios {
     expect read_file("out/review.csv") is none
   })
 }
+
+test "--dates holds for every date of the site" with scenarios {
+  with_site(() => {
+    write_file(
+      "us/news.html",
+      "<h1>News</h1><h3>Quiz</h3><p>5/3/2019 at 7pm</p><h3>Walk</h3><p>6/4/2019 at 2pm</p>",
+    )
+    stdout = """
+      Read 1 page, and merged 0 repeats.
+      Notices: 0. Events: 2. Standing information: 0.
+      review.csv has 1 row, with the most important first.
+
+      """
+    expect run_command("us out --dates month-first") == CommandResult { stdout }
+    expect csv.rows(output("import.csv"), ',')[1..].map(row => row[5])
+      == ["2019-05-03", "2019-06-04"]
+  })
+}

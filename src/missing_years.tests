@@ -159,3 +159,15 @@ test "a year after the brackets is stated, and a time after a part of the day is
   expect talk_on("5 October (Saturday) 2013") == talk_on("Saturday 5 October 2013")
   expect not talk_on("October 5 2019, or October 6, Monday evening 7pm").contains("year_filled")
 }
+
+test "a December sheet dates only the January day whose weekday agrees" {
+  source = """
+    <h1>Notices</h1>
+    <h3>Carols</h3><p>Sunday 5 January at 4pm</p>
+    <h3>Party</h3><p>Saturday 5 January at 3pm</p>
+    <h3>Walk</h3><p>30 February 2020 at 2pm</p>
+    """
+  found = results([("notices/2019-12-22.html", source)])
+  expect found.of("") == ["event 2020-01-05 16:00", "event 15:00", "event 14:00"]
+  expect found.totals() == (0, 3, 0, 5)
+}

@@ -235,3 +235,14 @@ test "what stands under the morning and the evening of one day is two entries" {
   parts = ["morning", "evening"].map(part => "<h2>Sunday {part}, 6 October 2019</h2><p>Communion")
   expect results([(each("services.html", "diary.html"), parts.join(""))]).of("Communion").size == 2
 }
+
+test "on the pages of two years, only what's regular is merged" {
+  both =
+    "<h1>News</h1><h3>Carols</h3><p>On Christmas Eve at 4pm.<h3>Choir</h3><p>Every Thursday at 7pm."
+  found = results([
+    ("news2013.html", "{both}<h3>Roof</h3><p>It leaks."),
+    ("news2019.html", "{both}<h3>Bells</h3><p>They are back."),
+  ])
+  expect found.of("Carols") == ["notice", "notice"] and found.of("Choir") == ["standing x2"]
+  expect found.totals() == (4, 0, 1, 8)
+}

@@ -222,3 +222,17 @@ test "each notice is one entry, however each of its sheets is headed" (
   quizzes = if weeks.any(week => week.has_diary) { 1 } else { 0 }
   expect found.of("Quiz").size == quizzes and found.entries.size == sundays_of.size + quizzes + 1
 }
+
+test "under a week's date in news, a season's Sunday is its name, and another feast is a title" {
+  source = """
+    <h1>News</h1>
+    <h2>Sunday 6 October 2019</h2><h3>Harvest</h3>
+    <p>Tins are wanted.</p><p>Jars are wanted too.</p>
+    <h2>Sunday 1 December 2019</h2><h3>First Sunday of Advent</h3>
+    <p>Candles are in the porch.</p><p>The gate is mended.</p>
+    """
+  found = results([("news.html", source)])
+  expect found.entries.map(entry => entry.title)
+    == ["Harvest", "Candles are in the porch", "The gate is mended"]
+  expect found.totals() == (3, 0, 0, 6)
+}
