@@ -7,6 +7,7 @@ import ./dates { Order }
 import ./doubts { Doubt }
 import ./headings { heads_news }
 import ./kinds { Kind, Schedule, Verdict }
+import ./layout
 import ./lines { Line }
 import ./passages { Passage, is_read_in }
 import ./sentences { Phrasing }
@@ -554,9 +555,9 @@ fn title_of(entry: [Passage], context: Context) -> (Text, Bool, List<Doubt>) {
 fn later_title(entry: [Passage]) -> Text? {
   top = entry.first_items(sheets.longest_head)
   text = top.find_where(each => each.line.text.ends_with(".") or each.line.text.ends_with(","))
-  above = min(cutting.rank_of(entry[0].block), cutting.bold_rank)
+  above = min(layout.rank_of(entry[0].block), layout.bold_rank)
   top[..text else top.size].first_where(
-    each => cutting.rank_of(each.block) < above and each.line.dates.is_empty()
+    each => layout.rank_of(each.block) < above and each.line.dates.is_empty()
   )?.line.text
 }
 

@@ -2,13 +2,14 @@
 import time { Date }
 import ./blocks { Block, Omission }
 import ./dates { Order }
-import ./headings
+import ./labels
+import ./layout { Item, bold_rank, is_title, items_of, plain_rank }
 import ./lines { Line }
 import ./outline { Setting }
+import ./own_dates
 import ./page_dates
 import ./sections { Part }
 import ./years { PageDate }
-import ./labels
 
 pub type PageKind =
   | single  // It's about one thing, and isn't cut.
@@ -59,18 +60,6 @@ pub fn Context.issue_date(self) -> PageDate? {
 
 pub type Use = furniture | omitted(Omission) | starts_entry(Context) | continues_entry
 
-// A block that isn't furniture. A lower rank is a more prominent style.
-pub data Item {
-  block: Block,
-  line: Line,
-  rank: Int,
-  is_dateline: Bool,
-  is_sheet_date: Bool = false,  // It's known to head a sheet, whatever is beside it or under it.
-}
-
-pub const bold_rank = 7
-pub const plain_rank = 8
-
 // How the entry that's being read began.
 type Opening =
   | title(Int)  // With a heading of this rank.
@@ -105,7 +94,7 @@ pub fn cut(
   }
 
   if context.kind is :news and not context.holds_sermons {
-    headings.mark_sheet_head(edit items, context.issue_date())
+    own_dates.mark_sheet_head(edit items, context.issue_date())
   }
 
   parts = sections.parts(items, context)
@@ -131,18 +120,6 @@ pub fn cut(
   }
 
   uses
-}
-
-pub fn items_of(content: [Block], order: Order?) -> List<Item> {
-  content.map(block => {
-    line = lines.parse(block.text(), order)
-    Item { block, rank: rank_of(block), is_dateline: line.is_dateline(), line }
-  })
-}
-
-pub fn rank_of(block: Block) -> Int {
-  if block.role is :heading(level) { return level }
-  if block.looks_like_heading() { bold_rank } else { plain_rank }
 }
 
 // Sets the dateline above a diary aside, for as long as the diary lasts.
@@ -174,7 +151,7 @@ fn Cutter.enter(edit self, items: [Item], at: Int, part: Part) {
 }
 
 fn is_dated_line(item: Item) -> Bool {
-  item.line.starts_with_date() and not headings.is_date_heading(item)
+  item.line.starts_with_date() and not layout.is_date_heading(item)
 }
 
 // Ends the day of a diary's dated line, and with it the entry of any title that's on that day.
@@ -261,7 +238,7 @@ fn Cutter.doubtful_sunday(self, items: [Item], at: Int) -> Text? {
   is_like_week =
     day.rank == week.rank and day.line.times.is_empty() and not week.line.dates.is_empty()
   is_in_force = is_day or @context.dateline is not none
-  if is_in_force and is_like_week and headings.is_sunday(day) { day.line.text } else { none }
+  if is_in_force and is_like_week and layout.is_sunday(day) { day.line.text } else { none }
 }
 
 // Whether an item of a list begins an entry of its own, and not a page or a story that has the
@@ -384,17 +361,6 @@ fn Cutter.names_issue(self, items: [Item], at: Int) -> Bool {
   item = items[at]
   is_joined = item.block.gap is :line_break and items.get(at + 1)?.block.gap != :line_break
   @dateline == at - 1 and @is_in_notices() and (is_joined or item.line.names_feast())
-}
-
-// A bold line is a title only if something stands under it. "All welcome!" often isn't.
-pub fn is_title(items: [Item], at: Int) -> Bool {
-  if items[at].rank != bold_rank { return items[at].rank < bold_rank }
-  if items[at].line.is_generic() { return true }
-  next = items.get(at + 1) else return false
-  next.block.gap is not :rule
-    and (next.rank == plain_rank
-      or (next.rank == bold_rank
-        and (next.block.gap is :line_break or next.line.starts_with_date())))
 }
 
 fn Cutter.use_of_title(edit self, items: [Item], at: Int) -> Use {

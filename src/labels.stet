@@ -1,6 +1,5 @@
 // Tells a label, which heads several entries, from the title of one.
-import ./cutting { Item, bold_rank, is_title, plain_rank }
-import ./headings
+import ./layout { Item, bold_rank, is_title, plain_rank }
 import ./lines
 
 // Whether a title heads several entries, or a whole page of them.
@@ -129,10 +128,10 @@ fn two_dates_under(items: [Item], at: Int) -> (Int, Int)? {
     rank < date.rank < plain_rank and items[..at].find_last_where(item => item.is_dateline) is none
   }
 
-  if not (is_under and headings.is_date_heading(date)) { return none }
+  if not (is_under and layout.is_date_heading(date)) { return none }
   for next in first + 1..items.size {
     item = items[next]
-    if item.rank == date.rank and headings.is_date_heading(item) {
+    if item.rank == date.rank and layout.is_date_heading(item) {
       // Straight under a later title, it's that title's date.
       return if next > first + 2 and is_title(items, next - 1) { none } else { (first, next) }
     }

@@ -1,9 +1,10 @@
 // Follows a page's headings, to find the date that each of its blocks stands under. This is apart
 // from cutting, since a date may be cut into one entry and still stand over the next.
 import time
-import ./cutting { Context, Item, Use, is_title, plain_rank }
-import ./headings { is_date, is_date_heading, stands_under }
+import ./cutting { Context, Use }
+import ./layout { Item, is_date, is_date_heading, is_title, plain_rank, stands_under }
 import ./lines { Line }
+import ./own_dates
 import ./sections { Part }
 import ./years { PageDate }
 
@@ -65,7 +66,7 @@ pub fn settings(items: [Item], uses: [Use], parts: [Part], page: Context) -> Lis
 
   var outline = Outline {
     issue_date: page.issue_date(),
-    own_date: if page.kind is :news { headings.own_date(items) } else { none },
+    own_date: if page.kind is :news { own_dates.own_date(items) } else { none },
   }
 
   var found = List<Setting>()

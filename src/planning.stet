@@ -1,12 +1,14 @@
 // Proposes a use for each block of each page. All of this is judgment, and the migration module
 // accounts for every block whatever is proposed.
 import ./blocks { Block }
-import ./cutting { Context, Item, PageKind, Use }
+import ./cutting { Context, PageKind, Use }
 import ./dates { Order }
 import ./doubts { Doubt }
 import ./furniture
 import ./headings
+import ./layout { Item }
 import ./lines
+import ./own_dates
 import ./page_dates { Finding }
 import ./reader { Page }
 import ./sermons
@@ -52,8 +54,10 @@ pub fn plan(pages: [Page], order: Order?) -> List<Plan> {
 }
 
 fn has_dateline(page: Page, order: Order?) -> Bool {
-  items = cutting.items_of(page.blocks, order)
-  items.any(item => item.is_dateline) or headings.may_be_sheet(items) or sheets.may_have_head(items)
+  items = layout.items_of(page.blocks, order)
+  items.any(item => item.is_dateline)
+    or own_dates.may_be_sheet(items)
+    or sheets.may_have_head(items)
 }
 
 fn content_of(
@@ -137,10 +141,10 @@ fn kind_of(
   is_issue =
     finding is some(found) and found.chosen.source is not :stamp and found.chosen.date is :day(_)
   if is_issue { return :news }
-  var items = cutting.items_of(content, order)
-  headings.mark_sheet_head(edit items, none)
+  var items = layout.items_of(content, order)
+  own_dates.mark_sheet_head(edit items, none)
   if items.first()?.is_dateline == true {
-    return if headings.own_date(items) is none or opens_calendar(items, finding) {
+    return if own_dates.own_date(items) is none or opens_calendar(items, finding) {
       :days
     } else {
       :news

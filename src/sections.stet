@@ -1,11 +1,14 @@
 // Follows a page's headings, to find which of its parts are news and which are diaries.
 import time
-import ./cutting { Context, Item, PageKind, bold_rank, is_title, plain_rank }
-import ./headings {
-  heads_diary, heads_news, is_date, is_date_heading, is_sunday, states_year, weekday_of,
-}
-import ./years { PageDate }
+import ./cutting { Context, PageKind }
+import ./headings { heads_diary, heads_news }
 import ./labels
+import ./layout {
+  Item, bold_rank, is_date, is_date_heading, is_sunday, is_title, plain_rank, states_year,
+  weekday_of,
+}
+import ./own_dates
+import ./years { PageDate }
 
 // A diary in news, which the date above it is no day of. Its fields are positions of items.
 pub data Diary {
@@ -46,11 +49,11 @@ type Walk {
 pub fn parts(items: [Item], page: Context) -> List<Part> {
   var walk = Walk {
     kind: page.kind,
-    top: headings.top_of(items),
+    top: layout.top_of(items),
     issue_date: page.issue_date(),
     own_date: match page.kind {
-      :news => headings.own_date(items)
-      :mixed => headings.sheet_head(items, page.issue_date())
+      :news => own_dates.own_date(items)
+      :mixed => own_dates.sheet_head(items, page.issue_date())
       else => none
     },
   }
@@ -69,7 +72,7 @@ pub fn parts(items: [Item], page: Context) -> List<Part> {
     item = items[at]
     if found[at].heads_week and not item.line.is_dateline() and not item.is_sheet_date {
       found[at].is_dateline =
-        (item.is_dateline or headings.is_dated_story(item)) and not heads_one_paragraph(items, at)
+        (item.is_dateline or layout.is_dated_story(item)) and not heads_one_paragraph(items, at)
     }
   }
 
@@ -144,7 +147,7 @@ fn Walk.close_above(edit self, items: [Item], at: Int) {
 
 fn is_title_of_day(items: [Item], at: Int, day: Int) -> Bool {
   line = items[at].line
-  headings.stands_under(items, at, day)
+  layout.stands_under(items, at, day)
     and not (is_date_heading(items[at]) or heads_news(line) or heads_diary(line))
 }
 

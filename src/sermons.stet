@@ -2,9 +2,10 @@
 // by a few words in a few places, as README.md says, and not by what the page's text is like.
 import time
 import ./blocks { Block }
-import ./cutting { Context, Item, Sermon, is_title, plain_rank }
+import ./cutting { Context, Sermon }
 import ./dates { Order }
 import ./headings
+import ./layout { Item, is_title, plain_rank }
 import ./lines { Line }
 import ./page_dates
 import ./reader { Page }
@@ -38,7 +39,7 @@ pub fn find(pages: [Page], contents: [Content], is_issue: [Bool], order: Order?)
 
 // The sermon of a page that holds sermons, if it has just one. `filed` is its file name's day.
 pub fn only_one(page: Content, filed: time.Date?, order: Order?) -> Sermon? {
-  items = cutting.items_of(page.blocks, order).filter(item => item.line.stamp() != :updated)
+  items = layout.items_of(page.blocks, order).filter(item => item.line.stamp() != :updated)
   content = Content { ..page, blocks: items.map(item => item.block) }
   top = dating_line(content, order)
   for at in 0..items.size {
@@ -92,7 +93,7 @@ fn first_heading(blocks: [Block]) -> List<Block> {
 
 // The line at the top of a page that gives its date, and not that of its first notice or event.
 fn dating_line(page: Content, order: Order?) -> Int? {
-  top = cutting.items_of(page.blocks.first_items(sheets.longest_head), order)
+  top = layout.items_of(page.blocks.first_items(sheets.longest_head), order)
   at = try top.find_where(
     item => not item.line.dates.is_empty() or item.line.page_date() is some(:month(_))
   )
@@ -102,7 +103,7 @@ fn dating_line(page: Content, order: Order?) -> Int? {
   is_listed = item.line.starts_with_date()
     and (page.context.kind is :diary or top[..at].any(above => above.line.names_diary()))
   is_sentence = item.line.text.ends_with(".")
-  is_first_text = headings.top_of(top[..at]) is none
+  is_first_text = layout.top_of(top[..at]) is none
   is_under_news = top[..at].any(above => headings.heads_news(above.line))
   gives_date = if item.line.restates(filed) {
     is_first_text or not is_sentence
@@ -116,7 +117,7 @@ fn dating_line(page: Content, order: Order?) -> Int? {
 
 // Whether a dated line is only the first of several like it, on a page that has no day of its own.
 fn is_one_of_several(page: Content, at: Int, order: Order?) -> Bool {
-  item = cutting.items_of(page.blocks[at..=at], order)[0]
+  item = layout.items_of(page.blocks[at..=at], order)[0]
   not item.is_dateline
     and page.context.issue_date() is not some(:day(_))
     and sheets.has_like_date(item, page.blocks[at + 1..])

@@ -4,10 +4,12 @@
 // A page about one event, or one story, may begin in the same way. So the other pages decide.
 import time { Date }
 import ./blocks { Block }
-import ./cutting { Context, Item, plain_rank, rank_of }
+import ./cutting { Context }
 import ./dates { Order }
-import ./headings { heads_diary, heads_news, states_year }
+import ./headings { heads_diary, heads_news }
+import ./layout { Item, plain_rank, rank_of, states_year }
 import ./lines { Line }
+import ./own_dates
 import ./tokens
 import ./wording
 import ./years { PageDate, WrittenDate }
@@ -82,7 +84,7 @@ fn is_prose(blocks: [Block]) -> Bool {
 
 // Adds the names that stand under a sheet's date, or open a sheet that only its file dates.
 fn with_last_names(take head: Head, blocks: [Block], repeats: Repeats) -> Head {
-  top = cutting.items_of(blocks.first_items(longest_head), none)
+  top = layout.items_of(blocks.first_items(longest_head), none)
   for at in (head.date else -1) + 1..top.size {
     if top[at].rank == plain_rank or heads_diary(top[at].line) { break }
     if top[at].line.is_generic() or heads_news(top[at].line) { continue }
@@ -157,7 +159,7 @@ fn has_bare_time(line: Line) -> Bool {
 pub const longest_head = 4  // In blocks, as with "Notices", a church, a feast and a date.
 
 fn opening_of(page: Content, order: Order?) -> Opening? {
-  top = cutting.items_of(page.blocks.first_items(longest_head), order)
+  top = layout.items_of(page.blocks.first_items(longest_head), order)
 
   // One day's services aren't repeats of another's.
   lists_services = series_of(page.path).has("services")
@@ -223,8 +225,8 @@ fn day_of(date: Date) -> WrittenDate {
 pub fn sheet_day(item: Item, page: PageDate?) -> WrittenDate? {
   line = item.line
   is_only_named = line.other_words().count(word => not lines.is_filler(word.text))
-      <= headings.words_in_name
-    and (item.rank < plain_rank or headings.is_dated_story(item))
+      <= own_dates.words_in_name
+    and (item.rank < plain_rank or layout.is_dated_story(item))
   if line.stamp() is not none or not (item.is_dateline or is_only_named) { return none }
   sunday = line.dates
     .map(mention => years.read(mention.written, page).date().map(day_of) else mention.written)
@@ -239,10 +241,10 @@ pub fn sheet_day(item: Item, page: PageDate?) -> WrittenDate? {
 
 // Whether the date is only the first of several in its style, outside any diary.
 pub fn has_like_date(date: Item, body: [Block]) -> Bool {
-  for item in cutting.items_of(body, none) {
+  for item in layout.items_of(body, none) {
     if item.rank < plain_rank and heads_diary(item.line) { break }
-    is_week = headings.is_dated_story(item) and headings.is_sunday(item)
-    if item.rank == date.rank and (headings.is_date_heading(item) or is_week) { return true }
+    is_week = layout.is_dated_story(item) and layout.is_sunday(item)
+    if item.rank == date.rank and (layout.is_date_heading(item) or is_week) { return true }
   }
 
   false
