@@ -9,6 +9,7 @@ import ./headings { heads_news }
 import ./kinds { Kind, Schedule, Verdict }
 import ./layout
 import ./lines { Line }
+import ./page_facts { PageFacts }
 import ./passages { Passage, is_read_in }
 import ./sentences { Phrasing }
 import ./sheets
@@ -110,10 +111,12 @@ pub fn announce(content: [Block], place: Context, order: Order?) -> Announcement
   }
 
   // On a page that holds sermons, nothing outside a diary is an event.
-  claim if place.holds_sermons and not place.setting.is_diary { result.kind is not :event }
+  claim if place.page.genre is not :ordinary and not place.setting.is_diary {
+    result.kind is not :event
+  }
 
   // A page's only sermon is a notice, published on its day.
-  claim if place.holds_sermons and place.sermon is some(sermon) {
+  claim if place.page.genre is :one_sermon(sermon) {
     result.kind is :notice and if sermon.day is some(day) { result.published == :day(day) }
   }
 
@@ -137,7 +140,7 @@ pub fn announce(content: [Block], place: Context, order: Order?) -> Announcement
   }
 
   var footing = footing_of(entry, verdict, dateline, context, order)
-  if place.holds_sermons {
+  if place.page.genre is not :ordinary {
     footing.verdict = kinds.among_sermons(footing.verdict, entry, place)
   }
 
@@ -162,9 +165,9 @@ pub fn announce(content: [Block], place: Context, order: Order?) -> Announcement
     title,
     has_heading,
     is_list_item: context.is_list_item,
-    is_titled_from_above: place.holds_sermons
+    is_titled_from_above: place.page.genre is not :ordinary
       and not has_heading
-      and (context.dateline == title or context.page_title == title),
+      and (context.dateline == title or context.page.title == title),
     section: context.section,
     dateline: footing.shown?.line.text
       else if footing.lacks_year { context.dateline } else { none },
@@ -349,8 +352,9 @@ fn dated_by_issue(first: Block, context: Context, order: Order?) -> (Context, Li
 
   issue = context.issue else return (context, [])
   above = read_at(first, issue.text, issue.anchor, order)
-  if above.line.restates(context.issue_date()) { return (context, []) }
-  (Context { ..context, page_date: page_date_of(above), is_dated_by_stamp: false }, above.doubts)
+  if above.line.restates(context.page.issue_date()) { return (context, []) }
+  page = PageFacts { ..context.page, date: page_date_of(above), is_dated_by_stamp: false }
+  (Context { ..context, page }, above.doubts)
 }
 
 fn page_date_of(dateline: Passage) -> PageDate? {
@@ -363,8 +367,8 @@ fn dateline_of(first: Block, context: Context, order: Order?) -> Passage? {
   claim if result is some(above) { above.anchor == context.anchor }
 
   above = read_at(first, try context.dateline, context.anchor, order)
-  adds_nothing = above.line.restates(context.page_date)
-    and not context.is_dated_by_stamp
+  adds_nothing = above.line.restates(context.page.date)
+    and not context.page.is_dated_by_stamp
     and not kinds.is_diary_day(context, above)
     and not lines.parse(first.text(), order).starts_with_time()
   if adds_nothing { none } else { above }
@@ -373,27 +377,28 @@ fn dateline_of(first: Block, context: Context, order: Order?) -> Passage? {
 // When an entry in this place was published, and the day of its issue. A page's last change isn't
 // an issue, since what's on the page may be much older.
 fn publication(context: Context, dateline: Passage?) -> (PageDate?, Date?) {
-  if context.sermon?.day is some(day) { return (:day(day), day) }
-  is_in_dated_diary = context.setting.is_in_news_diary and context.issue_date() is some(:day(_))
+  if context.page.only_sermon()?.day is some(day) { return (:day(day), day) }
+  is_in_dated_diary =
+    context.setting.is_in_news_diary and context.page.issue_date() is some(:day(_))
   is_from_dateline = dateline is not none
-    and context.sermon is none
+    and context.page.genre is not :one_sermon(_)
     and not is_in_dated_diary
     and not kinds.is_diary_day(context, dateline)
   published = if is_from_dateline and dateline is some(above) {
     page_date_of(above)
   } else {
-    context.page_date
+    context.page.date
   }
 
-  is_issue =
-    published is some(:day(_) | :month(_)) and (is_from_dateline or not context.is_dated_by_stamp)
+  is_issue = published is some(:day(_) | :month(_))
+    and (is_from_dateline or not context.page.is_dated_by_stamp)
   (published, if is_issue { published?.first_day() } else { none })
 }
 
 // What's dated only by its year may have come out at any time in it, so it sorts after the rest.
 fn year_end(published: PageDate?, context: Context) -> Date? {
   some(:year(year)) = published else return none
-  is_last_change = context.is_dated_by_stamp and context.dateline is none
+  is_last_change = context.page.is_dated_by_stamp and context.dateline is none
   if is_last_change { none } else { Date { year, month: 12, day: 31 } }
 }
 
@@ -453,7 +458,7 @@ fn particulars_of(
   days.extend(unshown)
 
   // The same sermon on another day's page is another notice.
-  if context.sermon?.day is some(day) and not days.has(:known(day)) {
+  if context.page.only_sermon()?.day is some(day) and not days.has(:known(day)) {
     days.push_unique(:stood_under(day))
   }
 
@@ -527,7 +532,7 @@ fn unshown_days(above: Passage, issued: Date?) -> List<Day> {
 // Returns the title, whether it's the first block, and a doubt if it had to be made up.
 fn title_of(entry: [Passage], context: Context) -> (Text, Bool, List<Doubt>) {
   first = entry[0]
-  if context.sermon is not none and later_title(entry) is some(title) {
+  if context.page.genre is :one_sermon(_) and later_title(entry) is some(title) {
     return (title, false, [Doubt { topic: :title, place: first.block.place(), text: title }])
   }
 
@@ -542,7 +547,7 @@ fn title_of(entry: [Passage], context: Context) -> (Text, Bool, List<Doubt>) {
     return (unicode.trim_where(lead, c => c is ' ' | ':' | '.' | '-' | '–' | '—'), false, [])
   }
 
-  page_title = if context.kind is :single { context.page_title } else { none }
+  page_title = if context.page.kind is :single { context.page.title } else { none }
   title = heading
     else page_title
     else entry.first_items(2).filter_map(passage => opening_words(passage.line)).first()

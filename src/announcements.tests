@@ -2,11 +2,14 @@ import ./reader
 
 fn date_of(text: Str) -> Date { Date.parse(text) else panic("a test's date is valid") }
 
-fn in_issue(day: Str) -> Context {
-  Context { kind: :news, page_date: :day(date_of(day)), anchor: :day(date_of(day)) }
+const in_news = Context { page: PageFacts { kind: :news } }
+
+fn in_issue(day: Str, is_dated_by_stamp: Bool = false) -> Context {
+  page = PageFacts { kind: :news, date: :day(date_of(day)), is_dated_by_stamp }
+  Context { page, anchor: page.date }
 }
 
-fn announced(source: Str, context: Context = Context { kind: :news }) -> Announcement {
+fn announced(source: Str, context: Context = in_news) -> Announcement {
   announce(reader.read("a.html", source).blocks, context, none)
 }
 
@@ -28,13 +31,13 @@ test "an entry is published on the day of its dateline, or else of its page" {
 }
 
 test "a dateline without a year is kept as it's written" {
-  found = announced("a", Context { kind: :news, dateline: "3 March" })
+  found = announced("a", Context { ..in_news, dateline: "3 March" })
   expect found.published is none and found.dateline == "3 March"
 }
 
 test "an old story's year comes from its own date, and not from the page's last change" {
   // 5 October was a Saturday in both years.
-  context = Context { ..in_issue("2019-09-01"), is_dated_by_stamp: true }
+  context = in_issue("2019-09-01", is_dated_by_stamp: true)
   found = announced("2 September 2013 - Supper on Saturday 5 October at 7pm", context)
   expect found.particulars.schedule?.date == date_of("2013-10-05")
 }
@@ -52,10 +55,10 @@ test "links and the heading above are part of the wording" {
   expect announced("<a href=a.pdf>Rota</a>").particulars
     != announced("<a href=b.pdf>Rota</a>").particulars
   under = ["Christmas Day", "Easter Day"].map(
-    section => announced("10am Mass", Context { kind: :news, section }).particulars
+    section => announced("10am Mass", Context { ..in_news, section }).particulars
   )
   expect under[0] != under[1]
-  expect announced("Thanks to", Context { kind: :news, section: "Ann" }).particulars
+  expect announced("Thanks to", Context { ..in_news, section: "Ann" }).particulars
     != announced("Thanks to Ann").particulars
 }
 
@@ -68,7 +71,7 @@ test "a dateline that repeats the date of its issue isn't a guess" {
 
 test "a diary's day tells entries apart, even if they name a day of their own" {
   under = ["5 March 2019", "12 March 2019"].map(dateline => {
-    announced("Rehearsal for 21 April 2019", Context { kind: :diary, dateline })
+    announced("Rehearsal for 21 April 2019", Context { page: PageFacts { kind: :diary }, dateline })
   })
 
   expect under[0].particulars != under[1].particulars

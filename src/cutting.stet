@@ -1,5 +1,4 @@
 // Decides where each entry of a page begins, and which date it stands under.
-import time { Date }
 import ./blocks { Block, Omission }
 import ./dates { Order }
 import ./labels
@@ -8,33 +7,16 @@ import ./lines { Line }
 import ./outline { Setting }
 import ./own_dates
 import ./page_dates
+import ./page_facts { PageFacts }
 import ./sections { Part }
 import ./years { PageDate }
-
-pub type PageKind =
-  | single  // It's about one thing, and isn't cut.
-  | mixed   // It isn't called news, but has several dated parts.
-  | days    // It isn't called news, and opens with the first of several dates.
-  | news
-  | diary  // Its datelines are the days of events, and not the days that they were announced.
 
 // The date of the sheet or the week that a diary is in, and what its year is read by.
 pub data Issue { text: Text, anchor: PageDate? }
 
-// The only sermon on its page, which is one entry.
-pub data Sermon {
-  day: Date?,          // None if its year isn't known.
-  line: Text? = none,  // The line at its top, if only that gives its day.
-}
-
 // Where on its page an entry stands.
 pub data Context {
-  kind: PageKind,
-  holds_sermons: Bool = false,  // Whatever its kind, it has no weekly notices and no sheet's name.
-  sermon: Sermon? = none,
-  page_title: Text? = none,  // None if other pages have the same one.
-  page_date: PageDate? = none,
-  is_dated_by_stamp: Bool = false,  // The page only says when it was last changed.
+  page: PageFacts,
   anchor: PageDate? = none,  // The last dateline that stated its year, or else the page's date.
   dateline: Text? = none,
   // It's a sermon's heading too, as "Advent Sunday, 1 December" is.
@@ -51,11 +33,6 @@ pub data Context {
   is_list_item: Bool = false,      // It was cut out of a list, as a weekly notice may be.
   keeps_dated_line: Bool = false,  // Its titles don't end the day of a diary's dated line.
   setting: Setting = Setting {},
-}
-
-// A page's last change isn't an issue, since what's on the page may be much older.
-pub fn Context.issue_date(self) -> PageDate? {
-  if @is_dated_by_stamp { none } else { @page_date }
 }
 
 pub type Use = furniture | omitted(Omission) | starts_entry(Context) | continues_entry
@@ -81,26 +58,22 @@ type Cutter {
 data Bookmark { context: Context, dateline: Int? }
 
 // Returns a use for each block of a page's content. `sheet_date` is the block that dates a sheet.
-pub fn cut(
-  content: [Block],
-  context: Context,
-  order: Order?,
-  sheet_date: Int? = none,
-) -> List<Use> {
+pub fn cut(content: [Block], page: PageFacts, order: Order?, sheet_date: Int? = none) -> List<Use> {
   var items = items_of(content, order)
   if sheet_date is some(at) {
     items[at].is_dateline = true
     items[at].is_sheet_date = true
   }
 
-  if context.kind is :news and not context.holds_sermons {
-    own_dates.mark_sheet_head(edit items, context.issue_date())
+  if page.kind is :news and page.genre is :ordinary {
+    own_dates.mark_sheet_head(edit items, page.issue_date())
   }
 
-  parts = sections.parts(items, context)
+  parts = sections.parts(items, page)
   for at, part in parts { items[at].is_dateline = part.is_dateline }
   datelines = items.filter(item => item.is_dateline and not item.line.dates.is_empty())
   is_weekly = datelines.all(item => item.line.page_date() is some(:day(day)) and day.weekday() == 7)
+  context = Context { page, anchor: page.anchor() }
   var cutter = Cutter { context, is_weekly }, uses = List<Use>()
   for at, part in parts {
     cutter.enter(items, at, part)
@@ -115,7 +88,7 @@ pub fn cut(
     }
   }
 
-  for at, setting in outline.settings(items, uses, parts, context) {
+  for at, setting in outline.settings(items, uses, parts, page) {
     if edit uses[at] is :starts_entry(entry) { entry.setting = setting }
   }
 
@@ -199,8 +172,8 @@ fn Cutter.use_of(edit self, items: [Item], at: Int) -> Use {
   if item.line.stamp() == :updated { return :omitted(:page_date) }
 
   // A page with one sermon is read as far as its title or its text, and the rest follows that.
-  is_one_sermon = @context.sermon is not none
-  if @context.kind is :single and (@opening is not none or not is_one_sermon) {
+  is_one_sermon = @context.page.genre is :one_sermon(_)
+  if @context.page.kind is :single and (@opening is not none or not is_one_sermon) {
     return @start_if(@opening is none, :story, at)
   }
 
@@ -244,7 +217,7 @@ fn Cutter.doubtful_sunday(self, items: [Item], at: Int) -> Text? {
 // Whether an item of a list begins an entry of its own, and not a page or a story that has the
 // list.
 fn Cutter.opens_with_own_item(self, item: Item) -> Bool {
-  is_uncut = @context.kind is :single or @context.sermon is not none
+  is_uncut = @context.page.kind is :single or @context.page.genre is :one_sermon(_)
   item.block.role is :list_item
     and not is_uncut
     and (@opening != :story or item.line.starts_with_date())
@@ -254,7 +227,7 @@ fn Cutter.opens_with_own_item(self, item: Item) -> Bool {
 fn Cutter.dated_titles(self, items: [Item], order: Order?) -> List<Text> {
   var titles = @labels.map(label => items[label].line)
   titles.retain(line => line.text != @context.section and line.text != @context.page_label)
-  if @context.kind is :single and @context.page_title is some(title) {
+  if @context.page.kind is :single and @context.page.title is some(title) {
     titles.push(lines.parse(title, order))
   }
 
@@ -265,9 +238,9 @@ fn Cutter.dated_titles(self, items: [Item], order: Order?) -> List<Text> {
 }
 
 fn Cutter.restates_issue(self, line: Line) -> Bool {
-  issue = @context.issue_date() else return false
+  issue = @context.page.issue_date() else return false
   line.restates(issue)
-    or (@context.kind is not :single
+    or (@context.page.kind is not :single
       and line.page_date() is some(period)
       and page_dates.contains(period, issue))
 }
@@ -283,7 +256,7 @@ fn Cutter.is_after_title(self, at: Int) -> Bool { @opening is some(:title(_)) an
 
 // A sermon's title and date aren't an entry by themselves, whatever parts them from its text.
 fn Cutter.is_after_sermon_head(self, items: [Item], at: Int) -> Bool {
-  @context.holds_sermons
+  @context.page.genre is not :ordinary
     and @opening is some(:title(_))
     and at == @first + 2
     and not items[at - 1].line.dates.is_empty()
@@ -298,7 +271,7 @@ fn Cutter.keeps_date(self, items: [Item], at: Int) -> Bool {
     and (items[last].line.page_date() is none) == (item.line.page_date() is none)
   match @opening {
     some(:title(rank)) if @is_after_title(at) =>
-      item.rank >= rank or (@context.holds_sermons and not is_like_last_dateline)
+      item.rank >= rank or (@context.page.genre is not :ordinary and not is_like_last_dateline)
     some(:title(rank)) => item.rank > rank and not is_like_last_dateline
     else => item.block.gap is :line_break and not is_like_last_dateline
   }
@@ -311,11 +284,11 @@ fn Cutter.enter_dateline(edit self, item: Item, at: Int) {
     @is_weekly or @part.heads_week or line.dates.any(mention => mention.written.weekday == 7)
   names_issue = line.names_news() or line.has_word(word => word == "week")
   @context.is_under_issue = line.stamp() is none
-    and (is_sunday or names_issue or line.dates.is_empty() or line.restates(@context.page_date))
+    and (is_sunday or names_issue or line.dates.is_empty() or line.restates(@context.page.date))
   @context.is_under_week = @part.heads_week
   @context.anchor = date else @context.anchor
   @context.dateline = line.text
-  @context.has_titled_dateline = @context.holds_sermons
+  @context.has_titled_dateline = @context.page.genre is not :ordinary
     and not @part.is_diary
     and item.rank < plain_rank
     and not line.dates.is_empty()
@@ -354,7 +327,9 @@ fn Cutter.lists_other_day(self, items: [Item], at: Int) -> Bool {
     and not line.shares_day(items[above].line)
 }
 
-fn Cutter.is_in_notices(self) -> Bool { @context.is_under_issue and not @context.holds_sermons }
+fn Cutter.is_in_notices(self) -> Bool {
+  @context.is_under_issue and @context.page.genre is :ordinary
+}
 
 // Whether a title goes with the dateline of an issue, as "The Epiphany" does.
 fn Cutter.names_issue(self, items: [Item], at: Int) -> Bool {
@@ -365,7 +340,9 @@ fn Cutter.names_issue(self, items: [Item], at: Int) -> Bool {
 
 fn Cutter.use_of_title(edit self, items: [Item], at: Int) -> Use {
   item = items[at]
-  if @context.holds_sermons and @is_after_title(at) and item.line.restates(@context.issue_date()) {
+  if @context.page.genre is not :ordinary
+      and @is_after_title(at)
+      and item.line.restates(@context.page.issue_date()) {
     return :continues_entry
   }
 
@@ -390,9 +367,9 @@ fn Cutter.use_of_title(edit self, items: [Item], at: Int) -> Use {
   if @names_issue(items, at) { return :omitted(:label) }
   is_section = if @dated_line is not none {
     false
-  } else if @context.sermon is not none {
-    labels.is_label_over_sermon(items, at, is_uncut: @context.kind is :single)
-  } else if @context.holds_sermons {
+  } else if @context.page.genre is :one_sermon(_) {
+    labels.is_label_over_sermon(items, at, is_uncut: @context.page.kind is :single)
+  } else if @context.page.genre is not :ordinary {
     labels.is_label_among_sermons(items, at)
   } else {
     labels.is_label(items, at)
@@ -411,10 +388,15 @@ fn Cutter.use_of_title(edit self, items: [Item], at: Int) -> Use {
 
 fn Cutter.opening_of(self, line: Line) -> Opening {
   if @part.is_diary and line.starts_with_date() { return :paragraph }
-  if @context.holds_sermons and (not @part.is_diary or line.times.is_empty()) { return :story }
+  if @context.page.genre is not :ordinary and (not @part.is_diary or line.times.is_empty()) {
+    return :story
+  }
+
   is_dated_story = line.starts_with_date() and line.page_date() is not none
   is_under_day = @context.dateline is not none and not @context.is_under_issue
-  if @context.kind is not :diary and line.times.is_empty() and (is_dated_story or is_under_day) {
+  if @context.page.kind is not :diary
+      and line.times.is_empty()
+      and (is_dated_story or is_under_day) {
     :story
   } else {
     :paragraph
@@ -441,9 +423,10 @@ fn Cutter.starts_untitled(self, items: [Item], at: Int) -> Bool {
   }
 
   // A sermon's bold words are only emphasis, unless such words are all that parts the sermons.
-  is_dated = @context.dateline is not none or @context.issue_date() is some(:day(_))
-  is_emphasis =
-    @context.holds_sermons and not @part.is_diary and (is_dated or first.block.lead_in() is none)
+  is_dated = @context.dateline is not none or @context.page.issue_date() is some(:day(_))
+  is_emphasis = @context.page.genre is not :ordinary
+    and not @part.is_diary
+    and (is_dated or first.block.lead_in() is none)
   if item.block.lead_in() is not none
       and not is_emphasis
       and (not is_same_paragraph or first.block.lead_in() is not none) {

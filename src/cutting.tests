@@ -1,10 +1,11 @@
+import ./page_facts { PageKind }
 import ./reader
 
 // Shows each entry as its dateline in brackets, if it has one, and then its blocks.
 fn entries(source: Str, kind: PageKind = :news) -> List<Text> {
   content = reader.read("a.html", source).blocks
   var found = List<Text>()
-  for at, use in cut(content, Context { kind }, none) {
+  for at, use in cut(content, PageFacts { kind }, none) {
     text = content[at].text()
     match use {
       :starts_entry(context) =>

@@ -1,10 +1,11 @@
 // Decides whether an entry is a notice, an event or standing information, and when an event is.
 import time { Date, TimeOfDay }
-import ./cutting { Context, Sermon }
+import ./cutting { Context }
 import ./dates
 import ./doubts { Doubt, Topic }
 import ./lines { Line }
 import ./outline { LoneWord, Setting }
+import ./page_facts { Sermon }
 import ./passages { Passage, is_read_in }
 import ./times { TimeMention }
 import ./tokens
@@ -56,8 +57,8 @@ pub fn classify(entry: [Passage], context: Context, dateline: Passage?, issued: 
   claim result.is_grounded(entry, dateline)
   claim is_read_in(entry, result.posted)
 
-  if context.sermon is some(sermon) { return classify_sermon(entry, sermon) }
-  if context.kind is :single { return classify_page(entry, context) }
+  if context.page.genre is :one_sermon(sermon) { return classify_sermon(entry, sermon) }
+  if context.page.kind is :single { return classify_page(entry, context) }
   var spots = possible_days(entry), posted = posting_stamp(entry)
   var guesses = List<Doubt>()
   if posted is none
@@ -82,7 +83,7 @@ pub fn classify(entry: [Passage], context: Context, dateline: Passage?, issued: 
 
 // Whether an entry's date makes it an event, whatever else it says.
 fn is_date_enough(entry: [Passage], context: Context) -> Bool {
-  context.kind is :diary
+  context.page.kind is :diary
     or (context.setting.is_diary and entry.any(passage => passage.line.starts_with_date()))
 }
 
@@ -250,7 +251,7 @@ fn classify_dated(entry: [Passage], spots: [Spot], context: Context, announced: 
 
 // Whether a dateline says when things happen, and not when they were announced.
 pub fn is_diary_day(context: Context, dateline: Passage?) -> Bool {
-  if context.kind is :diary { return true }
+  if context.page.kind is :diary { return true }
   above = dateline else return false
   if context.is_under_week { return false }
   if above.readings.size != 1 or above.line.names_news() or above.line.stamp() is not none {
@@ -260,7 +261,7 @@ pub fn is_diary_day(context: Context, dateline: Passage?) -> Bool {
   section = lines.parse(context.section else "", none)
   wording.heads_diary(section)
     or (context.setting.is_in_news_diary and not above.line.has_word(word => word == "week"))
-    or above.line.is_day_after(context.issue_date(), context.anchor)
+    or above.line.is_day_after(context.page.issue_date(), context.anchor)
 }
 
 fn classify_undated(entry: [Passage], context: Context, dateline: Passage?) -> Verdict {
@@ -292,7 +293,7 @@ fn classify_undated(entry: [Passage], context: Context, dateline: Passage?) -> V
     return Verdict { kind: :standing, doubts: [doubt(:kind, entry[0], "standing, as it recurs")] }
   }
 
-  if context.kind is :mixed
+  if context.page.kind is :mixed
       and dateline is none
       and context.issue is none
       and posting_stamp(entry) is none
@@ -381,7 +382,7 @@ pub fn guessed_event(above: Passage, entry: [Passage]) -> Verdict {
 
 // A sermon may give a time or name a gathering, but on its page only a diary has events.
 pub fn among_sermons(take verdict: Verdict, entry: [Passage], context: Context) -> Verdict {
-  if context.sermon is some(sermon) { return classify_sermon(entry, sermon) }
+  if context.page.genre is :one_sermon(sermon) { return classify_sermon(entry, sermon) }
   if verdict.kind is not :event or context.setting.is_diary { return verdict }
   var doubts = verdict.doubts.filter(each => each.topic is :posting_date)
   doubts.push(doubt(:kind, entry[0], "a notice, as its page holds sermons"))

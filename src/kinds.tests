@@ -1,5 +1,5 @@
-import ./cutting { PageKind }
 import ./blocks { Block, Span }
+import ./page_facts { PageFacts, PageKind }
 
 fn passage_of(text: Str) -> Passage {
   passages.read(Block { page: "a.html", line: 1, spans: [Span { text }] }, :year(2019), none)
@@ -8,7 +8,12 @@ fn passage_of(text: Str) -> Passage {
 // Blocks are separated by slashes. Shows the kind, the schedule and the topics of any doubts.
 fn verdict(text: Str, kind: PageKind = :news, dateline: Str? = none) -> Text {
   entry = text.split('/').map(line => passage_of(line))
-  found = classify(entry, Context { kind }, dateline.map(line => passage_of(line)), none)
+  found = classify(
+    entry,
+    Context { page: PageFacts { kind } },
+    dateline.map(line => passage_of(line)),
+    none,
+  )
   schedule = found.schedule else Schedule {}
   var parts: List<Text> = [found.kind.name]
   parts.extend([schedule.date, schedule.end_date].filter_map(date => "{try date}"))
@@ -65,7 +70,7 @@ test "a diary's dateline is the day of its events" {
 
 test "in an issue, a later dateline is a day of its diary" {
   issued = Date { year: 2019, month: 3, day: 10 }
-  context = Context { kind: :news, page_date: :day(issued) }
+  context = Context { page: PageFacts { kind: :news, date: :day(issued) } }
   expect is_diary_day(context, passage_of("Tue 12 March"))
   expect not is_diary_day(context, passage_of("Sunday 10 March"))
   expect is_diary_day(Context { ..context, section: "This week" }, passage_of("Sunday 10 March"))

@@ -1,10 +1,11 @@
 // Follows a page's headings, to find the date that each of its blocks stands under. This is apart
 // from cutting, since a date may be cut into one entry and still stand over the next.
 import time
-import ./cutting { Context, Use }
+import ./cutting { Use }
 import ./layout { Item, is_date, is_date_heading, is_title, plain_rank, stands_under }
 import ./lines { Line }
 import ./own_dates
+import ./page_facts { PageFacts }
 import ./sections { Part }
 import ./years { PageDate }
 
@@ -61,7 +62,7 @@ type Outline {
 }
 
 // Returns a setting for each item.
-pub fn settings(items: [Item], uses: [Use], parts: [Part], page: Context) -> List<Setting> {
+pub fn settings(items: [Item], uses: [Use], parts: [Part], page: PageFacts) -> List<Setting> {
   require uses.size == items.size and parts.size == items.size
 
   var outline = Outline {

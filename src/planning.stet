@@ -1,7 +1,7 @@
 // Proposes a use for each block of each page. All of this is judgment, and the migration module
 // accounts for every block whatever is proposed.
 import ./blocks { Block }
-import ./cutting { Context, PageKind, Use }
+import ./cutting { Use }
 import ./dates { Order }
 import ./doubts { Doubt }
 import ./furniture
@@ -10,6 +10,7 @@ import ./layout { Item }
 import ./lines
 import ./own_dates
 import ./page_dates { Finding }
+import ./page_facts { Genre, PageFacts, PageKind }
 import ./reader { Page }
 import ./sermons
 import ./sheets { Content, Head }
@@ -67,20 +68,18 @@ fn content_of(
   finding: Finding?,
   order: Order?,
 ) -> Content {
-  claim result.context.anchor == finding?.chosen.date
+  claim result.facts.anchor() == finding?.chosen.date
 
   positions = List.filled_by(page.blocks.size, at => at).filter(at => not is_furniture[at])
   blocks = positions.map(at => page.blocks[at])
-  date = finding?.chosen.date
-  context = Context {
+  facts = PageFacts {
     kind: kind_of(page.path, title, blocks, finding, order),
-    page_title: title,
-    page_date: date,
+    title,
+    date: finding?.chosen.date,
     is_dated_by_stamp: finding?.chosen.source == :stamp,
-    anchor: date,
   }
 
-  Content { path: page.path, blocks, context }
+  Content { path: page.path, blocks, facts }
 }
 
 fn uses_among_sermons(content: Content, finding: Finding?, order: Order?) -> List<Use> {
@@ -89,19 +88,18 @@ fn uses_among_sermons(content: Content, finding: Finding?, order: Order?) -> Lis
     else => none
   }
 
-  var context = Context { ..copy content.context, holds_sermons: true }
-  context.sermon = sermons.only_one(content, filed, order)
-  if context.sermon?.day is some(day) { context.anchor = :day(day) }
-  cutting.cut(content.blocks, context, order)
+  genre =
+    sermons.only_one(content, filed, order).map(sermon => Genre.one_sermon(sermon)) else :sermons
+  cutting.cut(content.blocks, PageFacts { ..content.facts, genre }, order)
 }
 
 // A sheet is cut as if its names weren't there.
 fn uses_of(content: Content, sheet_head: Head?, order: Order?) -> List<Use> {
-  head = sheet_head else return cutting.cut(content.blocks, content.context, order)
+  head = sheet_head else return cutting.cut(content.blocks, content.facts, order)
   var blocks = copy content.blocks
   for at in reverse head.names { _ = blocks.remove(at) }
   date = head.date.map(at => at - head.names.count(name => name < at))
-  var uses = cutting.cut(blocks, Context { ..content.context, kind: :news }, order, date)
+  var uses = cutting.cut(blocks, PageFacts { ..content.facts, kind: :news }, order, date)
   for at in head.names { uses.insert(at, :omitted(:label)) }
   uses
 }

@@ -2,7 +2,7 @@ fn plan_of(path: Str, source: Str) -> Plan { plan([reader.read(path, source)], n
 
 fn kind_of_page(path: Str, source: Str) -> PageKind? {
   plan_of(path, source).uses
-    .filter_map(use => if use is :starts_entry(context) { some(context.kind) } else { none })
+    .filter_map(use => if use is :starts_entry(context) { some(context.page.kind) } else { none })
     .first()
 }
 

@@ -1,6 +1,5 @@
 // Follows a page's headings, to find which of its parts are news and which are diaries.
 import time
-import ./cutting { Context, PageKind }
 import ./headings { heads_diary, heads_news }
 import ./labels
 import ./layout {
@@ -8,6 +7,7 @@ import ./layout {
   weekday_of,
 }
 import ./own_dates
+import ./page_facts { PageFacts, PageKind }
 import ./years { PageDate }
 
 // A diary in news, which the date above it is no day of. Its fields are positions of items.
@@ -46,7 +46,7 @@ type Walk {
 }
 
 // Returns a part for each item.
-pub fn parts(items: [Item], page: Context) -> List<Part> {
+pub fn parts(items: [Item], page: PageFacts) -> List<Part> {
   var walk = Walk {
     kind: page.kind,
     top: layout.top_of(items),
@@ -67,7 +67,7 @@ pub fn parts(items: [Item], page: Context) -> List<Part> {
 
   // A week's date is cut as a dateline whatever its name, unless it's the title of one paragraph,
   // or of a sermon.
-  if page.holds_sermons { return found }
+  if page.genre is not :ordinary { return found }
   for at in Set.of(found.filter_map(part => part.diary?.issue)) {
     item = items[at]
     if found[at].heads_week and not item.line.is_dateline() and not item.is_sheet_date {

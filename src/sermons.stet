@@ -2,12 +2,12 @@
 // by a few words in a few places, as README.md says, and not by what the page's text is like.
 import time
 import ./blocks { Block }
-import ./cutting { Context, Sermon }
 import ./dates { Order }
 import ./headings
 import ./layout { Item, is_title, plain_rank }
 import ./lines { Line }
 import ./page_dates
+import ./page_facts { PageFacts, Sermon }
 import ./reader { Page }
 import ./sections
 import ./sheets { Content }
@@ -46,12 +46,12 @@ pub fn only_one(page: Content, filed: time.Date?, order: Order?) -> Sermon? {
     if at != top and may_date_another(items, at) { return none }
   }
 
-  if has_diary(items, page.context) { return none }
+  if has_diary(items, page.facts) { return none }
   if filed is not none { return Sermon { day: filed } }
   at = try top
   line = items[at].line
   if line.starts_with_date() and is_one_of_several(content, at, order) { return none }
-  day = years.read((try line.dates.first()).written, page.context.anchor).date()
+  day = years.read((try line.dates.first()).written, page.facts.date).date()
   Sermon { day, line: line.text }
 }
 
@@ -63,7 +63,7 @@ fn may_date_another(items: [Item], at: Int) -> Bool {
 }
 
 // A title such as "This week's sermon" heads no diary.
-fn has_diary(items: [Item], page: Context) -> Bool {
+fn has_diary(items: [Item], page: PageFacts) -> Bool {
   below_titles = items.find_where(item => {
     item.rank == plain_rank or item.is_dateline or item.line.is_generic() or item.line.names_diary()
   })
@@ -97,11 +97,11 @@ fn dating_line(page: Content, order: Order?) -> Int? {
   at = try top.find_where(
     item => not item.line.dates.is_empty() or item.line.page_date() is some(:month(_))
   )
-  (item, filed) = (top[at], page.context.issue_date())
+  (item, filed) = (top[at], page.facts.issue_date())
   if item.is_dateline { return at }
 
   is_listed = item.line.starts_with_date()
-    and (page.context.kind is :diary or top[..at].any(above => above.line.names_diary()))
+    and (page.facts.kind is :diary or top[..at].any(above => above.line.names_diary()))
   is_sentence = item.line.text.ends_with(".")
   is_first_text = layout.top_of(top[..at]) is none
   is_under_news = top[..at].any(above => headings.heads_news(above.line))
@@ -119,7 +119,7 @@ fn dating_line(page: Content, order: Order?) -> Int? {
 fn is_one_of_several(page: Content, at: Int, order: Order?) -> Bool {
   item = layout.items_of(page.blocks[at..=at], order)[0]
   not item.is_dateline
-    and page.context.issue_date() is not some(:day(_))
+    and page.facts.issue_date() is not some(:day(_))
     and sheets.has_like_date(item, page.blocks[at + 1..])
 }
 

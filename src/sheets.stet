@@ -4,18 +4,18 @@
 // A page about one event, or one story, may begin in the same way. So the other pages decide.
 import time { Date }
 import ./blocks { Block }
-import ./cutting { Context }
 import ./dates { Order }
 import ./headings { heads_diary, heads_news }
 import ./layout { Item, plain_rank, rank_of, states_year }
 import ./lines { Line }
 import ./own_dates
+import ./page_facts { PageFacts }
 import ./tokens
 import ./wording
 import ./years { PageDate, WrittenDate }
 
 // A page without its furniture.
-pub data Content { path: Text, blocks: List<Block>, context: Context }
+pub data Content { path: Text, blocks: List<Block>, facts: PageFacts }
 
 // Its fields are positions in the page's content.
 pub data Head { names: List<Int> = [], date: Int? = none }
@@ -63,7 +63,7 @@ pub fn heads(pages: [Content], order: Order?) -> List<Head?> {
 
 fn is_sheet(page: Content, opening: Opening, series_size: Int, repeats: Repeats) -> Bool {
   if is_prose(page.blocks) { return false }
-  is_dated = page.context.issue_date() is some(:day(_))
+  is_dated = page.facts.issue_date() is some(:day(_))
   if opening.is_feast and (is_dated or (series_size > 1 and not opening.is_like_event)) {
     return true
   }
@@ -166,21 +166,21 @@ fn opening_of(page: Content, order: Order?) -> Opening? {
     or (top.first() is some(title)
       and title.line.has_word(word => word == "services")
       and not heads_news(title.line))
-  if page.context.kind is :diary or lists_services { return none }
+  if page.facts.kind is :diary or lists_services { return none }
   if top.find_where(item => not item.line.dates.is_empty()) is some(date)
       and opening_at(page, top[..=date]) is some(opening) {
     return opening
   }
 
-  some(:day(filed)) = page.context.issue_date() else return none
+  some(:day(filed)) = page.facts.issue_date() else return none
   Opening { day: day_of(filed), is_sunday: filed.weekday() == 7 }
 }
 
 // The opening of a page whose first items are `top`, if the last of those may be a sheet's date.
 fn opening_at(page: Content, top: [Item]) -> Opening? {
   (date, body) = (top.size - 1, page.blocks[top.size..])
-  day = try sheet_day(top[date], page.context.issue_date())
-  is_dated = page.context.issue_date() is some(:day(_))
+  day = try sheet_day(top[date], page.facts.issue_date())
+  is_dated = page.facts.issue_date() is some(:day(_))
   if not is_dated and has_like_date(top[date], body) { return none }
 
   var names = List<Int>()
