@@ -406,7 +406,7 @@ fn year_end(published: PageDate?, context: Context) -> Date? {
 fn section_of(first: Block, context: Context, order: Order?) -> Passage? {
   claim if result is some(heading) { heading.anchor == context.anchor }
 
-  if context.section == context.page_label { return none }
+  if context.is_section_of_page { return none }
   heading = read_at(first, try context.section, context.anchor, order)
   if heading.line.is_generic() or heads_news(heading.line) { none } else { heading }
 }

@@ -1,12 +1,11 @@
 // Decides where each entry of a page begins, and which date it stands under.
 import ./blocks { Block, Omission }
 import ./dates { Order }
-import ./labels
+import ./labels { OpenLabels }
 import ./layout { Item, bold_rank, is_title, items_of, plain_rank }
 import ./lines { Line }
 import ./outline { Setting }
 import ./own_dates
-import ./page_dates
 import ./page_facts { PageFacts }
 import ./sections { Part }
 import ./years { PageDate }
@@ -26,8 +25,9 @@ pub data Context {
   section: Text? = none,         // A heading over several entries.
   // Any higher headings that name a day or a year, or such a <title> of a page that isn't cut.
   dated_titles: List<Text> = [],
-  page_label: Text? = none,  // A page's heading over its stories, which isn't part of them.
-  issue: Issue? = none,      // Only in a diary, whose `dateline` is always one of its own.
+  // It's the page's heading over its stories, and no part of them.
+  is_section_of_page: Bool = false,
+  issue: Issue? = none,  // Only in a diary, whose `dateline` is always one of its own.
   // The day of a diary that it's under, if that may be a week's date.
   doubtful_sunday: Text? = none,
   is_list_item: Bool = false,      // It was cut out of a list, as a weekly notice may be.
@@ -47,9 +47,9 @@ type Cutter {
   context: Context,
   is_weekly: Bool,  // All of the page's datelines are Sundays.
   opening: Opening? = none,
-  first: Int = 0,          // The item that began the entry.
-  dateline: Int? = none,   // The item that was the last dateline.
-  labels: List<Int> = [],  // The items that head its section and those around it, outermost first.
+  first: Int = 0,         // The item that began the entry.
+  dateline: Int? = none,  // The item that was the last dateline.
+  labels: OpenLabels = OpenLabels(),
   part: Part = Part {},
   dated_line: Int? = none,  // The item in a diary that began an entry, while its day is in force.
   before_diary: Bookmark? = none,
@@ -83,7 +83,9 @@ pub fn cut(content: [Block], page: PageFacts, order: Order?, sheet_date: Int? = 
       if part.is_diary and is_dated_line(items[at]) { cutter.dated_line = at }
       entry.keeps_dated_line = cutter.dated_line is not none
       entry.doubtful_sunday = cutter.doubtful_sunday(items, at)
-      entry.dated_titles = cutter.dated_titles(items, order)
+      entry.section = cutter.labels.section
+      entry.is_section_of_page = cutter.labels.is_section_of_page()
+      entry.dated_titles = cutter.labels.dated_titles(items, page, order)
       entry.is_list_item = cutter.opens_with_own_item(items[at])
     }
   }
@@ -97,19 +99,18 @@ pub fn cut(content: [Block], page: PageFacts, order: Order?, sheet_date: Int? = 
 
 // Sets the dateline above a diary aside, for as long as the diary lasts.
 fn Cutter.enter(edit self, items: [Item], at: Int, part: Part) {
+  // A heading that opened the page and its diary isn't that of the news after it.
+  if part.resumes_news and @part.diary?.first == 0 { @labels.demote_page_label() }
   if replace(edit @part, part).diary == part.diary { return }
   @context.issue = none
   if @before_diary.take() is some(before) {
     if part.resumes_news {
-      @context = Context { ..before.context, section: @context.section }
+      @context = before.context
       @dateline = before.dateline
     }
 
     // A title ends a section by itself, but a dateline doesn't.
-    if items[at].is_dateline and part.diary is none {
-      @labels.retain(label => items[label].rank < items[at].rank)
-      @context.section = @labels.last().map(label => items[label].line.text)
-    }
+    if items[at].is_dateline and part.diary is none { @labels.end_at_dateline(items, at) }
   }
 
   diary = part.diary else return
@@ -143,7 +144,8 @@ fn Cutter.follow_dated_line(edit self, item: Item, at: Int) {
 // Whether a title may be on the day of the dated line before it. If that line is under such a title
 // itself, the diary puts its titles first.
 fn Cutter.may_follow_date(self, items: [Item], at: Int) -> Bool {
-  is_timed_title(items, at) and not (@labels.last() is some(above) and is_timed_title(items, above))
+  is_timed_title(items, at)
+    and not (@labels.innermost() is some(above) and is_timed_title(items, above))
 }
 
 // Whether it's a bold title whose next line has a time, and neither has a date.
@@ -221,28 +223,6 @@ fn Cutter.opens_with_own_item(self, item: Item) -> Bool {
   item.block.role is :list_item
     and not is_uncut
     and (@opening != :story or item.line.starts_with_date())
-}
-
-// The dated titles over the open entry's section, apart from those that date an issue.
-fn Cutter.dated_titles(self, items: [Item], order: Order?) -> List<Text> {
-  var titles = @labels.map(label => items[label].line)
-  titles.retain(line => line.text != @context.section and line.text != @context.page_label)
-  if @context.page.kind is :single and @context.page.title is some(title) {
-    titles.push(lines.parse(title, order))
-  }
-
-  titles
-    .filter(line => not line.dates.is_empty() or line.page_date() is not none)
-    .filter(line => not (line.names_issue() or @restates_issue(line)))
-    .map(line => line.text)
-}
-
-fn Cutter.restates_issue(self, line: Line) -> Bool {
-  issue = @context.page.issue_date() else return false
-  line.restates(issue)
-    or (@context.page.kind is not :single
-      and line.page_date() is some(period)
-      and page_dates.contains(period, issue))
 }
 
 fn Cutter.start_if(edit self, starts: Bool, opening: Opening, at: Int) -> Use {
@@ -354,8 +334,7 @@ fn Cutter.use_of_title(edit self, items: [Item], at: Int) -> Use {
   }
 
   if @dated_line is not none and not @may_follow_date(items, at) { @dated_line = none }
-  if @labels.last() is some(label) and item.rank <= items[label].rank { @context.section = none }
-  @labels.retain(label => items[label].rank < item.rank)
+  @labels.end_at_title(items, at)
   if @dateline is some(last)
       and at > last + 1
       and not @is_in_notices()
@@ -376,12 +355,7 @@ fn Cutter.use_of_title(edit self, items: [Item], at: Int) -> Use {
   }
 
   if not is_section { return @start_if(true, :title(item.rank), at) }
-  @context.section = item.line.text
-  if at == 0 and item.line.dates.is_empty() and not labels.heads_entries(items, at) {
-    @context.page_label = item.line.text
-  }
-
-  @labels.push(at)
+  @labels.open(items, at)
   @opening = none
   :omitted(:label)
 }

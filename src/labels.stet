@@ -1,6 +1,9 @@
-// Tells a label, which heads several entries, from the title of one.
+// Tells a label, which heads several entries, from the title of one, and follows the open labels.
+import ./dates { Order }
 import ./layout { Item, bold_rank, is_title, plain_rank }
-import ./lines
+import ./lines { Line }
+import ./page_dates
+import ./page_facts { PageFacts }
 
 // Whether a title heads several entries, or a whole page of them.
 pub fn is_label(items: [Item], at: Int) -> Bool {
@@ -142,4 +145,59 @@ fn two_dates_under(items: [Item], at: Int) -> (Int, Int)? {
   }
 
   none
+}
+
+// The labels over the block that's being cut.
+pub type OpenLabels {
+  all: List<Int> = [],  // Positions of items, outermost first.
+  pub readonly section: Text? = none,  // The innermost, until a title as prominent ends it.
+  of_page: Text? = none,  // A page's heading over its stories, which isn't part of them.
+}
+
+pub fn OpenLabels.new() -> OpenLabels { OpenLabels {} }
+
+pub fn OpenLabels.innermost(self) -> Int? { @all.last() }
+
+pub fn OpenLabels.is_section_of_page(self) -> Bool { @section is not none and @section == @of_page }
+
+pub fn OpenLabels.open(edit self, items: [Item], at: Int) {
+  line = items[at].line
+  @section = line.text
+  if at == 0 and line.dates.is_empty() and not heads_entries(items, at) { @of_page = line.text }
+  @all.push(at)
+}
+
+pub fn OpenLabels.end_at_title(edit self, items: [Item], at: Int) {
+  if @all.last() is some(label) and items[at].rank <= items[label].rank { @section = none }
+  @all.retain(label => items[label].rank < items[at].rank)
+}
+
+// Unlike a title, a dateline goes back to the section around those that it ends.
+pub fn OpenLabels.end_at_dateline(edit self, items: [Item], at: Int) {
+  @all.retain(label => items[label].rank < items[at].rank)
+  @section = @all.last().map(label => items[label].line.text)
+}
+
+// Makes the page's heading a label like any other.
+pub fn OpenLabels.demote_page_label(edit self) { @of_page = none }
+
+// The labels over the section that name a day or a year, and such a <title> of a page that isn't
+// cut, apart from those that date an issue.
+pub fn OpenLabels.dated_titles(self, items: [Item], page: PageFacts, order: Order?) -> List<Text> {
+  var titles = @all
+    .filter(label => items[label].line.text != @section and items[label].line.text != @of_page)
+    .map(label => items[label].line)
+  if page.kind is :single and page.title is some(title) { titles.push(lines.parse(title, order)) }
+  titles
+    .filter(line => not line.dates.is_empty() or line.page_date() is not none)
+    .filter(line => not (line.names_issue() or restates_issue(line, page)))
+    .map(line => line.text)
+}
+
+fn restates_issue(line: Line, page: PageFacts) -> Bool {
+  issue = page.issue_date() else return false
+  line.restates(issue)
+    or (page.kind is not :single
+      and line.page_date() is some(period)
+      and page_dates.contains(period, issue))
 }

@@ -116,3 +116,18 @@ test "the headings of two calendars still keep their meetings apart" {
   found = results([("a.html", "<h1>Choir</h1>{months}"), ("b.html", "<h1>Youth</h1>{months}")])
   expect found.of("Meeting") == ["event 2019-05-04 19:00", "event 2019-05-04 19:00"]
 }
+
+test "a page's heading that opens a diary keeps the news after it apart" {
+  days =
+    "<h2>5 September 2019</h2><h3>Roof</h3>It leaks.<h2>6 September 2019</h2><h3>Gate</h3>Shut."
+  tins = "<h3>Tins</h3>Wanted."
+  found = results([
+    (
+      "news.html",
+      "<h1>This week at St Mary's</h1>{days}<h2>Notices for 8 September 2019</h2>{tins}",
+    ),
+    ("2019-09-15.html", "{tins}<h3>Bells</h3>They ring."),
+    ("about.html", "Hello"),
+  ])
+  expect found.of("Tins") == ["notice", "notice"]
+}
