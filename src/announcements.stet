@@ -2,7 +2,7 @@
 import time { Date, TimeOfDay }
 import unicode
 import ./blocks { Block, Span }
-import ./cutting { Context }
+import ./contexts { Context }
 import ./dates { Order }
 import ./doubts { Doubt }
 import ./headings { heads_news }
@@ -121,9 +121,9 @@ pub fn announce(content: [Block], place: Context, order: Order?) -> Announcement
   }
 
   // Its years are filled in by the date of its place, unless it's a story that dates itself.
-  claim every passage in result.cited { passage.anchor == place.anchor }
+  claim every passage in result.cited { passage.anchor == place.setting.anchor }
   claim every passage in result.text {
-    passage.anchor == place.anchor
+    passage.anchor == place.setting.anchor
       or (passage.anchor == result.published
         and result.published is some(:day(day))
         and is_written_in(result.text, day))
@@ -167,11 +167,15 @@ pub fn announce(content: [Block], place: Context, order: Order?) -> Announcement
     is_list_item: context.is_list_item,
     is_titled_from_above: place.page.genre is not :ordinary
       and not has_heading
-      and (context.dateline == title or context.page.title == title),
+      and (context.setting.dateline?.text == title or context.page.title == title),
     section: context.section,
     dateline: footing.shown?.line.text
-      else if footing.lacks_year { context.dateline } else { none },
-    doubtful_sunday: if footing.verdict.kind is :event { context.doubtful_sunday } else { none },
+      else if footing.lacks_year { context.setting.dateline?.text } else { none },
+    doubtful_sunday: if footing.verdict.kind is :event {
+      context.setting.doubtful_sunday
+    } else {
+      none
+    },
     published,
     issued: issued else year_end(published, context),
     particulars: particulars_of(entry, context, section, footing, issued),
@@ -197,12 +201,12 @@ fn read_entry(
   claim every at, passage in result.0 { passage.block == content[at] }
   claim result.1.is_grounded(result.0, dateline)
   claim every passage in result.0 {
-    passage.anchor == if result.2 is some(posted) { :day(posted) } else { context.anchor }
+    passage.anchor == if result.2 is some(posted) { :day(posted) } else { context.setting.anchor }
   }
 
   claim if result.2 is some(posted) { is_written_in(result.0, posted) }
 
-  entry = content.map(block => passages.read(block, context.anchor, order))
+  entry = content.map(block => passages.read(block, context.setting.anchor, order))
   verdict = kinds.classify(entry, context, dateline, issue_day)
   posted = verdict.posted else return (entry, verdict, none)
 
@@ -268,7 +272,9 @@ fn footing_of(
   }
 
   claim if result.shown is some(shown) { result.cited.has(shown) }
-  claim every passage in result.cited { passage == dateline or passage.anchor == context.anchor }
+  claim every passage in result.cited {
+    passage == dateline or passage.anchor == context.setting.anchor
+  }
 
   is_in_diary = kinds.is_diary_day(context, dateline) and verdict.kind is not :standing
   var footing = Footing {
@@ -296,7 +302,7 @@ fn footing_of(
     above = if is_dateline and dateline is some(same) {
       same
     } else {
-      read_at(entry[0].block, text, context.anchor, order)
+      read_at(entry[0].block, text, context.setting.anchor, order)
     }
 
     if kinds.event_under(above, entry, context.setting, verdict) is some(event) {
@@ -314,7 +320,9 @@ fn footing_of(
   var others = copy context.dated_titles
   if context.setting.day is some(day) { others.push(day) }
   if not others.is_empty() and kinds.takes_date_above(entry, context.setting) {
-    footing.unshown.extend(others.map(text => read_at(entry[0].block, text, context.anchor, order)))
+    footing.unshown.extend(
+      others.map(text => read_at(entry[0].block, text, context.setting.anchor, order))
+    )
   }
 
   footing
@@ -334,10 +342,10 @@ fn nearer_date(heading: Passage, first: Passage, context: Context, order: Order?
     context.setting.line == nearer.line.text
   }
 
-  claim if result is some(nearer) { nearer.anchor == context.anchor }
+  claim if result is some(nearer) { nearer.anchor == context.setting.anchor }
 
   text = try (first.line.opening_dates() else context.setting.line)
-  nearer = read_at(first.block, text, context.anchor, order)
+  nearer = read_at(first.block, text, context.setting.anchor, order)
   is_same_day = heading.readings.size == 1 and nearer.line.shares_day(heading.line)
   if is_same_day or heading.readings.is_empty() or nearer.readings.is_empty() {
     none
@@ -348,9 +356,9 @@ fn nearer_date(heading: Passage, first: Passage, context: Context, order: Order?
 
 // To a diary, the date of its sheet or its week is the date of the page.
 fn dated_by_issue(first: Block, context: Context, order: Order?) -> (Context, List<Doubt>) {
-  claim result.0.anchor == context.anchor and result.0.setting == context.setting
+  claim result.0.setting == context.setting
 
-  issue = context.issue else return (context, [])
+  issue = context.setting.issue else return (context, [])
   above = read_at(first, issue.text, issue.anchor, order)
   if above.line.restates(context.page.issue_date()) { return (context, []) }
   page = PageFacts { ..context.page, date: page_date_of(above), is_dated_by_stamp: false }
@@ -364,9 +372,9 @@ fn page_date_of(dateline: Passage) -> PageDate? {
 
 // The dateline above an entry's first block, unless it adds nothing to the date of the issue.
 fn dateline_of(first: Block, context: Context, order: Order?) -> Passage? {
-  claim if result is some(above) { above.anchor == context.anchor }
+  claim if result is some(above) { above.anchor == context.setting.anchor }
 
-  above = read_at(first, try context.dateline, context.anchor, order)
+  above = read_at(first, try context.setting.dateline?.text, context.setting.anchor, order)
   adds_nothing = above.line.restates(context.page.date)
     and not context.page.is_dated_by_stamp
     and not kinds.is_diary_day(context, above)
@@ -398,16 +406,16 @@ fn publication(context: Context, dateline: Passage?) -> (PageDate?, Date?) {
 // What's dated only by its year may have come out at any time in it, so it sorts after the rest.
 fn year_end(published: PageDate?, context: Context) -> Date? {
   some(:year(year)) = published else return none
-  is_last_change = context.page.is_dated_by_stamp and context.dateline is none
+  is_last_change = context.page.is_dated_by_stamp and context.setting.dateline is none
   if is_last_change { none } else { Date { year, month: 12, day: 31 } }
 }
 
 // A heading such as "Christmas Day" is part of what each entry under it says.
 fn section_of(first: Block, context: Context, order: Order?) -> Passage? {
-  claim if result is some(heading) { heading.anchor == context.anchor }
+  claim if result is some(heading) { heading.anchor == context.setting.anchor }
 
   if context.is_section_of_page { return none }
-  heading = read_at(first, try context.section, context.anchor, order)
+  heading = read_at(first, try context.section, context.setting.anchor, order)
   if heading.line.is_generic() or heads_news(heading.line) { none } else { heading }
 }
 
@@ -540,7 +548,12 @@ fn title_of(entry: [Passage], context: Context) -> (Text, Bool, List<Doubt>) {
     return (first.line.text, first.block.link_labels().is_empty() and entry.size > 1, [])
   }
 
-  heading = if context.has_titled_dateline { context.dateline } else { none }
+  heading = if context.setting.dateline is some(date) and date.is_title {
+    some(date.text)
+  } else {
+    none
+  }
+
   if heading is none
       and first.block.lead_in() is some(lead)
       and not lines.parse(lead, none).other_words().is_empty() {

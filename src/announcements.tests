@@ -1,3 +1,4 @@
+import ./contexts { Dateline, Setting }
 import ./reader
 
 fn date_of(text: Str) -> Date { Date.parse(text) else panic("a test's date is valid") }
@@ -6,7 +7,11 @@ const in_news = Context { page: PageFacts { kind: :news } }
 
 fn in_issue(day: Str, is_dated_by_stamp: Bool = false) -> Context {
   page = PageFacts { kind: :news, date: :day(date_of(day)), is_dated_by_stamp }
-  Context { page, anchor: page.date }
+  Context { page, setting: Setting { anchor: page.date } }
+}
+
+fn Context.under(self, dateline: Text) -> Context {
+  Context { ..self, setting: Setting { ..@setting, dateline: Dateline { text: dateline } } }
 }
 
 fn announced(source: Str, context: Context = in_news) -> Announcement {
@@ -24,14 +29,12 @@ test "a title is the heading, the bold lead-in or the first words" {
 test "an entry is published on the day of its dateline, or else of its page" {
   context = in_issue("2019-03-10")
   expect announced("a", context).published == :day(date_of("2019-03-10"))
-  expect announced("a", Context { ..context, dateline: "Sun 3 March" }).published
-    == :day(date_of("2019-03-03"))
-  expect announced("a", Context { ..context, dateline: "Tue 12 March" }).published
-    == :day(date_of("2019-03-10"))
+  expect announced("a", context.under("Sun 3 March")).published == :day(date_of("2019-03-03"))
+  expect announced("a", context.under("Tue 12 March")).published == :day(date_of("2019-03-10"))
 }
 
 test "a dateline without a year is kept as it's written" {
-  found = announced("a", Context { ..in_news, dateline: "3 March" })
+  found = announced("a", in_news.under("3 March"))
   expect found.published is none and found.dateline == "3 March"
 }
 
@@ -63,7 +66,7 @@ test "links and the heading above are part of the wording" {
 }
 
 test "a dateline that repeats the date of its issue isn't a guess" {
-  context = Context { ..in_issue("2019-03-10"), dateline: each("Sunday 10 March", "10th March") }
+  context = in_issue("2019-03-10").under(each("Sunday 10 March", "10th March"))
   found = announced("<h3>Roof</h3>It leaks", context)
   expect found.published == :day(date_of("2019-03-10")) and found.doubts == []
   expect found.kind == :notice and found.dateline is none
@@ -71,7 +74,10 @@ test "a dateline that repeats the date of its issue isn't a guess" {
 
 test "a diary's day tells entries apart, even if they name a day of their own" {
   under = ["5 March 2019", "12 March 2019"].map(dateline => {
-    announced("Rehearsal for 21 April 2019", Context { page: PageFacts { kind: :diary }, dateline })
+    announced(
+      "Rehearsal for 21 April 2019",
+      Context { page: PageFacts { kind: :diary } }.under(dateline),
+    )
   })
 
   expect under[0].particulars != under[1].particulars

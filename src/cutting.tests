@@ -8,8 +8,9 @@ fn entries(source: Str, kind: PageKind = :news) -> List<Text> {
   for at, use in cut(content, PageFacts { kind }, none) {
     text = content[at].text()
     match use {
-      :starts_entry(context) =>
-        found.push(if context.dateline is some(date) { "[{date}] {text}" } else { text })
+      :starts_entry(context) => found.push(
+        if context.setting.dateline?.text is some(date) { "[{date}] {text}" } else { text }
+      )
       :continues_entry => found[found.size - 1].add("/{text}")
       :omitted(_) | :furniture => {}
     }

@@ -1,10 +1,9 @@
 // Decides whether an entry is a notice, an event or standing information, and when an event is.
 import time { Date, TimeOfDay }
-import ./cutting { Context }
+import ./contexts { Context, LoneWord, Setting }
 import ./dates
 import ./doubts { Doubt, Topic }
 import ./lines { Line }
-import ./outline { LoneWord, Setting }
 import ./page_facts { Sermon }
 import ./passages { Passage, is_read_in }
 import ./times { TimeMention }
@@ -111,7 +110,7 @@ fn is_under_date(entry: [Passage], context: Context) -> Bool {
   if untimed.any(passage => passage.line.starts_with_date()) { return true }
 
   // A diary's day may be the date of its page too.
-  own_day = if setting.heading == :issue { context.dateline } else { none }
+  own_day = if setting.heading == :issue { context.setting.dateline?.text } else { none }
   ([context.section, own_day].filter_map(text => text) + context.dated_titles)
     .map(text => lines.parse(text, none))
     .any(line => not line.dates.is_empty() and not line.names_issue())
@@ -253,7 +252,7 @@ fn classify_dated(entry: [Passage], spots: [Spot], context: Context, announced: 
 pub fn is_diary_day(context: Context, dateline: Passage?) -> Bool {
   if context.page.kind is :diary { return true }
   above = dateline else return false
-  if context.is_under_week { return false }
+  if context.setting.dateline?.is_of_week == true { return false }
   if above.readings.size != 1 or above.line.names_news() or above.line.stamp() is not none {
     return false
   }
@@ -261,7 +260,7 @@ pub fn is_diary_day(context: Context, dateline: Passage?) -> Bool {
   section = lines.parse(context.section else "", none)
   wording.heads_diary(section)
     or (context.setting.is_in_news_diary and not above.line.has_word(word => word == "week"))
-    or above.line.is_day_after(context.page.issue_date(), context.anchor)
+    or above.line.is_day_after(context.page.issue_date(), context.setting.anchor)
 }
 
 fn classify_undated(entry: [Passage], context: Context, dateline: Passage?) -> Verdict {
@@ -276,8 +275,9 @@ fn classify_undated(entry: [Passage], context: Context, dateline: Passage?) -> V
       entry[0].line.starts_with_time() and not is_standing and not is_relative
     }
 
-    is_likely = has_time(entry)
-      and not (context.is_under_issue or is_standing or looks_back(entry) or is_relative)
+    is_under_issue = context.setting.dateline?.is_of_issue == true
+    is_likely =
+      has_time(entry) and not (is_under_issue or is_standing or looks_back(entry) or is_relative)
     if is_listed or is_likely {
       var verdict = with_time(days_from(above, 0), entry, none)
       verdict.is_on_dateline = true
@@ -295,7 +295,7 @@ fn classify_undated(entry: [Passage], context: Context, dateline: Passage?) -> V
 
   if context.page.kind is :mixed
       and dateline is none
-      and context.issue is none
+      and context.setting.issue is none
       and posting_stamp(entry) is none
       and opening_date(entry) is none {
     return Verdict {

@@ -1,4 +1,4 @@
-import ./cutting { Context }
+import ./contexts { Context, Setting }
 import ./page_facts { PageFacts }
 import ./reader
 
@@ -6,7 +6,11 @@ import ./reader
 fn merged(issues: [(Int, Str)]) -> List<List<Int>> {
   all = issues.map(((week, text)) => {
     day = time.Date { year: 2019, month: 9, day: 1 }.plus_days(7 * week) else panic("it's in range")
-    context = Context { page: PageFacts { kind: :news, date: :day(day) }, anchor: :day(day) }
+    context = Context {
+      page: PageFacts { kind: :news, date: :day(day) },
+      setting: Setting { anchor: :day(day) },
+    }
+
     announcements.announce(reader.read("{week}", text).blocks, context, none)
   })
 

@@ -1,7 +1,8 @@
 // Takes a site from pages to entries, and accounts for every block on the way.
 import ./announcements { Announcement }
 import ./blocks { Block, Omitted }
-import ./cutting { Context, Use }
+import ./contexts { Context }
+import ./cutting { Use }
 import ./dates { Order }
 import ./doubts { Doubt }
 import ./growing

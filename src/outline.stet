@@ -1,44 +1,34 @@
-// Follows a page's headings, to find the date that each of its blocks stands under. This is apart
-// from cutting, since a date may be cut into one entry and still stand over the next.
-import time
-import ./cutting { Use }
-import ./layout { Item, is_date, is_date_heading, is_title, plain_rank, stands_under }
+// Follows the dates that are in force as a page is cut. Cutting says what each block is, and only
+// this module says where a date's reach begins and ends.
+import ./contexts { Dateline, Heading, Issue, LoneWord, Setting }
+import ./layout {
+  Item, bold_rank, is_date, is_date_heading, is_dated_story, is_sunday, is_title, plain_rank,
+  stands_under,
+}
 import ./lines { Line }
 import ./own_dates
 import ./page_facts { PageFacts }
 import ./sections { Part }
 import ./years { PageDate }
 
-// The last date heading above a block.
-pub type Heading =
-  | issue  // It says when things were announced, and not when they happen.
-  | over(Text)
-  | passed(Text)  // A title that's as prominent has come since, so it may have ended.
-
-// A weekday in news or a month in a diary, alone on a line or in a row's first cell.
-pub type LoneWord = weekday | month(time.Month)
-
-pub data Setting {
-  is_news: Bool = false,
-  is_diary: Bool = false,
-  is_in_news_diary: Bool = false,
-  heading: Heading? = none,
-  line: Text? = none,  // The date that begins a line or a row, nearer than the heading.
-  day: Text? = none,   // The same for a day with no month, such as "Sat 12th".
-  lone_word: LoneWord? = none,
+// What cutting made of an item.
+pub table Role | starts_entry: Bool | only_dates: Bool {
+  last_change  | false              | true
+  dateline     | false              | true
+  decoration   | false              | false
+  label        | false              | false
+  title        | true               | false
+  listed_title | true               | false  // It's on the day of a diary's dated line.
+  first_text   | true               | false
+  continuation | false              | false
 }
 
-pub fn Setting.date(self) -> Text? {
-  @line else if @heading is some(:over(text) | :passed(text)) { text } else { none }
-}
-
-// Whether its date may have ended, at a title or at a nearer month.
-pub fn Setting.is_in_doubt(self) -> Bool {
-  (@line is none and @heading is some(:passed(_))) or @lone_word is some(:month(_))
-}
-
-// The dates that are in force, and the items that gave them.
-data Above {
+// The dates that are in force, and the items that gave them. Setting says what each is.
+data InForce {
+  anchor: PageDate?,
+  issue: Issue? = none,
+  dateline: Dateline? = none,
+  dateline_at: Int? = none,  // It outlasts the dateline, as the model for the next one's style.
   heading: Heading? = none,
   heading_at: Int = 0,
   line: Text? = none,
@@ -46,51 +36,124 @@ data Above {
   line_at: Int = 0,  // That of the line or the day.
 }
 
-fn Above.end_line(edit self) {
+fn InForce.end_line(edit self) {
   @line = none
   @day = none
 }
 
-type Outline {
-  issue_date: PageDate?,
-  own_date: Int?,  // The item that gives a sheet its date.
-  part: Part = Part {},
-  above: Above = Above {},
-  above_diary: Above = Above {},       // It's set aside until the diary ends.
+// A diary's dated line that begins an entry opens a listing: the entries after it are on its day,
+// even those with a bold title and a time.
+type Listing =
+  | closed
+  | open
+  | in_title(Int)  // It's open, and its last entry began with the title at this position.
+
+pub type Outline {
+  page: PageFacts,
+  own_date: Int?,   // The item that gives a sheet its date.
+  is_weekly: Bool,  // All of the page's datelines are Sundays.
+  pub readonly part: Part = Part {},
+  above: InForce,
+  above_diary: InForce,                // It's set aside until the diary ends.
   lone_word: (LoneWord, Int)? = none,  // With the item that gave it.
-  keeps_line: Bool = false,            // The open entry's titles don't end the dated line.
+  listing: Listing = :closed,
+  is_in_listed_entry: Bool = false,  // Such an entry may go on after its listing has closed.
 }
 
-// Returns a setting for each item.
-pub fn settings(items: [Item], uses: [Use], parts: [Part], page: PageFacts) -> List<Setting> {
-  require uses.size == items.size and parts.size == items.size
+pub fn Outline.new(items: [Item], page: PageFacts) -> Outline {
+  claim result.anchor() == page.anchor()
 
-  var outline = Outline {
-    issue_date: page.issue_date(),
+  above = InForce { anchor: page.anchor() }
+  Outline {
+    page,
     own_date: if page.kind is :news { own_dates.own_date(items) } else { none },
+    is_weekly: items.all(item => {
+      not item.is_dateline
+        or item.line.dates.is_empty()
+        or (item.line.page_date() is some(:day(day)) and day.weekday() == 7)
+    }),
+    above,
+    above_diary: above,
+  }
+}
+
+pub fn Outline.anchor(self) -> PageDate? { @above.anchor }
+
+// The position of the last dateline, even if its reach has ended.
+pub fn Outline.last_dateline(self) -> Int? { @above.dateline_at }
+
+pub fn Outline.has_dateline(self) -> Bool { @above.dateline is not none }
+
+pub fn Outline.is_under_one_day(self) -> Bool { @above.dateline?.is_of_issue == false }
+
+pub fn Outline.is_in_dated_diary(self) -> Bool { @above.issue is not none }
+
+// Whether the dateline heads a week's notices.
+pub fn Outline.is_in_notices(self) -> Bool {
+  @above.dateline?.is_of_issue == true and @page.genre is :ordinary
+}
+
+// Whether an item is still in the listing of a diary's dated line.
+pub fn Outline.lists(self, items: [Item], at: Int) -> Bool {
+  item = items[at]
+  match @listing {
+    :closed => false
+    :in_title(title) if at == title + 1 => true
+    :open | :in_title(_) => @part.is_diary
+      and not (is_other_day(item) or item.block.gap is :rule or item.line.is_decoration())
+  }
+}
+
+// Whether an item ends the day of a listed title, and so its entry.
+pub fn Outline.ends_listed_title(self, items: [Item], at: Int) -> Bool {
+  @listing is :in_title(title) and at > title + 1 and is_other_day(items[at])
+}
+
+fn is_other_day(item: Item) -> Bool {
+  item.is_dateline or item.line.starts_with_day() or item.line.lone_month() is not none
+}
+
+// Moves on to the next item's part. The dates above a diary are set aside for as long as it lasts.
+pub fn Outline.enter(edit self, items: [Item], part: Part) {
+  claim @part == part
+
+  // The dates stay in force, unless a diary or a table begins or ends.
+  claim if part.diary == (old @part).diary
+      and part.is_in_table == (old @part).is_in_table
+      and not part.resumes_news {
+    @above == old @above
   }
 
-  var found = List<Setting>()
-  for at, use in uses { found.push(outline.step(items, at, use, parts[at])) }
-  found
+  before = replace(edit @part, part)
+  if before.is_in_table and not part.is_in_table { @above.end_line() }
+  if part.diary == before.diary { return }
+  @above.issue = none
+  if part.resumes_news { @above = @above_diary }
+
+  diary = part.diary else return
+  anchor = copy @above.anchor
+  @above_diary = replace(edit @above, InForce { anchor })
+  if diary.issue is some(issue) {
+    @above.issue = Issue { text: items[issue].line.text, anchor }
+    @above.anchor = items[issue].line.page_date() else anchor
+  }
 }
 
 // Whether an item is plain text, with nothing before it that ends the reach of a date.
-spec fn follows_on(item: Item, use: Use, part: Part, before: Part) -> Bool {
+spec fn follows_on(item: Item, role: Role) -> Bool {
   item.rank == plain_rank
     and not item.is_dateline
     and item.block.gap is not :rule
-    and use is :starts_entry(_) | :continues_entry
-    and part.diary == before.diary
-    and part.is_in_table == before.is_in_table
-    and not part.resumes_news
+    and role is :title | :listed_title | :first_text | :continuation
 }
 
-fn Outline.step(edit self, items: [Item], at: Int, use: Use, part: Part) -> Setting {
+// Ends the dates that an item ends, and opens any that it gives. Returns those that it stands
+// under.
+pub fn Outline.step(edit self, items: [Item], at: Int, role: Role) -> Setting {
   require 0 <= at < items.size
 
   // A date heading is in force from here on, unless it's the date of an issue.
-  claim if use == :omitted(:page_date) and is_date(items[at]) returns true {
+  claim if role is :last_change | :dateline and is_date(items[at]) returns true {
     @above.line is none
       and @above.heading
         == if @is_issue(items[at].line, at) { :issue } else { :over(items[at].line.text) }
@@ -98,45 +161,163 @@ fn Outline.step(edit self, items: [Item], at: Int, use: Use, part: Part) -> Sett
 
   // Outside news, so is the date that begins a line.
   claim if items[at].rank == plain_rank
-      and not (items[at].is_dateline or part.is_news)
+      and not (items[at].is_dateline or (old @part).is_news)
       and items[at].line.opening_dates() returns some(date) {
     @above.line == date
   }
 
   // Plain text stands under the dates that are in force, and leaves them so.
-  claim if follows_on(items[at], use, part, old @part)
-      and items[at].line.starts_with_day() returns false {
+  claim if follows_on(items[at], role) and items[at].line.starts_with_day() returns false {
     result.heading == (old @above).heading
       and result.line == (old @above).line
       and @above == old @above
   }
 
-  item = items[at]
-  @enter(part)
-  is_rule = item.block.gap is :rule or use == :omitted(:decoration)
-  if is_rule or item.line.starts_with_day() { @above.end_line() }
-  if use is not :continues_entry {
-    @keeps_line = use is :starts_entry(entry) and entry.keeps_dated_line
+  // Only a dateline that states its year changes the date that years are filled in by.
+  claim result.anchor == old @anchor()
+  claim if role is not :dateline { @anchor() == old @anchor() }
+  claim if role is :dateline and items[at].line.page_date() returns date {
+    @anchor() == (date else old @anchor())
   }
 
-  if (is_title(items, at) and not @keeps_line) or use == :omitted(:page_date) {
+  item = items[at]
+  @follow_listing(items, at, role)
+  is_rule = item.block.gap is :rule or role is :decoration
+  if is_rule or item.line.starts_with_day() { @above.end_line() }
+  if (is_title(items, at) and not @is_in_listed_entry) or role.only_dates {
     @close_above(items, at)
   }
 
+  if @ends_dateline(items, at, role) { @above.dateline = none }
   if is_rule or @ends_lone_word(items, at) { @lone_word = none }
-  setting = Setting {
-    is_news: part.is_news,
-    is_diary: part.is_diary,
-    is_in_news_diary: part.is_diary and part.diary is not none,
+
+  setting = @setting(items, at)
+  if role is :dateline { @open_dateline(item, at) }
+  @open_below(items, at, role)
+  if lone_word_of(item, @part) is some(word) { @lone_word = (word, at) }
+  setting
+}
+
+fn Outline.setting(self, items: [Item], at: Int) -> Setting {
+  Setting {
+    is_news: @part.is_news,
+    is_diary: @part.is_diary,
+    is_in_news_diary: @part.is_diary and @part.diary is not none,
+    anchor: @above.anchor,
+    issue: @above.issue,
+    dateline: @above.dateline,
     heading: @above.heading,
     line: @above.line,
     day: @above.day,
     lone_word: @lone_word_in_force(),
+    doubtful_sunday: @doubtful_sunday(items, at),
+  }
+}
+
+fn Outline.follow_listing(edit self, items: [Item], at: Int, role: Role) {
+  opens = role.starts_entry and @part.is_diary and is_dated_line(items[at])
+  @listing = match role {
+    :listed_title => :in_title(at)
+    :title => if opens { :open } else { :closed }
+    :first_text => if opens or @lists(items, at) { :open } else { :closed }
+    :continuation | :last_change => if @lists(items, at) { @listing } else { :closed }
+    :dateline | :decoration | :label => :closed
   }
 
-  @open_below(items, at, use)
-  if lone_word_of(item, part) is some(word) { @lone_word = (word, at) }
-  setting
+  if role is not :continuation {
+    @is_in_listed_entry = role.starts_entry and @listing is not :closed
+  }
+}
+
+fn is_dated_line(item: Item) -> Bool { item.line.starts_with_date() and not is_date_heading(item) }
+
+fn Outline.open_dateline(edit self, item: Item, at: Int) {
+  line = item.line
+  is_posting = line.stamp() is not none
+  is_on_sunday =
+    @is_weekly or @part.heads_week or line.dates.any(mention => mention.written.weekday == 7)
+  names_issue = line.names_news() or line.has_word(word => word == "week")
+  @above.dateline = Dateline {
+    text: line.text,
+    is_of_issue: not is_posting
+      and (is_on_sunday or names_issue or line.dates.is_empty() or line.restates(@page.date)),
+    is_of_week: @part.heads_week,
+    is_title: @page.genre is not :ordinary
+      and not (is_posting or @part.is_diary or line.dates.is_empty())
+      and item.rank < plain_rank
+      and line.has_own_words(),
+  }
+
+  @above.dateline_at = at
+  @above.anchor = line.page_date() else @above.anchor
+}
+
+// A dateline that's a heading gives way to a line in its style such as "20 April 2014 - Easter
+// flowers". Unless it heads a week's notices, it also ends at a more prominent title.
+fn Outline.ends_dateline(self, items: [Item], at: Int, role: Role) -> Bool {
+  last = @above.dateline_at else return false
+  (item, rank) = (items[at], items[last].rank)
+  if at <= last + 1 or rank >= plain_rank { return false }
+  if item.rank < rank { return role is :label | :title and not @is_in_notices() }
+  item.rank == rank and is_dated_story(item) and not item.is_dateline and item.line.stamp() is none
+}
+
+// A diary only ends at a date that's more prominent than its heading. So a Sunday in the style of
+// its week's date may really be the next week's, and the events under it that week's notices.
+fn Outline.doubtful_sunday(self, items: [Item], at: Int) -> Text? {
+  (item, week) = (items[at], items[try @part.diary?.issue])
+  is_day = item.rank <= min(week.rank, bold_rank) and item.line.starts_with_date()
+  day = if is_day { item } else { items[try @above.dateline_at] }
+  is_like_week =
+    day.rank == week.rank and day.line.times.is_empty() and not week.line.dates.is_empty()
+  if (is_day or @has_dateline()) and is_like_week and is_sunday(day) { day.line.text } else { none }
+}
+
+// Ends whatever a title or a dateline is too prominent to stand under.
+fn Outline.close_above(edit self, items: [Item], at: Int) {
+  (rank, is_dateline) = (items[at].rank, items[at].is_dateline)
+  if rank <= items[@above.line_at].rank { @above.end_line() }
+
+  some(:over(text) | :passed(text)) = @above.heading else return
+  if is_dateline or stands_under(items, at, @above.heading_at) { return }
+  date_rank = items[@above.heading_at].rank
+  @above.heading = if rank < date_rank < plain_rank { none } else { :passed(text) }
+}
+
+fn Outline.open_below(edit self, items: [Item], at: Int, role: Role) {
+  item = items[at]
+  is_dateline = is_date(item)
+
+  // The first date on a page is often cut into the entry that the page's own title begins.
+  heads_title = at + 1 < items.size and items[at + 1].rank >= item.rank and is_title(items, at + 1)
+  if is_dateline and (role.only_dates or heads_title) {
+    @above.heading = if @is_issue(item.line, at) { :issue } else { :over(item.line.text) }
+    @above.heading_at = at
+    @above.end_line()
+  } else if is_date_heading(item) {
+    if not @is_issue(item.line, at) { @open_line(items, at) }
+  } else if item.line.starts_with_date() and not @part.is_news {
+    @open_line(items, at)
+  } else if item.line.starts_with_day() and not @part.is_news {
+    @above.day = item.line.opening_day()
+    @above.line_at = at
+  }
+}
+
+fn Outline.open_line(edit self, items: [Item], at: Int) {
+  line = items[at].line
+  @above.line = line.opening_dates() else line.text
+  @above.line_at = at
+  if @above.heading != :issue and items[at].rank <= items[@above.heading_at].rank {
+    @above.heading = none
+  }
+}
+
+// In news, a month or a year alone names an issue too.
+fn Outline.is_issue(self, line: Line, at: Int) -> Bool {
+  (@part.diary is none and (at == @own_date or line.restates(@page.issue_date())))
+    or line.names_issue()
+    or (line.dates.is_empty() and @part.is_news)
 }
 
 fn lone_word_of(item: Item, part: Part) -> LoneWord? {
@@ -163,61 +344,4 @@ fn Outline.lone_word_in_force(self) -> LoneWord? {
   }
 
   if applies { word } else { none }
-}
-
-fn Outline.enter(edit self, part: Part) {
-  if @part.is_in_table and not part.is_in_table { @above.end_line() }
-  if part.resumes_news { @above = @above_diary }
-  if part.diary is not none and part.diary != @part.diary {
-    @above_diary = replace(edit @above, Above {})
-  }
-
-  @part = part
-}
-
-// Ends whatever a title or a dateline is too prominent to stand under.
-fn Outline.close_above(edit self, items: [Item], at: Int) {
-  (rank, is_dateline) = (items[at].rank, items[at].is_dateline)
-  if rank <= items[@above.line_at].rank { @above.end_line() }
-
-  some(:over(text) | :passed(text)) = @above.heading else return
-  if is_dateline or stands_under(items, at, @above.heading_at) { return }
-  date_rank = items[@above.heading_at].rank
-  @above.heading = if rank < date_rank < plain_rank { none } else { :passed(text) }
-}
-
-fn Outline.open_below(edit self, items: [Item], at: Int, use: Use) {
-  item = items[at]
-  is_dateline = is_date(item)
-
-  // The first date on a page is often cut into the entry that the page's own title begins.
-  heads_title = at + 1 < items.size and items[at + 1].rank >= item.rank and is_title(items, at + 1)
-  if is_dateline and (use == :omitted(:page_date) or heads_title) {
-    @above.heading = if @is_issue(item.line, at) { :issue } else { :over(item.line.text) }
-    @above.heading_at = at
-    @above.end_line()
-  } else if is_date_heading(item) {
-    if not @is_issue(item.line, at) { @open_line(items, at) }
-  } else if item.line.starts_with_date() and not @part.is_news {
-    @open_line(items, at)
-  } else if item.line.starts_with_day() and not @part.is_news {
-    @above.day = item.line.opening_day()
-    @above.line_at = at
-  }
-}
-
-fn Outline.open_line(edit self, items: [Item], at: Int) {
-  line = items[at].line
-  @above.line = line.opening_dates() else line.text
-  @above.line_at = at
-  if @above.heading != :issue and items[at].rank <= items[@above.heading_at].rank {
-    @above.heading = none
-  }
-}
-
-// In news, a month or a year alone names an issue too.
-fn Outline.is_issue(self, line: Line, at: Int) -> Bool {
-  (@part.diary is none and (at == @own_date or line.restates(@issue_date)))
-    or line.names_issue()
-    or (line.dates.is_empty() and @part.is_news)
 }
