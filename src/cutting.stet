@@ -2,11 +2,11 @@
 import ./blocks { Block, Omission }
 import ./contexts { Context }
 import ./dates { Order }
+import ./genres { Rules }
 import ./labels { OpenLabels }
 import ./layout { Item, bold_rank, is_title, items_of }
 import ./lines { Line }
 import ./outline { Outline, Role }
-import ./own_dates
 import ./page_facts { PageFacts }
 import ./sections { Part }
 
@@ -18,7 +18,8 @@ type Opening =
   | story       // With a date, and it runs on for as many paragraphs as there are.
   | paragraph
 
-type Cutter {
+type Cutter<R: Rules> {
+  rules: R,
   page: PageFacts,
   order: Order?,
   outline: Outline,
@@ -29,19 +30,18 @@ type Cutter {
 
 // Returns a use for each block of a page's content. `sheet_date` is the block that dates a sheet.
 pub fn cut(content: [Block], page: PageFacts, order: Order?, sheet_date: Int? = none) -> List<Use> {
+  match page.genre {
+    :ordinary => cut_by(genres.Ordinary { page, sheet_date }, content, page, order)
+    :sermons | :one_sermon(_) => cut_by(genres.Sermons { page }, content, page, order)
+  }
+}
+
+fn cut_by<R: Rules>(take rules: R, content: [Block], page: PageFacts, order: Order?) -> List<Use> {
   var items = items_of(content, order)
-  if sheet_date is some(at) {
-    items[at].is_dateline = true
-    items[at].is_sheet_date = true
-  }
-
-  if page.kind is :news and page.genre is :ordinary {
-    own_dates.mark_sheet_head(edit items, page.issue_date())
-  }
-
-  parts = sections.parts(items, page)
+  parts = rules.parts(edit items)
   for at, part in parts { items[at].is_dateline = part.is_dateline }
-  var cutter = Cutter { page, order, outline: Outline(items, page) }, uses = List<Use>()
+  var cutter = Cutter { rules, page, order, outline: Outline(items, page) }
+  var uses = List<Use>()
   for at, part in parts {
     cutter.enter(items, at, part)
     uses.push(cutter.use_of(items, at))
@@ -101,20 +101,10 @@ fn Cutter.role_of(edit self, items: [Item], at: Int) -> Role {
   stamp = item.line.stamp()
   if @outline.ends_listed_title(items, at) { @opening = none }
   if stamp == :updated { return :last_change }
-
-  // A page with one sermon is read as far as its title or its text, and the rest follows that.
-  is_one_sermon = @page.genre is :one_sermon(_)
-  if @page.kind is :single and (@opening is not none or not is_one_sermon) {
-    return @start_if(@opening is none, :story, at)
-  }
+  if @page.is_one_entry() and @role_in_only_entry(item, at) is some(role) { return role }
 
   is_decoration = item.line.is_decoration()
-  if is_one_sermon and @opening is not none {
-    return if is_decoration { :decoration } else { :continuation }
-  }
-
-  if (item.block.gap is :rule or is_decoration)
-      and not (@is_after_title(at) or @is_after_sermon_head(items, at)) {
+  if (item.block.gap is :rule or is_decoration) and not @is_after_head(items, at) {
     @opening = none
   }
 
@@ -130,20 +120,28 @@ fn Cutter.role_of(edit self, items: [Item], at: Int) -> Role {
 
   if @lists_other_day(items, at) { @opening = none }
   if is_title(items, at) { return @role_of_title(items, at) }
-  @start_if(@opening is none or @starts_untitled(items, at), @opening_of(item.line), at)
+  if @opening is not none and not @starts_untitled(items, at) { return :continuation }
+  @start_text(@opening_of(item.line), at)
+}
+
+// Returns none above a sermon's title or text, since its labels and its date are cut as usual.
+fn Cutter.role_in_only_entry(edit self, item: Item, at: Int) -> Role? {
+  if @opening is none {
+    return if @page.genre is :one_sermon(_) { none } else { @start_text(:story, at) }
+  }
+
+  if @page.kind is not :single and item.line.is_decoration() { :decoration } else { :continuation }
 }
 
 // Whether an item of a list begins an entry of its own, and not a page or a story that has the
 // list.
 fn Cutter.opens_with_own_item(self, item: Item) -> Bool {
-  is_uncut = @page.kind is :single or @page.genre is :one_sermon(_)
   item.block.role is :list_item
-    and not is_uncut
+    and not @page.is_one_entry()
     and (@opening != :story or item.line.starts_with_date())
 }
 
-fn Cutter.start_if(edit self, starts: Bool, opening: Opening, at: Int) -> Role {
-  if not starts { return :continuation }
+fn Cutter.start_text(edit self, opening: Opening, at: Int) -> Role {
   @opening = opening
   @first = at
   :first_text
@@ -151,24 +149,17 @@ fn Cutter.start_if(edit self, starts: Bool, opening: Opening, at: Int) -> Role {
 
 fn Cutter.is_after_title(self, at: Int) -> Bool { @opening is some(:title(_)) and at == @first + 1 }
 
-// A sermon's title and date aren't an entry by themselves, whatever parts them from its text.
-fn Cutter.is_after_sermon_head(self, items: [Item], at: Int) -> Bool {
-  @page.genre is not :ordinary
-    and @opening is some(:title(_))
-    and at == @first + 2
-    and not items[at - 1].line.dates.is_empty()
-    and not items[at - 1].line.text.ends_with(".")
+fn Cutter.is_after_head(self, items: [Item], at: Int) -> Bool {
+  @opening is some(:title(_)) and @rules.is_after_head(items, @first, at)
 }
 
 // Whether a line that's only a date belongs to the open entry, as the day of its event may.
 fn Cutter.keeps_date(self, items: [Item], at: Int) -> Bool {
   item = items[at]
-  is_like_last_dateline = @outline.last_dateline() is some(last)
-    and items[last].rank == item.rank
-    and (items[last].line.page_date() is none) == (item.line.page_date() is none)
+  is_like_last_dateline = @outline.is_like_last_dateline(items, at)
   match @opening {
     some(:title(rank)) if @is_after_title(at) =>
-      item.rank >= rank or (@page.genre is not :ordinary and not is_like_last_dateline)
+      item.rank >= rank or @rules.dates_title(items, at, @outline)
     some(:title(rank)) => item.rank > rank and not is_like_last_dateline
     else => item.block.gap is :line_break and not is_like_last_dateline
   }
@@ -205,33 +196,18 @@ fn Cutter.names_issue(self, items: [Item], at: Int) -> Bool {
 
 fn Cutter.role_of_title(edit self, items: [Item], at: Int) -> Role {
   item = items[at]
-  if @page.genre is not :ordinary
-      and @is_after_title(at)
-      and item.line.restates(@page.issue_date()) {
-    return :continuation
-  }
+  if @is_after_title(at) and @rules.dates_title(items, at, @outline) { return :continuation }
 
   if @opening is some(:title(rank)) and item.rank >= rank {
     is_subtitle = item.rank > rank or item.block.gap is :line_break
     is_only_when = item.line.other_words().all(word => word.text is "at" | "from" | "to" | "on")
-    is_in_head = @is_after_title(at) or @is_after_sermon_head(items, at)
-    if is_only_when or (is_in_head and is_subtitle) { return :continuation }
+    if is_only_when or (is_subtitle and @is_after_head(items, at)) { return :continuation }
   }
 
   is_listed = @outline.lists(items, at) and @may_follow_date(items, at)
   @labels.end_at_title(items, at)
   if @names_issue(items, at) { return :label }
-  is_section = if is_listed {
-    false
-  } else if @page.genre is :one_sermon(_) {
-    labels.is_label_over_sermon(items, at, is_uncut: @page.kind is :single)
-  } else if @page.genre is not :ordinary {
-    labels.is_label_among_sermons(items, at)
-  } else {
-    labels.is_label(items, at)
-  }
-
-  if is_section {
+  if not is_listed and @rules.is_label(items, at) {
     @labels.open(items, at)
     @opening = none
     return :label
@@ -261,10 +237,7 @@ fn is_timed_title(items: [Item], at: Int) -> Bool {
 
 fn Cutter.opening_of(self, line: Line) -> Opening {
   if @outline.part.is_diary and line.starts_with_date() { return :paragraph }
-  if @page.genre is not :ordinary and (not @outline.part.is_diary or line.times.is_empty()) {
-    return :story
-  }
-
+  if @rules.opens_story(line, @outline.part) { return :story }
   is_dated_story = line.starts_with_date() and line.page_date() is not none
   is_under_day = @outline.is_under_one_day()
   if @page.kind is not :diary and line.times.is_empty() and (is_dated_story or is_under_day) {
@@ -293,13 +266,8 @@ fn Cutter.starts_untitled(self, items: [Item], at: Int) -> Bool {
     return true
   }
 
-  // A sermon's bold words are only emphasis, unless such words are all that parts the sermons.
-  is_dated = @outline.has_dateline() or @page.issue_date() is some(:day(_))
-  is_emphasis = @page.genre is not :ordinary
-    and not @outline.part.is_diary
-    and (is_dated or first.block.lead_in() is none)
   if item.block.lead_in() is not none
-      and not is_emphasis
+      and not @rules.has_emphasis(first, @outline)
       and (not is_same_paragraph or first.block.lead_in() is not none) {
     return not first.line.starts_with_date() or not is_same_paragraph
   }

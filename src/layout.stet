@@ -5,13 +5,7 @@ import ./lines { Line }
 import ./years
 
 // A block that isn't furniture. A lower rank is a more prominent style.
-pub data Item {
-  block: Block,
-  line: Line,
-  rank: Int,
-  is_dateline: Bool,
-  is_sheet_date: Bool = false,  // It's known to head a sheet, whatever is beside it or under it.
-}
+pub data Item { block: Block, line: Line, rank: Int, is_dateline: Bool }
 
 pub const bold_rank = 7
 pub const plain_rank = 8

@@ -3,7 +3,7 @@
 import ./contexts { Dateline, Heading, Issue, LoneWord, Setting }
 import ./layout {
   Item, bold_rank, is_date, is_date_heading, is_dated_story, is_sunday, is_title, plain_rank,
-  stands_under,
+  stands_under, states_year,
 }
 import ./lines { Line }
 import ./own_dates
@@ -81,6 +81,12 @@ pub fn Outline.anchor(self) -> PageDate? { @above.anchor }
 
 // The position of the last dateline, even if its reach has ended.
 pub fn Outline.last_dateline(self) -> Int? { @above.dateline_at }
+
+// Whether an item has the style of the last dateline, and states a year only if that did.
+pub fn Outline.is_like_last_dateline(self, items: [Item], at: Int) -> Bool {
+  last = items[@above.dateline_at else return false]
+  last.rank == items[at].rank and states_year(last) == states_year(items[at])
+}
 
 pub fn Outline.has_dateline(self) -> Bool { @above.dateline is not none }
 

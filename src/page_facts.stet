@@ -31,6 +31,8 @@ pub fn PageFacts.issue_date(self) -> PageDate? {
   if @is_dated_by_stamp { none } else { @date }
 }
 
+pub fn PageFacts.is_one_entry(self) -> Bool { @kind is :single or @genre is :one_sermon(_) }
+
 pub fn PageFacts.only_sermon(self) -> Sermon? {
   if @genre is :one_sermon(sermon) { sermon } else { none }
 }

@@ -65,18 +65,19 @@ pub fn parts(items: [Item], page: PageFacts) -> List<Part> {
     found.push(part)
   }
 
-  // A week's date is cut as a dateline whatever its name, unless it's the title of one paragraph,
-  // or of a sermon.
-  if page.genre is not :ordinary { return found }
-  for at in Set.of(found.filter_map(part => part.diary?.issue)) {
+  found
+}
+
+// A week's date is cut as a dateline whatever its name, unless it's the title of one paragraph.
+// `sheet_date` is one even then.
+pub fn mark_weeks(edit all: [Part], items: [Item], sheet_date: Int?) {
+  for at in Set.of(all.filter_map(part => part.diary?.issue)) {
     item = items[at]
-    if found[at].heads_week and not item.line.is_dateline() and not item.is_sheet_date {
-      found[at].is_dateline =
+    if all[at].heads_week and not item.line.is_dateline() and at != sheet_date {
+      all[at].is_dateline =
         (item.is_dateline or layout.is_dated_story(item)) and not heads_one_paragraph(items, at)
     }
   }
-
-  found
 }
 
 fn Walk.step(edit self, items: [Item], at: Int) -> Part {
