@@ -1,16 +1,17 @@
 // Turns the blocks that were cut out of a page into an announcement: one appearance of an entry.
 import time { Date, TimeOfDay }
 import unicode
-import ./blocks { Block, Span }
+import ./blocks { Block }
 import ./contexts { Context }
 import ./dates { Order }
 import ./doubts { Doubt }
+import ./footings { Footing, footing_of, has_line }
 import ./headings { heads_news }
 import ./kinds { Kind, Schedule, Verdict }
 import ./layout
 import ./lines { Line }
 import ./page_facts { PageFacts }
-import ./passages { Passage, is_read_in }
+import ./passages { Passage, is_read_in, read_at }
 import ./sentences { Phrasing }
 import ./sheets
 import ./wording
@@ -133,17 +134,14 @@ pub fn announce(content: [Block], place: Context, order: Order?) -> Announcement
   dateline = dateline_of(content[0], context, order)
   var (published, issued) = publication(context, dateline)
   issue_day = if published is some(:day(_)) { issued } else { none }
-  (entry, verdict, posted) = read_entry(content, context, dateline, issue_day, order)
+  (entry, own_verdict, posted) = read_entry(content, context, dateline, issue_day, order)
   if posted is some(day) {
     published = :day(day)
     issued = day
   }
 
-  var footing = footing_of(entry, verdict, dateline, context, order)
-  if place.page.genre is not :ordinary {
-    footing.verdict = kinds.among_sermons(footing.verdict, entry, place)
-  }
-
+  footing = footing_of(entry, own_verdict, dateline, context, order)
+  verdict = kinds.settle(own_verdict, footing.event, entry, context)
   section = section_of(content[0], context, order)
   var cited = copy footing.cited
   if section is some(heading) and heading.readings.any(each => each.date() is not none) {
@@ -154,14 +152,14 @@ pub fn announce(content: [Block], place: Context, order: Order?) -> Announcement
   var doubts = issue_doubts
   add_doubts(edit doubts, cited)
   add_doubts(edit doubts, entry)
-  doubts.extend(footing.verdict.doubts + title_doubts)
+  doubts.extend(verdict.doubts + title_doubts)
   prove has_doubts_of(doubts, cited) and has_doubts_of(doubts, entry)
   Announcement {
     blocks: content,
     text: proof_only(entry),
     belongs_to: proof_only(footing.belongs_to()),
     cited: proof_only(cited),
-    kind: footing.verdict.kind,
+    kind: verdict.kind,
     title,
     has_heading,
     is_list_item: context.is_list_item,
@@ -169,16 +167,11 @@ pub fn announce(content: [Block], place: Context, order: Order?) -> Announcement
       and not has_heading
       and (context.setting.dateline?.text == title or context.page.title == title),
     section: context.section,
-    dateline: footing.shown?.line.text
-      else if footing.lacks_year { context.setting.dateline?.text } else { none },
-    doubtful_sunday: if footing.verdict.kind is :event {
-      context.setting.doubtful_sunday
-    } else {
-      none
-    },
+    dateline: footing.shown?.line.text else dateline_without_year(dateline, footing),
+    doubtful_sunday: if verdict.kind is :event { context.setting.doubtful_sunday } else { none },
     published,
     issued: issued else year_end(published, context),
-    particulars: particulars_of(entry, context, section, footing, issued),
+    particulars: particulars_of(entry, context, section, footing, verdict.schedule, issued),
     phrasing: sentences.phrasing_of(entry),
     above: Above {
       section: section.map(heading => wording.normalized(heading.line)),
@@ -224,10 +217,6 @@ spec fn is_written_in(all: [Passage], day: Date) -> Bool {
   }
 }
 
-spec fn has_line(all: [Passage], text: Str) -> Bool {
-  any passage in all { passage.line.text == text }
-}
-
 spec fn has_doubts_of(doubts: [Doubt], all: [Passage]) -> Bool {
   every passage in all {
     every doubt in passage.doubts { doubts.has(doubt) }
@@ -239,119 +228,6 @@ fn add_doubts(edit doubts: List<Doubt>, all: [Passage]) {
   claim every doubt in old doubts { doubts.has(doubt) }
 
   doubts.extend(all.flat_map(passage => passage.doubts))
-}
-
-// What the dates above an entry make of it.
-data Footing {
-  verdict: Verdict,
-  shown: Passage?,              // The date that it belongs to, and that its text will show.
-  unshown: List<Passage> = [],  // The others that it belongs to.
-  cited: List<Passage> = [],    // Those whose doubts are its own.
-  lacks_year: Bool,             // Its dateline's year isn't known.
-}
-
-spec fn Footing.belongs_to(self) -> [Passage] {
-  if @shown is some(shown) { @unshown + [shown] } else { @unshown }
-}
-
-fn footing_of(
-  entry: [Passage],
-  verdict: Verdict,
-  dateline: Passage?,
-  context: Context,
-  order: Order?,
-) -> Footing {
-  require not entry.is_empty()
-  claim if kinds.date_above(entry, context.setting) returns some(date)
-      and entry[0].line.starts_with_date() returns false {
-    has_line(result.belongs_to(), date)
-  }
-
-  claim if verdict.is_grounded(entry, dateline) {
-    kinds.is_set_by(result.verdict.schedule, entry + result.cited)
-  }
-
-  claim if result.shown is some(shown) { result.cited.has(shown) }
-  claim every passage in result.cited {
-    passage == dateline or passage.anchor == context.setting.anchor
-  }
-
-  is_in_diary = kinds.is_diary_day(context, dateline) and verdict.kind is not :standing
-  var footing = Footing {
-    verdict,
-    shown: if verdict.is_on_dateline or is_in_diary { dateline } else { none },
-    lacks_year: dateline is some(above) and above.readings.any(each => each.date() is none),
-  }
-
-  if dateline is some(above) { footing.cited.push(above) }
-  if footing.shown is some(heading)
-      and nearer_date(heading, entry[0], context, order) is some(nearer) {
-    footing.lacks_year = false
-    if is_in_diary { footing.cited.clear() }
-
-    // The heading's year may be all that tells one year's day from the next's.
-    if nearer.date(0) is none and heading.line.page_date() is not none {
-      footing.unshown.push(heading)
-    }
-
-    footing.shown = if entry[0].line.starts_with_date() { none } else { nearer }
-    if footing.shown is not none or verdict.is_on_dateline { footing.cited.push(nearer) }
-    if verdict.is_on_dateline { footing.verdict = kinds.guessed_event(nearer, entry) }
-  } else if kinds.date_above(entry, context.setting) is some(text) {
-    is_dateline = dateline?.line.text == text
-    above = if is_dateline and dateline is some(same) {
-      same
-    } else {
-      read_at(entry[0].block, text, context.setting.anchor, order)
-    }
-
-    if kinds.event_under(above, entry, context.setting, verdict) is some(event) {
-      // A diary's month may be all that tells one year's day from the next's.
-      if footing.shown is some(month) and month.readings.is_empty() { footing.unshown.push(month) }
-      if not is_dateline { footing.cited.push(above) }
-      footing.verdict = event
-      footing.shown = above
-    } else if footing.shown?.line.text != text {
-      footing.unshown.push(above)
-    }
-  }
-
-  // These dates make no event, but they do tell one announcement from another.
-  var others = copy context.dated_titles
-  if context.setting.day is some(day) { others.push(day) }
-  if not others.is_empty() and kinds.takes_date_above(entry, context.setting) {
-    footing.unshown.extend(
-      others.map(text => read_at(entry[0].block, text, context.setting.anchor, order))
-    )
-  }
-
-  footing
-}
-
-// Reads a date from above an entry. It's given the place of the entry's first block, so that doubts
-// about it are reported at the entry that it affects.
-fn read_at(first: Block, text: Text, anchor: PageDate?, order: Order?) -> Passage {
-  claim result.line.text == text and result.anchor == anchor
-
-  passages.read(Block { ..first, spans: [Span { text }] }, anchor, order)
-}
-
-// The date that begins an entry, or else a line above it, if that overrules the date heading.
-fn nearer_date(heading: Passage, first: Passage, context: Context, order: Order?) -> Passage? {
-  claim if result is some(nearer) and first.line.starts_with_date() returns false {
-    context.setting.line == nearer.line.text
-  }
-
-  claim if result is some(nearer) { nearer.anchor == context.setting.anchor }
-
-  text = try (first.line.opening_dates() else context.setting.line)
-  nearer = read_at(first.block, text, context.setting.anchor, order)
-  is_same_day = heading.readings.size == 1 and nearer.line.shares_day(heading.line)
-  if is_same_day or heading.readings.is_empty() or nearer.readings.is_empty() {
-    none
-  } else {
-    nearer
-  }
 }
 
 // To a diary, the date of its sheet or its week is the date of the page.
@@ -380,6 +256,13 @@ fn dateline_of(first: Block, context: Context, order: Order?) -> Passage? {
     and not kinds.is_diary_day(context, above)
     and not lines.parse(first.text(), order).starts_with_time()
   if adds_nothing { none } else { above }
+}
+
+// A dateline whose year isn't known can't be `published`, so it's kept in the text.
+fn dateline_without_year(dateline: Passage?, footing: Footing) -> Text? {
+  above = try dateline
+  lacks_year = above.readings.any(each => each.date() is none)
+  if lacks_year and not footing.is_dateline_overruled { above.line.text } else { none }
 }
 
 // When an entry in this place was published, and the day of its issue. A page's last change isn't
@@ -424,6 +307,7 @@ fn particulars_of(
   context: Context,
   section: Passage?,
   footing: Footing,
+  schedule: Schedule?,
   issued: Date?,
 ) -> Particulars {
   claim every passage in entry { has_dates(result.days, passage.line) }
@@ -432,7 +316,7 @@ fn particulars_of(
     every mention in passage.line.times { result.times.has(mention.time) }
   }
 
-  claim result.schedule == footing.verdict.schedule
+  claim result.schedule == schedule
   claim every day in result.days {
     if day is :known(date) {
       is_read_in(entry, date)
@@ -478,12 +362,7 @@ fn particulars_of(
 
   // A heading's words aren't in the text, so they can't stand in for a repeat's last words.
   if section is not none { words.insert(entry.size, "\n") }
-  Particulars {
-    wording: (words + links).join(" "),
-    days,
-    times,
-    schedule: footing.verdict.schedule,
-  }
+  Particulars { wording: (words + links).join(" "), days, times, schedule }
 }
 
 fn days_of(passage: Passage, issued: Date?) -> List<Day> {

@@ -55,6 +55,7 @@ pub fn classify(entry: [Passage], context: Context, dateline: Passage?, issued: 
   require not entry.is_empty()
   claim result.is_grounded(entry, dateline)
   claim is_read_in(entry, result.posted)
+  claim if context.page.genre is :one_sermon(_) { result.kind is :notice and result.posted is none }
 
   if context.page.genre is :one_sermon(sermon) { return classify_sermon(entry, sermon) }
   if context.page.kind is :single { return classify_page(entry, context) }
@@ -380,10 +381,24 @@ pub fn guessed_event(above: Passage, entry: [Passage]) -> Verdict {
   event
 }
 
+// Chooses between an entry's own verdict and the event that a date above it may make of it. No date
+// makes one of a page's only sermon.
+pub fn settle(
+  take own: Verdict,
+  take event: Verdict?,
+  entry: [Passage],
+  context: Context,
+) -> Verdict {
+  match context.page.genre {
+    :ordinary => event else own
+    :sermons => among_sermons(event else own, entry, context.setting)
+    :one_sermon(_) => own
+  }
+}
+
 // A sermon may give a time or name a gathering, but on its page only a diary has events.
-pub fn among_sermons(take verdict: Verdict, entry: [Passage], context: Context) -> Verdict {
-  if context.page.genre is :one_sermon(sermon) { return classify_sermon(entry, sermon) }
-  if verdict.kind is not :event or context.setting.is_diary { return verdict }
+fn among_sermons(take verdict: Verdict, entry: [Passage], setting: Setting) -> Verdict {
+  if verdict.kind is not :event or setting.is_diary { return verdict }
   var doubts = verdict.doubts.filter(each => each.topic is :posting_date)
   doubts.push(doubt(:kind, entry[0], "a notice, as its page holds sermons"))
   Verdict { kind: :notice, doubts, posted: verdict.posted }

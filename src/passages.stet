@@ -1,6 +1,6 @@
 // Reads the dates and times in the blocks of one entry, and notes each guess that takes.
 import time { Date }
-import ./blocks { Block }
+import ./blocks { Block, Span }
 import ./dates { DateMention, Order }
 import ./doubts { Doubt, Topic }
 import ./lines { Line }
@@ -122,4 +122,12 @@ fn date_doubts(
     text: line.excerpt(mention.first, mention.after),
     outcome,
   })
+}
+
+// Reads a date from above an entry. It's given the place of the entry's first block, so that doubts
+// about it are reported at the entry that it affects.
+pub fn read_at(first: Block, text: Text, anchor: PageDate?, order: Order?) -> Passage {
+  claim result.line.text == text and result.anchor == anchor
+
+  read(Block { ..first, spans: [Span { text }] }, anchor, order)
 }
