@@ -7,26 +7,16 @@ import ./dates { Order }
 import ./doubts { Doubt }
 import ./footings { Footing, footing_of, has_line }
 import ./headings { heads_news }
-import ./kinds { Kind, Schedule, Verdict }
+import ./kinds { Kind, Verdict }
 import ./layout
+import ./likeness { Day, Particulars, has_dates, particulars_of, stands_for }
 import ./lines { Line }
 import ./page_facts { PageFacts }
 import ./passages { Passage, is_read_in, read_at }
 import ./sentences { Phrasing }
 import ./sheets
 import ./wording
-import ./years { PageDate, WrittenDate }
-
-// A day that an announcement speaks of, as far as it can be told from other days.
-pub type Day =
-  | known(Date)
-  | stood_under(Date)  // It belongs to this day, though its text doesn't show it.
-  | next_after_issue(Int, time.Month, time.Day)  // The year only tells days apart, and isn't shown.
-  | period(Text)  // A month, a year, a day's number or a part of a day, as "Sat 12th" gives.
-  | unknown  // As "tomorrow" is. It may differ from any day, even another that's written the same.
-
-// All that two announcements must share to be the same one.
-pub data Particulars { wording: Text, days: List<Day>, times: List<TimeOfDay>, schedule: Schedule? }
+import ./years { PageDate }
 
 // The words of the heading and the date over an announcement, if they're part of what it says.
 pub data Above { section: Text?, date: Text? }
@@ -80,24 +70,6 @@ pub fn Announcement.set_unknown_year(edit self, index: Int, year: Int) {
 spec fn are_read_in(all: [Passage], days: [Day]) -> Bool {
   every day in days {
     if day is :known(date) { is_read_in(all, date) }
-  }
-}
-
-spec fn has_dates(days: [Day], line: Line) -> Bool {
-  every mention in line.dates {
-    any day in days { stands_for(day, mention.written) }
-  }
-}
-
-// An unknown day stands for any, since it's never merged.
-spec fn stands_for(day: Day, written: WrittenDate) -> Bool {
-  match day {
-    :known(date) | :stood_under(date) => date.day == written.day
-      and date.month == written.month
-      and (written.year else date.year) == date.year
-    :next_after_issue(_, month, number) => month == written.month and number == written.day
-    :period(_) => false
-    :unknown => true
   }
 }
 
@@ -300,120 +272,6 @@ fn section_of(first: Block, context: Context, order: Order?) -> Passage? {
   if context.is_section_of_page { return none }
   heading = read_at(first, try context.section, context.setting.anchor, order)
   if heading.line.is_generic() or heads_news(heading.line) { none } else { heading }
-}
-
-fn particulars_of(
-  entry: [Passage],
-  context: Context,
-  section: Passage?,
-  footing: Footing,
-  schedule: Schedule?,
-  issued: Date?,
-) -> Particulars {
-  claim every passage in entry { has_dates(result.days, passage.line) }
-  claim every passage in footing.belongs_to() { has_dates(result.days, passage.line) }
-  claim every passage in entry {
-    every mention in passage.line.times { result.times.has(mention.time) }
-  }
-
-  claim result.schedule == schedule
-  claim every day in result.days {
-    if day is :known(date) {
-      is_read_in(entry, date)
-        or (section is some(heading) and heading.has_read(date))
-        or (footing.shown is some(shown) and shown.has_read(date))
-    }
-  }
-
-  var said = copy entry
-  if section is some(heading) { said.push(heading) }
-  if footing.shown is some(above) { said.push(above) }
-
-  var days = said.flat_map(passage => days_of(passage, issued))
-  prove every passage in said { has_dates(days, passage.line) }
-  times = entry.flat_map(passage => passage.line.times.map(mention => mention.time))
-
-  // A time in a list of the day's or the week's times is on another day in the next issue.
-  is_listed = entry[0].line.starts_with_time()
-    or wording.points_to(lines.parse(context.section else "", none), "week")
-  has_implied_day =
-    is_listed and days.is_empty() and not times.is_empty() and not kinds.is_regular(entry, context)
-  if has_implied_day or kinds.has_relative_day(said, context) { days.push(:unknown) }
-  match kinds.lone_word_above(entry, context.setting) {
-    some(:weekday) => days.push(:unknown)
-    some(:month(month)) => days.push(:period("month {month}"))
-    none => {}
-  }
-
-  unshown = footing.unshown.flat_map(above => unshown_days(above, issued))
-  prove every passage in footing.unshown { has_dates(unshown, passage.line) }
-  days.extend(unshown)
-
-  // The same sermon on another day's page is another notice.
-  if context.page.only_sermon()?.day is some(day) and not days.has(:known(day)) {
-    days.push_unique(:stood_under(day))
-  }
-
-  prove every passage in said { has_dates(days, passage.line) }
-  prove every passage in footing.unshown { has_dates(days, passage.line) }
-
-  links = entry.flat_map(passage => passage.block.spans.filter_map(span => span.link))
-  var words = said.map(passage => wording.normalized(passage.line))
-
-  // A heading's words aren't in the text, so they can't stand in for a repeat's last words.
-  if section is not none { words.insert(entry.size, "\n") }
-  Particulars { wording: (words + links).join(" "), days, times, schedule }
-}
-
-fn days_of(passage: Passage, issued: Date?) -> List<Day> {
-  claim has_dates(result, passage.line)
-  claim every day in result {
-    if day is :known(date) { passage.has_read(date) }
-  }
-
-  var days = List<Day>()
-  for index, mention in passage.line.dates {
-    invariant days.size == index
-    invariant every done in 0..index { stands_for(days[done], passage.line.dates[done].written) }
-
-    (month, day) = (mention.written.month, mention.written.day)
-    days.push(match (passage.date(index), issued) {
-      (some(date), _) => :known(date)
-      (none, some(issue)) => :next_after_issue(
-        issue.year + if (month, day) < (issue.month, issue.day) { 1 } else { 0 },
-        month,
-        day,
-      )
-      (none, none) => :unknown
-    })
-  }
-
-  if wording.points_to(passage.line, "month") {
-    days.push(issued.map(issue => Day.period("{issue.year_month()}")) else :unknown)
-  }
-
-  if wording.points_to(passage.line, "year") {
-    days.push(issued.map(issue => Day.period("{issue.year}")) else :unknown)
-  }
-
-  days
-}
-
-// The days of a date that an entry belongs to, but doesn't show. It may be only a month, a year,
-// or a day of some month or week.
-fn unshown_days(above: Passage, issued: Date?) -> List<Day> {
-  claim has_dates(result, above.line)
-  claim every day in result { day is not :known(_) }
-
-  if above.readings.is_empty() {
-    period = above.line.page_date()?.text()
-      else above.line.tokens.first_where(token => token.kind is :number)?.text
-    return [period.map(text => Day.period(text)) else :unknown]
-  }
-
-  days =
-    days_of(above, issued).map(day => if day is :known(date) { Day.stood_under(date) } else { day })
-  days + above.line.parts_of_day().map(part => Day.period(part))
 }
 
 // Returns the title, whether it's the first block, and a doubt if it had to be made up.

@@ -87,7 +87,10 @@ fn is_date_enough(entry: [Passage], context: Context) -> Bool {
     or (context.setting.is_diary and entry.any(passage => passage.line.starts_with_date()))
 }
 
-fn has_time(entry: [Passage]) -> Bool { entry.any(passage => not passage.line.times.is_empty()) }
+pub fn has_time(entry: [Passage]) -> Bool {
+  entry.any(passage => not passage.line.times.is_empty())
+}
+
 fn recurs(entry: [Passage]) -> Bool { entry.any(passage => wording.recurs(passage.line)) }
 fn looks_back(entry: [Passage]) -> Bool { entry.any(passage => wording.looks_back(passage.line)) }
 

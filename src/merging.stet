@@ -1,8 +1,9 @@
 // Merges the announcements that were repeated from week to week.
 import time { TimeOfDay }
-import ./announcements { Announcement, Day, Particulars }
+import ./announcements { Announcement }
 import ./blocks { Block }
 import ./kinds { Schedule }
+import ./likeness { Day, Particulars }
 
 // An announcement and its repeats, earliest first. Some may have grown by a sentence.
 pub type Entry { pub readonly copies: List<Announcement>, pub readonly fullest_at: Int = 0 }

@@ -1,9 +1,10 @@
 // Tells whether entries that are worded differently are on the same days and at the same times.
 // It goes by their pages alone, so no answer can change what it says.
 import time { Date, TimeOfDay }
-import ./announcements { Announcement, Day, Particulars }
+import ./announcements { Announcement }
 import ./headings { heads_news }
 import ./kinds { Schedule }
+import ./likeness { Day, Particulars }
 import ./lines
 import ./merging { Entry }
 import ./wording { Period }
@@ -30,7 +31,7 @@ spec fn gives_all_of(one: Particulars, other: Particulars) -> Bool {
     match day {
       :known(date) | :stood_under(date) =>
         one.days.has(:known(date)) or one.days.has(:stood_under(date))
-      :next_after_issue(_, _, _) | :period(_) => one.days.has(day)
+      :next_after_issue(_, _, _) | :partial(_) => one.days.has(day)
       :unknown => false
     }
   }

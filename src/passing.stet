@@ -2,8 +2,9 @@
 // make "Book by 25 September" another day once it had passed. A full date beside it shows that it
 // isn't.
 import time { Date }
-import ./announcements { Announcement, Day }
+import ./announcements { Announcement }
 import ./blocks { Block }
+import ./likeness { Day }
 import ./merging { order_of, times_held }
 import ./occasions
 
