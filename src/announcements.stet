@@ -29,8 +29,7 @@ pub type Announcement {
   pub readonly is_list_item: Bool,  // It was cut out of a list, whose numbers it doesn't show.
   pub readonly is_titled_from_above: Bool,  // It's a sermon, and its title is no part of its words.
   pub readonly section: Text?,
-  pub readonly dateline: Text?,         // Kept if it says when this happens, or has no year.
-  pub readonly doubtful_sunday: Text?,  // It's an event under this day, which may be a week's date.
+  pub readonly dateline: Text?,  // Kept if it says when this happens, or has no year.
   pub readonly published: PageDate?,
   // The day of its issue or its dateline, a monthly issue's first, or a year's last.
   pub readonly issued: Date?,
@@ -140,7 +139,6 @@ pub fn announce(content: [Block], place: Context, order: Order?) -> Announcement
       and (context.setting.dateline?.text == title or context.page.title == title),
     section: context.section,
     dateline: footing.shown?.line.text else dateline_without_year(dateline, footing),
-    doubtful_sunday: if verdict.kind is :event { context.setting.doubtful_sunday } else { none },
     published,
     issued: issued else year_end(published, context),
     particulars: particulars_of(entry, context, section, footing, verdict.schedule, issued),

@@ -32,4 +32,10 @@ claim every urgent: Topic, other: Topic {
 }
 
 // `text` is what the page says, and `outcome` is what was made of it.
-pub data Doubt { topic: Topic, place: Text, text: Text, outcome: Text = "" }
+pub data Doubt {
+  topic: Topic,
+  place: Text,
+  text: Text,
+  outcome: Text = "",
+  is_minor: Bool = false,  // In its row, it comes after any other doubts of its entry's repeats.
+}

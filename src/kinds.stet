@@ -392,11 +392,24 @@ pub fn settle(
   entry: [Passage],
   context: Context,
 ) -> Verdict {
-  match context.page.genre {
+  var verdict = match context.page.genre {
     :ordinary => event else own
     :sermons => among_sermons(event else own, entry, context.setting)
     :one_sermon(_) => own
   }
+
+  if sunday_doubt(verdict, entry, context.setting) is some(found) { verdict.doubts.push(found) }
+  verdict
+}
+
+// Doubts an event's day if that may be a week's date, unless it's doubted already.
+fn sunday_doubt(verdict: Verdict, entry: [Passage], setting: Setting) -> Doubt? {
+  sunday = try setting.doubtful_sunday
+  if verdict.kind is not :event or verdict.doubts.any(each => each.topic is :event_day) {
+    return none
+  }
+
+  Doubt { ..doubt(:event_day, entry[0], sunday), is_minor: true }
 }
 
 // A sermon may give a time or name a gathering, but on its page only a diary has events.

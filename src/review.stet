@@ -239,7 +239,7 @@ fn doubts_of(entry: Entry) -> List<Doubt> {
     entry.copies.flat_map(one => one.doubts)
   }
 
-  all.append(sunday_doubts(entry))
+  all.sort_by(doubt => doubt.is_minor)
   for block in entry.fullest().blocks {
     for link in block.links() {
       if link.starts_with("/") {
@@ -290,20 +290,6 @@ fn added_words(entry: Entry) -> Text {
   if not entry.has_grown() { return "" }
   shortest = entry.copies.min_by(one => one.phrasing.words.size) else panic("it has copies")
   sentences.added_words(shortest.blocks, entry.fullest().blocks)
-}
-
-// Doubts the day of each copy that's under a doubtful Sunday, unless that's doubted already.
-fn sunday_doubts(entry: Entry) -> List<Doubt> {
-  entry.copies.filter_map(one => {
-    sunday = try one.doubtful_sunday
-    if one.doubts.any(doubt => doubt.topic is :event_day) { return none }
-    Doubt {
-      topic: :event_day,
-      place: one.blocks[0].place(),
-      text: one.blocks[0].text(),
-      outcome: sunday,
-    }
-  })
 }
 
 // These rows are made whole, since a doubt for each entry would copy the ids of all the others.
