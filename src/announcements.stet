@@ -1,6 +1,5 @@
 // Turns the blocks that were cut out of a page into an announcement: one appearance of an entry.
-import time { Date, TimeOfDay }
-import unicode
+import time { Date }
 import ./blocks { Block }
 import ./contexts { Context }
 import ./dates { Order }
@@ -8,13 +7,12 @@ import ./doubts { Doubt }
 import ./footings { Footing, footing_of, has_line }
 import ./headings { heads_news }
 import ./kinds { Kind, Verdict }
-import ./layout
 import ./likeness { Day, Particulars, has_dates, particulars_of, stands_for }
-import ./lines { Line }
+import ./lines
 import ./page_facts { PageFacts }
 import ./passages { Passage, is_read_in, read_at }
 import ./sentences { Phrasing }
-import ./sheets
+import ./titles { title_of }
 import ./wording
 import ./years { PageDate }
 
@@ -119,11 +117,11 @@ pub fn announce(content: [Block], place: Context, order: Order?) -> Announcement
     cited.push(heading)
   }
 
-  (title, has_heading, title_doubts) = title_of(entry, context)
+  title = title_of(entry, context)
   var doubts = issue_doubts
   add_doubts(edit doubts, cited)
   add_doubts(edit doubts, entry)
-  doubts.extend(verdict.doubts + title_doubts)
+  doubts.extend(verdict.doubts + title.doubts)
   prove has_doubts_of(doubts, cited) and has_doubts_of(doubts, entry)
   Announcement {
     blocks: content,
@@ -131,12 +129,10 @@ pub fn announce(content: [Block], place: Context, order: Order?) -> Announcement
     belongs_to: proof_only(footing.belongs_to()),
     cited: proof_only(cited),
     kind: verdict.kind,
-    title,
-    has_heading,
+    title: title.text,
+    has_heading: title.is_heading,
     is_list_item: context.is_list_item,
-    is_titled_from_above: place.page.genre is not :ordinary
-      and not has_heading
-      and (context.setting.dateline?.text == title or context.page.title == title),
+    is_titled_from_above: title.is_from_above,
     section: context.section,
     dateline: footing.shown?.line.text else dateline_without_year(dateline, footing),
     published,
@@ -270,57 +266,4 @@ fn section_of(first: Block, context: Context, order: Order?) -> Passage? {
   if context.is_section_of_page { return none }
   heading = read_at(first, try context.section, context.setting.anchor, order)
   if heading.line.is_generic() or heads_news(heading.line) { none } else { heading }
-}
-
-// Returns the title, whether it's the first block, and a doubt if it had to be made up.
-fn title_of(entry: [Passage], context: Context) -> (Text, Bool, List<Doubt>) {
-  first = entry[0]
-  if context.page.genre is :one_sermon(_) and later_title(entry) is some(title) {
-    return (title, false, [Doubt { topic: :title, place: first.block.place(), text: title }])
-  }
-
-  if first.block.looks_like_heading() and not first.line.other_words().is_empty() {
-    return (first.line.text, first.block.link_labels().is_empty() and entry.size > 1, [])
-  }
-
-  heading = if context.setting.dateline is some(date) and date.is_title {
-    some(date.text)
-  } else {
-    none
-  }
-
-  if heading is none
-      and first.block.lead_in() is some(lead)
-      and not lines.parse(lead, none).other_words().is_empty() {
-    return (unicode.trim_where(lead, c => c is ' ' | ':' | '.' | '-' | '–' | '—'), false, [])
-  }
-
-  page_title = if context.page.kind is :single { context.page.title } else { none }
-  title = heading
-    else page_title
-    else entry.first_items(2).filter_map(passage => opening_words(passage.line)).first()
-    else context.section
-    else first.line.text
-  (title, false, [Doubt { topic: :title, place: first.block.place(), text: title }])
-}
-
-// A sermon's title may come after a lesser line, such as "Preached on 15 September".
-fn later_title(entry: [Passage]) -> Text? {
-  top = entry.first_items(sheets.longest_head)
-  text = top.find_where(each => each.line.text.ends_with(".") or each.line.text.ends_with(","))
-  above = min(layout.rank_of(entry[0].block), layout.bold_rank)
-  top[..text else top.size].first_where(
-    each => layout.rank_of(each.block) < above and each.line.dates.is_empty()
-  )?.line.text
-}
-
-const words_in_title = 10
-
-// The start of the line's first sentence, after any date and time that open it.
-fn opening_words(line: Line) -> Text? {
-  first = try line.other_words().first_where(word => word.text is not "at" | "from" | "to")
-  start = if line.starts_with_date() or line.starts_with_time() { first.start } else { 0 }
-  sentence = line.text[start..].cut_text(". ").0.trim_suffix(".")
-  words = unicode.words(sentence)
-  if words.size <= words_in_title { sentence } else { "{words[..words_in_title].join(" ")}…" }
 }
