@@ -1,12 +1,10 @@
 // Makes the changes that I ask for in the import, and refuses those that can't be made.
-import time { Date }
 import ./answers { Problem, Refusal }
 import ./changes { Change }
 import ./merging { Entry }
 import ./occasions { Occasion }
 import ./passages { clock_text }
 import ./records { Record }
-import ./years { PageDate }
 
 // A change to the entry with this id, and the row that asks for it.
 pub data Request { row: Int, entry: Text, change: Change }
@@ -148,13 +146,8 @@ fn with_repeats(entries: [Entry], imported: [Record], at: Int, repeats: [Int]) -
   var record = copy imported[at]
   record.sources.extend(repeats.flat_map(each => imported[each].sources))
   dates = ([at] + repeats).filter_map(each => entries[each].first().published)
-  record.published = dates.min_by(date => day_of_issue(date))?.text()
+  record.published = dates.min_by(date => date.day_of_issue())?.text()
   record
-}
-
-// What's dated only by its year may have come out at any time in it.
-fn day_of_issue(published: PageDate) -> Date {
-  if published is :year(year) { Date { year, month: 12, day: 31 } } else { published.first_day() }
 }
 
 fn amended(take record: Record, requests: [Request]) -> Record {

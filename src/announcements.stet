@@ -117,6 +117,8 @@ pub fn announce(content: [Block], place: Context, order: Order?) -> Announcement
     cited.push(heading)
   }
 
+  // A year alone doesn't say which day is meant by "5 May" or "next month".
+  read_on = if published is some(:year(_)) { none } else { issued }
   title = title_of(entry, context)
   var doubts = issue_doubts
   add_doubts(edit doubts, cited)
@@ -136,8 +138,8 @@ pub fn announce(content: [Block], place: Context, order: Order?) -> Announcement
     section: context.section,
     dateline: footing.shown?.line.text else dateline_without_year(dateline, footing),
     published,
-    issued: issued else year_end(published, context),
-    particulars: particulars_of(entry, context, section, footing, verdict.schedule, issued),
+    issued,
+    particulars: particulars_of(entry, context, section, footing, verdict.schedule, read_on),
     phrasing: sentences.phrasing_of(entry),
     above: Above {
       section: section.map(heading => wording.normalized(heading.line)),
@@ -247,16 +249,14 @@ fn publication(context: Context, dateline: Passage?) -> (PageDate?, Date?) {
     context.page.date
   }
 
-  is_issue = published is some(:day(_) | :month(_))
-    and (is_from_dateline or not context.page.is_dated_by_stamp)
-  (published, if is_issue { published?.first_day() } else { none })
-}
+  has_other_date = if published is some(:year(_)) {
+    context.setting.dateline is not none
+  } else {
+    is_from_dateline
+  }
 
-// What's dated only by its year may have come out at any time in it, so it sorts after the rest.
-fn year_end(published: PageDate?, context: Context) -> Date? {
-  some(:year(year)) = published else return none
-  is_last_change = context.page.is_dated_by_stamp and context.setting.dateline is none
-  if is_last_change { none } else { Date { year, month: 12, day: 31 } }
+  is_last_change = context.page.is_dated_by_stamp and not has_other_date
+  (published, if is_last_change { none } else { published?.day_of_issue() })
 }
 
 // A heading such as "Christmas Day" is part of what each entry under it says.

@@ -102,7 +102,7 @@ data Day { weekday: Weekday?, number: time.Day, first: Int, after: Int }
 fn day_at(line: [Token], first: Int) -> Day? {
   (weekday, at) = skip_weekday(line, first)
   number = try time.Day.of(try number_at(line, at, 1, 2))
-  has_suffix = text_at(line, at + 1) is "st" | "nd" | "rd" | "th" and is_attached(line, at + 1)
+  has_suffix = tokens.is_ordinal_suffix(text_at(line, at + 1)) and is_attached(line, at + 1)
   Day { weekday, number, first, after: at + if has_suffix { 2 } else { 1 } }
 }
 

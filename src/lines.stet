@@ -74,7 +74,7 @@ pub fn Line.opening_dates(self) -> Text? {
 // Whether the line starts with a day, even one that isn't read as a date, as in "Sat 12th | Fair".
 pub fn Line.starts_with_day(self) -> Bool {
   is_weekday = tokens.weekday_at(@tokens, 0) is not none
-  is_ordinal = tokens.text_at(@tokens, 1) is "st" | "nd" | "rd" | "th"
+  is_ordinal = tokens.is_ordinal_suffix(tokens.text_at(@tokens, 1))
   next = @tokens.get(if is_ordinal { 2 } else { 1 })
   @starts_with_date() or ((is_weekday or is_ordinal) and next?.kind != :word)
 }
@@ -83,7 +83,7 @@ pub fn Line.starts_with_day(self) -> Bool {
 pub fn Line.opening_day(self) -> Text {
   var after = if tokens.weekday_at(@tokens, 0) is none { 0 } else { 1 }
   if @tokens.get(after)?.kind == :number and @times.first()?.first != after { after += 1 }
-  if tokens.text_at(@tokens, after) is "st" | "nd" | "rd" | "th" { after += 1 }
+  if tokens.is_ordinal_suffix(tokens.text_at(@tokens, after)) { after += 1 }
   @excerpt(0, max(after, 1))
 }
 
@@ -271,10 +271,10 @@ fn names_sunday(words: [Token]) -> Bool {
 }
 
 pub fn is_liturgical(word: Str) -> Bool {
-  word is "sunday" | "first" | "second" | "third" | "fourth" | "fifth" | "sixth" | "seventh"
-    | "last" | "st" | "nd" | "rd" | "th" | "in" | "after" | "before" | "ordinary" | "time" | "year"
-    | "a" | "b" | "c" | "advent" | "christmas" | "epiphany" | "lent" | "palm" | "easter"
-    | "pentecost" | "trinity"
+  tokens.is_ordinal_suffix(word)
+    or word is "sunday" | "first" | "second" | "third" | "fourth" | "fifth" | "sixth" | "seventh"
+      | "last" | "in" | "after" | "before" | "ordinary" | "time" | "year" | "a" | "b" | "c"
+      | "advent" | "christmas" | "epiphany" | "lent" | "palm" | "easter" | "pentecost" | "trinity"
 }
 
 // A line that says when the page was last changed, or when a story was put on it.

@@ -123,7 +123,7 @@ fn series_of(path: Str) -> List<Text> {
   all = tokens.split(path.cut_last('.').0.upper_ascii())
   var words = List<Text>()
   for at, token in all {
-    is_dating = tokens.month_at(all, at) is not none or token.text is "st" | "nd" | "rd" | "th"
+    is_dating = tokens.month_at(all, at) is not none or tokens.is_ordinal_suffix(token.text)
     if token.kind is :word and not is_dating { words.push(token.text) }
   }
 

@@ -162,6 +162,8 @@ pub table weekday_named(word: Str) -> Weekday? {
   else                                     => none
 }
 
+pub fn is_ordinal_suffix(word: Str) -> Bool { word is "st" | "nd" | "rd" | "th" }
+
 pub fn is_part_of_day(word: Str) -> Bool { word is "morning" | "afternoon" | "evening" | "night" }
 
 // Whether the word can join the ends of a range, as in "7 to 9pm".

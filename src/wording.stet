@@ -44,8 +44,9 @@ fn figures_of(line: Line) -> List<Figure> {
 
 fn may_end_range(token: Token) -> Bool {
   token.kind is :number
-    or token.text is "£" | "$" | "€" | "st" | "nd" | "rd" | "th" | "midnight" | "advent"
-      | "christmas" | "epiphany" | "lent" | "easter" | "pentecost" | "trinity"
+    or tokens.is_ordinal_suffix(token.text)
+    or token.text is "£" | "$" | "€" | "midnight" | "advent" | "christmas" | "epiphany" | "lent"
+      | "easter" | "pentecost" | "trinity"
     or tokens.month_at([token], 0) is not none
     or tokens.weekday_named(token.text) is not none
     or tokens.weekday_named(token.text.trim_suffix("s")) is not none
@@ -170,7 +171,7 @@ pub fn periods_named(line: Line) -> List<Period> {
     }
 
     if (weekday_at(words, at) else singular) is some(weekday) {
-      is_figure = before is "st" | "nd" | "rd" | "th"
+      is_figure = tokens.is_ordinal_suffix(before)
       found.push(
         :weekday(weekday, if is_figure { text_at(words, at - 2) } else { week_named(before) })
       )
@@ -178,7 +179,7 @@ pub fn periods_named(line: Line) -> List<Period> {
       found.push(:month("{month}"))
     } else if lines.is_year(word) {
       found.push(:year(word.text))
-    } else if word.text is "st" | "nd" | "rd" | "th" and text_at(words, at + 1) == "of" {
+    } else if tokens.is_ordinal_suffix(word.text) and text_at(words, at + 1) == "of" {
       found.push(:day(before))
     } else if word.text is "month" | "year" and is_pointer(before) {
       found.push(if word.text == "month" { :month(before) } else { :year(before) })
@@ -259,7 +260,7 @@ pub fn has_relative_day(line: Line, is_recurring: Bool) -> Bool {
     }
 
     // "On the 12th at 7pm" is a day, and "the 12th anniversary" isn't.
-    is_ordinal = token.text is "st" | "nd" | "rd" | "th"
+    is_ordinal = tokens.is_ordinal_suffix(token.text)
       and tokens.is_attached(all, at)
       and all[at - 1].kind is :number
     names_nothing = all.get(at + 1)?.kind != :word or next is "at" | "in" | "from" | "and"

@@ -23,6 +23,11 @@ pub fn PageDate.first_day(self) -> Date {
   }
 }
 
+// What's dated only by its year may have come out at any time in it, so it sorts after the rest.
+pub fn PageDate.day_of_issue(self) -> Date {
+  if self is :year(year) { Date { year, month: 12, day: 31 } } else { @first_day() }
+}
+
 pub fn PageDate.text(self) -> Text {
   match self {
     :day(date) => "{date}"
