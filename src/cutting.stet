@@ -9,6 +9,7 @@ import ./lines { Line }
 import ./outline { Outline, Role }
 import ./page_facts { PageFacts }
 import ./sections { Part }
+import ./stamps { stamp_of }
 
 pub type Use = furniture | omitted(Omission) | starts_entry(Context) | continues_entry
 
@@ -69,7 +70,7 @@ fn Cutter.use_of(edit self, items: [Item], at: Int) -> Use {
   claim if result is :starts_entry(context) { context.setting.anchor == old @outline.anchor() }
   claim if result != :omitted(:page_date) { @outline.anchor() == old @outline.anchor() }
   claim if result == :omitted(:page_date)
-      and items[at].line.stamp() returns stamp
+      and stamp_of(items[at].line) returns stamp
       and items[at].line.page_date() returns date {
     @outline.anchor()
       == if stamp == :updated or date is none { old @outline.anchor() } else { date }
@@ -95,10 +96,12 @@ fn Cutter.use_of(edit self, items: [Item], at: Int) -> Use {
 
 fn Cutter.role_of(edit self, items: [Item], at: Int) -> Role {
   require 0 <= at < items.size
-  claim if items[at].line.stamp() returns stamp { (result is :last_change) == (stamp == :updated) }
+  claim if stamp_of(items[at].line) returns stamp {
+    (result is :last_change) == (stamp == :updated)
+  }
 
   item = items[at]
-  stamp = item.line.stamp()
+  stamp = stamp_of(item.line)
   if @outline.ends_listed_title(items, at) { @opening = none }
   if stamp == :updated { return :last_change }
   if @page.is_one_entry() and @role_in_only_entry(item, at) is some(role) { return role }

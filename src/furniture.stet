@@ -6,6 +6,7 @@ import ./blocks { Block, letter_count }
 import ./dates { Order }
 import ./lines { Line }
 import ./reader { Page }
+import ./stamps { stamp_of }
 import ./tokens
 
 // What's known of a block from its own page.
@@ -68,7 +69,7 @@ fn clues_of(blocks: [Block], order: Order?) -> List<Clues> {
       // The year of a copyright and the number on a counter change from page to page.
       key: key_of(line.text, keeps_numbers: not has_footer_words),
       link_keys: if is_mostly_links { labels.map(label => key_of(label)) } else { [] },
-      is_stamp: line.stamp() == :updated,
+      is_stamp: stamp_of(line) == :updated,
       has_date: not line.dates.is_empty() or line.is_dateline(),
       has_day_or_time: not line.times.is_empty()
         or line.has_word(word => tokens.weekday_named(word.trim_suffix("s")) is not none),

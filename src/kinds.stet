@@ -6,6 +6,7 @@ import ./doubts { Doubt, Topic }
 import ./lines { Line }
 import ./page_facts { Sermon }
 import ./passages { Passage, is_read_in }
+import ./stamps { stamp_before, stamp_of }
 import ./times { TimeMention }
 import ./tokens
 import ./wording
@@ -134,11 +135,11 @@ fn possible_days(entry: [Passage]) -> List<Spot> {
   var spots = List<Spot>()
   for at, passage in entry {
     line = passage.line
-    if line.stamp() is not none { continue }
+    if stamp_of(line) is not none { continue }
     for index, date in line.dates {
       is_end = index > 0 and starts_range(passage, index - 1)
       is_history = date.written.year is not none and not lines.is_web_age(date.written.year)
-      is_stamp = line.stamp_before(date) is not none
+      is_stamp = stamp_before(line, date) is not none
       if not (is_end or is_history or is_stamp or wording.is_deadline(line, date.first)) {
         spots.push(Spot { passage: at, index })
       }
@@ -153,7 +154,7 @@ fn posting_stamp(entry: [Passage]) -> Date? {
 
   stamp = try entry.first_where(passage => {
     line = passage.line
-    line.dates.first() is some(date) and (line.stamp() else line.stamp_before(date)) == :posted
+    line.dates.first() is some(date) and (stamp_of(line) else stamp_before(line, date)) == :posted
   })
 
   stamp.date(0)
@@ -257,7 +258,7 @@ pub fn is_diary_day(context: Context, dateline: Passage?) -> Bool {
   if context.page.kind is :diary { return true }
   above = dateline else return false
   if context.setting.dateline?.is_of_week == true { return false }
-  if above.readings.size != 1 or above.line.names_news() or above.line.stamp() is not none {
+  if above.readings.size != 1 or above.line.names_news() or stamp_of(above.line) is not none {
     return false
   }
 
@@ -272,7 +273,7 @@ fn classify_undated(entry: [Passage], context: Context, dateline: Passage?) -> V
 
   is_relative = has_relative_day(entry, context)
   is_standing = is_regular(entry, context) and not is_relative
-  if dateline is some(above) and not above.readings.is_empty() and above.line.stamp() is none {
+  if dateline is some(above) and not above.readings.is_empty() and stamp_of(above.line) is none {
     is_listed = if is_diary_day(context, dateline) {
       not (is_standing and entry[0].block.looks_like_heading())
     } else {
@@ -317,14 +318,14 @@ pub fn date_above(entry: [Passage], setting: Setting) -> Text? {
   claim result is none or result == setting.date()
 
   // It does if it names no date and isn't regular. In news, it also needs a time.
-  claim if entry.all(passage => passage.line.dates.is_empty() and passage.line.stamp() is none)
+  claim if entry.all(passage => passage.line.dates.is_empty() and stamp_of(passage.line) is none)
       and not recurs(entry)
       and (not setting.is_news or entry.any(passage => not passage.line.times.is_empty())) {
     result == setting.date()
   }
 
   // Outside news, a time and no weekday are enough, however often it's said to come.
-  claim if entry.all(passage => passage.line.dates.is_empty() and passage.line.stamp() is none)
+  claim if entry.all(passage => passage.line.dates.is_empty() and stamp_of(passage.line) is none)
       and not setting.is_news
       and entry.any(passage => not passage.line.times.is_empty())
       and not entry.any(passage => wording.names_weekday(passage.line)) {
@@ -337,7 +338,7 @@ pub fn date_above(entry: [Passage], setting: Setting) -> Text? {
 // Whether an entry belongs to whatever dates stand above it.
 pub inline fn takes_date_above(entry: [Passage], setting: Setting) -> Bool {
   is_dated =
-    not possible_days(entry).is_empty() or entry.any(passage => passage.line.stamp() is not none)
+    not possible_days(entry).is_empty() or entry.any(passage => stamp_of(passage.line) is not none)
 
   // News repeats a reminder each week until its deadline.
   is_weekly_news = setting.is_news

@@ -2,6 +2,7 @@
 import ./blocks { Block }
 import ./dates { Order }
 import ./lines { Line }
+import ./stamps { stamp_of }
 import ./years
 
 // A block that isn't furniture. A lower rank is a more prominent style.
@@ -33,7 +34,7 @@ pub fn is_title(items: [Item], at: Int) -> Bool {
         and (next.block.gap is :line_break or next.line.starts_with_date())))
 }
 
-pub fn is_date(item: Item) -> Bool { item.is_dateline and item.line.stamp() is none }
+pub fn is_date(item: Item) -> Bool { item.is_dateline and stamp_of(item.line) is none }
 
 // A heading such as "6 October - Harvest" is one too, though it's cut as the title of an entry.
 pub fn is_date_heading(item: Item) -> Bool {

@@ -28,9 +28,3 @@ test "a line may start with a day that isn't a date" {
   expect parse(each("Sat 12th | Fair", "12th: Fair", "Tuesday - Quiz"), none).starts_with_day()
   expect not parse(each("Sunday School", "1st Wenlow Scouts", "7pm Quiz"), none).starts_with_day()
 }
-
-test "stamps" {
-  expect parse("This page was last updated on 3 May 2019", none).stamp() == :updated
-  expect parse("Posted by Ann, 3 May 2019", none).stamp() == :posted
-  expect parse("The rota was updated on 3 May 2019", none).stamp() is none
-}

@@ -9,6 +9,7 @@ import ./lines { Line }
 import ./own_dates
 import ./page_facts { PageFacts }
 import ./sections { Part }
+import ./stamps { stamp_of }
 import ./years { PageDate }
 
 // What cutting made of an item.
@@ -239,7 +240,7 @@ fn is_dated_line(item: Item) -> Bool { item.line.starts_with_date() and not is_d
 
 fn Outline.open_dateline(edit self, item: Item, at: Int) {
   line = item.line
-  is_posting = line.stamp() is not none
+  is_posting = stamp_of(line) is not none
   is_on_sunday =
     @is_weekly or @part.heads_week or line.dates.any(mention => mention.written.weekday == 7)
   names_issue = line.names_news() or line.has_word(word => word == "week")
@@ -265,7 +266,10 @@ fn Outline.ends_dateline(self, items: [Item], at: Int, role: Role) -> Bool {
   (item, rank) = (items[at], items[last].rank)
   if at <= last + 1 or rank >= plain_rank { return false }
   if item.rank < rank { return role is :label | :title and not @is_in_notices() }
-  item.rank == rank and is_dated_story(item) and not item.is_dateline and item.line.stamp() is none
+  item.rank == rank
+    and is_dated_story(item)
+    and not item.is_dateline
+    and stamp_of(item.line) is none
 }
 
 // A diary only ends at a date that's more prominent than its heading. So a Sunday in the style of

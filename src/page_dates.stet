@@ -5,6 +5,7 @@ import ./blocks { Block }
 import ./dates { Order }
 import ./lines { Line }
 import ./reader { Page }
+import ./stamps { stamp_of }
 import ./tokens
 import ./years { PageDate }
 
@@ -66,7 +67,7 @@ fn of_issue(text: Str, source: Source, order: Order?) -> Dated? {
 
 fn in_stamp(block: Block, order: Order?) -> Dated? {
   line = lines.parse(block.text(), order)
-  if line.stamp() == :updated { dated(line, :stamp) } else { none }
+  if stamp_of(line) == :updated { dated(line, :stamp) } else { none }
 }
 
 fn in_file_name(path: Str, order: Order?) -> Dated? {

@@ -14,6 +14,7 @@ import ./page_facts { Genre, PageFacts, PageKind }
 import ./reader { Page }
 import ./sermons
 import ./sheets { Content, Head }
+import ./stamps { stamp_of }
 
 pub data Plan { uses: List<Use>, doubts: List<Doubt> }
 
@@ -151,7 +152,7 @@ fn kind_of(
 
   body = items.map(item => item.line)
   is_dated_part =
-    body.map(line => line.is_dateline() or line.starts_with_date() or line.stamp() == :posted)
+    body.map(line => line.is_dateline() or line.starts_with_date() or stamp_of(line) == :posted)
   has_news_section = body.any(line => line.is_generic() and line.names_news())
     and body.any(line => not line.dates.is_empty())
   if has_news_section or is_dated_part.count(is_dated => is_dated) >= 2 { :mixed } else { :single }

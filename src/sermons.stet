@@ -11,6 +11,7 @@ import ./page_facts { PageFacts, Sermon }
 import ./reader { Page }
 import ./sections
 import ./sheets { Content }
+import ./stamps { stamp_of }
 import ./years { PageDate }
 
 // Says, for each page, whether it holds sermons. `is_issue` says which pages are dated.
@@ -39,7 +40,7 @@ pub fn find(pages: [Page], contents: [Content], is_issue: [Bool], order: Order?)
 
 // The sermon of a page that holds sermons, if it has just one. `filed` is its file name's day.
 pub fn only_one(page: Content, filed: time.Date?, order: Order?) -> Sermon? {
-  items = layout.items_of(page.blocks, order).filter(item => item.line.stamp() != :updated)
+  items = layout.items_of(page.blocks, order).filter(item => stamp_of(item.line) != :updated)
   content = Content { ..page, blocks: items.map(item => item.block) }
   top = dating_line(content, order)
   for at in 0..items.size {

@@ -10,6 +10,7 @@ import ./layout { Item, plain_rank, rank_of, states_year }
 import ./lines { Line }
 import ./own_dates
 import ./page_facts { PageFacts }
+import ./stamps { stamp_of }
 import ./tokens
 import ./wording
 import ./years { PageDate, WrittenDate }
@@ -227,7 +228,7 @@ pub fn sheet_day(item: Item, page: PageDate?) -> WrittenDate? {
   is_only_named = line.other_words().count(word => not lines.is_filler(word.text))
       <= own_dates.words_in_name
     and (item.rank < plain_rank or layout.is_dated_story(item))
-  if line.stamp() is not none or not (item.is_dateline or is_only_named) { return none }
+  if stamp_of(line) is not none or not (item.is_dateline or is_only_named) { return none }
   sunday = line.dates
     .map(mention => years.read(mention.written, page).date().map(day_of) else mention.written)
     .first_where(day => day.weekday == 7)

@@ -67,3 +67,9 @@ test "the day that an announcement says it was posted or updated isn't the day o
     results([("news.html", "{word} 3 May 2019. {text}")]).entries else panic("it's one entry")
   expect quiz.kind == :notice and (quiz.published else "") == published
 }
+
+test "stamps" {
+  expect stamp_of(lines.parse("This page was last updated on 3 May 2019", none)) == :updated
+  expect stamp_of(lines.parse("Posted by Ann, 3 May 2019", none)) == :posted
+  expect stamp_of(lines.parse("The rota was updated on 3 May 2019", none)) is none
+}
