@@ -13,7 +13,7 @@ import ./page_facts { PageFacts }
 import ./passages { Passage, is_read_in, read_at }
 import ./sentences { Phrasing }
 import ./titles { title_of }
-import ./wording
+import ./wording { is_generic }
 import ./years { PageDate }
 
 // The words of the heading and the date over an announcement, if they're part of what it says.
@@ -265,5 +265,5 @@ fn section_of(first: Block, context: Context, order: Order?) -> Passage? {
 
   if context.is_section_of_page { return none }
   heading = read_at(first, try context.section, context.setting.anchor, order)
-  if heading.line.is_generic() or heads_news(heading.line) { none } else { heading }
+  if is_generic(heading.line) or heads_news(heading.line) { none } else { heading }
 }

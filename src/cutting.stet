@@ -3,6 +3,7 @@ import ./blocks { Block, Omission }
 import ./contexts { Context }
 import ./dates { Order }
 import ./genres { Rules }
+import ./headings { has_own_words, names_feast }
 import ./labels { OpenLabels }
 import ./layout { Item, bold_rank, is_title, items_of }
 import ./lines { Line }
@@ -10,6 +11,7 @@ import ./outline { Outline, Role }
 import ./page_facts { PageFacts }
 import ./sections { Part }
 import ./stamps { stamp_of }
+import ./wording { is_generic }
 
 pub type Use = furniture | omitted(Omission) | starts_entry(Context) | continues_entry
 
@@ -171,7 +173,7 @@ fn Cutter.keeps_date(self, items: [Item], at: Int) -> Bool {
 // In a diary, a line that begins with another date is no part of an entry that has its day already.
 fn Cutter.lists_other_day(self, items: [Item], at: Int) -> Bool {
   line = items[at].line
-  if not (@outline.part.is_diary and line.starts_with_date() and line.has_own_words()) {
+  if not (@outline.part.is_diary and line.starts_with_date() and has_own_words(line)) {
     return false
   }
 
@@ -194,7 +196,7 @@ fn Cutter.names_issue(self, items: [Item], at: Int) -> Bool {
   is_joined = item.block.gap is :line_break and items.get(at + 1)?.block.gap != :line_break
   @outline.last_dateline() == at - 1
     and @outline.is_in_notices()
-    and (is_joined or item.line.names_feast())
+    and (is_joined or names_feast(item.line))
 }
 
 fn Cutter.role_of_title(edit self, items: [Item], at: Int) -> Role {
@@ -233,7 +235,7 @@ fn is_timed_title(items: [Item], at: Int) -> Bool {
   (title, next) = (items[at], items.get(at + 1) else return false)
   title.rank == bold_rank
     and title.line.dates.is_empty()
-    and not title.line.is_generic()
+    and not is_generic(title.line)
     and not next.line.times.is_empty()
     and next.line.dates.is_empty()
 }

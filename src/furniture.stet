@@ -4,6 +4,7 @@
 // or at the top or the bottom of its page. In doubt, a block is left as content.
 import ./blocks { Block, letter_count }
 import ./dates { Order }
+import ./headings
 import ./lines { Line }
 import ./reader { Page }
 import ./stamps { stamp_of }
@@ -70,7 +71,7 @@ fn clues_of(blocks: [Block], order: Order?) -> List<Clues> {
       key: key_of(line.text, keeps_numbers: not has_footer_words),
       link_keys: if is_mostly_links { labels.map(label => key_of(label)) } else { [] },
       is_stamp: stamp_of(line) == :updated,
-      has_date: not line.dates.is_empty() or line.is_dateline(),
+      has_date: not line.dates.is_empty() or headings.is_dateline(line),
       has_day_or_time: not line.times.is_empty()
         or line.has_word(word => tokens.weekday_named(word.trim_suffix("s")) is not none),
       is_marked: has_footer_words or block.is_in_landmark,

@@ -3,6 +3,7 @@ import time { Date, TimeOfDay }
 import ./contexts { Context, LoneWord, Setting }
 import ./dates
 import ./doubts { Doubt, Topic }
+import ./headings { is_day_after, names_issue, names_news }
 import ./lines { Line }
 import ./page_facts { Sermon }
 import ./passages { Passage, is_read_in }
@@ -118,7 +119,7 @@ fn is_under_date(entry: [Passage], context: Context) -> Bool {
   own_day = if setting.heading == :issue { context.setting.dateline?.text } else { none }
   ([context.section, own_day].filter_map(text => text) + context.dated_titles)
     .map(text => lines.parse(text, none))
-    .any(line => not line.dates.is_empty() and not line.names_issue())
+    .any(line => not line.dates.is_empty() and not names_issue(line))
 }
 
 pub fn has_relative_day(entry: [Passage], context: Context) -> Bool {
@@ -166,7 +167,8 @@ pub fn opening_date(entry: [Passage]) -> Date? {
 
   passage = try entry.first_items(2).first_where(each => not each.readings.is_empty())
   line = passage.line
-  opens = line.starts_with_date() and (passage.block == entry[0].block or line.is_dateline())
+  opens =
+    line.starts_with_date() and (passage.block == entry[0].block or headings.is_dateline(line))
   if opens and line.dates[0].written.year is not none and time_after(line, 0) is none {
     passage.date(0)
   } else {
@@ -258,14 +260,14 @@ pub fn is_diary_day(context: Context, dateline: Passage?) -> Bool {
   if context.page.kind is :diary { return true }
   above = dateline else return false
   if context.setting.dateline?.is_of_week == true { return false }
-  if above.readings.size != 1 or above.line.names_news() or stamp_of(above.line) is not none {
+  if above.readings.size != 1 or names_news(above.line) or stamp_of(above.line) is not none {
     return false
   }
 
   section = lines.parse(context.section else "", none)
   wording.heads_diary(section)
     or (context.setting.is_in_news_diary and not above.line.has_word(word => word == "week"))
-    or above.line.is_day_after(context.page.issue_date(), context.setting.anchor)
+    or is_day_after(above.line, context.page.issue_date(), context.setting.anchor)
 }
 
 fn classify_undated(entry: [Passage], context: Context, dateline: Passage?) -> Verdict {

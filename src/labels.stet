@@ -1,9 +1,12 @@
 // Tells a label, which heads several entries, from the title of one, and follows the open labels.
 import ./dates { Order }
+import ./headings { names_issue, names_news }
 import ./layout { Item, bold_rank, is_title, plain_rank }
 import ./lines { Line }
+import ./next_issue { names_next_issue }
 import ./page_dates
 import ./page_facts { PageFacts }
+import ./wording { is_generic }
 
 // Whether a title heads several entries, or a whole page of them.
 pub fn is_label(items: [Item], at: Int) -> Bool {
@@ -15,7 +18,7 @@ pub fn is_label(items: [Item], at: Int) -> Bool {
 pub fn heads_entries(items: [Item], at: Int) -> Bool {
   item = items[at]
   if titles_next_issue(items, at) { return false }
-  if item.line.is_generic() or (at == 0 and item.line.names_news()) { return true }
+  if is_generic(item.line) or (at == 0 and names_news(item.line)) { return true }
 
   // A diary may have just one date left in it, but "A date for your diary" is a title.
   if item.line.has_word(word => word is "diary" | "calendar")
@@ -41,7 +44,7 @@ pub fn heads_entries(items: [Item], at: Int) -> Bool {
 // As "Next newsletter" does over its date. "Next week's notices" may well be over those.
 fn titles_next_issue(items: [Item], at: Int) -> Bool {
   (title, next) = (items[at].line, items.get(at + 1) else return false)
-  title.names_next_issue()
+  names_next_issue(title)
     and not title.has_word(word => word is "week" | "month")
     and next.is_dateline
     and next.rank == plain_rank
@@ -53,7 +56,7 @@ pub fn is_label_among_sermons(page: [Item], at: Int) -> Bool {
   items = if page.last()?.is_dateline == true { page[..page.size - 1] } else { page }
   item = items[at]
   if item.line.starts_with_date() { return false }
-  if item.line.is_generic() and item.line.names_news() { return true }
+  if is_generic(item.line) and names_news(item.line) { return true }
   if items.get(at - 1) is some(above) and above.is_dateline and not above.line.dates.is_empty() {
     return false
   }
@@ -79,12 +82,12 @@ pub fn is_label_among_sermons(page: [Item], at: Int) -> Bool {
 // that wouldn't have been cut is titled by its first heading, unless that only says "Sermons".
 pub fn is_label_over_sermon(items: [Item], at: Int, is_uncut: Bool) -> Bool {
   line = items[at].line
-  if line.is_generic() and line.names_news() { return true }
+  if is_generic(line) and names_news(line) { return true }
   lower = next_title(items, at)
   if lower == items.size or lower > at + 2 or not is_label_among_sermons(items, at) { return false }
 
   is_series = line.other_words().all(word => {
-    lines.is_filler(word.text) or word.text is "sermons" | "homilies" | "reflections" | "letters"
+    wording.is_filler(word.text) or word.text is "sermons" | "homilies" | "reflections" | "letters"
   })
 
   rest = items[lower + 1..]
@@ -190,7 +193,7 @@ pub fn OpenLabels.dated_titles(self, items: [Item], page: PageFacts, order: Orde
   if page.kind is :single and page.title is some(title) { titles.push(lines.parse(title, order)) }
   titles
     .filter(line => not line.dates.is_empty() or line.page_date() is not none)
-    .filter(line => not (line.names_issue() or restates_issue(line, page)))
+    .filter(line => not (names_issue(line) or restates_issue(line, page)))
     .map(line => line.text)
 }
 

@@ -1,8 +1,10 @@
 // A page's blocks with their lines and styles, and what those show before the page is cut.
 import ./blocks { Block }
 import ./dates { Order }
+import ./headings
 import ./lines { Line }
 import ./stamps { stamp_of }
+import ./wording { is_generic }
 import ./years
 
 // A block that isn't furniture. A lower rank is a more prominent style.
@@ -14,7 +16,7 @@ pub const plain_rank = 8
 pub fn items_of(content: [Block], order: Order?) -> List<Item> {
   content.map(block => {
     line = lines.parse(block.text(), order)
-    Item { block, rank: rank_of(block), is_dateline: line.is_dateline(), line }
+    Item { block, rank: rank_of(block), is_dateline: headings.is_dateline(line), line }
   })
 }
 
@@ -26,7 +28,7 @@ pub fn rank_of(block: Block) -> Int {
 // A bold line is a title only if something stands under it. "All welcome!" often isn't.
 pub fn is_title(items: [Item], at: Int) -> Bool {
   if items[at].rank != bold_rank { return items[at].rank < bold_rank }
-  if items[at].line.is_generic() { return true }
+  if is_generic(items[at].line) { return true }
   next = items.get(at + 1) else return false
   next.block.gap is not :rule
     and (next.rank == plain_rank

@@ -152,127 +152,6 @@ pub fn Line.shares_day(self, other: Line) -> Bool {
     and (one.year is none or two.year is none or one.year == two.year)
 }
 
-// Whether the line's one date is later than its page's day, or may be, and names no issue.
-pub fn Line.is_day_after(self, page: PageDate?, anchor: PageDate?) -> Bool {
-  some(:day(issued)) = page else return false
-  [mention] = @dates else return false
-  not @restates(page)
-    and not @names_news()
-    and (years.read(mention.written, anchor).date() is not some(date) or date > issued)
-}
-
-// The same, or it's the page's own day.
-pub fn Line.is_day_from(self, page: PageDate?) -> Bool {
-  @restates(page) or @is_day_after(page, anchor: page)
-}
-
-pub fn is_news_word(word: Str) -> Bool {
-  word is "news" | "notices" | "bulletin" | "bulletins" | "newsletter" | "newsletters" | "sheet"
-    | "pewsheet" | "announcements" | "magazine"
-}
-
-pub fn is_diary_word(word: Str) -> Bool { word is "diary" | "calendar" | "events" | "whatson" }
-
-const longest_issue_name = 5  // In tokens, as in "month's parish magazine".
-
-// Whether the word at `at` names an issue that's still to come, as in "next month's magazine".
-fn Line.is_next_issue_at(self, at: Int) -> Bool {
-  if not is_news_word(@tokens[at].text) { return false }
-  @tokens[max(at - longest_issue_name, 0)..at].last_where(token => {
-    token.text == "next"
-      or not (is_filler(token.text) or token.text is "'" | "sunday" | "issue" | "edition")
-  })?.text == "next"
-}
-
-pub fn Line.names_next_issue(self) -> Bool {
-  for at in 0..@tokens.size {
-    if @is_next_issue_at(at) { return true }
-  }
-
-  false
-}
-
 pub fn Line.has_date(self) -> Bool { not @dates.is_empty() or @page_date() is not none }
 
-// As "Next newsletter: 6 October" does. That's an announcement, and its date isn't its page's.
-pub fn Line.dates_next_issue(self) -> Bool { @names_next_issue() and @has_date() }
-
-// Whether the line has such a word, apart from the name of a next issue that it dates.
-pub fn Line.is_called(self, is_wanted: fn(Str) -> Bool) -> Bool {
-  skips_next = @dates_next_issue()
-  for at, token in @tokens {
-    if is_wanted(token.text) and not (skips_next and @is_next_issue_at(at)) { return true }
-  }
-
-  false
-}
-
-// Whether the line names a list of announcements, as "Parish News" and "What's on" do.
-pub fn Line.names_news(self) -> Bool { @is_called(word => is_news_word(word)) or @names_diary() }
-
-// Whether a date in the line would be that of an issue, as in "Notices for" or "Week beginning".
-pub fn Line.names_issue(self) -> Bool { @is_called(word => is_news_word(word) or word == "week") }
-
-pub fn Line.names_diary(self) -> Bool {
-  words = @other_words().map(word => word.text).join(" ")
-  @has_word(word => is_diary_word(word))
-    or words.contains("what s on")
-    or words.contains("whats on")
-}
-
-pub fn is_filler(word: Str) -> Bool {
-  is_news_word(word)
-    or is_diary_word(word)
-    or word is "parish" | "church" | "weekly" | "week" | "beginning" | "commencing" | "ending"
-      | "this" | "next" | "month" | "s" | "of" | "for" | "the" | "your" | "our" | "and" | "what"
-      | "on" | "dates" | "latest" | "other" | "forthcoming" | "upcoming" | "coming" | "up" | "soon"
-      | "archive" | "from" | "to" | "pew"
-}
-
 pub fn Line.is_decoration(self) -> Bool { @tokens.all(token => token.kind is :mark) }
-
-// Whether the line says nothing of its own, as "Dates for your diary" doesn't.
-pub fn Line.is_generic(self) -> Bool {
-  @tokens.all(token => token.kind is :mark or is_filler(token.text))
-}
-
-// Whether the line says more than when something is, as "5 May - Walk" does.
-pub fn Line.has_own_words(self) -> Bool {
-  @other_words().any(word => not is_filler(word.text) and word.text != "at") or @dates_next_issue()
-}
-
-// Whether the line only dates what follows it, as "Notices for 10 March", "March 2019" and "Third
-// Sunday of Lent, 24 March" do.
-pub fn Line.is_dateline(self) -> Bool {
-  if not @times.is_empty() or @names_next_issue() { return false }
-  words = @other_words().filter(word => not is_filler(word.text))
-  if @dates.first() is some(date) {
-    return (date.written.year is none or is_web_age(date.written.year))
-      and (words.is_empty() or names_sunday(words))
-  }
-
-  match @page_date() {
-    some(:month(_)) => words.size == 2
-    some(_) => words.size == 1
-    none => false
-  }
-}
-
-// Whether the line only names a day of the church's year, as "Third Sunday of Lent" does.
-pub fn Line.names_feast(self) -> Bool {
-  @tokens.all(
-    token => token.kind is not :word or is_filler(token.text) or is_liturgical(token.text)
-  ) and not @dates_next_issue()
-}
-
-fn names_sunday(words: [Token]) -> Bool {
-  words.all(word => word.kind is :number or is_liturgical(word.text))
-    and words.any(word => word.text is "sunday" | "advent" | "lent" | "trinity")
-}
-
-pub fn is_liturgical(word: Str) -> Bool {
-  tokens.is_ordinal_suffix(word)
-    or word is "sunday" | "first" | "second" | "third" | "fourth" | "fifth" | "sixth" | "seventh"
-      | "last" | "in" | "after" | "before" | "ordinary" | "time" | "year" | "a" | "b" | "c"
-      | "advent" | "christmas" | "epiphany" | "lent" | "palm" | "easter" | "pentecost" | "trinity"
-}

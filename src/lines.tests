@@ -2,22 +2,6 @@ test "a day of the month doesn't start a range of times" {
   expect parse("March 5 - 7pm", none).times.map(each => each.time.hour) == [19]
 }
 
-test "datelines" {
-  text = each(
-    "12 March 2019",
-    "Notices for Sunday 10th March",
-    "3rd Sunday of Lent – 24/3/19",
-    "March 2019",
-    "2013 archive",
-  )
-  expect parse(text, none).is_dateline()
-}
-
-test "a line with anything more to say isn't a dateline" {
-  text = each("Fete, 15 June 2019", "15 June 2019 at 2pm", "12 May 1862", "Budget 2019", "News", "")
-  expect not parse(text, none).is_dateline()
-}
-
 test "the dates that open a line" {
   dates = each("Sat 5 Oct", "5th, 12th and 19th May 2019", "28 Sept - 2 Oct", "5/3/19")
   expect parse("* {dates} - Fair at 2pm, names by 1 May", none).opening_dates() == dates

@@ -1,6 +1,7 @@
 // Follows the dates that are in force as a page is cut. Cutting says what each block is, and only
 // this module says where a date's reach begins and ends.
 import ./contexts { Dateline, Heading, Issue, LoneWord, Setting }
+import ./headings { has_own_words, names_issue, names_news }
 import ./layout {
   Item, bold_rank, is_date, is_date_heading, is_dated_story, is_sunday, is_title, plain_rank,
   stands_under, states_year,
@@ -243,7 +244,7 @@ fn Outline.open_dateline(edit self, item: Item, at: Int) {
   is_posting = stamp_of(line) is not none
   is_on_sunday =
     @is_weekly or @part.heads_week or line.dates.any(mention => mention.written.weekday == 7)
-  names_issue = line.names_news() or line.has_word(word => word == "week")
+  names_issue = names_news(line) or line.has_word(word => word == "week")
   @above.dateline = Dateline {
     text: line.text,
     is_of_issue: not is_posting
@@ -252,7 +253,7 @@ fn Outline.open_dateline(edit self, item: Item, at: Int) {
     is_title: @page.genre is not :ordinary
       and not (is_posting or @part.is_diary or line.dates.is_empty())
       and item.rank < plain_rank
-      and line.has_own_words(),
+      and has_own_words(line),
   }
 
   @above.dateline_at = at
@@ -326,7 +327,7 @@ fn Outline.open_line(edit self, items: [Item], at: Int) {
 // In news, a month or a year alone names an issue too.
 fn Outline.is_issue(self, line: Line, at: Int) -> Bool {
   (@part.diary is none and (at == @own_date or line.restates(@page.issue_date())))
-    or line.names_issue()
+    or names_issue(line)
     or (line.dates.is_empty() and @part.is_news)
 }
 

@@ -3,6 +3,7 @@ import ./headings { heads_diary }
 import ./layout {
   Item, is_date, is_date_heading, is_dated_story, is_sunday, plain_rank, states_year, top_of,
 }
+import ./wording { names_diary }
 import ./years { PageDate }
 
 // A date at the top of a page is the page's own, unless it's only the first of several like it.
@@ -24,7 +25,7 @@ pub fn sheet_head(items: [Item], issue_date: PageDate?) -> Int? {
   at = if is_sunday(try items.first()) { 0 } else { try top_of(items) }
   (head, rest) = (items[at], items[at + 1..])
   if not is_sunday(head) or not (is_date(head) or may_be_named_date(head, at)) { return none }
-  if items[..at].any(item => item.line.names_diary()) { return none }
+  if items[..at].any(item => names_diary(item.line)) { return none }
   diary = try rest.find_where(item => item.rank < plain_rank and heads_diary(item.line))
   if issue_date is some(:day(_)) {
     return if head.line.restates(issue_date) { at } else { none }

@@ -3,6 +3,7 @@
 import time
 import ./blocks { Block }
 import ./dates { Order }
+import ./headings { names_news }
 import ./lines { Line }
 import ./reader { Page }
 import ./stamps { stamp_of }
@@ -58,7 +59,7 @@ fn dated(line: Line, source: Source) -> Dated? {
 // "Notices, 10 March 2019" dates a page, but "Summer Fete, 15 June 2019" only dates the fete.
 fn of_issue(text: Str, source: Source, order: Order?) -> Dated? {
   line = lines.parse(text, order)
-  if line.names_news() or (source is :title and line.is_dateline()) {
+  if names_news(line) or (source is :title and headings.is_dateline(line)) {
     dated(line, source)
   } else {
     none

@@ -5,7 +5,7 @@ import ./cutting { Use }
 import ./dates { Order }
 import ./doubts { Doubt }
 import ./furniture
-import ./headings
+import ./headings { names_news }
 import ./layout { Item }
 import ./lines
 import ./own_dates
@@ -15,6 +15,7 @@ import ./reader { Page }
 import ./sermons
 import ./sheets { Content, Head }
 import ./stamps { stamp_of }
+import ./wording { is_generic, names_diary }
 
 pub data Plan { uses: List<Use>, doubts: List<Doubt> }
 
@@ -31,7 +32,7 @@ pub fn plan(pages: [Page], order: Order?) -> List<Plan> {
     List.filled_by(pages.size, at => page_dates.find(pages[at], titles[at] is not none, order))
   is_issue = List.filled_by(pages.size, at => {
     (findings[at] is some(found) and found.chosen.source is not :stamp)
-      or lines.parse(pages[at].path, order).names_news()
+      or names_news(lines.parse(pages[at].path, order))
       or has_dateline(pages[at], order)
   })
 
@@ -134,7 +135,7 @@ fn kind_of(
   // The heading knows best, since a diary may be kept in the news folder.
   for name in (heading + [path, title else ""]).map(text => lines.parse(text, order)) {
     if headings.heads_news(name) { return :news }
-    if name.names_diary() { return :diary }
+    if names_diary(name) { return :diary }
   }
 
   is_issue =
@@ -151,9 +152,10 @@ fn kind_of(
   }
 
   body = items.map(item => item.line)
-  is_dated_part =
-    body.map(line => line.is_dateline() or line.starts_with_date() or stamp_of(line) == :posted)
-  has_news_section = body.any(line => line.is_generic() and line.names_news())
+  is_dated_part = body.map(
+    line => headings.is_dateline(line) or line.starts_with_date() or stamp_of(line) == :posted
+  )
+  has_news_section = body.any(line => is_generic(line) and names_news(line))
     and body.any(line => not line.dates.is_empty())
   if has_news_section or is_dated_part.count(is_dated => is_dated) >= 2 { :mixed } else { :single }
 }

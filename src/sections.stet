@@ -1,6 +1,6 @@
 // Follows a page's headings, to find which of its parts are news and which are diaries.
 import time
-import ./headings { heads_diary, heads_news }
+import ./headings { has_own_words, heads_diary, heads_news, is_day_after, is_day_from }
 import ./labels
 import ./layout {
   Item, bold_rank, is_date, is_date_heading, is_sunday, is_title, plain_rank, states_year,
@@ -8,6 +8,7 @@ import ./layout {
 }
 import ./own_dates
 import ./page_facts { PageFacts, PageKind }
+import ./wording { names_diary }
 import ./years { PageDate }
 
 // A diary in news, which the date above it is no day of. Its fields are positions of items.
@@ -73,7 +74,7 @@ pub fn parts(items: [Item], page: PageFacts) -> List<Part> {
 pub fn mark_weeks(edit all: [Part], items: [Item], sheet_date: Int?) {
   for at in Set.of(all.filter_map(part => part.diary?.issue)) {
     item = items[at]
-    if all[at].heads_week and not item.line.is_dateline() and at != sheet_date {
+    if all[at].heads_week and not headings.is_dateline(item.line) and at != sheet_date {
       all[at].is_dateline =
         (item.is_dateline or layout.is_dated_story(item)) and not heads_one_paragraph(items, at)
     }
@@ -126,7 +127,7 @@ fn Walk.is_diary(self) -> Bool {
 // In a diary, "1 December - Advent Sunday" is an event, unless something is listed under it.
 fn Walk.is_lone_feast(self, items: [Item], at: Int) -> Bool {
   line = items[at].line
-  if not (line.starts_with_date() and line.has_own_words()) { return false }
+  if not (line.starts_with_date() and has_own_words(line)) { return false }
   next = items.get(at + 1) else return true
   next.is_dateline
     or next.line.starts_with_date()
@@ -158,7 +159,7 @@ fn Walk.is_sure_day(self, items: [Item], day: Int) -> Bool {
   stated = if @diary?.issue is some(issue) { items[issue].line.page_date() } else { none }
   issued = stated else @issue_date
   issued is some(:day(_))
-    and (items[day].line.is_day_from(issued) or not states_year(items[day]))
+    and (is_day_from(items[day].line, issued) or not states_year(items[day]))
     and not @may_be_next_week(items, day)
 }
 
@@ -173,7 +174,7 @@ fn Walk.open_below(edit self, items: [Item], at: Int) {
     heads_sheet = @own_date is some(own)
       and (at == own or at == 0)
       and items[own].line.dates.size == 1
-      and not item.line.names_diary()
+      and not names_diary(item.line)
     is_news = heads_news(item.line)
     @sections.push(Section {
       heading: at,
@@ -238,7 +239,7 @@ fn Walk.may_be_next_week(self, items: [Item], day: Int) -> Bool {
   items[day].rank == last.rank
     and states_year(items[day]) == states_year(last)
     and weekday_of(items[day]) == weekday_of(last)
-    and not items[day].line.is_day_from(@issue_date)
+    and not is_day_from(items[day].line, @issue_date)
 }
 
 fn Walk.begin_diary(edit self, items: [Item], at: Int, is_in_news: Bool) {
@@ -263,7 +264,7 @@ fn Walk.is_issue(self, items: [Item], date: DateHeading, rank: Int, is_in_news: 
   if not date.is_in_news { return false }
 
   // In a dated sheet, a later date is otherwise a day that the sheet looks ahead to.
-  if item.line.is_day_after(@issue_date, anchor: @issue_date) {
+  if is_day_after(item.line, @issue_date, anchor: @issue_date) {
     is_like_own = @own_date is some(own) and items[own].rank == item.rank and states_year(item)
     is_over = item.rank < rank and not @is_in_table
     return @is_own_sunday(items, date.at)

@@ -6,12 +6,14 @@ import ./dates { Order }
 import ./headings
 import ./layout { Item, is_title, plain_rank }
 import ./lines { Line }
+import ./next_issue { is_called }
 import ./page_dates
 import ./page_facts { PageFacts, Sermon }
 import ./reader { Page }
 import ./sections
 import ./sheets { Content }
 import ./stamps { stamp_of }
+import ./wording { is_generic, names_diary }
 import ./years { PageDate }
 
 // Says, for each page, whether it holds sermons. `is_issue` says which pages are dated.
@@ -66,7 +68,7 @@ fn may_date_another(items: [Item], at: Int) -> Bool {
 // A title such as "This week's sermon" heads no diary.
 fn has_diary(items: [Item], page: PageFacts) -> Bool {
   below_titles = items.find_where(item => {
-    item.rank == plain_rank or item.is_dateline or item.line.is_generic() or item.line.names_diary()
+    item.rank == plain_rank or item.is_dateline or is_generic(item.line) or names_diary(item.line)
   })
 
   page.kind is :diary
@@ -81,7 +83,7 @@ fn says_sermons(line: Line) -> Bool {
 }
 
 fn says_notices(line: Line) -> Bool {
-  line.is_called(word => {
+  is_called(line, word => {
     word is "notice" | "notices" | "sheet" | "sheets" | "newsletter" | "newsletters" | "bulletin"
       | "bulletins"
   })
@@ -102,7 +104,7 @@ fn dating_line(page: Content, order: Order?) -> Int? {
   if item.is_dateline { return at }
 
   is_listed = item.line.starts_with_date()
-    and (page.facts.kind is :diary or top[..at].any(above => above.line.names_diary()))
+    and (page.facts.kind is :diary or top[..at].any(above => names_diary(above.line)))
   is_sentence = item.line.text.ends_with(".")
   is_first_text = layout.top_of(top[..at]) is none
   is_under_news = top[..at].any(above => headings.heads_news(above.line))

@@ -5,14 +5,14 @@
 import time { Date }
 import ./blocks { Block }
 import ./dates { Order }
-import ./headings { heads_diary, heads_news }
+import ./headings { heads_diary, heads_news, names_feast }
 import ./layout { Item, plain_rank, rank_of, states_year }
 import ./lines { Line }
 import ./own_dates
 import ./page_facts { PageFacts }
 import ./stamps { stamp_of }
 import ./tokens
-import ./wording
+import ./wording { is_generic, names_diary }
 import ./years { PageDate, WrittenDate }
 
 // A page without its furniture.
@@ -88,7 +88,7 @@ fn with_last_names(take head: Head, blocks: [Block], repeats: Repeats) -> Head {
   top = layout.items_of(blocks.first_items(longest_head), none)
   for at in (head.date else -1) + 1..top.size {
     if top[at].rank == plain_rank or heads_diary(top[at].line) { break }
-    if top[at].line.is_generic() or heads_news(top[at].line) { continue }
+    if is_generic(top[at].line) or heads_news(top[at].line) { continue }
     if not hides_repeat(top[at], blocks[at + 1..], repeats) { break }
     head.names.push(at)
   }
@@ -100,7 +100,7 @@ fn with_last_names(take head: Head, blocks: [Block], repeats: Repeats) -> Head {
 // would keep something under it from being merged.
 fn hides_repeat(title: Item, body: [Block], repeats: Repeats) -> Bool {
   line = title.line
-  is_feast = wording.is_feast(line)
+  is_feast = headings.is_feast(line)
   may_be_name = is_feast or (title.rank <= 2 and not wording.names_gathering(line))
   if not (may_be_name and line.dates.is_empty() and line.times.is_empty()) { return false }
   if has_peer(title, body) { return false }
@@ -187,8 +187,8 @@ fn opening_at(page: Content, top: [Item]) -> Opening? {
   var names = List<Int>()
   for at, item in top {
     is_month = at < date and item.is_dateline
-    if is_month or item.line.names_diary() or not item.line.times.is_empty() { return none }
-    is_label = item.line.is_generic() or (at == 0 and heads_news(item.line))
+    if is_month or names_diary(item.line) or not item.line.times.is_empty() { return none }
+    is_label = is_generic(item.line) or (at == 0 and heads_news(item.line))
     if is_label or item.is_dateline { continue }
     if not may_name_sheet(top, at, body) { return none }
     if at < date { names.push(at) }
@@ -198,7 +198,7 @@ fn opening_at(page: Content, top: [Item]) -> Opening? {
     day,
     head: Head { names, date },
     is_sunday: day.weekday == 7,
-    is_feast: top.any(item => wording.is_feast(item.line)),
+    is_feast: top.any(item => headings.is_feast(item.line)),
     is_like_event: is_like_event(page.path, top, body),
   }
 }
@@ -208,7 +208,8 @@ fn is_like_event(path: Str, top: [Item], body: [Block]) -> Bool {
   is_gathering = top.any(item => wording.names_gathering(item.line))
   is_timed = body.first_items(2).any(block => times_page(lines.parse(block.text(), none)))
   words = series_of(path)
-  is_issue = words.all(word => lines.is_filler(word)) or words.any(word => lines.is_news_word(word))
+  is_issue =
+    words.all(word => wording.is_filler(word)) or words.any(word => wording.is_news_word(word))
   if is_issue { is_gathering and is_timed } else { is_gathering or is_timed }
 }
 
@@ -225,7 +226,7 @@ fn day_of(date: Date) -> WrittenDate {
 // The day of the sheet that a line may date, which is a Sunday unless the page's date says so too.
 pub fn sheet_day(item: Item, page: PageDate?) -> WrittenDate? {
   line = item.line
-  is_only_named = line.other_words().count(word => not lines.is_filler(word.text))
+  is_only_named = line.other_words().count(word => not wording.is_filler(word.text))
       <= own_dates.words_in_name
     and (item.rank < plain_rank or layout.is_dated_story(item))
   if stamp_of(line) is not none or not (item.is_dateline or is_only_named) { return none }
@@ -254,7 +255,7 @@ pub fn has_like_date(date: Item, body: [Block]) -> Bool {
 // Whether a title above the date, or the words beside it, may be the sheet's and not a notice's.
 fn may_name_sheet(top: [Item], at: Int, body: [Block]) -> Bool {
   (item, date) = (top[at], top.size - 1)
-  is_feast = wording.is_feast(item.line)
+  is_feast = headings.is_feast(item.line)
   is_under_label = top[..at].any(above => heads_news(above.line))
   if item.rank == plain_rank { return is_feast or date == 0 }
   if has_peer(item, body) {
@@ -270,7 +271,7 @@ fn has_peer(title: Item, body: [Block]) -> Bool {
 }
 
 fn is_own_title(line: Line) -> Bool {
-  not (line.is_dateline() or line.names_feast() or heads_news(line) or heads_diary(line))
+  not (headings.is_dateline(line) or names_feast(line) or heads_news(line) or heads_diary(line))
 }
 
 // Whether a page's first date may head a sheet, since its menus and banners aren't yet set aside.

@@ -72,16 +72,48 @@ pub fn names_gathering(line: Line) -> Bool {
   })
 }
 
-// Whether the line, apart from its date, names a day of the church's year and says nothing else.
-pub fn is_feast(line: Line) -> Bool {
-  if line.dates_next_issue() { return false }
-  words = line.other_words().filter(word => word.kind is :word and not lines.is_filler(word.text))
-  is_saint = words.size == 2 and words[0].text is "st" | "saint"
-  is_saint or (not words.is_empty() and words.all(word => is_feast_word(word.text)))
+pub fn is_news_word(word: Str) -> Bool {
+  word is "news" | "notices" | "bulletin" | "bulletins" | "newsletter" | "newsletters" | "sheet"
+    | "pewsheet" | "announcements" | "magazine"
 }
 
-fn is_feast_word(word: Str) -> Bool {
-  lines.is_liturgical(word)
+fn is_diary_word(word: Str) -> Bool { word is "diary" | "calendar" | "events" | "whatson" }
+
+pub fn names_diary(line: Line) -> Bool {
+  words = line.other_words().map(word => word.text).join(" ")
+  line.has_word(word => is_diary_word(word))
+    or words.contains("what s on")
+    or words.contains("whats on")
+}
+
+pub fn is_filler(word: Str) -> Bool {
+  is_news_word(word)
+    or is_diary_word(word)
+    or word is "parish" | "church" | "weekly" | "week" | "beginning" | "commencing" | "ending"
+      | "this" | "next" | "month" | "s" | "of" | "for" | "the" | "your" | "our" | "and" | "what"
+      | "on" | "dates" | "latest" | "other" | "forthcoming" | "upcoming" | "coming" | "up" | "soon"
+      | "archive" | "from" | "to" | "pew"
+}
+
+// Whether the line says nothing of its own, as "Dates for your diary" doesn't.
+pub fn is_generic(line: Line) -> Bool {
+  line.tokens.all(token => token.kind is :mark or is_filler(token.text))
+}
+
+pub fn names_sunday(words: [Token]) -> Bool {
+  words.all(word => word.kind is :number or is_liturgical(word.text))
+    and words.any(word => word.text is "sunday" | "advent" | "lent" | "trinity")
+}
+
+pub fn is_liturgical(word: Str) -> Bool {
+  tokens.is_ordinal_suffix(word)
+    or word is "sunday" | "first" | "second" | "third" | "fourth" | "fifth" | "sixth" | "seventh"
+      | "last" | "in" | "after" | "before" | "ordinary" | "time" | "year" | "a" | "b" | "c"
+      | "advent" | "christmas" | "epiphany" | "lent" | "palm" | "easter" | "pentecost" | "trinity"
+}
+
+pub fn is_feast_word(word: Str) -> Bool {
+  is_liturgical(word)
     or word.ends_with("teenth")
     or word is "eighth" | "ninth" | "tenth" | "eleventh" | "twelfth" | "twentieth" | "twenty"
       | "proper" | "day" | "feast" | "festival" | "harvest" | "thanksgiving" | "dedication"
@@ -218,7 +250,7 @@ pub fn points_to(line: Line, period: Str) -> Bool {
 }
 
 // Whether a heading makes a diary of what's under it, as "What's on" and "This week" do.
-pub fn heads_diary(line: Line) -> Bool { line.names_diary() or points_to(line, "week") }
+pub fn heads_diary(line: Line) -> Bool { names_diary(line) or points_to(line, "week") }
 
 // Whether the line names a day that isn't the one it stands under, which falls on `weekday`. Under
 // a Sunday, "tomorrow" and "next Sunday" do, but "tonight" and "Sunday Eucharist" don't.
