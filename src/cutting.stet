@@ -3,11 +3,11 @@ import ./blocks { Block, Omission }
 import ./contexts { Context }
 import ./dates { Order }
 import ./genres { Rules }
-import ./headings { has_own_words, names_feast }
+import ./headings { has_own_words, has_only_season_words }
 import ./labels { OpenLabels }
 import ./layout { Item, bold_rank, is_title, items_of }
 import ./lines { Line }
-import ./outline { Outline, Role }
+import ./outline { Outline, Purpose }
 import ./page_facts { PageFacts }
 import ./sections { Part }
 import ./stamps { stamp_of }
@@ -78,9 +78,9 @@ fn Cutter.use_of(edit self, items: [Item], at: Int) -> Use {
       == if stamp == :updated or date is none { old @outline.anchor() } else { date }
   }
 
-  role = @role_of(items, at)
-  setting = @outline.step(items, at, role)
-  match role {
+  purpose = @purpose_of(items, at)
+  setting = @outline.step(items, at, purpose)
+  match purpose {
     :last_change | :dateline => :omitted(:page_date)
     :decoration => :omitted(:decoration)
     :label => :omitted(:label)
@@ -96,7 +96,7 @@ fn Cutter.use_of(edit self, items: [Item], at: Int) -> Use {
   }
 }
 
-fn Cutter.role_of(edit self, items: [Item], at: Int) -> Role {
+fn Cutter.purpose_of(edit self, items: [Item], at: Int) -> Purpose {
   require 0 <= at < items.size
   claim if stamp_of(items[at].line) returns stamp {
     (result is :last_change) == (stamp == :updated)
@@ -106,7 +106,7 @@ fn Cutter.role_of(edit self, items: [Item], at: Int) -> Role {
   stamp = stamp_of(item.line)
   if @outline.ends_listed_title(items, at) { @opening = none }
   if stamp == :updated { return :last_change }
-  if @page.is_one_entry() and @role_in_only_entry(item, at) is some(role) { return role }
+  if @page.is_one_entry() and @purpose_in_only_entry(item, at) is some(purpose) { return purpose }
 
   is_decoration = item.line.is_decoration()
   if (item.block.gap is :rule or is_decoration) and not @is_after_head(items, at) {
@@ -124,13 +124,13 @@ fn Cutter.role_of(edit self, items: [Item], at: Int) -> Role {
   }
 
   if @lists_other_day(items, at) { @opening = none }
-  if is_title(items, at) { return @role_of_title(items, at) }
+  if is_title(items, at) { return @purpose_of_title(items, at) }
   if @opening is not none and not @starts_untitled(items, at) { return :continuation }
   @start_text(@opening_of(item.line), at)
 }
 
 // Returns none above a sermon's title or text, since its labels and its date are cut as usual.
-fn Cutter.role_in_only_entry(edit self, item: Item, at: Int) -> Role? {
+fn Cutter.purpose_in_only_entry(edit self, item: Item, at: Int) -> Purpose? {
   if @opening is none {
     return if @page.genre is :one_sermon(_) { none } else { @start_text(:story, at) }
   }
@@ -146,7 +146,7 @@ fn Cutter.opens_with_own_item(self, item: Item) -> Bool {
     and (@opening != :story or item.line.starts_with_date())
 }
 
-fn Cutter.start_text(edit self, opening: Opening, at: Int) -> Role {
+fn Cutter.start_text(edit self, opening: Opening, at: Int) -> Purpose {
   @opening = opening
   @first = at
   :first_text
@@ -191,15 +191,15 @@ fn Cutter.lists_other_day(self, items: [Item], at: Int) -> Bool {
 }
 
 // Whether a title goes with the dateline of an issue, as "The Epiphany" does.
-fn Cutter.names_issue(self, items: [Item], at: Int) -> Bool {
+fn Cutter.is_name_of_week(self, items: [Item], at: Int) -> Bool {
   item = items[at]
   is_joined = item.block.gap is :line_break and items.get(at + 1)?.block.gap != :line_break
   @outline.last_dateline() == at - 1
     and @outline.is_in_notices()
-    and (is_joined or names_feast(item.line))
+    and (is_joined or has_only_season_words(item.line))
 }
 
-fn Cutter.role_of_title(edit self, items: [Item], at: Int) -> Role {
+fn Cutter.purpose_of_title(edit self, items: [Item], at: Int) -> Purpose {
   item = items[at]
   if @is_after_title(at) and @rules.dates_title(items, at, @outline) { return :continuation }
 
@@ -211,7 +211,7 @@ fn Cutter.role_of_title(edit self, items: [Item], at: Int) -> Role {
 
   is_listed = @outline.lists(items, at) and @may_follow_date(items, at)
   @labels.end_at_title(items, at)
-  if @names_issue(items, at) { return :label }
+  if @is_name_of_week(items, at) { return :label }
   if not is_listed and @rules.is_label(items, at) {
     @labels.open(items, at)
     @opening = none

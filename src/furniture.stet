@@ -35,10 +35,10 @@ const min_pages = 3  // On fewer pages than this, a text isn't repeated, unless 
 const min_menu_links = 3
 const longest_frame = 5  // How many blocks of a banner or a footer may be taken on weaker evidence.
 
-// Says, for each block of each page, whether it's furniture. `is_issue` says which pages are dated
+// Says, for each block of each page, whether it's furniture. `is_dated` says which pages are dated
 // issues, such as weekly sheets.
-pub fn find(pages: [Page], is_issue: [Bool], order: Order?) -> List<List<Bool>> {
-  require is_issue.size == pages.size
+pub fn find(pages: [Page], is_dated: [Bool], order: Order?) -> List<List<Bool>> {
+  require is_dated.size == pages.size
 
   all_clues = pages.map(page => clues_of(page.blocks, order))
   var census = Census {}, counted = Set<List<Text>>()
@@ -50,7 +50,7 @@ pub fn find(pages: [Page], is_issue: [Bool], order: Order?) -> List<List<Bool>> 
     census.page_count += 1
     for key in Set.of(keys) { census.texts.increment(key) }
     for key in Set.of(clues.flat_map(each => each.link_keys)) { census.links.increment(key) }
-    if not is_issue[at] {
+    if not is_dated[at] {
       census.on_undated_page.extend(clues.flat_map(each => each.link_keys + [each.key]))
     }
   }

@@ -33,7 +33,10 @@ pub data Ordinary { page: PageFacts, sheet_date: Int? }
 pub Ordinary is Rules {
   fn parts(self, edit items: [Item]) -> List<Part> {
     if @sheet_date is some(at) { items[at].is_dateline = true }
-    if @page.kind is :news { own_dates.mark_sheet_head(edit items, @page.issue_date()) }
+    if @page.kind is :news {
+      own_dates.mark_sunday_over_diary(edit items, @page.issue_date())
+    }
+
     var found = sections.parts(items, @page)
     sections.mark_weeks(edit found, items, @sheet_date)
     found

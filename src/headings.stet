@@ -8,12 +8,13 @@ import ./years { PageDate }
 
 pub fn heads_news(line: Line) -> Bool { is_called(line, word => is_news_word(word)) }
 
-pub fn heads_diary(line: Line) -> Bool { wording.heads_diary(line) and not heads_news(line) }
+// Whether a heading makes a diary of what's under it. "This week's notices" doesn't.
+pub fn heads_diary(line: Line) -> Bool {
+  wording.names_diary_or_week(line) and not heads_news(line)
+}
 
 // Whether the line names a list of announcements, as "Parish News" and "What's on" do.
-pub fn names_news(line: Line) -> Bool {
-  is_called(line, word => is_news_word(word)) or names_diary(line)
-}
+pub fn names_news_or_diary(line: Line) -> Bool { heads_news(line) or names_diary(line) }
 
 // Whether a date in the line would be that of an issue, as in "Notices for" or "Week beginning".
 pub fn names_issue(line: Line) -> Bool {
@@ -44,15 +45,17 @@ pub fn is_dateline(line: Line) -> Bool {
 }
 
 // Whether the line, apart from its date, names a day of the church's year and says nothing else.
-pub fn is_feast(line: Line) -> Bool {
+// Any feast will do, such as "Harvest" or "St Luke", since this is only one sign of a sheet.
+pub fn names_feast(line: Line) -> Bool {
   if dates_next_issue(line) { return false }
   words = line.other_words().filter(word => word.kind is :word and not is_filler(word.text))
   is_saint = words.size == 2 and words[0].text is "st" | "saint"
   is_saint or (not words.is_empty() and words.all(word => is_feast_word(word.text)))
 }
 
-// Whether the line only names a day of the church's year, as "Third Sunday of Lent" does.
-pub fn names_feast(line: Line) -> Bool {
+// Whether the line has no words but those of "Third Sunday of Lent" and the like, if it has any.
+// That's never a notice's title, while another feast, such as "Harvest", may be.
+pub fn has_only_season_words(line: Line) -> Bool {
   line.tokens.all(
     token => token.kind is not :word or is_filler(token.text) or is_liturgical(token.text)
   ) and not dates_next_issue(line)
@@ -63,7 +66,7 @@ pub fn is_day_after(line: Line, page: PageDate?, anchor: PageDate?) -> Bool {
   some(:day(issued)) = page else return false
   [mention] = line.dates else return false
   not line.restates(page)
-    and not names_news(line)
+    and not names_news_or_diary(line)
     and (years.read(mention.written, anchor).date() is not some(date) or date > issued)
 }
 

@@ -3,7 +3,7 @@ import time { Date, TimeOfDay }
 import ./contexts { Context, LoneWord, Setting }
 import ./dates
 import ./doubts { Doubt, Topic }
-import ./headings { is_day_after, names_issue, names_news }
+import ./headings { is_day_after, names_issue, names_news_or_diary }
 import ./lines { Line }
 import ./page_facts { Sermon }
 import ./passages { Passage, is_read_in }
@@ -260,12 +260,14 @@ pub fn is_diary_day(context: Context, dateline: Passage?) -> Bool {
   if context.page.kind is :diary { return true }
   above = dateline else return false
   if context.setting.dateline?.is_of_week == true { return false }
-  if above.readings.size != 1 or names_news(above.line) or stamp_of(above.line) is not none {
+  if above.readings.size != 1
+      or names_news_or_diary(above.line)
+      or stamp_of(above.line) is not none {
     return false
   }
 
   section = lines.parse(context.section else "", none)
-  wording.heads_diary(section)
+  wording.names_diary_or_week(section)
     or (context.setting.is_in_news_diary and not above.line.has_word(word => word == "week"))
     or is_day_after(above.line, context.page.issue_date(), context.setting.anchor)
 }
@@ -493,11 +495,12 @@ fn with_time(schedule: Schedule, entry: [Passage], day: Spot?) -> Verdict {
   )
 
   // A guess at am or pm has a row already.
-  is_bare = start.is_bare and not entry.any(each => each.line.times.any(other => other.is_guessed))
+  may_be_no_time =
+    start.may_be_no_time and not entry.any(each => each.line.times.any(other => other.is_guessed))
   Verdict {
     kind: :event,
     schedule: Schedule { ..schedule, time: start.time, end_time },
-    doubts: if has_others or is_bare or is_doubtful_start(line, start) {
+    doubts: if has_others or may_be_no_time or is_doubtful_start(line, start) {
       [doubt(:event_time, entry[passage], passages.clock_text(start.time))]
     } else {
       []

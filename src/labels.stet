@@ -1,6 +1,6 @@
 // Tells a label, which heads several entries, from the title of one, and follows the open labels.
 import ./dates { Order }
-import ./headings { names_issue, names_news }
+import ./headings { names_issue, names_news_or_diary }
 import ./layout { Item, bold_rank, is_title, plain_rank }
 import ./lines { Line }
 import ./next_issue { names_next_issue }
@@ -18,7 +18,7 @@ pub fn is_label(items: [Item], at: Int) -> Bool {
 pub fn heads_entries(items: [Item], at: Int) -> Bool {
   item = items[at]
   if titles_next_issue(items, at) { return false }
-  if is_generic(item.line) or (at == 0 and names_news(item.line)) { return true }
+  if is_generic(item.line) or (at == 0 and names_news_or_diary(item.line)) { return true }
 
   // A diary may have just one date left in it, but "A date for your diary" is a title.
   if item.line.has_word(word => word is "diary" | "calendar")
@@ -31,7 +31,7 @@ pub fn heads_entries(items: [Item], at: Int) -> Bool {
 
   end = next_title(items, at)
   datelines = items[at + 1..end].count(under => under.is_dateline)
-  dated_lines = items[at + 1..end].count(is_dated_line)
+  dated_lines = items[at + 1..end].count(is_dated_entry)
 
   // A real heading with only a bold line under it is more often a title and a subtitle.
   heads_titles = end == at + 1
@@ -56,7 +56,7 @@ pub fn is_label_among_sermons(page: [Item], at: Int) -> Bool {
   items = if page.last()?.is_dateline == true { page[..page.size - 1] } else { page }
   item = items[at]
   if item.line.starts_with_date() { return false }
-  if is_generic(item.line) and names_news(item.line) { return true }
+  if is_generic(item.line) and names_news_or_diary(item.line) { return true }
   if items.get(at - 1) is some(above) and above.is_dateline and not above.line.dates.is_empty() {
     return false
   }
@@ -66,7 +66,7 @@ pub fn is_label_among_sermons(page: [Item], at: Int) -> Bool {
   end = next_title(items, at)
   under = items[at + 1..end]
   has_date =
-    under.first() is some(first) and not first.line.dates.is_empty() and not is_dated_line(first)
+    under.first() is some(first) and not first.line.dates.is_empty() and not is_dated_entry(first)
   if under.size == (if has_date { 1 } else { 0 })
       and items.get(end) is some(title)
       and title.rank > item.rank {
@@ -75,14 +75,14 @@ pub fn is_label_among_sermons(page: [Item], at: Int) -> Bool {
       or items[end + 1..].first_where(next => next.rank <= title.rank)?.rank == title.rank
   }
 
-  under.count(each => each.is_dateline or (not has_date and is_dated_line(each))) >= 2
+  under.count(each => each.is_dateline or (not has_date and is_dated_entry(each))) >= 2
 }
 
 // The same over a page's only sermon, whose first subheading mustn't be taken for its title. A page
 // that wouldn't have been cut is titled by its first heading, unless that only says "Sermons".
 pub fn is_label_over_sermon(items: [Item], at: Int, is_uncut: Bool) -> Bool {
   line = items[at].line
-  if is_generic(line) and names_news(line) { return true }
+  if is_generic(line) and names_news_or_diary(line) { return true }
   lower = next_title(items, at)
   if lower == items.size or lower > at + 2 or not is_label_among_sermons(items, at) { return false }
 
@@ -108,7 +108,8 @@ fn next_title(items: [Item], at: Int) -> Int {
   items.size
 }
 
-fn is_dated_line(item: Item) -> Bool { item.line.starts_with_date() and not item.is_dateline }
+// Unlike a diary's dated line, it may be a heading, as in "6 October - Harvest".
+fn is_dated_entry(item: Item) -> Bool { item.line.starts_with_date() and not item.is_dateline }
 
 // Over titles that are more prominent than their dates, it takes two to show which is whose.
 fn heads_titled_stories(items: [Item], at: Int) -> Bool {

@@ -1,7 +1,7 @@
 // Follows the dates that are in force as a page is cut. Cutting says what each block is, and only
 // this module says where a date's reach begins and ends.
 import ./contexts { Dateline, Heading, Issue, LoneWord, Setting }
-import ./headings { has_own_words, names_issue, names_news }
+import ./headings { has_own_words, names_issue, names_news_or_diary }
 import ./layout {
   Item, bold_rank, is_date, is_date_heading, is_dated_story, is_sunday, is_title, plain_rank,
   stands_under, states_year,
@@ -14,15 +14,15 @@ import ./stamps { stamp_of }
 import ./years { PageDate }
 
 // What cutting made of an item.
-pub table Role | starts_entry: Bool | only_dates: Bool {
-  last_change  | false              | true
-  dateline     | false              | true
-  decoration   | false              | false
-  label        | false              | false
-  title        | true               | false
-  listed_title | true               | false  // It's on the day of a diary's dated line.
-  first_text   | true               | false
-  continuation | false              | false
+pub table Purpose | starts_entry: Bool | only_dates: Bool {
+  last_change     | false              | true
+  dateline        | false              | true
+  decoration      | false              | false
+  label           | false              | false
+  title           | true               | false
+  listed_title    | true               | false  // It's on the day of a diary's dated line.
+  first_text      | true               | false
+  continuation    | false              | false
 }
 
 // The dates that are in force, and the items that gave them. Setting says what each is.
@@ -148,23 +148,27 @@ pub fn Outline.enter(edit self, items: [Item], part: Part) {
 }
 
 // Whether an item is plain text, with nothing before it that ends the reach of a date.
-spec fn follows_on(item: Item, role: Role) -> Bool {
+spec fn follows_on(item: Item, purpose: Purpose) -> Bool {
   item.rank == plain_rank
     and not item.is_dateline
     and item.block.gap is not :rule
-    and role is :title | :listed_title | :first_text | :continuation
+    and purpose is :title | :listed_title | :first_text | :continuation
 }
 
 // Ends the dates that an item ends, and opens any that it gives. Returns those that it stands
 // under.
-pub fn Outline.step(edit self, items: [Item], at: Int, role: Role) -> Setting {
+pub fn Outline.step(edit self, items: [Item], at: Int, purpose: Purpose) -> Setting {
   require 0 <= at < items.size
 
   // A date heading is in force from here on, unless it's the date of an issue.
-  claim if role is :last_change | :dateline and is_date(items[at]) returns true {
+  claim if purpose is :last_change | :dateline and is_date(items[at]) returns true {
     @above.line is none
       and @above.heading
-        == if @is_issue(items[at].line, at) { :issue } else { :over(items[at].line.text) }
+        == if @says_when_announced(items[at].line, at) {
+          :issue
+        } else {
+          :over(items[at].line.text)
+        }
   }
 
   // Outside news, so is the date that begins a line.
@@ -175,7 +179,7 @@ pub fn Outline.step(edit self, items: [Item], at: Int, role: Role) -> Setting {
   }
 
   // Plain text stands under the dates that are in force, and leaves them so.
-  claim if follows_on(items[at], role) and items[at].line.starts_with_day() returns false {
+  claim if follows_on(items[at], purpose) and items[at].line.starts_with_day() returns false {
     result.heading == (old @above).heading
       and result.line == (old @above).line
       and @above == old @above
@@ -183,25 +187,25 @@ pub fn Outline.step(edit self, items: [Item], at: Int, role: Role) -> Setting {
 
   // Only a dateline that states its year changes the date that years are filled in by.
   claim result.anchor == old @anchor()
-  claim if role is not :dateline { @anchor() == old @anchor() }
-  claim if role is :dateline and items[at].line.page_date() returns date {
+  claim if purpose is not :dateline { @anchor() == old @anchor() }
+  claim if purpose is :dateline and items[at].line.page_date() returns date {
     @anchor() == (date else old @anchor())
   }
 
   item = items[at]
-  @follow_listing(items, at, role)
-  is_rule = item.block.gap is :rule or role is :decoration
+  @follow_listing(items, at, purpose)
+  is_rule = item.block.gap is :rule or purpose is :decoration
   if is_rule or item.line.starts_with_day() { @above.end_line() }
-  if (is_title(items, at) and not @is_in_listed_entry) or role.only_dates {
+  if (is_title(items, at) and not @is_in_listed_entry) or purpose.only_dates {
     @close_above(items, at)
   }
 
-  if @ends_dateline(items, at, role) { @above.dateline = none }
+  if @ends_dateline(items, at, purpose) { @above.dateline = none }
   if is_rule or @ends_lone_word(items, at) { @lone_word = none }
 
   setting = @setting(items, at)
-  if role is :dateline { @open_dateline(item, at) }
-  @open_below(items, at, role)
+  if purpose is :dateline { @open_dateline(item, at) }
+  @open_below(items, at, purpose)
   if lone_word_of(item, @part) is some(word) { @lone_word = (word, at) }
   setting
 }
@@ -222,9 +226,9 @@ fn Outline.setting(self, items: [Item], at: Int) -> Setting {
   }
 }
 
-fn Outline.follow_listing(edit self, items: [Item], at: Int, role: Role) {
-  opens = role.starts_entry and @part.is_diary and is_dated_line(items[at])
-  @listing = match role {
+fn Outline.follow_listing(edit self, items: [Item], at: Int, purpose: Purpose) {
+  opens = purpose.starts_entry and @part.is_diary and is_dated_line(items[at])
+  @listing = match purpose {
     :listed_title => :in_title(at)
     :title => if opens { :open } else { :closed }
     :first_text => if opens or @lists(items, at) { :open } else { :closed }
@@ -232,11 +236,12 @@ fn Outline.follow_listing(edit self, items: [Item], at: Int, role: Role) {
     :dateline | :decoration | :label => :closed
   }
 
-  if role is not :continuation {
-    @is_in_listed_entry = role.starts_entry and @listing is not :closed
+  if purpose is not :continuation {
+    @is_in_listed_entry = purpose.starts_entry and @listing is not :closed
   }
 }
 
+// A line or a row that begins with a date, and is no heading.
 fn is_dated_line(item: Item) -> Bool { item.line.starts_with_date() and not is_date_heading(item) }
 
 fn Outline.open_dateline(edit self, item: Item, at: Int) {
@@ -244,11 +249,11 @@ fn Outline.open_dateline(edit self, item: Item, at: Int) {
   is_posting = stamp_of(line) is not none
   is_on_sunday =
     @is_weekly or @part.heads_week or line.dates.any(mention => mention.written.weekday == 7)
-  names_issue = names_news(line) or line.has_word(word => word == "week")
+  says_news_or_week = names_news_or_diary(line) or line.has_word(word => word == "week")
   @above.dateline = Dateline {
     text: line.text,
     is_of_issue: not is_posting
-      and (is_on_sunday or names_issue or line.dates.is_empty() or line.restates(@page.date)),
+      and (is_on_sunday or says_news_or_week or line.dates.is_empty() or line.restates(@page.date)),
     is_of_week: @part.heads_week,
     is_title: @page.genre is not :ordinary
       and not (is_posting or @part.is_diary or line.dates.is_empty())
@@ -262,11 +267,11 @@ fn Outline.open_dateline(edit self, item: Item, at: Int) {
 
 // A dateline that's a heading gives way to a line in its style such as "20 April 2014 - Easter
 // flowers". Unless it heads a week's notices, it also ends at a more prominent title.
-fn Outline.ends_dateline(self, items: [Item], at: Int, role: Role) -> Bool {
+fn Outline.ends_dateline(self, items: [Item], at: Int, purpose: Purpose) -> Bool {
   last = @above.dateline_at else return false
   (item, rank) = (items[at], items[last].rank)
   if at <= last + 1 or rank >= plain_rank { return false }
-  if item.rank < rank { return role is :label | :title and not @is_in_notices() }
+  if item.rank < rank { return purpose is :label | :title and not @is_in_notices() }
   item.rank == rank
     and is_dated_story(item)
     and not item.is_dateline
@@ -295,18 +300,23 @@ fn Outline.close_above(edit self, items: [Item], at: Int) {
   @above.heading = if rank < date_rank < plain_rank { none } else { :passed(text) }
 }
 
-fn Outline.open_below(edit self, items: [Item], at: Int, role: Role) {
+fn Outline.open_below(edit self, items: [Item], at: Int, purpose: Purpose) {
   item = items[at]
   is_dateline = is_date(item)
 
   // The first date on a page is often cut into the entry that the page's own title begins.
   heads_title = at + 1 < items.size and items[at + 1].rank >= item.rank and is_title(items, at + 1)
-  if is_dateline and (role.only_dates or heads_title) {
-    @above.heading = if @is_issue(item.line, at) { :issue } else { :over(item.line.text) }
+  if is_dateline and (purpose.only_dates or heads_title) {
+    @above.heading = if @says_when_announced(item.line, at) {
+      :issue
+    } else {
+      :over(item.line.text)
+    }
+
     @above.heading_at = at
     @above.end_line()
   } else if is_date_heading(item) {
-    if not @is_issue(item.line, at) { @open_line(items, at) }
+    if not @says_when_announced(item.line, at) { @open_line(items, at) }
   } else if item.line.starts_with_date() and not @part.is_news {
     @open_line(items, at)
   } else if item.line.starts_with_day() and not @part.is_news {
@@ -324,8 +334,8 @@ fn Outline.open_line(edit self, items: [Item], at: Int) {
   }
 }
 
-// In news, a month or a year alone names an issue too.
-fn Outline.is_issue(self, line: Line, at: Int) -> Bool {
+// Whether a date heading is the page's own or an issue's. In news, so is a month or a year alone.
+fn Outline.says_when_announced(self, line: Line, at: Int) -> Bool {
   (@part.diary is none and (at == @own_date or line.restates(@page.issue_date())))
     or names_issue(line)
     or (line.dates.is_empty() and @part.is_news)

@@ -20,8 +20,10 @@ pub fn own_date(items: [Item]) -> Int? {
   top
 }
 
-// The Sunday that heads a sheet with a diary, even if it has a name such as "Harvest".
-pub fn sheet_head(items: [Item], issue_date: PageDate?) -> Int? {
+// The Sunday that heads a sheet with a diary, even if it has a name such as "Harvest". The diary
+// shows that it's a sheet. `sheets.heads` needs no diary, and also finds the names around the date,
+// but it takes a feast or other pages to show that.
+pub fn sunday_over_diary(items: [Item], issue_date: PageDate?) -> Int? {
   at = if is_sunday(try items.first()) { 0 } else { try top_of(items) }
   (head, rest) = (items[at], items[at + 1..])
   if not is_sunday(head) or not (is_date(head) or may_be_named_date(head, at)) { return none }
@@ -39,8 +41,8 @@ pub fn sheet_head(items: [Item], issue_date: PageDate?) -> Int? {
   if is_sheet { at } else { none }
 }
 
-pub fn mark_sheet_head(edit items: [Item], issue_date: PageDate?) {
-  if sheet_head(items, issue_date) is some(at) { items[at].is_dateline = true }
+pub fn mark_sunday_over_diary(edit items: [Item], issue_date: PageDate?) {
+  if sunday_over_diary(items, issue_date) is some(at) { items[at].is_dateline = true }
 }
 
 pub const words_in_name = 6  // As in "St Matthew, Apostle and Evangelist". More is an announcement.
@@ -51,8 +53,8 @@ fn may_be_named_date(item: Item, at: Int) -> Bool {
     and (is_dated_story(item) or (at == 0 and item.rank < plain_rank))
 }
 
-// Whether a page has such a head anywhere, since its menus and banners aren't yet set aside.
-pub fn may_be_sheet(items: [Item]) -> Bool {
+// Whether a page has such a Sunday anywhere, since its menus and banners aren't yet set aside.
+pub fn has_sunday_over_diary(items: [Item]) -> Bool {
   items.find_where(item => is_sunday(item) and states_year(item)) is some(at)
-    and sheet_head(items[at..], none) is not none
+    and sunday_over_diary(items[at..], none) is not none
 }

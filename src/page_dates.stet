@@ -3,7 +3,7 @@
 import time
 import ./blocks { Block }
 import ./dates { Order }
-import ./headings { names_news }
+import ./headings { names_news_or_diary }
 import ./lines { Line }
 import ./reader { Page }
 import ./stamps { stamp_of }
@@ -21,6 +21,11 @@ pub table Source | description: Str {
 pub data Dated { date: PageDate, source: Source, is_guessed: Bool }
 
 pub data Finding { chosen: Dated, conflicts: List<Dated> }
+
+// A page's last change is no issue's date.
+pub fn Finding.issue_date(self) -> PageDate? {
+  if @chosen.source is :stamp { none } else { @chosen.date }
+}
 
 const headings_at_top = 3  // The site's name and a motto may come before the page's own heading.
 
@@ -59,7 +64,7 @@ fn dated(line: Line, source: Source) -> Dated? {
 // "Notices, 10 March 2019" dates a page, but "Summer Fete, 15 June 2019" only dates the fete.
 fn of_issue(text: Str, source: Source, order: Order?) -> Dated? {
   line = lines.parse(text, order)
-  if names_news(line) or (source is :title and headings.is_dateline(line)) {
+  if names_news_or_diary(line) or (source is :title and headings.is_dateline(line)) {
     dated(line, source)
   } else {
     none

@@ -5,7 +5,7 @@ import ./cutting { Use }
 import ./dates { Order }
 import ./doubts { Doubt }
 import ./furniture
-import ./headings { names_news }
+import ./headings { names_news_or_diary }
 import ./layout { Item }
 import ./lines
 import ./own_dates
@@ -30,19 +30,14 @@ pub fn plan(pages: [Page], order: Order?) -> List<Plan> {
 
   findings =
     List.filled_by(pages.size, at => page_dates.find(pages[at], titles[at] is not none, order))
-  is_issue = List.filled_by(pages.size, at => {
-    (findings[at] is some(found) and found.chosen.source is not :stamp)
-      or names_news(lines.parse(pages[at].path, order))
-      or has_dateline(pages[at], order)
-  })
-
-  is_furniture = furniture.find(pages, is_issue, order)
+  is_dated = List.filled_by(pages.size, at => may_be_issue(pages[at], findings[at], order))
+  is_furniture = furniture.find(pages, is_dated, order)
   contents = List.filled_by(
     pages.size,
     at => content_of(pages[at], is_furniture[at], titles[at], findings[at], order),
   )
   heads = sheets.heads(contents, order)
-  holds_sermons = sermons.find(pages, contents, is_issue, order)
+  holds_sermons = sermons.find(pages, contents, is_dated, order)
   List.filled_by(pages.size, at => {
     content = contents[at]
     content_uses = if holds_sermons[at] {
@@ -56,10 +51,15 @@ pub fn plan(pages: [Page], order: Order?) -> List<Plan> {
   })
 }
 
-fn has_dateline(page: Page, order: Order?) -> Bool {
+// Whether a page is dated or called news, so that what it shares with others may be announcements.
+fn may_be_issue(page: Page, finding: Finding?, order: Order?) -> Bool {
+  if finding?.issue_date() is not none or names_news_or_diary(lines.parse(page.path, order)) {
+    return true
+  }
+
   items = layout.items_of(page.blocks, order)
   items.any(item => item.is_dateline)
-    or own_dates.may_be_sheet(items)
+    or own_dates.has_sunday_over_diary(items)
     or sheets.may_have_head(items)
 }
 
@@ -138,11 +138,9 @@ fn kind_of(
     if names_diary(name) { return :diary }
   }
 
-  is_issue =
-    finding is some(found) and found.chosen.source is not :stamp and found.chosen.date is :day(_)
-  if is_issue { return :news }
+  if finding?.issue_date() is some(:day(_)) { return :news }
   var items = layout.items_of(content, order)
-  own_dates.mark_sheet_head(edit items, none)
+  own_dates.mark_sunday_over_diary(edit items, none)
   if items.first()?.is_dateline == true {
     return if own_dates.own_date(items) is none or opens_calendar(items, finding) {
       :days
@@ -155,16 +153,16 @@ fn kind_of(
   is_dated_part = body.map(
     line => headings.is_dateline(line) or line.starts_with_date() or stamp_of(line) == :posted
   )
-  has_news_section = body.any(line => is_generic(line) and names_news(line))
+  has_news_section = body.any(line => is_generic(line) and names_news_or_diary(line))
     and body.any(line => not line.dates.is_empty())
   if has_news_section or is_dated_part.count(is_dated => is_dated) >= 2 { :mixed } else { :single }
 }
 
 // A month that stands straight over one of its days is no issue's date, unless it dates the page.
 fn opens_calendar(items: [Item], finding: Finding?) -> Bool {
-  is_issue =
-    finding is some(found) and found.chosen.source is not :stamp and found.chosen.date is :month(_)
-  not is_issue and items[0].line.dates.is_empty() and items.get(1)?.line.starts_with_date() == true
+  finding?.issue_date() is not some(:month(_))
+    and items[0].line.dates.is_empty()
+    and items.get(1)?.line.starts_with_date() == true
 }
 
 fn doubts_about(path: Str, found: Finding) -> List<Doubt> {

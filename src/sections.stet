@@ -1,4 +1,7 @@
-// Follows a page's headings, to find which of its parts are news and which are diaries.
+// Follows a page's headings, to find which of its parts are news and which are diaries. It
+// dates no entry, which is the outline's job. It only looks at date headings to tell where a diary
+// begins and ends, and which issue it's in. That comes before cutting, as it may make a dateline of
+// an earlier line.
 import time
 import ./headings { has_own_words, heads_diary, heads_news, is_day_after, is_day_from }
 import ./labels
@@ -31,7 +34,7 @@ pub data Part {
 // A part of the page that's called news, or a diary.
 data Section { heading: Int, rank: Int, is_news: Bool, is_diary: Bool }
 
-data DateHeading { at: Int, is_in_news: Bool }
+data PossibleIssue { at: Int, is_in_news: Bool }
 
 type Walk {
   kind: PageKind,
@@ -40,10 +43,10 @@ type Walk {
   own_date: Int?,
   sections: List<Section> = [],
   is_in_table: Bool = false,  // It's a sheet's table of dates, which may have no heading.
-  // The last one outside `diary`, and the more prominent ones above.
-  dates: List<DateHeading> = [],
+  // The last date heading outside `diary`, and the more prominent ones above.
+  possible_issues: List<PossibleIssue> = [],
   diary: Diary? = none,
-  day: Int? = none,  // The last date heading inside `diary`.
+  day: Int? = none,  // The last date heading inside `diary`, whose titles don't end it.
 }
 
 // Returns a part for each item.
@@ -54,7 +57,7 @@ pub fn parts(items: [Item], page: PageFacts) -> List<Part> {
     issue_date: page.issue_date(),
     own_date: match page.kind {
       :news => own_dates.own_date(items)
-      :mixed => own_dates.sheet_head(items, page.issue_date())
+      :mixed => own_dates.sunday_over_diary(items, page.issue_date())
       else => none
     },
   }
@@ -212,8 +215,8 @@ fn Walk.note_date(edit self, items: [Item], at: Int) {
     return
   }
 
-  @dates.retain(date => items[date.at].rank < items[at].rank)
-  @dates.push(DateHeading { at, is_in_news: @is_news() or at == @own_date })
+  @possible_issues.retain(date => items[date.at].rank < items[at].rank)
+  @possible_issues.push(PossibleIssue { at, is_in_news: @is_news() or at == @own_date })
 }
 
 // Whether a diary's section or its table is still open. "Notices for 6 October" ends any diary.
@@ -235,7 +238,7 @@ fn Walk.end_diary(edit self, items: [Item], at: Int) -> Bool {
 
 // If the weeks' dates are no more prominent than "Diary", the next looks like one of its days.
 fn Walk.may_be_next_week(self, items: [Item], day: Int) -> Bool {
-  last = items[@dates.last()?.at else return false]
+  last = items[@possible_issues.last()?.at else return false]
   items[day].rank == last.rank
     and states_year(items[day]) == states_year(last)
     and weekday_of(items[day]) == weekday_of(last)
@@ -246,20 +249,27 @@ fn Walk.begin_diary(edit self, items: [Item], at: Int, is_in_news: Bool) {
   item = items[at]
   is_heading = @sections.last() is some(last) and last.heading == at and last.is_diary
   if not (is_heading or @is_in_table) { return }
-  if not is_in_news and @dates.last()?.is_in_news != true { return }
+  if not is_in_news and @possible_issues.last()?.is_in_news != true { return }
 
   // A list of events under one day stays on that day.
-  over = @dates.last_where(
+  over = @possible_issues.last_where(
     date => items[date.at].rank < item.rank and not items[date.at].line.dates.is_empty()
   )
-  if over is some(date) and not @is_issue(items, date, item.rank, is_in_news) { return }
+  if over is some(date) and not @is_issue_of_diary(items, date, item.rank, is_in_news) { return }
 
-  issue = @dates.last_where(date => @is_issue(items, date, item.rank, is_in_news))
+  issue =
+    @possible_issues.last_where(date => @is_issue_of_diary(items, date, item.rank, is_in_news))
   @diary = Diary { first: at, issue: issue?.at }
 }
 
 // Whether a date above a diary, whose heading has this rank, is that of its sheet or its week.
-fn Walk.is_issue(self, items: [Item], date: DateHeading, rank: Int, is_in_news: Bool) -> Bool {
+fn Walk.is_issue_of_diary(
+  self,
+  items: [Item],
+  date: PossibleIssue,
+  rank: Int,
+  is_in_news: Bool,
+) -> Bool {
   item = items[date.at]
   if not date.is_in_news { return false }
 
@@ -271,6 +281,7 @@ fn Walk.is_issue(self, items: [Item], date: DateHeading, rank: Int, is_in_news: 
       or (is_sunday(item) and is_over and (is_date(item) or is_like_own))
   }
 
-  names_issue = heads_news(item.line) or (is_sunday(item) and @issue_date is not some(:day(_)))
-  item.rank < rank or date.at == @own_date or (is_in_news and names_issue)
+  is_news_or_sunday =
+    heads_news(item.line) or (is_sunday(item) and @issue_date is not some(:day(_)))
+  item.rank < rank or date.at == @own_date or (is_in_news and is_news_or_sunday)
 }

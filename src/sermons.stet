@@ -16,15 +16,15 @@ import ./stamps { stamp_of }
 import ./wording { is_generic, names_diary }
 import ./years { PageDate }
 
-// Says, for each page, whether it holds sermons. `is_issue` says which pages are dated.
-pub fn find(pages: [Page], contents: [Content], is_issue: [Bool], order: Order?) -> List<Bool> {
+// Says, for each page, whether it holds sermons. `is_dated` says which pages are dated.
+pub fn find(pages: [Page], contents: [Content], is_dated: [Bool], order: Order?) -> List<Bool> {
   // A page's first heading may have been set aside as furniture. It's still the page's own, unless
   // it's a link, or opens an undated page too, as the site's banner does.
   openers =
     pages.map(page => first_heading(page.blocks).filter(block => block.link_labels().is_empty()))
   var banners = Set<Text>()
   for at, opener in openers {
-    if not is_issue[at] { banners.extend(opener.map(block => block.text())) }
+    if not is_dated[at] { banners.extend(opener.map(block => block.text())) }
   }
 
   List.filled_by(pages.size, at => {

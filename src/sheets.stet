@@ -2,10 +2,11 @@
 // cut as a title, the notices under it would run together, and their repeats wouldn't be seen.
 //
 // A page about one event, or one story, may begin in the same way. So the other pages decide.
+// A sheet with a diary also shows its date by itself, which `own_dates.sunday_over_diary` finds.
 import time { Date }
 import ./blocks { Block }
 import ./dates { Order }
-import ./headings { heads_diary, heads_news, names_feast }
+import ./headings { heads_diary, heads_news, has_only_season_words }
 import ./layout { Item, plain_rank, rank_of, states_year }
 import ./lines { Line }
 import ./own_dates
@@ -100,7 +101,7 @@ fn with_last_names(take head: Head, blocks: [Block], repeats: Repeats) -> Head {
 // would keep something under it from being merged.
 fn hides_repeat(title: Item, body: [Block], repeats: Repeats) -> Bool {
   line = title.line
-  is_feast = headings.is_feast(line)
+  is_feast = headings.names_feast(line)
   may_be_name = is_feast or (title.rank <= 2 and not wording.names_gathering(line))
   if not (may_be_name and line.dates.is_empty() and line.times.is_empty()) { return false }
   if has_peer(title, body) { return false }
@@ -146,11 +147,11 @@ fn Repeats.days_of(self, block: Block) -> read Set<WrittenDate> { @days[key_of(b
 fn Repeats.is_repeated_notice(self, block: Block) -> Bool {
   if rank_of(block) < plain_rank or @days_of(block).size == 1 { return false }
   line = lines.parse(block.text(), none)
-  line.other_words().size > 1 and not has_bare_time(line)
+  line.other_words().size > 1 and not has_time_but_no_day(line)
 }
 
 // Whether the line has a time, and leaves its day to whatever stands above it.
-fn has_bare_time(line: Line) -> Bool {
+fn has_time_but_no_day(line: Line) -> Bool {
   not line.times.is_empty()
     and line.dates.is_empty()
     and not wording.recurs(line)
@@ -198,7 +199,7 @@ fn opening_at(page: Content, top: [Item]) -> Opening? {
     day,
     head: Head { names, date },
     is_sunday: day.weekday == 7,
-    is_feast: top.any(item => headings.is_feast(item.line)),
+    is_feast: top.any(item => headings.names_feast(item.line)),
     is_like_event: is_like_event(page.path, top, body),
   }
 }
@@ -208,15 +209,15 @@ fn is_like_event(path: Str, top: [Item], body: [Block]) -> Bool {
   is_gathering = top.any(item => wording.names_gathering(item.line))
   is_timed = body.first_items(2).any(block => times_page(lines.parse(block.text(), none)))
   words = series_of(path)
-  is_issue =
+  is_filed_as_sheet =
     words.all(word => wording.is_filler(word)) or words.any(word => wording.is_news_word(word))
-  if is_issue { is_gathering and is_timed } else { is_gathering or is_timed }
+  if is_filed_as_sheet { is_gathering and is_timed } else { is_gathering or is_timed }
 }
 
 // As "At 3pm" and "Doors open at 7pm" may. "8am Mass" is an event of its own.
 fn times_page(line: Line) -> Bool {
   is_listed = line.starts_with_time() and line.other_words().first()?.is_capitalized == true
-  has_bare_time(line) and not is_listed
+  has_time_but_no_day(line) and not is_listed
 }
 
 fn day_of(date: Date) -> WrittenDate {
@@ -255,7 +256,7 @@ pub fn has_like_date(date: Item, body: [Block]) -> Bool {
 // Whether a title above the date, or the words beside it, may be the sheet's and not a notice's.
 fn may_name_sheet(top: [Item], at: Int, body: [Block]) -> Bool {
   (item, date) = (top[at], top.size - 1)
-  is_feast = headings.is_feast(item.line)
+  is_feast = headings.names_feast(item.line)
   is_under_label = top[..at].any(above => heads_news(above.line))
   if item.rank == plain_rank { return is_feast or date == 0 }
   if has_peer(item, body) {
@@ -271,7 +272,10 @@ fn has_peer(title: Item, body: [Block]) -> Bool {
 }
 
 fn is_own_title(line: Line) -> Bool {
-  not (headings.is_dateline(line) or names_feast(line) or heads_news(line) or heads_diary(line))
+  not (headings.is_dateline(line)
+    or has_only_season_words(line)
+    or heads_news(line)
+    or heads_diary(line))
 }
 
 // Whether a page's first date may head a sheet, since its menus and banners aren't yet set aside.

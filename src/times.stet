@@ -9,7 +9,7 @@ pub data TimeMention {
   is_guessed: Bool,  // It may be in the other half of the day.
   first: Int,
   after: Int,
-  is_bare: Bool = false,  // It may be no time at all, as "19.30" may be a price.
+  may_be_no_time: Bool = false,  // It may be no time at all, as "19.30" may be a price.
 }
 
 type Half = am | pm
@@ -54,11 +54,13 @@ pub fn time_at(line: [Token], first: Int) -> TimeMention? {
     return mention(hour, digits.minute, first, digits.after, is_guessed: is_unsure)
   }
 
-  is_bare = digits.separator == "." and text_at(line, first - 1) is not "at" | "from" | "until"
+  may_be_no_time =
+    digits.separator == "." and text_at(line, first - 1) is not "at" | "from" | "until"
   is_on_the_hour = text_at(line, digits.after) == "o" and text_at(line, digits.after + 2) == "clock"
   is_time = match digits.separator {
     ":" => not verses.is_verse_at(line, first)
-    "." => not (is_bare and (verses.is_verse_at(line, first) or is_in_longer_figure(line, first)))
+    "." => not (may_be_no_time
+      and (verses.is_verse_at(line, first) or is_in_longer_figure(line, first)))
     else => is_on_the_hour
   }
 
@@ -67,7 +69,10 @@ pub fn time_at(line: [Token], first: Int) -> TimeMention? {
   // Without am or pm, 1 to 7 o'clock is taken to be after noon, and 8 to 11 before it.
   is_guessed = 1 <= digits.hour <= 11 and not text_at(line, first).starts_with("0")
   hour = if is_guessed and digits.hour <= 7 { digits.hour + 12 } else { digits.hour }
-  TimeMention { ..try mention(hour, digits.minute, first, digits.after, is_guessed), is_bare }
+  TimeMention {
+    ..try mention(hour, digits.minute, first, digits.after, is_guessed),
+    may_be_no_time,
+  }
 }
 
 // As the "10.19" of "5.10.19" and the "3.25" of "3.25%" are.

@@ -249,8 +249,8 @@ pub fn points_to(line: Line, period: Str) -> Bool {
   false
 }
 
-// Whether a heading makes a diary of what's under it, as "What's on" and "This week" do.
-pub fn heads_diary(line: Line) -> Bool { names_diary(line) or points_to(line, "week") }
+// As "What's on" and "This week" do.
+pub fn names_diary_or_week(line: Line) -> Bool { names_diary(line) or points_to(line, "week") }
 
 // Whether the line names a day that isn't the one it stands under, which falls on `weekday`. Under
 // a Sunday, "tomorrow" and "next Sunday" do, but "tonight" and "Sunday Eucharist" don't.
