@@ -111,6 +111,7 @@ pub fn announce(content: [Block], place: Context, order: Order?) -> Announcement
 
   footing = footing_of(entry, own_verdict, dateline, context, order)
   verdict = kinds.settle(own_verdict, footing.event, entry, context)
+  prove kinds.is_set_by(verdict.schedule, entry + footing.cited)
   section = section_of(content[0], context, order)
   var cited = copy footing.cited
   if section is some(heading) and heading.readings.any(each => each.date() is not none) {
@@ -166,6 +167,7 @@ fn read_entry(
   }
 
   claim if result.2 is some(posted) { is_written_in(result.0, posted) }
+  claim if context.page.genre is :one_sermon(_) { result.1.is_plain_notice() and result.2 is none }
 
   entry = content.map(block => passages.read(block, context.setting.anchor, order))
   verdict = kinds.classify(entry, context, dateline, issue_day)

@@ -48,6 +48,10 @@ pub spec fn Verdict.is_grounded(self, entry: [Passage], dateline: Passage?) -> B
   }
 }
 
+pub spec fn Verdict.is_plain_notice(self) -> Bool {
+  @kind is :notice and @schedule is none and @posted is none
+}
+
 // One of the dates of one of an entry's passages.
 data Spot { passage: Int, index: Int }
 
@@ -57,7 +61,7 @@ pub fn classify(entry: [Passage], context: Context, dateline: Passage?, issued: 
   require not entry.is_empty()
   claim result.is_grounded(entry, dateline)
   claim is_read_in(entry, result.posted)
-  claim if context.page.genre is :one_sermon(_) { result.kind is :notice and result.posted is none }
+  claim if context.page.genre is :one_sermon(_) { result.is_plain_notice() }
 
   if context.page.genre is :one_sermon(sermon) { return classify_sermon(entry, sermon) }
   if context.page.kind is :single { return classify_page(entry, context) }
@@ -397,6 +401,19 @@ pub fn settle(
   entry: [Passage],
   context: Context,
 ) -> Verdict {
+  claim if context.page.genre is :sermons and not context.setting.is_diary {
+    result.kind is not :event
+  }
+
+  claim if context.page.genre is :one_sermon(_) { result.kind == (old own).kind }
+  claim result.schedule is none
+    or result.schedule
+      == if context.page.genre is :one_sermon(_) {
+        (old own).schedule
+      } else {
+        (old event else old own).schedule
+      }
+
   var verdict = match context.page.genre {
     :ordinary => event else own
     :sermons => among_sermons(event else own, entry, context.setting)
