@@ -1,14 +1,11 @@
-import ./migration
-import ./reader
+import ./results { results }
 
 const news = """
   <h3>Fair</h3>5 - 6 October 2019, 2-4pm
   <h3>Roof</h3>It leaks
   """
 
-fn entries() -> List<Entry> {
-  migration.migrate([reader.read("news-2019-09-15.htm", news)], none).entries
-}
+fn entries() -> List<Entry> { results([("news-2019-09-15.htm", news)]).migrated.entries }
 
 fn imported() -> List<Record> { records.of_entries(entries()) }
 

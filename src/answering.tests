@@ -1,6 +1,5 @@
 import ./kinds { Kind }
-import ./migration
-import ./reader
+import ./results { Pages, results }
 
 const first_sheet = """
   <h1>Notices for Sunday 15 September 2019</h1>
@@ -20,7 +19,7 @@ const second_sheet = """
   """
 
 // The ticket's site.
-fn parish(supper_time: Str = "7pm") -> List<(Text, Text)> {
+fn parish(supper_time: Str = "7pm") -> Pages {
   [
     ("history.html", "<h1>Our history</h1>\n<p>The tower is Norman.</p>"),
     ("notices/2019-09-15.html", first_sheet),
@@ -28,18 +27,12 @@ fn parish(supper_time: Str = "7pm") -> List<(Text, Text)> {
   ]
 }
 
-fn run_file(site: [(Text, Text)], file: Str) -> Outcome {
-  found = migration.migrate(site.map(((path, source)) => reader.read(path, source)), none)
-  imported = records.of_entries(found.entries)
-  apply(answers.read(file), found.entries, imported, review.rows(found, imported, []))
-}
-
 // Each line has a topic, an entry, a where and an answer.
-fn run(site: [(Text, Text)], lines: [Str]) -> Outcome {
-  run_file(site, "topic,entry,where,answer\n{lines.join("\n")}")
+fn run(site: Pages, lines: [Str]) -> Outcome {
+  results(site).answered("topic,entry,where,answer\n{lines.join("\n")}")
 }
 
-fn refusals(site: [(Text, Text)], lines: [Str]) -> List<Text> {
+fn refusals(site: Pages, lines: [Str]) -> List<Text> {
   _ = run(site, lines) catch e { return e.problems.map(problem => problem.message()) }
   []
 }
@@ -61,9 +54,8 @@ fn Outcome.counts(self) -> (Int, Int, Int, Int) {
 
 test "my date fills an empty year, and its row goes to the end" {
   plain = run(parish(), [])
-  found = run_file(
-    parish(),
-    review.to_csv(plain.rows).replace(".html:3,\r\nche", ".html:3,date 2019-10-08\r\nche"),
+  found = results(parish()).answered(
+    review.to_csv(plain.rows).replace(".html:3,\r\nche", ".html:3,date 2019-10-08\r\nche")
   )
   expect found.counts() == (17, 1, 0, 2)
   pcc = found.entry("pcc")
@@ -91,7 +83,7 @@ test "an answer that matches nothing is stale, and comes first" {
 }
 
 test "an answer belongs to each row that matches, which keeps all of its answers" {
-  site: List<(Text, Text)> = [("news.htm", "<h3>Quiz</h3>8 October or 9 October at 7pm")]
+  site: Pages = [("news.htm", "<h3>Quiz</h3>8 October or 9 October at 7pm")]
   found = run(site, [
     "year_missing,quiz,news.htm:1,title Pub; quiz",
     "year_missing,quiz,news.htm:1,time 20:00; Title Pub; quiz",
@@ -102,7 +94,7 @@ test "an answer belongs to each row that matches, which keeps all of its answers
 }
 
 test "only the first place counts, even if its page has a comma in its name" {
-  site: List<(Text, Text)> = [("news, old.htm", "<h3>Quiz</h3>8 October at 7pm")]
+  site: Pages = [("news, old.htm", "<h3>Quiz</h3>8 October at 7pm")]
   expect run(site, ["year_missing,quiz,\"news, old.htm:1, a.htm:2\",notice"]).used == 1
   expect run(site, [",quiz,\"news, old.htm\",notice"]).used == 1
 }
@@ -144,7 +136,7 @@ test "a dropped entry's rows are moved, and its stale answers aren't" {
 }
 
 test "dropping a look-alike changes no other id" {
-  found = run_file(parish("7.30pm"), """
+  found = results(parish("7.30pm")).answered("""
     answer,where,entry,topic
     drop,"notices/2019-09-15.html:4, notices/2019-09-22.html:3",harvest-supper,look_alike
     standing,notices/2019-09-15.html:3,pcc,year_missing
@@ -157,13 +149,10 @@ test "dropping a look-alike changes no other id" {
 
 test "a dropped entry has one row, with all of its words, links and places" {
   source = "<h2>Fabric</h2><h3>Roof</h3>It <a href=a.pdf>leaks</a><p>badly<h3>Bells</h3>Fine"
-  site: List<(Text, Text)> = [
-    ("2019-09-15.htm", "<p>A{source} now"),
-    ("2019-09-22.htm", "<p>B{source}"),
-  ]
+  site: Pages = [("2019-09-15.htm", "<p>A{source} now"), ("2019-09-22.htm", "<p>B{source}")]
   expect run(site, [",roof,2019-09-22.htm,drop", ",roof,2019-09-15.htm,drop"]).lost("dropped")
     == ["Fabric Roof It leaks badly | /a.pdf | 2019-09-15.htm:1 2019-09-22.htm:1"]
-  titled: List<(Text, Text)> = [("a.htm", "<title>Our tower</title><p>It is Norman.")]
+  titled: Pages = [("a.htm", "<title>Our tower</title><p>It is Norman.")]
   expect run(titled, [",our-tower,a.htm,drop"]).lost("dropped")
     == ["Our tower It is Norman. |  | a.htm:1"]
 }
@@ -192,7 +181,7 @@ test "answers of every sort are used, and again from the new list" {
   coffee = found.entry("coffee-this-tuesday-at-10am")
   expect coffee.title == "Coffee morning; all welcome" and coffee.date?.text() == "2019-09-17"
   expect coffee.time == "10:00" and coffee.end_time == "11:30"
-  expect run_file(parish(), review.to_csv(found.rows)) == found
+  expect results(parish()).answered(review.to_csv(found.rows)) == found
 }
 
 test "a merge keeps its words, and gains the earliest published unless I set that" {
@@ -212,7 +201,7 @@ test "the earliest published may be a month or a year" {
     ("news-2019.htm", "2019-09-15"),
     ("news-september-2019.htm", "2019-09"),
   )
-  site: List<(Text, Text)> = [("2019-09-15.htm", "<h3>Tins</h3>Please"), (path, "<h3>Jars</h3>Do")]
+  site: Pages = [("2019-09-15.htm", "<h3>Tins</h3>Please"), (path, "<h3>Jars</h3>Do")]
   expect run(site, [",jars,{path},merge tins"]).entry("jars").published == published
 }
 

@@ -1,13 +1,10 @@
 // Draws answers to a small site, and holds the results to the ticket's words.
 import time
 import ./answering { Outcome }
-import ./answers
 import ./kinds { Kind }
-import ./merging { Entry }
-import ./migration
-import ./reader
 import ./records { Record }
-import ./review { Row }
+import ./results { Results, results }
+import ./review
 import ./spreadsheet { Spreadsheet }
 
 // Each is on the sheet of that week. Only those with the same occasion may be merged.
@@ -25,17 +22,11 @@ table Item | week: Int | occasion: Int | text: Str {
 // These names have to be quoted or escaped in a spreadsheet.
 const paths: [Str] = ["=a, 2019-09-15.htm", "b, -2019-09-22.htm"]
 
-data Plain { entries: List<Entry>, imported: List<Record>, rows: List<Row> }
-
-fn plain_run() -> Plain {
-  pages = List.filled_by(2, week => {
+fn plain_run() -> Results {
+  results(List.filled_by(2, week => {
     items = Item.all.filter(item => item.week == week)
-    reader.read(paths[week], items.map(item => "<h3>{item.name}</h3>{item.text}").join("\n"))
-  })
-
-  found = migration.migrate(pages, none)
-  imported = records.of_entries(found.entries)
-  Plain { rows: review.rows(found, imported, []), imported, entries: found.entries }
+    (Text(paths[week]), items.map(item => "<h3>{item.name}</h3>{item.text}").join("\n"))
+  }))
 }
 
 type Ask =
@@ -66,7 +57,7 @@ fn Ask.text(self) -> Text {
   }
 }
 
-fn Plain.file_of(self, mine: [Mine]) -> Text {
+fn Results.file_of(self, mine: [Mine]) -> Text {
   var sheet = Spreadsheet(["topic", "entry", "where", "answer"])
   for one in mine {
     (topic, place): (Text, Text) = if one.spot is :listed
@@ -82,8 +73,8 @@ fn Plain.file_of(self, mine: [Mine]) -> Text {
   sheet.into_text()
 }
 
-fn Plain.run(self, file: Str) -> Outcome? {
-  answering.apply(answers.read(file), @entries, @imported, @rows) catch _ { return none }
+fn Results.run(self, file: Str) -> Outcome? {
+  @answered(file) catch _ { return none }
 }
 
 fn asks_of(mine: [Mine], item: Item) -> List<Ask> {
@@ -98,7 +89,7 @@ fn keepers_of(mine: [Mine], item: Item) -> List<Item> {
 // refused.
 type Refused {}
 
-fn Plain.model(self, mine: [Mine], item: Item) -> Record? {
+fn Results.model(self, mine: [Mine], item: Item) -> Record? {
   (asks, keepers) = (asks_of(mine, item), keepers_of(mine, item))
   if keepers.size > 1 or (keepers.size == 1 and not asks.is_empty()) { fail Refused {} }
   if asks.has(:drop) and asks.any(ask => ask != :drop) { fail Refused {} }
@@ -115,9 +106,8 @@ fn Plain.model(self, mine: [Mine], item: Item) -> Record? {
     fail Refused {}
   }
 
-  var record =
-    copy (@imported.first_where(each => each.id == item.name) else panic("it's imported"))
-  for other in @imported {
+  var record = copy (@entries.first_where(each => each.id == item.name) else panic("it's imported"))
+  for other in @entries {
     if asks.any(ask => ask is :merge(repeat) and repeat.name == other.id) {
       record.sources.extend(other.sources)
       if other.published == "2019-09-15" { record.published = other.published }
@@ -146,13 +136,13 @@ fn Plain.model(self, mine: [Mine], item: Item) -> Record? {
   record
 }
 
-fn Plain.model_of_all(self, mine: [Mine]) -> List<Record>? {
-  items = @imported.map(record => Item.from_name(record.id) else panic("it's named for its item"))
+fn Results.model_of_all(self, mine: [Mine]) -> List<Record>? {
+  items = @entries.map(record => Item.from_name(record.id) else panic("it's named for its item"))
   items.filter_map(item => @model(mine, item)) catch _ { return none }
 }
 
 // Most long lists would be refused, so each row is tried, and kept if it's accepted.
-fn Plain.accepted(self, drawn: [Mine]) -> List<Mine> {
+fn Results.accepted(self, drawn: [Mine]) -> List<Mine> {
   var mine = List<Mine>()
   for one in drawn {
     found = @run(@file_of(mine + [one]))

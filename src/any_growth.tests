@@ -126,7 +126,7 @@ test "growing matches a plain model" (versions: [Version; 2], shared: Length, dr
     }
 
     all = pages.map((path, source) => (Text(path), Text(source)))
-    found = results(all.map(((path, source)) => (path[..], source[..])))
+    found = results(all)
     imported = found.entries.filter(entry => entry.title == "Hall")
     expected = model(notices)
     expect imported.map(entry => entry.html) == expected.map(each => each.wording.html())

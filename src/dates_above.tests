@@ -1,5 +1,5 @@
 // Announcements that take their date from above them, from the markup to the results.
-import ./results { results, sheets, Results }
+import ./results { Results, results, sheets }
 
 test "a service under each of two Sundays is an event on each" {
   source = """

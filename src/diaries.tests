@@ -1,5 +1,5 @@
 // The diaries of weekly sheets and of news pages, from the markup to the results.
-import ./results { Results, results, sheets }
+import ./results { Pages, Results, results, sheets }
 
 const two_dates = "<p>Saturday 5 October - Harvest Supper, 7pm<p>Saturday 12 October - Quiz, 7.30pm"
 
@@ -125,7 +125,7 @@ test "each event of a diary is imported once, however its weeks are headed" (
   // A date heading that's more prominent than a diary's own heading isn't in the diary.
   if title is :bold and layout is :headings { return }
 
-  var pages = List<(Text, Text)>(), weeks_of = Map<Listed, List<Text>>()
+  var pages: Pages = [], weeks_of = Map<Listed, List<Text>>()
   for week, drawn in weeks {
     sunday = "{15 + 7 * week}"
     var source = "{head.markup.replace("#", sunday)}<p>Flowers from house {sunday}.{title.markup}"
@@ -139,7 +139,7 @@ test "each event of a diary is imported once, however its weeks are headed" (
     pages.push((filing.path.replace("#", sunday), source))
   }
 
-  found = results(pages.map(((path, source)) => (path[..], source[..])))
+  found = results(pages)
   talks = found.entries.filter(entry => entry.title.contains("Talk"))
   expect talks.size == weeks_of.size
   for at, (listed, published) in weeks_of.map((listed, all) => (copy listed, copy all)) {
@@ -309,7 +309,7 @@ test "each line that begins with a date is an event, in any diary" (
 
   found = results([(place.path, source)])
   listed = found.entries.filter(entry => entry.sources[0].first_line > 1)
-  expect Results { entries: listed, rows: [] }.of("") == expected
+  expect Results { ..found, entries: listed }.of("") == expected
   expect found.rows.all(row => row.finding.topic != "kind" or row.places == ["{place.path}:1"])
 }
 

@@ -76,7 +76,7 @@ fn on_two_pages(place: Place, text: Str) -> Results {
   pages = ["15", "22"].map(
     day => (place.path.replace("#", day), place.markup.replace("#", day).replace("@", text))
   )
-  parish(pages.map(((path, source)) => (path[..], source[..])))
+  parish(pages)
 }
 
 fn Results.schedules(self) -> List<Text> {

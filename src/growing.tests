@@ -1,7 +1,7 @@
 // Which notices grow into which, from the markup to the results.
 import time
 import ./records
-import ./results { Results, results }
+import ./results { Pages, Results, results }
 
 fn sheet_of(week: Int) -> Text {
   day = time.Date { year: 2019, month: 9, day: 1 }.plus_days(7 * week) else panic("it's in range")
@@ -21,7 +21,7 @@ fn weekly(texts: [(Int, Str)]) -> Results {
 
 fn on_pages(pages: [(Text, Text)]) -> Results {
   all = pages + List.filled_by(pages.size, at => ("about{at}.html", "About {at}"))
-  found = results(all.map(((path, source)) => (path[..], source[..])))
+  found = results(all)
   Results { ..found, entries: found.entries.filter(entry => not entry.id.starts_with("about")) }
 }
 
@@ -135,7 +135,7 @@ test "each has to come without a pause, whatever else has joined the longer" {
 }
 
 test "an undated copy doesn't bridge a pause, and nor does a year's page" {
-  pages: List<(Text, Text)> = [(sheet_of(0), "Tins."), (sheet_of(10), "Tins. Jars.")]
+  pages: Pages = [(sheet_of(0), "Tins."), (sheet_of(10), "Tins. Jars.")]
   expect on_pages(pages + [("news.html", "Tins.")]).wordings() == ["Tins. x2", "Tins. Jars. x1"]
   expect on_pages(pages + [("news2019.html", "Tins. Jars. Lids.")]).wordings()
     == ["Tins. Jars. Lids. x2", "Tins. Jars. x1"]

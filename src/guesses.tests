@@ -1,7 +1,7 @@
 // Each guess, from the markup to the review list.
 import csv
 import ./dates { Order }
-import ./results { Results, results }
+import ./results { Pages, Results, results }
 import ./review
 
 // The rows of review.csv that name this entry, as "action topic".
@@ -71,7 +71,7 @@ test "each guess about an entry's date or time is listed with it, and nothing el
 }
 
 test "a date in the heading over an entry is read, and reported, as any other is" {
-  page = [("news.html", "<h1>News</h1><h2>Mission week, 9/10/2019</h2><h3>Talk</h3>Come")]
+  page: Pages = [("news.html", "<h1>News</h1><h2>Mission week, 9/10/2019</h2><h3>Talk</h3>Come")]
   expect results(page, :month_first).dates() == [", , 2019-09-10"]
   expect results(page).dates() == [", , 2019-10-09"] and results(page).count("date_order") == 1
 }
@@ -137,7 +137,7 @@ test "--dates settles each date that could go either way, and without it that's 
   )
   expect read_as[0] == read_as[1]
 
-  page = [(path, source.replace("#", "9/10/2019")[..])]
+  page: Pages = [(path, source.replace("#", "9/10/2019"))]
   found = results(page)
   expect found.dates() == read_as[0]
   if found.dates() != results(page, :month_first).dates() { expect found.count("date_order") > 0 }

@@ -1,15 +1,15 @@
 import csv
-import ./records
+import ./results { Pages, pages_of, results }
 import ./review
 
 test "weekly sheets become entries, with their menus set aside" {
   menu = "<a href=/>Home</a> <a href=n>News</a> <a href=c>Contact</a>"
   pages = ["15", "22", "29"].map(day => {
     source = "{menu}<h1>Notices</h1><p>Supper on Saturday 5 October at 7pm<p>Flowers by no. {day}<img src=a>"
-    reader.read("2019-09-{day}.html", source)
+    ("2019-09-{day}.html", source)
   })
 
-  found = migrate(pages + [reader.read("about.html", "{menu}<h1>About</h1>Hello")], none)
+  found = results(pages + [("about.html", "{menu}<h1>About</h1>Hello")]).migrated
   expect found.entries.map(entry => (entry.first().kind, entry.copies.size))
     == [(:event, 3), (:notice, 1), (:notice, 1), (:notice, 1), (:standing, 1)]
   expect found.furniture.size == 4
@@ -18,12 +18,6 @@ test "weekly sheets become entries, with their menus set aside" {
 }
 
 // The tests below go from markup to the files that are written, and so cover what the proofs don't.
-
-fn written(pages: [Page]) -> (List<records.Record>, List<review.Row>) {
-  found = migrate(pages, none)
-  imported = records.of_entries(found.entries)
-  (imported, review.rows(found, imported, []))
-}
 
 const scraps: List<Text> = [
   "<p>",
@@ -80,7 +74,7 @@ type PageName = news | diary | about | dated
 test "no word is missing from both the import and the review list" (
   site: List<(PageName, List<Fragment>)>,
 ) {
-  var pages = List<Page>(), markers = Set<Text>()
+  var pages: Pages = [], markers = Set<Text>()
   for at, (name, fragments) in site {
     var source = ""
     for fragment in fragments {
@@ -96,16 +90,13 @@ test "no word is missing from both the import and the review list" (
     }
 
     pages.push(
-      reader.read(
-        if name is :dated { "{at}/2019-03-10.htm" } else { "{at}/{name.name}.htm" },
-        source,
-      )
+      (if name is :dated { "{at}/2019-03-10.htm" } else { "{at}/{name.name}.htm" }, source)
     )
   }
 
-  (imported, rows) = written(pages)
-  kept = imported.map(record => "{record.title} {record.html}").join(" ")
-  set_aside = csv.rows(review.to_csv(rows), ',')
+  found = results(pages)
+  kept = found.entries.map(record => "{record.title} {record.html}").join(" ")
+  set_aside = csv.rows(review.to_csv(found.rows), ',')
     .filter(row => row[0] == "omitted")
     .map(row => row[2])
     .join(" ")
@@ -140,15 +131,15 @@ test "each word is accounted for on each page that has it, as often as it's ther
       source
   }
 
-  (imported, rows) = written(sources.map((path, source) => reader.read(path, source)))
+  found = results(pages_of(sources))
   set_aside =
-    rows.filter(row => row.finding.action == "omitted" and row.finding.topic != "no_entries")
+    found.rows.filter(row => row.finding.action == "omitted" and row.finding.topic != "no_entries")
   for path, source in sources {
     for word in Set.of(source.words().filter(each => each.starts_with("zq"))) {
-      in_entries = imported.sum(record => {
+      in_entries = found.entries.sum(record => {
         // A title that had to be made from the text doesn't count as well.
         first = "{record.sources[0].page}:{record.sources[0].first_line}"
-        is_made = rows.any(
+        is_made = found.rows.any(
           row => row.finding.entry == record.id
             and row.finding.topic == "title"
             and row.finding.text == record.title
@@ -191,16 +182,16 @@ fn Planned.source(self) -> Text {
 }
 
 test "weekly sheets match a plain model" (sheets: [List<Planned>; 3]) {
-  var pages = List<Page>(), weeks_of = Map<Planned, List<Text>>()
+  var pages: Pages = [], weeks_of = Map<Planned, List<Text>>()
   for week, sheet in sheets {
     path = "2019-12-{(1 + 7 * week).zero_pad(2)}.htm"
     for planned in sheet { weeks_of.get_or_insert(planned, []).push(path) }
     body = sheet.map(planned => planned.source()).join("")
-    pages.push(reader.read(path, "<h1>St Mary</h1><p>Sheet number {week}<hr>{body}<hr>© PCC"))
+    pages.push((path, "<h1>St Mary</h1><p>Sheet number {week}<hr>{body}<hr>© PCC"))
   }
 
-  (imported, rows) = written(pages)
-  events = imported.filter(record => record.kind is :event)
+  found = results(pages)
+  events = found.entries.filter(record => record.kind is :event)
   expect events.size == weeks_of.size
   for at, (planned, weeks) in weeks_of.map((planned, weeks) => (copy planned, copy weeks)) {
     event = events[at]
@@ -208,7 +199,7 @@ test "weekly sheets match a plain model" (sheets: [List<Planned>; 3]) {
     expect event.title == "Talk {planned.subject}" and event.time == "{planned.hour + 18}:00"
     expect (event.date?.text() else "") == if has_year { planned_days[planned.day].3 } else { "" }
     expect event.sources.map(source => source.page) == weeks
-    topics = rows.filter(row => row.finding.entry == event.id).map(row => row.finding.topic)
+    topics = found.rows.filter(row => row.finding.entry == event.id).map(row => row.finding.topic)
     expect topics.has("year_filled") == (planned.spelling is :no_year)
     expect topics.has("year_missing") == not has_year
   }

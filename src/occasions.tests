@@ -1,13 +1,10 @@
-import ./migration
-import ./reader
+import ./results { results }
 
 // Each page has a path, and one announcement, which is given a word of its own.
 fn are_alike(pages: [(Str, Str)]) -> Bool {
-  read = List.filled_by(
-    pages.size,
-    at => reader.read(pages[at].0, "{pages[at].1} {"z".repeat(at + 1)}."),
-  )
-  all = migration.migrate(read, none).entries.map(entry => Occasion(entry))
+  marked =
+    List.filled_by(pages.size, at => (Text(pages[at].0), "{pages[at].1} {"z".repeat(at + 1)}."))
+  all = results(marked).migrated.entries.map(entry => Occasion(entry))
   expect all.size == pages.size
   coincide(all[0], all[1..])
 }

@@ -117,6 +117,6 @@ test "the year of a sermon's day is filled in or reported as any other is" {
 
 test "one sermon on the pages of two days is a notice of each, and a spare copy is a repeat" {
   pages = ["2019-09-08", "2019-09-15", "2019-09-15 copy"].map(name => "sermons/{name}.html")
-  found = results(pages.map(path => (path[..], "<h1>Coin</h1><p>She swept.")))
+  found = results(pages.map(path => (path, "<h1>Coin</h1><p>She swept.")))
   expect found.of("") == ["notice", "notice x2"]
 }

@@ -28,7 +28,7 @@ fn on_sheets(issues: [(Int, Text)]) -> Results {
   pages = issues.map(
     ((week, text)) => ("{day_in(week)}.html", "<h1>Notices</h1><p>Flowers from house {week}.{text}")
   )
-  parish(pages.map(((path, source)) => (path[..], source[..])))
+  parish(pages)
 }
 
 // The # is a date whose year is known, and the @ is one that has no year.

@@ -1,10 +1,7 @@
 import csv
-import ./migration
-import ./reader
+import ./results { results }
 
-fn records_of(source: Str) -> List<Record> {
-  of_entries(migration.migrate([reader.read("news.html", source)], none).entries)
-}
+fn records_of(source: Str) -> List<Record> { results([("news.html", source)]).entries }
 
 test "the body keeps paragraphs, lists, emphasis and links" {
   source = "<h3>Roof</h3><font color=red>It <b>leaks</b></font><br>badly<li><a href='a.pdf?x=1&y'>Plan</a><li><i>Cost</i>"

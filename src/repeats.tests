@@ -26,8 +26,7 @@ fn published_in(pages: [(Dating, Year)], text: Str) -> List<Text> {
       dating.markup.replace("#", "{year}").replace("@", "<h3>Carols</h3>{text}"),
     )
   )
-  results(sources.map(((path, source)) => (path[..], source[..]))).entries
-    .map(entry => Text((entry.published else "").first_bytes(4)))
+  results(sources).entries.map(entry => Text((entry.published else "").first_bytes(4)))
 }
 
 test "a notice is one entry in each year, and standing information is from its first" (
@@ -99,11 +98,11 @@ test "the date of a sheet keeps nothing apart, though a lesser heading comes bet
 test "nor does the month of a magazine" {
   pages = [("mag-2019-09.html", "September"), ("mag-2019-10.html", "October")].map(
     ((path, month)) => (
-      path,
+      Text(path),
       "<h1>The Link, {month} 2019</h1><h2>News</h2><h3>Church</h3>Open at 9am<h3>{month} rota</h3>5 {month}<h2>Diary</h2>6 {month} - Fair",
     )
   )
-  expect results(pages.map(((path, source)) => (path, source[..]))).of("Open") == ["standing x2"]
+  expect results(pages).of("Open") == ["standing x2"]
 }
 
 test "a repeat with a dash for its colon is merged" {

@@ -1,16 +1,30 @@
 // Helpers for the tests that go from the markup to the results.
+import ./answering { Outcome }
+import ./answers
 import ./dates { Order }
-import ./migration
+import ./migration { Migration }
 import ./reader
 import ./records { Record }
 import ./review { Row }
 
-pub data Results { entries: List<Record>, rows: List<Row> }
+// The path and the markup of each page.
+pub type Pages = List<(Text, Text)>
 
-pub fn results(pages: [(Str, Str)], order: Order? = none) -> Results {
-  found = migration.migrate(pages.map(((path, source)) => reader.read(path, source)), order)
-  entries = records.of_entries(found.entries)
-  Results { rows: review.rows(found, entries, []), entries }
+pub fn pages_of(sources: Map<Text, Text>) -> Pages {
+  sources.map((path, source) => (copy path, copy source))
+}
+
+pub data Results { migrated: Migration, entries: List<Record>, rows: List<Row> }
+
+pub fn results(pages: Pages, order: Order? = none) -> Results {
+  migrated = migration.migrate(pages.map(((path, source)) => reader.read(path, source)), order)
+  entries = records.of_entries(migrated.entries)
+  Results { rows: review.rows(migrated, entries, []), entries, migrated }
+}
+
+// Applies a file of answers.
+pub fn Results.answered(self, file: Str) -> Outcome {
+  answering.apply(answers.read(file), @migrated.entries, @entries, @rows)
 }
 
 // Shows the kind, the day and the time of each entry that has this text, and any repeats.
@@ -41,8 +55,9 @@ pub fn sheets(source: Str, path: Str = "2019-09-#.html") -> Results {
 }
 
 // A site that also has an undated page, so that a repeat isn't taken for a banner or a footer.
-pub fn parish(pages: [(Str, Str)]) -> Results {
-  results([("history.html", "<h1>Our history</h1><p>The tower is Norman.</p>")] + pages)
+pub fn parish(pages: Pages) -> Results {
+  history: Pages = [("history.html", "<h1>Our history</h1><p>The tower is Norman.</p>")]
+  results(history + pages)
 }
 
 // The head of the sheet for this Sunday of September 2019.

@@ -1,10 +1,9 @@
 import csv
-import ./reader
+import ./results { Pages, results }
 
 // Returns the rows below the header, as a spreadsheet would read them.
-fn sheet_of(pages: [(Str, Str)]) -> List<List<Text>> {
-  found = migration.migrate(pages.map(((path, source)) => reader.read(path, source)), none)
-  copy csv.rows(to_csv(rows(found, records.of_entries(found.entries), [])), ',')[1..]
+fn sheet_of(pages: Pages) -> List<List<Text>> {
+  copy csv.rows(to_csv(results(pages).rows), ',')[1..]
 }
 
 test "guesses come before omissions, and a repeated finding is one row" {
@@ -24,9 +23,9 @@ test "a link into the old site comes before the guesses" {
 
 test "every row that needs a person is above every other row" (topics: List<Topic>) {
   source = "<nav>Menu</nav><p><a href=a.pdf>Rota</a><p>Quiz tomorrow<img src=a.gif>"
-  found = migration.migrate(["a", "b"].map(name => reader.read("news-{name}.htm", source)), none)
+  found = results([("news-a.htm", source), ("news-b.htm", source)])
   doubts = topics.map(topic => Doubt { topic, place: "a.htm", text: "a" })
-  sheet = csv.rows(to_csv(rows(found, records.of_entries(found.entries), doubts)), ',')
+  sheet = csv.rows(to_csv(rows(found.migrated, found.entries, doubts)), ',')
   actions = sheet[1..].map(row => row[0])
   expect actions.first_items(actions.count(each => each == "check")).all(each => each == "check")
 }
@@ -78,8 +77,7 @@ test "each link on a page is in the import or on the review list" (picks: List<u
     source.add(linked[pick % linked.size].replace("#", "<a href=https://example.org/{at}x>"))
   }
 
-  found = migration.migrate([reader.read("news.htm", source)], none)
-  imported = records.of_entries(found.entries)
-  written = records.to_json(imported) + to_csv(rows(found, imported, []))
+  found = results([("news.htm", source)])
+  written = records.to_json(found.entries) + to_csv(found.rows)
   for at in 0..picks.size { expect written.contains("example.org/{at}x") }
 }

@@ -1,18 +1,21 @@
 // Sermons and letters, from the markup to the results.
-import ./results { Results, results }
+import ./results { Pages, Results, results }
 
 const coin = "<p>A woman lights a lamp.</p><p>She does not rest.</p><p>So God searches.</p>"
 const sheep = "<p>A shepherd leaves his flock.</p><p>He carries the stray.</p><p>So does God.</p>"
 const prayer = "<p>In the name of the Father, and of the Son, and of the Holy Spirit.</p>"
 
-const two_sermons: [(Str, Str)] = [
+const two_sermons: Pages = [
   ("sermons/2019-09-08.html", "<h1>Trinity 12</h1><p>Sunday 8 September 2019</p>{coin}"),
   ("sermons/2019-09-15.html", "<h1>Trinity 13</h1><p>Sunday 15 September 2019</p>{sheep}"),
 ]
 
 // The results for these pages, on a site that has two standing pages too.
-fn site(pages: [(Str, Str)]) -> Results {
-  others = [("index.html", "<h1>Welcome</h1>Hello"), ("contact.html", "<h1>Contact</h1>Ring us")]
+fn site(pages: Pages) -> Results {
+  others: Pages = [
+    ("index.html", "<h1>Welcome</h1>Hello"),
+    ("contact.html", "<h1>Contact</h1>Ring us"),
+  ]
   found = results(pages + others)
   Results { ..found, entries: found.entries.filter(entry => entry.id is not "welcome" | "contact") }
 }
@@ -75,7 +78,7 @@ test "the sheets beside the sermons are still cut, and their repeats merge" {
   weeks = [sheet.replace("#", "8"), sheet.replace("#", "15")]
   found = site(
     two_sermons
-      + [("newsletter/2019-09-08.html", weeks[0][..]), ("newsletter/2019-09-15.html", weeks[1][..])]
+      + [("newsletter/2019-09-08.html", weeks[0]), ("newsletter/2019-09-15.html", weeks[1])]
   )
   expect found.of("Copies") == ["notice x2"] and found.of("by house").size == 4
   expect found.of("Trinity") == ["notice", "notice"]
@@ -150,7 +153,7 @@ fn Sermon.fill(self, form: Str, day: Str) -> Text {
 test "each sermon is one notice with its title and all of its text, and sheets are still cut" (
   sermons: [Sermon; 3],
 ) {
-  var pages = List<(Text, Text)>(), expected = List<(Text, Text, Text)>()
+  var pages: Pages = [], expected = List<(Text, Text, Text)>()
   for at, sermon in sermons {
     day = (8 + 7 * at).zero_pad(2)
     (path, title) = (sermon.fill(sermon.sign.path, day), sermon.fill(sermon.sign.title, day))
@@ -165,7 +168,7 @@ test "each sermon is one notice with its title and all of its text, and sheets a
     pages.push(("weeks/2019-09-{day}.html", sheet.replace("#", day)))
   }
 
-  found = site(pages.map(((path, source)) => (path[..], source[..])))
+  found = site(pages)
   for at, (path, title, body) in expected {
     entries = found.entries.filter(entry => entry.sources.any(source => source.page == path))
     expect entries.map(entry => entry.kind.name) == ["notice"]
@@ -197,14 +200,14 @@ test "each sermon of a long page is one notice of its own Sunday" (
     )
   }
 
-  found = site([(path.replace("$", word.text)[..], source[..])])
+  found = site([(path.replace("$", word.text), source)])
   expect found.titles() == expected and found.ends_with(bodies.map(body => body[..]))
 }
 
 // Two weeks' pages with the same notices, which merge only if the pages aren't taken for sermons.
 fn is_cut(path: Str, top: Str) -> Bool {
   pages = ["08", "15"].map(day => (path.replace("#", day), "{top}{notices}".replace("#", day)))
-  site(pages.map(((name, source)) => (name[..], source[..]))).of("Copies") == ["notice x2"]
+  site(pages).of("Copies") == ["notice x2"]
 }
 
 const sunday = "Sunday # September 2019"
@@ -273,7 +276,7 @@ const menu = "<p><a href=/>Home</a> <a href=s>Sermons</a> <a href=n>Notices</a><
 
 test "the site's banner and menu are set aside, and their words don't count" {
   frame = "<h1>{each("Sermons from St Mary's", "St Mary's newsletter")}</h1>{menu}"
-  var pages: List<(Text, Text)> = [("index.html", "{frame}Hello")]
+  var pages: Pages = [("index.html", "{frame}Hello")]
   for day in ["08", "15"] {
     pages.push(
       ("2019-09-{day}.html", "{frame}<h2>Trinity #</h2><p>{sunday}{notices}".replace("#", day))
@@ -283,7 +286,7 @@ test "the site's banner and menu are set aside, and their words don't count" {
     )
   }
 
-  found = results(pages.map(((path, source)) => (path[..], source[..])))
+  found = results(pages)
   expect found.of("Copies") == ["notice x2"] and found.of("A woman") == ["notice", "notice"]
   expect found.count("furniture") == 10
 }
@@ -291,7 +294,7 @@ test "the site's banner and menu are set aside, and their words don't count" {
 test "a heading that only the letters have counts, even if it's set aside as furniture" {
   source = "<h1>Vicar's letter</h1>{menu}<p>{sunday}<p>Dear friends,<p>Thought #."
   pages = ["08", "15", "22"].map(day => ("2019-09-{day}.html", source.replace("#", day)))
-  found = site(pages.map(((path, text)) => (path[..], text[..])))
+  found = site(pages)
   expect found.of("Dear friends") == ["notice", "notice", "notice"] and found.entries.size == 3
   expect found.texts_of("furniture").has("Vicar's letter")
 }
@@ -382,7 +385,7 @@ test "only a diary has events on a page of sermons, and what might be one is lis
 
   diary = if has_diary { "<h1>Diary</h1><p>2 November 2019 - Fair at 2pm" } else { "" }
   sources = pages.map((path, source) => (copy path, "{source}{diary}"))
-  found = site(sources.map(((path, source)) => (path[..], source[..])))
+  found = site(sources)
   expect found.entries.filter(entry => entry.kind is :event).map(entry => entry.title)
     == List.filled(if has_diary { 1 } else { 0 }, Text("Fair at 2pm"))
 

@@ -1,5 +1,5 @@
 // The heads of weekly sheets, from the markup to the results.
-import ./results { results, sheets }
+import ./results { Pages, results, sheets }
 
 const notices = "<p>Helpers wanted.<p>Supper on Saturday 5 October at 7pm.<p>Flowers from house #."
 const sunday = "Sunday # September 2019"
@@ -93,7 +93,7 @@ test "a spare copy of a page doesn't make it a sheet" {
 test "a notice at the end of most sheets isn't a footer, whatever is beside their dates" {
   source = "<h1>{sunday} - Gift day</h1><p>Flowers from house #.<p>Helpers wanted."
   pages = ["15", "22", "29"].map(day => ("week{day}.html", source.replace("#", day)))
-  found = results(pages.map(((path, text)) => (path[..], text[..])) + [("about.html", "Hello")])
+  found = results(pages + [("about.html", "Hello")])
   expect found.of("Helpers") == ["notice x3"]
 }
 
@@ -183,7 +183,7 @@ test "each notice is one entry, however each of its sheets is headed" (
   is_titled: Bool,
 ) {
   menu = "<p><a href=/>Home</a> <a href=n>News</a> <a href=c>Contact</a></p>"
-  var pages: List<(Text, Text)> = [("about.html", "{menu}<h1>About</h1>Hello")]
+  var pages: Pages = [("about.html", "{menu}<h1>About</h1>Hello")]
   var sundays_of = Map<Notice, List<Text>>()
   for at, week in weeks {
     day = (8 + 7 * at).zero_pad(2)
@@ -210,7 +210,7 @@ test "each notice is one entry, however each of its sheets is headed" (
     pages.push((filing.path.replace("#", day), source))
   }
 
-  found = results(pages.map(((path, source)) => (path[..], source[..])))
+  found = results(pages)
   for notice, sundays in sundays_of {
     repeats = if sundays.size > 1 { " x{sundays.size}" } else { "" }
     expect found.of(notice.words()) == ["{notice.subject.shown}{repeats}"]
