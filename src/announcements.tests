@@ -1,7 +1,6 @@
 import ./contexts { Dateline, Setting }
 import ./reader
-
-fn date_of(text: Str) -> Date { Date.parse(text) else panic("a test's date is valid") }
+import ./results { date_of }
 
 const in_news = Context { page: PageFacts { kind: :news } }
 

@@ -1,5 +1,5 @@
 import ./kinds { Kind }
-import ./results { Pages, results }
+import ./results { Pages, history, results }
 
 const first_sheet = """
   <h1>Notices for Sunday 15 September 2019</h1>
@@ -18,10 +18,10 @@ const second_sheet = """
   <p>The food bank needs tins.</p>
   """
 
-// The ticket's site.
-fn parish(supper_time: Str = "7pm") -> Pages {
+// Two weeks' sheets and a standing page.
+fn two_weeks(supper_time: Str = "7pm") -> Pages {
   [
-    ("history.html", "<h1>Our history</h1>\n<p>The tower is Norman.</p>"),
+    ("history.html", history),
     ("notices/2019-09-15.html", first_sheet),
     ("notices/2019-09-22.html", second_sheet.replace("7pm", supper_time)),
   ]
@@ -53,8 +53,8 @@ fn Outcome.counts(self) -> (Int, Int, Int, Int) {
 }
 
 test "my date fills an empty year, and its row goes to the end" {
-  plain = run(parish(), [])
-  found = results(parish()).answered(
+  plain = run(two_weeks(), [])
+  found = results(two_weeks()).answered(
     review.to_csv(plain.rows).replace(".html:3,\r\nche", ".html:3,date 2019-10-08\r\nche")
   )
   expect found.counts() == (17, 1, 0, 2)
@@ -74,12 +74,12 @@ test "an answer that matches nothing is stale, and comes first" {
     ",pcc,notices/2019-09-22.html",
     ",pcc,",
   )
-  (plain, found) = (run(parish(), []), run(parish(), ["{line},Notice"]))
+  (plain, found) = (run(two_weeks(), []), run(two_weeks(), ["{line},Notice"]))
   expect found.counts() == (18, 0, 1, 4) and found.imported == plain.imported
   top = found.rows[0]
   expect top.finding.topic == "stale_answer" and top.finding.text == "Notice" and top.answer == ""
   expect "{top.finding.outcome},{top.finding.entry},{top.places[0]}" == line
-  expect run(parish(), ["{line},OK"]) == plain
+  expect run(two_weeks(), ["{line},OK"]) == plain
 }
 
 test "an answer belongs to each row that matches, which keeps all of its answers" {
@@ -100,7 +100,7 @@ test "only the first place counts, even if its page has a comma in its name" {
 }
 
 test "every row with a problem is named" {
-  expect refusals(parish(), [
+  expect refusals(two_weeks(), [
     ",pcc,notices/2019-09-15.html,notice",
     "page_date,,notices/2019-09-15.html,standing",
     "page_date,,notices/2019-09-22.html,ok",
@@ -122,21 +122,21 @@ fn Outcome.lost(self, topic: Str) -> List<Text> {
 }
 
 test "a dropped entry's rows are moved, and its stale answers aren't" {
-  found = run(parish(), [
+  found = run(two_weeks(), [
     ",pcc,notices/2019-09-15.html,drop",
     "year_missing,pcc,notices/2019-09-15.html:9,date 2019-10-08",
     ",our-history,notices/2019-09-22.html,drop",
     "old_link,our-history,history.html:2,ok",
   ])
   expect found.counts() == (21, 1, 2, 4)
-  expect found.imported == run(parish(), []).imported.filter(record => record.id != "pcc")
+  expect found.imported == run(two_weeks(), []).imported.filter(record => record.id != "pcc")
   expect found.listed("answered") == ["year_missing pcc: ", " pcc: drop"]
   expect found.lost("dropped")
     == ["PCC: we meet on 8 October at 7.45pm. |  | notices/2019-09-15.html:3"]
 }
 
 test "dropping a look-alike changes no other id" {
-  found = results(parish("7.30pm")).answered("""
+  found = results(two_weeks("7.30pm")).answered("""
     answer,where,entry,topic
     drop,"notices/2019-09-15.html:4, notices/2019-09-22.html:3",harvest-supper,look_alike
     standing,notices/2019-09-15.html:3,pcc,year_missing
@@ -158,15 +158,15 @@ test "a dropped entry has one row, with all of its words, links and places" {
 }
 
 test "a title that's replaced is reported" {
-  expect run(parish(), [",our-history,history.html,title The tower"]).lost("old_title")
+  expect run(two_weeks(), [",our-history,history.html,title The tower"]).lost("old_title")
     == ["Our history |  | history.html:1"]
-  expect run(parish(), [",our-history,history.html,title Our history"]).lost("old_title") == []
+  expect run(two_weeks(), [",our-history,history.html,title Our history"]).lost("old_title") == []
 }
 
 const suppers = "look_alike,harvest-supper,\"notices/2019-09-15.html:4, notices/2019-09-22.html:3\""
 
 test "answers of every sort are used, and again from the new list" {
-  found = run(parish(), [
+  found = run(two_weeks(), [
     "{suppers},merge harvest-supper-2",
     "kind,coffee-this-tuesday-at-10am,notices/2019-09-15.html:5,Date 2019-09-17; time 10:00 to 11:30; title Coffee morning; all welcome",
     "title,a-blue-scarf-was-left-in-the-porch,notices/2019-09-15.html:6,drop",
@@ -181,16 +181,16 @@ test "answers of every sort are used, and again from the new list" {
   coffee = found.entry("coffee-this-tuesday-at-10am")
   expect coffee.title == "Coffee morning; all welcome" and coffee.date?.text() == "2019-09-17"
   expect coffee.time == "10:00" and coffee.end_time == "11:30"
-  expect results(parish()).answered(review.to_csv(found.rows)) == found
+  expect results(two_weeks()).answered(review.to_csv(found.rows)) == found
 }
 
 test "a merge keeps its words, and gains the earliest published unless I set that" {
   merge = ",harvest-supper-2,notices/2019-09-22.html,merge harvest-supper harvest-supper"
-  plain = run(parish(), [])
+  plain = run(two_weeks(), [])
   (first, second) = (plain.entry("harvest-supper"), plain.entry("harvest-supper-2"))
-  expect run(parish(), [merge, merge]).entry("harvest-supper-2")
+  expect run(two_weeks(), [merge, merge]).entry("harvest-supper-2")
     == Record { ..copy second, published: "2019-09-15", sources: second.sources + first.sources }
-  expect run(parish(), ["{merge}; published 2020-01-01"]).entry("harvest-supper-2").published
+  expect run(two_weeks(), ["{merge}; published 2020-01-01"]).entry("harvest-supper-2").published
     == "2020-01-01"
 }
 
@@ -206,20 +206,23 @@ test "the earliest published may be a month or a year" {
 }
 
 test "no answer merges announcements whose pages give different dates or times" {
-  expect refusals(parish("7.30pm"), ["{suppers},merge harvest-supper-2; time 19:30"])
+  expect refusals(two_weeks("7.30pm"), ["{suppers},merge harvest-supper-2; time 19:30"])
     == ["row 2: the pages don't give harvest-supper and its repeats the same dates and times"]
   coffee = "coffee-this-tuesday-at-10am"
-  expect refusals(parish(), [
+  expect refusals(two_weeks(), [
     "year_missing,pcc,notices/2019-09-15.html:3,",
     "look_alike,{coffee},\"notices/2019-09-15.html:5, notices/2019-09-22.html:4\",merge {coffee}-2",
   ]) == ["row 3: the pages don't give {coffee} and its repeats the same dates and times"]
-  expect refusals(parish(), ["{suppers},merge harvest-supper-2", "{suppers},merge pcc"])
+  expect refusals(two_weeks(), ["{suppers},merge harvest-supper-2", "{suppers},merge pcc"])
     == ["row 3: the pages don't give harvest-supper and its repeats the same dates and times"]
 }
 
 test "a merge with itself or an unknown id is refused, unless it's stale" {
-  expect refusals(parish(), ["{suppers},merge harvest-supper", "{suppers},merge x", ",a,b,merge x"])
-    == ["row 2: harvest-supper can't be merged with itself", "row 3: no entry has the id x"]
+  expect refusals(two_weeks(), [
+    "{suppers},merge harvest-supper",
+    "{suppers},merge x",
+    ",a,b,merge x",
+  ]) == ["row 2: harvest-supper can't be merged with itself", "row 3: no entry has the id x"]
 }
 
 test "an entry that's merged away can't be changed, dropped or merged again" {
@@ -231,14 +234,14 @@ test "an entry that's merged away can't be changed, dropped or merged again" {
     "{bob},merge our-history",
     ",our-history,history.html,merge flowers-by-bob",
   )
-  expect refusals(parish(), [merge, "{bob},ok", other])
+  expect refusals(two_weeks(), [merge, "{bob},ok", other])
     == ["row 2, row 4: flowers-by-bob is dropped or merged away, so it can't be changed too"]
-  expect refusals(parish(), [merge, "{bob},merge flowers-by-ann"]).size == 2
-  expect refusals(parish(), ["{merge}; drop"]).size == 1
+  expect refusals(two_weeks(), [merge, "{bob},merge flowers-by-ann"]).size == 2
+  expect refusals(two_weeks(), ["{merge}; drop"]).size == 1
 }
 
 test "answers that disagree are refused, though their topics differ" {
-  expect refusals(parish(), [
+  expect refusals(two_weeks(), [
     "{suppers},date 2019-10-12",
     "year_missing,pcc,notices/2019-09-15.html:3,ok",
     "year_filled,harvest-supper,notices/2019-09-15.html:4,notice",

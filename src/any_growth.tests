@@ -1,6 +1,5 @@
 // Draws weekly sheets whose notices grow and shrink, and compares the import with a plain model.
-import time
-import ./results { results }
+import ./results { among_fillers, day_in, pages_of }
 
 table Subject | text: Str {
   tins        | "Wanted"
@@ -29,9 +28,7 @@ data Drawn { week: Week, is_second_version: Bool, length: Length }
 
 data Notice { week: Int, line: Int, subject: Subject, added: List<(Joint, Phrase)> }
 
-fn Notice.day(self) -> Text {
-  "{time.Date { year: 2019, month: 9, day: 1 }.plus_days(7 * @week) else panic("it's in range")}"
-}
+fn Notice.day(self) -> Text { "{day_in(@week)}" }
 
 fn Notice.place(self) -> Text { "{@day()}.html:{@line}" }
 
@@ -118,15 +115,12 @@ test "growing matches a plain model" (versions: [Version; 2], shared: Length, dr
   for subject in Subject.all {
     notices = notices_of(subject, versions, shared, drawn)
 
-    // The pages about other things keep a repeat from being taken for a banner.
     var pages = Map<Text, Text>()
     for one in notices {
       pages.get_or_insert("{one.day()}.html", "<h1>Notices</h1>").add("\n<h3>Hall</h3>{one.html()}")
-      pages["about{one.week}.html"] = "About {one.week}"
     }
 
-    all = pages.map((path, source) => (Text(path), Text(source)))
-    found = results(all)
+    found = among_fillers(pages_of(pages), pages.size)
     imported = found.entries.filter(entry => entry.title == "Hall")
     expected = model(notices)
     expect imported.map(entry => entry.html) == expected.map(each => each.wording.html())

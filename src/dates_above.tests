@@ -15,7 +15,7 @@ test "a service under each of two Sundays is an event on each" {
     "event 2019-10-13 10:30",
   ]
   expect found.entries[2].html == "<p>Sunday 13 October 2019</p><p>Holy Communion at 8am</p>"
-  expect found.count("event_day") == 4 and found.rows.size == 11
+  expect found.place_count("event_day") == 4 and found.rows.size == 11
 }
 
 test "services under Sundays that have no year are kept apart, and reported" {
@@ -27,7 +27,7 @@ test "services under Sundays that have no year are kept apart, and reported" {
   found = results([("services.html", source)])
   expect found.of("Sunday 6 October") == ["event 08:00"]
   expect found.of("Sunday 13 October") == ["event 08:00"]
-  expect found.count("year_missing") == 2 and found.rows.size == 10
+  expect found.place_count("year_missing") == 2 and found.rows.size == 10
 }
 
 test "a notice under each of two Fridays is two notices" {
@@ -39,7 +39,7 @@ test "a notice under each of two Fridays is two notices" {
   found = results([("lent.html", source)])
   expect found.of("") == ["notice", "notice"]
   expect found.entries.filter_map(entry => entry.published) == ["2019-03-08", "2019-03-15"]
-  expect found.count("look_alike") == 2 and found.rows.size == 6
+  expect found.place_count("look_alike") == 2 and found.rows.size == 6
 }
 
 test "in news, a date heading keeps apart only what has a time and isn't regular" {
@@ -48,7 +48,7 @@ test "in news, a date heading keeps apart only what has a time and isn't regular
   found = results([("news.html", source)])
   expect found.of("") == ["notice", "notice x2", "standing x2", "notice"]
   expect found.of("Evensong") == ["notice", "notice"]
-  expect found.count("look_alike") == 2 and found.rows.size == 13
+  expect found.place_count("look_alike") == 2 and found.rows.size == 13
 }
 
 test "the heading of an issue keeps nothing apart" {
@@ -74,7 +74,7 @@ test "a row with an empty date cell is on the day of the row above" {
   found = results([("diary.html", "<h1>Diary</h1>{diary_table}")])
   expect found.of("Quiz") == ["event 2019-10-05 19:30", "event 2019-11-02 19:30"]
   expect found.entries[1].html == "<p>Sat 5 Oct 2019</p><p>Quiz | 7.30pm</p>"
-  expect found.entries.size == 4 and found.count("event_day") == 2 and found.rows.size == 7
+  expect found.entries.size == 4 and found.place_count("event_day") == 2 and found.rows.size == 7
 }
 
 test "the diary of a weekly sheet keeps its days, and still merges from sheet to sheet" {
@@ -135,7 +135,7 @@ test "a row's missing year is filled in or reported" {
   table = diary_table.replace(" 2019", "").replace("Sat 2", "2")
   found = results([("diary.html", "<h1>Diary 2019</h1>{table}")])
   expect found.of("Quiz") == ["event 2019-10-05 19:30", "event 19:30"]
-  expect found.count("year_filled") == 2 and found.count("year_missing") == 2
+  expect found.place_count("year_filled") == 2 and found.place_count("year_missing") == 2
 }
 
 test "rows that have no year are told apart by the months above them" {
@@ -151,7 +151,7 @@ test "a dated line is nearer than the date heading above it, and wins" {
   found = results([("diary.html", source)])
   expect found.of("") == ["event 2019-10-05 19:00", "event 2019-10-06", "event 2019-10-06 18:00"]
   expect found.of("5 October") == ["event 2019-10-05 19:00"]
-  expect found.count("event_day") == 1 and found.rows.size == 6
+  expect found.place_count("event_day") == 1 and found.rows.size == 6
 }
 
 test "dated lines under one date heading keep their events apart" {
@@ -189,7 +189,7 @@ test "what's timed is an event on its day, unless it's regular or names another 
   )
   found = under_sundays("<h1>Services</h1>", text)
   expect found.of("") == ["event 2019-10-06 18:00", "event 2019-10-13 18:00"]
-  expect found.count("event_day") == 2
+  expect found.place_count("event_day") == 2
 }
 
 test "a heading's missing year is filled in by the usual rule" {
@@ -197,7 +197,7 @@ test "a heading's missing year is filled in by the usual rule" {
     "<h1>A</h1><h3>Sunday 6 October 2019</h3>Mass at 8am<h3>Sunday 13 October</h3>Mass at 8am"
   found = results([("a.html", source)])
   expect found.of("") == ["event 2019-10-06 08:00", "event 2019-10-13 08:00"]
-  expect found.count("year_filled") == 1
+  expect found.place_count("year_filled") == 1
 }
 
 test "what's regular or names another day keeps its kind" {

@@ -61,7 +61,7 @@ test "in a sheet's diary, a date is enough to make an event" {
     """
   found = results([("2019-09-15.html", source)])
   expect found.of("") == ["notice", "event 2019-10-13", "event 2019-11-01"]
-  expect found.count("kind") == 1 and found.rows.size == 10
+  expect found.place_count("kind") == 1 and found.rows.size == 10
 }
 
 // The test below writes three weeks' diaries out in many ways, and expects to get one diary back.
@@ -241,7 +241,7 @@ test "after a diary, its sheet's or its week's date holds again" {
 
 test "a week's date that has no year is a guess for its diary too" {
   found = results([("news2019.html", "<h1>News</h1><h2>Sunday 15 September</h2><h3>Diary</h3>Tea")])
-  expect found.entries[0].published == "2019-09-15" and found.count("year_filled") == 1
+  expect found.entries[0].published == "2019-09-15" and found.place_count("year_filled") == 1
 }
 
 test "a list of events under one day stays on that day" {
@@ -498,7 +498,7 @@ test "an event's day is a guess just if it's under a Sunday in the style of its 
   found = results([("news.html", source)])
   expect found.entries.count(entry => entry.kind is :event) == 2 + 2 * days.size
   expect found.texts_of("event_day").sorted() == guessed.sorted()
-  expect found.count("event_day") == guessed.size
+  expect found.place_count("event_day") == guessed.size
 }
 
 test "an event's row names a guessed day before a Sunday that's only like its week's date" {

@@ -11,7 +11,7 @@ test "a bold Evensong after each of two dated lines is on that line's day" {
   found = parish([("diary.html", source)])
   expect found.of("October")
     == ["event 2019-10-06", "event 2019-10-06 18:00", "event 2019-10-13", "event 2019-10-13 18:00"]
-  expect found.count("event_day") == 2 and found.totals() == (0, 4, 1, 5)
+  expect found.place_count("event_day") == 2 and found.totals() == (0, 4, 1, 5)
 }
 
 table Place | path: Str         | top: Str {
@@ -79,7 +79,7 @@ test "a diary that puts its titles first has each on the day below it" (
 
   body = lines.map(line => layout.markup.replace("#", line)).join("")
   found = parish([(place.path, "{place.top}<p>{body}")])
-  expect found.of("Talk") == expected and found.count("event_day") == 0
+  expect found.of("Talk") == expected and found.place_count("event_day") == 0
 }
 
 fn after_harvest(markup: Str) -> List<Text> {

@@ -86,10 +86,6 @@ fn Results.schedules(self) -> List<Text> {
   })
 }
 
-fn Results.topics_of(self, id: Str) -> List<Text> {
-  @rows.filter(row => row.finding.entry == id).map(row => row.finding.topic)
-}
-
 test "a time is read alike with a point and a colon, and with a point is always a guess" (
   phrase: Phrase,
   place: Place,
@@ -138,5 +134,5 @@ test "a sum, a reading, a date or a longer figure has no time in it" (figure: Fi
 test "a start that says at, am or pm is no more of a guess for its point" {
   text = each("at 19.30", "from 19.30 - 21.00", "7.30pm", "7.30-9pm")
   found = parish([("diary.html", "26 October 2019 - Concert {text}")])
-  expect found.of("Concert") == ["event 2019-10-26 19:30"] and found.count("event_time") == 0
+  expect found.of("Concert") == ["event 2019-10-26 19:30"] and found.place_count("event_time") == 0
 }

@@ -1,29 +1,20 @@
 // Which notices grow into which, from the markup to the results.
-import time
 import ./records
-import ./results { Pages, Results, results }
+import ./results { Pages, Results, among_fillers, day_in, pages_of }
 
-fn sheet_of(week: Int) -> Text {
-  day = time.Date { year: 2019, month: 9, day: 1 }.plus_days(7 * week) else panic("it's in range")
-  "{day}.html"
-}
+fn sheet_of(week: Int) -> Text { "{day_in(week)}.html" }
 
-// Puts each text on the sheet that many weeks after 1 September 2019. The other pages keep a
-// repeat from being taken for a banner.
+// Puts each text on the sheet that many weeks after 1 September 2019.
 fn weekly(texts: [(Int, Str)]) -> Results {
   var pages = Map<Text, Text>()
   for (week, text) in texts {
     pages.get_or_insert(sheet_of(week), "<h1>Notices</h1>").add("\n<hr>{text}")
   }
 
-  on_pages(pages.map((path, source) => (Text(path), Text(source))))
+  on_pages(pages_of(pages))
 }
 
-fn on_pages(pages: [(Text, Text)]) -> Results {
-  all = pages + List.filled_by(pages.size, at => ("about{at}.html", "About {at}"))
-  found = results(all)
-  Results { ..found, entries: found.entries.filter(entry => not entry.id.starts_with("about")) }
-}
+fn on_pages(pages: Pages) -> Results { among_fillers(pages, pages.size) }
 
 // Each entry's `html`, without its paragraphs' tags, and how many sources it has.
 fn Results.wordings(self) -> List<Text> {
@@ -158,7 +149,7 @@ test "a month is its first day and a year its last, and an undated page is neith
 // The text, the outcome and the places of each row on this topic.
 fn Results.listed(self, topic: Str) -> List<Text> {
   @rows
-    .filter(row => row.finding.topic == topic and not row.finding.entry.starts_with("about"))
+    .filter(row => row.finding.topic == topic)
     .map(row => "{row.finding.text} | {row.finding.outcome} | {row.places.join(" ")}")
 }
 
@@ -187,7 +178,7 @@ test "a guess about the kind or the title is listed once, for the longest wordin
 test "any other guess is listed for every wording" {
   short = "Supper on Saturday 5 October at 7.30."
   found = weekly([(1, short), (2, "{short} Do come!")])
-  expect found.count("year_filled") == 2 and found.count("half_of_day") == 2
+  expect found.place_count("year_filled") == 2 and found.place_count("half_of_day") == 2
 }
 
 test "a sermon doesn't grow into one with another title" {

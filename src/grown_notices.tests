@@ -2,6 +2,7 @@
 import csv
 import server/scenarios { CommandResult, read_file, run_command, write_file }
 import ./main
+import ./results { history }
 
 const supper = "<p><b>Harvest Supper:</b> Saturday 5 October at 7pm."
 const tins = "<p>Tins are wanted for the food bank."
@@ -21,7 +22,7 @@ table Week | file: Str    | day: Str       | florist: Str | last: Str {
 
 fn with_sheets(sheets: [(Week, Text)], scene: fn()) {
   scenarios.run(main.main, autostart: false, () => {
-    write_file("site/history.html", "<h1>Our history</h1>\n<p>The tower is Norman.</p>\n")
+    write_file("site/history.html", history)
     for (week, notices) in sheets {
       write_file(
         "site/notices/{week.file}.html",

@@ -5,7 +5,8 @@ import ./results { Pages, Results, results }
 import ./review
 
 // The rows of review.csv that name this entry, as "action topic".
-fn Results.topics_of(self, id: Str) -> List<Text> {
+// The action and the topic of each row that review.csv has about the entry with this id.
+fn Results.listed_for(self, id: Str) -> List<Text> {
   csv.rows(review.to_csv(@rows), ',').filter(row => row[5] == id).map(row => "{row[0]} {row[1]}")
 }
 
@@ -62,7 +63,7 @@ test "each guess about an entry's date or time is listed with it, and nothing el
       source = spot.markup.replace("#", date).replace("@", clock.text)
       found = results([("2019/09/a.html", source)])
       [talk] = found.entries.filter(entry => entry.title.contains("Talk")) else panic("{source}")
-      topics = found.topics_of(talk.id)
+      topics = found.listed_for(talk.id)
       listed = topics.filter(topic => about_dates.any(word => topic.contains(word)))
       expect "{source}: {listed.join(", ")}" == "{source}: {spelling.topics.join(", ")}"
       expect topics.has("guessed half_of_day") == clock.is_guessed
@@ -73,7 +74,8 @@ test "each guess about an entry's date or time is listed with it, and nothing el
 test "a date in the heading over an entry is read, and reported, as any other is" {
   page: Pages = [("news.html", "<h1>News</h1><h2>Mission week, 9/10/2019</h2><h3>Talk</h3>Come")]
   expect results(page, :month_first).dates() == [", , 2019-09-10"]
-  expect results(page).dates() == [", , 2019-10-09"] and results(page).count("date_order") == 1
+  expect results(page).dates() == [", , 2019-10-09"]
+    and results(page).place_count("date_order") == 1
 }
 
 table Judgment | markup: Str {
@@ -96,7 +98,7 @@ test "each judgment is listed with its entry, whatever is around it" (
   source = "<h1>News</h1>{(others[0] + [Text(judgment.markup)] + others[1]).join("<hr>")}"
   found = results([("news.html", source)])
   talk = found.entries.first_where(entry => entry.title.contains("Talk")) else panic("{source}")
-  expect found.topics_of(talk.id).any(topic => topic.ends_with(" {judgment.name}"))
+  expect found.listed_for(talk.id).any(topic => topic.ends_with(" {judgment.name}"))
 }
 
 // Each # is a date in figures.
@@ -140,5 +142,7 @@ test "--dates settles each date that could go either way, and without it that's 
   page: Pages = [(path, source.replace("#", "9/10/2019"))]
   found = results(page)
   expect found.dates() == read_as[0]
-  if found.dates() != results(page, :month_first).dates() { expect found.count("date_order") > 0 }
+  if found.dates() != results(page, :month_first).dates() {
+    expect found.place_count("date_order") > 0
+  }
 }

@@ -98,7 +98,7 @@ test "an entry's markup has only plain tags, and only links that can't run" (
 test "a link that could run is reported, and its words are kept" {
   href = "{each(schemes)}{each(colons)}go()"
   found = results([("news.html", "<h3>Roof</h3>See <a href='{href}'>this</a>")])
-  expect found.entries[0].html == "<p>See this</p>" and found.count("unusable_link") == 1
+  expect found.entries[0].html == "<p>See this</p>" and found.place_count("unusable_link") == 1
 }
 
 test "an ordinary link is kept" {

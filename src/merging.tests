@@ -1,11 +1,12 @@
 import ./contexts { Context, Setting }
 import ./page_facts { PageFacts }
 import ./reader
+import ./results { day_in }
 
 // Puts each text in the issue that many weeks after 1 September 2019. Returns each entry's weeks.
 fn merged(issues: [(Int, Str)]) -> List<List<Int>> {
   all = issues.map(((week, text)) => {
-    day = time.Date { year: 2019, month: 9, day: 1 }.plus_days(7 * week) else panic("it's in range")
+    day = day_in(week)
     context = Context {
       page: PageFacts { kind: :news, date: :day(day) },
       setting: Setting { anchor: :day(day) },

@@ -35,13 +35,9 @@ type Name = Int where 0 <= it < names.size
 type Few = Int where 0 <= it < 4
 
 // How the page is cut and dated, and what's guessed about it.
-fn reading(place: Place, markup: Str) -> List<Text> {
+fn around_line(place: Place, markup: Str) -> List<Text> {
   source = "{place.markup.replace("#", markup)}<p>Flowers wanted.<p>Tea on Friday 4 October, 3pm."
-  found = parish([(place.path, source)])
-  found.entries.map(entry => {
-    when = [entry.published, entry.date?.text(), entry.time].filter_map(part => part)
-    "{entry.kind.name} {when} {entry.dates_mentioned}"
-  }) + found.rows.map(row => row.finding.topic)
+  parish([(place.path, source)]).without_words()
 }
 
 test "the next issue is read alike whatever it's called" (
@@ -54,14 +50,14 @@ test "the next issue is read alike whatever it's called" (
   markup = styles[style].replace("#", phrases[phrase].replace("@", days[day]))
   before_last = names[name].cut_last(' ')
   issue = if before_last.1 is none { "issue" } else { "{before_last.0} issue".replace("news ", "") }
-  expect reading(place, markup.replace("#", names[name]))
-    == reading(place, markup.replace("#", issue))
+  expect around_line(place, markup.replace("#", names[name]))
+    == around_line(place, markup.replace("#", issue))
 }
 
 test "its date may be on the line below" {
   markup = each("<h3>Next #</h3><p>Sunday 6 October", "<p><b>Next #:</b><br>Sunday 6 October")
-  expect reading(:sheet, markup.replace("#", each("newsletter", "magazine")))
-    == reading(:sheet, markup.replace("#", "issue"))
+  expect around_line(:sheet, markup.replace("#", each("newsletter", "magazine")))
+    == around_line(:sheet, markup.replace("#", "issue"))
 }
 
 test "a heading over next week's notices is still a label, or their date" {
@@ -70,5 +66,5 @@ test "a heading over next week's notices is still a label, or their date" {
     "<h2>Notices for next Sunday, 22 September 2019</h2>",
   )
   found = parish([("news.html", "<h1>News</h1>{heading}<p>Flowers wanted.<p>Tins wanted.")])
-  expect found.of("wanted").size == 2 and found.count("page_date") > 0
+  expect found.of("wanted").size == 2 and found.place_count("page_date") > 0
 }

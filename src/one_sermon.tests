@@ -17,7 +17,7 @@ test "a sermon that only its top line dates is a notice of that day" {
   text = "<p>Sunday 15 September 2019</p><p>She swept.</p><h2>The lamp</h2><p>She lit it first.</p>"
   found = results([("sermons/coin.html", "<h1>The lost coin</h1>{text}")])
   expect found.shown() == ["notice 2019-09-15 The lost coin: {text}"]
-  expect found.count("posting_date") == 1 and found.rows.size == 1
+  expect found.place_count("posting_date") == 1 and found.rows.size == 1
 }
 
 table Filing | path: Str                 | has_day: Bool {
@@ -71,8 +71,9 @@ test "a page with one sermon gives one notice, with its title, its day and all o
   expect found.entries.map(entry => "{entry.kind.name} {entry.published else ""} {entry.title}")
     == ["notice 2019-09-15 Coin"]
   for at in 0..pieces.size { expect found.entries[0].html.contains("zq{at}z") }
-  expect found.count("posting_date") == if filing.has_day { 0 } else { 1 }
-  expect found.count("kind") <= 1 and (found.count("kind") == 1 or not pieces.has(:timed))
+  expect found.place_count("posting_date") == if filing.has_day { 0 } else { 1 }
+  expect found.place_count("kind") <= 1
+    and (found.place_count("kind") == 1 or not pieces.has(:timed))
 }
 
 test "a page with another date or a diary is cut as before" {
@@ -112,7 +113,7 @@ test "the year of a sermon's day is filled in or reported as any other is" {
   head = each("<h1>Coin</h1><p>{date}", "<p>{date}<h1>Coin</h1>")
   found = results([(path, "{head}<p>She swept.<hr>Amen.")])
   expect found.of("") == ["notice"] and (found.entries[0].published else "") == published
-  expect found.count(topic) == 1
+  expect found.place_count(topic) == 1
 }
 
 test "one sermon on the pages of two days is a notice of each, and a spare copy is a repeat" {

@@ -1,6 +1,6 @@
 // Repeats that go on after one of their dates has passed, from the markup to the results.
 import time { Date }
-import ./results { Results, notices_for, parish }
+import ./results { Results, day_in, notices_for, parish }
 
 test "a supper is one event, before its deadline and after it" {
   supper = "<h3>Supper</h3><p>Saturday 19 October at 7pm. Book by 25 September.</p>"
@@ -10,10 +10,6 @@ test "a supper is one event, before its deadline and after it" {
     ("notices/2019-09-29.html", "{notices_for(29)}<p>Flowers by Cal.</p>{supper}"),
   ])
   expect found.of("Supper") == ["event 2019-10-19 19:00 x3"] and found.totals() == (3, 1, 1, 12)
-}
-
-fn day_in(week: Int, weekday: Int = 0) -> Date {
-  Date { year: 2019, month: 9, day: 1 }.plus_days(7 * week + weekday) else panic("it's in range")
 }
 
 const months: [Str] = [

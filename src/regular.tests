@@ -1,5 +1,5 @@
 // What sounds regular but stands under a date, from the markup to the results.
-import ./results { Pages, results }
+import ./results { Pages, among_fillers, results }
 
 test "a monthly service under each of two Sundays is an event on each" {
   source = """
@@ -59,13 +59,13 @@ type Day = Int where 10 <= it <= 13
 
 // What becomes of an announcement that stands under one day on each of two pages.
 fn under_days(above: Above, days: [Day], text: Str) -> List<Text> {
-  var pages: Pages = [("x.html", "X"), ("y.html", "Y")]
+  var pages: Pages = []
   for at, day in days {
     source = above.markup.replace("#", "{day}").replace("@", text)
     pages.push(("{at}x/{above.path.replace("#", "{day}")}.html", source))
   }
 
-  results(pages).of("prayers")
+  among_fillers(pages).of("prayers")
 }
 
 test "outside news, a time under a date is on that day, however often it's said to come" (

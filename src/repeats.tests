@@ -1,5 +1,5 @@
 // Which announcements are one entry, from the markup to the results.
-import ./results { results, sheets }
+import ./results { among_fillers, results, sheets }
 
 test "the carols of two years' news pages are two entries" {
   source = "<h3>Carols</h3>On Christmas Eve at 4pm"
@@ -74,12 +74,10 @@ test "an announcement is merged only under the same day, wherever that stands ab
 ) {
   for above in Above.all {
     source = above.markup.replace("@", "Prayers at 8am")
-    found = results(
-      [
-        ("one/{above.path}.html", source.replace("#", "{first}").replace("(%)", "")),
-        ("two/{above.path}.html", source.replace("#", "{second}").replace("(%)", ".")),
-      ] + [("x.html", "X"), ("y.html", "Y")]
-    )
+    found = among_fillers([
+      ("one/{above.path}.html", source.replace("#", "{first}").replace("(%)", "")),
+      ("two/{above.path}.html", source.replace("#", "{second}").replace("(%)", ".")),
+    ])
     expect "{above.name} {found.of("Prayers").size}"
       == "{above.name} {if first == second { 1 } else { 2 }}"
   }
@@ -168,7 +166,7 @@ test "a range is never merged with a list of its two ends" {
 test "an event has one event_day row, though its repeats differ in punctuation" {
   source = "<h2>Diary</h2><p>Sun 6 October - Harvest<p>Evensong at 6pm"
   found = results([("2019-09-22.html", "{source}."), ("2019-09-29.html", "{source}!<p>Hello")])
-  expect found.texts_of("event_day") == ["Evensong at 6pm."] and found.count("event_day") == 2
+  expect found.texts_of("event_day") == ["Evensong at 6pm."] and found.place_count("event_day") == 2
 }
 
 // Each gives its Evensong an `event_day` guess. The # is where a repeat may differ.
@@ -186,7 +184,7 @@ test "the guesses about an event's day are one row, which names each of its page
     ("2019-09-29.html", "<p>B{source.replace("#", each(",", ".", ""))}<hr>b"),
   ])
   expect found.of("Evensong").size == 1
-  expect found.texts_of("event_day").size == 1 and found.count("event_day") == 2
+  expect found.texts_of("event_day").size == 1 and found.place_count("event_day") == 2
 }
 
 test "a quiz in a fortnight, on two weeks' sheets, is two notices" {

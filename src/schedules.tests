@@ -44,7 +44,7 @@ test "a number before a date is never taken for a day, unless that's listed as a
 test "a range of days is no guess" {
   days = each("Retreat 4-6", "from 4 to 6", "Retreat, 4 - 6", "Retreat 4th - 6th", "Fri 4 - Sun 6")
   found = sheet_with("{days} October 2019 at 7pm")
-  expect found.of("") == ["event 2019-10-04 19:00"] and found.count("number_as_day") == 0
+  expect found.of("") == ["event 2019-10-04 19:00"] and found.place_count("number_as_day") == 0
   expect found.entries[0].end_date?.text() == "2019-10-06"
 }
 
@@ -69,7 +69,7 @@ test "an event that was moved is on its new day alone, as a guess" (from: Number
     text = move.replace("#", "{from} October 2019").replace("%", "{to} October 2019")
     found = sheet_with("{text} at 7pm")
     expect found.of("") == ["event 2019-10-{to.zero_pad(2)} 19:00"]
-    expect found.entries[0].end_date is none and found.count("event_day") == 1
+    expect found.entries[0].end_date is none and found.place_count("event_day") == 1
   }
 }
 
@@ -78,7 +78,7 @@ test "no event ends before it begins" (first: Number, last: Number, is_above: Bo
   source = if is_above { "<h2>{days}</h2><p>Fair" } else { "<p>{days}: Fair" }
   found = results([("diary.html", source)])
   expect found.entries[0].end_date?.day == if first <= last { some(last) } else { none }
-  if first > last { expect found.count("event_day") == 1 }
+  if first > last { expect found.place_count("event_day") == 1 }
 }
 
 test "a short year after a month's name is kept" {
@@ -99,7 +99,7 @@ test "an event is in the year that it states, however that's written" (year: Yea
     date = form.replace("#", "{year}").replace("%", (year % 100).zero_pad(2))
     found = sheet_with("Sat {date} at 7pm")
     expect found.of("") == ["event {year}-10-05 19:00"]
-    expect found.count("century") == form.count("%") and found.count("year_filled") == 0
+    expect found.place_count("century") == form.count("%") and found.place_count("year_filled") == 0
   }
 }
 
@@ -150,7 +150,7 @@ test "an event starts when the page says, or else its time is listed as a guess"
     text = timing.text.replace("#", "{hour}").replace("%", minute.text).replace("@", "{hour + 1}")
     found = sheet_with("5 October 2019, {text}")
     is_right = found.entries[0].time == "{hour + 12}:{minute.text}"
-    expect is_right or (not timing.is_read and found.count("event_time") == 1)
+    expect is_right or (not timing.is_read and found.place_count("event_time") == 1)
   }
 }
 
@@ -160,11 +160,11 @@ test "a time that's named for noon or midnight is near it" {
   (name, is_night) = each(("Midnight Mass", true), ("noon prayers", false), ("Midday Mass", false))
   found = sheet_with("24 December 2019{each(",", " at")} {digits} {name}")
   expect found.entries[0].time == if is_night { by_night } else { by_day }
-  expect found.count("half_of_day") == 1
+  expect found.place_count("half_of_day") == 1
 }
 
 test "midnight may be at either end of its day" {
-  expect sheet_with("24 December 2019 at 12 midnight").count("event_time") == 1
+  expect sheet_with("24 December 2019 at 12 midnight").place_count("event_time") == 1
 }
 
 test "a day before noon is no hour" {
@@ -189,7 +189,7 @@ test "a reading gives an event no time, and hides none" (chapter: Chapter, verse
   for book in books {
     for verses in [start, "{start}-{next}", "{start}-40, 42; {next}"] {
       found = sheet_with("5 October 2019, on {book} {verses}, 10:30 in church")
-      expect found.entries[0].time == "10:30" and found.count("event_time") == 0
+      expect found.entries[0].time == "10:30" and found.place_count("event_time") == 0
     }
   }
 }

@@ -1,5 +1,5 @@
 // Sermons and letters, from the markup to the results.
-import ./results { Pages, Results, results }
+import ./results { Pages, Results, among_fillers, results }
 
 const coin = "<p>A woman lights a lamp.</p><p>She does not rest.</p><p>So God searches.</p>"
 const sheep = "<p>A shepherd leaves his flock.</p><p>He carries the stray.</p><p>So does God.</p>"
@@ -9,16 +9,6 @@ const two_sermons: Pages = [
   ("sermons/2019-09-08.html", "<h1>Trinity 12</h1><p>Sunday 8 September 2019</p>{coin}"),
   ("sermons/2019-09-15.html", "<h1>Trinity 13</h1><p>Sunday 15 September 2019</p>{sheep}"),
 ]
-
-// The results for these pages, on a site that has two standing pages too.
-fn site(pages: Pages) -> Results {
-  others: Pages = [
-    ("index.html", "<h1>Welcome</h1>Hello"),
-    ("contact.html", "<h1>Contact</h1>Ring us"),
-  ]
-  found = results(pages + others)
-  Results { ..found, entries: found.entries.filter(entry => entry.id is not "welcome" | "contact") }
-}
 
 // Shows each entry's kind, when it was published, and its title.
 fn Results.titles(self) -> List<Text> {
@@ -31,13 +21,13 @@ fn Results.ends_with(self, bodies: [Str]) -> Bool {
 }
 
 test "a sermon that's named for its Sunday is one notice" {
-  found = site(two_sermons)
+  found = among_fillers(two_sermons)
   expect found.titles() == ["notice 2019-09-08 Trinity 12", "notice 2019-09-15 Trinity 13"]
   expect found.ends_with([coin, sheep]) and found.rows.size == 4
 }
 
 test "a prayer that opens two sermons stays in each" {
-  found = site([
+  found = among_fillers([
     ("2019-09-08.html", "<h1>Homily for Trinity 12</h1><p>Sunday 8 September 2019{prayer}{coin}"),
     (
       "2019-09-15.html",
@@ -51,7 +41,7 @@ test "a prayer that opens two sermons stays in each" {
 
 test "letters that begin and end alike are one notice each" {
   letters = [coin, sheep].map(body => "<p>Dear friends,</p>{body}<p>With every blessing, Ann</p>")
-  found = site([
+  found = among_fillers([
     ("vicar/letter-2020-04-19.html", "<h1>Locked doors</h1><p>Sunday 19 April 2020{letters[0]}"),
     ("vicar/letter-2020-04-26.html", "<h1>On the road</h1><p>Sunday 26 April 2020{letters[1]}"),
   ])
@@ -63,7 +53,7 @@ test "each sermon of a long page is one notice, titled by its first words" {
   source = """
     <h1>Sermons</h1><h2>Sunday 8 September 2019</h2>{coin}<h2>Sunday 15 September 2019</h2>{sheep}
     """
-  found = site([("sermons.html", source)])
+  found = among_fillers([("sermons.html", source)])
   expect found.titles()
     == ["notice 2019-09-08 A woman lights a lamp", "notice 2019-09-15 A shepherd leaves his flock"]
   expect found.ends_with([coin, sheep]) and found.rows.size == 5
@@ -76,7 +66,7 @@ const notices =
 test "the sheets beside the sermons are still cut, and their repeats merge" {
   sheet = "<h1>Trinity #</h1><p>Sunday # September 2019{notices}"
   weeks = [sheet.replace("#", "8"), sheet.replace("#", "15")]
-  found = site(
+  found = among_fillers(
     two_sermons
       + [("newsletter/2019-09-08.html", weeks[0]), ("newsletter/2019-09-15.html", weeks[1])]
   )
@@ -90,7 +80,8 @@ test "a sheet whose date names a sermon is still a sheet, among the notices" {
     "<h1>Trinity 12</h1><p>Sunday 8 September 2019{notices.replace("#", "8")}",
     "<h1>Trinity 13</h1><h2>Sunday 15 September 2019 - Sermon by the Bishop</h2>{notices}",
   ]
-  found = site([("notices/2019-09-08.html", weeks[0]), ("notices/2019-09-15.html", weeks[1])])
+  found =
+    among_fillers([("notices/2019-09-08.html", weeks[0]), ("notices/2019-09-15.html", weeks[1])])
   expect found.of("Copies") == ["notice x2"] and found.entries.size == 5 and found.rows.size == 12
 }
 
@@ -168,7 +159,7 @@ test "each sermon is one notice with its title and all of its text, and sheets a
     pages.push(("weeks/2019-09-{day}.html", sheet.replace("#", day)))
   }
 
-  found = site(pages)
+  found = among_fillers(pages)
   for at, (path, title, body) in expected {
     entries = found.entries.filter(entry => entry.sources.any(source => source.page == path))
     expect entries.map(entry => entry.kind.name) == ["notice"]
@@ -200,14 +191,14 @@ test "each sermon of a long page is one notice of its own Sunday" (
     )
   }
 
-  found = site([(path.replace("$", word.text), source)])
+  found = among_fillers([(path.replace("$", word.text), source)])
   expect found.titles() == expected and found.ends_with(bodies.map(body => body[..]))
 }
 
 // Two weeks' pages with the same notices, which merge only if the pages aren't taken for sermons.
 fn is_cut(path: Str, top: Str) -> Bool {
   pages = ["08", "15"].map(day => (path.replace("#", day), "{top}{notices}".replace("#", day)))
-  site(pages).of("Copies") == ["notice x2"]
+  among_fillers(pages).of("Copies") == ["notice x2"]
 }
 
 const sunday = "Sunday # September 2019"
@@ -250,26 +241,26 @@ test "the words count nowhere else" {
 test "the first of a page's weeks doesn't speak for the page" {
   weeks = "<h2>Sunday 8 September 2019 - Sermon by Ann</h2>Hello"
     + ["15", "22"].map(day => "<h2>{sunday}</h2>{notices}".replace("#", day)).join("")
-  expect site([("news.html", "<h1>News</h1>{weeks}")]).of("Copies") == ["notice x2"]
+  expect among_fillers([("news.html", "<h1>News</h1>{weeks}")]).of("Copies") == ["notice x2"]
 }
 
 test "a sermon needs no date but its file's, and may begin with a time of day" {
   expect not is_cut("sermons/2019-09-#.html", each("", "<p>At 6am they came."))
-  found = site([("letters/2019-09-15.html", "<p>At 6am they came.{coin}")])
+  found = among_fillers([("letters/2019-09-15.html", "<p>At 6am they came.{coin}")])
   expect found.titles() == ["notice 2019-09-15 At 6am they came"]
 }
 
 test "bold opening words neither title nor cut a sermon, unless nothing else parts the sermons" {
   body = "<p><strong>First,</strong> listen.</p><p><strong>Then,</strong> go.</p>"
   head = "Sunday 15 September 2019 - Trinity 13"
-  found = site([("sermons/2019-09-15.html", "<h1>{head}</h1>{body}")])
+  found = among_fillers([("sermons/2019-09-15.html", "<h1>{head}</h1>{body}")])
   expect found.titles() == ["notice 2019-09-15 {head}"] and found.ends_with([body])
-  expect site([("news/sermons.html", body)]).entries.size == 2
+  expect among_fillers([("news/sermons.html", body)]).entries.size == 2
 }
 
 test "a letter may be filed a few days from its Sunday" {
   path = each("2019-09-13.html", "2019-09-16.html")
-  expect site([(path, "<p>Letter for Sunday 15 September 2019{coin}")]).ends_with([coin])
+  expect among_fillers([(path, "<p>Letter for Sunday 15 September 2019{coin}")]).ends_with([coin])
 }
 
 const menu = "<p><a href=/>Home</a> <a href=s>Sermons</a> <a href=n>Notices</a></p>"
@@ -288,13 +279,13 @@ test "the site's banner and menu are set aside, and their words don't count" {
 
   found = results(pages)
   expect found.of("Copies") == ["notice x2"] and found.of("A woman") == ["notice", "notice"]
-  expect found.count("furniture") == 10
+  expect found.place_count("furniture") == 10
 }
 
 test "a heading that only the letters have counts, even if it's set aside as furniture" {
   source = "<h1>Vicar's letter</h1>{menu}<p>{sunday}<p>Dear friends,<p>Thought #."
   pages = ["08", "15", "22"].map(day => ("2019-09-{day}.html", source.replace("#", day)))
-  found = site(pages)
+  found = among_fillers(pages)
   expect found.of("Dear friends") == ["notice", "notice", "notice"] and found.entries.size == 3
   expect found.texts_of("furniture").has("Vicar's letter")
 }
@@ -306,7 +297,9 @@ test "a sermon keeps its title, whatever that says and whatever dates it lists" 
     "{coin}<p>Sunday 6 October - Gift day</p><p>Sunday 13 October - Visitors</p>"[..],
     "{coin}<p>13 September 2019</p>"[..],
   )
-  found = site([("sermons/2019-09-15.html", "<h1>{title}</h1><p>Sunday 15 September 2019{body}")])
+  found = among_fillers([
+    ("sermons/2019-09-15.html", "<h1>{title}</h1><p>Sunday 15 September 2019{body}"),
+  ])
   expect found.titles() == ["notice 2019-09-15 {title}"] and found.ends_with([body])
 }
 
@@ -320,7 +313,7 @@ test "a heading over several sermons, or over a sermon's own heading, is a label
       "1 September 2019 - Coin, Sheep",
     ),
   )
-  found = site([("2019-09-15.html", "<h1>Sermons</h1>{source.replace("#", "15")}")])
+  found = among_fillers([("2019-09-15.html", "<h1>Sermons</h1>{source.replace("#", "15")}")])
   expect found.entries.map(entry => entry.title).join(", ") == titles
   expect found.texts_of("label") == ["Sermons"]
 }
@@ -330,16 +323,16 @@ test "bold or dated lines part the sermons, unless the file name's day makes the
     "<p><b>Coin</b>{coin}<p><b>Sheep</b>{sheep}",
     "<p>1 September 2019 - Coin{coin}<p>8 September 2019 - Sheep{sheep}",
   )
-  found = site([("news-2019-09.html", source)])
+  found = among_fillers([("news-2019-09.html", source)])
   expect found.entries.map(entry => entry.title) == ["Coin", "Sheep"]
   expect found.texts_of("label") == ["Sermons"]
-  expect site([("2019-09-15.html", source)]).ends_with([sheep])
+  expect among_fillers([("2019-09-15.html", source)]).ends_with([sheep])
 }
 
 test "a diary under a letter is cut as usual, and the letter keeps its title" {
   head = each("<h1>{sunday} - Harvest</h1>", "<h1>Harvest</h1><p>{sunday}").replace("#", "15")
   diary = "<h2>Diary</h2><h3>Saturday 5 October</h3><p>Fair at 2pm<p>Quiz at 7pm"
-  found = site([("letters/2019-09-15.html", "{head}{coin}{diary}")])
+  found = among_fillers([("letters/2019-09-15.html", "{head}{coin}{diary}")])
   expect found.of("") == ["notice", "event 2019-10-05 14:00", "event 2019-10-05 19:00"]
   expect found.entries[0].title.ends_with("Harvest") and found.entries[0].html.ends_with(coin)
 }
@@ -349,7 +342,7 @@ test "a time in a sermon doesn't put it in the calendar" {
   found = results([("sermons/2019-09-15.html", source)])
   expect found.titles() == ["notice 2019-09-15 The lost sheep"]
   expect found.ends_with(["<p>At 9am the shepherd left.</p><p>Amen.</p>"])
-  expect found.count("kind") == 1 and found.rows.size == 2
+  expect found.place_count("kind") == 1 and found.rows.size == 2
 }
 
 // Each # is the day, and the @ is the sermon's text.
@@ -385,7 +378,7 @@ test "only a diary has events on a page of sermons, and what might be one is lis
 
   diary = if has_diary { "<h1>Diary</h1><p>2 November 2019 - Fair at 2pm" } else { "" }
   sources = pages.map((path, source) => (copy path, "{source}{diary}"))
-  found = site(sources)
+  found = among_fillers(sources)
   expect found.entries.filter(entry => entry.kind is :event).map(entry => entry.title)
     == List.filled(if has_diary { 1 } else { 0 }, Text("Fair at 2pm"))
 

@@ -1,5 +1,5 @@
 // The heads of weekly sheets, from the markup to the results.
-import ./results { Pages, results, sheets }
+import ./results { Pages, parish, results, sheets }
 
 const notices = "<p>Helpers wanted.<p>Supper on Saturday 5 October at 7pm.<p>Flowers from house #."
 const sunday = "Sunday # September 2019"
@@ -93,7 +93,7 @@ test "a spare copy of a page doesn't make it a sheet" {
 test "a notice at the end of most sheets isn't a footer, whatever is beside their dates" {
   source = "<h1>{sunday} - Gift day</h1><p>Flowers from house #.<p>Helpers wanted."
   pages = ["15", "22", "29"].map(day => ("week{day}.html", source.replace("#", day)))
-  found = results(pages + [("about.html", "Hello")])
+  found = parish(pages)
   expect found.of("Helpers") == ["notice x3"]
 }
 

@@ -1,5 +1,5 @@
 // Lines that say when a page was changed, and announcements that begin in the same way.
-import ./results { results }
+import ./results { history, results }
 
 test "a change of date is imported, and doesn't date its page" {
   source = "<h1>Concert</h1><p>Saturday 5 October 2019 at 7pm<p>Update: now on 12 October 2019"
@@ -32,7 +32,7 @@ test "a line that announces something is imported, whatever word it opens with" 
   line = "{each(openings)} {each(announcements).replace("#", "12 October 2019")}"
   source = each("<p>{line}<p>More", "<h3>Title</h3>Text<p>{line}")
   found = results([(each("news.html", "a.html"), source)])
-  expect found.of(line).size == 1 and found.count("page_date") == 0
+  expect found.of(line).size == 1 and found.place_count("page_date") == 0
 }
 
 const stamps: [Str] = [

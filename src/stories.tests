@@ -1,5 +1,5 @@
 // Pages of dated stories, from the markup to the results.
-import ./results { results }
+import ./results { parish, results }
 
 test "the first story under a page's heading has its date, as the later ones do" {
   heading = each("Parish life", "Sermons")
@@ -121,13 +121,12 @@ test "a page's heading that opens a diary keeps the news after it apart" {
   days =
     "<h2>5 September 2019</h2><h3>Roof</h3>It leaks.<h2>6 September 2019</h2><h3>Gate</h3>Shut."
   tins = "<h3>Tins</h3>Wanted."
-  found = results([
+  found = parish([
     (
       "news.html",
       "<h1>This week at St Mary's</h1>{days}<h2>Notices for 8 September 2019</h2>{tins}",
     ),
     ("2019-09-15.html", "{tins}<h3>Bells</h3>They ring."),
-    ("about.html", "Hello"),
   ])
   expect found.of("Tins") == ["notice", "notice"]
 }

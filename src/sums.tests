@@ -48,12 +48,9 @@ fn Amount.text(self) -> Text {
 }
 
 // How a page with this markup is cut and dated, and what's guessed about it.
-fn reading(path: Str, markup: Str) -> List<Text> {
-  found = parish([(path, "{markup}<p>Ask Ann.<p>Supper on Saturday 5 October at 7pm.{markup}")])
-  found.entries.map(entry => {
-    when = [entry.published, entry.date?.text(), entry.time].filter_map(part => part)
-    "{entry.kind.name} {when} {entry.dates_mentioned}"
-  }) + found.rows.map(row => row.finding.topic)
+fn around_sum(path: Str, markup: Str) -> List<Text> {
+  parish([(path, "{markup}<p>Ask Ann.<p>Supper on Saturday 5 October at 7pm.{markup}")])
+    .without_words()
 }
 
 test "a sum dates nothing, whatever its figure looks like" (
@@ -63,8 +60,8 @@ test "a sum dates nothing, whatever its figure looks like" (
 ) {
   markup = places[place].replace("#", signs[sign])
   for path in ["2019-09-15.html", "news.html", "diary.html", "fees.html"] {
-    expect reading(path, markup.replace("#", amount.text()))
-      == reading(path, markup.replace("#", "2515"))
+    expect around_sum(path, markup.replace("#", amount.text()))
+      == around_sum(path, markup.replace("#", "2515"))
   }
 }
 

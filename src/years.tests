@@ -1,4 +1,4 @@
-fn date_of(text: Str) -> Date { Date.parse(text) else panic("a test's date is valid") }
+import ./results { date_of }
 
 fn read_on(page: Str, weekday: Weekday, day: time.Day, month: time.Month) -> Reading {
   read(WrittenDate { weekday, day, month }, :day(date_of(page)))
