@@ -76,7 +76,7 @@ test "a page with one sermon gives one notice, with its title, its day and all o
     and (found.place_count("kind") == 1 or not pieces.has(:timed))
 }
 
-test "a page with another date or a diary is cut as before" {
+test "a page with another date or a diary is cut at its subheadings" {
   rest = each(
     "<h2>Gift day, 6 October</h2><p>Come.",
     "<p><b>Gift day, 6 October</b><p>Come.",

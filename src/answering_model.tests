@@ -1,4 +1,4 @@
-// Draws answers to a small site, and holds the results to the ticket's words.
+// Draws answers to a small site, and compares the results with a plain model.
 import time
 import ./answering { Outcome }
 import ./kinds { Kind }
@@ -85,7 +85,7 @@ fn keepers_of(mine: [Mine], item: Item) -> List<Item> {
   Item.all.filter(keeper => asks_of(mine, keeper).has(:merge(item)))
 }
 
-// The record that the ticket asks for, or none if it's gone. Fails if the answers are to be
+// The record that the answers ask for, or none if it's gone. Fails if the answers are to be
 // refused.
 type Refused {}
 
