@@ -251,6 +251,7 @@ fn publication(context: Context, dateline: Passage?) -> (PageDate?, Date?) {
     context.page.date
   }
 
+  // A year is vague enough to count under any dateline, even one that didn't give it.
   has_other_date = if published is some(:year(_)) {
     context.setting.dateline is not none
   } else {

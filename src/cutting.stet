@@ -3,7 +3,7 @@ import ./blocks { Block, Omission }
 import ./contexts { Context }
 import ./dates { Order }
 import ./genres { Rules }
-import ./headings { has_own_words, has_only_season_words }
+import ./headings { has_only_season_words, has_own_words }
 import ./labels { OpenLabels }
 import ./layout { Item, bold_rank, is_title, items_of }
 import ./lines { Line }

@@ -44,7 +44,8 @@ fn InForce.end_line(edit self) {
 }
 
 // A diary's dated line that begins an entry opens a listing: the entries after it are on its day,
-// even those with a bold title and a time.
+// even those with a bold title and a time. It holds no date, and only keeps those titles from
+// ending `InForce.line`.
 type Listing =
   | closed
   | open

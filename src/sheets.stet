@@ -6,7 +6,7 @@
 import time { Date }
 import ./blocks { Block }
 import ./dates { Order }
-import ./headings { heads_diary, heads_news, has_only_season_words }
+import ./headings { has_only_season_words, heads_diary, heads_news }
 import ./layout { Item, plain_rank, rank_of, states_year }
 import ./lines { Line }
 import ./own_dates

@@ -1,5 +1,5 @@
 // Lines that say when a page was changed, and announcements that begin in the same way.
-import ./results { history, results }
+import ./results { results }
 
 test "a change of date is imported, and doesn't date its page" {
   source = "<h1>Concert</h1><p>Saturday 5 October 2019 at 7pm<p>Update: now on 12 October 2019"
