@@ -21,6 +21,7 @@ expect_text() {
 expect_exit 0 "$PROGRAM" "$example" out
 expect_text stdout 'Read 7 pages, and merged 6 repeats.'
 expect_text stdout 'Notices: 6. Events: 9. Standing information: 3.'
+expect_text stdout 'review.csv has 67 rows'
 expect_text out/import.json '"date": "2013-10-05"'
 expect_text out/review.csv "Mon 24 December,the weekday doesn't agree with 2019"
 if grep -q 'Parish office' out/import.json; then echo 'the footer was imported'; exit 1; fi
@@ -38,6 +39,8 @@ year_missing,pcc,notices/2019-09-22.html:15,date 2019-10-08
 ,a-new-curate,news.html,notice; title Our new curate
 END
 expect_exit 0 "$PROGRAM" "$example" answered --answers answers.csv
+expect_text stdout 'Notices: 7. Events: 8. Standing information: 3.'
+expect_text stdout 'review.csv has 69 rows'
 expect_text stdout 'Answers used: 2. Stale: 0. Rows left to check: 5.'
 expect_text answered/import.json '"date": "2019-10-08"'
 expect_exit 0 "$PROGRAM" "$example" answered-again --answers answered/review.csv
