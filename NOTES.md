@@ -95,7 +95,7 @@
 - Its first heading is the first heading or short bold line that isn't furniture. One that opens the page and was set aside counts too, unless it has a link, or also opens an undated page, as the site's banner does.
 - The line that gives its date is the first of its first four blocks to name a day or a month. It has to be only a date, to be one that could head a sheet, or to agree with any date that the page has already, as a Sunday within six days does. A sentence counts only as the page's first text, with the page's own day. A line of a diary doesn't count, and nor does the first of several dated titles.
 - It has just one sermon if its file name or that line gives its day, no other heading names a date, no other line is just a date, and it has no diary. A "last updated" line doesn't count. That sermon has its subheadings in its text, even if its year can't be filled in, and is never merged with another day's. If only the line gives the day, that's a `posting_date` guess. It has a `kind` guess if its text has a time or another date.
-- Any other sermon is dated, cut, titled and classified as a story is. What would have been an event outside a diary is a notice, with one `kind` guess.
+- Any other sermon is dated, cut, titled and classified as a story is. An undated one that's alone on its page is standing information, unless the page is called news. What would have been an event outside a diary is a notice, with one `kind` guess.
 - A sermon's paragraphs stay together, even one that another sermon shares. So do its title and date, even if the date is the more prominent, or a rule or a bold line follows them. Bold words that open a paragraph don't end it, unless it has no date and its first paragraph opens that way too.
 - A heading over one sermon is its title, even if it says "news", but "Sermons" alone is a label. With no other title, a date heading such as "Sunday 15 September 2019 - Trinity 13" both dates and titles it. Of two headings above its text, the lower is the title and the upper the `section`, unless the date is above both, or the lower is a bold line or has the date in it.
 - On a page with one sermon, the upper is the title too if the lower is the first of several in its style and has no date under it, or if only the line at its top dates a page that isn't called news. A heading that follows a lesser line, such as "Preached on 15 September", is a `title` guess.
@@ -109,7 +109,7 @@
 - Entries that share a title but weren't merged are reported, unless they're events on different days.
 
 ### Growing
-- Once exact repeats are merged, an entry has grown into another of its kind that first came out on a later day, begins with all of its words and just its links, and goes on with more words. Whatever keeps repeats apart keeps these apart too, such as another heading over them. What's dated only by a "last updated" line counts as undated.
+- Once exact repeats are merged, an entry has grown into another of its kind that first came out on a later day, begins with all of its words and just its links, and goes on with more words. Whatever keeps repeats apart keeps these apart too, such as another heading over them. What's dated only by a "last updated" line counts as undated. A sermon that's titled by its date heading or its page's `<title>` doesn't grow into an entry with another title.
 - The added words begin a new paragraph, or follow a full stop, "!" or "?" and a space, even that of "p.m.". A line break counts as a space, and a closing quote or bracket doesn't. Marks alone aren't words. They may give one of its dates or times again, or name a weekday or a month that isn't read as a date, as in "Not in August."
 - If it could grow into several, it joins the one that came out first, which may grow in its turn. Several may grow into one, unless that would join two across a long pause, and then it takes the one that came out first. Each wording came out on its own first day, but a pause is counted from the last time that any wording appeared. Ties go by page name and line.
 - A grown entry has all of the sources, earliest first, and the place in the import and the turn for an id of the earliest. Its `merged` row has all that follows its shortest wording as the `outcome`, as the longest writes it. Its `kind` and `title` rows name only the places of the longest wording, and other guesses are listed for every wording.
